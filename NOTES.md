@@ -1,0 +1,46 @@
+# Notes
+
+## Open questions
+The brief leaves these open. Each says what the app does until the owner decides.
+
+- **How close is "close to a limit"?** Any line at 80% of its limit or more. It's a constant and not a setting, so that a rigger can't move it to get round the engineer.
+- **What if a piece hangs beyond a pipe's last line?** It has no two neighboring lines, so it's refused.
+- **Does a pipe's own weight count?** No. A line's limit is what a show may add to it, so the rigger takes off the pipe, the hardware and any allowance for movement first.
+- **What if two shows are in the air together?** Each plan is judged alone, so two open shows can't be booked for the same day, not even a changeover day.
+- **Does a signature outlast its signer's job?** Yes. It stays if they're disabled or given another role. A rigger who no longer trusts it sends the plan back.
+
+## Rules that must always hold
+
+### Who may see and do what
+Nobody joins uninvited, and a visitor sees only the sign-in screen.
+
+| Who | Sees | Does |
+|-|-|-|
+| Head rigger | Everything | Describes the pipes, invites people and gives roles, books and closes shows, signs every plan or sends it back |
+| Engineer | The pipes and every show | Signs a plan that's close to a limit, or sends any plan back |
+| House crew | The pipes and every show | Checks that a show is cleared before lifting it |
+| Touring company | The pipes, and only the shows that they're on | Enters their lights and scenery, and asks for signatures |
+
+Anyone who can see an open show can comment on it. Only a head rigger sees email addresses.
+
+### Loads
+1. Each weight is divided between the line on either side of it, and the nearer one takes proportionally more.
+2. The loads on the lines add up to exactly the weight hung, in whole grams.
+
+### Signatures
+3. Nobody can sign a plan that has a line over its limit.
+4. A show is cleared to lift only once a head rigger has signed it, and an engineer too if any line is close to its limit.
+5. People sign only in their own name and their own role, and nobody signs as both rigger and engineer.
+6. Changing a weight or a position cancels the signatures. So does any other change to a piece, or to a pipe that the plan uses.
+7. A signature from an outdated screen is refused, even if the plan has been changed back since.
+
+### The record
+8. Only a head rigger changes the pipes or a booking, and only a show's own company changes its pieces.
+9. An open show's plan is always judged by the pipes as they are now.
+10. Two open shows never share a day.
+11. A closed show never changes, and neither does anything in a show's history.
+
+## Other rules that a user would notice
+- Weights are in kilograms, to the gram. Positions are in meters from the center line, to the millimeter, and a minus means stage right.
+- A line's share is rounded to the nearest gram. An odd gram that's exactly halfway goes to the stage left line.
+- A line that's exactly at its limit isn't over it. A limit of 0 takes a line out of service.
