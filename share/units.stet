@@ -1,0 +1,30 @@
+// Weights and distances. Both have three decimal places, so a weight's `units` are whole grams and
+// a distance's are whole millimeters.
+
+pub type Kilograms = Decimal(3)
+pub type Meters = Decimal(3)
+
+// A form shows the message that follows each `where`.
+pub type Limit = Kilograms where 0 <= it <= 100_000, "Enter a limit from 0 to 100,000 kg."
+
+// How far something is from the center line. Stage right, which is the audience's left, is minus.
+pub type Position = Meters where -100 <= it <= 100, "Enter a position from -100 to 100 m."
+
+// How far a pipe is upstage of the proscenium. One that's over the audience is minus.
+pub type Depth = Meters where -100 <= it <= 100, "Enter a distance from -100 to 100 m."
+
+// This is exact, as in "1,250.005 kg", so that the figures on a screen add up.
+pub fn weight_text(grams: Int) -> Text {
+  "{Kilograms.units(grams).text().without_trailing_zeros().with_commas()} kg"
+}
+
+pub fn meters_text(distance: Meters) -> Text { "{distance.text().without_trailing_zeros()} m" }
+
+pub fn position_text(position: Position) -> Text {
+  if position == 0 { return "center" }
+  "{meters_text(position.abs())} {if position < 0 { "SR" } else { "SL" }}"
+}
+
+expect weight_text(1_250_005) == "1,250.005 kg" and weight_text(0) == "0 kg"
+expect weight_text(100_000) == "100 kg"
+expect position_text(-2.5) == "2.5 m SR" and position_text(10) == "10 m SL"

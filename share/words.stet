@@ -1,0 +1,4 @@
+// The kinds of text that people enter.
+
+pub type Name = Text
+  where not it.is_blank() and it.char_count() <= 80, "Enter a name of up to 80 characters."
