@@ -23,3 +23,11 @@ pub fn are_in_order(lines: [Line]) -> Bool {
 
   true
 }
+
+// Whether something that hung here would have a line on each side of it, or one right above it.
+pub fn Pipe.reaches(self, position: Position) -> Bool {
+  @first_position() <= position <= @last_position()
+}
+
+pub fn Pipe.first_position(self) -> Position { @lines[0].position }
+pub fn Pipe.last_position(self) -> Position { @lines[@lines.size - 1].position }

@@ -5,6 +5,7 @@ pub type Kilograms = Decimal(3)
 pub type Meters = Decimal(3)
 
 // A form shows the message that follows each `where`.
+pub type Weight = Kilograms where 0 < it <= 100_000, "Enter a weight above 0, up to 100,000 kg."
 pub type Limit = Kilograms where 0 <= it <= 100_000, "Enter a limit from 0 to 100,000 kg."
 
 // How far something is from the center line. Stage right, which is the audience's left, is minus.

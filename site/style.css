@@ -18,3 +18,7 @@
 .sign-in-again > .row { order: -1 }
 .sign-in-again .doorway { margin: 0; padding: 0 }
 .sign-in-again::backdrop { background: var(--background) }
+
+h2, h3 { overflow-wrap: anywhere }
+.fields { display: grid; grid-template-columns: repeat(auto-fit, minmax(9rem, 1fr)); gap: 1rem; align-items: start }
+:root:has(:modal) { overflow: hidden }

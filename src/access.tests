@@ -38,7 +38,9 @@ fn set_up_users(name: Str) -> Customer {
   Customer {
     people: [user],
     staff: [copy rigger],
-    staff_only: ["/_calls/people/*"],
+    staff_only: [
+      "/_calls/people/*", "/_calls/pipes/add", "/_calls/pipes/update", "/_calls/pipes/remove",
+    ],
     refused: [(signed_out, "/_calls/account/me")],
     leavers: [(leaver, rigger.new_call(Server.people.set_disabled(leaver_id, true)))],
   }

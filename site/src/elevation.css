@@ -1,0 +1,8 @@
+.scroller { min-width: 0; overflow-x: auto }
+ol { display: grid; grid-auto-flow: column; grid-auto-columns: 1fr; gap: 0; margin: 0; padding: 0; list-style: none }
+li { display: flex; justify-content: center; min-width: 0; margin: 0; padding-inline: .2rem }
+svg { display: block; width: 100%; height: 64px }
+.lead, .cable, circle { stroke: var(--input); stroke-width: 1.5 }
+circle { fill: var(--card) }
+.center { stroke: var(--border); stroke-dasharray: 8 3 2 3 }
+.pipe { stroke: var(--foreground); stroke-width: 6; stroke-linecap: round }

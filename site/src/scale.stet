@@ -1,0 +1,20 @@
+// Where a position on the stage goes in a drawing. All of a screen's drawings share one scale, so
+// that they line up.
+import ../../share/pipe { Pipe }
+import ../../share/units { Meters }
+
+// `reach` is how many meters there are from the center line to each edge of the drawing.
+pub type Scale { reach: F64 }
+
+// The margin leaves room for a piece that hangs under an outer line.
+const margin = 1.12
+
+pub fn Scale.new(pipes: [Pipe]) -> Scale {
+  ends = pipes.map(pipe => max(pipe.first_position().abs(), pipe.last_position().abs()))
+  Scale { reach: F64(ends.max() else 1) * margin }
+}
+
+// As a percentage of the drawing's width, from its left edge.
+pub fn Scale.across(self, position: Meters) -> F64 {
+  (5_000.0 + 5_000.0 * F64(position) / @reach).round() / 100.0
+}
