@@ -1,0 +1,106 @@
+// A show's hanging plan, and how it gathers and loses its signatures.
+import ../share/loads { Hang }
+import ../share/strain
+import ../share/words { Remark }
+
+// The capacity in which someone signs.
+pub type Seat = rigger | engineer
+
+// `revision` is the one that was on the signer's screen.
+pub data Signature { signer_id: Text, signer_name: Text, at: Moment, revision: Int }
+
+pub type Stage = drafting | sent_back(Remark) | submitted
+
+// Each Hang has its own copy of its pipe. So `hangs` is all that a signature vouches for, and a
+// closed show's record stays true when the theater changes. `revision` never repeats.
+pub data Plan {
+  revision: Int = 1,
+  hangs: List<Hang> = [],
+  stage: Stage = :drafting,
+  rigger: Signature? = none,
+  engineer: Signature? = none,
+}
+  where ((rigger is none and engineer is none)
+      or (stage is :submitted and strain.of_plan(hangs) is not :over))
+    and (rigger is none or rigger?.revision == revision)
+    and (engineer is none or engineer?.revision == revision)
+    and (rigger is none or rigger?.signer_id != engineer?.signer_id)
+
+pub fn Plan.signature(self, seat: Seat) -> Signature? {
+  match seat {
+    :rigger => @rigger
+    :engineer => @engineer
+  }
+}
+
+pub fn Plan.is_signed(self) -> Bool { @rigger is not none or @engineer is not none }
+
+pub fn Plan.needs(self, seat: Seat) -> Bool {
+  seat is :rigger or strain.of_plan(@hangs) is not :safe
+}
+
+pub type Status = draft | over_limit | sent_back | waiting | cleared
+
+pub fn Plan.status(self) -> Status {
+  claim (result is :cleared)
+    == (@rigger is not none and (@engineer is not none or strain.is_well_within_limits(@hangs)))
+
+  // Nobody is told to lift a plan that would overload a line.
+  claim if result is :cleared { strain.is_within_limits(@hangs) }
+
+  if strain.of_plan(@hangs) is :over { return :over_limit }
+  if @rigger is not none and (@engineer is not none or not @needs(:engineer)) { return :cleared }
+  match @stage {
+    :drafting => :draft
+    :sent_back(_) => :sent_back
+    :submitted => :waiting
+  }
+}
+
+pub table Refusal | message: Str {
+  outdated        | "This plan has changed since you saw it. Look it over again before you sign."
+  over_limit      | "A line is over its limit, so nobody can sign this plan."
+  not_submitted   | "The company hasn't asked for signatures on this plan."
+  not_needed      | "No line is close to its limit, so this plan doesn't need an engineer."
+  already_signed  | "That signature has already been given."
+  same_person     | "The rigger and the engineer have to be two different people."
+}
+
+// Returns why this person can't sign, having seen that revision, or none if they can.
+pub fn Plan.refusal(self, seat: Seat, signer_id: Str, seen_revision: Int) -> Refusal? {
+  // Plan's rules would all hold if every signature were refused, so this says exactly when one
+  // isn't.
+  claim (result is none)
+    == (seen_revision == @revision
+      and @stage is :submitted
+      and strain.is_within_limits(@hangs)
+      and (seat is :rigger or not strain.is_well_within_limits(@hangs))
+      and @signature(seat) is none
+      and @rigger?.signer_id != signer_id
+      and @engineer?.signer_id != signer_id)
+
+  if seen_revision != @revision { return :outdated }
+  if strain.of_plan(@hangs) is :over { return :over_limit }
+  if @stage is not :submitted { return :not_submitted }
+  if not @needs(seat) { return :not_needed }
+  if @signature(seat) is not none { return :already_signed }
+  if @rigger?.signer_id == signer_id or @engineer?.signer_id == signer_id { return :same_person }
+  none
+}
+
+pub fn Plan.signed(self, seat: Seat, signature: Signature) -> Plan {
+  claim if succeeds {
+    signature.revision == @revision and result.signature(seat) == signature
+  }
+
+  if @refusal(seat, signature.signer_id, signature.revision) is some(refusal) { fail refusal }
+  match seat {
+    :rigger => Plan { ..self, rigger: signature }
+    :engineer => Plan { ..self, engineer: signature }
+  }
+}
+
+// The next revision, which nobody has signed.
+pub fn Plan.revised(self, hangs: [Hang], stage: Stage) -> Plan {
+  Plan { revision: @revision + 1, hangs, stage }
+}
