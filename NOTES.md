@@ -44,3 +44,5 @@ Anyone who can see an open show can comment on it. Only a head rigger sees email
 - Weights are in kilograms, to the gram. Positions are in meters from the center line, to the millimeter, and a minus means stage right.
 - A line's share is rounded to the nearest gram. An odd gram that's exactly halfway goes to the stage left line.
 - A line that's exactly at its limit isn't over it. A limit of 0 takes a line out of service.
+- A pipe hangs from 2 to 24 lines, and no two pipes have the same name.
+- A show can't be booked for days that have passed. A day has passed once it's over in every time zone.

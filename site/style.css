@@ -22,3 +22,4 @@
 h2, h3 { overflow-wrap: anywhere }
 .fields { display: grid; grid-template-columns: repeat(auto-fit, minmax(9rem, 1fr)); gap: 1rem; align-items: start }
 :root:has(:modal) { overflow: hidden }
+.two-lines { display: grid; padding-block: .35rem }

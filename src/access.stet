@@ -2,7 +2,12 @@
 // test the user themselves.
 import calls
 import server/backend { Staff, User }
+import server/private_rows { Reader }
 import ../share/pipe { Pipe }
+import ./plan { Plan }
+import ./roles
+import ./roles { Role }
+import ./show { Show }
 import ./state { State }
 
 // Everyone who has been invited may see the pipes, since they all plan with them.
@@ -10,4 +15,64 @@ pub fn pipes(db: State, _user: User) -> Map<Text, Pipe> { db.pipes.all().to_map(
 
 pub fn pipe_to_change(db: State, _rigger: Staff, id: Str) -> Pipe {
   db.pipes.get(id) else fail calls.not_found("That pipe has been removed.")
+}
+
+pub type Action = see | comment | draft | review | manage
+
+// What each role may do to a show that they can see. To draft is to change the pieces or ask for
+// signatures, and to review is to sign a plan or send it back.
+table refusal(action: Action, role: Role) -> Str? {
+  :see or :comment | _                    => none
+  :draft           | :touring             => none
+  :draft           | _                    => "Only the show's own company can do that."
+  :review          | :rigger or :engineer => none
+  :review          | _                    => "Only a head rigger or an engineer can do that."
+  :manage          | :rigger              => none
+  :manage          | _                    => "Only a head rigger can do that."
+}
+
+// A show that someone may see, with its plan. Only `find_visit` can make one.
+pub check Visit {
+  pub readonly id: Text,
+  pub readonly show: Show,
+  pub readonly plan: Plan,
+  role: Role,
+  reader: Reader,
+}
+
+pub fn find_visit(db: State, user: User, id: Str) -> Visit? {
+  claim if result is some(found) {
+    found.reader.owner == id
+      and db.shows.row(id) is some(booked)
+      and (user.role != Role.touring.rank() or booked.team.has(user.id))
+  }
+
+  (show, role) = (try db.shows.get(id), roles.with_rank(user.role))
+  if role is :touring and not show.team.has(user.id) { return none }
+  (stored, reader) = (try db.plans.get(id), private_rows.read_as(id))
+  Visit { id, show, plan: try stored.read(reader), role, reader }
+}
+
+// Returns the show if `user` may do `action` to it. Otherwise the page shows why they may not.
+pub fn visit(db: State, user: User, id: Str, action: Action) -> Visit {
+  found =
+    find_visit(db, user, id) else fail calls.not_found("There's no such show, or you aren't on it.")
+  if refusal(action, found.role) is some(reason) { fail calls.forbidden(reason) }
+  if found.show.is_closed and action is not :see {
+    fail calls.invalid("This show has been closed, so its record can't change.")
+  }
+
+  found
+}
+
+// The open shows that `user` may see, or else the closed ones.
+pub fn visits(db: State, user: User, is_closed: Bool) -> List<Visit> {
+  var found = List<Visit>()
+  for row in db.shows.all() {
+    if row.value().is_closed == is_closed and find_visit(db, user, row.key()) is some(one) {
+      found.push(one)
+    }
+  }
+
+  found
 }

@@ -2,6 +2,7 @@ import server/access_test { Customer }
 import server/scenarios { anonymous }
 import server/two_worlds
 import ./account { signed_in }
+import ./bookings { book }
 import ./main { play }
 import ./people { invited }
 
@@ -31,15 +32,17 @@ test "only a head rigger can tell what a member's email address is" with scenari
 
 // This is called for each of two touring companies, on one server.
 fn set_up_users(name: Str) -> Customer {
-  (rigger, (user, _)) = (signed_in("rigger"), invited(name))
+  (rigger, (user, user_id)) = (signed_in("rigger"), invited(name))
   (signed_out, _) = invited("old-{name}")
   expect signed_out.post("/_calls/sign_out", "").status() == 204
   (leaver, leaver_id) = invited("left-{name}", :rigger)
+  _ = book(rigger, name, [user_id])
   Customer {
     people: [user],
     staff: [copy rigger],
     staff_only: [
-      "/_calls/people/*", "/_calls/pipes/add", "/_calls/pipes/update", "/_calls/pipes/remove",
+      "/_calls/people/*", "/_calls/bookings/*", "/_calls/pipes/add", "/_calls/pipes/update",
+      "/_calls/pipes/remove",
     ],
     refused: [(signed_out, "/_calls/account/me")],
     leavers: [(leaver, rigger.new_call(Server.people.set_disabled(leaver_id, true)))],

@@ -51,7 +51,7 @@ test "a pipe needs a name of its own, and two lines that are apart" with scenari
 
 test "a head rigger describes a pipe, corrects it and removes it" with scenarios, test_tabs {
   play(() => {
-    tab = signed_in("rigger").open_tab("/")
+    tab = signed_in("rigger").open_tab("/pipes")
     tab.click("Add a pipe")
     tab.type("Name", "Cyc")
     tab.type("Upstage (m)", "9")
@@ -85,7 +85,7 @@ test "a new pipe starts with the last one's lines, and is listed by its depth"
   play(() => {
     rigger = signed_in("rigger")
     _ = add_pipe(rigger, "First electric")
-    tab = rigger.open_tab("/")
+    tab = rigger.open_tab("/pipes")
     tab.click("Add a pipe")
     tab.type("Name", "Front of house")
     tab.type("Upstage (m)", "-3")

@@ -5,6 +5,7 @@ import ./account_screen
 import ./people_screen
 import ./pipes_screen
 import ./reset_screens
+import ./shows_screen
 import ./sign_in { SignInForm }
 
 // This takes a screen's place if there's no such address, or if a query that the screen awaits is
@@ -14,6 +15,6 @@ view ErrorPage(error: CallError) at else in Layout {
   if error.kind is :signed_out and not Server.session_ended {
     <SignInForm/>
   } else {
-    <Doorway heading={error.message}><a href="/">"Back to the start"</a></Doorway>
+    <Doorway heading={error.message}><a href="/">"Back to the shows"</a></Doorway>
   }
 }

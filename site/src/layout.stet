@@ -28,7 +28,7 @@ pub view Layout(children: view()) {
 // Goes around the screens that need an account.
 pub view Shell(children: view()) in Layout {
   live me = await Server.account.me()
-  live section = router.segments().first() else "pipes"
+  live section = router.segments().first() else "shows"
 
   task live { await Server.follow_changes() }
 
@@ -36,7 +36,10 @@ pub view Shell(children: view()) in Layout {
     <header>
       <a class="brand" href="/"><Icon name={icons.theater}/>"Stage Rigging"</a>
       <nav>
-        <a href="/" aria-current={if @section == "pipes" { "page" }}>
+        <a href="/" aria-current={if @section == "shows" { "page" }}>
+          <Icon name={icons.drama}/>"Shows"
+        </a>
+        <a href="/pipes" aria-current={if @section == "pipes" { "page" }}>
           <Icon name={icons.rows_3}/>"Pipes"
         </a>
         if @me.role is :rigger {

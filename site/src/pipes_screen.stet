@@ -11,7 +11,7 @@ import ./layout { Shell }
 import ./pipe_forms { NewPipeDialog, PipeEditor }
 import ./scale { Scale }
 
-view PipesScreen() at "/" in Shell {
+view PipesScreen() at "/pipes" in Shell {
   live me = await Server.account.me()
   live rig = await Server.pipes.list()
   live scale = Scale(@rig.map(it => it.pipe))

@@ -1,0 +1,94 @@
+import tasks
+import test_tabs { css }
+import server/scenarios { TestClient }
+import ./account { signed_in }
+import ./main { play }
+import ./people { invited }
+import ./roles
+import ./shows
+
+// A scene starts on March 1, which is day 1.
+pub fn day(number: Int) -> Date {
+  Date.of(2027, 2, 28)?.plus_days(number) else panic("out of range")
+}
+
+fn booking(title: Str, from: Int, to: Int, team: [Text] = []) -> Booking {
+  Booking { title, company: "{title} Players", load_in: day(from), load_out: day(to), team }
+}
+
+// Books a show for three days, a week after the last. The first is from March 8 to 10.
+pub fn book(rigger: TestClient, title: Str, team: [Text]) -> Text {
+  from = 8 + 7 * rigger.send(Server.shows.list(false)).size
+  rigger.send(Server.bookings.add(booking(title, from, from + 2, team)))
+}
+
+test "a company sees only its own shows, and the house sees them all" with scenarios {
+  play(() => {
+    (rigger, (ann, ann_id)) = (signed_in("rigger"), invited("ann"))
+    (house, _) = invited("bo", each(Role.crew, Role.engineer))
+    _ = (book(rigger, "Tempest", [ann_id]), book(rigger, "Carmen", []))
+    expect ann.send(Server.shows.list(false)).map(it => it.title) == ["Tempest"]
+    expect house.send(Server.shows.list(false)).map(it => it.title) == ["Tempest", "Carmen"]
+    for other in [ann, house] {
+      expect other.send(Server.bookings.add(booking("Mine", 50, 51))) fails e
+        and e.kind is :forbidden
+    }
+  })
+}
+
+test "a show can't have a day that another has, not even its first or last" with scenarios {
+  play(() => {
+    rigger = signed_in("rigger")
+    _ = book(rigger, "Tempest", [])
+    next = booking("Carmen", 11, 11)
+    id = rigger.send(Server.bookings.add(next))
+    for (from, to) in [(5, 8), (9, 9), (10, 10), (2, 20)] {
+      clashing = booking("Carmen", from, to)
+      refusal = "Tempest has the stage from 2027-03-08 to 2027-03-10."
+      expect rigger.send(Server.bookings.add(clashing)) fails e and e.message == refusal
+      expect rigger.send(Server.bookings.update(id, Edit.of(next, clashing))) fails e
+        and e.message == refusal
+    }
+  })
+}
+
+test "of three bookings that race for one day, just one is saved" with scenarios {
+  play(() => {
+    rigger = signed_in("rigger")
+    replies = tasks.map_index(3, i => rigger.post_call(Server.bookings.add(booking("{i}", 5, 5))))
+    expect replies.count(reply => reply.status() == 200) == 1
+  })
+}
+
+test "a booking's mistakes are explained" with scenarios {
+  play(() => {
+    (rigger, (_, engineer_id)) = (signed_in("rigger"), invited("eli", :engineer))
+    for (wrong, message) in [
+      (booking("Tempest", 9, 8), "The load-out can't be before the load-in."),
+      (booking("Tempest", -5, -1), "That day has already passed."),
+      (
+        booking("Tempest", 8, 9, [engineer_id]),
+        "Only people from a touring company can be put on a show.",
+      ),
+    ] {
+      expect rigger.send(Server.bookings.add(wrong)) fails e and e.message == message
+    }
+  })
+}
+
+test "a head rigger books a show, and it appears for its company" with scenarios, test_tabs {
+  play(() => {
+    (ann, _) = invited("ann")
+    tab = signed_in("rigger").open_tab("/")
+    tab.click("Book a show")
+    tab.type("Title", "Tempest")
+    tab.type("Touring company", "Island Players")
+    tab.type("Load-in", "2027-04-02")
+    tab.type("Load-out", "2027-04-05")
+    tab.type("Their people", "ann")
+    tab.click("ann (ann@example.com)")
+    tab.click("Book it")
+    expect ann.open_tab("/").texts(css("tbody tr"))
+      == ["Tempest Island Players Apr 2 – Apr 5, 2027 0 kg Draft"]
+  })
+}

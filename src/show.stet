@@ -1,0 +1,26 @@
+// A show's visit to the theater.
+import time { Date }
+import ../share/words { Name }
+
+// `team` has the account ids of the company's people. A show that's closed has left or been called
+// off, and is only a record.
+pub data Show {
+  title: Name,
+  company: Name,
+  load_in: Date,
+  load_out: Date,
+  team: List<Text>,
+  is_closed: Bool = false,
+} where load_in <= load_out
+
+// Each plan is judged alone, which is only safe if no other show is in the air at the same time.
+pub fn Show.clashes_with(self, other: Show) -> Bool {
+  not @is_closed
+    and not other.is_closed
+    and @load_in <= other.load_out
+    and other.load_in <= @load_out
+}
+
+// The server doesn't know the theater's time zone, so it waits until the day is over in all of
+// them.
+pub fn Show.is_past(self, now: Moment) -> Bool { @load_out < time.date(now - 12h) }
