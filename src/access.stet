@@ -21,7 +21,7 @@ pub type Action = see | comment | draft | review | manage
 
 // What each role may do to a show that they can see. To draft is to change the pieces or ask for
 // signatures, and to review is to sign a plan or send it back.
-table refusal(action: Action, role: Role) -> Str? {
+table role_refusal(action: Action, role: Role) -> Str? {
   :see or :comment | _                    => none
   :draft           | :touring             => none
   :draft           | _                    => "Only the show's own company can do that."
@@ -53,15 +53,20 @@ pub fn find_visit(db: State, user: User, id: Str) -> Visit? {
   Visit { id, show, plan: try stored.read(reader), role, reader }
 }
 
+// Queries ask this too, so that the page offers only what the server would allow.
+pub fn Visit.refusal(self, action: Action) -> Str? {
+  if @show.is_closed and action is not :see {
+    return "This show has been closed, so its record can't change."
+  }
+
+  role_refusal(action, @role)
+}
+
 // Returns the show if `user` may do `action` to it. Otherwise the page shows why they may not.
 pub fn visit(db: State, user: User, id: Str, action: Action) -> Visit {
   found =
     find_visit(db, user, id) else fail calls.not_found("There's no such show, or you aren't on it.")
-  if refusal(action, found.role) is some(reason) { fail calls.forbidden(reason) }
-  if found.show.is_closed and action is not :see {
-    fail calls.invalid("This show has been closed, so its record can't change.")
-  }
-
+  if found.refusal(action) is some(reason) { fail calls.forbidden(reason) }
   found
 }
 

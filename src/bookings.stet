@@ -2,7 +2,6 @@
 import calls { Edit }
 import time { Date }
 import server/backend { Staff, Tx, User }
-import server/private_rows { Private }
 import ../share/words { Name }
 import ./access
 import ./plan { Plan }
@@ -26,18 +25,18 @@ export mutation add(_: Staff, edit db: State, edit tx: Tx, booking: Booking) -> 
 
   check_touring(tx, booking.team)
   db.shows.insert(id, show)
-  db.plans.insert(id, Private(id, Plan {}))
+  db.save_plan(id, Plan {})
   id
 }
 
 export mutation update(
-  user: User,
+  staff: Staff,
   edit db: State,
   edit tx: Tx,
   id: Text,
   change: Edit<Booking>,
 ) -> Booking {
-  saved = access.visit(db, user, id, :manage).show
+  saved = access.visit(db, User.of_staff(staff), id, :manage).show
   booking = change.over(Booking(saved))
   check_touring(tx, booking.team.filter(member_id => not saved.team.has(member_id)))
   show = checked(db, id, booking)

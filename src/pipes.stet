@@ -2,10 +2,13 @@
 import calls { Edit, Seen }
 import unicode
 import server/backend { Staff, Tx, User }
+import ../share/loads
+import ../share/loads { Hang }
 import ../share/pipe { Line, Pipe, are_in_order, max_lines }
 import ../share/units { Depth }
 import ../share/words { Name }
 import ./access
+import ./access { Visit }
 import ./state { State }
 
 pub data ListedPipe { key id: Text, pipe: Pipe }
@@ -32,6 +35,10 @@ export mutation update(
 ) -> PipeDetails {
   pipe = checked(db, id, change.over(details_of(access.pipe_to_change(db, staff, id))))
   db.pipes.put(id, pipe)
+  for visit in access.visits(db, User.of_staff(staff), is_closed: false) {
+    rehang(edit db, visit, id, pipe)
+  }
+
   details_of(pipe)
 }
 
@@ -39,7 +46,31 @@ export mutation update(
 export mutation remove(staff: Staff, edit db: State, seen: Seen<ListedPipe>) {
   id = seen.value.id
   seen.check_unchanged(ListedPipe { id, pipe: access.pipe_to_change(db, staff, id) })
+  for visit in access.visits(db, User.of_staff(staff), is_closed: false) {
+    if visit.plan.hangs.any(hang => hang.pipe_id == id) {
+      fail calls.invalid("{visit.show.title} uses this pipe. {until_they_move}")
+    }
+  }
+
   db.pipes.remove(id)
+}
+
+const until_they_move =
+  "Ask its company to move their pieces. Until then, a limit of 0 stops them lifting."
+
+// Gives a plan the pipe as it now is, if it uses that pipe. That cancels its signatures, but the
+// company has changed nothing, so it needn't ask for them again.
+fn rehang(edit db: State, visit: Visit, pipe_id: Str, pipe: Pipe) {
+  var hangs = copy visit.plan.hangs
+  at = hangs.find_where(hang => hang.pipe_id == pipe_id and hang.pipe != pipe) else return
+  if not loads.reaches_all(pipe, hangs[at].pieces) {
+    fail calls.invalid(
+      "{visit.show.title} would have a piece beyond the outer lines. {until_they_move}"
+    )
+  }
+
+  hangs[at] = Hang { pipe_id, pipe, pieces: copy hangs[at].pieces }
+  db.save_plan(visit.id, visit.plan.revised(hangs, visit.plan.stage))
 }
 
 fn details_of(pipe: Pipe) -> PipeDetails {

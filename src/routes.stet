@@ -5,6 +5,7 @@ import ./account
 import ./account_mail
 import ./bookings
 import ./people
+import ./pieces
 import ./pipes
 import ./reset
 import ./shows
@@ -21,6 +22,7 @@ pub fn add(edit router: backend.Router) {
   account.add_routes(edit router)
   bookings.add_routes(edit router)
   people.add_routes(edit router)
+  pieces.add_routes(edit router)
   pipes.add_routes(edit router)
   reset.add_routes(edit router)
   shows.add_routes(edit router)

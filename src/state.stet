@@ -22,6 +22,10 @@ pub type State {
 
 pub State is store.Tables
 
+pub fn State.save_plan(edit self, show_id: Str, take plan: Plan) {
+  @plans.put(show_id, Private(show_id, plan))
+}
+
 // Returns another open show that's booked for one of this show's days.
 pub fn State.clash_with(self, id: Str, show: Show) -> Show? {
   for row in @shows.all() {

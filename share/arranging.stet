@@ -1,0 +1,56 @@
+// Putting pieces on pipes, and taking them off. The server does this to save a change, and the page
+// does it to show what one would do.
+import ./loads { Hang, Kind, Piece }
+import ./pipe { Pipe }
+import ./units { Position, Weight, position_text }
+import ./words { Name }
+
+// A plan is saved and sent whole, so its size needs a limit. The largest tours hang a few hundred.
+pub const max_pieces = 1_000
+
+// A piece as its company enters it.
+pub data Entry {
+  name: Name,
+  kind: Kind = :light,
+  weight: Weight,
+  pipe_id: Text,
+  position: Position,
+}
+
+pub data Placed { key id: Text, entry: Entry }
+
+pub fn Entry.as_piece(self, id: Str) -> Piece {
+  Piece { id, name: @name, kind: @kind, weight: @weight, position: @position }
+}
+
+pub fn Placed.new(piece: Piece, pipe_id: Str) -> Placed {
+  Piece { id, name, kind, weight, position } = piece
+  Placed { id, entry: Entry { name, kind, weight, pipe_id, position } }
+}
+
+pub fn all_placed(hangs: [Hang]) -> List<Placed> {
+  hangs.flat_map(hang => hang.pieces.map(piece => Placed(piece, hang.pipe_id)))
+}
+
+pub fn out_of_reach(pipe: Pipe) -> Text {
+  (first, last) = (position_text(pipe.first_position()), position_text(pipe.last_position()))
+  "Everything on {pipe.name} has to hang between its outer lines, at {first} and {last}."
+}
+
+// Returns false, and changes nothing, if the piece would be beyond the pipe's outer lines.
+pub fn put_up(edit hangs: List<Hang>, pipe_id: Str, pipe: Pipe, piece: Piece) -> Bool {
+  if not pipe.reaches(piece.position) { return false }
+  match hangs.find_where(hang => hang.pipe_id == pipe_id) {
+    some(at) => hangs[at] = Hang { pipe_id, pipe, pieces: copy hangs[at].pieces + [piece] }
+    none => hangs.push(Hang { pipe_id, pipe, pieces: [piece] })
+  }
+
+  true
+}
+
+// A pipe that's left bare drops out of the plan, so that changes to it no longer affect the show.
+pub fn without(hangs: [Hang], piece_ids: [Text]) -> List<Hang> {
+  hangs
+    .map(hang => Hang { ..hang, pieces: hang.pieces.filter(piece => not piece_ids.has(piece.id)) })
+    .filter(hang => not hang.pieces.is_empty())
+}

@@ -1,0 +1,135 @@
+import tasks
+import server/scenarios { TestClient, anonymous }
+import ../share/pipe { Line }
+import ../share/units { Position, Weight }
+import ./account { signed_in }
+import ./bookings { book }
+import ./main { play }
+import ./people { invited }
+import ./pipes { add_pipe, change_line, listed_pipe }
+import ./roles { Role }
+import ./shows { Overview }
+
+// A theater with one pipe, First electric, and one show, Tempest. Ann is from its company. The
+// pipe's lines are at -4, 0 and 2 m, and their limits are 100, 200 and 50 kg.
+pub data Theater { rigger: TestClient, ann: TestClient, ann_id: Text, pipe_id: Text, show_id: Text }
+
+pub fn Theater.new() -> Theater {
+  (rigger, (ann, ann_id)) = (signed_in("rigger"), invited("ann"))
+  (pipe_id, show_id) = (add_pipe(rigger, "First electric"), book(rigger, "Tempest", [ann_id]))
+  Theater { rigger, ann, ann_id, pipe_id, show_id }
+}
+
+pub fn Theater.overview(self) -> Overview { @rigger.send(Server.shows.overview(@show_id)) }
+
+pub fn Theater.entry(self, name: Str, weight: Weight, position: Position) -> Entry {
+  Entry { name, weight, pipe_id: @pipe_id, position }
+}
+
+pub fn Theater.hang(self, name: Str, weight: Weight, position: Position) {
+  @ann.send(Server.pieces.add(@show_id, [@entry(name, weight, position)]))
+}
+
+pub fn Theater.placed(self, name: Str) -> Placed {
+  arranging.all_placed(@overview().hangs).first_where(it => it.entry.name == name)
+    else panic("not hung")
+}
+
+pub fn Theater.change(self, entry: Entry) {
+  was = @placed(entry.name)
+  _ = @ann.send(Server.pieces.update(@show_id, was.id, Edit.of(was.entry, entry)))
+}
+
+test "a company hangs pieces, moves one to another pipe, and takes one down" with scenarios {
+  play(() => {
+    theater = Theater()
+    theater.hang("Moon", 40, -3)
+    theater.hang("Lamp", 8, 1.5)
+    expect theater.overview().hangs.map(it => it.loads()) == [[30_000, 12_000, 6_000]]
+
+    cyc = add_pipe(theater.rigger, "Cyc", depth: 9)
+    theater.change(Entry { ..theater.placed("Moon").entry, pipe_id: cyc })
+    expect theater.overview().hangs.map(it => it.loads())
+      == [[0, 2_000, 6_000], [30_000, 10_000, 0]]
+
+    theater.ann.send(Server.pieces.remove(theater.show_id, Seen.of([theater.placed("Lamp")])))
+    expect theater.overview().hangs.map(it => it.pipe_id) == [cyc]
+  })
+}
+
+test "if one piece is beyond the outer lines, none is hung" with scenarios {
+  play(() => {
+    theater = Theater()
+    entries: List<Entry> = [theater.entry("Moon", 1, 0), theater.entry("Lamp", 1, 2.001)]
+    expect theater.ann.send(Server.pieces.add(theater.show_id, entries)) fails e
+      and e.message.ends_with("has to hang between its outer lines, at 4 m SR and 2 m SL.")
+    expect theater.overview().hangs.is_empty()
+  })
+}
+
+test "a plan takes 1,000 pieces and no more" with scenarios {
+  set_time_limit(2m)
+  play(() => {
+    theater = Theater()
+    theater.ann.send(
+      Server.pieces.add(theater.show_id, List.filled(1_000, theater.entry("Bulb", 0.007, -1)))
+    )
+    expect theater.overview().hangs[0].loads() == [2_000, 5_000, 0]
+    expect theater.hang("Straw", 1, 0) fails e
+      and e.message == "A plan can have up to 1,000 pieces."
+  })
+}
+
+test "only a show's own company changes its pieces, and another can't tell that it exists"
+    with scenarios {
+  play(() => {
+    (theater, role) = (Theater(), each(Role.touring, Role.crew, Role.engineer, Role.rigger))
+    theater.hang("Moon", 40, -3)
+    (id, moon, (bo, _)) = (theater.show_id, theater.placed("Moon"), invited("bo", role))
+    lighter = Edit.of(moon.entry, theater.entry("Moon", 1, -3))
+    refusal: calls.CallErrorKind = if role is :touring { :not_found } else { :forbidden }
+    expect bo.send(Server.pieces.add(id, [moon.entry])) fails e and e.kind == refusal
+    expect bo.send(Server.pieces.update(id, moon.id, lighter)) fails e and e.kind == refusal
+    expect bo.send(Server.pieces.remove(id, Seen.of([moon]))) fails e and e.kind == refusal
+    expect (bo.send(Server.shows.overview(id)) fails _) == (role is :touring)
+    expect anonymous().send(Server.shows.overview(id)) fails e and e.kind is :signed_out
+  })
+}
+
+test "pieces that are hung at the same moment are all kept" with scenarios {
+  play(() => {
+    theater = Theater()
+    _ = tasks.map_index(4, i => theater.hang("Lamp {i}", 10, 0))
+    expect theater.overview().hangs[0].loads() == [0, 40_000, 0]
+  })
+}
+
+test "an outdated screen can't overwrite a piece, or take it down" with scenarios {
+  play(() => {
+    theater = Theater()
+    theater.hang("Moon", 40, -3)
+    (id, was) = (theater.show_id, theater.placed("Moon"))
+    theater.change(theater.entry("Moon", 90, -3))
+    moving = Edit.of(was.entry, theater.entry("Moon", 40, 0))
+    expect theater.ann.send(Server.pieces.update(id, was.id, moving)) fails e
+      and e.code == "changed_elsewhere"
+    expect theater.ann.send(Server.pieces.remove(id, Seen.of([was]))) fails e
+      and e.code == "changed_elsewhere"
+  })
+}
+
+test "a plan follows its pipe, which can't be taken out from over a piece" with scenarios {
+  play(() => {
+    theater = Theater()
+    (rigger, id) = (theater.rigger, theater.pipe_id)
+    theater.hang("Moon", 40, -3)
+    change_line(rigger, id, 0, Line { position: -6, limit: 19 })
+    expect theater.overview().hangs[0].loads() == [20_000, 20_000, 0]
+    expect theater.overview().status == :over_limit
+
+    expect change_line(rigger, id, 0, Line { position: -2, limit: 100 }) fails e
+      and e.message.starts_with("Tempest would have a piece beyond the outer lines.")
+    expect rigger.send(Server.pipes.remove(Seen.of(listed_pipe(rigger, id)))) fails e
+      and e.message.starts_with("Tempest uses this pipe.")
+  })
+}
