@@ -48,3 +48,7 @@ Anyone who can see an open show can comment on it. Only a head rigger sees email
 - A show can't be booked for days that have passed. A day has passed once it's over in every time zone.
 - A piece hangs from one point, so scenery with several pick points is entered as a piece for each. A plan has up to 1,000 pieces.
 - A pipe that an open show uses can't be removed, and its outer lines can't be moved in past one of that show's pieces. Its limits can always be lowered.
+- A plan can only be signed once its company has asked, and they can't ask while it's empty or over a limit. The two signatures can come in either order.
+- After a change of their own, the company has to ask again. After a change to a pipe, they don't.
+- Sending a plan back takes a reason and withdraws its signatures, even if it was cleared. The reason stays on the plan until the company asks again.
+- Nobody can sign after the load-out day. Changing a booking leaves its signatures.

@@ -41,7 +41,7 @@ pub fn out_of_reach(pipe: Pipe) -> Text {
 pub fn put_up(edit hangs: List<Hang>, pipe_id: Str, pipe: Pipe, piece: Piece) -> Bool {
   if not pipe.reaches(piece.position) { return false }
   match hangs.find_where(hang => hang.pipe_id == pipe_id) {
-    some(at) => hangs[at] = Hang { pipe_id, pipe, pieces: copy hangs[at].pieces + [piece] }
+    some(at) => hangs[at].pieces.push(piece)
     none => hangs.push(Hang { pipe_id, pipe, pieces: [piece] })
   }
 

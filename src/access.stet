@@ -4,7 +4,7 @@ import calls
 import server/backend { Staff, User }
 import server/private_rows { Reader }
 import ../share/pipe { Pipe }
-import ./plan { Plan }
+import ./plan { Plan, Seat }
 import ./roles
 import ./roles { Role }
 import ./show { Show }
@@ -60,6 +60,15 @@ pub fn Visit.refusal(self, action: Action) -> Str? {
   }
 
   role_refusal(action, @role)
+}
+
+// The capacity in which this person signs, if they do.
+pub fn Visit.seat(self) -> Seat? {
+  match @role {
+    :rigger => Seat.rigger
+    :engineer => Seat.engineer
+    :touring | :crew => none
+  }
 }
 
 // Returns the show if `user` may do `action` to it. Otherwise the page shows why they may not.

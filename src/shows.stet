@@ -1,13 +1,13 @@
 // What people see of the shows.
 import time { Date }
-import server/backend { User }
+import server/backend { Now, User }
 import ../share/loads
 import ../share/loads { Hang }
 import ./access
 import ./access { Action, Visit }
 import ./account
 import ./bookings { Booking }
-import ./plan { Status }
+import ./plan { Seat, Status }
 import ./state { State }
 
 pub data ListedShow {
@@ -37,18 +37,45 @@ fn listed(visit: Visit) -> ListedShow {
   }
 }
 
+pub data Signed { name: Text, at: Moment }
+
+// A place on the plan for one signature.
+pub data SignatureLine { key seat: Seat, is_needed: Bool, signed: Signed?, may_sign: Bool }
+
+fn signature_line(user: User, visit: Visit, seat: Seat, now: Moment) -> SignatureLine {
+  plan = visit.plan
+  SignatureLine {
+    seat,
+    is_needed: plan.needs(seat),
+    signed: plan.signature(seat).map(it => Signed { name: it.signer_name, at: it.at }),
+    may_sign: visit.seat() == seat and may_sign(user, visit, now),
+  }
+}
+
+fn may_sign(user: User, visit: Visit, now: Moment) -> Bool {
+  visit.refusal(:review) is none
+    and not visit.show.is_past(now)
+    and visit.seat() is some(seat)
+    and visit.plan.refusal(seat, user.id, visit.plan.revision) is none
+}
+
+// `objection` is why the plan was sent back.
 pub data Overview {
   id: Text,
   booking: Booking,
   team_names: List<Text>,
   is_closed: Bool,
+  is_past: Bool,
   revision: Int,
   hangs: List<Hang>,
   status: Status,
+  is_submitted: Bool,
+  objection: Text?,
+  signatures: List<SignatureLine>,
   allowed: List<Action>,
 }
 
-export query overview(user: User, db: State, id: Text) -> Overview {
+export query overview(user: User, db: State, now: Now, id: Text) -> Overview {
   visit = access.visit(db, user, id, :see)
   (show, plan) = (visit.show, visit.plan)
   Overview {
@@ -58,9 +85,13 @@ export query overview(user: User, db: State, id: Text) -> Overview {
       .map(member_id => account.name_of(db, member_id))
       .filter(name => not name.is_empty()),
     is_closed: show.is_closed,
+    is_past: show.is_past(now),
     revision: plan.revision,
     hangs: plan.hangs.sorted_by(hang => hang.pipe.depth),
     status: plan.status(),
+    is_submitted: plan.stage is :submitted,
+    objection: if plan.stage is :sent_back(reason) { reason } else { none },
+    signatures: Seat.all.map(seat => signature_line(user, visit, seat, now)),
     allowed: Action.all.filter(action => visit.refusal(action) is none),
   }
 }
