@@ -52,3 +52,4 @@ Anyone who can see an open show can comment on it. Only a head rigger sees email
 - After a change of their own, the company has to ask again. After a change to a pipe, they don't.
 - Sending a plan back takes a reason and withdraws its signatures, even if it was cleared. The reason stays on the plan until the company asks again.
 - Nobody can sign after the load-out day. Changing a booking leaves its signatures.
+- Closing a show frees its days and can't be undone. Its record keeps the pipes as they were then.

@@ -2,12 +2,12 @@
 // test the user themselves.
 import calls
 import server/backend { Staff, User }
-import server/private_rows { Reader }
+import server/private_rows { Private, Reader }
 import ../share/pipe { Pipe }
 import ./plan { Plan, Seat }
 import ./roles
 import ./roles { Role }
-import ./show { Show }
+import ./show { Event, Show }
 import ./state { State }
 
 // Everyone who has been invited may see the pipes, since they all plan with them.
@@ -70,6 +70,9 @@ pub fn Visit.seat(self) -> Seat? {
     :touring | :crew => none
   }
 }
+
+// Returns none for another show's event.
+pub fn Visit.event(self, stored: Private<Event>) -> Event? { stored.read(@reader) }
 
 // Returns the show if `user` may do `action` to it. Otherwise the page shows why they may not.
 pub fn visit(db: State, user: User, id: Str, action: Action) -> Visit {

@@ -5,6 +5,7 @@ import ../share/words { Remark }
 import ./access
 import ./access { Visit }
 import ./account
+import ./history
 import ./plan { Plan, Refusal, Signature }
 import ./state { State }
 
@@ -15,7 +16,7 @@ fn revision_of(visit: Visit) -> Revision {
   Revision { show_id: visit.id, number: visit.plan.revision }
 }
 
-export mutation request(user: User, edit db: State, seen: Seen<Revision>) {
+export mutation request(user: User, edit db: State, edit tx: Tx, seen: Seen<Revision>) {
   visit = access.visit(db, user, seen.value.show_id, :draft)
   seen.check_unchanged(revision_of(visit))
   plan = visit.plan
@@ -28,7 +29,8 @@ export mutation request(user: User, edit db: State, seen: Seen<Revision>) {
   }
 
   if plan.stage is :submitted { return }
-  db.save_plan(visit.id, Plan { ..plan, stage: :submitted })
+  submitted = Plan { ..plan, stage: :submitted }
+  history.save(edit db, edit tx, visit, submitted, :request, "asked for signatures")
 }
 
 export mutation sign(user: User, edit db: State, edit tx: Tx, seen: Seen<Revision>) {
@@ -47,17 +49,19 @@ export mutation sign(user: User, edit db: State, edit tx: Tx, seen: Seen<Revisio
 
   seat = visit.seat() else panic("whoever may review has a seat")
   signed = visit.plan.signed(seat, signature) catch refusal { fail calls.invalid(refusal.message) }
-  db.save_plan(visit.id, signed)
+  outcome = if signed.status() is :cleared { ", which cleared the show to lift" } else { "" }
+  history.save(edit db, edit tx, visit, signed, :signature, "signed as {seat.name}{outcome}")
 }
 
 // This is also how a signature is withdrawn. It starts a new revision, so that a signature that's
 // still on its way can't land once the company has asked again. It only makes a show safer, so it's
 // taken even from a screen that's out of date.
-export mutation send_back(user: User, edit db: State, show_id: Text, reason: Remark) {
+export mutation send_back(user: User, edit db: State, edit tx: Tx, show_id: Text, reason: Remark) {
   visit = access.visit(db, user, show_id, :review)
   if visit.plan.stage is not :submitted {
     fail calls.invalid("This plan is already back with its company.")
   }
 
-  db.save_plan(visit.id, visit.plan.revised(visit.plan.hangs, :sent_back(reason)))
+  returned = visit.plan.revised(visit.plan.hangs, :sent_back(reason))
+  history.save(edit db, edit tx, visit, returned, :objection, reason)
 }

@@ -1,9 +1,10 @@
 // A head rigger books each show, and says who from its company may work on it.
-import calls { Edit }
+import calls { Edit, Seen }
 import time { Date }
 import server/backend { Staff, Tx, User }
 import ../share/words { Name }
 import ./access
+import ./history
 import ./plan { Plan }
 import ./roles { Role }
 import ./show { Show }
@@ -16,7 +17,7 @@ pub fn Booking.new(show: Show) -> Booking {
   Booking { title, company, load_in, load_out, team }
 }
 
-export mutation add(_: Staff, edit db: State, edit tx: Tx, booking: Booking) -> Text {
+export mutation add(staff: Staff, edit db: State, edit tx: Tx, booking: Booking) -> Text {
   id = tx.new_id()
   show = checked(db, id, booking)
   if show.is_past(tx.now) {
@@ -26,6 +27,8 @@ export mutation add(_: Staff, edit db: State, edit tx: Tx, booking: Booking) -> 
   check_touring(tx, booking.team)
   db.shows.insert(id, show)
   db.save_plan(id, Plan {})
+  visit = access.visit(db, User.of_staff(staff), id, :manage)
+  history.note(edit db, edit tx, visit, :booking, "booked {summary(show)}")
   id
 }
 
@@ -36,13 +39,28 @@ export mutation update(
   id: Text,
   change: Edit<Booking>,
 ) -> Booking {
-  saved = access.visit(db, User.of_staff(staff), id, :manage).show
+  visit = access.visit(db, User.of_staff(staff), id, :manage)
+  saved = visit.show
   booking = change.over(Booking(saved))
   check_touring(tx, booking.team.filter(member_id => not saved.team.has(member_id)))
   show = checked(db, id, booking)
-  db.shows.put(id, show)
+  if show != saved {
+    db.shows.put(id, show)
+    history.note(edit db, edit tx, visit, :booking, "updated the booking of {summary(show)}")
+  }
+
   booking
 }
+
+// For a show that has left or been called off. That frees its days, and freezes its record.
+export mutation close(staff: Staff, edit db: State, edit tx: Tx, id: Text, seen: Seen<Booking>) {
+  visit = access.visit(db, User.of_staff(staff), id, :manage)
+  seen.check_unchanged(Booking(visit.show))
+  db.shows.put(id, Show { ..visit.show, is_closed: true })
+  history.note(edit db, edit tx, visit, :booking, "closed the show")
+}
+
+fn summary(show: Show) -> Text { "{show.title}, from {show.load_in} to {show.load_out}" }
 
 fn check_touring(tx: Tx, member_ids: [Text]) {
   for member_id in member_ids {

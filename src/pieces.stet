@@ -4,8 +4,10 @@ import server/backend { Tx, User }
 import ../share/arranging
 import ../share/arranging { Entry, Placed, max_pieces }
 import ../share/loads { Hang }
+import ../share/units { position_text, weight_text }
 import ./access
 import ./access { Visit }
+import ./history
 import ./plan { Stage }
 import ./state { State }
 
@@ -19,12 +21,13 @@ export mutation add(user: User, edit db: State, edit tx: Tx, show_id: Text, entr
 
   var hangs = copy visit.plan.hangs
   for entry in entries { put_up(edit hangs, db, tx.new_id(), entry) }
-  redraft(edit db, visit, hangs)
+  redraft(edit db, edit tx, visit, hangs, "hung {describe(db, entries)}")
 }
 
 export mutation update(
   user: User,
   edit db: State,
+  edit tx: Tx,
   show_id: Text,
   id: Text,
   change: Edit<Entry>,
@@ -37,17 +40,32 @@ export mutation update(
   if now != was {
     var hangs = arranging.without(visit.plan.hangs, [id])
     put_up(edit hangs, db, id, now)
-    redraft(edit db, visit, hangs)
+    redraft(
+      edit db,
+      edit tx,
+      visit,
+      hangs,
+      "changed {describe(db, [was])} to {describe(db, [now])}",
+    )
   }
 
   now
 }
 
-export mutation remove(user: User, edit db: State, show_id: Text, seen: Seen<List<Placed>>) {
+export mutation remove(
+  user: User,
+  edit db: State,
+  edit tx: Tx,
+  show_id: Text,
+  seen: Seen<List<Placed>>,
+) {
   visit = access.visit(db, user, show_id, :draft)
   if seen.value.is_empty() { fail calls.invalid("Choose what to take down.") }
   seen.check_unchanged(seen.value.map(placed => find(visit, placed.id)))
-  redraft(edit db, visit, arranging.without(visit.plan.hangs, seen.value.map(it => it.id)))
+  ids = seen.value.map(it => it.id)
+  gone = arranging.all_placed(visit.plan.hangs).filter(it => ids.has(it.id)).map(it => it.entry)
+  hangs = arranging.without(visit.plan.hangs, ids)
+  redraft(edit db, edit tx, visit, hangs, "took down {describe(db, gone)}")
 }
 
 fn find(visit: Visit, id: Str) -> Placed {
@@ -70,7 +88,14 @@ fn put_up(edit hangs: List<Hang>, db: State, id: Str, entry: Entry) {
 
 // After any change, the company has to ask for signatures again. If the plan was sent back, the
 // reason stays in front of them until they do.
-fn redraft(edit db: State, visit: Visit, hangs: [Hang]) {
+fn redraft(edit db: State, edit tx: Tx, visit: Visit, hangs: [Hang], take what: Text) {
   stage: Stage = if visit.plan.stage is :submitted { :drafting } else { visit.plan.stage }
-  db.save_plan(visit.id, visit.plan.revised(hangs, stage))
+  history.save(edit db, edit tx, visit, visit.plan.revised(hangs, stage), :change, what)
+}
+
+fn describe(db: State, entries: [Entry]) -> Text {
+  weight = weight_text(entries.sum(entry => entry.weight.units))
+  [only] = entries else return "{entries.size} pieces ({weight} in all)"
+  pipe_name = db.pipes.get(only.pipe_id)?.name else panic("an open show's pipes can't be removed")
+  "{only.name} ({weight}, {pipe_name}, {position_text(only.position)})"
 }

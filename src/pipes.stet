@@ -9,6 +9,7 @@ import ../share/units { Depth }
 import ../share/words { Name }
 import ./access
 import ./access { Visit }
+import ./history
 import ./state { State }
 
 pub data ListedPipe { key id: Text, pipe: Pipe }
@@ -30,13 +31,14 @@ export mutation add(_: Staff, edit db: State, edit tx: Tx, details: PipeDetails)
 export mutation update(
   staff: Staff,
   edit db: State,
+  edit tx: Tx,
   id: Text,
   change: Edit<PipeDetails>,
 ) -> PipeDetails {
   pipe = checked(db, id, change.over(details_of(access.pipe_to_change(db, staff, id))))
   db.pipes.put(id, pipe)
   for visit in access.visits(db, User.of_staff(staff), is_closed: false) {
-    rehang(edit db, visit, id, pipe)
+    rehang(edit db, edit tx, visit, id, pipe)
   }
 
   details_of(pipe)
@@ -60,7 +62,7 @@ const until_they_move =
 
 // Gives a plan the pipe as it now is, if it uses that pipe. That cancels its signatures, but the
 // company has changed nothing, so it needn't ask for them again.
-fn rehang(edit db: State, visit: Visit, pipe_id: Str, pipe: Pipe) {
+fn rehang(edit db: State, edit tx: Tx, visit: Visit, pipe_id: Str, pipe: Pipe) {
   var hangs = copy visit.plan.hangs
   at = hangs.find_where(hang => hang.pipe_id == pipe_id and hang.pipe != pipe) else return
   if not loads.reaches_all(pipe, hangs[at].pieces) {
@@ -70,7 +72,8 @@ fn rehang(edit db: State, visit: Visit, pipe_id: Str, pipe: Pipe) {
   }
 
   hangs[at] = Hang { pipe_id, pipe, pieces: copy hangs[at].pieces }
-  db.save_plan(visit.id, visit.plan.revised(hangs, visit.plan.stage))
+  revised = visit.plan.revised(hangs, visit.plan.stage)
+  history.save(edit db, edit tx, visit, revised, :change, "changed the pipe {pipe.name}")
 }
 
 fn details_of(pipe: Pipe) -> PipeDetails {

@@ -5,6 +5,7 @@ import ./account
 import ./account_mail
 import ./approvals
 import ./bookings
+import ./history
 import ./people
 import ./pieces
 import ./pipes
@@ -23,6 +24,7 @@ pub fn add(edit router: backend.Router) {
   account.add_routes(edit router)
   approvals.add_routes(edit router)
   bookings.add_routes(edit router)
+  history.add_routes(edit router)
   people.add_routes(edit router)
   pieces.add_routes(edit router)
   pipes.add_routes(edit router)

@@ -1,4 +1,5 @@
-// A show's visit to the theater.
+// A show's visit to the theater, and the events in its history.
+import json { Json }
 import time { Date }
 import ../share/words { Name }
 
@@ -24,3 +25,19 @@ pub fn Show.clashes_with(self, other: Show) -> Bool {
 // The server doesn't know the theater's time zone, so it waits until the day is over in all of
 // them.
 pub fn Show.is_past(self, now: Moment) -> Bool { @load_out < time.date(now - 12h) }
+
+pub type EventKind = booking | change | request | signature | objection | comment
+
+// `revision` is the plan's after the event, and `canceled` names those whose signatures it ended.
+pub data Event {
+  at: Moment,
+  author: Text,
+  revision: Int,
+  kind: EventKind,
+  text: Text,
+  canceled: List<Text> = [],
+}
+
+// Whoever may see a show may see the whole of each event.
+pub EventKind is Json
+pub Event is Json

@@ -8,16 +8,17 @@ import ../share/pipe { Pipe }
 import ../share/words { Name }
 import ./plan { Plan }
 import ./roles { Role }
-import ./show { Show }
+import ./show { Event, Show }
 
 // The owner of a private row is its show's id. A query can only look inside one through
 // access.stet.
 pub type State {
   // By user id. Show these to others, and not email addresses.
   pub names: store.Table<Text, Name> = store.Table(),
-  pub pipes: store.Table<Text, Pipe> = store.Table(),           // by id
-  pub shows: store.Table<Text, Show> = store.Table(),           // by id
-  pub plans: store.Table<Text, Private<Plan>> = store.Table(),  // by show id
+  pub pipes: store.Table<Text, Pipe> = store.Table(),                     // by id
+  pub shows: store.Table<Text, Show> = store.Table(),                     // by id
+  pub plans: store.Table<Text, Private<Plan>> = store.Table(),            // by show id
+  pub events: store.Table<(Text, Text), Private<Event>> = store.Table(),  // by show id and own id
 }
 
 pub State is store.Tables
@@ -54,7 +55,7 @@ pub State is saved_state.Stored {
   // This runs after every change, whichever mutation made it. If a rule is broken, nothing is
   // saved.
   fn rules(before: State, after: State, edit tx: saved_state.Tx) {
-    State { names, pipes, shows, plans: _ } = after
+    State { names, pipes, shows, plans: _, events: _ } = after
     is_rigger = tx.role >= Role.rigger.rank()
 
     only_own_name = names.all_changes(before.names, (member_id, _, _) => member_id == tx.user_id)

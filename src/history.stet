@@ -1,0 +1,55 @@
+// Each show's history: who did what to it, and what people have said about it.
+import server/backend { Tx, User }
+import server/private_rows { Private }
+import ../share/words { Remark }
+import ./access
+import ./access { Visit }
+import ./account
+import ./plan { Plan, Seat }
+import ./show { Event, EventKind }
+import ./state { State }
+
+// Saves a show's new plan, along with what was done to it. `text` follows the person's name.
+pub fn save(edit db: State, edit tx: Tx, visit: Visit, plan: Plan, kind: EventKind, text: Str) {
+  db.save_plan(visit.id, plan)
+  canceled = Seat.all
+    .filter(seat => plan.signature(seat) is none)
+    .filter_map(seat => visit.plan.signature(seat)?.signer_name)
+  add(edit db, edit tx, visit.id, Event { ..event(db, tx, plan, kind, text), canceled })
+}
+
+// Records something that leaves the plan as it is.
+pub fn note(edit db: State, edit tx: Tx, visit: Visit, kind: EventKind, text: Str) {
+  add(edit db, edit tx, visit.id, event(db, tx, visit.plan, kind, text))
+}
+
+fn event(db: State, tx: Tx, plan: Plan, kind: EventKind, text: Str) -> Event {
+  Event { at: tx.now, author: account.name_of(db, tx.user_id), revision: plan.revision, kind, text }
+}
+
+fn add(edit db: State, edit tx: Tx, show_id: Str, take happened: Event) {
+  db.events.insert((show_id, tx.new_id()), Private(show_id, happened))
+}
+
+export mutation comment(user: User, edit db: State, edit tx: Tx, show_id: Text, text: Remark) {
+  visit = access.visit(db, user, show_id, :comment)
+  note(edit db, edit tx, visit, :comment, text)
+}
+
+pub data ListedEvent { key id: Text, event: Event }
+
+// `next` is what to pass as `before` for the following page, if there is one.
+pub data HistoryPage { events: List<ListedEvent>, next: Text? }
+
+const page_size = 40
+
+// Gives the newest events first.
+export query page(user: User, db: State, show_id: Text, before: Text = "") -> HistoryPage {
+  visit = access.visit(db, user, show_id, :see)
+  newest_first = db.events.all().under(show_id).reversed()
+  found = newest_first.page(before, page_size, (key, stored) => {
+    some(ListedEvent { id: key.1, event: try visit.event(stored) })
+  })
+
+  HistoryPage { events: found.items, next: found.next }
+}

@@ -1,0 +1,72 @@
+import calls { Edit, Seen }
+import server/scenarios
+import ../share/pipe { Line }
+import ./approvals { ask, asking_for, sign_as }
+import ./bookings { book }
+import ./main { play }
+import ./people { invited }
+import ./pieces { Theater }
+import ./pipes { change_line, listed_pipe }
+
+with scenarios
+
+pub fn story(theater: Theater) -> List<Event> {
+  theater.ann.send(Server.history.page(theater.show_id)).events.map(it => it.event).reversed()
+}
+
+test "the history says who did what, and whose signature that canceled" {
+  play(() => {
+    theater = asking_for(10)
+    sign_as(theater.rigger, theater)
+    theater.change(theater.entry("Moon", 12.5, 1))
+    theater.ann.send(Server.pieces.remove(theater.show_id, Seen.of([theater.placed("Moon")])))
+    expect story(theater).map(it => "{it.revision} {it.author} {it.text}") == [
+      "1 Head rigger booked Tempest, from 2027-03-08 to 2027-03-10",
+      "2 ann hung Moon (10 kg, First electric, 4 m SR)",
+      "2 ann asked for signatures",
+      "2 Head rigger signed as rigger, which cleared the show to lift",
+      "3 ann changed Moon (10 kg, First electric, 4 m SR) to Moon (12.5 kg, First electric, 1 m SL)",
+      "4 ann took down Moon (12.5 kg, First electric, 1 m SL)",
+    ]
+    expect story(theater).map(it => it.canceled.join("")) == ["", "", "", "", "Head rigger", ""]
+  })
+}
+
+test "older events are on the next page, and another company gets none of them" {
+  play(() => {
+    (theater, (bo, _)) = (Theater(), invited("bo"))
+    id = theater.show_id
+    for number in 1..=41 { theater.ann.send(Server.history.comment(id, "{number}")) }
+    first = theater.rigger.send(Server.history.page(id))
+    second = theater.rigger.send(Server.history.page(id, first.next else ""))
+    expect first.events.last()?.event.text == "2" and second.events[0].event.text == "1"
+    expect bo.send(Server.history.page(id)) fails e and e.kind is :not_found
+    expect bo.send(Server.history.comment(id, "Hello")) fails e and e.kind is :not_found
+  })
+}
+
+test "a closed show frees its days and its pipes, and its record stays as it was" {
+  play(() => {
+    theater = asking_for(10)
+    (rigger, id, booking) = (theater.rigger, theater.show_id, theater.overview().booking)
+    sign_as(rigger, theater)
+    closing = Server.bookings.close(id, Seen.of(booking))
+    expect theater.ann.send(closing) fails e and e.kind is :forbidden
+    rigger.send(closing)
+    record = theater.overview()
+
+    refusal = "This show has been closed, so its record can't change."
+    expect theater.hang("Sun", 1, 0) fails e and e.message == refusal
+    expect ask(theater) fails e and e.message == refusal
+    expect sign_as(rigger, theater) fails e and e.message == refusal
+    expect rigger.send(Server.approvals.send_back(id, "No.")) fails e and e.message == refusal
+    expect rigger.send(Server.history.comment(id, "Bye")) fails e and e.message == refusal
+    expect rigger.send(Server.bookings.update(id, Edit.of(booking, booking))) fails e
+      and e.message == refusal
+
+    change_line(rigger, theater.pipe_id, 0, Line { position: -1, limit: 0 })
+    rigger.send(Server.pipes.remove(Seen.of(listed_pipe(rigger, theater.pipe_id))))
+    _ = book(rigger, "Carmen", [])
+    expect theater.overview() == record
+  })
+}
