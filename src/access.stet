@@ -7,6 +7,7 @@ import ../share/pipe { Pipe }
 import ./plan { Plan, Seat }
 import ./roles
 import ./roles { Role }
+import ./rules
 import ./show { Event, Show }
 import ./state { State }
 
@@ -45,6 +46,14 @@ pub fn find_visit(db: State, user: User, id: Str) -> Visit? {
     found.reader.owner == id
       and db.shows.row(id) is some(booked)
       and (user.role != Role.touring.rank() or booked.team.has(user.id))
+  }
+
+  // What it gives is what's saved.
+  claim if result is some(found) {
+    found.id == id
+      and found.role == roles.with_rank(user.role)
+      and identical(db.shows.row(id), some(found.show))
+      and rules.holds(db.plans.row(id), found.plan)
   }
 
   (show, role) = (try db.shows.get(id), roles.with_rank(user.role))

@@ -26,7 +26,7 @@ export mutation add(staff: Staff, edit db: State, edit tx: Tx, booking: Booking)
 
   check_touring(tx, booking.team)
   db.shows.insert(id, show)
-  db.save_plan(id, Plan {})
+  db.plans.insert(id, state.plan_row(id, Plan {}))
   visit = access.visit(db, User.of_staff(staff), id, :manage)
   history.note(edit db, edit tx, visit, :booking, "booked {summary(show)}")
   id

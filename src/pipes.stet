@@ -3,7 +3,6 @@ import calls { Edit, Seen }
 import unicode
 import server/backend { Staff, Tx, User }
 import ../share/loads
-import ../share/loads { Hang }
 import ../share/pipe { Line, Pipe, are_in_order, max_lines }
 import ../share/units { Depth }
 import ../share/words { Name }
@@ -37,8 +36,9 @@ export mutation update(
 ) -> PipeDetails {
   pipe = checked(db, id, change.over(details_of(access.pipe_to_change(db, staff, id))))
   db.pipes.put(id, pipe)
-  for visit in access.visits(db, User.of_staff(staff), is_closed: false) {
-    rehang(edit db, edit tx, visit, id, pipe)
+  for show_id in db.shows.all().keys() {
+    visit = access.visit(db, User.of_staff(staff), show_id, :see)
+    if not visit.show.is_closed { rehang(edit db, edit tx, visit, id, pipe) }
   }
 
   details_of(pipe)
@@ -63,7 +63,7 @@ const until_they_move =
 // Gives a plan the pipe as it now is, if it uses that pipe. That cancels its signatures, but the
 // company has changed nothing, so it needn't ask for them again.
 fn rehang(edit db: State, edit tx: Tx, visit: Visit, pipe_id: Str, pipe: Pipe) {
-  var hangs = copy visit.plan.hangs
+  hangs = visit.plan.hangs
   at = hangs.find_where(hang => hang.pipe_id == pipe_id and hang.pipe != pipe) else return
   if not loads.reaches_all(pipe, hangs[at].pieces) {
     fail calls.invalid(
@@ -71,8 +71,7 @@ fn rehang(edit db: State, edit tx: Tx, visit: Visit, pipe_id: Str, pipe: Pipe) {
     )
   }
 
-  hangs[at] = Hang { pipe_id, pipe, pieces: copy hangs[at].pieces }
-  revised = visit.plan.revised(hangs, visit.plan.stage)
+  revised = visit.plan.with_pipe(at, pipe)
   history.save(edit db, edit tx, visit, revised, :change, "changed the pipe {pipe.name}")
 }
 

@@ -1,5 +1,7 @@
 // A show's hanging plan, and how it gathers and loses its signatures.
-import ../share/loads { Hang }
+import ../share/loads
+import ../share/loads { Hang, Piece }
+import ../share/pipe { Pipe }
 import ../share/strain
 import ../share/words { Remark }
 
@@ -90,7 +92,12 @@ pub fn Plan.refusal(self, seat: Seat, signer_id: Str, seen_revision: Int) -> Ref
 
 pub fn Plan.signed(self, seat: Seat, signature: Signature) -> Plan {
   claim if succeeds {
-    signature.revision == @revision and result.signature(seat) == signature
+    signature.revision == @revision and strain.is_within_limits(@hangs)
+  }
+
+  claim if succeeds and seat is :rigger { identical(result, Plan { ..self, rigger: signature }) }
+  claim if succeeds and seat is :engineer {
+    identical(result, Plan { ..self, engineer: signature })
   }
 
   if @refusal(seat, signature.signer_id, signature.revision) is some(refusal) { fail refusal }
@@ -103,4 +110,20 @@ pub fn Plan.signed(self, seat: Seat, signature: Signature) -> Plan {
 // The next revision, which nobody has signed.
 pub fn Plan.revised(self, hangs: [Hang], stage: Stage) -> Plan {
   Plan { revision: @revision + 1, hangs, stage }
+}
+
+// What the company has entered, without the pipes.
+pub fn Plan.pieces_by_pipe(self) -> List<(Text, List<Piece>)> {
+  @hangs.map(hang => (hang.pipe_id, hang.pieces))
+}
+
+// The next revision, in which the Hang at `index` has this pipe.
+pub fn Plan.with_pipe(self, index: Size, pipe: Pipe) -> Plan {
+  require index < @hangs.size and loads.reaches_all(pipe, @hangs[index].pieces)
+  claim result.revision > @revision and not result.is_signed()
+  claim result.pieces_by_pipe() == @pieces_by_pipe()
+
+  var hangs = copy @hangs
+  hangs[index] = Hang { ..@hangs[index], pipe }
+  @revised(hangs, @stage)
 }

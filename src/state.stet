@@ -8,6 +8,7 @@ import ../share/pipe { Pipe }
 import ../share/words { Name }
 import ./plan { Plan }
 import ./roles { Role }
+import ./rules
 import ./show { Event, Show }
 
 // The owner of a private row is its show's id. A query can only look inside one through
@@ -24,11 +25,21 @@ pub type State {
 pub State is store.Tables
 
 pub fn State.save_plan(edit self, show_id: Str, take plan: Plan) {
-  @plans.put(show_id, Private(show_id, plan))
+  @plans.put(show_id, plan_row(show_id, plan))
+}
+
+pub fn plan_row(show_id: Str, take plan: Plan) -> Private<Plan> {
+  claim result.owner == show_id and rules.holds(result, plan)
+
+  Private(show_id, plan)
 }
 
 // Returns another open show that's booked for one of this show's days.
 pub fn State.clash_with(self, id: Str, show: Show) -> Show? {
+  claim (result is none) == every other_id: Text {
+    if other_id != id and @shows.row(other_id) is some(other) { not other.clashes_with(show) }
+  }
+
   for row in @shows.all() {
     if row.key() != id and row.value().clashes_with(show) { return row.value() }
   }
@@ -55,23 +66,40 @@ pub State is saved_state.Stored {
   // This runs after every change, whichever mutation made it. If a rule is broken, nothing is
   // saved.
   fn rules(before: State, after: State, edit tx: saved_state.Tx) {
-    State { names, pipes, shows, plans: _, events: _ } = after
+    // A new table won't compile until it's listed here, so that it isn't left without a rule.
+    State { names, pipes: _, shows: _, plans: _, events: _ } = after
+    role = roles.with_rank(tx.role)
     is_rigger = tx.role >= Role.rigger.rank()
 
     only_own_name = names.all_changes(before.names, (member_id, _, _) => member_id == tx.user_id)
     tx.guard_rule("only a head rigger sets someone else's name", only_own_name or is_rigger)
 
-    same_pipes = pipes.all_changes(before.pipes, (_, _, _) => false)
-    same_shows = shows.all_changes(before.shows, (_, _, _) => false)
-    tx.guard_rule(
-      "only a head rigger changes a pipe or a booking",
-      (same_pipes and same_shows) or is_rigger,
-    )
+    by_rigger = is_rigger or rules.theater_is_unchanged(before, after)
+    kept_theater = tx.keeps_rule("only a head rigger changes a pipe or a booking", by_rigger)
+    proved require kept_theater
 
-    no_clash = shows.all_changes(before.shows, (id, _, new_show) => {
-      after.clash_with(id, new_show else return true) is none
-    })
+    by_company = rules.only_company_changes_pieces(before, after, tx.user_id, role)
+    kept_pieces = tx.keeps_rule("only a show's own company changes its pieces", by_company)
+    proved require kept_pieces
 
-    tx.guard_rule("two open shows never share a day", no_clash)
+    cancels = rules.changes_cancel_signatures(before, after)
+    kept_canceling = tx.keeps_rule("a change to a plan cancels its signatures", cancels)
+    proved require kept_canceling
+
+    are_genuine = rules.is_signed_in_person(before, after, :rigger, tx.user_id, role is :rigger)
+      and rules.is_signed_in_person(before, after, :engineer, tx.user_id, role is :engineer)
+    kept_signers = tx.keeps_rule("people sign only in their own name and role", are_genuine)
+    proved require kept_signers
+
+    is_kept = rules.record_is_kept(before, after)
+    kept_record = tx.keeps_rule("closed shows and past events never change", is_kept)
+    proved require kept_record
+
+    no_clash = rules.no_shows_clash(before, after)
+    kept_days = tx.keeps_rule("two open shows never share a day", no_clash)
+    proved require kept_days
+
+    are_current = rules.plans_have_current_pipes(before, after)
+    tx.guard_rule("an open show's plan has the pipes as they are now", are_current)
   }
 }

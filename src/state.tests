@@ -1,28 +1,87 @@
 // These tests break each rule in `State.rules` on purpose. The mutations never do, so nothing else
 // would notice if a rule were weakened or removed.
-import ../share/pipe { Line }
+import ../share/loads { uneven_pipe }
+import ./bookings { day }
+import ./plan { Seat, plan_with, signature_of }
 
-// Returns whether the rules let this person make this edit.
-fn is_allowed(user_id: Str, role: Role, make_edit: fn(edit State)) -> Bool {
-  before = State {}
+fn tempest() -> Show {
+  Show { title: "Tempest", company: "Players", load_in: day(8), load_out: day(10), team: ["ann"] }
+}
+
+// Ann is on two shows, of which "old" has been closed. Each has a plan that needs both signatures.
+fn sample_state() -> State {
+  var db = State {}
+  db.pipes.put("first", uneven_pipe())
+  db.shows.put("tempest", tempest())
+  db.shows.put("old", Show { ..tempest(), is_closed: true })
+  for id in ["tempest", "old"] { db.save_plan(id, plan_with(90)) }
+  event = Event { at: Moment.epoch(), author: "Ann", revision: 1, kind: :comment, text: "Hello" }
+  db.events.put(("tempest", "1"), Private("tempest", event))
+  db
+}
+
+// Returns the name of the rule that stops this person from making this edit, or "" if none does.
+fn broken_by(user_id: Str, role: Role, make_edit: fn(edit State)) -> Text {
+  before = sample_state()
   var after = copy before, tx = saved_state.fake_tx(user_id, Moment.epoch(), role.rank())
   make_edit(edit after)
   saved_state.run_rules(before, after, edit tx)
-  tx.broken_rule is none
+  if tx.broken_rule is some(rule) { "{rule.text()}" } else { "" }
+}
+
+fn broken_by_plan(user_id: Str, role: Role, plan: Plan) -> Text {
+  broken_by(user_id, role, db => db.save_plan("tempest", plan))
 }
 
 test "only a head rigger sets someone else's name" {
-  expect is_allowed("ann", :touring, db => db.names.put("ann", "Ann"))
-  expect not is_allowed("bo", :engineer, db => db.names.put("ann", "Ann"))
-  expect is_allowed("bo", :rigger, db => db.names.put("ann", "Ann"))
+  expect broken_by("ann", :touring, db => db.names.put("ann", "Ann")) == ""
+  expect broken_by("bo", :rigger, db => db.names.put("ann", "Ann")) == ""
+  expect broken_by("bo", :engineer, db => db.names.put("ann", "Ann")).contains("name")
 }
 
-test "only a head rigger changes the pipes" (role: Role) {
-  pipe = Pipe {
-    name: "A",
-    depth: 1,
-    lines: [Line { position: -1, limit: 9 }, Line { position: 1, limit: 9 }],
-  }
+test "only a head rigger changes a pipe or a booking" (role: Role) {
+  expected = if role is :rigger { "" } else { "only a head rigger changes a pipe or a booking" }
+  expect broken_by("bo", role, db => db.pipes.put("second", uneven_pipe())) == expected
+  expect broken_by("bo", role, db => db.shows.put("tempest", Show { ..tempest(), team: ["bo"] }))
+    == expected
+}
 
-  expect is_allowed("bo", role, db => db.pipes.put("a", pipe)) == (role == :rigger)
+test "only a show's own company changes its pieces" (role: Role) {
+  lighter = Plan { ..plan_with(10), revision: 2 }
+  expect (broken_by_plan("ann", role, lighter) == "") == (role is :touring)
+  expect broken_by_plan("bo", role, lighter).contains("own company")
+}
+
+test "a change needs a later revision, with no signatures" {
+  signed = Plan { ..plan_with(10), revision: 2, rigger: signature_of("rae", revision: 2) }
+  for wrong in [plan_with(10), Plan { ..plan_with(90), revision: 0 }, signed] {
+    expect broken_by_plan("ann", :touring, wrong).contains("cancels")
+  }
+}
+
+test "people sign only in their own name and role" (seat: Seat, role: Role) {
+  signed = plan_with(90).signed(seat, signature_of("bo"))
+  expect (broken_by_plan("bo", role, signed) == "") == (seat.name == role.name)
+  expect broken_by_plan("cy", role, signed).contains("own name")
+}
+
+test "closed shows and past events never change" {
+  expect broken_by("rae", :rigger, db => db.events.remove(("tempest", "1")))
+    .contains("never change")
+  expect broken_by("rae", :rigger, db => db.shows.remove("old")).contains("never change")
+  expect broken_by("ann", :touring, db => db.save_plan("old", Plan { revision: 2 }))
+    .contains("never change")
+}
+
+test "two open shows never share a day" {
+  expect broken_by("rae", :rigger, db => db.shows.put("twin", tempest())).contains("share a day")
+}
+
+test "an open show's plan has the pipes as they are now" {
+  moved = Pipe { ..uneven_pipe(), depth: 9 }
+  expect broken_by("rae", :rigger, db => db.pipes.put("first", moved)).contains("as they are now")
+  expect broken_by("rae", :rigger, db => db.pipes.remove("first")).contains("as they are now")
+
+  forged = Plan { revision: 2, hangs: [loads.Hang { pipe_id: "first", pipe: moved, pieces: [] }] }
+  expect broken_by_plan("ann", :touring, forged).contains("as they are now")
 }

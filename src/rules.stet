@@ -1,0 +1,79 @@
+// What each rule in `State.rules` means. Most compare the State before a change with the one after.
+import server/private_rows { Private }
+import ./plan { Plan, Seat }
+import ./roles { Role }
+import ./state { State }
+
+// A show that has no row yet is like one with an empty plan.
+fn plan_in(row: Private<Plan>?) -> Plan {
+  stored = row else return Plan {}
+  stored.read(private_rows.read_as(stored.owner)) else never
+}
+
+// For claims, which can't give a plan away.
+pub spec fn holds(row: Private<Plan>?, plan: Plan) -> Bool { identical(plan_in(row), plan) }
+
+pub fn theater_is_unchanged(before: State, after: State) -> Bool {
+  after.pipes.all_changes(before.pipes, (_, _, _) => false)
+    and after.shows.all_changes(before.shows, (_, _, _) => false)
+}
+
+// A head rigger's change to a pipe reaches the plans that use it, but leaves their pieces alone.
+pub fn only_company_changes_pieces(before: State, after: State, user_id: Str, role: Role) -> Bool {
+  after.plans.all_changes(before.plans, (id, old_row, new_row) => {
+    is_company = role is :touring and before.shows.get(id) is some(show) and show.team.has(user_id)
+    is_company or plan_in(new_row).pieces_by_pipe() == plan_in(old_row).pieces_by_pipe()
+  })
+}
+
+// The revision only goes up, so a screen from before a change stays outdated for good.
+pub fn changes_cancel_signatures(before: State, after: State) -> Bool {
+  after.plans.all_changes(before.plans, (_, old_row, new_row) => {
+    (was, now) = (plan_in(old_row), plan_in(new_row))
+    if now.revision > was.revision {
+      not now.is_signed()
+    } else {
+      now.revision == was.revision and now.hangs == was.hangs
+    }
+  })
+}
+
+// Whether any signature that's new in this seat is the user's, and they have the role for it.
+pub fn is_signed_in_person(
+  before: State,
+  after: State,
+  seat: Seat,
+  user_id: Str,
+  has_role: Bool,
+) -> Bool {
+  after.plans.all_changes(before.plans, (_, old_row, new_row) => {
+    (was, now) = (plan_in(old_row).signature(seat), plan_in(new_row).signature(seat))
+    now is none or now == was or (has_role and now?.signer_id == user_id)
+  })
+}
+
+pub fn no_shows_clash(before: State, after: State) -> Bool {
+  after.shows.all_changes(before.shows, (id, _, new_show) => {
+    after.clash_with(id, new_show else return true) is none
+  })
+}
+
+pub fn record_is_kept(before: State, after: State) -> Bool {
+  after.events.all_old_rows(before.events, _ => false)
+    and after.shows.all_old_rows(before.shows, show => not show.is_closed)
+    and after.plans.all_changes(before.plans, (id, _, _) => before.shows.get(id)?.is_closed != true)
+}
+
+// A change to a pipe could leave any plan behind, so after one of those this looks at them all.
+pub fn plans_have_current_pipes(before: State, after: State) -> Bool {
+  if after.pipes.all_old_rows(before.pipes, _ => false) {
+    after.plans.all_changes(before.plans, (id, _, _) => has_current_pipes(after, id))
+  } else {
+    after.plans.all().keys().all(id => has_current_pipes(after, id))
+  }
+}
+
+fn has_current_pipes(db: State, show_id: Str) -> Bool {
+  db.shows.get(show_id)?.is_closed == true
+    or plan_in(db.plans.get(show_id)).hangs.all(hang => db.pipes.get(hang.pipe_id) == hang.pipe)
+}
