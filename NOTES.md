@@ -53,3 +53,4 @@ Anyone who can see an open show can comment on it. Only a head rigger sees email
 - Sending a plan back takes a reason and withdraws its signatures, even if it was cleared. The reason stays on the plan until the company asks again.
 - Nobody can sign after the load-out day. Changing a booking leaves its signatures.
 - Closing a show frees its days and can't be undone. Its record keeps the pipes as they were then.
+- A percentage is rounded down, or up if the line is over its limit, so it never contradicts the line's color.

@@ -23,3 +23,8 @@ h2, h3 { overflow-wrap: anywhere }
 .fields { display: grid; grid-template-columns: repeat(auto-fit, minmax(9rem, 1fr)); gap: 1rem; align-items: start }
 :root:has(:modal) { overflow: hidden }
 .two-lines { display: grid; padding-block: .35rem }
+
+/* Everything that shows a line's load takes its colors from one of these. */
+.strain-safe { --strain-mark: var(--success-mark); --strain-ink: var(--foreground); --strain-wash: var(--muted) }
+.strain-close { --strain-mark: var(--warning-mark); --strain-ink: var(--warning); --strain-wash: var(--warning-soft) }
+.strain-over { --strain-mark: var(--destructive); --strain-ink: var(--destructive); --strain-wash: var(--destructive-soft) }

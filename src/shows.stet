@@ -3,6 +3,8 @@ import time { Date }
 import server/backend { Now, User }
 import ../share/loads
 import ../share/loads { Hang }
+import ../share/readings
+import ../share/readings { Reading }
 import ./access
 import ./access { Action, Visit }
 import ./account
@@ -18,6 +20,7 @@ pub data ListedShow {
   load_out: Date,
   status: Status,
   weight: Int,
+  tightest: Reading?,
 }
 
 export query list(user: User, db: State, is_closed: Bool) -> List<ListedShow> {
@@ -34,6 +37,7 @@ fn listed(visit: Visit) -> ListedShow {
     load_out: show.load_out,
     status: plan.status(),
     weight: loads.total_weight(plan.hangs),
+    tightest: readings.tightest(plan.hangs),
   }
 }
 

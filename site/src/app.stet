@@ -5,6 +5,7 @@ import ./account_screen
 import ./people_screen
 import ./pipes_screen
 import ./reset_screens
+import ./show_screen
 import ./shows_screen
 import ./sign_in { SignInForm }
 

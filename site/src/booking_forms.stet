@@ -1,5 +1,6 @@
 // The head rigger's forms for booking a show.
 import editing { Draft }
+import router
 import text_search
 import widgets/combobox { MultiSelect, Option }
 import widgets/dialog
@@ -15,8 +16,8 @@ pub view NewBookingDialog(on.close) {
       edits={edit @draft}
       key={1}
       on.submit={
-        _ = await Server.bookings.add(form)
-        await on.close()
+        id = await Server.bookings.add(form)
+        router.push("/shows/{id}")
       }
     >
       <h2>"Book a show"</h2>

@@ -7,6 +7,7 @@ import ../../share/units { weight_text }
 import ../../src/account
 import ../../src/shows { ListedShow }
 import ./booking_forms { NewBookingDialog }
+import ./gauge { Usage }
 import ./layout { Shell }
 import ./status { StatusBadge, dates_text }
 
@@ -78,6 +79,7 @@ view ShowTable(listed: List<ListedShow>, is_closed: Bool) {
     data_table.column("show.title", "Show", cell_class: "wrap", also_shows: ["show.company"]),
     data_table.column("show.load_in", "Dates"),
     data_table.column("show.weight", "Weight hung"),
+    data_table.column("tightest", "Tightest line", has_data: false),
     data_table.column("show.status", "Status"),
   ]
   live table = data_table.table(
@@ -100,11 +102,12 @@ view ShowTable(listed: List<ListedShow>, is_closed: Bool) {
 view ShowCell(show: ListedShow, field: Str, is_closed: Bool) {
   match field {
     "show.title" => <div class="two-lines">
-      <b>{show.title}</b>
+      <a class="row-link" href="/shows/{show.id}"><b>{show.title}</b></a>
       <small class="muted">{show.company}</small>
     </div>
     "show.load_in" => "{dates_text(show.load_in, show.load_out)}"
     "show.weight" => "{weight_text(show.weight)}"
+    "tightest" => if show.tightest is some(reading) { <Usage reading={reading}/> }
     else => <StatusBadge status={show.status} is_closed={is_closed}/>
   }
 }

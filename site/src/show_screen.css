@@ -1,0 +1,2 @@
+.plan { min-width: 0 }
+.tightest { color: var(--strain-ink) }

@@ -1,0 +1,71 @@
+// These read back what a show's screen draws, and compare it with figures worked out by hand.
+import test_tabs { BrowserTab, css }
+import server/scenarios { TestClient }
+import ../share/arranging { Entry }
+import ./main { play }
+import ./people { invited }
+import ./pieces { Theater }
+import ./pipes { add_pipe }
+
+with scenarios, test_tabs
+
+pub fn open_show(person: TestClient, theater: Theater) -> BrowserTab {
+  person.open_tab("/shows/{theater.show_id}")
+}
+
+// First electric's lines carry 30, 10 + 14 and 42 kg. Cyc's carry 0, 2.5 and 2.501 kg.
+fn busy_theater() -> Theater {
+  theater = Theater()
+  cyc = add_pipe(theater.rigger, "Cyc", depth: 9)
+  cloth = Entry { name: "Cloth", kind: :drape, weight: 5.001, pipe_id: cyc, position: 1 }
+  theater.ann.send(Server.pieces.add(theater.show_id, [cloth]))
+  theater.hang("Sun", 56, 1.5)
+  theater.hang("Moon", 40, -3)
+  theater
+}
+
+test "each line's gauge has its load, and the totals agree" {
+  play(() => {
+    tab = busy_theater().rigger.open_tab("/")
+    expect tab.has_text(css("tbody tr"), "101.001 kg") and tab.texts(css(".usage")) == ["84%"]
+    tab.click("Tempest")
+    expect tab.texts(css(".gauge b")) == ["30 kg", "24 kg", "42 kg", "0 kg", "2.5 kg", "2.501 kg"]
+    expect tab.texts(css(".gauge.strain-close")) == ["Line 3 · 2 m SL 42 kg 84% of 50 kg"]
+    expect tab.attribute(css(".strain-close > .fill"), "style") == "width: 84%;"
+    expect tab.texts(css("article > .row"))
+      == ["First electric Close to a limit 2 pieces, 96 kg", "Cyc 1 piece, 5.001 kg"]
+    expect tab.texts(css(".stats > div")) == [
+      "Weight hung 101.001 kg in 3 pieces",
+      "Load on the lines 101.001 kg across 5 lines",
+      "Tightest line 84% First electric, line 3",
+    ]
+    expect tab.texts(css(".overhead a, .pill"))
+      == ["Cyc", "0%", "1%", "5%", "First electric", "30%", "12%", "84%"]
+
+    tab.click("Sun, 56 kg at 1.5 m SL")
+    expect tab.texts(css(".chosen p"))
+      == ["Sun at 1.5 m SL puts 14 kg on line 2 and 42 kg on line 3."]
+  })
+}
+
+test "a piece is drawn where it hangs between its lines" {
+  play(() => {
+    theater = Theater()
+    theater.hang("Moon", 40, -3)
+    theater.hang("Star", 1, -3)
+    tab = open_show(theater.rigger, theater)
+    lines = tab.bounding_boxes(css(".elevation > svg circle")).map(box => box.x + box.width / 2.0)
+    [moon, star] = tab.bounding_boxes(css(".piece")) else panic("there are two")
+    a_quarter_across = lines[0] + (lines[1] - lines[0]) / 4.0
+    expect lines[0] < lines[1] and (moon.x + moon.width / 2.0 - a_quarter_across).abs() < 1.0
+    expect not moon.overlaps(star)
+  })
+}
+
+test "another company is told only that it isn't on the show" {
+  play(() => {
+    tab = open_show(invited("bo").0, busy_theater())
+    expect tab.is_visible("There's no such show, or you aren't on it.")
+    expect not tab.received_text().contains("Tempest")
+  })
+}
