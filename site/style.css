@@ -1,7 +1,7 @@
 @import "stet/look";
 
 /* The blue of backstage work lights. It leaves green, amber and red free to say how a line is loaded. */
-@palette { color: #3452c7; gray: cool }
+@palette { color: #3452c7 }
 
 .account { height: auto; text-align: start; line-height: 1.2 }
 .account small { display: block; font-weight: 400 }

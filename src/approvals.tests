@@ -1,14 +1,16 @@
 import tasks
-import server/scenarios { TestClient, kill, start, wait }
+import test_tabs { BrowserTab, css }
+import server/scenarios { TestClient, becomes_true, kill, start, wait }
 import ../share/pipe { Line }
 import ../share/units { Weight }
 import ./account { signed_in }
+import ./history { story }
 import ./main { play }
 import ./people { invited }
 import ./pieces { Theater }
 import ./pipes { add_pipe, change_line }
 import ./roles { Role }
-import ./shows
+import ./shows { open_show }
 
 with scenarios
 
@@ -161,5 +163,112 @@ test "a plan can be signed until its load-out day is over everywhere" {
     signed_in("rigger").send(signing)
     wait(1h)
     expect signed_in("eli").send(signing) fails e and e.message.contains("dates have passed")
+  })
+}
+
+// ## Through the page
+
+fn comes_to_say(tab: BrowserTab, verdict: Str) -> Bool {
+  becomes_true(15s, () => tab.has_text(css(".verdict h2"), verdict))
+}
+
+test "a company watches its plan gather both signatures" with test_tabs {
+  play(() => {
+    (theater, (eli, _)) = (Theater(), invited("eli", :engineer))
+    theater.hang("Moon", 90, -4)
+    (company, rigger) = (open_show(theater.ann, theater), open_show(theater.rigger, theater))
+    expect not rigger.is_visible("Sign as head rigger")
+    company.click("Ask for signatures")
+    rigger.click("Sign as head rigger")
+    expect rigger.is_visible(
+      "It hangs 90 kg. The tightest is First electric, line 1, at 90% of its limit."
+    )
+    rigger.click("Sign it")
+    expect rigger.texts(css(".signatures p")) == ["Head rigger", "Not signed"]
+    expect comes_to_say(rigger, "Awaiting signatures")
+
+    engineer = eli.open_tab("/")
+    engineer.click("Tempest is waiting for your signature.")
+    expect engineer.texts(css(".strained li > *")) == ["First electric, line 1", "10 kg to spare"]
+    engineer.click("Sign as engineer")
+    engineer.click("Sign it")
+    expect comes_to_say(company, "Cleared to lift")
+
+    change_line(theater.rigger, theater.pipe_id, 0, Line { position: -4, limit: 85 })
+    expect comes_to_say(company, "Over a limit") and comes_to_say(rigger, "Over a limit")
+    expect company.texts(css(".signatures p")) == ["Not signed", "Not signed"]
+    expect company.is_visible("5 kg over") and not rigger.is_visible("Sign as head rigger")
+  })
+}
+
+test "a plan that changes while the rigger is confirming isn't signed" with test_tabs {
+  play(() => {
+    theater = asking_for(10)
+    tab = open_show(theater.rigger, theater)
+    tab.click("Sign as head rigger")
+    theater.hang("Sun", 50, 0)
+    sees_the_draft = each(false, true)
+    if sees_the_draft {
+      wait(10s)
+      expect tab.has_text(css("body"), "This page changed before you could answer")
+      ask(theater)
+      tab.click("Sign as head rigger")
+    } else {
+      ask(theater)
+      wait(each(0s, 10s))
+    }
+
+    // The page can't tell whether they've noticed the change, so it stops their first answer.
+    tab.click("Sign it")
+    expect tab.has_text(css("body"), "has changed since")
+    expect signers(theater).is_empty()
+    tab.click("Sign as head rigger")
+    expect tab.is_visible("Sign revision 3 of Tempest?")
+    tab.click("Sign it")
+    expect comes_to_say(tab, "Cleared to lift")
+  })
+}
+
+test "a signature that a change overtakes is refused" with test_tabs {
+  play(() => {
+    theater = asking_for(10)
+    tab = open_show(theater.rigger, theater)
+    tab.click("Sign as head rigger")
+    tab.set_network(:late_request(5s))
+    tab.click("Sign it")
+    theater.hang("Sun", 50, 0)
+    ask(theater)
+    expect becomes_true(20s, () => tab.has_text(css("body"), "Look it over again before you sign."))
+    wait(1m)
+    expect signers(theater).is_empty()
+  })
+}
+
+test "a signature is recorded once, whatever the network does" with test_tabs {
+  play(() => {
+    theater = asking_for(10)
+    tab = open_show(theater.rigger, theater)
+    tab.click("Sign as head rigger")
+    tab.set_network(each(:lost_request(1), :lost_reply(1), :repeat(5s)))
+    tab.click("Sign it")
+    wait(45s)
+    expect comes_to_say(tab, "Cleared to lift") and not tab.has_text(css("body"), "already")
+    expect story(theater).count(it => it.kind is :signature) == 1
+  })
+}
+
+test "the reason for sending a plan back stays in view until the company asks again"
+    with test_tabs {
+  play(() => {
+    theater = asking_for(10)
+    rigger = open_show(theater.rigger, theater)
+    rigger.click("Send back")
+    rigger.type("What has to change?", "Add the cable.")
+    rigger.click("Send it back")
+    theater.hang("Cable", 5, 0)
+    company = open_show(theater.ann, theater)
+    expect company.texts(css(".verdict blockquote")) == ["Add the cable."]
+    company.click("Ask for signatures")
+    expect company.count(css(".verdict blockquote")) == 0
   })
 }

@@ -21,13 +21,16 @@ pub data ListedShow {
   status: Status,
   weight: Int,
   tightest: Reading?,
+  is_mine_to_sign: Bool,
 }
 
-export query list(user: User, db: State, is_closed: Bool) -> List<ListedShow> {
-  access.visits(db, user, is_closed).map(listed).sorted_by(it => it.load_in)
+export query list(user: User, db: State, now: Now, is_closed: Bool) -> List<ListedShow> {
+  access.visits(db, user, is_closed)
+    .map(visit => listed(user, visit, now))
+    .sorted_by(it => it.load_in)
 }
 
-fn listed(visit: Visit) -> ListedShow {
+fn listed(user: User, visit: Visit, now: Moment) -> ListedShow {
   (show, plan) = (visit.show, visit.plan)
   ListedShow {
     id: visit.id,
@@ -38,6 +41,7 @@ fn listed(visit: Visit) -> ListedShow {
     status: plan.status(),
     weight: loads.total_weight(plan.hangs),
     tightest: readings.tightest(plan.hangs),
+    is_mine_to_sign: may_sign(user, visit, now),
   }
 }
 

@@ -1,7 +1,7 @@
 .overhead { display: grid; grid-template-columns: fit-content(9rem) 1fr; gap: .15rem .75rem; align-items: center; margin: 0; padding: 1rem 1.25rem; border-radius: calc(var(--radius) * 1.5); background: radial-gradient(120% 110% at 58% 115%, #26357a, #0f1428 70%); print-color-adjust: exact }
 a { overflow: hidden; color: #dfe5ff; font-size: .8rem; text-decoration: none; text-overflow: ellipsis; white-space: nowrap }
 a:hover { text-decoration: underline }
-.edge { grid-column: -2; color: #a3aede; font-size: .68rem; letter-spacing: .09em; text-align: center; text-transform: uppercase }
+.edge { max-width: none; margin: 0; grid-column: -2; color: #a3aede; font-size: .68rem; letter-spacing: .09em; text-align: center; text-transform: uppercase }
 .front { display: flex; justify-content: space-between; margin-top: .4rem; padding-top: .5rem; border-top: 1px dashed #56629e }
 
 .track { position: relative; height: 2.1rem; isolation: isolate }

@@ -1,2 +1,8 @@
 .plan { min-width: 0 }
 .tightest { color: var(--strain-ink) }
+.show { display: grid; gap: 1.5rem; align-items: start }
+
+@media screen and (width >= 64rem) {
+  .show { grid-template-columns: 1fr 21rem }
+  aside { position: sticky; top: 4.5rem; order: 1; max-height: calc(100dvh - 5.5rem); overflow-y: auto }
+}

@@ -7,6 +7,7 @@ import ./hang_chart { HangChart }
 import ./layout { Shell }
 import ./overhead { Overhead }
 import ./scale { Scale }
+import ./sign_off { SignOff }
 import ./status { dates_text }
 
 view ShowScreen(id: Text) at "/shows/{id}" in Shell {
@@ -23,6 +24,7 @@ view ShowScreen(id: Text) at "/shows/{id}" in Shell {
     </hgroup>
   </header>
   <div class="show">
+    <aside><SignOff show={@show}/></aside>
     <div class="plan stack">
       if @show.hangs.is_empty() {
         <p class="empty">"Nothing has been hung yet. Each line's load will be drawn here."</p>

@@ -28,6 +28,12 @@ view ShowsScreen(edit closed: Bool = false) at "/" in Shell {
       </button>
     }
   </header>
+  for show in @listed if show.is_mine_to_sign {
+    <p class="alert primary">
+      <Icon name={icons.signature}/>
+      <a href="/shows/{show.id}">"{show.title} is waiting for your signature."</a>
+    </p>
+  }
   <tabs.Tabs
     id="shows"
     aria-label="Which shows"

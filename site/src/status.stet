@@ -1,7 +1,8 @@
 // How a show's standing is worded and colored.
+import icons
 import locale
 import time { Date }
-import ../../src/plan { Status }
+import ../../src/plan { Seat, Status }
 
 pub table status_title(status: Status) -> Str {
   :draft      => "Draft"
@@ -17,6 +18,19 @@ pub table status_tone(status: Status) -> Literal {
   :sent_back  => "warning"
   :waiting    => "primary"
   :cleared    => "success"
+}
+
+pub table status_icon(status: Status) -> icons.Drawing {
+  :draft      => icons.pencil_ruler
+  :over_limit => icons.octagon_x
+  :sent_back  => icons.undo_2
+  :waiting    => icons.hourglass
+  :cleared    => icons.circle_check
+}
+
+pub table seat_title(seat: Seat) -> Str {
+  :rigger   => "Head rigger"
+  :engineer => "Engineer"
 }
 
 pub view StatusBadge(status: Status, is_closed: Bool) {

@@ -1,0 +1,141 @@
+// Whether a show may lift, who has signed for that, and what this person can do next.
+import calls
+import icons { Icon }
+import locale
+import widgets/dialog
+import ../../share/loads
+import ../../share/readings
+import ../../share/strain { close_percent }
+import ../../share/units { weight_text }
+import ../../src/approvals { Revision }
+import ../../src/shows { Overview, SignatureLine }
+import ./layout { FormButtons }
+import ./status { seat_title, status_icon, status_title, status_tone }
+
+pub view SignOff(show: Overview) {
+  <div class="card stack sign-off" tabindex="-1">
+    <Verdict show={show}/>
+    <StrainedLines show={show}/>
+    <ul class="signatures" aria-label="Signatures">
+      for line in show.signatures { <SignatureRow line={line}/> }
+    </ul>
+    <Decisions show={show}/>
+  </div>
+}
+
+view Verdict(show: Overview) {
+  live tone: Literal = if show.is_closed { "neutral" } else { status_tone(show.status) }
+
+  <div class="verdict tone-{@tone}" role="status">
+    if show.is_closed {
+      <h2><Icon name={icons.archive}/>"Closed"</h2>
+      <p>"This is the record of the plan as it stood. It doesn't clear anything to lift."</p>
+    } else {
+      <h2><Icon name={status_icon(show.status)}/>{status_title(show.status)}</h2>
+      <p>{explanation(show)}</p>
+      if show.is_past {
+        <p><b>"This show's dates have passed. A head rigger should close it or change them."</b></p>
+      }
+    }
+    if show.objection is some(reason) { <blockquote>{reason}</blockquote> }
+  </div>
+}
+
+fn explanation(show: Overview) -> Text {
+  match show.status {
+    :draft => "Don't lift yet. The company asks for signatures once everything is on the plan."
+    :over_limit => "Don't lift. Nobody can sign until every line is within its limit."
+    :sent_back => "Don't lift. The company has to deal with this, and then ask again."
+    :waiting => "Don't lift yet. The company has asked for revision {show.revision} to be signed."
+    :cleared => "Revision {show.revision} may go up exactly as it's drawn. Any change cancels this."
+  }
+}
+
+view StrainedLines(show: Overview) {
+  live strained = readings.of_plan(show.hangs).filter(it => it.strain() is not :safe)
+
+  if not @strained.is_empty() {
+    <ul class="strained" aria-label="Lines to look at">
+      for reading in @strained.sorted_by(it => it.strain() is :close) key reading.title() {
+        <li class="strain-{reading.strain().name}">
+          <span>{reading.title()}</span><b>{reading.margin_text()}</b>
+        </li>
+      }
+    </ul>
+  }
+}
+
+view SignatureRow(line: SignatureLine) {
+  <li>
+    if line.signed is some(signed) {
+      <p class="ink">{signed.name}</p>
+      <small>"{seat_title(line.seat)} · {locale.date_time(signed.at)}"</small>
+    } else {
+      <p class="muted">
+        if line.is_needed {
+          "Not signed"
+        } else {
+          "Not needed while every line is under {close_percent}%"
+        }
+      </p>
+      <small>{seat_title(line.seat)}</small>
+    }
+  </li>
+}
+
+view Decisions(show: Overview) {
+  live decision = calls.deciding_on(Revision { show_id: show.id, number: show.revision })
+  live may_ask =
+    show.allowed.has(:draft) and not show.hangs.is_empty() and show.status is :draft | :sent_back
+  var is_sending_back = false
+
+  action sign() {
+    skip if running
+
+    // The signature is for the revision that the question names, whatever happens while it's open.
+    seen = @decision.seen
+    question = "Sign revision {seen.value.number} of {show.booking.title}?"
+    if await dialog.confirm(question, detail: summary(show), accept: "Sign it") {
+      await Server.approvals.sign(seen)
+    }
+  }
+
+  if @may_ask {
+    <button class="primary" on.click={await Server.approvals.request(@decision.seen)}>
+      <Icon name={icons.send}/>"Ask for signatures"
+    </button>
+  }
+  if show.signatures.first_where(it => it.may_sign) is some(line) {
+    <button class="primary" on.click={sign()}>
+      <Icon name={icons.signature}/>"Sign as {seat_title(line.seat).lower_ascii()}"
+    </button>
+  }
+  if show.allowed.has(:review) and show.is_submitted {
+    <button on.click={@is_sending_back = true}><Icon name={icons.undo_2}/>"Send back"</button>
+  }
+  if @is_sending_back {
+    <SendBackDialog show_id={show.id} on.close={@is_sending_back = false}/>
+  }
+}
+
+fn summary(show: Overview) -> Text {
+  weight = weight_text(loads.total_weight(show.hangs))
+  line = readings.tightest(show.hangs) else return ""
+  "It hangs {weight}. The tightest is {line.title()}, at {line.percent_text()} of its limit."
+}
+
+view SendBackDialog(show_id: Text, on.close) {
+  <dialog.Dialog aria-label="Sending back" on.close={on.close()}>
+    <form
+      on.submit={
+        await Server.approvals.send_back(show_id, form)
+        await on.close()
+      }
+    >
+      <h2>"Send this plan back"</h2>
+      <label>"What has to change?" <textarea name="reason" rows="3" required></textarea></label>
+      <p class="muted">"This withdraws any signatures, and the company has to ask again."</p>
+      <FormButtons accept="Send it back" on.close={on.close()}/>
+    </form>
+  </dialog.Dialog>
+}
