@@ -28,3 +28,4 @@ h2, h3 { overflow-wrap: anywhere }
 .strain-safe { --strain-mark: var(--success-mark); --strain-ink: var(--foreground); --strain-wash: var(--muted) }
 .strain-close { --strain-mark: var(--warning-mark); --strain-ink: var(--warning); --strain-wash: var(--warning-soft) }
 .strain-over { --strain-mark: var(--destructive); --strain-ink: var(--destructive); --strain-wash: var(--destructive-soft) }
+dialog.roomy { width: 42rem }

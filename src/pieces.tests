@@ -1,14 +1,16 @@
 import tasks
-import server/scenarios { TestClient, anonymous }
+import test_tabs { css }
+import server/scenarios { TestClient, anonymous, wait }
 import ../share/pipe { Line }
 import ../share/units { Position, Weight }
 import ./account { signed_in }
+import ./approvals { asking_for, sign_as }
 import ./bookings { book }
 import ./main { play }
 import ./people { invited }
 import ./pipes { add_pipe, change_line, listed_pipe }
 import ./roles { Role }
-import ./shows { Overview }
+import ./shows { Overview, open_show }
 
 // A theater with one pipe, First electric, and one show, Tempest. Ann is from its company. The
 // pipe's lines are at -4, 0 and 2 m, and their limits are 100, 200 and 50 kg.
@@ -131,5 +133,55 @@ test "a plan follows its pipe, which can't be taken out from over a piece" with 
       and e.message.starts_with("Tempest would have a piece beyond the outer lines.")
     expect rigger.send(Server.pipes.remove(Seen.of(listed_pipe(rigger, id)))) fails e
       and e.message.starts_with("Tempest uses this pipe.")
+  })
+}
+
+// ## Through the page
+
+test "a row of lights is previewed, and hung once though the reply is lost"
+    with scenarios, test_tabs {
+  play(() => {
+    theater = Theater()
+    tab = open_show(theater.ann, theater)
+    tab.click("Hang a piece")
+    tab.type("Name", "Spot")
+    tab.type("Weight (kg)", "0")
+    tab.type("Pipe", "First electric")
+    tab.type("Position (m)", "-3")
+    tab.click("Hang it")
+    expect tab.is_visible("Enter a weight above 0, up to 100,000 kg.")
+
+    tab.type("Weight (kg)", "8")
+    tab.type("How many", "3")
+    tab.type("Spacing (m)", "3")
+    expect tab.has_text(css("dialog"), "has to hang between its outer lines")
+    tab.type("Spacing (m)", "2")
+    expect tab.texts(css(".preview .gauge b")) == ["8 kg", "12 kg", "4 kg"]
+
+    tab.set_network(:lost_reply(1))
+    tab.click("Hang it")
+    wait(45s)
+    expect tab.texts(css(".gauge b")) == ["8 kg", "12 kg", "4 kg"] and tab.count(css(".piece")) == 3
+  })
+}
+
+test "a company is warned before it edits a signed plan, and then takes the piece down"
+    with scenarios, test_tabs {
+  play(() => {
+    theater = asking_for(10)
+    sign_as(theater.rigger, theater)
+    tab = open_show(theater.ann, theater)
+    tab.click("Moon, 10 kg at 4 m SR")
+    tab.click("Edit Moon")
+    expect tab.is_visible("This cancels the signature of Head rigger.")
+    tab.type("Weight (kg)", "12.5")
+    expect tab.texts(css(".preview .gauge b")) == ["12.5 kg", "0 kg", "0 kg"]
+    tab.click("Save")
+    expect tab.texts(css(".verdict h2")) == ["Draft"]
+
+    tab.click("Edit Moon")
+    tab.click("Take down")
+    tab.click("Take it down")
+    expect tab.has_text(css(".empty"), "Nothing has been hung yet.")
   })
 }

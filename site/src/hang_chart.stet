@@ -9,7 +9,7 @@ import ./elevation { Elevation }
 import ./gauge { Gauge }
 import ./scale { Scale }
 
-pub view HangChart(hang: Hang, scale: Scale) {
+pub view HangChart(hang: Hang, scale: Scale, may_change: Bool, on.edit: Text) {
   var chosen_id = ""
   live gauges = readings.of_hang(hang)
   live tiers = assign_tiers(hang.pieces, scale)
@@ -33,7 +33,14 @@ pub view HangChart(hang: Hang, scale: Scale) {
       </div>
     </Elevation>
     if hang.pieces.first_where(it => it.id == @chosen_id) is some(piece) {
-      <div class="chosen row"><Shares hang={hang} piece={piece}/></div>
+      <div class="chosen row">
+        <Shares hang={hang} piece={piece}/>
+        if may_change {
+          <button class="small" aria-label="Edit {piece.name}" on.click={on.edit(piece.id)}>
+            "Edit"
+          </button>
+        }
+      </div>
     }
   </article>
 }

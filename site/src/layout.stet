@@ -97,9 +97,10 @@ pub view Field(label: Str, hint: Str = "", ...input) {
 }
 
 // The buttons at the foot of a form that's in a dialog.
-pub view FormButtons(accept: Str, on.close) {
+pub view FormButtons(accept: Str, on.close, children: view()) {
   <footer>
     <button class="primary">{accept}</button>
     <button type="button" on.click={on.close()}>"Cancel"</button>
+    children()
   </footer>
 }

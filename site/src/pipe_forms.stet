@@ -50,6 +50,9 @@ pub view PipeEditor(listed: ListedPipe, on.close) {
     >
       <h2>"Edit {listed.pipe.name}"</h2>
       <PipeFields pipe={edit @draft}/>
+      <p class="alert warning">
+        "A change cancels the signatures of every open show that uses this pipe."
+      </p>
       <FormButtons accept="Save" on.close={on.close()}/>
     </form>
   </dialog.Dialog>

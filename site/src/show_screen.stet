@@ -1,18 +1,27 @@
 // One show's plan: what hangs where, what that does to each line, and who has signed.
+import icons { Icon }
+import ../../share/arranging
 import ../../share/loads
 import ../../share/readings
 import ../../share/units { weight_text }
+import ../../src/pipes
 import ../../src/shows { Overview }
 import ./hang_chart { HangChart }
 import ./layout { Shell }
 import ./overhead { Overhead }
+import ./piece_forms { NewPieceDialog, PieceEditor }
 import ./scale { Scale }
 import ./sign_off { SignOff }
 import ./status { dates_text }
 
+// The dialog that's open. A piece goes by its id.
+type Form = new_piece | piece(Text)
+
 view ShowScreen(id: Text) at "/shows/{id}" in Shell {
   live show = await Server.shows.overview(id)
+  live rig = await Server.pipes.list()
   live booking = @show.booking
+  var open: Form? = none
 
   <title>{@booking.title}</title>
   <header>
@@ -22,6 +31,13 @@ view ShowScreen(id: Text) at "/shows/{id}" in Shell {
         "{@booking.company} · {dates_text(@booking.load_in, @booking.load_out)} · Revision {@show.revision}"
       </p>
     </hgroup>
+    <div class="row tools">
+      if @show.allowed.has(:draft) {
+        <button class.primary={@show.hangs.is_empty()} on.click={@open = :new_piece}>
+          <Icon name={icons.plus}/>"Hang a piece"
+        </button>
+      }
+    </div>
   </header>
   <div class="show">
     <aside><SignOff show={@show}/></aside>
@@ -30,10 +46,19 @@ view ShowScreen(id: Text) at "/shows/{id}" in Shell {
         <p class="empty">"Nothing has been hung yet. Each line's load will be drawn here."</p>
       } else {
         <Totals show={@show}/>
-        <Drawings show={@show}/>
+        <Drawings show={@show} on.edit={@open = :piece(value)}/>
       }
     </div>
   </div>
+  match @open {
+    none => {}
+    some(:new_piece) => <NewPieceDialog show={@show} rig={@rig} on.close={@open = none}/>
+    some(:piece(piece_id)) => {
+      if arranging.all_placed(@show.hangs).first_where(it => it.id == piece_id) is some(placed) {
+        <PieceEditor show={@show} rig={@rig} placed={placed} on.close={@open = none}/>
+      }
+    }
+  }
 }
 
 view Totals(show: Overview) {
@@ -60,9 +85,16 @@ view Totals(show: Overview) {
   </dl>
 }
 
-view Drawings(show: Overview) {
+view Drawings(show: Overview, on.edit: Text) {
   live scale = Scale(show.hangs.map(hang => hang.pipe))
 
   <Overhead hangs={show.hangs} scale={@scale}/>
-  for hang in show.hangs { <HangChart hang={hang} scale={@scale}/> }
+  for hang in show.hangs {
+    <HangChart
+      hang={hang}
+      scale={@scale}
+      may_change={show.allowed.has(:draft)}
+      on.edit={on.edit(value)}
+    />
+  }
 }
