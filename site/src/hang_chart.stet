@@ -1,41 +1,62 @@
 // One pipe, with the load on each of its lines and the pieces that hang from it.
+import calls { Edit }
 import icons { Icon }
 import ../../share/loads
 import ../../share/loads { Hang, Kind, Piece }
 import ../../share/readings
 import ../../share/strain
 import ../../share/units { position_text, weight_text }
+import ../../src/pieces
+import ../../src/shows { Overview }
 import ./elevation { Elevation }
 import ./gauge { Gauge }
+import ./preview { canceling }
 import ./scale { Scale }
+import ./sliding { Move, slider }
 
-pub view HangChart(hang: Hang, scale: Scale, may_change: Bool, on.edit: Text) {
+pub view HangChart(show: Overview, saved: Hang, scale: Scale, on.edit: Text) {
   var chosen_id = ""
-  live gauges = readings.of_hang(hang)
-  live tiers = assign_tiers(hang.pieces, scale)
+  live may_change = show.allowed.has(:draft)
+  live slide = slider(saved, @may_change)
+  live hang = @slide.hang
+  live gauges = readings.of_hang(@hang)
+  live tiers = assign_tiers(saved.pieces, scale)
 
-  <article class="card stack" id="pipe-{hang.pipe_id}" aria-label={hang.pipe.name}>
-    <Heading hang={hang}/>
-    <Elevation pipe={hang.pipe} scale={scale}>
+  <article
+    class="card stack"
+    class.movable={@may_change}
+    id="pipe-{saved.pipe_id}"
+    aria-label={saved.pipe.name}
+  >
+    <Heading hang={@hang}/>
+    <Elevation pipe={saved.pipe} scale={scale}>
       view label(i, _) {
         if @gauges.get(i) is some(reading) { <Gauge reading={reading}/> }
       }
       <div class="pieces" style.--tiers="{(@tiers.values().max() else 0) + 1}">
-        for piece in hang.pieces {
+        for piece in @hang.pieces {
           <PieceButton
             piece={piece}
             style.left="{scale.across(piece.position)}%"
             style.--tier="{@tiers.get(piece.id) else 0}"
             aria-pressed={piece.id == @chosen_id}
             on.click={@chosen_id = piece.id}
+            on.pointerdown={@slide.grab(piece, event.client_x)}
+            on.pointermove={@slide.drag(event.client_x, scale.meters_in(piece_width) / event.width)}
+            on.pointerup={@slide.let_go()}
+            on.pointercancel={@slide.let_go()}
+            on.keydown.left.prevent={@slide.nudge(piece, -1)}
+            on.keydown.right.prevent={@slide.nudge(piece, 1)}
           />
         }
       </div>
     </Elevation>
-    if hang.pieces.first_where(it => it.id == @chosen_id) is some(piece) {
+    if @slide.move is some(move) {
+      <UnsavedMove show={show} move={move} on.end={@slide.put_back()}/>
+    } else if saved.pieces.first_where(it => it.id == @chosen_id) is some(piece) {
       <div class="chosen row">
-        <Shares hang={hang} piece={piece}/>
-        if may_change {
+        <Shares hang={saved} piece={piece}/>
+        if @may_change {
           <button class="small" aria-label="Edit {piece.name}" on.click={on.edit(piece.id)}>
             "Edit"
           </button>
@@ -43,6 +64,22 @@ pub view HangChart(hang: Hang, scale: Scale, may_change: Bool, on.edit: Text) {
       </div>
     }
   </article>
+}
+
+view UnsavedMove(show: Overview, move: Move, on.end) {
+  fn save() {
+    _ = await Server.pieces.update(show.id, move.from.id, Edit.of(move.from.entry, move.entry()))
+    await on.end()
+  }
+
+  <div class="chosen unsaved row">
+    <p role="status">
+      <b>"Not saved. "</b>
+      "You're trying {move.from.entry.name} at {position_text(move.to)}. {canceling(show) else ""}"
+    </p>
+    <button class="small primary" on.click={await save()}>"Move it here"</button>
+    <button class="small" on.click={on.end()}>"Put it back"</button>
+  </div>
 }
 
 view Heading(hang: Hang) {

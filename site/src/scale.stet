@@ -18,3 +18,6 @@ pub fn Scale.new(pipes: [Pipe]) -> Scale {
 pub fn Scale.across(self, position: Meters) -> F64 {
   (5_000.0 + 5_000.0 * F64(position) / @reach).round() / 100.0
 }
+
+// How many meters of the stage this percentage of the drawing's width stands for.
+pub fn Scale.meters_in(self, percent: F64) -> F64 { percent * @reach / 50.0 }

@@ -89,12 +89,11 @@ view Drawings(show: Overview, on.edit: Text) {
   live scale = Scale(show.hangs.map(hang => hang.pipe))
 
   <Overhead hangs={show.hangs} scale={@scale}/>
+  <p class="muted hint">
+    "Choose a piece to see how its weight divides."
+    if show.allowed.has(:draft) { " Drag it, or use the arrow keys, to try it somewhere else." }
+  </p>
   for hang in show.hangs {
-    <HangChart
-      hang={hang}
-      scale={@scale}
-      may_change={show.allowed.has(:draft)}
-      on.edit={on.edit(value)}
-    />
+    <HangChart show={show} saved={hang} scale={@scale} on.edit={on.edit(value)}/>
   }
 }
