@@ -1,5 +1,5 @@
 // These read back what a show's screen draws, and compare it with figures worked out by hand.
-import test_tabs { BrowserTab, css }
+import test_tabs { BrowserTab, css, in_row, role }
 import server/scenarios { TestClient }
 import ../share/arranging { Entry }
 import ./main { play }
@@ -99,5 +99,39 @@ test "a piece follows its company's pointer, but a signer's drawing is always th
     tab.point_at(css(".pieces"), tab.bounding_box(css(".pieces")).width / 2.0, 20.0)
     tab.pointer_up()
     expect tab.texts(css(".gauge b"))[1] == if is_company { "40 kg" } else { "10 kg" }
+  })
+}
+
+test "the lines are listed with their margins, and sort by how much of their limit they use" {
+  play(() => {
+    theater = busy_theater()
+    tab = open_show(theater.rigger, theater)
+    tab.click("Lines")
+    tab.click("Used")
+    expect tab.texts(css("tbody tr")) == [
+      "Cyc, line 1 0 kg 100 kg 100 kg to spare 0%",
+      "Cyc, line 2 2.5 kg 200 kg 197.5 kg to spare 1%",
+      "Cyc, line 3 2.501 kg 50 kg 47.499 kg to spare 5%",
+      "First electric, line 2 24 kg 200 kg 176 kg to spare 12%",
+      "First electric, line 1 30 kg 100 kg 70 kg to spare 30%",
+      "First electric, line 3 42 kg 50 kg 8 kg to spare 84%",
+    ]
+  })
+}
+
+test "the pieces are listed along each pipe, and several can be taken down at once" {
+  play(() => {
+    theater = busy_theater()
+    tab = open_show(theater.ann, theater)
+    tab.click("Pieces")
+    expect tab.texts(css("tbody tr")) == [
+      "Moon Light 40 kg First electric 3 m SR",
+      "Sun Light 56 kg First electric 1.5 m SL",
+      "Cloth Drape 5.001 kg Cyc 1 m SL",
+    ]
+    for name in ["Moon", "Cloth"] { tab.click(in_row(name, role(:checkbox))) }
+    tab.click("Take down selected")
+    tab.click("Take down")
+    expect tab.texts(css("tbody tr")) == ["Sun Light 56 kg First electric 1.5 m SL"]
   })
 }

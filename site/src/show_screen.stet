@@ -1,5 +1,6 @@
 // One show's plan: what hangs where, what that does to each line, and who has signed.
 import icons { Icon }
+import widgets/tabs
 import ../../share/arranging
 import ../../share/loads
 import ../../share/readings
@@ -10,14 +11,21 @@ import ./hang_chart { HangChart }
 import ./layout { Shell }
 import ./overhead { Overhead }
 import ./piece_forms { NewPieceDialog, PieceEditor }
+import ./plan_tables { LineTable, PieceTable }
 import ./scale { Scale }
 import ./sign_off { SignOff }
 import ./status { dates_text }
 
+table Tab | title: Str {
+  loads   | "Loads"
+  pieces  | "Pieces"
+  lines   | "Lines"
+}
+
 // The dialog that's open. A piece goes by its id.
 type Form = new_piece | piece(Text)
 
-view ShowScreen(id: Text) at "/shows/{id}" in Shell {
+view ShowScreen(id: Text, edit tab: Tab = :loads) at "/shows/{id}" in Shell {
   live show = await Server.shows.overview(id)
   live rig = await Server.pipes.list()
   live booking = @show.booking
@@ -42,12 +50,19 @@ view ShowScreen(id: Text) at "/shows/{id}" in Shell {
   <div class="show">
     <aside><SignOff show={@show}/></aside>
     <div class="plan stack">
-      if @show.hangs.is_empty() {
-        <p class="empty">"Nothing has been hung yet. Each line's load will be drawn here."</p>
-      } else {
-        <Totals show={@show}/>
-        <Drawings show={@show} on.edit={@open = :piece(value)}/>
-      }
+      if not @show.hangs.is_empty() { <Totals show={@show}/> }
+      <tabs.Tabs
+        id="plan"
+        aria-label="Views of the plan"
+        items={Tab.all}
+        selected={@tab}
+        on.select={@tab = value}
+      >
+        view label(item) { {item.title} }
+      </tabs.Tabs>
+      <tabs.Panel id="plan" class="stack">
+        <TabContent show={@show} tab={@tab} on.edit={@open = :piece(value)}/>
+      </tabs.Panel>
     </div>
   </div>
   match @open {
@@ -58,6 +73,17 @@ view ShowScreen(id: Text) at "/shows/{id}" in Shell {
         <PieceEditor show={@show} rig={@rig} placed={placed} on.close={@open = none}/>
       }
     }
+  }
+}
+
+view TabContent(show: Overview, tab: Tab, on.edit: Text) {
+  match tab {
+    _ if show.hangs.is_empty() => <p class="empty">
+      "Nothing has been hung yet. Each line's load will be drawn here."
+    </p>
+    :loads => <Drawings show={show} on.edit={on.edit(value)}/>
+    :pieces => <PieceTable show={show} on.edit={on.edit(value)}/>
+    :lines => <LineTable show={show}/>
   }
 }
 
