@@ -1,4 +1,5 @@
 import calls { Edit, Seen }
+import test_tabs { css }
 import server/scenarios
 import ../share/pipe { Line }
 import ./approvals { ask, asking_for, sign_as }
@@ -7,6 +8,7 @@ import ./main { play }
 import ./people { invited }
 import ./pieces { Theater }
 import ./pipes { change_line, listed_pipe }
+import ./shows { open_show }
 
 with scenarios
 
@@ -68,5 +70,23 @@ test "a closed show frees its days and its pipes, and its record stays as it was
     rigger.send(Server.pipes.remove(Seen.of(listed_pipe(rigger, theater.pipe_id))))
     _ = book(rigger, "Carmen", [])
     expect theater.overview() == record
+  })
+}
+
+test "the house crew reads the history, and adds a comment" with test_tabs {
+  play(() => {
+    theater = asking_for(10)
+    sign_as(theater.rigger, theater)
+    theater.hang("Sun", 5, 0)
+    tab = open_show(invited("sam", :crew).0, theater)
+    tab.click("History")
+    tab.type("Your comment", "Is the sun new?")
+    tab.click("Comment")
+    expect tab.texts(css(".history p"))[..4] == [
+      "sam commented",
+      "Is the sun new?",
+      "ann hung Sun (5 kg, First electric, center)",
+      "This canceled Head rigger's signature.",
+    ]
   })
 }

@@ -8,6 +8,7 @@ import ../../share/units { weight_text }
 import ../../src/pipes
 import ../../src/shows { Overview }
 import ./hang_chart { HangChart }
+import ./history_list { HistoryList }
 import ./layout { Shell }
 import ./overhead { Overhead }
 import ./piece_forms { NewPieceDialog, PieceEditor }
@@ -20,6 +21,7 @@ table Tab | title: Str {
   loads   | "Loads"
   pieces  | "Pieces"
   lines   | "Lines"
+  history | "History"
 }
 
 // The dialog that's open. A piece goes by its id.
@@ -78,6 +80,7 @@ view ShowScreen(id: Text, edit tab: Tab = :loads) at "/shows/{id}" in Shell {
 
 view TabContent(show: Overview, tab: Tab, on.edit: Text) {
   match tab {
+    :history => <HistoryList show_id={show.id} may_comment={show.allowed.has(:comment)}/>
     _ if show.hangs.is_empty() => <p class="empty">
       "Nothing has been hung yet. Each line's load will be drawn here."
     </p>

@@ -1,0 +1,73 @@
+// What has happened to a show, newest first, with a box for comments.
+import icons { Icon }
+import locale
+import ../../src/history
+import ../../src/show { Event, EventKind }
+
+pub view HistoryList(show_id: Text, may_comment: Bool) {
+  var before = ""
+  live found = Server.history.page(show_id, @before)
+
+  if may_comment {
+    <form
+      class="row"
+      on.submit={
+        await Server.history.comment(show_id, form)
+        form.reset()
+        @before = ""
+      }
+    >
+      <div class="grow">
+        <textarea
+          name="text"
+          rows="1"
+          aria-label="Your comment"
+          placeholder="Ask a question, or leave a note"
+          required
+        ></textarea>
+      </div>
+      <button>"Comment"</button>
+    </form>
+  }
+  if @found is some(found) {
+    <ol class="history">
+      for listed in found.events { <EventRow happened={listed.event}/> }
+    </ol>
+    <div class="row">
+      if not @before.is_empty() { <button on.click={@before = ""}>"Newest"</button> }
+      if found.next is some(next) {
+        <button class="end" on.click={@before = next}>"Older"</button>
+      }
+    </div>
+  }
+}
+
+view EventRow(happened: Event) {
+  <li>
+    <span class="mark event-{happened.kind.name}"><Icon name={event_icon(happened.kind)}/></span>
+    <div>
+      <p>
+        <b>{happened.author}</b>
+        match happened.kind {
+          :comment => " commented"
+          :objection => " sent the plan back"
+          else => " {happened.text}"
+        }
+      </p>
+      if happened.kind is :comment | :objection { <p class="remark">{happened.text}</p> }
+      for i, name in happened.canceled key i {
+        <p class="danger">"This canceled {name}'s signature."</p>
+      }
+      <small class="muted">"Revision {happened.revision} · {locale.date_time(happened.at)}"</small>
+    </div>
+  </li>
+}
+
+table event_icon(kind: EventKind) -> icons.Drawing {
+  :booking   => icons.calendar
+  :change    => icons.pencil
+  :request   => icons.send
+  :signature => icons.signature
+  :objection => icons.undo_2
+  :comment   => icons.message_circle
+}
