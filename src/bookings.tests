@@ -2,10 +2,11 @@ import tasks
 import test_tabs { css }
 import server/scenarios { TestClient }
 import ./account { signed_in }
+import ./approvals { asking_for, sign_as }
 import ./main { play }
 import ./people { invited }
 import ./roles
-import ./shows
+import ./shows { open_show }
 
 // A scene starts on March 1, which is day 1.
 pub fn day(number: Int) -> Date {
@@ -90,5 +91,29 @@ test "a head rigger books a show, and it appears for its company" with scenarios
     tab.click("Book it")
     expect ann.open_tab("/").texts(css("tbody tr"))
       == ["Tempest Island Players Apr 2 – Apr 5, 2027 0 kg Draft"]
+  })
+}
+
+test "a head rigger takes someone off a show, and later closes it" with scenarios, test_tabs {
+  play(() => {
+    theater = asking_for(10)
+    sign_as(theater.rigger, theater)
+    tab = open_show(theater.rigger, theater)
+    expect tab.is_visible("For the company: ann")
+    tab.click("Booking")
+    tab.click("Edit dates and people")
+    tab.click(css(".chip-remove"))
+    tab.click("Save")
+    expect theater.hang("Sun", 1, 0) fails e and e.kind is :not_found
+    expect tab.texts(css(".verdict h2")) == ["Cleared to lift"]
+
+    tab.click("Booking")
+    tab.click("Close the show")
+    tab.click("Close it")
+    expect tab.texts(css(".verdict h2")) == ["Closed"]
+    tab.click("Shows")
+    expect tab.count(css("tbody tr")) == 0
+    tab.click("Closed")
+    expect tab.texts(css("tbody .badge")) == ["Closed, was cleared"]
   })
 }

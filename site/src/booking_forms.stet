@@ -1,9 +1,12 @@
 // The head rigger's forms for booking a show.
+import calls
 import editing { Draft }
+import icons { Icon }
 import router
 import text_search
 import widgets/combobox { MultiSelect, Option }
 import widgets/dialog
+import widgets/menus
 import ../../src/bookings { Booking }
 import ../../src/people
 import ./layout { Field, FormButtons }
@@ -23,6 +26,51 @@ pub view NewBookingDialog(on.close) {
       <h2>"Book a show"</h2>
       <BookingFields booking={edit @draft}/>
       <FormButtons accept="Book it" on.close={on.close()}/>
+    </form>
+  </dialog.Dialog>
+}
+
+pub view BookingMenu(show_id: Text, booking: Booking) {
+  live decision = calls.deciding_on(booking)
+  var is_editing = false
+
+  fn close() {
+    detail = "Do this once it's all down, or has been called off. Its record is kept, but can't be reopened."
+    if await dialog.confirm(
+      "Close {booking.title}?",
+      detail: detail,
+      accept: "Close it",
+      is_destructive: true,
+    ) {
+      await Server.bookings.close(show_id, @decision.seen)
+    }
+  }
+
+  <menus.Menu>
+    view label() { <Icon name={icons.calendar}/>"Booking" }
+    <menus.MenuItem on.click={@is_editing = true}>"Edit dates and people"</menus.MenuItem>
+    <menus.MenuItem on.click={await close()}>"Close the show"</menus.MenuItem>
+  </menus.Menu>
+  if @is_editing {
+    <BookingEditor show_id={show_id} booking={booking} on.close={@is_editing = false}/>
+  }
+}
+
+view BookingEditor(show_id: Text, booking: Booking, on.close) {
+  var draft = Draft.of(booking)
+
+  <dialog.Dialog aria-label="Booking details" on.close={on.close()}>
+    <form
+      edits={edit @draft}
+      key={show_id}
+      on.submit={
+        await Server.bookings.update(show_id, form)
+        await on.close()
+      }
+    >
+      <h2>"Edit the booking"</h2>
+      <BookingFields booking={edit @draft}/>
+      <FormButtons accept="Save" on.close={on.close()}/>
     </form>
   </dialog.Dialog>
 }

@@ -1,5 +1,6 @@
 // One show's plan: what hangs where, what that does to each line, and who has signed.
 import icons { Icon }
+import locale
 import widgets/tabs
 import ../../share/arranging
 import ../../share/loads
@@ -7,6 +8,7 @@ import ../../share/readings
 import ../../share/units { weight_text }
 import ../../src/pipes
 import ../../src/shows { Overview }
+import ./booking_forms { BookingMenu }
 import ./hang_chart { HangChart }
 import ./history_list { HistoryList }
 import ./layout { Shell }
@@ -42,6 +44,7 @@ view ShowScreen(id: Text, edit tab: Tab = :loads) at "/shows/{id}" in Shell {
       </p>
     </hgroup>
     <div class="row tools">
+      if @show.allowed.has(:manage) { <BookingMenu show_id={id} booking={@booking}/> }
       if @show.allowed.has(:draft) {
         <button class.primary={@show.hangs.is_empty()} on.click={@open = :new_piece}>
           <Icon name={icons.plus}/>"Hang a piece"
@@ -50,7 +53,10 @@ view ShowScreen(id: Text, edit tab: Tab = :loads) at "/shows/{id}" in Shell {
     </div>
   </header>
   <div class="show">
-    <aside><SignOff show={@show}/></aside>
+    <aside class="stack">
+      <SignOff show={@show}/>
+      <Team names={@show.team_names}/>
+    </aside>
     <div class="plan stack">
       if not @show.hangs.is_empty() { <Totals show={@show}/> }
       <tabs.Tabs
@@ -76,6 +82,16 @@ view ShowScreen(id: Text, edit tab: Tab = :loads) at "/shows/{id}" in Shell {
       }
     }
   }
+}
+
+view Team(names: List<Text>) {
+  <small class="muted">
+    if names.is_empty() {
+      "Nobody from the company is on this show yet. A head rigger adds them to the booking."
+    } else {
+      "For the company: {locale.list(names)}"
+    }
+  </small>
 }
 
 view TabContent(show: Overview, tab: Tab, on.edit: Text) {
