@@ -55,3 +55,4 @@ Anyone who can see an open show can comment on it. Only a head rigger sees email
 - Closing a show frees its days and can't be undone. Its record keeps the pipes as they were then.
 - A percentage is rounded down, or up if the line is over its limit, so it never contradicts the line's color.
 - A dragged piece moves in steps of 5 cm, and nothing is saved until its company says so.
+- Only a head rigger changes people's names. Signatures and history keep the name that someone had at the time.

@@ -41,11 +41,13 @@ test "a head rigger invites someone, changes their role, and disables them"
   })
 }
 
-test "nobody but a head rigger lists, invites or promotes people" with scenarios {
+test "nobody but a head rigger lists, invites, renames or promotes people" with scenarios {
   play(() => {
     (ann, ann_id) = invited("ann", each(Role.touring, Role.crew, Role.engineer))
     expect ann.send(Server.people.list()) fails e and e.kind is :forbidden
     expect ann.send(Server.people.invite("cy", "cy@example.com", :touring)) fails e
+      and e.kind is :forbidden
+    expect ann.send(Server.people.rename(ann_id, Edit.of("ann", "Head rigger"))) fails e
       and e.kind is :forbidden
     expect ann.send(Server.people.set_role(ann_id, :rigger)) fails e and e.kind is :forbidden
   })
@@ -57,5 +59,16 @@ test "a head rigger can disable another, even the first, but not themselves" wit
     ann.send(Server.people.set_disabled(id_of(ann, "rigger"), true))
     expect first.send(Server.people.list()) fails e and e.kind is :signed_out
     expect ann.send(Server.people.set_disabled(ann_id, true)) fails e and e.kind is :forbidden
+  })
+}
+
+test "the first head rigger puts their own name on their account" with scenarios, test_tabs {
+  play(() => {
+    tab = signed_in("rigger").open_tab("/people")
+    tab.click("Manage rigger@example.com")
+    tab.click("Rename")
+    tab.type("Name", "Rae Marlow")
+    tab.click("Save")
+    expect tab.has_text("Your account", "Rae Marlow")
   })
 }

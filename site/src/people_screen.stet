@@ -1,6 +1,7 @@
 // The head rigger's list of accounts. For anyone else the query is refused, and they get the error
 // page.
 import avatar { Avatar }
+import editing { Draft }
 import icons { Icon }
 import widgets/dialog
 import widgets/menus
@@ -30,36 +31,67 @@ view PeopleScreen() at "/people" in Shell {
 }
 
 view PersonRow(person: Person) {
+  var is_renaming = false
+
   <li tabindex="-1">
     <Avatar name={person.name}/>
     <div>{person.name}<small>"{role_title(person.role)} · {person.email}"</small></div>
     if person.is_invited { <span class="badge">"Invited"</span> }
     if person.is_disabled { <span class="badge danger">"Disabled"</span> }
-    if person.may_change { <PersonMenu person={person}/> }
+    <menus.Menu class="ghost icon" aria-label="Manage {person.email}">
+      view label() { <Icon name={icons.ellipsis}/> }
+      <menus.MenuItem on.click={@is_renaming = true}>"Rename"</menus.MenuItem>
+      if person.may_change { <AccountItems person={person}/> }
+    </menus.Menu>
+    if @is_renaming {
+      <RenameDialog person={person} on.close={@is_renaming = false}/>
+    }
   </li>
 }
 
-view PersonMenu(person: Person) {
-  <menus.Menu class="ghost icon" aria-label="Manage {person.email}">
-    view label() { <Icon name={icons.ellipsis}/> }
-    for role in Role.all key role {
-      <menus.RadioItem
-        checked={role == person.role}
-        on.click={await Server.people.set_role(person.id, role)}
-      >
-        {role_title(role)}
-      </menus.RadioItem>
-    }
-    <hr/>
-    <menus.MenuItem on.click={await Server.people.set_disabled(person.id, not person.is_disabled)}>
-      if person.is_disabled { "Enable" } else { "Disable" }
+view AccountItems(person: Person) {
+  <hr/>
+  for role in Role.all key role {
+    <menus.RadioItem
+      checked={role == person.role}
+      on.click={await Server.people.set_role(person.id, role)}
+    >
+      {role_title(role)}
+    </menus.RadioItem>
+  }
+  <hr/>
+  <menus.MenuItem on.click={await Server.people.set_disabled(person.id, not person.is_disabled)}>
+    if person.is_disabled { "Enable" } else { "Disable" }
+  </menus.MenuItem>
+  if person.is_invited {
+    <menus.MenuItem on.click={await Server.people.withdraw(person.id)}>
+      "Withdraw invitation"
     </menus.MenuItem>
-    if person.is_invited {
-      <menus.MenuItem on.click={await Server.people.withdraw(person.id)}>
-        "Withdraw invitation"
-      </menus.MenuItem>
-    }
-  </menus.Menu>
+  }
+}
+
+view RenameDialog(person: Person, on.close) {
+  var draft = Draft.of(person.name)
+
+  <dialog.Dialog aria-label="Renaming" on.close={on.close()}>
+    <form
+      edits={edit @draft}
+      key={person.id}
+      on.submit={
+        await Server.people.rename(person.id, form)
+        await on.close()
+      }
+    >
+      <h2>"Rename {person.name}"</h2>
+      <Field
+        label="Name"
+        hint="Earlier signatures keep the name that they were made in."
+        value={edit @draft}
+        required
+      />
+      <FormButtons accept="Save" on.close={on.close()}/>
+    </form>
+  </dialog.Dialog>
 }
 
 view InviteDialog(on.close) {

@@ -67,7 +67,9 @@ view FirstSteps() {
     </div>
     <div class="card stack">
       <h2><a href="/people">"2. Invite people"</a></h2>
-      <p class="muted">"You'll need an engineer, and someone from the touring company."</p>
+      <p class="muted">
+        "You'll need an engineer, and someone from the company. Set your own name there too."
+      </p>
     </div>
     <div class="card stack">
       <h2>"3. Book the show"</h2>
