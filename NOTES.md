@@ -56,3 +56,4 @@ Anyone who can see an open show can comment on it. Only a head rigger sees email
 - A percentage is rounded down, or up if the line is over its limit, so it never contradicts the line's color.
 - A dragged piece moves in steps of 5 cm, and nothing is saved until its company says so.
 - Only a head rigger changes people's names. Signatures and history keep the name that someone had at the time.
+- A pasted list is added to the plan whole or not at all. Its numbers take a decimal point, and no commas or units.

@@ -185,3 +185,19 @@ test "a company is warned before it edits a signed plan, and then takes the piec
     expect tab.has_text(css(".empty"), "Nothing has been hung yet.")
   })
 }
+
+test "a pasted list is hung once its mistake has been corrected" with scenarios, test_tabs {
+  play(() => {
+    theater = Theater()
+    tab = open_show(theater.ann, theater)
+    tab.click("Paste a list")
+    tab.type("Rows", "Moon,scenery,40,First electric,-3\nSpot,light,eight,First electric,1.5")
+    tab.click("Hang them all")
+    expect tab.has_text(css("dialog"), "Row 2 has “eight”") and theater.overview().hangs.is_empty()
+
+    tab.type("Rows", "Moon,scenery,40,First electric,-3\nSpot,light,8,First electric,1.5")
+    expect tab.is_visible("2 pieces, 48 kg in all")
+    tab.click("Hang them all")
+    expect tab.texts(css(".gauge b")) == ["30 kg", "12 kg", "6 kg"]
+  })
+}

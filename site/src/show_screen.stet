@@ -13,6 +13,7 @@ import ./hang_chart { HangChart }
 import ./history_list { HistoryList }
 import ./layout { Shell }
 import ./overhead { Overhead }
+import ./paste_form { PasteDialog }
 import ./piece_forms { NewPieceDialog, PieceEditor }
 import ./plan_tables { LineTable, PieceTable }
 import ./scale { Scale }
@@ -27,7 +28,7 @@ table Tab | title: Str {
 }
 
 // The dialog that's open. A piece goes by its id.
-type Form = new_piece | piece(Text)
+type Form = new_piece | pasted_list | piece(Text)
 
 view ShowScreen(id: Text, edit tab: Tab = :loads) at "/shows/{id}" in Shell {
   live show = await Server.shows.overview(id)
@@ -46,6 +47,9 @@ view ShowScreen(id: Text, edit tab: Tab = :loads) at "/shows/{id}" in Shell {
     <div class="row tools">
       if @show.allowed.has(:manage) { <BookingMenu show_id={id} booking={@booking}/> }
       if @show.allowed.has(:draft) {
+        <button on.click={@open = :pasted_list}>
+          <Icon name={icons.clipboard_paste}/>"Paste a list"
+        </button>
         <button class.primary={@show.hangs.is_empty()} on.click={@open = :new_piece}>
           <Icon name={icons.plus}/>"Hang a piece"
         </button>
@@ -76,6 +80,7 @@ view ShowScreen(id: Text, edit tab: Tab = :loads) at "/shows/{id}" in Shell {
   match @open {
     none => {}
     some(:new_piece) => <NewPieceDialog show={@show} rig={@rig} on.close={@open = none}/>
+    some(:pasted_list) => <PasteDialog show={@show} rig={@rig} on.close={@open = none}/>
     some(:piece(piece_id)) => {
       if arranging.all_placed(@show.hangs).first_where(it => it.id == piece_id) is some(placed) {
         <PieceEditor show={@show} rig={@rig} placed={placed} on.close={@open = none}/>

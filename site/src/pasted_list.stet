@@ -1,0 +1,68 @@
+// Reads pieces that have been copied from a spreadsheet. It never guesses, since a misread weight
+// would be signed for as if it were right.
+import csv
+import unicode
+import ../../share/arranging { Entry }
+import ../../share/loads { Kind }
+import ../../share/units { Kilograms, Meters, Position, Weight }
+import ../../share/words { Name }
+
+pub data Mistake { message: Text }
+
+pub const headings: List<Text> = ["Name", "Kind", "Weight (kg)", "Pipe", "Position (m)"]
+
+// `pipe_ids` has each pipe's id, by its name. The first row may be the headings.
+pub fn read_entries(text: Str, pipe_ids: Map<Text, Text>) -> List<Entry> fails Mistake {
+  separator: csv.Separator = if text.has('\t') { '\t' } else { ',' }
+
+  // The repair lets a name have an inch mark in it.
+  repaired = csv.repair(text, separator, csv.Leniency { quotes: :allow_bare })
+  rows = csv.rows(repaired, separator) catch error {
+    fail Mistake { message: "Row {error.line} has a quotation mark out of place." }
+  }
+
+  var entries = List<Entry>()
+  for i, row in rows {
+    cells = row.map(cell => Text(unicode.trim(cell)))
+    if cells.all(cell => cell.is_empty()) or (i == 0 and are_headings(cells)) { continue }
+    entries.push(read_entry(cells, pipe_ids) catch mistake {
+      fail Mistake { message: "Row {i + 1} {mistake.message}" }
+    })
+  }
+
+  entries
+}
+
+// They have to match in full, so that a column of pounds isn't taken for kilograms.
+fn are_headings(cells: [Text]) -> Bool {
+  cells.join("\t").equals_no_case_ascii(headings.join("\t"))
+}
+
+fn read_entry(cells: [Text], pipe_ids: Map<Text, Text>) -> Entry fails Mistake {
+  [name, kind, weight, pipe, position] = cells
+    else fail Mistake { message: "has {cells.size} columns, and needs 5." }
+  Entry {
+    name: Name.of(name) else fail needs("a name of up to 80 characters", name),
+    kind: Kind.from_name(kind.lower_ascii()) else fail needs("one of the kinds listed above", kind),
+    weight: read_weight(weight) else fail needs("a weight in kilograms, such as 8.2", weight),
+    pipe_id: find_pipe(pipe, pipe_ids)
+      else fail needs("the name of one of the theater's pipes", pipe),
+    position: read_position(position)
+      else fail needs("a position in meters, such as -3.5", position),
+  }
+}
+
+fn needs(wanted: Str, found: Str) -> Mistake {
+  Mistake { message: "has “{found}” where it needs {wanted}." }
+}
+
+fn read_weight(text: Str) -> Weight? { Weight.of(try Kilograms.read(text)) }
+fn read_position(text: Str) -> Position? { Position.of(try Meters.read(text)) }
+
+fn find_pipe(typed: Str, pipe_ids: Map<Text, Text>) -> Text? {
+  for name, id in pipe_ids {
+    if unicode.lower(unicode.trim(name)) == unicode.lower(typed) { return id }
+  }
+
+  none
+}

@@ -1,0 +1,27 @@
+fn pasted(text: Str) -> List<Entry> {
+  read_entries(text, Map.of(["Cyc"], name => (Text(name), Text("c"))))
+}
+
+test "rows are read with tabs or commas, and with or without their headings" {
+  moon = Entry { name: "Moon, full", kind: :scenery, weight: 40.5, pipe_id: "c", position: -3 }
+  expect pasted("{headings.join("\t")}\r\nMoon, full\tScenery\t40.5\tcyc\t-3\r\n\t\t\t\t\r\n")
+    == [moon]
+  expect pasted("\"Moon, full\", scenery, 40.5, Cyc, -3") == [moon]
+  expect pasted("").is_empty()
+}
+
+test "a weight that could be misread is refused" {
+  weight = each("8,2", "1,250", "18 lb", "0", "-4", "", "8.2001")
+  expect pasted("Spot\tlight\t1\tCyc\t0\nSpot\tlight\t{weight}\tCyc\t0") fails e
+    and e.message == "Row 2 has “{weight}” where it needs a weight in kilograms, such as 8.2."
+}
+
+test "other units, a missing column and an unknown pipe are refused" {
+  expect pasted("Name,Kind,Weight (lb),Pipe,Position (ft)\nSpot,light,18,Cyc,0") fails _
+  expect pasted("Spot,light,8,Cyc") fails e and e.message == "Row 1 has 4 columns, and needs 5."
+  expect pasted("Spot,light,8,Cyc 2,0") fails e and e.message.contains("“Cyc 2”")
+}
+
+test "a size in inches can be part of a name" {
+  expect pasted("6\" Fresnel\tlight\t4\tCyc\t0")[0].name == "6\" Fresnel"
+}
