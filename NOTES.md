@@ -57,3 +57,4 @@ Anyone who can see an open show can comment on it. Only a head rigger sees email
 - A dragged piece moves in steps of 5 cm, and nothing is saved until its company says so.
 - Only a head rigger changes people's names. Signatures and history keep the name that someone had at the time.
 - A pasted list is added to the plan whole or not at all. Its numbers take a decimal point, and no commas or units.
+- Signers are mailed when a plan starts waiting for them, and the company when it's sent back. The company, the crew and the head riggers are mailed when a show gains or loses its clearance. Nobody is mailed about their own step, or before they've accepted their invitation.

@@ -5,6 +5,7 @@ import ../share/words { Remark }
 import ./access
 import ./access { Visit }
 import ./account
+import ./news
 import ./plan { Plan, Seat }
 import ./show { Event, EventKind }
 import ./state { State }
@@ -12,6 +13,7 @@ import ./state { State }
 // Saves a show's new plan, along with what was done to it. `text` follows the person's name.
 pub fn save(edit db: State, edit tx: Tx, visit: Visit, plan: Plan, kind: EventKind, text: Str) {
   db.save_plan(visit.id, plan)
+  news.announce(edit tx, visit.id, visit.show, was: visit.plan, now: plan)
   canceled = Seat.all
     .filter(seat => plan.signature(seat) is none)
     .filter_map(seat => visit.plan.signature(seat)?.signer_name)

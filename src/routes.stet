@@ -6,6 +6,7 @@ import ./account_mail
 import ./approvals
 import ./bookings
 import ./history
+import ./news
 import ./people
 import ./pieces
 import ./pipes
@@ -32,6 +33,7 @@ pub fn add(edit router: backend.Router) {
   shows.add_routes(edit router)
   backend.add_sign_out(edit router, database)
   router.background(() => account_mail.send_links(database))
+  router.background(() => news.send_letters())
 }
 
 // Says who sent each request.

@@ -1,0 +1,106 @@
+// Mail that tells people when a plan needs them, or when its approval has changed.
+import error
+import json { Json }
+import smtp
+import server/backend { Tx }
+import server/jobs
+import server/mail
+import server/members { Member }
+import ./mail_settings
+import ./mail_settings { Mailer }
+import ./plan { Plan, Seat }
+import ./roles
+import ./roles { Role }
+import ./show { Show }
+import ./state { database }
+
+type News = needs_rigger | needs_engineer | cleared | no_longer_cleared | sent_back
+
+table headline(news: News) -> Str {
+  :needs_rigger or :needs_engineer => "is waiting for your signature"
+  :cleared                         => "has all its signatures"
+  :no_longer_cleared               => "is no longer cleared to lift"
+  :sent_back                       => "has been sent back"
+}
+
+table is_for(news: News, role: Role) -> Bool {
+  :needs_rigger      | :rigger                      => true
+  :needs_engineer    | :engineer                    => true
+  :cleared           | :touring or :crew or :rigger => true
+  :no_longer_cleared | :touring or :crew or :rigger => true
+  :sent_back         | :touring                     => true
+  _                  | _                            => false
+}
+
+fn has_happened(news: News, was: Plan, now: Plan) -> Bool {
+  match news {
+    :needs_rigger => awaits(now, :rigger) and not awaits(was, :rigger)
+    :needs_engineer => awaits(now, :engineer) and not awaits(was, :engineer)
+    :cleared => now.status() is :cleared and was.status() is not :cleared
+    :no_longer_cleared => was.status() is :cleared and now.status() is not :cleared
+    :sent_back => now.stage is :sent_back(_) and was.stage is :submitted
+  }
+}
+
+fn awaits(plan: Plan, seat: Seat) -> Bool {
+  plan.status() is :waiting and plan.needs(seat) and plan.signature(seat) is none
+}
+
+fn should_hear(member: Member, show: Show, news: News) -> Bool {
+  role = roles.with_rank(member.role)
+  is_active = not member.disabled and not member.invited
+  is_active and is_for(news, role) and (role is not :touring or show.team.has(member.id))
+}
+
+data Letter { member_id: Text, show_id: Text, revision: Int, news: News }
+data Letters {}
+
+News is Json
+Letter is Json { is_saved = true }
+
+Letters is jobs.Queue {
+  name = "news"
+  Value = Letter
+}
+
+// Call this in the change that replaces a plan. Whoever made that change isn't told of it.
+pub fn announce(edit tx: Tx, show_id: Str, show: Show, was: Plan, now: Plan) {
+  for news in News.all.filter(it => has_happened(it, was, now)) {
+    readers =
+      tx.members.list().items.filter(it => it.id != tx.user_id and should_hear(it, show, news))
+    for reader in readers {
+      letter = Letter { member_id: reader.id, show_id, revision: now.revision, news }
+      Letters {}.add(edit tx, show_id, letter)
+    }
+  }
+}
+
+// Sends the letters until the server stops. account_mail logs what's wrong with the settings.
+pub fn send_letters() {
+  (mailer, site_url) = (mail_settings.mailer(), mail_settings.site_url()) catch _ { return }
+  Letters {}.run_calls(database, :one_peer, job => send(mailer, site_url, job.value))
+}
+
+// A letter may have waited, so this asks again whether its reader should still get it.
+fn send(mailer: Mailer, site_url: Href, letter: Letter) {
+  member = database.members().get(letter.member_id) else return
+  show = database.state().shows.get(letter.show_id) else return
+  if not should_hear(member, show, letter.news) { return }
+
+  address =
+    smtp.Address.parse_international(member.name) else fail jobs.give_up(error.other("bad address"))
+  link: Href = "{site_url}/shows/{letter.show_id}"
+  message = smtp.Mail {
+    sender: smtp.Mailbox { name: "Stage Rigging", address: mailer.sender },
+    to: [smtp.Mailbox { name: "", address }],
+    subject: "{show.title} {headline(letter.news)}",
+    text: """
+      As of revision {letter.revision}, {show.title} {headline(letter.news)}.
+
+      It may have changed since, so go by the plan itself, and never by this email:
+      {link}
+      """,
+  }
+
+  with mail.Transport = mailer.relay { jobs.require_sent(mail.try_send("", message)) }
+}
