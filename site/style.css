@@ -29,3 +29,6 @@ h2, h3 { overflow-wrap: anywhere }
 .strain-close { --strain-mark: var(--warning-mark); --strain-ink: var(--warning); --strain-wash: var(--warning-soft) }
 .strain-over { --strain-mark: var(--destructive); --strain-ink: var(--destructive); --strain-wash: var(--destructive-soft) }
 dialog.roomy { width: 42rem }
+
+@media screen { .on-paper { display: none } }
+@media print { .account { display: none } }

@@ -135,3 +135,14 @@ test "the pieces are listed along each pipe, and several can be taken down at on
     expect tab.texts(css("tbody tr")) == ["Sun Light 56 kg First electric 1.5 m SL"]
   })
 }
+
+test "a printout lists where each piece goes, and has no buttons" {
+  play(() => {
+    theater = busy_theater()
+    tab = open_show(theater.ann, theater)
+    tab.set_printing(true)
+    expect tab.texts(css(".checklist li"))
+      == ["Moon, 40 kg at 3 m SR", "Sun, 56 kg at 1.5 m SL", "Cloth, 5.001 kg at 1 m SL"]
+    expect not tab.is_visible("Hang a piece") and not tab.is_visible("Ask for signatures")
+  })
+}

@@ -6,3 +6,5 @@ svg { display: block; width: 100%; height: 64px }
 circle { fill: var(--card) }
 .center { stroke: var(--border); stroke-dasharray: 8 3 2 3 }
 .pipe { stroke: var(--foreground); stroke-width: 6; stroke-linecap: round }
+
+@media screen and (width >= 48rem) { .elevation { min-width: calc(var(--lines) * 7rem) } }

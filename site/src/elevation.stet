@@ -7,7 +7,7 @@ import ./scale { Scale }
 // `children` is drawn under the pipe.
 pub view Elevation(pipe: Pipe, scale: Scale, label: view(Size, Line), children: view()) {
   <div class="scroller">
-    <div class="elevation" dir="ltr" style.min-width="{max(pipe.lines.size * 7, 36)}rem">
+    <div class="elevation" dir="ltr" style.--lines="{pipe.lines.size}">
       <ol aria-label="Lines of {pipe.name}">
         for i, line in pipe.lines key i { <li>label(i, line)</li> }
       </ol>

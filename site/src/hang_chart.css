@@ -22,3 +22,6 @@ article { scroll-margin-top: 5rem; break-inside: avoid }
 .unsaved { background: var(--warning-soft) }
 article:has(.unsaved) { border: 1px dashed var(--warning-mark) }
 .movable .piece { cursor: ew-resize; touch-action: pan-y; user-select: none }
+
+.checklist { columns: 2; font-size: .8rem; list-style: "☐  " }
+.checklist li { margin: 0 }

@@ -51,6 +51,7 @@ pub view HangChart(show: Overview, saved: Hang, scale: Scale, on.edit: Text) {
         }
       </div>
     </Elevation>
+    <Checklist hang={saved}/>
     if @slide.move is some(move) {
       <UnsavedMove show={show} move={move} on.end={@slide.put_back()}/>
     } else if saved.pieces.first_where(it => it.id == @chosen_id) is some(piece) {
@@ -64,6 +65,17 @@ pub view HangChart(show: Overview, saved: Hang, scale: Scale, on.edit: Text) {
       </div>
     }
   </article>
+}
+
+// Paper has no tooltips, so a printout lists where each piece goes.
+view Checklist(hang: Hang) {
+  <ul class="checklist on-paper">
+    for piece in hang.pieces.sorted_by(it => it.position) { <li>{summary(piece)}</li> }
+  </ul>
+}
+
+fn summary(piece: Piece) -> Text {
+  "{piece.name}, {weight_text(piece.weight.units)} at {position_text(piece.position)}"
 }
 
 view UnsavedMove(show: Overview, move: Move, on.end) {
@@ -97,14 +109,11 @@ view Heading(hang: Hang) {
 }
 
 view PieceButton(piece: Piece, ...button) {
-  live summary =
-    "{piece.name}, {weight_text(piece.weight.units)} at {position_text(piece.position)}"
-
   <button
     class="plain piece kind-{piece.kind.name}"
     style.width="{piece_width}%"
-    aria-label={@summary}
-    data-tip="{@summary}"
+    aria-label={summary(piece)}
+    data-tip="{summary(piece)}"
     ...
   >
     <span class="body"><Icon name={kind_icon(piece.kind)}/></span>

@@ -45,6 +45,8 @@ pub view PieceTable(show: Overview, on.edit: Text) {
       is_destructive: true,
     ) {
       @table.clear_selection()
+
+      // allow(unchecked-edit): these are the rows as they were when the person ticked them.
       await Server.pieces.remove(show.id, Seen.of(chosen))
     }
   }

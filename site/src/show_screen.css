@@ -1,4 +1,5 @@
 .plan { min-width: 0 }
+.hint { max-width: none }
 .tightest { color: var(--strain-ink) }
 .show { display: grid; gap: 1.5rem; align-items: start }
 
@@ -6,3 +7,5 @@
   .show { grid-template-columns: 1fr 21rem }
   aside { position: sticky; top: 4.5rem; order: 1; max-height: calc(100dvh - 5.5rem); overflow-y: auto }
 }
+
+@media print { .tools, .hint, .plan :global([role=tablist]) { display: none } }

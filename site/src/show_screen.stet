@@ -36,6 +36,12 @@ view ShowScreen(id: Text, edit tab: Tab = :loads) at "/shows/{id}" in Shell {
   live booking = @show.booking
   var open: Form? = none
 
+  fn print() {
+    @tab = :loads
+    await next_draw()
+    Window.print()
+  }
+
   <title>{@booking.title}</title>
   <header>
     <hgroup>
@@ -45,6 +51,9 @@ view ShowScreen(id: Text, edit tab: Tab = :loads) at "/shows/{id}" in Shell {
       </p>
     </hgroup>
     <div class="row tools">
+      <button class="ghost wide-only" on.click={await print()}>
+        <Icon name={icons.printer}/>"Print"
+      </button>
       if @show.allowed.has(:manage) { <BookingMenu show_id={id} booking={@booking}/> }
       if @show.allowed.has(:draft) {
         <button on.click={@open = :pasted_list}>
@@ -59,6 +68,9 @@ view ShowScreen(id: Text, edit tab: Tab = :loads) at "/shows/{id}" in Shell {
   <div class="show">
     <aside class="stack">
       <SignOff show={@show}/>
+      <small class="on-paper">
+        "This is revision {@show.revision}. Before lifting, check that it's still the latest, and still cleared."
+      </small>
       <Team names={@show.team_names}/>
     </aside>
     <div class="plan stack">
