@@ -186,6 +186,7 @@ test "a company watches its plan gather both signatures" with test_tabs {
     rigger.click("Sign it")
     expect rigger.texts(css(".signatures p")) == ["Head rigger", "Not signed"]
     expect comes_to_say(rigger, "Awaiting signatures")
+    expect rigger.has_text(css(".verdict"), "It still has to be signed by the engineer.")
 
     engineer = eli.open_tab("/")
     engineer.click("Tempest is waiting for your signature.")

@@ -18,6 +18,7 @@ pub data ListedShow {
   company: Text,
   load_in: Date,
   load_out: Date,
+  is_past: Bool,
   status: Status,
   weight: Int,
   tightest: Reading?,
@@ -38,6 +39,7 @@ fn listed(user: User, visit: Visit, now: Moment) -> ListedShow {
     company: show.company,
     load_in: show.load_in,
     load_out: show.load_out,
+    is_past: show.is_past(now),
     status: plan.status(),
     weight: loads.total_weight(plan.hangs),
     tightest: readings.tightest(plan.hangs),

@@ -1,7 +1,8 @@
 // These read back what a show's screen draws, and compare it with figures worked out by hand.
 import test_tabs { BrowserTab, css, in_row, role }
-import server/scenarios { TestClient }
+import server/scenarios { TestClient, wait }
 import ../share/arranging { Entry }
+import ./account { signed_in }
 import ./main { play }
 import ./people { invited }
 import ./pieces { Theater }
@@ -144,5 +145,22 @@ test "a printout lists where each piece goes, and has no buttons" {
     expect tab.texts(css(".checklist li"))
       == ["Moon, 40 kg at 3 m SR", "Sun, 56 kg at 1.5 m SL", "Cloth, 5.001 kg at 1 m SL"]
     expect not tab.is_visible("Hang a piece") and not tab.is_visible("Ask for signatures")
+  })
+}
+
+test "on a phone, no line's load is off the edge of the screen" {
+  play(() => {
+    theater = busy_theater()
+    tab = open_show(theater.rigger, theater)
+    tab.resize(390, 800)
+    expect not tab.overflows_horizontally(css("html, .scroller"))
+  })
+}
+
+test "the list points out a show that's over but still open" {
+  play(() => {
+    _ = Theater()
+    wait(300h)
+    expect signed_in("rigger").open_tab("/").is_visible("Over, but not closed yet")
   })
 }

@@ -29,6 +29,7 @@ view Cables(pipe: Pipe, scale: Scale) {
       <line class="lead" x1="{label_x}%" y1="0" x2="{x}%" y2="24"/>
       <line class="cable" x1="{x}%" y1="24" x2="{x}%" y2="60"/>
       <circle cx="{x}%" cy="24" r="4"/>
+      <text x="{x}%" y="14">"{i + 1}"</text>
     }
     <line class="pipe" x1="{@start}%" y1="61" x2="{@end}%" y2="61"/>
   </svg>

@@ -7,3 +7,5 @@
 .tick { position: absolute; inset-block: -2px; width: 1px; background: var(--muted-foreground) }
 
 .usage { display: inline-grid; grid-template-columns: 5rem 3rem; gap: .5rem; align-items: center; font-variant-numeric: tabular-nums }
+
+@media screen and (width < 48rem) { .gauge { padding-inline: .3rem } }

@@ -25,3 +25,9 @@ article:has(.unsaved) { border: 1px dashed var(--warning-mark) }
 
 .checklist { columns: 2; font-size: .8rem; list-style: "☐  " }
 .checklist li { margin: 0 }
+
+@media screen and (width < 48rem) {
+  .pieces { --step: 2rem }
+  .body { width: 1.5rem; height: 1.5rem }
+  .piece b, .piece small { display: none }
+}

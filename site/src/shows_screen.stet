@@ -113,7 +113,12 @@ view ShowCell(show: ListedShow, field: Str, is_closed: Bool) {
       <a class="row-link" href="/shows/{show.id}"><b>{show.title}</b></a>
       <small class="muted">{show.company}</small>
     </div>
-    "show.load_in" => "{dates_text(show.load_in, show.load_out)}"
+    "show.load_in" => <div class="two-lines">
+      {dates_text(show.load_in, show.load_out)}
+      if show.is_past and not is_closed {
+        <small class="warning">"Over, but not closed yet"</small>
+      }
+    </div>
     "show.weight" => "{weight_text(show.weight)}"
     "tightest" => if show.tightest is some(reading) { <Usage reading={reading}/> }
     else => <StatusBadge status={show.status} is_closed={is_closed}/>

@@ -6,7 +6,7 @@
 .tone-danger { --wash: var(--destructive-soft); --ink: var(--destructive) }
 blockquote { margin: 0; padding-inline-start: .75rem; border-inline-start: 3px solid var(--warning-mark); color: inherit; white-space: pre-line; overflow-wrap: anywhere }
 
-h2, p { margin: 0 }
+h2, p { max-width: none; margin: 0 }
 button { width: 100% }
 ul { display: grid; gap: .4rem; margin: 0; padding: 0; list-style: none }
 li { margin: 0 }

@@ -46,9 +46,14 @@ fn explanation(show: Overview) -> Text {
     :draft => "Don't lift yet. The company asks for signatures once everything is on the plan."
     :over_limit => "Don't lift. Nobody can sign until every line is within its limit."
     :sent_back => "Don't lift. The company has to deal with this, and then ask again."
-    :waiting => "Don't lift yet. The company has asked for revision {show.revision} to be signed."
+    :waiting => "Don't lift yet. It still has to be signed by {awaited(show)}."
     :cleared => "Revision {show.revision} may go up exactly as it's drawn. Any change cancels this."
   }
+}
+
+fn awaited(show: Overview) -> Text {
+  missing = show.signatures.filter(line => line.is_needed and line.signed is none)
+  locale.list(missing.map(line => "the {seat_title(line.seat).lower_ascii()}"))
 }
 
 view StrainedLines(show: Overview) {
