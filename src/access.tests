@@ -1,17 +1,25 @@
+import calls { Edit, Seen }
 import server/access_test { Customer }
 import server/scenarios { anonymous }
 import server/two_worlds
 import ./account { signed_in }
+import ./approvals { ask, sign_as }
 import ./bookings { book }
+import ./history
 import ./main { play }
-import ./people { invited }
+import ./people { id_of, invited }
+import ./pieces { Theater }
+import ./pipes { add_pipe }
 
 // This finds each export by itself, and fails if one lets a user see or change what's another's.
 test "each route keeps users apart" with scenarios {
   set_time_limit(5m)
   access_test.run(play, set_up_users, [
     :shared("/_calls/reset/*"),
+    // The pipes are the theater's, and every company hangs from them.
     :shared("/_calls/pipes/list"),
+    :shared_input("POST /_calls/pieces/add", "pipe_id"),
+    :shared_input("POST /_calls/pieces/update", "pipe_id"),
   ])
 }
 
@@ -30,21 +38,85 @@ test "only a head rigger can tell what a member's email address is" with scenari
   })
 }
 
+test "one company can't tell what another hangs" with scenarios {
+  set_time_limit(5m)
+  two_worlds.run(play, worlds => {
+    (theater, (bo, bo_id)) = (Theater(), invited("bo"))
+    other = Theater { ..theater, ann: bo, show_id: book(theater.rigger, "Carmen", [bo_id]) }
+    _ = worlds.secretly_either(
+      owner: theater.ann,
+      outsiders: [bo, anonymous()],
+      () => theater.ann.post_call(Server.pieces.add(theater.show_id, [
+        theater.entry("Moon", 10, 0),
+      ])),
+      () => theater.ann.post_call(Server.pieces.add(theater.show_id, [
+        theater.entry("Ship", 900, -4),
+      ])),
+    )
+    other.hang("Lamp", 5, 0)
+    other.change(other.entry("Lamp", 6, 0))
+    ask(other)
+    bo.send(Server.pieces.remove(other.show_id, Seen.of([other.placed("Lamp")])))
+  })
+}
+
+const only_for_riggers: List<Text> = [
+  "/_calls/people/*",
+  "/_calls/bookings/*",
+  "/_calls/pipes/add",
+  "/_calls/pipes/update",
+  "/_calls/pipes/remove",
+]
+
+// This lists what the crew may use after `except`, so that a route that's added later is refused
+// too.
+const not_for_crew = """
+  /_calls/* except /_calls/account/* /_calls/reset/* /_calls/session /_calls/sign_out
+  /_calls/shows/* /_calls/history/* /_calls/pipes/list
+  """
+
 // This is called for each of two touring companies, on one server.
 fn set_up_users(name: Str) -> Customer {
   (rigger, (user, user_id)) = (signed_in("rigger"), invited(name))
-  (signed_out, _) = invited("old-{name}")
+
+  // The house's people hear of every show, so their addresses mustn't look like one company's.
+  round = rigger.send(Server.pipes.list()).size
+  ((crew, _), (engineer, _)) = (invited("crew-{round}", :crew), invited("eng-{round}", :engineer))
+  ((signed_out, _), (leaver, leaver_id)) = (invited("old-{name}"), invited("left-{round}", :rigger))
   expect signed_out.post("/_calls/sign_out", "").status() == 204
-  (leaver, leaver_id) = invited("left-{name}", :rigger)
-  _ = book(rigger, name, [user_id])
+  for unused in ["a", "b"] {
+    rigger.send(Server.people.invite("Spare", "{unused}-{round}@example.com", :crew))
+  }
+
+  rigger.send(Server.people.withdraw(id_of(rigger, "a-{round}")))
+
+  pipe_id = add_pipe(rigger, "Pipe {round}")
+  show_id = book(rigger, name, [user_id])
+  take_every_step(Theater { rigger, ann: user, pipe_id, show_id }, name)
   Customer {
     people: [user],
-    staff: [copy rigger],
-    staff_only: [
-      "/_calls/people/*", "/_calls/bookings/*", "/_calls/pipes/add", "/_calls/pipes/update",
-      "/_calls/pipes/remove",
+    staff: [copy rigger, copy engineer, copy crew],
+    staff_only: only_for_riggers + ["/_calls/approvals/sign", "/_calls/approvals/send_back"],
+    refused: [
+      (signed_out, "/_calls/account/me"),
+      (crew, not_for_crew),
+      (engineer, "{not_for_crew} /_calls/approvals/sign /_calls/approvals/send_back"),
     ],
-    refused: [(signed_out, "/_calls/account/me")],
     leavers: [(leaver, rigger.new_call(Server.people.set_disabled(leaver_id, true)))],
   }
+}
+
+// The access test copies these calls, which it couldn't make up by itself.
+fn take_every_step(theater: Theater, name: Str) {
+  (id, booking) = (theater.show_id, theater.overview().booking)
+  _ = theater.rigger.send(Server.bookings.update(id, Edit.of(booking, booking)))
+  theater.hang("Spare {name}", 1, 0)
+  theater.ann.send(Server.pieces.remove(id, Seen.of([theater.placed("Spare {name}")])))
+  theater.hang(name, 10, -4)
+  theater.change(theater.entry(name, 90, -4))
+  ask(theater)
+  sign_as(theater.rigger, theater)
+  theater.rigger.send(Server.approvals.send_back(id, "Weigh {name}."))
+  theater.ann.send(Server.history.comment(id, "We've weighed {name}."))
+  ask(theater)
 }

@@ -1,3 +1,4 @@
+import calls { Edit }
 import tasks
 import test_tabs { BrowserTab, css }
 import server/scenarios { TestClient, becomes_true, kill, start, wait }
@@ -8,7 +9,7 @@ import ./history { story }
 import ./main { play }
 import ./people { invited }
 import ./pieces { Theater }
-import ./pipes { add_pipe, change_line }
+import ./pipes { PipeDetails, add_pipe, change_line, listed_pipe }
 import ./roles { Role }
 import ./shows { open_show }
 
@@ -163,6 +164,23 @@ test "a plan can be signed until its load-out day is over everywhere" {
     signed_in("rigger").send(signing)
     wait(1h)
     expect signed_in("eli").send(signing) fails e and e.message.contains("dates have passed")
+  })
+}
+
+test "a lowered limit and the signature that it cancels are saved together, or not at all" {
+  set_time_limit(3m)
+  play(() => {
+    theater = asking_for(10)
+    sign_as(theater.rigger, theater)
+    was = listed_pipe(theater.rigger, theater.pipe_id).pipe
+    details = PipeDetails { name: was.name, depth: was.depth, lines: was.lines }
+    var lowered = copy details
+    lowered.lines[0].limit = 9
+    lowering = Server.pipes.update(theater.pipe_id, Edit.of(details, lowered))
+    _ = simulate(() => theater.rigger.post_call(lowering))
+
+    is_lowered = listed_pipe(theater.rigger, theater.pipe_id).pipe != was
+    expect theater.overview().status == if is_lowered { :over_limit } else { :cleared }
   })
 }
 

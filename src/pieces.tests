@@ -14,12 +14,12 @@ import ./shows { Overview, open_show }
 
 // A theater with one pipe, First electric, and one show, Tempest. Ann is from its company. The
 // pipe's lines are at -4, 0 and 2 m, and their limits are 100, 200 and 50 kg.
-pub data Theater { rigger: TestClient, ann: TestClient, ann_id: Text, pipe_id: Text, show_id: Text }
+pub data Theater { rigger: TestClient, ann: TestClient, pipe_id: Text, show_id: Text }
 
 pub fn Theater.new() -> Theater {
   (rigger, (ann, ann_id)) = (signed_in("rigger"), invited("ann"))
   (pipe_id, show_id) = (add_pipe(rigger, "First electric"), book(rigger, "Tempest", [ann_id]))
-  Theater { rigger, ann, ann_id, pipe_id, show_id }
+  Theater { rigger, ann, pipe_id, show_id }
 }
 
 pub fn Theater.overview(self) -> Overview { @rigger.send(Server.shows.overview(@show_id)) }
