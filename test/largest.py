@@ -1,0 +1,84 @@
+#!/usr/bin/env python3
+"""Takes the largest plan through the built server: 1,000 pieces with the longest names, on pipes
+that have the most lines. It then checks that both signatures are still there after a crash."""
+import json
+import os
+import re
+import subprocess
+import time
+import urllib.request
+import uuid
+
+URL = os.environ["URL"]
+SETTINGS = {"ADMIN_EMAIL": "rigger@example.com", "ADMIN_PASSWORD": "a-password"}
+
+
+def wait_for(find):
+    for _ in range(300):
+        try:
+            if found := find():
+                return found
+        except OSError:
+            pass
+        time.sleep(0.1)
+    raise TimeoutError(open("log").read())
+
+
+def start_server():
+    log = open("log", "a")
+    return subprocess.Popen([os.environ["PROGRAM"]], env=os.environ | SETTINGS, stdout=log, stderr=log)
+
+
+def sign_in(name):
+    """Returns a function that calls an export as this person."""
+    browser = urllib.request.build_opener(urllib.request.ProxyHandler({}), urllib.request.HTTPCookieProcessor())
+    wait_for(lambda: browser.open(f"{URL}/healthz"))
+
+    def call(export, **arguments):
+        headers = {"content-type": "application/json", "origin": URL, "idempotency-key": str(uuid.uuid4())}
+        body = json.dumps(arguments, ensure_ascii=False).encode()
+        reply = browser.open(urllib.request.Request(f"{URL}/_calls/{export}", body, headers), timeout=30)
+        return json.loads(reply.read() or "null")
+
+    call("account/sign_in", email=f"{name}@example.com", password="a-password")
+    return call
+
+
+def invite(rigger, role):
+    """With no mail settings, the server prints the invitation's link."""
+    printed = len(open("log").read())
+    rigger("people/invite", name=role, email=f"{role}@example.com", role=role)
+    link = wait_for(lambda: re.search(r"/reset#([\w.~-]+)", open("log").read()[printed:]))
+    rigger("reset/set_password", code=link[1], password="a-password")
+    return sign_in(role)
+
+
+def clear_largest_plan():
+    rigger = sign_in("rigger")
+    company, engineer = invite(rigger, "touring"), invite(rigger, "engineer")
+    team = [person["id"] for person in rigger("people/list") if person["role"] == "touring"]
+    booking = dict(title="Aida", company="Opera", load_in="2999-01-01", load_out="2999-01-02", team=team)
+    show_id = rigger("bookings/add", booking=booking)
+
+    # There are ten 1 kg pieces to a meter, so most lines carry 10 kg of their 11.
+    lines = [dict(position=position, limit=11) for position in range(24)]
+    pipes = [rigger("pipes/add", details=dict(name=f"Pipe {n}", depth=n, lines=lines)) for n in range(5)]
+    entries = [dict(name="🎭" * 80, weight=1, pipe_id=pipe, position=n / 10) for pipe in pipes for n in range(200)]
+    company("pieces/add", show_id=show_id, entries=entries)
+
+    seen = dict(show_id=show_id, number=2)
+    company("approvals/request", seen=seen)
+    rigger("approvals/sign", seen=seen)
+    engineer("approvals/sign", seen=seen)
+
+
+server = start_server()
+try:
+    clear_largest_plan()
+    server.kill()
+    server.wait()
+    server = start_server()
+    [show] = sign_in("touring")("shows/list", is_closed=False)
+    assert (show["status"], show["weight"], show["tightest"]["load"]) == ("cleared", 1_000_000, 10_000), show
+finally:
+    server.kill()
