@@ -37,12 +37,13 @@ pub fn out_of_reach(pipe: Pipe) -> Text {
   "Everything on {pipe.name} has to hang between its outer lines, at {first} and {last}."
 }
 
-// Returns false, and changes nothing, if the piece would be beyond the pipe's outer lines.
+// Returns false, and changes nothing, if the piece would be beyond the outer lines. `pipe` is only
+// used if the plan doesn't have its own copy yet.
 pub fn put_up(edit hangs: List<Hang>, pipe_id: Str, pipe: Pipe, piece: Piece) -> Bool {
-  if not pipe.reaches(piece.position) { return false }
   match hangs.find_where(hang => hang.pipe_id == pipe_id) {
-    some(at) => hangs[at].pieces.push(piece)
-    none => hangs.push(Hang { pipe_id, pipe, pieces: [piece] })
+    some(at) if hangs[at].pipe.reaches(piece.position) => hangs[at].pieces.push(piece)
+    none if pipe.reaches(piece.position) => hangs.push(Hang { pipe_id, pipe, pieces: [piece] })
+    else => return false
   }
 
   true

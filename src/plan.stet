@@ -28,6 +28,17 @@ pub data Plan {
     and (engineer is none or engineer?.revision == revision)
     and (rigger is none or rigger?.signer_id != engineer?.signer_id)
 
+// What that `where` means for the people underneath, whichever code made the plan.
+pub proof fn no_plan_is_wrongly_signed(plan: Plan) {
+  claim if plan.rigger is not none or plan.engineer is not none {
+    strain.is_within_limits(plan.hangs)
+  }
+
+  claim if plan.rigger is some(rigger) and plan.engineer is some(engineer) {
+    rigger.signer_id != engineer.signer_id
+  }
+}
+
 pub fn Plan.signature(self, seat: Seat) -> Signature? {
   match seat {
     :rigger => @rigger
