@@ -291,3 +291,22 @@ test "the reason for sending a plan back stays in view until the company asks ag
     expect company.count(css(".verdict blockquote")) == 0
   })
 }
+
+test "each person's screens have just the buttons that are theirs" with test_tabs {
+  play(() => {
+    (theater, role) = (asking_for(10), each(Role.touring, Role.crew, Role.engineer, Role.rigger))
+    tab = open_show(
+      if role is :touring { copy theater.ann } else { invited("bo", role).0 },
+      theater,
+    )
+    expect tab.texts(css(".tools button, .sign-off button")).join(", ") == match role {
+      :touring => "Print, Paste a list, Hang a piece"
+      :crew => "Print"
+      :engineer => "Print, Send back"
+      :rigger => "Print, Booking, Sign as head rigger, Send back"
+    }
+
+    tab.click("Shows")
+    expect tab.is_visible("Tempest is waiting for your signature.") == (role is :rigger)
+  })
+}

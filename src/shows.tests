@@ -60,6 +60,12 @@ test "a piece is drawn where it hangs between its lines" {
     a_quarter_across = lines[0] + (lines[1] - lines[0]) / 4.0
     expect lines[0] < lines[1] and (moon.x + moon.width / 2.0 - a_quarter_across).abs() < 1.0
     expect not moon.overlaps(star)
+
+    pills = tab.bounding_boxes(css(".pill")).map(box => box.x + box.width / 2.0)
+    dots = tab.bounding_boxes(css(".dot")).map(box => box.x + box.width / 2.0)
+    meter = (pills[2] - pills[1]) / 2.0
+    expect meter > 10.0 and (pills[1] - pills[0] - 4.0 * meter).abs() < 1.0
+    expect (dots[0] - pills[0] - meter).abs() < 1.0
   })
 }
 
