@@ -10,7 +10,7 @@ import urllib.request
 import uuid
 
 URL = os.environ["URL"]
-SETTINGS = {"ADMIN_EMAIL": "rigger@example.com", "ADMIN_PASSWORD": "a-password"}
+SETTINGS = {"ADMIN_EMAIL": "rigger@example.com", "ADMIN_PASSWORD": "a-password", "SMTP": "log"}
 
 
 def wait_for(find):
@@ -45,7 +45,7 @@ def sign_in(name):
 
 
 def invite(rigger, role):
-    """With no mail settings, the server prints the invitation's link."""
+    """With SMTP=log, the server prints the invitation's link."""
     printed = len(open("log").read())
     rigger("people/invite", name=role, email=f"{role}@example.com", role=role)
     link = wait_for(lambda: re.search(r"/reset#([\w.~-]+)", open("log").read()[printed:]))
