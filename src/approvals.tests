@@ -131,9 +131,9 @@ test "a save that changes nothing, or a change to another pipe, leaves the signa
 
 test "a change is never left signed by a signature that raced it" {
   play(() => {
+    theater = asking_for(10)
+    signing = Server.approvals.sign(on_screen(theater))
     simulate(only: [], () => {
-      theater = asking_for(10)
-      signing = Server.approvals.sign(on_screen(theater))
       _ = tasks.map_index(2, i => {
         if i == 0 { _ = theater.rigger.post_call(signing) } else { theater.hang("Sun", 5, 0) }
       })
