@@ -54,6 +54,7 @@ Anyone who can see an open show can comment on it. Only a head rigger sees email
 - Nobody can sign after the load-out day. Changing a booking leaves its signatures.
 - Closing a show frees its days and can't be undone. Its record keeps the pipes as they were then.
 - A percentage is rounded down, or up if the line is over its limit, so it never contradicts the line's color.
+- The tightest line goes by its exact share of its limit, and not by the rounded percentage. Any load on a line that's out of service is tighter than any other. Of lines that tie, the first is named.
 - A dragged piece moves in steps of 5 cm, and nothing is saved until its company says so.
 - Only a head rigger changes people's names. Signatures and history keep the name that someone had at the time.
 - A pasted list is added to the plan whole or not at all. Its numbers take a decimal point, and no commas or units.

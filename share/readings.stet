@@ -20,9 +20,21 @@ pub fn of_hang(hang: Hang) -> List<Reading> {
 
 pub fn of_plan(hangs: [Hang]) -> List<Reading> { hangs.flat_map(of_hang) }
 
-// The line that has used the largest share of its limit.
+// The line that has used the largest share of its limit, or the first of several that have.
 pub fn tightest(hangs: [Hang]) -> Reading? {
-  of_plan(hangs).max_by(reading => reading.percent() else Int.max_value())
+  all = of_plan(hangs)
+  var found = copy try all.first()
+  for reading in all {
+    if reading.is_tighter_than(found) { found = reading }
+  }
+
+  found
+}
+
+// This compares the exact shares, since two that differ can round to the same percentage.
+pub fn Reading.is_tighter_than(self, other: Reading) -> Bool {
+  if other.load == 0 { return @load > 0 }
+  i128(@load) * other.line.limit.units > i128(other.load) * @line.limit.units
 }
 
 pub fn Reading.strain(self) -> Strain { strain.of_line(@load, @line.limit) }

@@ -1,5 +1,6 @@
 import ./loads { hung, piece_at }
-import ./units { Limit }
+import ./pipe { Pipe }
+import ./units { Limit, Weight }
 
 fn reading(load: Int, limit: Limit) -> Reading {
   Reading { pipe_name: "Cyc", number: 1, line: Line { position: 0, limit }, load }
@@ -14,4 +15,32 @@ test "a percentage never contradicts the strain" {
 test "the tightest line needn't be the one with the most weight" {
   expect tightest([hung([piece_at(0, 100), piece_at(2, 30)])])?.number == 3
   expect tightest([]) is none
+}
+
+// A pipe of two lines with these limits, and these weights right under them.
+fn two_lines(limits: [Limit], weights: [Limit]) -> Hang {
+  lines = [Line { position: 0, limit: limits[0] }, Line { position: 1, limit: limits[1] }]
+  pieces = [0, 1].filter_map(i => Weight.of(weights[i]).map(it => piece_at(lines[i].position, it)))
+  Hang { pipe_id: "cyc", pipe: Pipe { name: "Cyc", depth: 0, lines }, pieces }
+}
+
+test "the tightest line is found even if another shows the same percentage" {
+  expect tightest([two_lines([1_000, 1_000], [990, 999.9])])?.number == 2
+  expect tightest([two_lines([1_000, 1_000], [0, 8])])?.number == 2
+  expect tightest([two_lines([1_000, 1_000], [1_000.001, 1_000.002])])?.number == 2
+  expect tightest([two_lines([99_999.999, 100_000], [99_999.998, 99_999.999])])?.number == 2
+}
+
+test "of two lines that are exactly as tight, the first is named" {
+  expect tightest([two_lines([100, 200], [50, 100])])?.number == 1
+}
+
+test "a line that's out of service is the tightest just if it has a load" {
+  expect tightest([two_lines([0, 1_000], [0, 0.001])])?.number == 2
+  expect tightest([two_lines([0.001, 0], [100_000, 0.001])])?.number == 2
+}
+
+test "the heaviest plan's lines can be compared without overflow" {
+  (heaviest, widest) = (1_000 * 100_000_000, Limit(100_000))
+  expect reading(heaviest, widest).is_tighter_than(reading(heaviest - 1, widest))
 }

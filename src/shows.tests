@@ -3,6 +3,7 @@ import test_tabs { BrowserTab, css, in_row, role }
 import server/scenarios { TestClient, wait }
 import ../share/arranging { Entry }
 import ./account { signed_in }
+import ./approvals { ask }
 import ./main { play }
 import ./people { invited }
 import ./pieces { Theater }
@@ -123,6 +124,29 @@ test "the lines are listed with their margins, and sort by how much of their lim
       "First electric, line 1 30 kg 100 kg 70 kg to spare 30%",
       "First electric, line 3 42 kg 50 kg 8 kg to spare 84%",
     ]
+  })
+}
+
+test "a signer is shown the tighter of two lines that have the same percentage" {
+  play(() => {
+    theater = Theater()
+    theater.hang("Moon", 99, -4)
+    theater.hang("Sun", 199.9, 0)
+    theater.hang("Star", 49.7, 2)
+    ask(theater)
+    tab = open_show(theater.rigger, theater)
+    expect tab.texts(css(".stats > div"))[2] == "Tightest line 99% First electric, line 2"
+    tab.click("Lines")
+    tab.click("Used")
+    expect tab.texts(css("tbody tr")) == [
+      "First electric, line 1 99 kg 100 kg 1 kg to spare 99%",
+      "First electric, line 3 49.7 kg 50 kg 0.3 kg to spare 99%",
+      "First electric, line 2 199.9 kg 200 kg 0.1 kg to spare 99%",
+    ]
+    tab.click("Sign as head rigger")
+    expect tab.is_visible(
+      "It hangs 348.6 kg. The tightest is First electric, line 2, at 99% of its limit."
+    )
   })
 }
 

@@ -79,25 +79,30 @@ view PieceCell(row: PieceRow, field: Str, on.edit) {
   }
 }
 
-// `percent` and `spare` are there to sort by.
-data LineRow { title: Text, reading: Reading, percent: Int, spare: Int }
+// `rank` and `spare` are there to sort by. `rank` counts the lines that this one is tighter than.
+data LineRow { title: Text, reading: Reading, rank: Int, spare: Int }
 
 LineRow is fields.Fields
 
-pub view LineTable(show: Overview) {
-  live rows = readings.of_plan(show.hangs).map(reading => LineRow {
+fn line_rows(lines: [Reading]) -> List<LineRow> {
+  var slackest_first: List<Reading> = lines
+  slackest_first.sort_with((a, b) => b.is_tighter_than(a))
+  lines.map(reading => LineRow {
     title: reading.title(),
     reading,
-    percent: reading.percent() else Int.max_value(),
+    rank: slackest_first.partition_point(other => reading.is_tighter_than(other)),
     spare: reading.line.limit.units - reading.load,
   })
+}
 
+pub view LineTable(show: Overview) {
+  live rows = line_rows(readings.of_plan(show.hangs))
   live columns = [
     data_table.column("title", "Line", cell_class: "wrap"),
     data_table.column("reading.load", "Load"),
     data_table.column("reading.line.limit", "Limit"),
     data_table.column("spare", "Margin"),
-    data_table.column("percent", "Used"),
+    data_table.column("rank", "Used"),
   ]
   live table = data_table.table(@rows, row => row.title, @columns)
 
