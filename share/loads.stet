@@ -82,6 +82,7 @@ spec fn share_of(pipe: Pipe, line: Int, piece: Piece) -> Int {
 pub fn Hang.loads(self) -> List<Int> {
   claim result.size == @pipe.lines.size
   claim result.sum() == @pieces.sum(piece => piece.weight.units)
+  claim every load in result { load >= 0 }
   claim every line in 0..result.size {
     result[line] == @pieces.sum(piece => share_of(@pipe, line, piece))
   }
@@ -98,4 +99,13 @@ pub fn Hang.loads(self) -> List<Int> {
 
 pub fn Hang.weight(self) -> Int { @pieces.sum(piece => piece.weight.units) }
 
-pub fn total_weight(hangs: [Hang]) -> Int { hangs.sum(hang => hang.weight()) }
+pub fn total_weight(hangs: [Hang]) -> Int {
+  claim result == weight_of_pieces(hangs)
+
+  hangs.sum(hang => hang.weight())
+}
+
+// The same total for claims, in which it can't overflow.
+pub spec fn weight_of_pieces(hangs: [Hang]) -> Int {
+  hangs.sum(hang => hang.pieces.sum(piece => piece.weight.units))
+}

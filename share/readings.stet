@@ -1,14 +1,27 @@
 // Each line's load, set beside its limit for people to read.
-import ./loads { Hang }
+import ./loads { Hang, weight_of_pieces }
 import ./pipe { Line }
 import ./strain
 import ./strain { Strain }
 import ./units { weight_text }
 
 // `number` counts from 1, and `load` is in grams.
-pub data Reading { pipe_name: Text, number: Int, line: Line, load: Int }
+pub data Reading { pipe_name: Text, number: Int, line: Line, load: Int } where load >= 0
+
+// Whether a reading has the name, the limit and the load of the line at this index.
+spec fn Reading.is_of(self, hang: Hang, index: Int) -> Bool {
+  0 <= index < hang.pipe.lines.size
+    and @pipe_name == hang.pipe.name
+    and @number == index + 1
+    and @line == hang.pipe.lines[index]
+    and @load == hang.loads()[index]
+}
 
 pub fn of_hang(hang: Hang) -> List<Reading> {
+  claim result.size == hang.pipe.lines.size
+  claim every i in 0..result.size { result[i].is_of(hang, i) }
+  claim result.sum(reading => reading.load) == hang.pieces.sum(piece => piece.weight.units)
+
   (pipe, loads) = (hang.pipe, hang.loads())
   List.filled_by(loads.size, i => Reading {
     pipe_name: pipe.name,
@@ -18,17 +31,79 @@ pub fn of_hang(hang: Hang) -> List<Reading> {
   })
 }
 
-pub fn of_plan(hangs: [Hang]) -> List<Reading> { hangs.flat_map(of_hang) }
+pub fn of_plan(hangs: [Hang]) -> List<Reading> {
+  // No line is left out, and no reading is made up.
+  claim every hang in hangs {
+    every i in 0..hang.pipe.lines.size {
+      any reading in result { reading.is_of(hang, i) }
+    }
+  }
+
+  claim every reading in result {
+    any hang in hangs { reading.is_of(hang, reading.number - 1) }
+  }
+
+  // The loads that people read add up to the weight that they're told is hung.
+  claim result.sum(reading => reading.load) == weight_of_pieces(hangs)
+
+  var all = List<Reading>()
+  for at, hang in hangs {
+    invariant all.sum(reading => reading.load) == weight_of_pieces(hangs[..at])
+
+    all.append(of_hang(hang))
+  }
+
+  all
+}
 
 // The line that has used the largest share of its limit, or the first of several that have.
 pub fn tightest(hangs: [Hang]) -> Reading? {
+  claim (result is none) == hangs.is_empty()
+  claim if result is some(named) { of_plan(hangs).has(named) }
+
+  claim if result is some(named) {
+    every other in of_plan(hangs) { uses_no_more(other, named) }
+  }
+
+  // Someone who looks only at this line can't think that the plan is safer than it is.
+  claim if result is some(named) { named.strain() == strain.of_plan(hangs) }
+
   all = of_plan(hangs)
   var found = copy try all.first()
-  for reading in all {
-    if reading.is_tighter_than(found) { found = reading }
+  for at, reading in all {
+    invariant all.has(found) and every i in 0..at { uses_no_more(all[i], found) }
+
+    if reading.is_tighter_than(found) {
+      prove every i in 0..at { uses_no_more(all[i], reading) } by {
+        shares_are_ordered(all[i], found, reading)
+      }
+
+      found = reading
+    }
+  }
+
+  prove every other in all { is_no_worse(other.strain(), found.strain()) } by {
+    strain_follows_share(other, found)
   }
 
   found
+}
+
+// Whether `a` uses no more of its limit than `b` does of its own. Any load is more than none.
+spec fn uses_no_more(a: Reading, b: Reading) -> Bool {
+  a.load == 0 or (b.load > 0 and a.load * b.line.limit.units <= b.load * a.line.limit.units)
+}
+
+proof fn shares_are_ordered(a: Reading, b: Reading, c: Reading) {
+  require uses_no_more(a, b) and uses_no_more(b, c)
+  claim uses_no_more(a, c)
+}
+
+spec fn is_no_worse(a: Strain, b: Strain) -> Bool { a is :safe or a == b or b is :over }
+
+proof fn strain_follows_share(a: Reading, b: Reading) {
+  require uses_no_more(a, b)
+  claim is_no_worse(a.strain(), b.strain())
 }
 
 // This compares the exact shares, since two that differ can round to the same percentage.
@@ -42,6 +117,21 @@ pub fn Reading.strain(self) -> Strain { strain.of_line(@load, @line.limit) }
 // This rounds so that it never contradicts the strain, as 80% for 79.9 or 100% for 100.1 would.
 // It's none if there's a load on a line that's out of service.
 pub fn Reading.percent(self) -> Int? {
+  claim (result is none) == (@line.limit == 0 and @load != 0)
+  claim if @load == 0 { result == 0 }
+  spec most = @line.limit.units
+  claim if result is some(shown) and 0 < @load <= most {
+    shown * most <= 100 * @load < (shown + 1) * most
+  }
+
+  claim if result is some(shown) and @load > most {
+    (shown - 1) * most < 100 * @load <= shown * most
+  }
+
+  claim if result is some(shown) {
+    (shown > 100) == (@strain() is :over) and (shown < 80) == (@strain() is :safe)
+  }
+
   limit = @line.limit.units
   if @load == 0 { return 0 }
   if limit == 0 { return none }
@@ -52,8 +142,22 @@ pub fn Reading.percent_text(self) -> Text {
   if @percent() is some(percent) { "{percent.with_commas()}%" } else { "Over" }
 }
 
+// How many more grams the line can take. It's negative if that many have to come off.
+pub fn Reading.spare(self) -> Int {
+  claim @load + result == @line.limit.units
+
+  @line.limit.units - @load
+}
+
 pub fn Reading.margin_text(self) -> Text {
-  spare = @line.limit.units - @load
+  // A line that's over its limit is never said to have room, nor the other way round.
+  claim if @strain() is :over {
+    result == "{weight_text(@spare().abs())} over"
+  } else {
+    result == "{weight_text(@spare())} to spare"
+  }
+
+  spare = @spare()
   "{weight_text(spare.abs())} {if spare < 0 { "over" } else { "to spare" }}"
 }
 

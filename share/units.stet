@@ -29,3 +29,9 @@ pub fn position_text(position: Position) -> Text {
 expect weight_text(1_250_005) == "1,250.005 kg" and weight_text(0) == "0 kg"
 expect weight_text(100_000) == "100 kg"
 expect position_text(-2.5) == "2.5 m SR" and position_text(10) == "10 m SL"
+
+test "a weight's text reads back as the same grams" (kilograms: u32, grams: u16) {
+  weight = Int(kilograms) * 1_000 + grams
+  digits = weight_text(weight).replace(",", "").replace(" kg", "")
+  expect Kilograms.read(digits)?.units == weight
+}

@@ -91,7 +91,7 @@ fn line_rows(lines: [Reading]) -> List<LineRow> {
     title: reading.title(),
     reading,
     rank: slackest_first.partition_point(other => reading.is_tighter_than(other)),
-    spare: reading.line.limit.units - reading.load,
+    spare: reading.spare(),
   })
 }
 
