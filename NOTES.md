@@ -25,7 +25,7 @@ Anyone who can see an open show can comment on it. Only a head rigger sees email
 
 ### Loads
 1. Each weight is divided between the line on either side of it, and the nearer one takes proportionally more.
-2. The loads on the lines add up to exactly the weight hung, in whole grams.
+2. The loads on the lines add up to exactly the weight hung, in whole grams. A plan has each pipe only once, so a line is judged by all that hangs from it.
 
 ### Signatures
 3. Nobody can sign a plan that has a line over its limit.

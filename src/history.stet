@@ -7,11 +7,16 @@ import ./access { Visit }
 import ./account
 import ./news
 import ./plan { Plan, Seat }
+import ./rules
 import ./show { Event, EventKind }
 import ./state { State }
 
 // Saves a show's new plan, along with what was done to it. `text` follows the person's name.
 pub fn save(edit db: State, edit tx: Tx, visit: Visit, plan: Plan, kind: EventKind, text: Str) {
+  claim db.plans.differs_only_at(old db.plans, visit.id)
+  claim db.plans.row(visit.id) is not none and rules.holds(db.plans.row(visit.id), plan)
+  claim identical(db, State { ..old db, plans: db.plans, events: db.events })
+
   db.save_plan(visit.id, plan)
   news.announce(edit tx, visit.id, visit.show, was: visit.plan, now: plan)
   canceled = Seat.all

@@ -1,4 +1,5 @@
 // A show's hanging plan, and how it gathers and loses its signatures.
+import ../share/arranging { has_each_pipe_once }
 import ../share/loads
 import ../share/loads { Hang, Piece }
 import ../share/pipe { Pipe }
@@ -133,6 +134,7 @@ pub fn Plan.with_pipe(self, index: Size, pipe: Pipe) -> Plan {
   require index < @hangs.size and loads.reaches_all(pipe, @hangs[index].pieces)
   claim result.revision > @revision and not result.is_signed()
   claim result.pieces_by_pipe() == @pieces_by_pipe()
+  claim if has_each_pipe_once(@hangs) { has_each_pipe_once(result.hangs) }
 
   var hangs = copy @hangs
   hangs[index] = Hang { ..@hangs[index], pipe }

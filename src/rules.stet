@@ -1,5 +1,8 @@
-// What each rule in `State.rules` means. Most compare the State before a change with the one after.
+// What each rule in `State.rules` and `State.invariants` means. Most compare the State before a
+// change with the one after.
 import server/private_rows { Private }
+import ../share/arranging { has_each_pipe_once }
+import ../share/loads { Hang }
 import ./plan { Plan, Seat }
 import ./roles { Role }
 import ./state { State }
@@ -12,6 +15,7 @@ fn plan_in(row: Private<Plan>?) -> Plan {
 
 // For claims, which can't give a plan away.
 pub spec fn holds(row: Private<Plan>?, plan: Plan) -> Bool { identical(plan_in(row), plan) }
+pub spec fn saved_plan(db: State, show_id: Str) -> Plan { plan_in(db.plans.row(show_id)) }
 
 pub fn theater_is_unchanged(before: State, after: State) -> Bool {
   after.pipes.all_changes(before.pipes, (_, _, _) => false)
@@ -76,4 +80,42 @@ pub fn plans_have_current_pipes(before: State, after: State) -> Bool {
 fn has_current_pipes(db: State, show_id: Str) -> Bool {
   db.shows.get(show_id)?.is_closed == true
     or plan_in(db.plans.get(show_id)).hangs.all(hang => db.pipes.get(hang.pipe_id) == hang.pipe)
+}
+
+pub fn plans_have_each_pipe_once(before: State, after: State) -> Bool {
+  after.plans.all_changes(before.plans, (_, _, row) => not repeats_a_pipe(plan_in(row).hangs))
+}
+
+fn repeats_a_pipe(hangs: [Hang]) -> Bool {
+  claim result == not has_each_pipe_once(hangs)
+
+  var seen = Set<Text>()
+  for at, hang in hangs {
+    invariant every id: Text {
+      seen.has(id) == any i in 0..at { hangs[i].pipe_id == id }
+    }
+
+    if seen.has(hang.pipe_id) { return true }
+    seen.add(hang.pipe_id)
+  }
+
+  false
+}
+
+// What's true of every saved plan, including those that a change doesn't read.
+pub spec fn is_valid(db: State) -> Bool {
+  every show_id: Text { has_each_pipe_once(saved_plan(db, show_id).hangs) }
+}
+
+pub proof fn a_new_theater_is_valid() { claim is_valid(State {}) }
+
+// This reads every plan, so it's only for a start.
+pub fn are_all_plans_valid(db: State) -> Bool {
+  claim if result { is_valid(db) }
+
+  for row in db.plans.all() {
+    if repeats_a_pipe(plan_in(row.value()).hangs) { return false }
+  }
+
+  true
 }

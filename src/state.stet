@@ -101,5 +101,23 @@ pub State is saved_state.Stored {
 
     are_current = rules.plans_have_current_pipes(before, after)
     tx.guard_rule("an open show's plan has the pipes as they are now", are_current)
+
+    // No mutation can make a change that `invariants` would have to refuse.
+    if not tx.skips_proof {
+      proved require if rules.is_valid(before) { rules.is_valid(after) }
+    }
+  }
+
+  // This also runs on all the rows when a new release starts, so it covers those saved earlier.
+  fn invariants(before: State, after: State, edit checks: saved_state.Checks) {
+    checks.guard_rule(
+      "a plan has each pipe only once",
+      rules.plans_have_each_pipe_once(before, after),
+    )
+
+    // At a start, `before` is empty. The proof needs this walk to know that no plan was missed.
+    are_valid = before.plans.size() > 0 or rules.are_all_plans_valid(after)
+    checks.guard_rule("the plans that were saved earlier are valid", are_valid)
+    proved require if rules.is_valid(before) and checks.have_passed() { rules.is_valid(after) }
   }
 }

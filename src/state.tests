@@ -1,6 +1,6 @@
 // These tests break each rule in `State.rules` on purpose. The mutations never do, so nothing else
 // would notice if a rule were weakened or removed.
-import ../share/loads { uneven_pipe }
+import ../share/loads { hung, piece_at, uneven_pipe }
 import ./bookings { day }
 import ./plan { Seat, plan_with, signature_of }
 
@@ -84,4 +84,11 @@ test "an open show's plan has the pipes as they are now" {
 
   forged = Plan { revision: 2, hangs: [loads.Hang { pipe_id: "first", pipe: moved, pieces: [] }] }
   expect broken_by_plan("ann", :touring, forged).contains("as they are now")
+}
+
+test "a plan has each pipe only once" {
+  (moon, sun) = (piece_at(-4, 60, id: "moon"), piece_at(-4, 60, id: "sun"))
+  expect broken_by_plan("ann", :touring, Plan { revision: 2, hangs: [hung([moon, sun])] }) == ""
+  expect broken_by_plan("ann", :touring, Plan { revision: 2, hangs: [hung([moon]), hung([sun])] })
+    .contains("each pipe only once")
 }
