@@ -43,6 +43,11 @@ pub spec fn has_each_pipe_once(hangs: [Hang]) -> Bool {
   hangs.all_distinct(hang => hang.pipe_id)
 }
 
+// Whether a plan has the same copy of this Hang's pipe.
+pub spec fn has_pipe_of(hangs: [Hang], hang: Hang) -> Bool {
+  any other in hangs { other.pipe_id == hang.pipe_id and other.pipe == hang.pipe }
+}
+
 // How many times a plan has just this piece on this pipe.
 pub spec fn times_hung(hangs: [Hang], pipe_id: Str, piece: Piece) -> Int {
   opaque
@@ -81,6 +86,9 @@ pub fn put_up(edit hangs: List<Hang>, pipe_id: Str, pipe: Pipe, piece: Piece) ->
   }
 
   claim if has_each_pipe_once(old hangs) { has_each_pipe_once(hangs) }
+  claim every hang in hangs {
+    (hang.pipe_id == pipe_id and hang.pipe == pipe) or has_pipe_of(old hangs, hang)
+  }
 
   match hangs.find_where(hang => hang.pipe_id == pipe_id) {
     some(at) if hangs[at].pipe.reaches(piece.position) => hangs[at].pieces.push(piece)
@@ -101,7 +109,7 @@ pub fn without(hangs: [Hang], piece_ids: [Text]) -> List<Hang> {
     }
   }
 
-  claim every hang in result { not hang.pieces.is_empty() }
+  claim every hang in result { not hang.pieces.is_empty() and has_pipe_of(hangs, hang) }
   claim if has_each_pipe_once(hangs) { has_each_pipe_once(result) }
 
   hangs

@@ -2,13 +2,14 @@
 import calls { Edit, Seen }
 import server/backend { Tx, User }
 import ../share/arranging
-import ../share/arranging { Entry, Placed, max_pieces }
+import ../share/arranging { Entry, Placed, has_each_pipe_once, max_pieces }
 import ../share/loads { Hang }
 import ../share/units { position_text, weight_text }
 import ./access
 import ./access { Visit }
 import ./history
 import ./plan { Stage }
+import ./rules
 import ./state { State }
 
 // Saves all of the entries, or none of them.
@@ -79,6 +80,9 @@ fn find(visit: Visit, id: Str) -> Placed {
 }
 
 fn put_up(edit hangs: List<Hang>, db: State, id: Str, entry: Entry) {
+  claim if has_each_pipe_once(old hangs) { has_each_pipe_once(hangs) }
+  claim if rules.are_current(old hangs, db.pipes) { rules.are_current(hangs, db.pipes) }
+
   pipe = db.pipes.get(entry.pipe_id)
     else fail calls.invalid("That pipe has been removed. Choose another.")
   if not arranging.put_up(edit hangs, entry.pipe_id, pipe, entry.as_piece(id)) {

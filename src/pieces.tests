@@ -136,6 +136,20 @@ test "a plan follows its pipe, which can't be taken out from over a piece" with 
   })
 }
 
+test "a changed pipe reaches every open show that uses it, and no other pipe" with scenarios {
+  play(() => {
+    tempest = Theater()
+    (rigger, team) = (tempest.rigger, tempest.overview().booking.team)
+    carmen = Theater { ..tempest, show_id: book(rigger, "Carmen", team) }
+    Theater { ..carmen, pipe_id: add_pipe(rigger, "Cyc", depth: 9) }.hang("Cloth", 1, 0)
+    for theater in [copy tempest, copy carmen] { theater.hang("Moon", 40, -3) }
+
+    change_line(rigger, tempest.pipe_id, 0, Line { position: -4, limit: 29 })
+    expect tempest.overview().hangs.map(it => it.pipe.lines[0].limit.units) == [29_000]
+    expect carmen.overview().hangs.map(it => it.pipe.lines[0].limit.units) == [29_000, 100_000]
+  })
+}
+
 // ## Through the page
 
 test "a row of lights is previewed, and hung once though the reply is lost"

@@ -2,6 +2,7 @@
 import calls { Edit, Seen }
 import unicode
 import server/backend { Staff, Tx, User }
+import ../share/arranging { has_each_pipe_once }
 import ../share/loads
 import ../share/pipe { Line, Pipe, are_in_order, max_lines }
 import ../share/units { Depth }
@@ -9,6 +10,7 @@ import ../share/words { Name }
 import ./access
 import ./access { Visit }
 import ./history
+import ./rules
 import ./state { State }
 
 pub data ListedPipe { key id: Text, pipe: Pipe }
@@ -36,11 +38,7 @@ export mutation update(
 ) -> PipeDetails {
   pipe = checked(db, id, change.over(details_of(access.pipe_to_change(db, staff, id))))
   db.pipes.put(id, pipe)
-  for show_id in db.shows.all().keys() {
-    visit = access.visit(db, User.of_staff(staff), show_id, :see)
-    if not visit.show.is_closed { rehang(edit db, edit tx, visit, id, pipe) }
-  }
-
+  rehang_open_shows(edit db, edit tx, User.of_staff(staff), id, pipe)
   details_of(pipe)
 }
 
@@ -48,7 +46,11 @@ export mutation update(
 export mutation remove(staff: Staff, edit db: State, seen: Seen<ListedPipe>) {
   id = seen.value.id
   seen.check_unchanged(ListedPipe { id, pipe: access.pipe_to_change(db, staff, id) })
-  for visit in access.visits(db, User.of_staff(staff), is_closed: false) {
+
+  // This doesn't use `access.visits`, which would skip a show that this person couldn't see.
+  for show_id in db.plans.all().keys() {
+    if db.shows.get(show_id)?.is_closed == true { continue }
+    visit = access.visit(db, User.of_staff(staff), show_id, :see)
     if visit.plan.hangs.any(hang => hang.pipe_id == id) {
       fail calls.invalid("{visit.show.title} uses this pipe. {until_they_move}")
     }
@@ -60,9 +62,53 @@ export mutation remove(staff: Staff, edit db: State, seen: Seen<ListedPipe>) {
 const until_they_move =
   "Ask its company to move their pieces. Until then, a limit of 0 stops them lifting."
 
+// Whether a plan is valid, except that it may have an old copy of this pipe.
+spec fn is_valid_but_for(db: State, show_id: Str, pipe_id: Str) -> Bool {
+  hangs = rules.saved_plan(db, show_id).hangs
+  has_each_pipe_once(hangs)
+    and (db.shows.row(show_id)?.is_closed == true or every hang in hangs {
+      hang.pipe_id == pipe_id or db.pipes.row(hang.pipe_id) == hang.pipe
+    })
+}
+
+// Call this once the theater has the new pipe.
+fn rehang_open_shows(edit db: State, edit tx: Tx, rigger: User, pipe_id: Str, pipe: Pipe) {
+  spec was_valid = (old db).pipes.row(pipe_id) == pipe
+    and every id: Text { is_valid_but_for(old db, id, pipe_id) }
+  claim if succeeds and was_valid { rules.is_valid(db) }
+
+  show_ids = db.plans.all().keys()
+  for done, show_id in show_ids {
+    invariant identical(db.pipes, old db.pipes) and identical(db.shows, old db.shows)
+    invariant every id: Text { db.plans.row(id) is none or show_ids.has(id) }
+    invariant if was_valid {
+      every id: Text { is_valid_but_for(db, id, pipe_id) }
+    }
+
+    invariant if was_valid {
+      every i in 0..done { rules.follows_the_theater(db, show_ids[i]) }
+    }
+
+    visit = access.visit(db, rigger, show_id, :see)
+    if not visit.show.is_closed { rehang(edit db, edit tx, visit, pipe_id, pipe) }
+  }
+}
+
 // Gives a plan the pipe as it now is, if it uses that pipe. That cancels its signatures, but the
 // company has changed nothing, so it needn't ask for them again.
 fn rehang(edit db: State, edit tx: Tx, visit: Visit, pipe_id: Str, pipe: Pipe) {
+  claim identical(db, State { ..old db, plans: db.plans, events: db.events })
+  claim every id: Text {
+    id == visit.id or identical(db.plans.row(id), (old db).plans.row(id))
+  }
+
+  claim if succeeds
+      and db.pipes.row(pipe_id) == pipe
+      and rules.holds((old db).plans.row(visit.id), visit.plan)
+      and is_valid_but_for(old db, visit.id, pipe_id) {
+    is_valid_but_for(db, visit.id, pipe_id) and rules.follows_the_theater(db, visit.id)
+  }
+
   hangs = visit.plan.hangs
   at = hangs.find_where(hang => hang.pipe_id == pipe_id and hang.pipe != pipe) else return
   if not loads.reaches_all(pipe, hangs[at].pieces) {

@@ -135,6 +135,10 @@ pub fn Plan.with_pipe(self, index: Size, pipe: Pipe) -> Plan {
   claim result.revision > @revision and not result.is_signed()
   claim result.pieces_by_pipe() == @pieces_by_pipe()
   claim if has_each_pipe_once(@hangs) { has_each_pipe_once(result.hangs) }
+  claim result.hangs.size == @hangs.size and every i in 0..@hangs.size {
+    result.hangs[i].pipe_id == @hangs[i].pipe_id
+      and identical(result.hangs[i].pipe, if i == index { pipe } else { @hangs[i].pipe })
+  }
 
   var hangs = copy @hangs
   hangs[index] = Hang { ..@hangs[index], pipe }

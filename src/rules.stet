@@ -1,8 +1,10 @@
 // What each rule in `State.rules` and `State.invariants` means. Most compare the State before a
 // change with the one after.
 import server/private_rows { Private }
+import server/store
 import ../share/arranging { has_each_pipe_once }
 import ../share/loads { Hang }
+import ../share/pipe { Pipe }
 import ./plan { Plan, Seat }
 import ./roles { Role }
 import ./state { State }
@@ -68,22 +70,51 @@ pub fn record_is_kept(before: State, after: State) -> Bool {
     and after.plans.all_changes(before.plans, (id, _, _) => before.shows.get(id)?.is_closed != true)
 }
 
+// ## Invariants
+
+// What's true of every saved plan, including those that a change doesn't read.
+pub spec fn is_valid(db: State) -> Bool {
+  every show_id: Text {
+    has_each_pipe_once(saved_plan(db, show_id).hangs) and follows_the_theater(db, show_id)
+  }
+}
+
+pub proof fn a_new_theater_is_valid() { claim is_valid(State {}) }
+
+// A closed show keeps its pipes as they were.
+pub spec fn follows_the_theater(db: State, show_id: Str) -> Bool {
+  db.shows.row(show_id)?.is_closed == true or are_current(saved_plan(db, show_id).hangs, db.pipes)
+}
+
+// Whether each of a plan's pipes is still in the theater, just as the plan has it.
+pub spec fn are_current(hangs: [Hang], pipes: store.Table<Text, Pipe>) -> Bool {
+  every hang in hangs { pipes.row(hang.pipe_id) == hang.pipe }
+}
+
+pub fn plans_have_each_pipe_once(before: State, after: State) -> Bool {
+  after.plans.all_changes(before.plans, (_, _, row) => not repeats_a_pipe(plan_in(row).hangs))
+}
+
 // A change to a pipe could leave any plan behind, so after one of those this looks at them all.
 pub fn plans_have_current_pipes(before: State, after: State) -> Bool {
   if after.pipes.all_old_rows(before.pipes, _ => false) {
     after.plans.all_changes(before.plans, (id, _, _) => has_current_pipes(after, id))
+      and after.shows.all_changes(before.shows, (id, _, _) => has_current_pipes(after, id))
   } else {
     after.plans.all().keys().all(id => has_current_pipes(after, id))
   }
 }
 
-fn has_current_pipes(db: State, show_id: Str) -> Bool {
-  db.shows.get(show_id)?.is_closed == true
-    or plan_in(db.plans.get(show_id)).hangs.all(hang => db.pipes.get(hang.pipe_id) == hang.pipe)
-}
+// This reads every plan, so it's only for a start.
+pub fn are_all_plans_valid(db: State) -> Bool {
+  claim if result { is_valid(db) }
 
-pub fn plans_have_each_pipe_once(before: State, after: State) -> Bool {
-  after.plans.all_changes(before.plans, (_, _, row) => not repeats_a_pipe(plan_in(row).hangs))
+  for row in db.plans.all() {
+    if repeats_a_pipe(plan_in(row.value()).hangs) { return false }
+    if not has_current_pipes(db, row.key()) { return false }
+  }
+
+  true
 }
 
 fn repeats_a_pipe(hangs: [Hang]) -> Bool {
@@ -102,20 +133,9 @@ fn repeats_a_pipe(hangs: [Hang]) -> Bool {
   false
 }
 
-// What's true of every saved plan, including those that a change doesn't read.
-pub spec fn is_valid(db: State) -> Bool {
-  every show_id: Text { has_each_pipe_once(saved_plan(db, show_id).hangs) }
-}
+fn has_current_pipes(db: State, show_id: Str) -> Bool {
+  claim result == follows_the_theater(db, show_id)
 
-pub proof fn a_new_theater_is_valid() { claim is_valid(State {}) }
-
-// This reads every plan, so it's only for a start.
-pub fn are_all_plans_valid(db: State) -> Bool {
-  claim if result { is_valid(db) }
-
-  for row in db.plans.all() {
-    if repeats_a_pipe(plan_in(row.value()).hangs) { return false }
-  }
-
-  true
+  db.shows.get(show_id)?.is_closed == true
+    or plan_in(db.plans.get(show_id)).hangs.all(hang => db.pipes.get(hang.pipe_id) == hang.pipe)
 }

@@ -99,9 +99,6 @@ pub State is saved_state.Stored {
     kept_days = tx.keeps_rule("two open shows never share a day", no_clash)
     proved require kept_days
 
-    are_current = rules.plans_have_current_pipes(before, after)
-    tx.guard_rule("an open show's plan has the pipes as they are now", are_current)
-
     // No mutation can make a change that `invariants` would have to refuse.
     if not tx.skips_proof {
       proved require if rules.is_valid(before) { rules.is_valid(after) }
@@ -110,10 +107,11 @@ pub State is saved_state.Stored {
 
   // This also runs on all the rows when a new release starts, so it covers those saved earlier.
   fn invariants(before: State, after: State, edit checks: saved_state.Checks) {
-    checks.guard_rule(
-      "a plan has each pipe only once",
-      rules.plans_have_each_pipe_once(before, after),
-    )
+    are_whole = rules.plans_have_each_pipe_once(before, after)
+    checks.guard_rule("a plan has each pipe only once", are_whole)
+
+    are_current = rules.plans_have_current_pipes(before, after)
+    checks.guard_rule("an open show's plan has the pipes as they are now", are_current)
 
     // At a start, `before` is empty. The proof needs this walk to know that no plan was missed.
     are_valid = before.plans.size() > 0 or rules.are_all_plans_valid(after)

@@ -1,5 +1,5 @@
-// These tests break each rule in `State.rules` on purpose. The mutations never do, so nothing else
-// would notice if a rule were weakened or removed.
+// These tests break each rule in `State.rules` and `State.invariants` on purpose. The mutations
+// never do, so nothing else would notice if a rule were weakened or removed.
 import ../share/loads { hung, piece_at, uneven_pipe }
 import ./bookings { day }
 import ./plan { Seat, plan_with, signature_of }
@@ -91,4 +91,14 @@ test "a plan has each pipe only once" {
   expect broken_by_plan("ann", :touring, Plan { revision: 2, hangs: [hung([moon, sun])] }) == ""
   expect broken_by_plan("ann", :touring, Plan { revision: 2, hangs: [hung([moon]), hung([sun])] })
     .contains("each pipe only once")
+}
+
+test "a start finds a plan that was saved with an old pipe, or with one twice" {
+  var db = sample_state()
+  stale = loads.Hang { ..hung([piece_at(0, 1)]), pipe: Pipe { ..uneven_pipe(), depth: 9 } }
+  db.save_plan("old", Plan { hangs: [stale] })
+  expect rules.are_all_plans_valid(db)
+
+  db.save_plan("tempest", each(Plan { hangs: [stale] }, Plan { hangs: [hung([]), hung([])] }))
+  expect not rules.are_all_plans_valid(db)
 }
