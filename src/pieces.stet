@@ -2,8 +2,8 @@
 import calls { Edit, Seen }
 import server/backend { Tx, User }
 import ../share/arranging
-import ../share/arranging { Entry, Placed, has_each_pipe_once, max_pieces }
-import ../share/loads { Hang }
+import ../share/arranging { Entry, Placed, has_each_pipe_once, max_pieces, times_hung }
+import ../share/loads { Hang, Piece }
 import ../share/units { position_text, weight_text }
 import ./access
 import ./access { Visit }
@@ -12,17 +12,45 @@ import ./plan { Stage }
 import ./rules
 import ./state { State }
 
+// Whether a show's plan has lost the pieces that have the ids in `gone`, and gained those in
+// `hung`. Every other piece has to be just where it was, in this plan and in all the others.
+spec fn is_rearranged(was: State, now: State, show_id: Str, gone: [Text], hung: [Placed]) -> Bool {
+  (before, after) = (rules.saved_plan(was, show_id).hangs, rules.saved_plan(now, show_id).hangs)
+  now.plans.differs_only_at(was.plans, show_id) and every pipe_id: Text {
+    every piece: Piece {
+      times_hung(after, pipe_id, piece)
+        == (if gone.has(piece.id) { 0 } else { times_hung(before, pipe_id, piece) })
+          + hung.count(placed => describes(placed, pipe_id, piece))
+    }
+  }
+}
+
+// This doesn't call `as_piece`, or a slip there would be in the claims too.
+spec fn describes(placed: Placed, pipe_id: Str, piece: Piece) -> Bool {
+  Piece { id, name, kind, weight, position } = piece
+  identical(placed, Placed { id, entry: Entry { name, kind, weight, pipe_id, position } })
+}
+
 // Saves all of the entries, or none of them.
 export mutation add(user: User, edit db: State, edit tx: Tx, show_id: Text, entries: List<Entry>) {
+  claim if succeeds {
+    any hung: List<Placed> {
+      identical(hung.map(it => it.entry), entries) and is_rearranged(old db, db, show_id, [], hung)
+    }
+  }
+
   visit = access.visit(db, user, show_id, :draft)
   if entries.is_empty() { fail calls.invalid("There's nothing to hang.") }
   if arranging.all_placed(visit.plan.hangs).size + entries.size > max_pieces {
     fail calls.invalid("A plan can have up to {max_pieces.with_commas()} pieces.")
   }
 
-  var hangs = copy visit.plan.hangs
-  for entry in entries { put_up(edit hangs, db, tx.new_id(), entry) }
+  var added = List<Placed>()
+  for entry in entries { added.push(Placed { id: tx.new_id(), entry }) }
+  hangs = with_pieces(visit.plan.hangs, db, added)
   redraft(edit db, edit tx, visit, hangs, "hung {describe(db, entries)}")
+  prove identical(added.map(it => it.entry), entries)
+    and is_rearranged(old db, db, show_id, [], added)
 }
 
 export mutation update(
@@ -33,14 +61,25 @@ export mutation update(
   id: Text,
   change: Edit<Entry>,
 ) -> Entry {
+  // It returns what was typed. Either the piece was like that already, or it alone is replaced.
+  claim if succeeds {
+    any seen: Entry { change.over(seen) returns typed and typed == result }
+  }
+
+  claim if succeeds {
+    is_rearranged(old db, db, show_id, [id], [Placed { id, entry: result }])
+      or (identical(db, old db)
+        and has_piece(rules.saved_plan(db, show_id).hangs, Placed { id, entry: result }))
+  }
+
   visit = access.visit(db, user, show_id, :draft)
   was = find(visit, id).entry
   now = change.over(was)
 
   // Saving a form as it was mustn't cancel the signatures.
   if now != was {
-    var hangs = arranging.without(visit.plan.hangs, [id])
-    put_up(edit hangs, db, id, now)
+    others = arranging.without(visit.plan.hangs, [id])
+    hangs = with_pieces(others, db, [Placed { id, entry: now }])
     redraft(
       edit db,
       edit tx,
@@ -60,6 +99,10 @@ export mutation remove(
   show_id: Text,
   seen: Seen<List<Placed>>,
 ) {
+  claim if succeeds {
+    is_rearranged(old db, db, show_id, seen.value.map(it => it.id), [])
+  }
+
   visit = access.visit(db, user, show_id, :draft)
   if seen.value.is_empty() { fail calls.invalid("Choose what to take down.") }
   seen.check_unchanged(seen.value.map(placed => find(visit, placed.id)))
@@ -69,7 +112,15 @@ export mutation remove(
   redraft(edit db, edit tx, visit, hangs, "took down {describe(db, gone)}")
 }
 
+spec fn has_piece(hangs: [Hang], placed: Placed) -> Bool {
+  any hang in hangs {
+    any piece in hang.pieces { describes(placed, hang.pipe_id, piece) }
+  }
+}
+
 fn find(visit: Visit, id: Str) -> Placed {
+  claim if succeeds { result.id == id and has_piece(visit.plan.hangs, result) }
+
   for hang in visit.plan.hangs {
     if hang.pieces.first_where(it => it.id == id) is some(piece) {
       return Placed(piece, hang.pipe_id)
@@ -79,14 +130,33 @@ fn find(visit: Visit, id: Str) -> Placed {
   fail calls.not_found("Someone has taken that piece down.")
 }
 
-fn put_up(edit hangs: List<Hang>, db: State, id: Str, entry: Entry) {
-  claim if has_each_pipe_once(old hangs) { has_each_pipe_once(hangs) }
-  claim if rules.are_current(old hangs, db.pipes) { rules.are_current(hangs, db.pipes) }
+fn with_pieces(others: [Hang], db: State, added: [Placed]) -> List<Hang> {
+  claim if succeeds and has_each_pipe_once(others) { has_each_pipe_once(result) }
+  claim if succeeds and rules.are_current(others, db.pipes) { rules.are_current(result, db.pipes) }
+  claim if succeeds { has_gained(others, result, added) }
 
-  pipe = db.pipes.get(entry.pipe_id)
-    else fail calls.invalid("That pipe has been removed. Choose another.")
-  if not arranging.put_up(edit hangs, entry.pipe_id, pipe, entry.as_piece(id)) {
-    fail calls.invalid(arranging.out_of_reach(pipe))
+  var hangs: List<Hang> = others
+  for at, placed in added {
+    invariant has_gained(others, hangs, added[..at])
+
+    Placed { id, entry } = placed
+    pipe = db.pipes.get(entry.pipe_id)
+      else fail calls.invalid("That pipe has been removed. Choose another.")
+    if not arranging.put_up(edit hangs, entry.pipe_id, pipe, entry.as_piece(id)) {
+      fail calls.invalid(arranging.out_of_reach(pipe))
+    }
+  }
+
+  hangs
+}
+
+spec fn has_gained(before: [Hang], after: [Hang], added: [Placed]) -> Bool {
+  every pipe_id: Text {
+    every piece: Piece {
+      times_hung(after, pipe_id, piece)
+        == times_hung(before, pipe_id, piece)
+          + added.count(placed => describes(placed, pipe_id, piece))
+    }
   }
 }
 

@@ -70,6 +70,14 @@ pub fn record_is_kept(before: State, after: State) -> Bool {
     and after.plans.all_changes(before.plans, (id, _, _) => before.shows.get(id)?.is_closed != true)
 }
 
+// Pieces are changed and taken down by id, so two that shared one would go together.
+pub fn pieces_have_their_own_ids(before: State, after: State) -> Bool {
+  after.plans.all_changes(before.plans, (_, _, row) => {
+    ids = plan_in(row).hangs.flat_map(hang => hang.pieces.map(piece => piece.id))
+    Set.of(ids).size == ids.size
+  })
+}
+
 // ## Invariants
 
 // What's true of every saved plan, including those that a change doesn't read.

@@ -99,6 +99,10 @@ pub State is saved_state.Stored {
     kept_days = tx.keeps_rule("two open shows never share a day", no_clash)
     proved require kept_days
 
+    // A proof doesn't know that `tx.new_id` never repeats, so this one is only checked.
+    have_own_ids = rules.pieces_have_their_own_ids(before, after)
+    tx.guard_rule("no two pieces in a plan share an id", have_own_ids)
+
     // No mutation can make a change that `invariants` would have to refuse.
     if not tx.skips_proof {
       proved require if rules.is_valid(before) { rules.is_valid(after) }

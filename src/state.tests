@@ -86,6 +86,11 @@ test "an open show's plan has the pipes as they are now" {
   expect broken_by_plan("ann", :touring, forged).contains("as they are now")
 }
 
+test "no two pieces in a plan share an id" {
+  twins = Plan { revision: 2, hangs: [hung([piece_at(-4, 1), piece_at(0, 2)])] }
+  expect broken_by_plan("ann", :touring, twins).contains("share an id")
+}
+
 test "a plan has each pipe only once" {
   (moon, sun) = (piece_at(-4, 60, id: "moon"), piece_at(-4, 60, id: "sun"))
   expect broken_by_plan("ann", :touring, Plan { revision: 2, hangs: [hung([moon, sun])] }) == ""
