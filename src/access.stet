@@ -56,6 +56,11 @@ pub fn find_visit(db: State, user: User, id: Str) -> Visit? {
       and rules.holds(db.plans.row(id), found.plan)
   }
 
+  // It turns away nobody from the house, and nobody who is on the show.
+  claim if db.shows.row(id) is some(booked) and db.plans.row(id)?.owner == id {
+    (result is none) == (roles.with_rank(user.role) is :touring and not booked.team.has(user.id))
+  }
+
   (show, role) = (try db.shows.get(id), roles.with_rank(user.role))
   if role is :touring and not show.team.has(user.id) { return none }
   (stored, reader) = (try db.plans.get(id), private_rows.read_as(id))

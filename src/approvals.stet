@@ -6,7 +6,9 @@ import ./access
 import ./access { Visit }
 import ./account
 import ./history
-import ./plan { Plan, Refusal, Signature }
+import ./plan { Plan, Refusal, Seat, Signature }
+import ./roles { Role }
+import ./rules
 import ./state { State }
 
 // Which plan a person had in front of them when they decided.
@@ -17,6 +19,8 @@ fn revision_of(visit: Visit) -> Revision {
 }
 
 export mutation request(user: User, edit db: State, edit tx: Tx, seen: Seen<Revision>) {
+  claim if seen.value.number != rules.saved_plan(old db, seen.value.show_id).revision { fails }
+
   visit = access.visit(db, user, seen.value.show_id, :draft)
   seen.check_unchanged(revision_of(visit))
   plan = visit.plan
@@ -33,7 +37,51 @@ export mutation request(user: User, edit db: State, edit tx: Tx, seen: Seen<Revi
   history.save(edit db, edit tx, visit, submitted, :request, "asked for signatures")
 }
 
+// Whether the only difference between two plans is this person's signature of this revision.
+spec fn gains_signature(was: Plan, now: Plan, signer_id: Str, revision: Int) -> Bool {
+  (added, keeps_the_other) = if was.rigger is none and now.rigger is not none {
+    (now.rigger, now.engineer == was.engineer)
+  } else {
+    (now.engineer, was.engineer is none and now.rigger == was.rigger)
+  }
+
+  added?.signer_id == signer_id
+    and added?.revision == revision
+    and keeps_the_other
+    and identical((now.revision, now.hangs, now.stage), (was.revision, was.hangs, was.stage))
+}
+
+// Whether this seat is the user's, and the show has a plan and is neither closed nor over.
+spec fn may_review(db: State, user: User, seat: Seat, show_id: Str, now: Moment) -> Bool {
+  role: Role = if seat is :rigger { :rigger } else { :engineer }
+  user.role == role.rank()
+    and db.plans.row(show_id)?.owner == show_id
+    and db.shows.row(show_id) is some(show)
+    and not (show.is_closed or show.is_past(now))
+}
+
 export mutation sign(user: User, edit db: State, edit tx: Tx, seen: Seen<Revision>) {
+  spec show_id = seen.value.show_id
+  spec was = rules.saved_plan(old db, show_id)
+
+  // A signature from an outdated screen is refused, and a refusal changes nothing.
+  claim if seen.value.number != was.revision { fails }
+  claim if fails { identical(db, old db) }
+
+  // A signer who may sign the plan as it is now isn't refused.
+  claim every seat: Seat {
+    if may_review(old db, user, seat, show_id, (old tx).now)
+        and was.refusal(seat, user.id, seen.value.number) is none {
+      succeeds
+    }
+  }
+
+  // The caller's signature is saved on the very plan that they named, and on no other.
+  claim if succeeds {
+    db.plans.differs_only_at((old db).plans, show_id)
+      and gains_signature(was, rules.saved_plan(db, show_id), user.id, seen.value.number)
+  }
+
   visit = access.visit(db, user, seen.value.show_id, :review)
   if visit.show.is_past(tx.now) {
     fail calls.invalid("This show's dates have passed. A head rigger has to change them first.")
@@ -57,6 +105,11 @@ export mutation sign(user: User, edit db: State, edit tx: Tx, seen: Seen<Revisio
 // still on its way can't land once the company has asked again. It only makes a show safer, so it's
 // taken even from a screen that's out of date.
 export mutation send_back(user: User, edit db: State, edit tx: Tx, show_id: Text, reason: Remark) {
+  claim if succeeds {
+    not rules.saved_plan(db, show_id).is_signed()
+      and rules.saved_plan(db, show_id).revision > rules.saved_plan(old db, show_id).revision
+  }
+
   visit = access.visit(db, user, show_id, :review)
   if visit.plan.stage is not :submitted {
     fail calls.invalid("This plan is already back with its company.")

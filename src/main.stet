@@ -13,7 +13,9 @@ import server/http
 import server/private_rows
 import server/saved_state
 import ./access
+import ./approvals
 import ./people
+import ./plan
 import ./routes
 import ./state { database }
 
@@ -23,6 +25,9 @@ claim never uses private_rows.read_as except [
   state.State.rules,
   state.State.invariants,
 ]
+
+// So what `sign` claims about outdated screens can't be got round by calling this elsewhere.
+claim never uses plan.Plan.signed except [approvals.sign]
 
 fn main() {
   system.private_file_modes()  // so that this machine's other users can't read what it saves

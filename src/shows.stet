@@ -10,6 +10,7 @@ import ./access { Action, Visit }
 import ./account
 import ./bookings { Booking }
 import ./plan { Seat, Status }
+import ./rules
 import ./state { State }
 
 pub data ListedShow {
@@ -86,6 +87,17 @@ pub data Overview {
 }
 
 export query overview(user: User, db: State, now: Now, id: Text) -> Overview {
+  spec saved = rules.saved_plan(db, id)
+
+  // The revision that a screen will sign comes with that revision's own pieces and pipes.
+  claim if succeeds {
+    result.id == id
+      and result.revision == saved.revision
+      and is_permutation(result.hangs, saved.hangs)
+  }
+
+  claim if succeeds { result.status == saved.status() }
+
   visit = access.visit(db, user, id, :see)
   (show, plan) = (visit.show, visit.plan)
   Overview {

@@ -8,6 +8,11 @@ import ./reset_screens
 import ./show_screen
 import ./shows_screen
 import ./sign_in { SignInForm }
+import ./sign_off
+import ../../src/approvals
+
+// No screen signs a revision other than the one that the person was asked about, and said yes to.
+claim before Server.approvals.sign(seen) { sign_off.agrees_to_sign(seen.value, _) returned true }
 
 // This takes a screen's place if there's no such address, or if a query that the screen awaits is
 // refused.

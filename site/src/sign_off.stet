@@ -99,10 +99,7 @@ view Decisions(show: Overview) {
 
     // The signature is for the revision that the question names, whatever happens while it's open.
     seen = @decision.seen
-    question = "Sign revision {seen.value.number} of {show.booking.title}?"
-    if await dialog.confirm(question, detail: summary(show), accept: "Sign it") {
-      await Server.approvals.sign(seen)
-    }
+    if await agrees_to_sign(seen.value, show) { await Server.approvals.sign(seen) }
   }
 
   if @may_ask {
@@ -121,6 +118,11 @@ view Decisions(show: Overview) {
   if @is_sending_back {
     <SendBackDialog show_id={show.id} on.close={@is_sending_back = false}/>
   }
+}
+
+fn agrees_to_sign(revision: Revision, show: Overview) -> Bool {
+  question = "Sign revision {revision.number} of {show.booking.title}?"
+  await dialog.confirm(question, detail: summary(show), accept: "Sign it")
 }
 
 fn summary(show: Overview) -> Text {
