@@ -98,12 +98,11 @@ pub fn visit(db: State, user: User, id: Str, action: Action) -> Visit {
 
 // The open shows that `user` may see, or else the closed ones.
 pub fn visits(db: State, user: User, is_closed: Bool) -> List<Visit> {
-  var found = List<Visit>()
-  for row in db.shows.all() {
-    if row.value().is_closed == is_closed and find_visit(db, user, row.key()) is some(one) {
-      found.push(one)
-    }
-  }
+  // privacy.stet's proof needs this to be a `map`, over ids that don't come from `db.shows`.
+  found = db.plans.all().keys().map(id => find_listed(db, user, id, is_closed))
+  found.filter_map(one => one)
+}
 
-  found
+fn find_listed(db: State, user: User, id: Str, is_closed: Bool) -> Visit? {
+  if db.shows.get(id)?.is_closed == is_closed { find_visit(db, user, id) } else { none }
 }

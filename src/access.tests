@@ -4,12 +4,12 @@ import server/scenarios { anonymous }
 import server/two_worlds
 import ./account { signed_in }
 import ./approvals { ask, sign_as }
-import ./bookings { book }
+import ./bookings { Booking, book, day }
 import ./history
 import ./main { play }
 import ./people { id_of, invited }
 import ./pieces { Theater }
-import ./pipes { add_pipe }
+import ./pipes { add_pipe, listed_pipe }
 
 // This finds each export by itself, and fails if one lets a user see or change what's another's.
 test "each route keeps users apart" with scenarios {
@@ -28,13 +28,15 @@ test "each route keeps users apart" with scenarios {
 test "only a head rigger can tell what a member's email address is" with scenarios {
   set_time_limit(5m)
   two_worlds.run(play, worlds => {
-    (rigger, (bo, _)) = (signed_in("rigger"), invited("bo"))
+    theater = Theater()
+    rigger = theater.rigger
     _ = worlds.secretly_either(
       owner: rigger,
-      outsiders: [bo, anonymous()],
-      () => rigger.post_call(Server.people.invite("Ann", "ann@example.com", :touring)),
-      () => rigger.post_call(Server.people.invite("Ann", "amy@example.com", :touring)),
+      outsiders: [copy theater.ann, anonymous()],
+      () => rigger.post_call(Server.people.invite("Bo", "bob@example.com", :touring)),
+      () => rigger.post_call(Server.people.invite("Bo", "bea@example.com", :touring)),
     )
+    work_and_pry(theater, theater.overview().booking)
   })
 }
 
@@ -53,11 +55,43 @@ test "one company can't tell what another hangs" with scenarios {
         theater.entry("Ship", 900, -4),
       ])),
     )
-    other.hang("Lamp", 5, 0)
-    other.change(other.entry("Lamp", 6, 0))
-    ask(other)
-    bo.send(Server.pieces.remove(other.show_id, Seen.of([other.placed("Lamp")])))
+    work_and_pry(other, theater.overview().booking)
   })
+}
+
+test "one company can't tell what another's show is called, or when it is" with scenarios {
+  set_time_limit(5m)
+  two_worlds.run(play, worlds => {
+    (theater, (bo, bo_id)) = (Theater(), invited("bo"))
+    other = Theater { ..theater, ann: bo, show_id: book(theater.rigger, "Carmen", [bo_id]) }
+    (rigger, id, was) = (theater.rigger, theater.show_id, theater.overview().booking)
+
+    // One of these comes before Carmen, by title and by date, and the other comes after.
+    earlier = Booking { ..was, title: "Aida", load_in: day(3), load_out: day(4) }
+    later = Booking { ..was, title: "Tosca", load_in: day(30), load_out: day(33) }
+    _ = worlds.secretly_either(
+      owner: theater.ann,
+      outsiders: [bo, anonymous()],
+      () => rigger.post_call(Server.bookings.update(id, Edit.of(was, earlier))),
+      () => rigger.post_call(Server.bookings.update(id, Edit.of(was, later))),
+    )
+    work_and_pry(other, earlier)
+  })
+}
+
+// A company works on its own plan. It also tries the head rigger's calls whose refusals name
+// another show.
+fn work_and_pry(theater: Theater, guess: Booking) {
+  theater.hang("Lamp", 5, 0)
+  theater.change(theater.entry("Lamp", 6, 0))
+  ask(theater)
+  theater.ann.send(Server.pieces.remove(theater.show_id, Seen.of([theater.placed("Lamp")])))
+
+  pipe = listed_pipe(theater.ann, theater.pipe_id)
+  for outsider in [copy theater.ann, anonymous()] {
+    _ = outsider.post_call(Server.bookings.add(guess))
+    _ = outsider.post_call(Server.pipes.remove(Seen.of(pipe)))
+  }
 }
 
 const only_for_riggers: List<Text> = [

@@ -16,6 +16,7 @@ import ./access
 import ./approvals
 import ./people
 import ./plan
+import ./privacy
 import ./routes
 import ./state { database }
 

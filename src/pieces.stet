@@ -1,9 +1,11 @@
 // A company enters its lights and scenery, and where each will hang.
 import calls { Edit, Seen }
 import server/backend { Tx, User }
+import server/store
 import ../share/arranging
 import ../share/arranging { Entry, Placed, has_each_pipe_once, max_pieces, times_hung }
 import ../share/loads { Hang, Piece }
+import ../share/pipe { Pipe }
 import ../share/units { position_text, weight_text }
 import ./access
 import ./access { Visit }
@@ -45,10 +47,9 @@ export mutation add(user: User, edit db: State, edit tx: Tx, show_id: Text, entr
     fail calls.invalid("A plan can have up to {max_pieces.with_commas()} pieces.")
   }
 
-  var added = List<Placed>()
-  for entry in entries { added.push(Placed { id: tx.new_id(), entry }) }
-  hangs = with_pieces(visit.plan.hangs, db, added)
-  redraft(edit db, edit tx, visit, hangs, "hung {describe(db, entries)}")
+  added = with_new_ids(edit tx, entries)
+  hangs = with_pieces(visit.plan.hangs, db.pipes, added)
+  redraft(edit db, edit tx, visit, hangs, "hung {describe(db.pipes, entries)}")
   prove identical(added.map(it => it.entry), entries)
     and is_rearranged(old db, db, show_id, [], added)
 }
@@ -79,13 +80,13 @@ export mutation update(
   // Saving a form as it was mustn't cancel the signatures.
   if now != was {
     others = arranging.without(visit.plan.hangs, [id])
-    hangs = with_pieces(others, db, [Placed { id, entry: now }])
+    hangs = with_pieces(others, db.pipes, [Placed { id, entry: now }])
     redraft(
       edit db,
       edit tx,
       visit,
       hangs,
-      "changed {describe(db, [was])} to {describe(db, [now])}",
+      "changed {describe(db.pipes, [was])} to {describe(db.pipes, [now])}",
     )
   }
 
@@ -109,7 +110,7 @@ export mutation remove(
   ids = seen.value.map(it => it.id)
   gone = arranging.all_placed(visit.plan.hangs).filter(it => ids.has(it.id)).map(it => it.entry)
   hangs = arranging.without(visit.plan.hangs, ids)
-  redraft(edit db, edit tx, visit, hangs, "took down {describe(db, gone)}")
+  redraft(edit db, edit tx, visit, hangs, "took down {describe(db.pipes, gone)}")
 }
 
 spec fn has_piece(hangs: [Hang], placed: Placed) -> Bool {
@@ -130,9 +131,17 @@ fn find(visit: Visit, id: Str) -> Placed {
   fail calls.not_found("Someone has taken that piece down.")
 }
 
-fn with_pieces(others: [Hang], db: State, added: [Placed]) -> List<Hang> {
+fn with_new_ids(edit tx: Tx, entries: [Entry]) -> List<Placed> {
+  claim identical(result.map(it => it.entry), entries)
+
+  var placed = List<Placed>()
+  for entry in entries { placed.push(Placed { id: tx.new_id(), entry }) }
+  placed
+}
+
+fn with_pieces(others: [Hang], pipes: store.Table<Text, Pipe>, added: [Placed]) -> List<Hang> {
   claim if succeeds and has_each_pipe_once(others) { has_each_pipe_once(result) }
-  claim if succeeds and rules.are_current(others, db.pipes) { rules.are_current(result, db.pipes) }
+  claim if succeeds and rules.are_current(others, pipes) { rules.are_current(result, pipes) }
   claim if succeeds { has_gained(others, result, added) }
 
   var hangs: List<Hang> = others
@@ -140,7 +149,7 @@ fn with_pieces(others: [Hang], db: State, added: [Placed]) -> List<Hang> {
     invariant has_gained(others, hangs, added[..at])
 
     Placed { id, entry } = placed
-    pipe = db.pipes.get(entry.pipe_id)
+    pipe = pipes.get(entry.pipe_id)
       else fail calls.invalid("That pipe has been removed. Choose another.")
     if not arranging.put_up(edit hangs, entry.pipe_id, pipe, entry.as_piece(id)) {
       fail calls.invalid(arranging.out_of_reach(pipe))
@@ -167,9 +176,9 @@ fn redraft(edit db: State, edit tx: Tx, visit: Visit, hangs: [Hang], take what: 
   history.save(edit db, edit tx, visit, visit.plan.revised(hangs, stage), :change, what)
 }
 
-fn describe(db: State, entries: [Entry]) -> Text {
+fn describe(pipes: store.Table<Text, Pipe>, entries: [Entry]) -> Text {
   weight = weight_text(entries.sum(entry => entry.weight.units))
   [only] = entries else return "{entries.size} pieces ({weight} in all)"
-  pipe_name = db.pipes.get(only.pipe_id)?.name else panic("an open show's pipes can't be removed")
+  pipe_name = pipes.get(only.pipe_id)?.name else panic("an open show's pipes can't be removed")
   "{only.name} ({weight}, {pipe_name}, {position_text(only.position)})"
 }

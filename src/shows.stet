@@ -1,13 +1,14 @@
 // What people see of the shows.
 import time { Date }
 import server/backend { Now, User }
+import server/store
 import ../share/loads
 import ../share/loads { Hang }
 import ../share/readings
 import ../share/readings { Reading }
+import ../share/words { Name }
 import ./access
 import ./access { Action, Visit }
-import ./account
 import ./bookings { Booking }
 import ./plan { Seat, Status }
 import ./rules
@@ -98,14 +99,16 @@ export query overview(user: User, db: State, now: Now, id: Text) -> Overview {
 
   claim if succeeds { result.status == saved.status() }
 
-  visit = access.visit(db, user, id, :see)
+  overview_of(user, access.visit(db, user, id, :see), db.names, now)
+}
+
+// This isn't given the other tables, so privacy.stet's proof knows that it can't show them.
+fn overview_of(user: User, visit: Visit, names: store.Table<Text, Name>, now: Moment) -> Overview {
   (show, plan) = (visit.show, visit.plan)
   Overview {
-    id,
+    id: visit.id,
     booking: Booking(show),
-    team_names: show.team
-      .map(member_id => account.name_of(db, member_id))
-      .filter(name => not name.is_empty()),
+    team_names: show.team.filter_map(member_id => names.get(member_id).map(name => Text(name))),
     is_closed: show.is_closed,
     is_past: show.is_past(now),
     revision: plan.revision,
