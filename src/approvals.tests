@@ -1,7 +1,8 @@
 import calls { Edit }
 import tasks
 import test_tabs { BrowserTab, css }
-import server/scenarios { TestClient, becomes_true, kill, start, wait }
+import server/scenarios { Call, Reply, TestClient, becomes_true, kill, start, wait }
+import ../share/arranging { Entry }
 import ../share/pipe { Line }
 import ../share/units { Weight }
 import ./account { signed_in }
@@ -9,7 +10,7 @@ import ./history { story }
 import ./main { play }
 import ./people { invited }
 import ./pieces { Theater }
-import ./pipes { PipeDetails, add_pipe, change_line, listed_pipe }
+import ./pipes { PipeDetails, add_pipe, change_line, changing_line, listed_pipe }
 import ./roles { Role }
 import ./shows { open_show }
 
@@ -91,16 +92,18 @@ test "nobody can ask for a signature, or give one, over a limit" {
 
 type Change = weight | position | addition | removal | limit | line_position
 
-fn make(change: Change, theater: Theater) {
-  (rigger, pipe_id) = (theater.rigger, theater.pipe_id)
+// This does its reading first, so that only the change itself is left to send.
+fn call_for(change: Change, theater: Theater) -> Call {
+  Theater { rigger, ann, pipe_id, show_id } = theater
   match change {
-    :weight => theater.change(theater.entry("Moon", 89.999, -4))
-    :position => theater.change(theater.entry("Moon", 90, -3.999))
-    :addition => theater.hang("Feather", 0.001, 0)
-    :removal =>
-      theater.ann.send(Server.pieces.remove(theater.show_id, Seen.of([theater.placed("Moon")])))
-    :limit => change_line(rigger, pipe_id, 0, Line { position: -4, limit: 99 })
-    :line_position => change_line(rigger, pipe_id, 1, Line { position: 0.001, limit: 200 })
+    :weight => ann.new_call(theater.changing(theater.entry("Moon", 89.999, -4)))
+    :position =>
+      ann.new_call(theater.changing(Entry { ..theater.placed("Moon").entry, position: -3.999 }))
+    :addition => ann.new_call(Server.pieces.add(show_id, [theater.entry("Feather", 0.001, 0)]))
+    :removal => ann.new_call(Server.pieces.remove(show_id, Seen.of([theater.placed("Moon")])))
+    :limit => rigger.new_call(changing_line(rigger, pipe_id, 0, Line { position: -4, limit: 99 }))
+    :line_position =>
+      rigger.new_call(changing_line(rigger, pipe_id, 1, Line { position: 0.001, limit: 200 }))
   }
 }
 
@@ -109,7 +112,7 @@ test "the smallest change cancels both signatures, and outdates every screen" {
     (theater, (eli, _)) = (asking_for(90), invited("eli", :engineer))
     signing = Server.approvals.sign(on_screen(theater))
     for signer in [copy eli, copy theater.rigger] { signer.send(signing) }
-    make(Change.all[each(0..6)], theater)
+    expect call_for(Change.all[each(0..Change.all.size)], theater).send().status() == 200
     expect signers(theater).is_empty() and theater.overview().status != :cleared
     for signer in [eli, copy theater.rigger] {
       expect signer.send(signing) fails e and e.message.starts_with("This plan has changed since")
@@ -129,17 +132,55 @@ test "a save that changes nothing, or a change to another pipe, leaves the signa
   })
 }
 
+// Sends both calls, with the server's tasks in many orders. A negative head start is the second's.
+fn race(first: Call, second: Call, head_start: Duration) -> (Reply, Reply) {
+  replies = simulate(only: [], () => tasks.map_index(2, turn => {
+    wait(max(0s, if turn == 0 { -head_start } else { head_start }))
+    if turn == 0 { first.send() } else { second.send() }
+  }))
+
+  (replies[0], replies[1])
+}
+
+// The history after the three events of `asking_for`.
+fn since_asking(theater: Theater) -> List<Text> {
+  story(theater)[3..].map(it => {
+    canceling = it.canceled.map(name => ", canceling {name}").join("")
+    "{it.kind.name} of {it.revision}{canceling}"
+  })
+}
+
 test "a change is never left signed by a signature that raced it" {
+  set_time_limit(3m)
   play(() => {
     theater = asking_for(10)
-    signing = Server.approvals.sign(on_screen(theater))
-    simulate(only: [], () => {
-      _ = tasks.map_index(2, i => {
-        if i == 0 { _ = theater.rigger.post_call(signing) } else { theater.hang("Sun", 5, 0) }
-      })
+    changing = call_for(Change.all[each(0..Change.all.size)], theater)
+    signing = theater.rigger.new_call(Server.approvals.sign(on_screen(theater)))
 
-      expect signers(theater).is_empty()
-    })
+    // A head start of a second makes sure that each of them wins some runs.
+    head_start = each(-1s, -1ms, 0s, 1ms, 1s)
+    (signed, changed) = race(signing, changing, head_start)
+    expect changed.status() == 200
+    expect signers(theater).is_empty() and theater.overview().revision == 3
+    if signed.status() == 200 {
+      expect head_start != -1s
+      expect since_asking(theater) == ["signature of 2", "change of 3, canceling Head rigger"]
+    } else {
+      expect head_start != 1s and signed.contains(Refusal.outdated.message)
+      expect since_asking(theater) == ["change of 3"]
+    }
+  })
+}
+
+test "two signatures that race each other are both kept" {
+  set_time_limit(3m)
+  play(() => {
+    (theater, (eli, _)) = (asking_for(90), invited("eli", :engineer))
+    signing = Server.approvals.sign(on_screen(theater))
+    (rigger, engineer) =
+      race(theater.rigger.new_call(signing), eli.new_call(signing), each(-1s, -1ms, 0s, 1ms, 1s))
+    expect rigger.status() == 200 and engineer.status() == 200
+    expect theater.overview().status == :cleared and signers(theater) == ["Head rigger", "eli"]
   })
 }
 

@@ -37,10 +37,12 @@ pub fn Theater.placed(self, name: Str) -> Placed {
     else panic("not hung")
 }
 
-pub fn Theater.change(self, entry: Entry) {
+pub fn Theater.changing(self, entry: Entry) -> calls.ExportCall<Entry> {
   was = @placed(entry.name)
-  _ = @ann.send(Server.pieces.update(@show_id, was.id, Edit.of(was.entry, entry)))
+  Server.pieces.update(@show_id, was.id, Edit.of(was.entry, entry))
 }
+
+pub fn Theater.change(self, entry: Entry) { _ = @ann.send(@changing(entry)) }
 
 test "a company hangs pieces, moves one to another pipe, and takes one down" with scenarios {
   play(() => {

@@ -15,11 +15,20 @@ pub fn listed_pipe(client: TestClient, id: Str) -> ListedPipe {
   client.send(Server.pipes.list()).first_where(it => it.id == id) else panic("not listed")
 }
 
-pub fn change_line(client: TestClient, id: Str, index: Size, line: Line) {
+pub fn changing_line(
+  client: TestClient,
+  id: Str,
+  index: Size,
+  line: Line,
+) -> calls.ExportCall<PipeDetails> {
   was = details_of(listed_pipe(client, id).pipe)
   var now = copy was
   now.lines[index] = line
-  _ = client.send(Server.pipes.update(id, Edit.of(was, now)))
+  Server.pipes.update(id, Edit.of(was, now))
+}
+
+pub fn change_line(client: TestClient, id: Str, index: Size, line: Line) {
+  _ = client.send(changing_line(client, id, index, line))
 }
 
 test "only a head rigger changes the pipes, and a visitor can't see them" with scenarios {
