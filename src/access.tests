@@ -122,11 +122,14 @@ fn set_up_users(name: Str) -> Customer {
     rigger.send(Server.people.invite("Spare", "{unused}-{round}@example.com", :crew))
   }
 
-  rigger.send(Server.people.withdraw(id_of(rigger, "a-{round}")))
-
+  spare_id = id_of(rigger, "a-{round}")
   pipe_id = add_pipe(rigger, "Pipe {round}")
   show_id = book(rigger, name, [user_id])
   take_every_step(Theater { rigger, ann: user, pipe_id, show_id }, name)
+
+  // These only work once, so the others try them first. They come last, once everyone is set up.
+  rigger.send(Server.people.withdraw(spare_id))
+  _ = book(rigger, "Next {name}", [])
   Customer {
     people: [user],
     staff: [copy rigger, copy engineer, copy crew],

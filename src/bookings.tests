@@ -17,9 +17,11 @@ fn booking(title: Str, from: Int, to: Int, team: [Text] = []) -> Booking {
   Booking { title, company: "{title} Players", load_in: day(from), load_out: day(to), team }
 }
 
-// Books a show for three days, a week after the last. The first is from March 8 to 10.
+// Books a show for three days, a week after the last open one. The first is from March 8 to 10.
 pub fn book(rigger: TestClient, title: Str, team: [Text]) -> Text {
-  from = 8 + 7 * rigger.send(Server.shows.list(false)).size
+  open = rigger.send(Server.shows.list(false))
+  var from = 8
+  while open.any(show => day(from) <= show.load_out) { from += 7 }
   rigger.send(Server.bookings.add(booking(title, from, from + 2, team)))
 }
 

@@ -1,10 +1,12 @@
 import test_tabs { open_tab }
 import server/scenarios { TestClient, anonymous, checkpoint }
 import ./account { mailed_code, signed_in }
+import ./bookings { book }
 import ./main { play }
 import ./people
 import ./reset
 import ./roles { Role }
+import ./shows
 
 // Returns someone whom the head rigger has invited, and their account's id.
 pub fn invited(name: Str, role: Role = :touring) -> (TestClient, Text) {
@@ -41,7 +43,8 @@ test "a head rigger invites someone, changes their role, and disables them"
   })
 }
 
-test "nobody but a head rigger lists, invites, renames or promotes people" with scenarios {
+test "nobody but a head rigger lists, invites, renames, promotes or disables people"
+    with scenarios {
   play(() => {
     (ann, ann_id) = invited("ann", each(Role.touring, Role.crew, Role.engineer))
     expect ann.send(Server.people.list()) fails e and e.kind is :forbidden
@@ -50,6 +53,38 @@ test "nobody but a head rigger lists, invites, renames or promotes people" with 
     expect ann.send(Server.people.rename(ann_id, Edit.of("ann", "Head rigger"))) fails e
       and e.kind is :forbidden
     expect ann.send(Server.people.set_role(ann_id, :rigger)) fails e and e.kind is :forbidden
+    expect ann.send(Server.people.set_disabled(invited("bo").1, true)) fails e
+      and e.kind is :forbidden
+  })
+}
+
+test "nobody but a head rigger withdraws an invitation" with scenarios {
+  play(() => {
+    (rigger, (ann, _)) =
+      (signed_in("rigger"), invited("ann", each(Role.touring, Role.crew, Role.engineer)))
+    since = checkpoint()
+    rigger.send(Server.people.invite("cy", "cy@example.com", :touring))
+    withdrawing = Server.people.withdraw(id_of(rigger, "cy"))
+    expect ann.send(withdrawing) fails e and e.kind is :forbidden
+    expect anonymous().send(withdrawing) fails e and e.kind is :signed_out
+
+    anonymous().send(Server.reset.set_password(mailed_code("cy", since), "a-password"))
+    expect signed_in("cy").send(Server.account.me()).name == "cy"
+  })
+}
+
+test "withdrawing an invitation ends its link, and takes its name off the show" with scenarios {
+  play(() => {
+    (rigger, (ann, ann_id), since) = (signed_in("rigger"), invited("ann"), checkpoint())
+    rigger.send(Server.people.invite("cy", "cy@example.com", :touring))
+    (id, code) = (id_of(rigger, "cy"), mailed_code("cy", since))
+    show_id = book(rigger, "Tempest", [id, ann_id])
+    rigger.send(Server.people.withdraw(id))
+    expect anonymous().send(Server.reset.set_password(code, "a-password")) fails _
+
+    // Ann has accepted, so it's too late to withdraw hers.
+    expect rigger.send(Server.people.withdraw(ann_id)) fails _
+    expect ann.send(Server.shows.overview(show_id)).team_names == ["ann"]
   })
 }
 
