@@ -20,6 +20,10 @@ fn revision_of(visit: Visit) -> Revision {
 
 export mutation request(user: User, edit db: State, edit tx: Tx, seen: Seen<Revision>) {
   claim if seen.value.number != rules.saved_plan(old db, seen.value.show_id).revision { fails }
+  claim if succeeds {
+    roles.with_rank(user.role) is :touring
+      and db.shows.row(seen.value.show_id)?.team.has(user.id) == true
+  }
 
   visit = access.visit(db, user, seen.value.show_id, :draft)
   seen.check_unchanged(revision_of(visit))
@@ -105,6 +109,7 @@ export mutation sign(user: User, edit db: State, edit tx: Tx, seen: Seen<Revisio
 // still on its way can't land once the company has asked again. It only makes a show safer, so it's
 // taken even from a screen that's out of date.
 export mutation send_back(user: User, edit db: State, edit tx: Tx, show_id: Text, reason: Remark) {
+  claim if succeeds { roles.with_rank(user.role) is :rigger | :engineer }
   claim if succeeds {
     not rules.saved_plan(db, show_id).is_signed()
       and rules.saved_plan(db, show_id).revision > rules.saved_plan(old db, show_id).revision

@@ -17,6 +17,7 @@ import ./state { State }
 // Whether a show's plan has lost the pieces that have the ids in `gone`, and gained those in
 // `hung`. Every other piece has to be just where it was, in this plan and in all the others.
 spec fn is_rearranged(was: State, now: State, show_id: Str, gone: [Text], hung: [Placed]) -> Bool {
+  opaque
   (before, after) = (rules.saved_plan(was, show_id).hangs, rules.saved_plan(now, show_id).hangs)
   now.plans.differs_only_at(was.plans, show_id) and every pipe_id: Text {
     every piece: Piece {
@@ -114,6 +115,7 @@ export mutation remove(
 }
 
 spec fn has_piece(hangs: [Hang], placed: Placed) -> Bool {
+  opaque
   any hang in hangs {
     any piece in hang.pieces { describes(placed, hang.pipe_id, piece) }
   }
@@ -160,6 +162,7 @@ fn with_pieces(others: [Hang], pipes: store.Table<Text, Pipe>, added: [Placed]) 
 }
 
 spec fn has_gained(before: [Hang], after: [Hang], added: [Placed]) -> Bool {
+  opaque
   every pipe_id: Text {
     every piece: Piece {
       times_hung(after, pipe_id, piece)

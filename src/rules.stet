@@ -89,6 +89,22 @@ pub spec fn is_valid(db: State) -> Bool {
 
 pub proof fn a_new_theater_is_valid() { claim is_valid(State {}) }
 
+// What that means for the people underneath. Once anyone has signed for an open show, what it hangs
+// on one of the theater's pipes is within the limits that the pipe has today.
+pub proof fn no_signed_show_overloads_the_theater(db: State, show_id: Str) {
+  spec plan = saved_plan(db, show_id)
+
+  require is_valid(db) and db.shows.row(show_id)?.is_closed == false
+
+  claim if plan.is_signed() {
+    every hang in plan.hangs {
+      db.pipes.row(hang.pipe_id) is some(pipe)
+        and pipe == hang.pipe
+        and every i in 0..pipe.lines.size { hang.loads()[i] <= pipe.lines[i].limit.units }
+    }
+  }
+}
+
 // A closed show keeps its pipes as they were.
 pub spec fn follows_the_theater(db: State, show_id: Str) -> Bool {
   db.shows.row(show_id)?.is_closed == true or are_current(saved_plan(db, show_id).hangs, db.pipes)

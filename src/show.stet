@@ -14,8 +14,18 @@ pub data Show {
   is_closed: Bool = false,
 } where load_in <= load_out
 
+spec fn Show.has_the_stage(self, day: Date) -> Bool {
+  not @is_closed and @load_in <= day <= @load_out
+}
+
 // Each plan is judged alone, which is only safe if no other show is in the air at the same time.
 pub fn Show.clashes_with(self, other: Show) -> Bool {
+  claim result == any day: Date { @has_the_stage(day) and other.has_the_stage(day) }
+
+  // If they share any day, they share the later of their load-ins.
+  spec later = if @load_in <= other.load_in { other.load_in } else { @load_in }
+  prove (@has_the_stage(later) and other.has_the_stage(later))
+    == (not (@is_closed or other.is_closed) and later <= @load_out and later <= other.load_out)
   not @is_closed
     and not other.is_closed
     and @load_in <= other.load_out

@@ -41,6 +41,7 @@ pub fn State.clash_with(self, id: Str, show: Show) -> Show? {
   }
 
   for row in @shows.all() {
+    prove identical(@shows.row(row.key()), some(row.value()))
     if row.key() != id and row.value().clashes_with(show) { return row.value() }
   }
 
