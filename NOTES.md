@@ -21,7 +21,7 @@ Nobody joins uninvited, and a visitor sees only the sign-in screen.
 | House crew | The pipes and every show | Checks that a show is cleared before lifting it |
 | Touring company | The pipes, and only the shows that they're on | Enters their lights and scenery, and asks for signatures |
 
-Anyone who can see an open show can comment on it. Only a head rigger sees email addresses.
+Anyone who can see an open show can comment on it. Only a head rigger sees email addresses. A company can't learn another show's title or dates, even from a refusal.
 
 ### Loads
 1. Each weight is divided between the line on either side of it, and the nearer one takes proportionally more.
@@ -35,7 +35,7 @@ Anyone who can see an open show can comment on it. Only a head rigger sees email
 7. A signature from an outdated screen is refused, even if the plan has been changed back since.
 
 ### The record
-8. Only a head rigger changes the pipes or a booking, and only a show's own company changes its pieces.
+8. Only a head rigger changes the pipes or a booking, and only a show's own company changes its pieces. Hanging, changing or taking down a piece keeps all the others.
 9. An open show's plan is always judged by the pipes as they are now.
 10. Two open shows never share a day.
 11. A closed show never changes, and neither does anything in a show's history.
@@ -58,4 +58,4 @@ Anyone who can see an open show can comment on it. Only a head rigger sees email
 - A dragged piece moves in steps of 5 cm, and nothing is saved until its company says so.
 - Only a head rigger changes people's names. Signatures and history keep the name that someone had at the time.
 - A pasted list is added to the plan whole or not at all. Its numbers take a decimal point, and no commas or units.
-- Signers are mailed when a plan starts waiting for them, and the company when it's sent back. The company, the crew and the head riggers are mailed when a show gains or loses its clearance. Nobody is mailed about their own step, or before they've accepted their invitation.
+- Signers are mailed when a plan starts waiting for them, and the company when it's sent back. The company, the crew and the head riggers are mailed when a show gains or loses its clearance. Nobody is mailed about their own step, or before they've accepted their invitation. Mails can arrive out of order, so each names its revision and says to go by the plan.

@@ -19,22 +19,38 @@ Open http://127.0.0.1:8081 and sign in, as the head rigger. With no mail setting
 
 ## What's proved
 
-- Each weight goes to its two neighboring lines in proportion, to the nearest gram, and the nearer never takes less. Each line's load is the sum of its shares, and a pipe's loads add up to exactly the weight on it (share/loads.stet).
-- No signed plan has a line over its limit, or one person's signature twice. A plan is cleared exactly when the rigger has signed, and the engineer too unless every loaded line is under 80% (src/plan.stet).
-- A plan takes a signature only if that names its current revision. That the page sends the revision that was on the screen, and the server passes it on, is only tested.
-- These hold for every mutation (src/state.stet and src/rules.stet):
-  - A change to a plan's pieces, or to its copy of a pipe, starts a later revision with no signatures.
-  - People sign only under their own account and role.
-  - Only a show's company changes its pieces, and only a head rigger changes a pipe or a booking.
-  - A closed show's booking and plan never change, and no event in a history is edited or removed.
-- Someone from a touring company can open a saved plan or its history only if they're on that show (src/access.stet and src/main.stet). That they can't see other shows' titles and dates is only tested.
-- No booking gives two open shows the same day, as judged by a comparison of dates that's only tested.
+The proofs are about calls that return. They trust Stet's store, and its server to pass each export the real caller and the arguments that were sent.
 
-The proofs are about calls that return, and they trust Stet's store. They go by each plan's own copy of its pipes. **That an open show's copy matches the theater's pipes isn't proved, but is checked on every save.**
+**Loads** (share/loads.stet and share/readings.stet)
+- Each weight goes to its two neighboring lines in proportion, to the nearest gram, and the nearer never takes less. Each line's load is the sum of its shares, and a pipe's loads add up to exactly the weight on it.
+- The figures that are worked out for a signer have every line, with that load and its own limit, and add up to the weight hung. A margin is the limit less the load, and says "over" just when the line is. A percentage is rounded down, or up if the line is over, and never contradicts whether it's close or over.
+- No line uses more of its limit than the one that's named the tightest, and that one is close or over just when the plan is.
+- Writing those numbers as text, and putting each in its place on the page, is only tested.
+
+**Plans** (src/pieces.stet and src/rules.stet)
+- Hanging, changing or taking down pieces saves just what was sent, and keeps every other piece where it was. Pieces go by their ids. **That no two in a plan share an id isn't proved, but is checked on every save.** That a valid change is accepted is only tested.
+- No mutation can leave a plan with a pipe twice, or an open show's plan with a pipe that isn't as the theater has it now. So a signed, open show is within today's limits. Both rules are also checked on every save, and on the plans that are already saved when a new release starts.
+
+**Signatures** (src/plan.stet, src/approvals.stet and src/shows.stet)
+- No signed plan has a line over its limit, or one person's signature twice. A plan is cleared exactly when the rigger has signed, and the engineer too unless every loaded line is under 80%.
+- The server refuses a signature that names any revision but the saved one, and then changes nothing. It takes one that the plan is waiting for, from someone in that role who hasn't signed, unless the show is closed or over. Telling when it's over is only tested.
+- Only a show's company asks for signatures, and only for the saved revision. Only a rigger or an engineer sends a plan back, which leaves it unsigned at a later revision.
+- A screen is sent a revision's number together with that revision's pieces and pipes. The page only signs a revision that it has asked about and had a yes for (site/src/app.stet, which trusts Stet's experimental model of a page). The question itself, and that it's about the revision that's drawn, are only tested.
+
+**Every mutation** (src/state.stet and src/rules.stet)
+- A change to a plan's pieces, or to its copy of a pipe, starts a later revision with no signatures.
+- People sign only under their own account and role.
+- Only a show's company changes its pieces, and only a head rigger changes a pipe or a booking.
+- No booking gives two open shows the same day.
+- A closed show's booking and plan never change, and no event in a history is edited or removed.
+
+**Privacy** (src/access.stet, src/main.stet and src/privacy.stet)
+- Someone from a touring company can open a saved plan or its history only if they're on that show.
+- Another show's title, company, dates and team make no difference to any reply or refusal that they get from the five queries and seven mutations in src/privacy.stet. Today those are all the exports that they can call and that are given the saved data. That proof leaves out timing, mail, and a mutation that copied a booking to where they could read it later. The last two are tested.
 
 ## What's only tested
 
-All the rest: that what's typed is what's saved, the page and its drawings, pasting, the history's words, mail and accounts. The tests include outdated screens, races, lost replies, crashes, strangers who call the server directly, and a plan of the largest size.
+All the rest: that what's typed is what's sent, the page and its drawings, pasting, the history's words, mail and accounts. The tests include outdated screens, a signature racing each kind of change, lost replies, crashes, strangers who call the server directly, and a plan of the largest size. That only a head rigger sets someone else's name is checked on every save.
 
 ## Reading the code
 
