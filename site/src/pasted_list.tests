@@ -25,3 +25,10 @@ test "other units, a missing column and an unknown pipe are refused" {
 test "a size in inches can be part of a name" {
   expect pasted("6\" Fresnel\tlight\t4\tCyc\t0")[0].name == "6\" Fresnel"
 }
+
+test "a row between two quotation marks isn't swallowed into a name" {
+  (first, second) = each(("\"", "\""), ("\"Moon", "Fresnel 6\""))
+  expect pasted(
+    "Ship\tscenery\t1\tCyc\t0\n{first}\tscenery\t400\tCyc\t1\n{second}\tlight\t4\tCyc\t2"
+  ) fails e and e.message.starts_with("Row 2 ")
+}
