@@ -32,3 +32,26 @@ test "a row between two quotation marks isn't swallowed into a name" {
     "Ship\tscenery\t1\tCyc\t0\n{first}\tscenery\t400\tCyc\t1\n{second}\tlight\t4\tCyc\t2"
   ) fails e and e.message.starts_with("Row 2 ")
 }
+
+// What a name may be made of.
+table Scrap | text: Str {
+  word      | "Moon"
+  quote     | "\""
+  space     | " "
+}
+
+test "each line that's pasted is hung as one piece, unless the list is refused" (
+  rows: List<(Scrap, Scrap, Weight)>,
+) {
+  separator = each("\t", ",")
+  lines = rows.map(((start, end, weight)) => {
+    "{start.text}{end.text}|light|{weight}|Cyc|0".replace("|", separator)
+  })
+
+  entries = pasted(lines.join("\n")) catch _ {
+    expect rows.any(((start, end, _)) => start is not :word and (start, end) != (:space, :word))
+    return
+  }
+
+  expect entries.map(entry => entry.weight) == rows.map(row => row.2)
+}
