@@ -23,6 +23,11 @@ pub fn read_entries(text: Str, pipe_ids: Map<Text, Text>) -> List<Entry> fails M
 
   var entries = List<Entry>()
   for i, row in rows {
+    // Two stray quotation marks make one cell of all that's between them, even if that's a piece.
+    if row.any(cell => cell.has('\n') or cell.has('\r')) {
+      fail Mistake { message: "Row {i + 1} has a quotation mark that isn't closed on its line." }
+    }
+
     cells = row.map(cell => Text(unicode.trim(cell)))
     if cells.all(cell => cell.is_empty()) or (i == 0 and are_headings(cells)) { continue }
     entries.push(read_entry(cells, pipe_ids) catch mistake {
