@@ -55,3 +55,8 @@ test "each line that's pasted is hung as one piece, unless the list is refused" 
 
   expect entries.map(entry => entry.weight) == rows.map(row => row.2)
 }
+
+test "a mistake's row number counts the blank rows above it" {
+  expect pasted("Spot,light,1,Cyc,0\n\n\nSpot,light,x,Cyc,0") fails e
+    and e.message.starts_with("Row 4 ")
+}
