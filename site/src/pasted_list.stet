@@ -11,13 +11,14 @@ pub data Mistake { message: Text }
 
 pub const headings: List<Text> = ["Name", "Kind", "Weight (kg)", "Pipe", "Position (m)"]
 
-// `pipe_ids` has each pipe's id, by its name. The first row may be the headings.
+// `pipe_ids` has each pipe's id, by its name. The headings may come before the first piece.
 pub fn read_entries(text: Str, pipe_ids: Map<Text, Text>) -> List<Entry> fails Mistake {
   separator: csv.Separator = if text.has('\t') { '\t' } else { ',' }
 
   // The repair lets a name have an inch mark in it.
   repaired = csv.repair(text, separator, csv.Leniency { quotes: :allow_bare })
-  rows = csv.rows(repaired, separator) catch error {
+  var reader = csv.reader_with_blank_lines(repaired, separator)
+  rows = reader.read_all() catch error {
     fail Mistake { message: "Row {error.line} has a quotation mark out of place." }
   }
 
@@ -29,7 +30,10 @@ pub fn read_entries(text: Str, pipe_ids: Map<Text, Text>) -> List<Entry> fails M
     }
 
     cells = row.map(cell => Text(unicode.trim(cell)))
-    if cells.all(cell => cell.is_empty()) or (i == 0 and are_headings(cells)) { continue }
+    if cells.all(cell => cell.is_empty()) or (entries.is_empty() and are_headings(cells)) {
+      continue
+    }
+
     entries.push(read_entry(cells, pipe_ids) catch mistake {
       fail Mistake { message: "Row {i + 1} {mistake.message}" }
     })

@@ -7,7 +7,7 @@ test "rows are read with tabs or commas, and with or without their headings" {
   expect pasted("{headings.join("\t")}\r\nMoon, full\tScenery\t40.5\tcyc\t-3\r\n\t\t\t\t\r\n")
     == [moon]
   expect pasted("\"Moon, full\", scenery, 40.5, Cyc, -3") == [moon]
-  expect pasted("").is_empty()
+  expect pasted("").is_empty() and pasted("\n{headings.join(",")}").is_empty()
 }
 
 test "a weight that could be misread is refused" {
