@@ -60,3 +60,8 @@ test "a mistake's row number counts the blank rows above it" {
   expect pasted("Spot,light,1,Cyc,0\n\n\nSpot,light,x,Cyc,0") fails e
     and e.message.starts_with("Row 4 ")
 }
+
+test "a pipe is found however its accents were typed" {
+  pipe_ids = Map.of(["Ma\u{ee}tresse"], name => (Text(name), Text("m")))
+  expect read_entries("Spot,light,1,MAI\u{302}TRESSE,0", pipe_ids)[0].pipe_id == "m"
+}
