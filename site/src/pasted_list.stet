@@ -70,7 +70,7 @@ fn read_position(text: Str) -> Position? { Position.of(try Meters.read(text)) }
 
 fn find_pipe(typed: Str, pipe_ids: Map<Text, Text>) -> Text? {
   for name, id in pipe_ids {
-    if unicode.lower(unicode.trim(name)) == unicode.lower(typed) { return id }
+    if unicode.name_key(name) == unicode.name_key(typed) { return id }
   }
 
   none
