@@ -3,7 +3,7 @@ import test_tabs { BrowserTab, css, in_row, role }
 import server/scenarios { TestClient, wait }
 import ../share/arranging { Entry }
 import ./account { signed_in }
-import ./approvals { ask }
+import ./approvals { ask, asking_for, sign_as }
 import ./main { play }
 import ./people { invited }
 import ./pieces { Theater }
@@ -175,6 +175,21 @@ test "a printout lists where each piece goes, and has no buttons" {
     expect tab.texts(css(".checklist li"))
       == ["Moon, 40 kg at 3 m SR", "Sun, 56 kg at 1.5 m SL", "Cloth, 5.001 kg at 1 m SL"]
     expect not tab.is_visible("Hang a piece") and not tab.is_visible("Ask for signatures")
+  })
+}
+
+test "a signed printout doesn't draw a move that's only being tried" {
+  play(() => {
+    theater = asking_for(40)
+    sign_as(theater.rigger, theater)
+    tab = open_show(theater.ann, theater)
+    tab.press_in("Moon, 40 kg at 4 m SR", "right")
+    tab.set_printing(true)
+    expect tab.is_visible("Cleared to lift")
+    expect tab.texts(css(".gauge b")) == ["40 kg", "0 kg", "0 kg"]
+
+    tab.set_printing(false)
+    expect tab.texts(css(".gauge b")) == ["39.5 kg", "0.5 kg", "0 kg"]
   })
 }
 
