@@ -193,6 +193,36 @@ test "a signed printout doesn't draw a move that's only being tried" {
   })
 }
 
+type Handling = choose | nudge | drag
+
+test "nothing that's done to a drawing without saving changes its printout" {
+  set_time_limit(2m)
+  play(() => {
+    theater = busy_theater()
+    tab = open_show(theater.ann, theater)
+    tab.set_printing(true)
+    (words, places) = (tab.texts(css("main")), tab.bounding_boxes(css(".piece")).map(box => box.x))
+    tab.set_printing(false)
+
+    piece = css(".piece", showing: each("Sun", "Cloth"))
+    match each(Handling.choose, Handling.nudge, Handling.drag) {
+      :choose => tab.click(piece)
+      :nudge => tab.press_in(piece, "left")
+      :drag => {
+        tab.hover(piece)
+        tab.pointer_down()
+        tab.point_at(piece, 1.0, 20.0)
+        tab.pointer_up()
+      }
+    }
+
+    expect tab.count(css(".chosen")) == 1
+    tab.set_printing(true)
+    expect tab.texts(css("main")) == words
+    expect tab.bounding_boxes(css(".piece")).map(box => box.x) == places
+  })
+}
+
 test "on a phone, no line's load is off the edge of the screen" {
   play(() => {
     theater = busy_theater()
