@@ -55,7 +55,7 @@ Anyone who can see an open show can comment on it. Only a head rigger sees email
 - Closing a show frees its days and can't be undone. Its record keeps the pipes as they were then.
 - A percentage is rounded down, or up if the line is over its limit, so it never contradicts the line's color.
 - The tightest line goes by its exact share of its limit, and not by the rounded percentage. Any load on a line that's out of service is tighter than any other. Of lines that tie, the first is named.
-- A dragged piece moves in steps of 5 cm, and nothing is saved until its company says so.
+- A dragged piece moves in steps of 5 cm, and nothing is saved until its company says so. A printout only ever draws what's saved.
 - Only a head rigger changes people's names. Signatures and history keep the name that someone had at the time.
 - A pasted list is added to the plan whole or not at all. Each line is one piece, so a cell can't have a line break. Its numbers take a decimal point, and no commas or units.
 - Signers are mailed when a plan starts waiting for them, and the company when it's sent back. The company, the crew and the head riggers are mailed when a show gains or loses its clearance. Nobody is mailed about their own step, or before they've accepted their invitation. Mails can arrive out of order, so each names its revision and says to go by the plan.

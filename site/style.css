@@ -31,4 +31,4 @@ h2, h3 { overflow-wrap: anywhere }
 dialog.roomy { width: 42rem }
 
 @media screen { .on-paper { display: none } }
-@media print { .account { display: none } }
+@media print { .on-screen, .account { display: none } }

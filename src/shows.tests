@@ -34,7 +34,7 @@ test "each line's gauge has its load, and the totals agree" {
     expect tab.texts(css(".gauge b")) == ["30 kg", "24 kg", "42 kg", "0 kg", "2.5 kg", "2.501 kg"]
     expect tab.texts(css(".gauge.strain-close")) == ["Line 3 · 2 m SL 42 kg 84% of 50 kg"]
     expect tab.attribute(css(".strain-close > .fill"), "style") == "width: 84%;"
-    expect tab.texts(css("article > .row"))
+    expect tab.texts(css("article > .stack > .row"))
       == ["First electric Close to a limit 2 pieces, 96 kg", "Cyc 1 piece, 5.001 kg"]
     expect tab.texts(css(".stats > div")) == [
       "Weight hung 101.001 kg in 3 pieces",

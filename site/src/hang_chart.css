@@ -20,7 +20,7 @@ article { scroll-margin-top: 5rem; break-inside: avoid }
 .chosen { padding: .5rem .75rem; border-radius: var(--radius); background: var(--selected) }
 .chosen p { flex: 1 1 16rem }
 .unsaved { background: var(--warning-soft) }
-article:has(.unsaved) { border: 1px dashed var(--warning-mark) }
+@media screen { article:has(.unsaved) { border: 1px dashed var(--warning-mark) } }
 .movable .piece { cursor: ew-resize; touch-action: pan-y; user-select: none }
 
 .checklist { columns: 2; font-size: .8rem; list-style: "☐  " }

@@ -18,8 +18,7 @@ pub view HangChart(show: Overview, saved: Hang, scale: Scale, on.edit: Text) {
   var chosen_id = ""
   live may_change = show.allowed.has(:draft)
   live slide = slider(saved, @may_change)
-  live hang = @slide.hang
-  live gauges = readings.of_hang(@hang)
+  live is_trying = @slide.move is not none
   live tiers = assign_tiers(saved.pieces, scale)
 
   <article
@@ -28,34 +27,35 @@ pub view HangChart(show: Overview, saved: Hang, scale: Scale, on.edit: Text) {
     id="pipe-{saved.pipe_id}"
     aria-label={saved.pipe.name}
   >
-    <Heading hang={@hang}/>
-    <Elevation pipe={saved.pipe} scale={scale}>
-      view label(i, _) {
-        if @gauges.get(i) is some(reading) { <Gauge reading={reading}/> }
+    <Drawing hang={@slide.hang} scale={scale} tiers={@tiers} class.on-screen={@is_trying}>
+      view hung(piece) {
+        <PieceButton
+          piece={piece}
+          scale={scale}
+          tiers={@tiers}
+          aria-pressed={piece.id == @chosen_id}
+          on.click={@chosen_id = piece.id}
+          on.pointerdown={@slide.grab(piece, event.client_x)}
+          on.pointermove={@slide.drag(event.client_x, scale.meters_in(piece_width) / event.width)}
+          on.pointerup={@slide.let_go()}
+          on.pointercancel={@slide.let_go()}
+          on.keydown.left.prevent={@slide.nudge(piece, -1)}
+          on.keydown.right.prevent={@slide.nudge(piece, 1)}
+        />
       }
-      <div class="pieces" style.--tiers="{(@tiers.values().max() else 0) + 1}">
-        for piece in @hang.pieces {
-          <PieceButton
-            piece={piece}
-            style.left="{scale.across(piece.position)}%"
-            style.--tier="{@tiers.get(piece.id) else 0}"
-            aria-pressed={piece.id == @chosen_id}
-            on.click={@chosen_id = piece.id}
-            on.pointerdown={@slide.grab(piece, event.client_x)}
-            on.pointermove={@slide.drag(event.client_x, scale.meters_in(piece_width) / event.width)}
-            on.pointerup={@slide.let_go()}
-            on.pointercancel={@slide.let_go()}
-            on.keydown.left.prevent={@slide.nudge(piece, -1)}
-            on.keydown.right.prevent={@slide.nudge(piece, 1)}
-          />
-        }
-      </div>
-    </Elevation>
+    </Drawing>
+
+    // A printout carries the signatures, so it only ever draws what's saved.
+    if @is_trying {
+      <Drawing hang={saved} scale={scale} tiers={@tiers} class="on-paper">
+        view hung(piece) { <PieceButton piece={piece} scale={scale} tiers={@tiers}/> }
+      </Drawing>
+    }
     <Checklist hang={saved}/>
     if @slide.move is some(move) {
       <UnsavedMove show={show} move={move} on.end={@slide.put_back()}/>
     } else if saved.pieces.first_where(it => it.id == @chosen_id) is some(piece) {
-      <div class="chosen row">
+      <div class="chosen row on-screen">
         <Shares hang={saved} piece={piece}/>
         if @may_change {
           <button class="small" aria-label="Edit {piece.name}" on.click={on.edit(piece.id)}>
@@ -65,6 +65,22 @@ pub view HangChart(show: Overview, saved: Hang, scale: Scale, on.edit: Text) {
       </div>
     }
   </article>
+}
+
+view Drawing(hang: Hang, scale: Scale, tiers: Map<Text, Int>, hung: view(Piece), ...div) {
+  live gauges = readings.of_hang(hang)
+
+  <div class="stack" ...>
+    <Heading hang={hang}/>
+    <Elevation pipe={hang.pipe} scale={scale}>
+      view label(i, _) {
+        if @gauges.get(i) is some(reading) { <Gauge reading={reading}/> }
+      }
+      <div class="pieces" style.--tiers="{(tiers.values().max() else 0) + 1}">
+        for piece in hang.pieces { hung(piece) }
+      </div>
+    </Elevation>
+  </div>
 }
 
 // Paper has no tooltips, so a printout lists where each piece goes.
@@ -84,7 +100,7 @@ view UnsavedMove(show: Overview, move: Move, on.end) {
     await on.end()
   }
 
-  <div class="chosen unsaved row">
+  <div class="chosen unsaved row on-screen">
     <p role="status">
       <b>"Not saved. "</b>
       "You're trying {move.from.entry.name} at {position_text(move.to)}. {canceling(show) else ""}"
@@ -108,10 +124,12 @@ view Heading(hang: Hang) {
   </div>
 }
 
-view PieceButton(piece: Piece, ...button) {
+view PieceButton(piece: Piece, scale: Scale, tiers: Map<Text, Int>, ...button) {
   <button
     class="plain piece kind-{piece.kind.name}"
+    style.left="{scale.across(piece.position)}%"
     style.width="{piece_width}%"
+    style.--tier="{tiers.get(piece.id) else 0}"
     aria-label={summary(piece)}
     data-tip="{summary(piece)}"
     ...
