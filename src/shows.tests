@@ -2,12 +2,14 @@
 import test_tabs { BrowserTab, css, in_row, role }
 import server/scenarios { TestClient, wait }
 import ../share/arranging { Entry }
+import ../share/pipe { Line }
+import ../share/units { Meters }
 import ./account { signed_in }
 import ./approvals { ask, asking_for, sign_as }
 import ./main { play }
 import ./people { invited }
 import ./pieces { Theater }
-import ./pipes { add_pipe }
+import ./pipes { PipeDetails, add_pipe }
 
 with scenarios, test_tabs
 
@@ -229,6 +231,25 @@ test "on a phone, no line's load is off the edge of the screen" {
     tab = open_show(theater.rigger, theater)
     tab.resize(390, 800)
     expect not tab.overflows_horizontally(css("html, .scroller"))
+  })
+}
+
+// Opens a plan whose one pipe has this many lines, each of which carries 1,234.567 kg.
+fn open_truss(line_count: Int) -> BrowserTab {
+  theater = Theater()
+  lines = List.filled_by(line_count, i => Line { position: Meters(1) * i, limit: 1_250.5 })
+  pipe_id = theater.rigger.send(Server.pipes.add(PipeDetails { name: "Truss", depth: 3, lines }))
+  entries =
+    lines.map(it => Entry { name: "Wall", weight: 1_234.567, pipe_id, position: it.position })
+  theater.ann.send(Server.pieces.add(theater.show_id, entries))
+  open_show(theater.rigger, theater)
+}
+
+test "the loads of 24 lines aren't printed on top of each other" {
+  play(() => {
+    tab = open_truss(24)
+    tab.set_printing(true)
+    expect not tab.overflows_horizontally(css(".gauge"))
   })
 }
 
