@@ -253,6 +253,23 @@ test "the loads of 24 lines aren't printed on top of each other" {
   })
 }
 
+test "every load fits its gauge, for any number of lines, on paper and on any screen" {
+  set_time_limit(2m)
+  play(() => {
+    line_count = each(2, 7, 12, 24)
+    tab = open_truss(line_count)
+    for (width, is_paper) in [
+      (390, false), (800, false), (1_280, false), (720, true), (1_050, true),
+    ] {
+      tab.resize(width, 800)
+      tab.set_printing(is_paper)
+      expect tab.texts(css(".gauge b")) == List.filled(line_count, Text("1,234.567 kg"))
+      expect not tab.overflows_horizontally(css(".gauge, .elevation li"))
+      expect not (is_paper and tab.overflows_horizontally(css("html, .scroller")))
+    }
+  })
+}
+
 test "the list points out a show that's over but still open" {
   play(() => {
     _ = Theater()
