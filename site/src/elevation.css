@@ -10,8 +10,8 @@ text { display: none; fill: var(--muted-foreground); font-size: .75rem; text-anc
 
 @media screen and (width >= 48rem) { .elevation { min-width: calc(var(--lines) * 7rem) } }
 
-/* A phone has no room for the labels in one row, so they wrap, and the lines are numbered instead. */
-@media screen and (width < 48rem) {
+/* On paper or a phone the labels may not fit in one row, so they wrap, and the lines are numbered instead. */
+@media print, (width < 48rem) {
   ol { grid-auto-flow: row; grid-template-columns: repeat(auto-fill, minmax(6.4rem, 1fr)); gap: .25rem; margin-bottom: .5rem }
   li { display: grid; justify-content: stretch; padding: 0 }
   .lead { display: none }
