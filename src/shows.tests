@@ -270,6 +270,17 @@ test "every load fits its gauge, for any number of lines, on paper and on any sc
   })
 }
 
+test "a name in Hebrew is kept apart from its weight on the checklist" {
+  play(() => {
+    theater = Theater()
+    theater.hang("\u{5e4}\u{5e0}\u{5e1} 2", 91, -3)
+    tab = open_show(theater.rigger, theater)
+    tab.set_printing(true)
+    expect tab.texts(css(".checklist li"))
+      == ["\u{2068}\u{5e4}\u{5e0}\u{5e1} 2\u{2069}, 91 kg at 3 m SR"]
+  })
+}
+
 test "the list points out a show that's over but still open" {
   play(() => {
     _ = Theater()
