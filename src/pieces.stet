@@ -7,6 +7,7 @@ import ../share/arranging { Entry, Placed, has_each_pipe_once, max_pieces, times
 import ../share/loads { Hang, Piece }
 import ../share/pipe { Pipe }
 import ../share/units { position_text, weight_text }
+import ../share/words { isolated }
 import ./access
 import ./access { Visit }
 import ./history
@@ -183,5 +184,5 @@ fn describe(pipes: store.Table<Text, Pipe>, entries: [Entry]) -> Text {
   weight = weight_text(entries.sum(entry => entry.weight.units))
   [only] = entries else return "{entries.size} pieces ({weight} in all)"
   pipe_name = pipes.get(only.pipe_id)?.name else panic("an open show's pipes can't be removed")
-  "{only.name} ({weight}, {pipe_name}, {position_text(only.position)})"
+  "{isolated(only.name)} ({weight}, {isolated(pipe_name)}, {position_text(only.position)})"
 }

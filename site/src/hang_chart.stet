@@ -6,6 +6,7 @@ import ../../share/loads { Hang, Kind, Piece }
 import ../../share/readings
 import ../../share/strain
 import ../../share/units { position_text, weight_text }
+import ../../share/words { isolated }
 import ../../src/pieces
 import ../../src/shows { Overview }
 import ./elevation { Elevation }
@@ -91,7 +92,7 @@ view Checklist(hang: Hang) {
 }
 
 fn summary(piece: Piece) -> Text {
-  "{piece.name}, {weight_text(piece.weight.units)} at {position_text(piece.position)}"
+  "{isolated(piece.name)}, {weight_text(piece.weight.units)} at {position_text(piece.position)}"
 }
 
 view UnsavedMove(show: Overview, move: Move, on.end) {
@@ -103,7 +104,8 @@ view UnsavedMove(show: Overview, move: Move, on.end) {
   <div class="chosen unsaved row on-screen">
     <p role="status">
       <b>"Not saved. "</b>
-      "You're trying {move.from.entry.name} at {position_text(move.to)}. {canceling(show) else ""}"
+      "You're trying {isolated(move.from.entry.name)} at {position_text(move.to)}. "
+      {canceling(show) else ""}
     </p>
     <button class="small primary" on.click={await save()}>"Move it here"</button>
     <button class="small" on.click={on.end()}>"Put it back"</button>
@@ -144,7 +146,7 @@ view Shares(hang: Hang, piece: Piece) {
   live shares = loads.split(hang.pipe, piece)
 
   <p>
-    <b>{piece.name}</b>
+    <b>{isolated(piece.name)}</b>
     " at {position_text(piece.position)} puts {weight_text(@shares.first)} on line {@shares.index + 1}"
     " and {weight_text(@shares.second)} on line {@shares.index + 2}."
   </p>
