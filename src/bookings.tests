@@ -1,6 +1,6 @@
 import tasks
 import test_tabs { css }
-import server/scenarios { TestClient }
+import server/scenarios { TestClient, wait }
 import ./account { signed_in }
 import ./approvals { asking_for, sign_as }
 import ./main { play }
@@ -76,6 +76,26 @@ test "a booking's mistakes are explained" with scenarios {
     ] {
       expect rigger.send(Server.bookings.add(wrong)) fails e and e.message == message
     }
+  })
+}
+
+test "editing a booking can't move it to days that have passed" with scenarios {
+  play(() => {
+    (rigger, was) = (signed_in("rigger"), booking("Tempest", 8, 10))
+    id = rigger.send(Server.bookings.add(was))
+    last_year = booking("Tempest", 8 - 365, 10 - 365)
+    expect rigger.send(Server.bookings.update(id, Edit.of(was, last_year))) fails e
+      and e.message == "That day has already passed."
+  })
+}
+
+test "a show that's over can still be retitled, cut short or extended past today" with scenarios {
+  play(() => {
+    was = booking("Tempest", 1, 3)
+    id = signed_in("rigger").send(Server.bookings.add(was))
+    wait(120h)
+    now = each(booking("Storm", 1, 3), booking("Tempest", 1, 2), booking("Tempest", 1, 9))
+    expect signed_in("rigger").send(Server.bookings.update(id, Edit.of(was, now))) == now
   })
 }
 
