@@ -64,6 +64,15 @@ pub fn no_shows_clash(before: State, after: State) -> Bool {
   })
 }
 
+// A show that's over can be corrected or cut short, but it can't be given a day that it hadn't.
+pub fn nothing_is_booked_in_the_past(before: State, after: State, now: Moment) -> Bool {
+  after.shows.all_changes(before.shows, (_, old_show, new_show) => {
+    show = new_show else return true
+    not show.is_past(now)
+      or (old_show is some(was) and was.load_in <= show.load_in and show.load_out <= was.load_out)
+  })
+}
+
 pub fn record_is_kept(before: State, after: State) -> Bool {
   after.events.all_old_rows(before.events, _ => false)
     and after.shows.all_old_rows(before.shows, show => not show.is_closed)

@@ -100,6 +100,10 @@ pub State is saved_state.Stored {
     kept_days = tx.keeps_rule("two open shows never share a day", no_clash)
     proved require kept_days
 
+    is_timely = rules.nothing_is_booked_in_the_past(before, after, tx.now)
+    kept_time = tx.keeps_rule("no show is booked wholly in the past", is_timely)
+    proved require kept_time
+
     // A proof doesn't know that `tx.new_id` never repeats, so this one is only checked.
     have_own_ids = rules.pieces_have_their_own_ids(before, after)
     tx.guard_rule("no two pieces in a plan share an id", have_own_ids)

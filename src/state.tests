@@ -1,5 +1,6 @@
 // These tests break each rule in `State.rules` and `State.invariants` on purpose. The mutations
 // never do, so nothing else would notice if a rule were weakened or removed.
+import time
 import ../share/loads { hung, piece_at, uneven_pipe }
 import ./bookings { day }
 import ./plan { Seat, plan_with, signature_of }
@@ -23,7 +24,8 @@ fn sample_state() -> State {
 // Returns the name of the rule that stops this person from making this edit, or "" if none does.
 fn broken_by(user_id: Str, role: Role, make_edit: fn(edit State)) -> Text {
   before = sample_state()
-  var after = copy before, tx = saved_state.fake_tx(user_id, Moment.epoch(), role.rank())
+  now = time.parse("2027-03-01T09:00:00Z") else panic("it's a valid time")
+  var after = copy before, tx = saved_state.fake_tx(user_id, now, role.rank())
   make_edit(edit after)
   saved_state.run_rules(before, after, edit tx)
   if tx.broken_rule is some(rule) { "{rule.text()}" } else { "" }
@@ -75,6 +77,12 @@ test "closed shows and past events never change" {
 
 test "two open shows never share a day" {
   expect broken_by("rae", :rigger, db => db.shows.put("twin", tempest())).contains("share a day")
+}
+
+test "no show is booked wholly in the past" {
+  past = Show { ..tempest(), load_in: day(-9), load_out: day(-7) }
+  id = each("tempest", "new")
+  expect broken_by("rae", :rigger, db => db.shows.put(id, past)).contains("in the past")
 }
 
 test "an open show's plan has the pipes as they are now" {
