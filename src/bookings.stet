@@ -20,10 +20,7 @@ pub fn Booking.new(show: Show) -> Booking {
 export mutation add(staff: Staff, edit db: State, edit tx: Tx, booking: Booking) -> Text {
   id = tx.new_id()
   show = checked(db, id, booking)
-  if show.is_past(tx.now) {
-    fail calls.invalid("That day has already passed.", field: "load_out")
-  }
-
+  check_not_past(show, tx.now)
   check_touring(tx, booking.team)
   db.shows.insert(id, show)
   db.plans.insert(id, state.plan_row(id, Plan {}))
@@ -44,6 +41,8 @@ export mutation update(
   booking = change.over(Booking(saved))
   check_touring(tx, booking.team.filter(member_id => not saved.team.has(member_id)))
   show = checked(db, id, booking)
+  gains_days = show.load_in < saved.load_in or show.load_out > saved.load_out
+  if gains_days { check_not_past(show, tx.now) }
   if show != saved {
     db.shows.put(id, show)
     history.note(edit db, edit tx, visit, :booking, "updated the booking of {summary(show)}")
@@ -61,6 +60,12 @@ export mutation close(staff: Staff, edit db: State, edit tx: Tx, id: Text, seen:
 }
 
 fn summary(show: Show) -> Text { "{show.title}, from {show.load_in} to {show.load_out}" }
+
+fn check_not_past(show: Show, now: Moment) {
+  if show.is_past(now) {
+    fail calls.invalid("That day has already passed.", field: "load_out")
+  }
+}
 
 fn check_touring(tx: Tx, member_ids: [Text]) {
   for member_id in member_ids {
