@@ -1,8 +1,10 @@
+import calls { Seen }
 import server/scenarios { checkpoint, last_as_reply, wait }
 import ./approvals { ask, asking_for, sign_as }
 import ./main { play }
 import ./people { invited }
 import ./pieces { Theater }
+import ./bookings
 
 with scenarios
 
@@ -44,5 +46,18 @@ test "a company hears that its plan was sent back, and an engineer isn't asked a
     expect mail_after(() => theater.rigger.send(sending_back))
       == told(["ann"], 3, "has been sent back")
     expect mail_after(() => ask(theater)) == told(["rigger"], 3, "is waiting for your signature")
+  })
+}
+
+fn close(theater: Theater) {
+  theater.rigger.send(Server.bookings.close(theater.show_id, Seen.of(theater.overview().booking)))
+}
+
+test "the company and the crew hear that a cleared show has been called off" {
+  play(() => {
+    (theater, _) = (asking_for(10), invited("sam", :crew))
+    sign_as(theater.rigger, theater)
+    expect mail_after(() => close(theater))
+      == told(["sam", "ann"], 2, "is no longer cleared to lift")
   })
 }
