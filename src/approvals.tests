@@ -90,10 +90,10 @@ test "nobody can ask for a signature, or give one, over a limit" {
   })
 }
 
-type Change = weight | position | addition | removal | limit | line_position
+pub type Change = weight | position | addition | removal | limit | line_position
 
 // This does its reading first, so that only the change itself is left to send.
-fn call_for(change: Change, theater: Theater) -> Call {
+pub fn call_for(change: Change, theater: Theater) -> Call {
   Theater { rigger, ann, pipe_id, show_id } = theater
   match change {
     :weight => ann.new_call(theater.changing(theater.entry("Moon", 89.999, -4)))

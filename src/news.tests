@@ -1,10 +1,14 @@
-import calls { Seen }
+import calls { Edit, Seen }
+import test_tabs
 import server/scenarios { checkpoint, last_as_reply, wait }
-import ./approvals { ask, asking_for, sign_as }
+import ./approvals { Change, ask, asking_for, call_for, sign_as }
+import ./bookings { Booking, day }
 import ./main { play }
 import ./people { invited }
 import ./pieces { Theater }
+import ./shows { open_show }
 import ./bookings
+import ./history
 
 with scenarios
 
@@ -59,5 +63,42 @@ test "the company and the crew hear that a cleared show has been called off" {
     sign_as(theater.rigger, theater)
     expect mail_after(() => close(theater))
       == told(["sam", "ann"], 2, "is no longer cleared to lift")
+  })
+}
+
+// Each thing that can be done to a show once its company has asked, apart from signing.
+type Step = change(Change) | send_back | close | rebook | comment | ask_again
+
+fn each_step() -> Step {
+  others: List<Step> = [:send_back, :close, :rebook, :comment, :ask_again]
+  steps = Change.all.map(change => Step.change(change)) + others
+  steps[each(0..steps.size)]
+}
+
+fn take_step(step: Step, theater: Theater) {
+  (rigger, id, booking) = (theater.rigger, theater.show_id, theater.overview().booking)
+  longer = Booking { ..booking, load_out: day(12) }
+  match step {
+    :change(change) => expect call_for(change, theater).send().status() == 200
+    :send_back => rigger.send(Server.approvals.send_back(id, "Weigh it."))
+    :close => close(theater)
+    :rebook => _ = rigger.send(Server.bookings.update(id, Edit.of(booking, longer)))
+    :comment => rigger.send(Server.history.comment(id, "Hello"))
+    :ask_again => ask(theater)
+  }
+}
+
+test "the crew is mailed just when their screen stops saying that a show is cleared"
+    with test_tabs {
+  set_time_limit(2m)
+  play(() => {
+    (theater, (sam, _), was_cleared) = (asking_for(10), invited("sam", :crew), each(true, false))
+    if was_cleared { sign_as(theater.rigger, theater) }
+    to_crew = mail_after(() => take_step(each_step(), theater)).filter(it => it.starts_with("sam"))
+    if was_cleared and not open_show(sam, theater).is_visible("Cleared to lift") {
+      expect to_crew == told(["sam"], theater.overview().revision, "is no longer cleared to lift")
+    } else {
+      expect to_crew.is_empty()
+    }
   })
 }
