@@ -5,6 +5,7 @@ import server/backend { Staff, Tx, User }
 import ../share/words { Name }
 import ./access
 import ./history
+import ./news
 import ./plan { Plan }
 import ./roles { Role }
 import ./show { Show }
@@ -56,6 +57,7 @@ export mutation close(staff: Staff, edit db: State, edit tx: Tx, id: Text, seen:
   visit = access.visit(db, User.of_staff(staff), id, :manage)
   seen.check_unchanged(Booking(visit.show))
   db.shows.put(id, Show { ..visit.show, is_closed: true })
+  news.announce_closing(edit tx, id, visit.show, visit.plan)
   history.note(edit db, edit tx, visit, :booking, "closed the show")
 }
 

@@ -63,15 +63,26 @@ Letters is jobs.Queue {
   Value = Letter
 }
 
-// Call this in the change that replaces a plan. Whoever made that change isn't told of it.
+// Call this in the change that replaces a plan.
 pub fn announce(edit tx: Tx, show_id: Str, show: Show, was: Plan, now: Plan) {
   for news in News.all.filter(it => has_happened(it, was, now)) {
-    readers =
-      tx.members.list().items.filter(it => it.id != tx.user_id and should_hear(it, show, news))
-    for reader in readers {
-      letter = Letter { member_id: reader.id, show_id, revision: now.revision, news }
-      Letters {}.add(edit tx, show_id, letter)
-    }
+    post(edit tx, show_id, show, now.revision, news)
+  }
+}
+
+// A closed show keeps its signatures, but they no longer clear it to lift.
+pub fn announce_closing(edit tx: Tx, show_id: Str, show: Show, plan: Plan) {
+  if plan.status() is :cleared {
+    post(edit tx, show_id, show, plan.revision, :no_longer_cleared)
+  }
+}
+
+// Whoever made the change isn't told of it.
+fn post(edit tx: Tx, show_id: Str, show: Show, revision: Int, news: News) {
+  readers =
+    tx.members.list().items.filter(it => it.id != tx.user_id and should_hear(it, show, news))
+  for reader in readers {
+    Letters {}.add(edit tx, show_id, Letter { member_id: reader.id, show_id, revision, news })
   }
 }
 
