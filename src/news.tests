@@ -1,6 +1,6 @@
 import calls { Edit, Seen }
 import test_tabs
-import server/scenarios { checkpoint, last_as_reply, wait }
+import server/scenarios { checkpoint, last_as_reply, set_peer, wait }
 import ./approvals { Change, ask, asking_for, call_for, sign_as }
 import ./bookings { Booking, day }
 import ./main { play }
@@ -100,5 +100,29 @@ test "the crew is mailed just when their screen stops saying that a show is clea
     } else {
       expect to_crew.is_empty()
     }
+  })
+}
+
+// Returns the subjects that Sam gets, if the mail relay is down while these steps are taken.
+fn mail_after_outage(steps: fn()) -> List<Text> {
+  wait(1m)
+  set_peer("smtp", :down)
+  since = checkpoint()
+  steps()
+  set_peer("smtp", :ok)
+  wait(1h)
+  since.outgoing_calls("MAIL sam@example.com").map(sent => sent.header("subject"))
+}
+
+test "news of a clearance isn't delivered once it has been canceled" {
+  play(() => {
+    (theater, _) = (asking_for(10), invited("sam", :crew))
+    subjects = mail_after_outage(() => {
+      sign_as(theater.rigger, theater)
+      wait(30m)
+      theater.hang("Ship", 900, 0)
+    })
+
+    expect subjects == ["Tempest is no longer cleared to lift"]
   })
 }
