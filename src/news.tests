@@ -126,3 +126,26 @@ test "news of a clearance isn't delivered once it has been canceled" {
     expect subjects == ["Tempest is no longer cleared to lift"]
   })
 }
+
+test "after an outage, the crew hears of a clearance just if it still stands" with test_tabs {
+  set_time_limit(2m)
+  play(() => {
+    (theater, (sam, _)) = (asking_for(10), invited("sam", :crew))
+    subjects = mail_after_outage(() => {
+      sign_as(theater.rigger, theater)
+      is_signed_twice = each(false, true)
+      if is_signed_twice {
+        take_step(:send_back, theater)
+        ask(theater)
+        sign_as(theater.rigger, theater)
+      }
+
+      take_step(each_step(), theater)
+    })
+
+    is_cleared = open_show(sam, theater).is_visible("Cleared to lift")
+    expect subjects.count(it => it == "Tempest has all its signatures")
+      == if is_cleared { 1 } else { 0 }
+    expect is_cleared or subjects.has("Tempest is no longer cleared to lift")
+  })
+}
