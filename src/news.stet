@@ -77,12 +77,19 @@ pub fn announce_closing(edit tx: Tx, show_id: Str, show: Show, plan: Plan) {
   }
 }
 
+// A show's letters of one kind have one owner in the queue, so they can be withdrawn together.
+fn owner(show_id: Str, news: News) -> Text { "{show_id} {news.name}" }
+
 // Whoever made the change isn't told of it.
 fn post(edit tx: Tx, show_id: Str, show: Show, revision: Int, news: News) {
+  // Letters go out in any order, so one that's still waiting could arrive after this and undo it.
+  if news is :no_longer_cleared { Letters {}.remove_for(edit tx, owner(show_id, :cleared)) }
+
   readers =
     tx.members.list().items.filter(it => it.id != tx.user_id and should_hear(it, show, news))
   for reader in readers {
-    Letters {}.add(edit tx, show_id, Letter { member_id: reader.id, show_id, revision, news })
+    letter = Letter { member_id: reader.id, show_id, revision, news }
+    Letters {}.add(edit tx, owner(show_id, news), letter)
   }
 }
 
