@@ -24,11 +24,14 @@ pub fn theater_is_unchanged(before: State, after: State) -> Bool {
     and after.shows.all_changes(before.shows, (_, _, _) => false)
 }
 
+fn is_company(db: State, show_id: Str, user_id: Str, role: Role) -> Bool {
+  role is :touring and db.shows.get(show_id) is some(show) and show.team.has(user_id)
+}
+
 // A head rigger's change to a pipe reaches the plans that use it, but leaves their pieces alone.
 pub fn only_company_changes_pieces(before: State, after: State, user_id: Str, role: Role) -> Bool {
   after.plans.all_changes(before.plans, (id, old_row, new_row) => {
-    is_company = role is :touring and before.shows.get(id) is some(show) and show.team.has(user_id)
-    is_company or plan_in(new_row).pieces_by_pipe() == plan_in(old_row).pieces_by_pipe()
+    is_company(before, id, user_id, role) or plan_in(new_row).pieces_by_pipe() == plan_in(old_row).pieces_by_pipe()
   })
 }
 
@@ -55,6 +58,17 @@ pub fn is_signed_in_person(
   after.plans.all_changes(before.plans, (_, old_row, new_row) => {
     (was, now) = (plan_in(old_row).signature(seat), plan_in(new_row).signature(seat))
     now is none or now == was or (has_role and now?.signer_id == user_id)
+  })
+}
+
+// Whether a plan that has reached a new stage was taken there by someone whose step that is.
+pub fn stages_are_changed_by_right(before: State, after: State, user_id: Str, role: Role) -> Bool {
+  after.plans.all_changes(before.plans, (id, old_row, new_row) => {
+    stage = plan_in(new_row).stage
+    stage == plan_in(old_row).stage or match stage {
+      :drafting | :submitted => is_company(before, id, user_id, role)
+      :sent_back(_) => role is :rigger | :engineer
+    }
   })
 }
 

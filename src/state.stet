@@ -92,6 +92,10 @@ pub State is saved_state.Stored {
     kept_signers = tx.keeps_rule("people sign only in their own name and role", are_genuine)
     proved require kept_signers
 
+    by_right = rules.stages_are_changed_by_right(before, after, tx.user_id, role)
+    kept_stages = tx.keeps_rule("only its company asks, and only a signer sends back", by_right)
+    proved require kept_stages
+
     is_kept = rules.record_is_kept(before, after)
     kept_record = tx.keeps_rule("closed shows and past events never change", is_kept)
     proved require kept_record

@@ -9,13 +9,16 @@ fn tempest() -> Show {
   Show { title: "Tempest", company: "Players", load_in: day(8), load_out: day(10), team: ["ann"] }
 }
 
-// Ann is on two shows, of which "old" has been closed. Each has a plan that needs both signatures.
+// Ann is on three shows. "next" has an empty draft, and "old" has been closed. That and "tempest"
+// each have a plan that needs both signatures.
 fn sample_state() -> State {
   var db = State {}
   db.pipes.put("first", uneven_pipe())
   db.shows.put("tempest", tempest())
   db.shows.put("old", Show { ..tempest(), is_closed: true })
   for id in ["tempest", "old"] { db.save_plan(id, plan_with(90)) }
+  db.shows.put("next", Show { ..tempest(), load_in: day(15), load_out: day(17) })
+  db.save_plan("next", Plan {})
   event = Event { at: Moment.epoch(), author: "Ann", revision: 1, kind: :comment, text: "Hello" }
   db.events.put(("tempest", "1"), Private("tempest", event))
   db
@@ -65,6 +68,15 @@ test "people sign only in their own name and role" (seat: Seat, role: Role) {
   signed = plan_with(90).signed(seat, signature_of("bo"))
   expect (broken_by_plan("bo", role, signed) == "") == (seat.name == role.name)
   expect broken_by_plan("cy", role, signed).contains("own name")
+}
+
+test "only its company asks, and only a signer sends back" (role: Role) {
+  returned = Plan { ..plan_with(90), revision: 2, stage: :sent_back("No.") }
+  expect (broken_by_plan("ann", role, returned) == "") == (role is :rigger | :engineer)
+
+  user_id = each("ann", "bo")
+  asking = broken_by(user_id, role, db => db.save_plan("next", Plan { stage: :submitted }))
+  expect (asking == "") == (user_id == "ann" and role is :touring)
 }
 
 test "closed shows and past events never change" {
