@@ -89,9 +89,13 @@ pub fn nothing_is_booked_in_the_past(before: State, after: State, now: Moment) -
 
 pub fn record_is_kept(before: State, after: State) -> Bool {
   after.events.all_old_rows(before.events, _ => false)
+    and after.events.all_changes(before.events, (key, _, _) => is_open(before, key.0))
     and after.shows.all_old_rows(before.shows, show => not show.is_closed)
-    and after.plans.all_changes(before.plans, (id, _, _) => before.shows.get(id)?.is_closed != true)
+    and after.plans.all_changes(before.plans, (id, _, _) => is_open(before, id))
 }
+
+// A show that's about to be booked counts as open.
+fn is_open(db: State, show_id: Str) -> Bool { db.shows.get(show_id)?.is_closed != true }
 
 // Pieces are changed and taken down by id, so two that shared one would go together.
 pub fn pieces_have_their_own_ids(before: State, after: State) -> Bool {

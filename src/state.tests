@@ -9,6 +9,10 @@ fn tempest() -> Show {
   Show { title: "Tempest", company: "Players", load_in: day(8), load_out: day(10), team: ["ann"] }
 }
 
+fn greeting() -> Event {
+  Event { at: Moment.epoch(), author: "Ann", revision: 1, kind: :comment, text: "Hello" }
+}
+
 // Ann is on three shows. "next" has an empty draft, and "old" has been closed. That and "tempest"
 // each have a plan that needs both signatures.
 fn sample_state() -> State {
@@ -19,8 +23,7 @@ fn sample_state() -> State {
   for id in ["tempest", "old"] { db.save_plan(id, plan_with(90)) }
   db.shows.put("next", Show { ..tempest(), load_in: day(15), load_out: day(17) })
   db.save_plan("next", Plan {})
-  event = Event { at: Moment.epoch(), author: "Ann", revision: 1, kind: :comment, text: "Hello" }
-  db.events.put(("tempest", "1"), Private("tempest", event))
+  db.events.put(("tempest", "1"), Private("tempest", greeting()))
   db
 }
 
@@ -80,6 +83,8 @@ test "only its company asks, and only a signer sends back" (role: Role) {
 }
 
 test "closed shows and past events never change" {
+  expect broken_by("ann", :touring, db => db.events.put(("old", "2"), Private("old", greeting())))
+    .contains("never change")
   expect broken_by("rae", :rigger, db => db.events.remove(("tempest", "1")))
     .contains("never change")
   expect broken_by("rae", :rigger, db => db.shows.remove("old")).contains("never change")
