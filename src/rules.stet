@@ -31,7 +31,8 @@ fn is_company(db: State, show_id: Str, user_id: Str, role: Role) -> Bool {
 // A head rigger's change to a pipe reaches the plans that use it, but leaves their pieces alone.
 pub fn only_company_changes_pieces(before: State, after: State, user_id: Str, role: Role) -> Bool {
   after.plans.all_changes(before.plans, (id, old_row, new_row) => {
-    is_company(before, id, user_id, role) or plan_in(new_row).pieces_by_pipe() == plan_in(old_row).pieces_by_pipe()
+    is_company(before, id, user_id, role)
+      or plan_in(new_row).pieces_by_pipe() == plan_in(old_row).pieces_by_pipe()
   })
 }
 

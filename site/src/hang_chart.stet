@@ -49,7 +49,9 @@ pub view HangChart(show: Overview, saved: Hang, scale: Scale, on.edit: Text) {
     // A printout carries the signatures, so it only ever draws what's saved.
     if @is_trying {
       <Drawing hang={saved} scale={scale} tiers={@tiers} class="on-paper">
-        view hung(piece) { <PieceButton piece={piece} scale={scale} tiers={@tiers}/> }
+        view hung(piece) {
+          <PieceButton piece={piece} scale={scale} tiers={@tiers}/>
+        }
       </Drawing>
     }
     <Checklist hang={saved}/>
