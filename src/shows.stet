@@ -28,6 +28,14 @@ pub data ListedShow {
 }
 
 export query list(user: User, db: State, now: Now, is_closed: Bool) -> List<ListedShow> {
+  // The crew reads "Cleared to lift" here too, so each row has to be its own saved plan's.
+  claim succeeds and every row in result {
+    row.status == rules.saved_plan(db, row.id).status()
+      and row.weight == loads.weight_of_pieces(rules.saved_plan(db, row.id).hangs)
+      and row.tightest == readings.tightest(rules.saved_plan(db, row.id).hangs)
+      and db.shows.row(row.id)?.is_closed == is_closed
+  }
+
   access.visits(db, user, is_closed)
     .map(visit => listed(user, visit, now))
     .sorted_by(it => it.load_in)
@@ -97,7 +105,16 @@ export query overview(user: User, db: State, now: Now, id: Text) -> Overview {
       and is_permutation(result.hangs, saved.hangs)
   }
 
-  claim if succeeds { result.status == saved.status() }
+  claim if succeeds {
+    result.status == saved.status() and db.shows.row(id)?.is_closed == result.is_closed
+  }
+
+  // Nobody is shown as having signed in a seat unless they have.
+  claim if succeeds {
+    result.signatures.map(line => line.seat) == Seat.all and every line in result.signatures {
+      line.signed?.name == saved.signature(line.seat)?.signer_name
+    }
+  }
 
   overview_of(user, access.visit(db, user, id, :see), db.names, now)
 }
