@@ -23,7 +23,16 @@ export query list(user: User, db: State) -> List<ListedPipe> {
 // A pipe as it's typed, with its lines in any order.
 pub data PipeDetails { name: Name, depth: Depth, lines: List<Line> }
 
+// Every proof about limits goes by the saved pipe, so that has to be the one that was typed.
+spec fn is_saved_as_typed(db: State, id: Str, typed: PipeDetails) -> Bool {
+  db.pipes.row(id) is some(pipe)
+    and (pipe.name, pipe.depth) == (typed.name, typed.depth)
+    and is_permutation(pipe.lines, typed.lines)
+}
+
 export mutation add(_: Staff, edit db: State, edit tx: Tx, details: PipeDetails) -> Text {
+  claim if succeeds { is_saved_as_typed(db, result, details) }
+
   id = tx.new_id()
   db.pipes.insert(id, checked(db, id, details))
   id
@@ -36,6 +45,12 @@ export mutation update(
   id: Text,
   change: Edit<PipeDetails>,
 ) -> PipeDetails {
+  claim if succeeds {
+    any seen: PipeDetails {
+      change.over(seen) returns typed and is_saved_as_typed(db, id, typed)
+    }
+  }
+
   pipe = checked(db, id, change.over(details_of(access.pipe_to_change(db, staff, id))))
   db.pipes.put(id, pipe)
   rehang_open_shows(edit db, edit tx, User.of_staff(staff), id, pipe)
