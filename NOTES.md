@@ -8,6 +8,11 @@ The brief leaves these open. Each says what the app does until the owner decides
 - **Does a pipe's own weight count?** No. A line's limit is what a show may add to it, so the rigger takes off the pipe, the hardware and any allowance for movement first.
 - **What if two shows are in the air together?** Each plan is judged alone, so two open shows can't be booked for the same day, not even a changeover day.
 - **Does a signature outlast its signer's job?** Yes. It stays if they're disabled or given another role. A rigger who no longer trusts it sends the plan back.
+- **Does a clearance hold only on its show's days?** No. A signed show says "Cleared to lift" before its load-in, after its dates are moved, and, with a warning, after its load-out until it's closed. So two shows can both say it, though their loads together would be over a limit. It could lapse outside those days, or the next show could wait until the last is closed.
+- **Can a head rigger get round the engineer?** Yes, since they're trusted. They can raise a limit, and the history says only that the pipe changed. They can also make anyone an engineer, even a second address of their own or someone from the show's company. Those steps could need a second person.
+- **Does a head rigger's invitation outlast their job?** Yes, until it expires or is withdrawn, even if it's to be a head rigger. Disabling them could withdraw it.
+- **How much may one invited person write?** The app sets no limit on comments, changes or the mail that they cause, and a history is kept for good. So a script could flood people's mail, or fill the store until nobody can save. Each account could have a daily quota.
+- **May rounding favor a plan?** Yes, by up to half a gram for each piece, so 1,000 pieces could put a line 0.5 kg over its limit unseen. Rounding each span's total would be closer, but the shares that are shown for its pieces would no longer add up to it.
 
 ## Rules that must always hold
 

@@ -22,27 +22,29 @@ Open http://127.0.0.1:8081 and sign in, as the head rigger. With no mail setting
 The proofs are about calls that return. They trust Stet's store, and its server to pass each export the real caller and the arguments that were sent.
 
 **Loads** (share/loads.stet and share/readings.stet)
-- Each weight goes to its two neighboring lines in proportion, to the nearest gram, and the nearer never takes less. Each line's load is the sum of its shares, and a pipe's loads add up to exactly the weight on it.
+- Each weight goes to its two neighboring lines in proportion, to the nearest gram, and the nearer never takes less. Each line's load is the sum of its shares, and a pipe's loads add up to exactly the weight on it. Each piece is rounded by itself, so a line's load can be out by half a gram for each piece.
 - The figures that are worked out for a signer have every line, with that load and its own limit, and add up to the weight hung. A margin is the limit less the load, and says "over" just when the line is. A percentage is rounded down, or up if the line is over, and never contradicts whether it's close or over.
 - No line uses more of its limit than the one that's named the tightest, and that one is close or over just when the plan is.
 - Writing those numbers as text, and putting each in its place on the page, is only tested.
 
-**Plans** (src/pieces.stet and src/rules.stet)
+**Plans** (src/pipes.stet, src/pieces.stet and src/rules.stet)
+- A pipe is saved with just the lines and limits that were sent.
 - Hanging, changing or taking down pieces saves just what was sent, and keeps every other piece where it was. Pieces go by their ids. **That no two in a plan share an id isn't proved, but is checked on every save.** That a valid change is accepted is only tested.
 - No mutation can leave a plan with a pipe twice, or an open show's plan with a pipe that isn't as the theater has it now. So a signed, open show is within today's limits. Both rules are also checked on every save, and on the plans that are already saved when a new release starts.
 
 **Signatures** (src/plan.stet, src/approvals.stet and src/shows.stet)
-- No signed plan has a line over its limit, or one person's signature twice. A plan is cleared exactly when the rigger has signed, and the engineer too unless every loaded line is under 80%.
-- The server refuses a signature that names any revision but the saved one, and then changes nothing. It takes one that the plan is waiting for, from someone in that role who hasn't signed, unless the show is closed or over. Telling when it's over is only tested.
-- Only a show's company asks for signatures, and only for the saved revision. Only a rigger or an engineer sends a plan back, which leaves it unsigned at a later revision.
-- A screen is sent a revision's number together with that revision's pieces and pipes. The page only signs a revision that it has asked about and had a yes for (site/src/app.stet, which trusts Stet's experimental model of a page). The question itself, and that it's about the revision that's drawn, are only tested.
+- No signed plan has a line over its limit, or one account's signature twice. A plan is cleared exactly when the rigger has signed, and the engineer too unless every loaded line is under 80%.
+- The export that signs refuses a signature that names any revision but the saved one, and then changes nothing. It takes one that the plan is waiting for, from someone in that role who hasn't signed, unless the show is closed or over. Telling when it's over is only tested. No other export signs today, but nothing stops a new one from building a signed `Plan` without that check.
+- Signatures are only asked for on the saved revision. Sending a plan back leaves it unsigned at a later revision.
+- Each show that's listed has its saved plan's status, weight and tightest line. That none is left off the list is only tested.
+- A screen is sent a revision's number together with that revision's pieces, pipes, status and signers, and whether the show is closed. The page only signs a revision that it has asked about and had a yes for (site/src/app.stet, which trusts Stet's experimental model of a page). The question itself, and that it's about the revision that's drawn, are only tested.
 
 **Every mutation** (src/state.stet and src/rules.stet)
 - A change to a plan's pieces, or to its copy of a pipe, starts a later revision with no signatures.
 - People sign only under their own account and role.
-- Only a show's company changes its pieces, and only a head rigger changes a pipe or a booking.
-- No booking gives two open shows the same day.
-- A closed show's booking and plan never change, and no event in a history is edited or removed.
+- Only a show's company changes its pieces or asks for signatures, and only a rigger or an engineer sends a plan back. Only a head rigger changes a pipe or a booking.
+- No booking gives two open shows the same day, or gives a show new days while leaving its load-out in the past. Telling when a day has passed is only tested.
+- A closed show's booking, plan and history never change, and no event in a history is edited or removed.
 
 **Privacy** (src/access.stet, src/main.stet and src/privacy.stet)
 - Someone from a touring company can open a saved plan or its history only if they're on that show.
@@ -50,7 +52,7 @@ The proofs are about calls that return. They trust Stet's store, and its server 
 
 ## What's only tested
 
-All the rest: that what's typed is what's sent, the page and its drawings, pasting, the history's words, mail and accounts. The tests include outdated screens, a signature racing each kind of change, lost replies, crashes, strangers who call the server directly, and a plan of the largest size. That only a head rigger sets someone else's name is checked on every save.
+All the rest: that what's typed is what's sent, the page, its drawings and its printout, pasting, the history's words, mail and accounts. The tests include outdated screens, a signature racing each kind of change, lost replies, crashes, a mail outage, strangers who call the server directly, and a plan of the largest size. That only a head rigger sets someone else's name is checked on every save.
 
 ## Reading the code
 
