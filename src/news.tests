@@ -3,12 +3,11 @@ import test_tabs
 import server/scenarios { checkpoint, last_as_reply, set_peer, wait }
 import ./approvals { Change, ask, asking_for, call_for, sign_as }
 import ./bookings { Booking, day }
+import ./history
 import ./main { play }
 import ./people { invited }
 import ./pieces { Theater }
 import ./shows { open_show }
-import ./bookings
-import ./history
 
 with scenarios
 
