@@ -133,7 +133,7 @@ pub fn Plan.pieces_by_pipe(self) -> List<(Text, List<Piece>)> {
 pub fn Plan.with_pipe(self, index: Size, pipe: Pipe) -> Plan {
   require index < @hangs.size and loads.reaches_all(pipe, @hangs[index].pieces)
   claim result.revision > @revision and not result.is_signed()
-  claim result.pieces_by_pipe() == @pieces_by_pipe()
+  claim result.pieces_by_pipe() == @pieces_by_pipe() and identical(result.stage, @stage)
   claim if has_each_pipe_once(@hangs) { has_each_pipe_once(result.hangs) }
   claim result.hangs.size == @hangs.size and every i in 0..@hangs.size {
     result.hangs[i].pipe_id == @hangs[i].pipe_id
