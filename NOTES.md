@@ -3,16 +3,8 @@
 ## Open questions
 The brief leaves these open. Each says what the app does until the owner decides.
 
-- **How close is "close to a limit"?** Any line at 80% of its limit or more. It's a constant and not a setting, so that a rigger can't move it to get round the engineer.
-- **What if a piece hangs beyond a pipe's last line?** It has no two neighboring lines, so it's refused.
-- **Does a pipe's own weight count?** No. A line's limit is what a show may add to it, so the rigger takes off the pipe, the hardware and any allowance for movement first.
-- **What if two shows are in the air together?** Each plan is judged alone, so two open shows can't be booked for the same day, not even a changeover day.
-- **Does a signature outlast its signer's job?** Yes. It stays if they're disabled or given another role. A rigger who no longer trusts it sends the plan back.
 - **Does a clearance hold only on its show's days?** No. A signed show says "Cleared to lift" before its load-in, after its dates are moved, and, with a warning, after its load-out until it's closed. So two shows can both say it, though their loads together would be over a limit. It could lapse outside those days, or the next show could wait until the last is closed.
-- **Can a head rigger get round the engineer?** Yes, since they're trusted. They can raise a limit, and the history says only that the pipe changed. They can also make anyone an engineer, even a second address of their own or someone from the show's company. Those steps could need a second person.
 - **Does a head rigger's invitation outlast their job?** Yes, until it expires or is withdrawn, even if it's to be a head rigger. Disabling them could withdraw it.
-- **How much may one invited person write?** The app sets no limit on comments, changes or the mail that they cause, and a history is kept for good. So a script could flood people's mail, or fill the store until nobody can save. Each account could have a daily quota.
-- **May rounding favor a plan?** Yes, by up to half a gram for each piece, so 1,000 pieces could put a line 0.5 kg over its limit unseen. Rounding each span's total would be closer, but the shares that are shown for its pieces would no longer add up to it.
 
 ## Rules that must always hold
 
@@ -34,20 +26,25 @@ Anyone who can see an open show can comment on it. Only a head rigger sees email
 
 ### Signatures
 3. Nobody can sign a plan that has a line over its limit.
-4. A show is cleared to lift only once a head rigger has signed it, and an engineer too if any line is close to its limit.
+4. A show is cleared to lift only once a head rigger has signed it, and an engineer too if any line is close to its limit, which is at 80% of it or more.
 5. People sign only in their own name and their own role, and nobody signs as both rigger and engineer.
 6. Changing a weight or a position cancels the signatures. So does any other change to a piece, or to a pipe that the plan uses.
-7. A signature from an outdated screen is refused, even if the plan has been changed back since.
+7. A signature from an outdated screen is refused, even if the plan has been changed back since. A signature is for the plan, so changing a booking doesn't outdate a screen.
 
 ### The record
 8. Only a head rigger changes the pipes or a booking, and only a show's own company changes its pieces. Hanging, changing or taking down a piece keeps all the others.
 9. An open show's plan is always judged by the pipes as they are now.
-10. Two open shows never share a day.
+10. Two open shows never share a day, not even a changeover day.
 11. A closed show never changes, and neither does anything in a show's history.
 
 ## Other rules that a user would notice
 - Weights are in kilograms, to the gram. Positions are in meters from the center line, to the millimeter, and a minus means stage right.
-- A line's share is rounded to the nearest gram. An odd gram that's exactly halfway goes to the stage left line.
+- Each piece's share of a line is rounded by itself, to the nearest gram. An odd gram that's exactly halfway goes to the stage left line.
+- A piece beyond a pipe's outer lines is refused.
+- A line's limit is what a show may add to it, so the rigger takes off the pipe, the hardware and any allowance for movement first.
+- Head riggers are trusted with limits and roles, and need no second person to change them.
+- A signature stays if its signer is disabled or given another role. A rigger who no longer trusts it sends the plan back.
+- There's no quota on comments, changes or mail, since everyone is invited and can be disabled.
 - A line that's exactly at its limit isn't over it. A limit of 0 takes a line out of service.
 - A pipe hangs from 2 to 24 lines, and no two pipes have the same name.
 - A show can't be booked, or moved, so that its load-out day has passed. It can always be cut short. A day has passed once it's over in every time zone.

@@ -7,7 +7,13 @@ A theater's hanging planner. It works out the load on every support line, and ga
 3. The rigger signs, and so does an **engineer** if any line is at 80% of its limit or more. Either can send the plan back.
 4. The **house crew** sees that it's cleared to lift, and prints it. Any change cancels that.
 
-[NOTES.md](NOTES.md) has the rules, and the questions that the brief left open. The sums treat each span as a simple beam under still loads. They don't cover a pipe's bending, or the force of moving it.
+[NOTES.md](NOTES.md) has the rules, and any open questions.
+
+## Limits
+- The sums treat each span as a simple beam under still loads. They don't cover a pipe's bending, or the force of moving it.
+- Each piece is rounded by itself, by up to half a gram. So 1,000 pieces could put a line 0.5 kg over its limit unseen.
+- Head riggers are trusted with limits and roles. One can spare a plan its engineer by raising a limit, or make anyone an engineer, even a second address of their own.
+- There's no quota. Someone who has been invited could flood people's mail or fill the store, until a head rigger disables them.
 
 ## Starting it
 
