@@ -13,7 +13,7 @@ pub fn day(number: Int) -> Date {
   Date.of(2027, 2, 28)?.plus_days(number) else panic("out of range")
 }
 
-fn booking(title: Str, from: Int, to: Int, team: [Text] = []) -> Booking {
+pub fn booking(title: Str, from: Int, to: Int, team: [Text] = []) -> Booking {
   Booking { title, company: "{title} Players", load_in: day(from), load_out: day(to), team }
 }
 
