@@ -1,5 +1,5 @@
 // When a show is cleared to lift, in a theater that's nine hours ahead of UTC.
-import test_tabs { css }
+import test_tabs { BrowserTab, css }
 import server/scenarios { TestClient, checkpoint, start, wait }
 import ../share/pipe { Line }
 import ./account { signed_in }
@@ -56,4 +56,45 @@ test "of two signed shows that would overload a line together, only today's is c
     expect season.sam.open_tab("/").texts(css("tbody .badge"))
       == ["Cleared to lift", "Signed, not before load-in"]
   })
+}
+
+// What a signed show that has these days should say on that one.
+fn verdict_on(day: Int, load_in: Int, load_out: Int) -> Text {
+  if day < load_in { return "Signed, not before load-in" }
+  if day > load_out { "Signed, run is over" } else { "Cleared to lift" }
+}
+
+test "at each end of every day, the list, the screen and the printout clear just that day's show" {
+  set_time_limit(3m)
+  play(() => {
+    season = signed_season()
+    wait(1m)
+    since = checkpoint()
+    for day in 2..=11 {
+      for clock in ["00:00", "23:59"] {
+        wait_until(day, clock)
+        (tab, verdict) = (season.sam.open_tab("/"), verdict_on(day, 3, 7))
+        expect tab.texts(css("tbody .badge")) == [verdict, verdict_on(day, 8, 10)]
+        expect tab.count(css("tbody .success")) == if 3 <= day <= 10 { 1 } else { 0 }
+        tab.click("Aida")
+        for is_paper in [false, true] {
+          tab.set_printing(is_paper)
+          expect tab.texts(css(".verdict h2")) == [verdict]
+          expect tab.has_text(css(".verdict"), "Mar 3 – Mar 7, 2027")
+          expect looks_cleared(tab) == (3 <= day <= 7)
+        }
+
+        tab.close()
+      }
+    }
+
+    expect since.outgoing_calls("MAIL").is_empty()
+  })
+}
+
+// Whether anything on a screen says that a show may go up, in words or in color.
+pub fn looks_cleared(tab: BrowserTab) -> Bool {
+  words = tab.screen()
+  ["Cleared to lift", "may go up", "still cleared"].any(it => words.contains(it))
+    or tab.count(css(".tone-success, .badge.success")) > 0
 }
