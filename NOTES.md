@@ -47,7 +47,8 @@ Anyone who can see an open show can comment on it. Only a head rigger sees email
 - There's no quota on comments, changes or mail, since everyone is invited and can be disabled.
 - A line that's exactly at its limit isn't over it. A limit of 0 takes a line out of service.
 - A pipe hangs from 2 to 24 lines, and no two pipes have the same name.
-- A show can't be booked, or moved, so that its load-out day has passed. It can always be cut short. A day has passed once it's over in every time zone.
+- Days go by the server's time zone, which is taken to be the theater's.
+- A show can't be booked, or moved, so that its load-out day has passed. It can always be cut short.
 - A piece hangs from one point, so scenery with several pick points is entered as a piece for each. A plan has up to 1,000 pieces.
 - A pipe that an open show uses can't be removed, and its outer lines can't be moved in past one of that show's pieces. Its limits can always be lowered.
 - A plan can only be signed once its company has asked, and they can't ask while it's empty or over a limit. The two signatures can come in either order.

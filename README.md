@@ -17,9 +17,9 @@ A theater's hanging planner. It works out the load on every support line, and ga
 
 ## Starting it
 
-    ADMIN_EMAIL=you@example.com ADMIN_PASSWORD=a-long-password stet run --watch
+    TZ=Asia/Tokyo ADMIN_EMAIL=you@example.com ADMIN_PASSWORD=a-long-password stet run --watch
 
-Open http://127.0.0.1:8081 and sign in, as the head rigger. With no mail settings, each invitation's link is printed in the terminal. That command and the tests need Node 22.15 or later.
+Set TZ to your theater's time zone. Open http://127.0.0.1:8081 and sign in, as the head rigger. With no mail settings, each invitation's link is printed in the terminal. That command and the tests need Node 22.15 or later.
 
     stet prove --thorough && stet test --thorough --scripts    # before each change lands
 
@@ -76,5 +76,6 @@ For a hosting service, run `stet release --verify --target x86_64-linux-gnu` and
 - HOST=0.0.0.0 serves other machines, and PORT is 8080 by default. HOSTS lists the names that people call it by, separated by commas, such as notes.example.com or a router's nas.lan or nas.fritz.box. The server refuses any other, apart from an address or a local name such as localhost.
 - STET_BEHIND_PROXY=https says that a proxy in front of it handles TLS. With no proxy, as on a local network, set it to `none`. Passwords and cookies then travel unencrypted.
 - DATA is the folder that it saves in, which has to be on a disk that lasts. After the first start, set DATA_THERE=1, so that it won't start empty if that disk is missing. Back it up with `out/backup --from FOLDER --to NEW_FOLDER`, and never with cp.
+- **TZ is the theater's time zone,** such as TZ=Asia/Tokyo, and decides when each day begins. It's read at each start. Without it the machine's own zone is used, which in a container is usually UTC. A name needs its file in /usr/share/zoneinfo, or the server won't start. A POSIX rule needs none, as in TZ=JST-9 or TZ=CET-1CEST,M3.5.0,M10.5.0/3.
 - ADMIN_EMAIL and ADMIN_PASSWORD add a head rigger. Use an address that's yours, since its mail can reset the password. If no head rigger can sign in, a new address adds another. Head riggers can demote or disable each other.
 - SMTP is the mail relay's HOST:PORT, and SMTP_LOGIN is user:password@HOST if it needs a login. MAIL_FROM is the sender's address, and SITE_URL is where a mail's links lead.

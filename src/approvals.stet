@@ -61,7 +61,7 @@ spec fn may_review(db: State, user: User, seat: Seat, show_id: Str, now: Moment)
   user.role == role.rank()
     and db.plans.row(show_id)?.owner == show_id
     and db.shows.row(show_id) is some(show)
-    and not (show.is_closed or show.is_past(now))
+    and not (show.is_closed or show.load_out < db.day_at(now))
 }
 
 export mutation sign(user: User, edit db: State, edit tx: Tx, seen: Seen<Revision>) {
@@ -71,6 +71,12 @@ export mutation sign(user: User, edit db: State, edit tx: Tx, seen: Seen<Revisio
   // A signature from an outdated screen is refused, and a refusal changes nothing.
   claim if seen.value.number != was.revision { fails }
   claim if fails { identical(db, old db) }
+
+  // So is one that comes after the load-out day.
+  claim if (old db).shows.row(show_id) is some(show)
+      and show.load_out < (old db).day_at((old tx).now) {
+    fails
+  }
 
   // A signer who may sign the plan as it is now isn't refused.
   claim every seat: Seat {
@@ -87,7 +93,7 @@ export mutation sign(user: User, edit db: State, edit tx: Tx, seen: Seen<Revisio
   }
 
   visit = access.visit(db, user, seen.value.show_id, :review)
-  if visit.show.is_past(tx.now) {
+  if visit.show.is_past(db.day_at(tx.now)) {
     fail calls.invalid("This show's dates have passed. A head rigger has to change them first.")
   }
 

@@ -197,17 +197,6 @@ test "sending a plan back withdraws its signature, and a late one can't undo tha
   })
 }
 
-test "a plan can be signed until its load-out day is over everywhere" {
-  play(() => {
-    (theater, _) = (asking_for(90), invited("eli", :engineer))
-    wait(242h)  // until 11:00 UTC on March 11
-    signing = Server.approvals.sign(Seen.of(Revision { show_id: theater.show_id, number: 2 }))
-    signed_in("rigger").send(signing)
-    wait(1h)
-    expect signed_in("eli").send(signing) fails e and e.message.contains("dates have passed")
-  })
-}
-
 test "a lowered limit and the signature that it cancels are saved together, or not at all" {
   set_time_limit(3m)
   play(() => {

@@ -21,7 +21,7 @@ pub fn Booking.new(show: Show) -> Booking {
 export mutation add(staff: Staff, edit db: State, edit tx: Tx, booking: Booking) -> Text {
   id = tx.new_id()
   show = checked(db, id, booking)
-  check_not_past(show, tx.now)
+  check_not_past(show, db.day_at(tx.now))
   check_touring(tx, booking.team)
   db.shows.insert(id, show)
   db.plans.insert(id, state.plan_row(id, Plan {}))
@@ -43,7 +43,7 @@ export mutation update(
   check_touring(tx, booking.team.filter(member_id => not saved.team.has(member_id)))
   show = checked(db, id, booking)
   gains_days = show.load_in < saved.load_in or show.load_out > saved.load_out
-  if gains_days { check_not_past(show, tx.now) }
+  if gains_days { check_not_past(show, db.day_at(tx.now)) }
   if show != saved {
     db.shows.put(id, show)
     history.note(edit db, edit tx, visit, :booking, "updated the booking of {summary(show)}")
@@ -63,8 +63,8 @@ export mutation close(staff: Staff, edit db: State, edit tx: Tx, id: Text, seen:
 
 fn summary(show: Show) -> Text { "{show.title}, from {show.load_in} to {show.load_out}" }
 
-fn check_not_past(show: Show, now: Moment) {
-  if show.is_past(now) {
+fn check_not_past(show: Show, today: Date) {
+  if show.is_past(today) {
     fail calls.invalid("That day has already passed.", field: "load_out")
   }
 }

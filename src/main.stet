@@ -1,4 +1,4 @@
-// Starts the server, which embeds the built page. Its settings are HOST, PORT, HOSTS, DATA,
+// Starts the server, which embeds the built page. Its settings are HOST, PORT, HOSTS, DATA, TZ,
 // STET_BEHIND_PROXY, ADMIN_EMAIL, ADMIN_PASSWORD and those in mail_settings.stet.
 
 import cores
@@ -11,6 +11,7 @@ import server/config
 import server/earlier_pages
 import server/http
 import server/private_rows
+import server/rules
 import server/saved_state
 import ./access
 import ./approvals
@@ -35,10 +36,12 @@ fn main() {
   host = settings.host("HOST") else "127.0.0.1"
   port = settings.port("PORT") else 8080
   routes.config().validate(host)  // so that a bad setting stops it before it upgrades the data
+  time_zone = backend.server_zone()
   var page = built_page.load()
   with saved_state.Store = database.open(state.store_options) {
     // After a deploy, a returning visitor then downloads only what has changed in the scripts.
     earlier_pages.remember(edit page, database.upload_folder().path)
+    database.change(rules.no_caller(), (db, _) => db.set_time_zone(time_zone))
     people.add_first_rigger()
 
     // Up to four cores serve requests. They share what's provided above, and each has its own

@@ -83,7 +83,7 @@ pub fn no_shows_clash(before: State, after: State) -> Bool {
 pub fn nothing_is_booked_in_the_past(before: State, after: State, now: Moment) -> Bool {
   after.shows.all_changes(before.shows, (_, old_show, new_show) => {
     show = new_show else return true
-    not show.is_past(now)
+    not show.is_past(before.day_at(now))
       or (old_show is some(was) and was.load_in <= show.load_in and show.load_out <= was.load_out)
   })
 }

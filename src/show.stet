@@ -32,9 +32,7 @@ pub fn Show.clashes_with(self, other: Show) -> Bool {
     and other.load_in <= @load_out
 }
 
-// The server doesn't know the theater's time zone, so it waits until the day is over in all of
-// them.
-pub fn Show.is_past(self, now: Moment) -> Bool { @load_out < time.date(now - 12h) }
+pub fn Show.is_past(self, today: Date) -> Bool { @load_out < today }
 
 pub type EventKind = booking | change | request | signature | objection | comment
 

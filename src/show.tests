@@ -98,3 +98,31 @@ pub fn looks_cleared(tab: BrowserTab) -> Bool {
   ["Cleared to lift", "may go up", "still cleared"].any(it => words.contains(it))
     or tab.count(css(".tone-success, .badge.success")) > 0
 }
+
+test "a plan can be signed until its load-out day ends in the theater" {
+  play(() => {
+    season = unsigned_season()
+    if each(true, false) {
+      wait_until(7, "23:59")
+      sign_as(season.rigger, season.aida)
+    } else {
+      wait_until(8, "00:00")
+      expect not season.aida.overview().signatures.any(it => it.may_sign)
+      expect sign_as(season.rigger, season.aida) fails e and e.message.contains("dates have passed")
+    }
+  })
+}
+
+test "a day can be booked until it ends in the theater" {
+  play(() => {
+    start(["TZ=JST-9"])
+    (rigger, adding) = (signed_in("rigger"), Server.bookings.add(booking("Gala", 1, 1)))
+    if each(true, false) {
+      wait_until(1, "23:59")
+      _ = rigger.send(adding)
+    } else {
+      wait_until(2, "00:00")
+      expect rigger.send(adding) fails e and e.message == "That day has already passed."
+    }
+  })
+}

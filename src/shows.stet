@@ -36,12 +36,13 @@ export query list(user: User, db: State, now: Now, is_closed: Bool) -> List<List
       and db.shows.row(row.id)?.is_closed == is_closed
   }
 
+  today = db.day_at(now)
   access.visits(db, user, is_closed)
-    .map(visit => listed(user, visit, now))
+    .map(visit => listed(user, visit, today))
     .sorted_by(it => it.load_in)
 }
 
-fn listed(user: User, visit: Visit, now: Moment) -> ListedShow {
+fn listed(user: User, visit: Visit, today: Date) -> ListedShow {
   (show, plan) = (visit.show, visit.plan)
   ListedShow {
     id: visit.id,
@@ -49,11 +50,11 @@ fn listed(user: User, visit: Visit, now: Moment) -> ListedShow {
     company: show.company,
     load_in: show.load_in,
     load_out: show.load_out,
-    is_past: show.is_past(now),
+    is_past: show.is_past(today),
     status: plan.status(),
     weight: loads.total_weight(plan.hangs),
     tightest: readings.tightest(plan.hangs),
-    is_mine_to_sign: may_sign(user, visit, now),
+    is_mine_to_sign: may_sign(user, visit, today),
   }
 }
 
@@ -62,19 +63,19 @@ pub data Signed { name: Text, at: Moment }
 // A place on the plan for one signature.
 pub data SignatureLine { key seat: Seat, is_needed: Bool, signed: Signed?, may_sign: Bool }
 
-fn signature_line(user: User, visit: Visit, seat: Seat, now: Moment) -> SignatureLine {
+fn signature_line(user: User, visit: Visit, seat: Seat, today: Date) -> SignatureLine {
   plan = visit.plan
   SignatureLine {
     seat,
     is_needed: plan.needs(seat),
     signed: plan.signature(seat).map(it => Signed { name: it.signer_name, at: it.at }),
-    may_sign: visit.seat() == seat and may_sign(user, visit, now),
+    may_sign: visit.seat() == seat and may_sign(user, visit, today),
   }
 }
 
-fn may_sign(user: User, visit: Visit, now: Moment) -> Bool {
+fn may_sign(user: User, visit: Visit, today: Date) -> Bool {
   visit.refusal(:review) is none
-    and not visit.show.is_past(now)
+    and not visit.show.is_past(today)
     and visit.seat() is some(seat)
     and visit.plan.refusal(seat, user.id, visit.plan.revision) is none
 }
@@ -116,24 +117,24 @@ export query overview(user: User, db: State, now: Now, id: Text) -> Overview {
     }
   }
 
-  overview_of(user, access.visit(db, user, id, :see), db.names, now)
+  overview_of(user, access.visit(db, user, id, :see), db.names, db.day_at(now))
 }
 
 // This isn't given the other tables, so privacy.stet's proof knows that it can't show them.
-fn overview_of(user: User, visit: Visit, names: store.Table<Text, Name>, now: Moment) -> Overview {
+fn overview_of(user: User, visit: Visit, names: store.Table<Text, Name>, today: Date) -> Overview {
   (show, plan) = (visit.show, visit.plan)
   Overview {
     id: visit.id,
     booking: Booking(show),
     team_names: show.team.filter_map(member_id => names.get(member_id).map(name => Text(name))),
     is_closed: show.is_closed,
-    is_past: show.is_past(now),
+    is_past: show.is_past(today),
     revision: plan.revision,
     hangs: plan.hangs.sorted_by(hang => hang.pipe.depth),
     status: plan.status(),
     is_submitted: plan.stage is :submitted,
     objection: if plan.stage is :sent_back(reason) { reason } else { none },
-    signatures: Seat.all.map(seat => signature_line(user, visit, seat, now)),
+    signatures: Seat.all.map(seat => signature_line(user, visit, seat, today)),
     allowed: Action.all.filter(action => visit.refusal(action) is none),
   }
 }

@@ -1,5 +1,7 @@
 // What the server saves, and the rules that it follows. Rows are held in memory, and each change is
 // synced to a log on disk before the reply is sent.
+import time { Date }
+import zone { Zone }
 import server/members
 import server/private_rows { Private }
 import server/saved_state
@@ -20,9 +22,22 @@ pub type State {
   pub shows: store.Table<Text, Show> = store.Table(),                     // by id
   pub plans: store.Table<Text, Private<Plan>> = store.Table(),            // by show id
   pub events: store.Table<(Text, Text), Private<Event>> = store.Table(),  // by show id and own id
+
+  // Its one row is the server's time zone, which `main` sets at each start. It's here because the
+  // rules need it, and they can't read a setting.
+  pub zones: store.Table<Int, Frozen<Zone>, store.Unsaved> = store.Table(),
 }
 
 pub State is store.Tables
+
+pub fn State.set_time_zone(edit self, time_zone: Zone) { @zones.put(0, Frozen.of(time_zone)) }
+
+pub fn State.time_zone(self) -> Frozen<Zone> {
+  @zones.get(0) else panic("main sets the time zone before it serves")
+}
+
+// The day that it is in the theater.
+pub fn State.day_at(self, now: Moment) -> Date { @time_zone().to_local(now).date }
 
 pub fn State.save_plan(edit self, show_id: Str, take plan: Plan) {
   @plans.put(show_id, plan_row(show_id, plan))
@@ -68,7 +83,7 @@ pub State is saved_state.Stored {
   // saved.
   fn rules(before: State, after: State, edit tx: saved_state.Tx) {
     // A new table won't compile until it's listed here, so that it isn't left without a rule.
-    State { names, pipes: _, shows: _, plans: _, events: _ } = after
+    State { names, pipes: _, shows: _, plans: _, events: _, zones: _ } = after
     role = roles.with_rank(tx.role)
     is_rigger = tx.role >= Role.rigger.rank()
 

@@ -1,6 +1,5 @@
 // These tests break each rule in `State.rules` and `State.invariants` on purpose. The mutations
 // never do, so nothing else would notice if a rule were weakened or removed.
-import time
 import ../share/loads { hung, piece_at, uneven_pipe }
 import ./bookings { day }
 import ./plan { Seat, plan_with, signature_of }
@@ -17,6 +16,7 @@ fn greeting() -> Event {
 // each have a plan that needs both signatures.
 fn sample_state() -> State {
   var db = State {}
+  db.set_time_zone(zone.parse_posix("HST10") else panic("it's a valid rule"))
   db.pipes.put("first", uneven_pipe())
   db.shows.put("tempest", tempest())
   db.shows.put("old", Show { ..tempest(), is_closed: true })
@@ -97,9 +97,12 @@ test "two open shows never share a day" {
 }
 
 test "no show is booked wholly in the past" {
-  past = Show { ..tempest(), load_in: day(-9), load_out: day(-7) }
+  past = Show { ..tempest(), load_in: day(-9), load_out: day(each(-7, -1)) }
   id = each("tempest", "new")
   expect broken_by("rae", :rigger, db => db.shows.put(id, past)).contains("in the past")
+
+  // This theater is ten hours behind UTC, so day 0 has an hour left.
+  expect broken_by("rae", :rigger, db => db.shows.put(id, Show { ..past, load_out: day(0) })) == ""
 }
 
 test "an open show's plan has the pipes as they are now" {
