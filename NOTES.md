@@ -3,7 +3,6 @@
 ## Open questions
 The brief leaves these open. Each says what the app does until the owner decides.
 
-- **Does a clearance hold only on its show's days?** No. A signed show says "Cleared to lift" before its load-in, after its dates are moved, and, with a warning, after its load-out until it's closed. So two shows can both say it, though their loads together would be over a limit. It could lapse outside those days, or the next show could wait until the last is closed.
 - **Does a head rigger's invitation outlast their job?** Yes, until it expires or is withdrawn, even if it's to be a head rigger. Disabling them could withdraw it.
 
 ## Rules that must always hold
@@ -26,7 +25,7 @@ Anyone who can see an open show can comment on it. Only a head rigger sees email
 
 ### Signatures
 3. Nobody can sign a plan that has a line over its limit.
-4. A show is cleared to lift only once a head rigger has signed it, and an engineer too if any line is close to its limit, which is at 80% of it or more.
+4. A show is cleared to lift exactly when it's open, has every signature that it needs, and today is one of its days. So no two shows are ever cleared at the same moment. It needs a head rigger's signature, and an engineer's too if any line is close to its limit, which is at 80% of it or more.
 5. People sign only in their own name and their own role, and nobody signs as both rigger and engineer.
 6. Changing a weight or a position cancels the signatures. So does any other change to a piece, or to a pipe that the plan uses.
 7. A signature from an outdated screen is refused, even if the plan has been changed back since. A signature is for the plan, so changing a booking doesn't outdate a screen.
@@ -54,7 +53,9 @@ Anyone who can see an open show can comment on it. Only a head rigger sees email
 - A plan can only be signed once its company has asked, and they can't ask while it's empty or over a limit. The two signatures can come in either order.
 - After a change of their own, the company has to ask again. After a change to a pipe, they don't.
 - Sending a plan back takes a reason and withdraws its signatures, even if it was cleared. The reason stays on the plan until the company asks again.
-- Nobody can sign after the load-out day. Changing a booking leaves its signatures.
+- People can sign ahead of load-in, but not after the load-out day. Changing a booking leaves its signatures, and the clearance follows the new days at once.
+- A fully signed, open show is "Signed, not before load-in" until its load-in day starts, and "Signed, run is over" once its load-out day ends. Neither looks like a clearance. The list, the show's screen and the printout agree, and the last two give the days and the time zone beside the status.
+- A screen that's left open is right within a minute of midnight.
 - Closing a show frees its days and can't be undone. Its record keeps the pipes as they were then.
 - A percentage is rounded down, or up if the line is over its limit, so it never contradicts the line's color.
 - The tightest line goes by its exact share of its limit, and not by the rounded percentage. Any load on a line that's out of service is tighter than any other. Of lines that tie, the first is named.

@@ -5,7 +5,7 @@ A theater's hanging planner. It works out the load on every support line, and ga
 1. The **head rigger** describes the pipes and their lines, invites people, and books a show.
 2. Its **touring company** enters or pastes in its lights and scenery, and drags them about while watching each line's load. Then it asks for signatures.
 3. The rigger signs, and so does an **engineer** if any line is at 80% of its limit or more. Either can send the plan back.
-4. The **house crew** sees that it's cleared to lift, and prints it. Any change cancels that.
+4. The **house crew** sees that it's cleared to lift, from its load-in day to its load-out day, and prints it. Any change cancels that.
 
 [NOTES.md](NOTES.md) has the rules, and any open questions.
 

@@ -93,7 +93,8 @@ export mutation sign(user: User, edit db: State, edit tx: Tx, seen: Seen<Revisio
   }
 
   visit = access.visit(db, user, seen.value.show_id, :review)
-  if visit.show.is_past(db.day_at(tx.now)) {
+  today = db.day_at(tx.now)
+  if visit.show.is_past(today) {
     fail calls.invalid("This show's dates have passed. A head rigger has to change them first.")
   }
 
@@ -107,7 +108,12 @@ export mutation sign(user: User, edit db: State, edit tx: Tx, seen: Seen<Revisio
 
   seat = visit.seat() else panic("whoever may review has a seat")
   signed = visit.plan.signed(seat, signature) catch refusal { fail calls.invalid(refusal.message) }
-  outcome = if signed.status() is :cleared { ", which cleared the show to lift" } else { "" }
+  outcome = match visit.show.standing(signed, today) {
+    :cleared => ", which cleared the show to lift"
+    :before_load_in => ", which gave the show all its signatures"
+    else => ""
+  }
+
   history.save(edit db, edit tx, visit, signed, :signature, "signed as {seat.name}{outcome}")
 }
 

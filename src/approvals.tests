@@ -5,7 +5,6 @@ import server/scenarios { Call, Reply, TestClient, becomes_true, kill, start, wa
 import ../share/arranging { Entry }
 import ../share/pipe { Line }
 import ../share/units { Weight }
-import ./account { signed_in }
 import ./history { story }
 import ./main { play }
 import ./people { invited }

@@ -17,10 +17,10 @@ pub fn booking(title: Str, from: Int, to: Int, team: [Text] = []) -> Booking {
   Booking { title, company: "{title} Players", load_in: day(from), load_out: day(to), team }
 }
 
-// Books a show for three days, a week after the last open one. The first is from March 8 to 10.
+// Books a show for three days, a week after the last open one. The first is from March 1 to 3.
 pub fn book(rigger: TestClient, title: Str, team: [Text]) -> Text {
   open = rigger.send(Server.shows.list(false))
-  var from = 8
+  var from = 1
   while open.any(show => day(from) <= show.load_out) { from += 7 }
   rigger.send(Server.bookings.add(booking(title, from, from + 2, team)))
 }
@@ -42,7 +42,7 @@ test "a company sees only its own shows, and the house sees them all" with scena
 test "a show can't have a day that another has, not even its first or last" with scenarios {
   play(() => {
     rigger = signed_in("rigger")
-    _ = book(rigger, "Tempest", [])
+    _ = rigger.send(Server.bookings.add(booking("Tempest", 8, 10)))
     next = booking("Carmen", 11, 11)
     id = rigger.send(Server.bookings.add(next))
     for (from, to) in [(5, 8), (9, 9), (10, 10), (2, 20)] {

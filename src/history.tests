@@ -23,7 +23,7 @@ test "the history says who did what, and whose signature that canceled" {
     theater.change(theater.entry("Moon", 12.5, 1))
     theater.ann.send(Server.pieces.remove(theater.show_id, Seen.of([theater.placed("Moon")])))
     expect story(theater).map(it => "{it.revision} {it.author} {it.text}") == [
-      "1 Head rigger booked Tempest, from 2027-03-08 to 2027-03-10",
+      "1 Head rigger booked Tempest, from 2027-03-01 to 2027-03-03",
       "2 ann hung Moon (10 kg, First electric, 4 m SR)",
       "2 ann asked for signatures",
       "2 Head rigger signed as rigger, which cleared the show to lift",

@@ -12,8 +12,8 @@ import ./pipes { add_pipe, change_line, listed_pipe }
 import ./roles { Role }
 import ./shows { Overview, open_show }
 
-// A theater with one pipe, First electric, and one show, Tempest. Ann is from its company. The
-// pipe's lines are at -4, 0 and 2 m, and their limits are 100, 200 and 50 kg.
+// A theater with one pipe, First electric, and one show, Tempest, which loads in today. Ann is from
+// its company. The pipe's lines are at -4, 0 and 2 m, and their limits are 100, 200 and 50 kg.
 pub data Theater { rigger: TestClient, ann: TestClient, pipe_id: Text, show_id: Text }
 
 pub fn Theater.new() -> Theater {

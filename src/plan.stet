@@ -53,17 +53,19 @@ pub fn Plan.needs(self, seat: Seat) -> Bool {
   seat is :rigger or strain.of_plan(@hangs) is not :safe
 }
 
-pub type Status = draft | over_limit | sent_back | waiting | cleared
+// A plan is `signed` once it has every signature that it needs. `Show.standing` says if it may
+// lift.
+pub type Status = draft | over_limit | sent_back | waiting | signed
 
 pub fn Plan.status(self) -> Status {
-  claim (result is :cleared)
+  claim (result is :signed)
     == (@rigger is not none and (@engineer is not none or strain.is_well_within_limits(@hangs)))
 
   // Nobody is told to lift a plan that would overload a line.
-  claim if result is :cleared { strain.is_within_limits(@hangs) }
+  claim if result is :signed { strain.is_within_limits(@hangs) }
 
   if strain.of_plan(@hangs) is :over { return :over_limit }
-  if @rigger is not none and (@engineer is not none or not @needs(:engineer)) { return :cleared }
+  if @rigger is not none and (@engineer is not none or not @needs(:engineer)) { return :signed }
   match @stage {
     :drafting => :draft
     :sent_back(_) => :sent_back

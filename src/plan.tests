@@ -10,10 +10,10 @@ pub fn signature_of(signer_id: Str, revision: Int = 1) -> Signature {
   Signature { signer_id, signer_name: signer_id, at: Moment.epoch(), revision }
 }
 
-test "the rigger alone clears a plan that's well within its limits" {
+test "the rigger's signature is enough for a plan that's well within its limits" {
   plan = plan_with(79.999)
   expect plan.status() == :waiting
-  expect plan.signed(:rigger, signature_of("rae")).status() == :cleared
+  expect plan.signed(:rigger, signature_of("rae")).status() == :signed
   expect plan.signed(:engineer, signature_of("eli")) fails Refusal.not_needed
 }
 
@@ -23,7 +23,7 @@ test "a plan that's close to a limit takes two people's signatures, in either or
   expect half_signed.status() == :waiting
   expect half_signed.signed(first, signature_of("bo")) fails Refusal.already_signed
   expect half_signed.signed(second, signature_of("ann")) fails Refusal.same_person
-  expect half_signed.signed(second, signature_of("bo")).status() == :cleared
+  expect half_signed.signed(second, signature_of("bo")).status() == :signed
 }
 
 test "nobody signs a plan that's a gram over" (seat: Seat) {
@@ -41,5 +41,5 @@ test "changing a plan back revives neither its signature nor an old screen" {
   back = signed.revised([], :drafting).revised(signed.hangs, :submitted)
   expect back.status() == :waiting
   expect back.signed(:rigger, signature_of("rae")) fails Refusal.outdated
-  expect back.signed(:rigger, signature_of("rae", revision: 3)).status() == :cleared
+  expect back.signed(:rigger, signature_of("rae", revision: 3)).status() == :signed
 }

@@ -1,7 +1,9 @@
 // A show's visit to the theater, and the events in its history.
 import json { Json }
 import time { Date }
+import ../share/strain
 import ../share/words { Name }
+import ./plan { Plan }
 
 // `team` has the account ids of the company's people. A show that's closed has left or been called
 // off, and is only a record.
@@ -33,6 +35,54 @@ pub fn Show.clashes_with(self, other: Show) -> Bool {
 }
 
 pub fn Show.is_past(self, today: Date) -> Bool { @load_out < today }
+
+// What people are told of a show. Only `cleared` lets the crew lift.
+pub type Standing =
+  | draft
+  | over_limit
+  | sent_back
+  | waiting
+  | before_load_in
+  | cleared
+  | run_is_over
+  | closed_unsigned
+  | closed_signed
+
+pub fn Show.standing(self, plan: Plan, today: Date) -> Standing {
+  spec is_signed = plan.rigger is not none
+    and (plan.engineer is not none or strain.is_well_within_limits(plan.hangs))
+
+  claim (result is :cleared) == (is_signed and @has_the_stage(today))
+  claim (result is :before_load_in) == (is_signed and not @is_closed and today < @load_in)
+  claim (result is :run_is_over) == (is_signed and not @is_closed and @load_out < today)
+  claim (result is :closed_signed) == (is_signed and @is_closed)
+  claim if not is_signed {
+    if @is_closed { result is :closed_unsigned } else { result.name == plan.status().name }
+  }
+
+  status = plan.status()
+  if @is_closed {
+    return if status is :signed { :closed_signed } else { :closed_unsigned }
+  }
+
+  match status {
+    :draft => :draft
+    :over_limit => :over_limit
+    :sent_back => :sent_back
+    :waiting => :waiting
+    :signed if today < @load_in => :before_load_in
+    :signed if @is_past(today) => :run_is_over
+    :signed => :cleared
+  }
+}
+
+// `State.rules` lets no two bookings clash, so the crew is never told to lift two shows at once.
+pub proof fn one_show_is_cleared_at_a_time(shows: (Show, Show), plans: (Plan, Plan), today: Date) {
+  require not shows.0.clashes_with(shows.1)
+
+  claim shows.0.standing(plans.0, today) is not :cleared
+    or shows.1.standing(plans.1, today) is not :cleared
+}
 
 pub type EventKind = booking | change | request | signature | objection | comment
 

@@ -5,10 +5,12 @@ import ../share/pipe { Line }
 import ./account { signed_in }
 import ./approvals { ask, sign_as }
 import ./bookings { booking }
+import ./history { story }
 import ./main { play }
 import ./people { invited }
 import ./pieces { Theater }
 import ./pipes { PipeDetails }
+import ./shows { open_show }
 
 with scenarios, test_tabs
 
@@ -124,5 +126,38 @@ test "a day can be booked until it ends in the theater" {
       wait_until(2, "00:00")
       expect rigger.send(adding) fails e and e.message == "That day has already passed."
     }
+  })
+}
+
+// The browsers are in UTC, where it's still March 7.
+test "screens that were left open are right within a minute of the theater's midnight" {
+  play(() => {
+    (season, is_hidden) = (signed_season(), each(false, true))
+    wait_until(7, "23:59")
+    (list, screen) = (season.sam.open_tab("/", browser: "desk"), open_show(season.sam, season.aida))
+    expect looks_cleared(screen)
+    if is_hidden { screen.hide() }
+    wait_until(8, "00:01")
+    expect list.texts(css("tbody .badge")) == ["Signed, run is over", "Cleared to lift"]
+    expect screen.texts(css(".verdict h2")) == ["Signed, run is over"]
+  })
+}
+
+test "a show's screen names the zone that the server was last started in, and goes by it" {
+  play(() => {
+    season = signed_season()
+    wait_until(3, "00:00")
+    tab = open_show(season.sam, season.aida)
+    expect tab.is_visible("Time zone: JST, UTC+09:00") and looks_cleared(tab)
+    start(["TZ=UTC"])
+    tab.reload()
+    expect tab.is_visible("Time zone: UTC") and not looks_cleared(tab)
+  })
+}
+
+test "the history doesn't say that a signature ahead of load-in cleared the show" {
+  play(() => {
+    expect story(signed_season().aida).last()?.text
+      == "signed as rigger, which gave the show all its signatures"
   })
 }

@@ -1,5 +1,6 @@
 // What people see of the shows.
 import time { Date }
+import zone { Zone }
 import server/backend { Now, User }
 import server/store
 import ../share/loads
@@ -10,8 +11,9 @@ import ../share/words { Name }
 import ./access
 import ./access { Action, Visit }
 import ./bookings { Booking }
-import ./plan { Seat, Status }
+import ./plan { Seat }
 import ./rules
+import ./show { Standing }
 import ./state { State }
 
 pub data ListedShow {
@@ -21,16 +23,20 @@ pub data ListedShow {
   load_in: Date,
   load_out: Date,
   is_past: Bool,
-  status: Status,
+  status: Standing,
   weight: Int,
   tightest: Reading?,
   is_mine_to_sign: Bool,
 }
 
+spec fn saved_standing(db: State, id: Str, now: Moment) -> Standing? {
+  (try db.shows.row(id)).standing(rules.saved_plan(db, id), db.day_at(now))
+}
+
 export query list(user: User, db: State, now: Now, is_closed: Bool) -> List<ListedShow> {
   // The crew reads "Cleared to lift" here too, so each row has to be its own saved plan's.
   claim succeeds and every row in result {
-    row.status == rules.saved_plan(db, row.id).status()
+    row.status == saved_standing(db, row.id, now)
       and row.weight == loads.weight_of_pieces(rules.saved_plan(db, row.id).hangs)
       and row.tightest == readings.tightest(rules.saved_plan(db, row.id).hangs)
       and db.shows.row(row.id)?.is_closed == is_closed
@@ -51,7 +57,7 @@ fn listed(user: User, visit: Visit, today: Date) -> ListedShow {
     load_in: show.load_in,
     load_out: show.load_out,
     is_past: show.is_past(today),
-    status: plan.status(),
+    status: show.standing(plan, today),
     weight: loads.total_weight(plan.hangs),
     tightest: readings.tightest(plan.hangs),
     is_mine_to_sign: may_sign(user, visit, today),
@@ -85,11 +91,12 @@ pub data Overview {
   id: Text,
   booking: Booking,
   team_names: List<Text>,
+  time_zone: Text,
   is_closed: Bool,
   is_past: Bool,
   revision: Int,
   hangs: List<Hang>,
-  status: Status,
+  status: Standing,
   is_submitted: Bool,
   objection: Text?,
   signatures: List<SignatureLine>,
@@ -107,7 +114,7 @@ export query overview(user: User, db: State, now: Now, id: Text) -> Overview {
   }
 
   claim if succeeds {
-    result.status == saved.status() and db.shows.row(id)?.is_closed == result.is_closed
+    result.status == saved_standing(db, id, now) and db.shows.row(id)?.is_closed == result.is_closed
   }
 
   // Nobody is shown as having signed in a seat unless they have.
@@ -117,21 +124,39 @@ export query overview(user: User, db: State, now: Now, id: Text) -> Overview {
     }
   }
 
-  overview_of(user, access.visit(db, user, id, :see), db.names, db.day_at(now))
+  overview_of(
+    user,
+    access.visit(db, user, id, :see),
+    db.names,
+    db.day_at(now),
+    zone_name(db.time_zone(), now),
+  )
+}
+
+// A zone that's given as a rule has no name, so it's written as in "JST, UTC+09:00".
+fn zone_name(time_zone: Zone, now: Moment) -> Text {
+  time_zone.name() else time_zone.format("%Z, UTC%:z", now)
 }
 
 // This isn't given the other tables, so privacy.stet's proof knows that it can't show them.
-fn overview_of(user: User, visit: Visit, names: store.Table<Text, Name>, today: Date) -> Overview {
+fn overview_of(
+  user: User,
+  visit: Visit,
+  names: store.Table<Text, Name>,
+  today: Date,
+  time_zone: Str,
+) -> Overview {
   (show, plan) = (visit.show, visit.plan)
   Overview {
     id: visit.id,
     booking: Booking(show),
     team_names: show.team.filter_map(member_id => names.get(member_id).map(name => Text(name))),
+    time_zone,
     is_closed: show.is_closed,
     is_past: show.is_past(today),
     revision: plan.revision,
     hangs: plan.hangs.sorted_by(hang => hang.pipe.depth),
-    status: plan.status(),
+    status: show.standing(plan, today),
     is_submitted: plan.stage is :submitted,
     objection: if plan.stage is :sent_back(reason) { reason } else { none },
     signatures: Seat.all.map(seat => signature_line(user, visit, seat, today)),

@@ -2,6 +2,7 @@
 import avatar { Avatar }
 import icons { Icon }
 import router
+import tab
 import widgets/dialog
 import widgets/menus
 import widgets/toasts
@@ -31,6 +32,16 @@ pub view Shell(children: view()) in Layout {
   live section = router.segments().first() else "shows"
 
   task live { await Server.follow_changes() }
+
+  // That rests in a hidden tab, which would then come to the front with yesterday's clearance.
+  task refresh_while_hidden {
+    run while not tab.visible
+
+    loop {
+      await sleep(30s)
+      Server.refresh()
+    }
+  }
 
   <div class="shell">
     <header>

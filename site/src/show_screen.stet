@@ -69,7 +69,12 @@ view ShowScreen(id: Text, edit tab: Tab = :loads) at "/shows/{id}" in Shell {
     <aside class="stack">
       <SignOff show={@show}/>
       <small class="on-paper">
-        "This is revision {@show.revision}. Before lifting, check that it's still the latest, and still cleared."
+        "This is revision {@show.revision}. "
+        if @show.status is :cleared {
+          "Before lifting, check that it's still the latest, and still cleared."
+        } else {
+          "Don't lift on this printout."
+        }
       </small>
       <Team names={@show.team_names}/>
     </aside>

@@ -121,6 +121,6 @@ view ShowCell(show: ListedShow, field: Str, is_closed: Bool) {
     </div>
     "show.weight" => "{weight_text(show.weight)}"
     "tightest" => if show.tightest is some(reading) { <Usage reading={reading}/> }
-    else => <StatusBadge status={show.status} is_closed={is_closed}/>
+    else => <StatusBadge status={show.status}/>
   }
 }

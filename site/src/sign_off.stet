@@ -10,7 +10,7 @@ import ../../share/units { weight_text }
 import ../../src/approvals { Revision }
 import ../../src/shows { Overview, SignatureLine }
 import ./layout { FormButtons }
-import ./status { seat_title, status_icon, status_title, status_tone }
+import ./status { dates_text, seat_title, status_icon, status_title, status_tone }
 
 pub view SignOff(show: Overview) {
   <div class="card stack sign-off" tabindex="-1">
@@ -24,18 +24,18 @@ pub view SignOff(show: Overview) {
 }
 
 view Verdict(show: Overview) {
-  live tone: Literal = if show.is_closed { "neutral" } else { status_tone(show.status) }
-
-  <div class="verdict tone-{@tone}" role="status">
-    if show.is_closed {
-      <h2><Icon name={icons.archive}/>"Closed"</h2>
-      <p>"This is the record of the plan as it stood. It doesn't clear anything to lift."</p>
-    } else {
-      <h2><Icon name={status_icon(show.status)}/>{status_title(show.status)}</h2>
-      <p>{explanation(show)}</p>
-      if show.is_past {
-        <p><b>"This show's dates have passed. A head rigger should close it or change them."</b></p>
-      }
+  <div class="verdict tone-{status_tone(show.status)}" role="status">
+    <h2>
+      <Icon name={status_icon(show.status)}/>
+      if show.is_closed { "Closed" } else { "{status_title(show.status)}" }
+    </h2>
+    <p class="two-lines">
+      <b>{dates_text(show.booking.load_in, show.booking.load_out)}</b>
+      <small>"Time zone: {show.time_zone}"</small>
+    </p>
+    <p>{explanation(show)}</p>
+    if show.is_past and not show.is_closed {
+      <p><b>"This show's dates have passed. A head rigger should close it or change them."</b></p>
     }
     if show.objection is some(reason) { <blockquote>{reason}</blockquote> }
   </div>
@@ -47,7 +47,11 @@ fn explanation(show: Overview) -> Text {
     :over_limit => "Don't lift. Nobody can sign until every line is within its limit."
     :sent_back => "Don't lift. The company has to deal with this, and then ask again."
     :waiting => "Don't lift yet. It still has to be signed by {awaited(show)}."
+    :before_load_in => "Don't lift yet. It has all its signatures, but its days haven't begun."
     :cleared => "Revision {show.revision} may go up exactly as it's drawn. Any change cancels this."
+    :run_is_over => "Don't lift. Another show may have the stage now."
+    :closed_unsigned | :closed_signed =>
+      "This is the record of the plan as it stood. It doesn't clear anything to lift."
   }
 }
 

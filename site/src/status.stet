@@ -2,30 +2,38 @@
 import icons
 import locale
 import time { Date }
-import ../../src/plan { Seat, Status }
+import ../../src/plan { Seat }
+import ../../src/show { Standing }
 
-pub table status_title(status: Status) -> Str {
-  :draft      => "Draft"
-  :over_limit => "Over a limit"
-  :sent_back  => "Sent back"
-  :waiting    => "Awaiting signatures"
-  :cleared    => "Cleared to lift"
+pub table status_title(status: Standing) -> Str {
+  :draft           => "Draft"
+  :over_limit      => "Over a limit"
+  :sent_back       => "Sent back"
+  :waiting         => "Awaiting signatures"
+  :before_load_in  => "Signed, not before load-in"
+  :cleared         => "Cleared to lift"
+  :run_is_over     => "Signed, run is over"
+  :closed_unsigned => "Closed, not cleared"
+  :closed_signed   => "Closed, was cleared"
 }
 
-pub table status_tone(status: Status) -> Literal {
-  :draft      => "neutral"
+pub table status_tone(status: Standing) -> Literal {
   :over_limit => "danger"
   :sent_back  => "warning"
   :waiting    => "primary"
   :cleared    => "success"
+  else        => "neutral"
 }
 
-pub table status_icon(status: Status) -> icons.Drawing {
-  :draft      => icons.pencil_ruler
-  :over_limit => icons.octagon_x
-  :sent_back  => icons.undo_2
-  :waiting    => icons.hourglass
-  :cleared    => icons.circle_check
+pub table status_icon(status: Standing) -> icons.Drawing {
+  :draft                             => icons.pencil_ruler
+  :over_limit                        => icons.octagon_x
+  :sent_back                         => icons.undo_2
+  :waiting                           => icons.hourglass
+  :before_load_in                    => icons.calendar_clock
+  :cleared                           => icons.circle_check
+  :run_is_over                       => icons.calendar_x
+  :closed_unsigned or :closed_signed => icons.archive
 }
 
 pub table seat_title(seat: Seat) -> Str {
@@ -33,14 +41,8 @@ pub table seat_title(seat: Seat) -> Str {
   :engineer => "Engineer"
 }
 
-pub view StatusBadge(status: Status, is_closed: Bool) {
-  if not is_closed {
-    <span class="badge {status_tone(status)}">{status_title(status)}</span>
-  } else {
-    <span class="badge">
-      if status is :cleared { "Closed, was cleared" } else { "Closed, not cleared" }
-    </span>
-  }
+pub view StatusBadge(status: Standing) {
+  <span class="badge {status_tone(status)}">{status_title(status)}</span>
 }
 
 pub fn dates_text(load_in: Date, load_out: Date) -> Text {
