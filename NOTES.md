@@ -62,4 +62,4 @@ Anyone who can see an open show can comment on it. Only a head rigger sees email
 - A dragged piece moves in steps of 5 cm, and nothing is saved until its company says so. A printout only ever draws what's saved.
 - Only a head rigger changes people's names. Signatures and history keep the name that someone had at the time.
 - A pasted list is added to the plan whole or not at all. Each line is one piece, so a cell can't have a line break. Its numbers take a decimal point, and no commas or units.
-- Signers are mailed when a plan starts waiting for them, and the company when it's sent back. The company, the crew and the head riggers are mailed when a show gains or loses its clearance, as it does by being closed. Nobody is mailed about their own step, or before they've accepted their invitation. News of a clearance is dropped if that ends before it's sent. Mails that have left can still arrive out of order, so each names its revision and says to go by the plan.
+- Signers are mailed when a plan starts waiting for them, and the company when it's sent back. The company, the crew and the head riggers are mailed when a show gets all its signatures, with its days, and when it loses them or is closed, even before load-in. They're also mailed when a change of dates starts or ends a clearance. Midnight alone sends nothing. Nobody is mailed about their own step, or before they've accepted their invitation. News of a clearance is dropped if that ends before it's sent. Mails that have left can still arrive out of order, so each names its revision and says to go by the plan.

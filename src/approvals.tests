@@ -5,6 +5,7 @@ import server/scenarios { Call, Reply, TestClient, becomes_true, kill, start, wa
 import ../share/arranging { Entry }
 import ../share/pipe { Line }
 import ../share/units { Weight }
+import ./bookings { rebook }
 import ./history { story }
 import ./main { play }
 import ./people { invited }
@@ -128,6 +129,16 @@ test "a save that changes nothing, or a change to another pipe, leaves the signa
     change_line(theater.rigger, add_pipe(theater.rigger, "Cyc"), 0, Line { position: -1, limit: 0 })
     ask(theater)
     expect theater.overview().status == :cleared
+  })
+}
+
+test "changing a booking doesn't outdate a signer's screen" {
+  play(() => {
+    theater = asking_for(10)
+    signing = Server.approvals.sign(on_screen(theater))
+    rebook(theater, 20, 22)
+    theater.rigger.send(signing)
+    expect theater.overview().status == :before_load_in
   })
 }
 

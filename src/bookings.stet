@@ -43,9 +43,11 @@ export mutation update(
   check_touring(tx, booking.team.filter(member_id => not saved.team.has(member_id)))
   show = checked(db, id, booking)
   gains_days = show.load_in < saved.load_in or show.load_out > saved.load_out
-  if gains_days { check_not_past(show, db.day_at(tx.now)) }
+  today = db.day_at(tx.now)
+  if gains_days { check_not_past(show, today) }
   if show != saved {
     db.shows.put(id, show)
+    news.announce_rebooking(edit tx, id, visit.plan, today, was: saved, now: show)
     history.note(edit db, edit tx, visit, :booking, "updated the booking of {summary(show)}")
   }
 

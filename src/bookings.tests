@@ -5,6 +5,7 @@ import ./account { signed_in }
 import ./approvals { asking_for, sign_as }
 import ./main { play }
 import ./people { invited }
+import ./pieces { Theater }
 import ./roles
 import ./shows { open_show }
 
@@ -23,6 +24,12 @@ pub fn book(rigger: TestClient, title: Str, team: [Text]) -> Text {
   var from = 1
   while open.any(show => day(from) <= show.load_out) { from += 7 }
   rigger.send(Server.bookings.add(booking(title, from, from + 2, team)))
+}
+
+pub fn rebook(theater: Theater, from: Int, to: Int) {
+  was = theater.overview().booking
+  now = Booking { ..was, load_in: day(from), load_out: day(to) }
+  _ = theater.rigger.send(Server.bookings.update(theater.show_id, Edit.of(was, now)))
 }
 
 test "a company sees only its own shows, and the house sees them all" with scenarios {

@@ -2,6 +2,7 @@
 import error
 import json { Json }
 import smtp
+import time { Date }
 import server/backend { Tx }
 import server/jobs
 import server/mail
@@ -14,11 +15,20 @@ import ./roles { Role }
 import ./show { Show }
 import ./state { database }
 
-type News = needs_rigger | needs_engineer | cleared | no_longer_cleared | sent_back
+// `cleared` is that a plan has all its signatures, whatever the day. Waiting letters are saved by
+// these names.
+type News =
+  | needs_rigger
+  | needs_engineer
+  | cleared
+  | no_longer_cleared
+  | sent_back
+  | cleared_by_dates
 
 table headline(news: News) -> Str {
   :needs_rigger or :needs_engineer => "is waiting for your signature"
   :cleared                         => "has all its signatures"
+  :cleared_by_dates                => "has new dates, and is now cleared to lift"
   :no_longer_cleared               => "is no longer cleared to lift"
   :sent_back                       => "has been sent back"
 }
@@ -27,6 +37,7 @@ table is_for(news: News, role: Role) -> Bool {
   :needs_rigger      | :rigger                      => true
   :needs_engineer    | :engineer                    => true
   :cleared           | :touring or :crew or :rigger => true
+  :cleared_by_dates  | :touring or :crew or :rigger => true
   :no_longer_cleared | :touring or :crew or :rigger => true
   :sent_back         | :touring                     => true
   _                  | _                            => false
@@ -39,6 +50,7 @@ fn has_happened(news: News, was: Plan, now: Plan) -> Bool {
     :cleared => now.status() is :signed and was.status() is not :signed
     :no_longer_cleared => was.status() is :signed and now.status() is not :signed
     :sent_back => now.stage is :sent_back(_) and was.stage is :submitted
+    :cleared_by_dates => false
   }
 }
 
@@ -77,13 +89,33 @@ pub fn announce_closing(edit tx: Tx, show_id: Str, show: Show, plan: Plan) {
   }
 }
 
+// Call this in the change that replaces an open show's booking.
+pub fn announce_rebooking(
+  edit tx: Tx,
+  show_id: Str,
+  plan: Plan,
+  today: Date,
+  was: Show,
+  now: Show,
+) {
+  was_cleared = was.standing(plan, today) is :cleared
+  is_cleared = now.standing(plan, today) is :cleared
+  if is_cleared != was_cleared {
+    news: News = if is_cleared { :cleared_by_dates } else { :no_longer_cleared }
+    post(edit tx, show_id, now, plan.revision, news)
+  }
+}
+
 // A show's letters of one kind have one owner in the queue, so they can be withdrawn together.
 fn owner(show_id: Str, news: News) -> Text { "{show_id} {news.name}" }
 
 // Whoever made the change isn't told of it.
 fn post(edit tx: Tx, show_id: Str, show: Show, revision: Int, news: News) {
   // Letters go out in any order, so one that's still waiting could arrive after this and undo it.
-  if news is :no_longer_cleared { Letters {}.remove_for(edit tx, owner(show_id, :cleared)) }
+  if news is :no_longer_cleared {
+    Letters {}.remove_for(edit tx, owner(show_id, :cleared))
+    Letters {}.remove_for(edit tx, owner(show_id, :cleared_by_dates))
+  }
 
   readers =
     tx.members.list().items.filter(it => it.id != tx.user_id and should_hear(it, show, news))
@@ -99,11 +131,27 @@ pub fn send_letters() {
   Letters {}.run_calls(database, :one_peer, job => send(mailer, site_url, job.value))
 }
 
+// Midnight ends a clearance without a change that could withdraw its letters.
+fn has_lapsed(news: News, show: Show, today: Date) -> Bool {
+  match news {
+    :cleared => show.is_past(today)
+    :cleared_by_dates => show.is_past(today) or today < show.load_in
+    else => false
+  }
+}
+
 // A letter may have waited, so this asks again whether its reader should still get it.
 fn send(mailer: Mailer, site_url: Href, letter: Letter) {
   member = database.members().get(letter.member_id) else return
   show = database.state().shows.get(letter.show_id) else return
-  if not should_hear(member, show, letter.news) { return }
+  today = database.state().day_at(Clock.now())
+  if not should_hear(member, show, letter.news) or has_lapsed(letter.news, show, today) { return }
+
+  days = if letter.news is :cleared | :cleared_by_dates {
+    "\nIt may be lifted only from {show.load_in} to {show.load_out}, by the theater's clock."
+  } else {
+    ""
+  }
 
   address =
     smtp.Address.parse_international(member.name) else fail jobs.give_up(error.other("bad address"))
@@ -113,7 +161,7 @@ fn send(mailer: Mailer, site_url: Href, letter: Letter) {
     to: [smtp.Mailbox { name: "", address }],
     subject: "{show.title} {headline(letter.news)}",
     text: """
-      As of revision {letter.revision}, {show.title} {headline(letter.news)}.
+      As of revision {letter.revision}, {show.title} {headline(letter.news)}.{days}
 
       It may have changed since, so go by the plan itself, and never by this email:
       {link}

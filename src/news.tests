@@ -1,12 +1,13 @@
-import calls { Edit, Seen }
+import calls { Seen }
 import test_tabs
 import server/scenarios { checkpoint, last_as_reply, set_peer, wait }
 import ./approvals { Change, ask, asking_for, call_for, sign_as }
-import ./bookings { Booking, day }
+import ./bookings { rebook }
 import ./history
 import ./main { play }
 import ./people { invited }
 import ./pieces { Theater }
+import ./show { Standing, signed_season, unsigned_season, wait_until }
 import ./shows { open_show }
 
 with scenarios
@@ -23,8 +24,8 @@ fn mail_after(step: fn()) -> List<Text> {
   })
 }
 
-fn told(names: [Str], revision: Int, words: Str) -> List<Text> {
-  names.map(name => "{name}: As of revision {revision}, Tempest {words}.")
+fn told(names: [Str], revision: Int, words: Str, title: Str = "Tempest") -> List<Text> {
+  names.map(name => "{name}: As of revision {revision}, {title} {words}.")
 }
 
 test "each step is mailed to those whom it concerns, and never to another company" {
@@ -66,22 +67,22 @@ test "the company and the crew hear that a cleared show has been called off" {
 }
 
 // Each thing that can be done to a show once its company has asked, apart from signing.
-type Step = change(Change) | send_back | close | rebook | comment | ask_again
+type Step = change(Change) | send_back | close | extend | postpone | comment | ask_again
 
 fn each_step() -> Step {
-  others: List<Step> = [:send_back, :close, :rebook, :comment, :ask_again]
+  others: List<Step> = [:send_back, :close, :extend, :postpone, :comment, :ask_again]
   steps = Change.all.map(change => Step.change(change)) + others
   steps[each(0..steps.size)]
 }
 
 fn take_step(step: Step, theater: Theater) {
-  (rigger, id, booking) = (theater.rigger, theater.show_id, theater.overview().booking)
-  longer = Booking { ..booking, load_out: day(12) }
+  (rigger, id) = (theater.rigger, theater.show_id)
   match step {
     :change(change) => expect call_for(change, theater).send().status() == 200
     :send_back => rigger.send(Server.approvals.send_back(id, "Weigh it."))
     :close => close(theater)
-    :rebook => _ = rigger.send(Server.bookings.update(id, Edit.of(booking, longer)))
+    :extend => rebook(theater, 1, 12)
+    :postpone => rebook(theater, 2, 3)
     :comment => rigger.send(Server.history.comment(id, "Hello"))
     :ask_again => ask(theater)
   }
@@ -146,5 +147,88 @@ test "after an outage, the crew hears of a clearance just if it still stands" wi
     expect subjects.count(it => it == "Tempest has all its signatures")
       == if is_cleared { 1 } else { 0 }
     expect is_cleared or subjects.has("Tempest is no longer cleared to lift")
+  })
+}
+
+test "news of a clearance isn't delivered after the run, or after its dates have moved again" {
+  play(() => {
+    (theater, _) = (asking_for(10), invited("sam", :crew))
+    (is_by_dates, is_moved) = (each(true, false), each(true, false))
+    only_day = if is_by_dates { 9 } else { 1 }
+    rebook(theater, only_day, only_day)
+    if is_by_dates { sign_as(theater.rigger, theater) }
+    subjects = mail_after_outage(() => {
+      if is_by_dates { rebook(theater, 1, 1) } else { sign_as(theater.rigger, theater) }
+      if is_moved { rebook(theater, 9, 9) } else { wait(15h) }
+    })
+
+    expect subjects.join("") == if is_moved { "Tempest is no longer cleared to lift" } else { "" }
+  })
+}
+
+// ## A show's days
+
+test "the mail that a show has all its signatures gives its days" {
+  play(() => {
+    (season, since) = (unsigned_season(), checkpoint())
+    sign_as(season.rigger, season.aida)
+    wait(1m)
+    expect last_as_reply(since.outgoing_calls("MAIL sam@example.com")).body.lines()[..2] == [
+      "As of revision 2, Aida has all its signatures.",
+      "It may be lifted only from 2027-03-03 to 2027-03-07, by the theater's clock.",
+    ]
+  })
+}
+
+test "a change of dates keeps the signatures, and is mailed just if it starts or ends a clearance" {
+  play(() => {
+    aida = signed_season().aida
+    signatures = aida.overview().signatures
+    ended = told(["sam", "ann"], 2, "is no longer cleared to lift", title: "Aida")
+    started = told(["sam", "ann"], 2, "has new dates, and is now cleared to lift", title: "Aida")
+    moves: List<(Int, Int, Standing, List<Text>)> = [
+      (20, 22, :before_load_in, ended),
+      (3, 7, :cleared, started),
+      (3, 6, :cleared, []),
+      (3, 3, :run_is_over, ended),
+      (5, 7, :before_load_in, []),
+      (4, 4, :cleared, started),
+    ]
+
+    wait_until(4, "00:00")
+    for (from, to, status, letters) in moves {
+      expect mail_after(() => rebook(aida, from, to)) == letters
+      moved = aida.overview()
+      expect moved.status == status and moved.revision == 2 and moved.signatures == signatures
+    }
+  })
+}
+
+test "a waiting letter doesn't clear a show that has ended, and then been booked for later" {
+  play(() => {
+    aida = signed_season().aida
+    wait_until(1, "23:50")
+    subjects = mail_after_outage(() => {
+      rebook(aida, 1, 1)
+      wait_until(2, "00:00")
+      rebook(aida, 3, 7)
+    })
+
+    expect subjects.is_empty()
+  })
+}
+
+test "losing the signatures, or being closed, is mailed even before load-in" {
+  play(() => {
+    (boheme, is_closed) = (signed_season().boheme, each(false, true))
+    wait_until(2, "12:00")
+    letters = mail_after(() => {
+      if is_closed { close(boheme) } else { boheme.change(boheme.entry("Lamp", 71, -4)) }
+    })
+
+    revision = if is_closed { 2 } else { 3 }
+    expect letters.has("sam: As of revision {revision}, Boheme is no longer cleared to lift.")
+    wait_until(8, "12:00")
+    expect boheme.overview().status == if is_closed { :closed_signed } else { :draft }
   })
 }

@@ -18,7 +18,7 @@ with scenarios, test_tabs
 // a 70 kg Lamp under the same 100 kg line. Sam is on the house crew.
 pub data Season { aida: Theater, boheme: Theater, rigger: TestClient, sam: TestClient }
 
-fn unsigned_season() -> Season {
+pub fn unsigned_season() -> Season {
   start(["TZ=JST-9"])
   rigger = signed_in("rigger")
   lines: List<Line> = [Line { position: -4, limit: 100 }, Line { position: 4, limit: 100 }]
