@@ -1,6 +1,6 @@
 // When a show is cleared to lift, in a theater that's nine hours ahead of UTC.
 import test_tabs { BrowserTab, css }
-import server/scenarios { TestClient, checkpoint, start, wait }
+import server/scenarios { TestClient, checkpoint, consistently, start, wait }
 import ../share/pipe { Line }
 import ./account { signed_in }
 import ./approvals { ask, sign_as }
@@ -159,5 +159,33 @@ test "the history doesn't say that a signature ahead of load-in cleared the show
   play(() => {
     expect story(signed_season().aida).last()?.text
       == "signed as rigger, which gave the show all its signatures"
+  })
+}
+
+// ## A screen that has lost the server
+
+const no_connection = "Can't confirm: no connection"
+
+fn dismiss_notices(tab: BrowserTab) {
+  if tab.is_visible("Dismiss") { tab.click("Dismiss") }
+}
+
+test "an offline screen and its printout stop saying that a show is cleared" {
+  play(() => {
+    season = signed_season()
+    wait_until(4, "12:00")
+    tab = open_show(season.sam, season.aida)
+    tab.set_network(:offline)
+    wait(10s)
+    dismiss_notices(tab)
+    for is_paper in [true, false] {
+      tab.set_printing(is_paper)
+      expect tab.texts(css(".verdict h2")) == [no_connection] and not looks_cleared(tab)
+    }
+
+    season.rigger.send(Server.approvals.send_back(season.aida.show_id, "Weigh it."))
+    tab.set_network(:ok)
+    expect consistently(15s, () => not looks_cleared(tab))
+    expect tab.texts(css(".verdict h2")) == ["Sent back"]
   })
 }
