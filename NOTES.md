@@ -56,6 +56,7 @@ Anyone who can see an open show can comment on it. Only a head rigger sees email
 - People can sign ahead of load-in, but not after the load-out day. Changing a booking leaves its signatures, and the clearance follows the new days at once.
 - A fully signed, open show is "Signed, not before load-in" until its load-in day starts, and "Signed, run is over" once its load-out day ends. Neither looks like a clearance. The list, the show's screen and the printout agree, and the last two give the days and the time zone beside the status.
 - A screen that's left open is right within a minute of midnight.
+- Once the list or a show's screen finds that it has lost the server, it says "Can't confirm: no connection" in place of "Cleared to lift", on paper too. That can't be dismissed, and lasts until the screen is up to date again. A save that has waited 4 seconds for its answer counts as a loss.
 - Closing a show frees its days and can't be undone. Its record keeps the pipes as they were then.
 - A percentage is rounded down, or up if the line is over its limit, so it never contradicts the line's color.
 - The tightest line goes by its exact share of its limit, and not by the rounded percentage. Any load on a line that's out of service is tighter than any other. Of lines that tie, the first is named.

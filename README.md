@@ -13,6 +13,7 @@ A theater's hanging planner. It works out the load on every support line, and ga
 - The sums treat each span as a simple beam under still loads. They don't cover a pipe's bending, or the force of moving it.
 - Each piece is rounded by itself, by up to half a gram. So 1,000 pieces could put a line 0.5 kg over its limit unseen.
 - Head riggers are trusted with limits and roles. One can spare a plan its engineer by raising a limit, or make anyone an engineer, even a second address of their own.
+- **A screen can take about 40 seconds to notice that it has lost the server,** if the line dies with no sign. It notices at once if the browser knows that it's offline, and in about 5 seconds if its requests fail. A tab that was in the background or asleep may only start counting when it's shown, and Back shows a screen as it last was until the server answers. Until a screen notices, it says what it last heard.
 - There's no quota. Someone who has been invited could flood people's mail or fill the store, until a head rigger disables them.
 
 ## Starting it

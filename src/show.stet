@@ -47,6 +47,7 @@ pub type Standing =
   | run_is_over
   | closed_unsigned
   | closed_signed
+  | unconfirmed  // A page says this in place of `cleared` while it has lost the server.
 
 pub fn Show.standing(self, plan: Plan, today: Date) -> Standing {
   spec is_signed = plan.rigger is not none

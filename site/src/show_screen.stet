@@ -9,6 +9,7 @@ import ../../share/units { weight_text }
 import ../../src/pipes
 import ../../src/shows { Overview }
 import ./booking_forms { BookingMenu }
+import ./connection
 import ./hang_chart { HangChart }
 import ./history_list { HistoryList }
 import ./layout { Shell }
@@ -31,10 +32,17 @@ table Tab | title: Str {
 type Form = new_piece | pasted_list | piece(Text)
 
 view ShowScreen(id: Text, edit tab: Tab = :loads) at "/shows/{id}" in Shell {
-  live show = await Server.shows.overview(id)
+  live heard = await Server.shows.overview(id)
+  live show = Overview { ..@heard, status: connection.vouched(@heard.status) }
   live rig = await Server.pipes.list()
   live booking = @show.booking
   var open: Form? = none
+
+  task catch_up {
+    run while connection.is_lost
+
+    await connection.catch_up(() => (await Server.shows.overview(id)) == @heard)
+  }
 
   fn print() {
     @tab = :loads

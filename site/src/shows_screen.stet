@@ -7,6 +7,7 @@ import ../../share/units { weight_text }
 import ../../src/account
 import ../../src/shows { ListedShow }
 import ./booking_forms { NewBookingDialog }
+import ./connection
 import ./gauge { Usage }
 import ./layout { Shell }
 import ./status { StatusBadge, dates_text }
@@ -15,6 +16,12 @@ view ShowsScreen(edit closed: Bool = false) at "/" in Shell {
   live me = await Server.account.me()
   live listed = await Server.shows.list(@closed)
   var is_booking = false
+
+  task catch_up {
+    run while connection.is_lost
+
+    await connection.catch_up(() => (await Server.shows.list(@closed)) == @listed)
+  }
 
   <title>"Shows"</title>
   <header>
@@ -121,6 +128,6 @@ view ShowCell(show: ListedShow, field: Str, is_closed: Bool) {
     </div>
     "show.weight" => "{weight_text(show.weight)}"
     "tightest" => if show.tightest is some(reading) { <Usage reading={reading}/> }
-    else => <StatusBadge status={show.status}/>
+    else => <StatusBadge status={connection.vouched(show.status)}/>
   }
 }

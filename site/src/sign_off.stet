@@ -49,6 +49,7 @@ fn explanation(show: Overview) -> Text {
     :waiting => "Don't lift yet. It still has to be signed by {awaited(show)}."
     :before_load_in => "Don't lift yet. It has all its signatures, but its days haven't begun."
     :cleared => "Revision {show.revision} may go up exactly as it's drawn. Any change cancels this."
+    :unconfirmed => "Don't lift. The plan may have changed since this screen last heard."
     :run_is_over => "Don't lift. Another show may have the stage now."
     :closed_unsigned | :closed_signed =>
       "This is the record of the plan as it stood. It doesn't clear anything to lift."

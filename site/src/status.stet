@@ -15,11 +15,12 @@ pub table status_title(status: Standing) -> Str {
   :run_is_over     => "Signed, run is over"
   :closed_unsigned => "Closed, not cleared"
   :closed_signed   => "Closed, was cleared"
+  :unconfirmed => "Can't confirm: no connection"
 }
 
 pub table status_tone(status: Standing) -> Literal {
   :over_limit => "danger"
-  :sent_back  => "warning"
+  :sent_back or :unconfirmed => "warning"
   :waiting    => "primary"
   :cleared    => "success"
   else        => "neutral"
@@ -34,6 +35,7 @@ pub table status_icon(status: Standing) -> icons.Drawing {
   :cleared                           => icons.circle_check
   :run_is_over                       => icons.calendar_x
   :closed_unsigned or :closed_signed => icons.archive
+  :unconfirmed => icons.wifi_off
 }
 
 pub table seat_title(seat: Seat) -> Str {
