@@ -1,5 +1,5 @@
 import test_tabs { open_tab }
-import server/scenarios { TestClient, anonymous, checkpoint }
+import server/scenarios { TestClient, anonymous, checkpoint, kill, start }
 import ./account { mailed_code, signed_in }
 import ./bookings { book }
 import ./main { play }
@@ -105,5 +105,43 @@ test "the first head rigger puts their own name on their account" with scenarios
     tab.type("Name", "Rae Marlow")
     tab.click("Save")
     expect tab.has_text("Your account", "Rae Marlow")
+  })
+}
+
+// ## A head rigger who leaves
+
+// Invites someone as a head rigger, and returns the code in their link.
+fn invitation(sender: TestClient, name: Str) -> Text {
+  since = checkpoint()
+  sender.send(Server.people.invite(name, "{name}@example.com", :rigger))
+  mailed_code(name, since)
+}
+
+fn accepts(code: Str) -> Bool {
+  anonymous().post_call(Server.reset.set_password(code, "a-password")).status() == 200
+}
+
+fn listed_names(rigger: TestClient) -> List<Text> {
+  rigger.send(Server.people.list()).map(it => Text(it.name)).sorted()
+}
+
+test "a dismissed head rigger's own invitations are withdrawn for good" with scenarios {
+  play(() => {
+    (first, (rae, rae_id)) = (signed_in("rigger"), invited("rae", :rigger))
+    expect accepts(invitation(rae, "ann"))
+    _ = invitation(rae, "bo")
+    (for_cy, for_bo) = (invitation(rae, "cy"), invitation(first, "bo"))
+    steps = each(
+      [Server.people.set_disabled(rae_id, true), Server.people.set_disabled(rae_id, false)],
+      [Server.people.set_role(rae_id, :crew), Server.people.set_role(rae_id, :rigger)],
+    )
+    for step in steps {
+      first.send(step)
+      expect not accepts(for_cy)
+      expect listed_names(first) == ["Head rigger", "ann", "bo", "rae"]
+    }
+
+    expect signed_in("ann").send(Server.account.me()).name == "ann"
+    expect accepts(for_bo)
   })
 }
