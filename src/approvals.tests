@@ -143,7 +143,7 @@ test "changing a booking doesn't outdate a signer's screen" {
 }
 
 // Sends both calls, with the server's tasks in many orders. A negative head start is the second's.
-fn race(first: Call, second: Call, head_start: Duration) -> (Reply, Reply) {
+pub fn race(first: Call, second: Call, head_start: Duration) -> (Reply, Reply) {
   replies = simulate(only: [], () => tasks.map_index(2, turn => {
     wait(max(0s, if turn == 0 { -head_start } else { head_start }))
     if turn == 0 { first.send() } else { second.send() }

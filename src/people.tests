@@ -1,6 +1,7 @@
 import test_tabs { open_tab }
-import server/scenarios { TestClient, anonymous, checkpoint, kill, start }
+import server/scenarios { TestClient, anonymous, checkpoint, kill, start, wait }
 import ./account { mailed_code, signed_in }
+import ./approvals { race }
 import ./bookings { book }
 import ./main { play }
 import ./people
@@ -143,5 +144,67 @@ test "a dismissed head rigger's own invitations are withdrawn for good" with sce
 
     expect signed_in("ann").send(Server.account.me()).name == "ann"
     expect accepts(for_bo)
+  })
+}
+
+// Rae is a second head rigger, and Cy is the one who is invited.
+type Step = rae_invites | first_invites | withdraw | disable | enable | give_role(Role) | crash
+
+test "after any steps, just the newest link works, and only if its sender never lost their job" (
+  steps: [Step; 5],
+) with scenarios {
+  set_time_limit(3m)
+  play(() => {
+    (first, (rae, rae_id)) = (signed_in("rigger"), invited("rae", :rigger))
+    var codes: List<Text> = [invitation(rae, "cy")]
+    var sender: Text? = "rae", is_disabled = false, role = Role.rigger
+    for step in steps {
+      match step {
+        :rae_invites => if role is :rigger and not is_disabled {
+          codes.push(invitation(signed_in("rae"), "cy"))
+          sender = "rae"
+        }
+        :first_invites => {
+          codes.push(invitation(first, "cy"))
+          sender = "first"
+        }
+        :withdraw => if sender.take() is not none {
+          first.send(Server.people.withdraw(id_of(first, "cy")))
+        }
+        :disable | :enable => {
+          is_disabled = step is :disable
+          first.send(Server.people.set_disabled(rae_id, is_disabled))
+        }
+        :give_role(given) => {
+          role = given
+          first.send(Server.people.set_role(rae_id, role))
+        }
+        :crash => {
+          wait(1m)  // Or else the last mail could be sent again, with a newer code.
+          kill()
+          start([])
+        }
+      }
+
+      if sender == "rae" and (is_disabled or role is not :rigger) { sender = none }
+      expect listed_names(first).has("cy") == (sender is not none)
+    }
+
+    for i, code in codes {
+      expect accepts(code) == (sender is not none and i == codes.size - 1)
+    }
+  })
+}
+
+test "an invitation that races its sender's dismissal isn't left standing" with scenarios {
+  set_time_limit(3m)
+  play(() => {
+    (first, (rae, rae_id)) = (signed_in("rigger"), invited("rae", :rigger))
+    inviting = rae.new_call(Server.people.invite("cy", "cy@example.com", :rigger))
+    dismissing = first.new_call(
+      each(Server.people.set_disabled(rae_id, true), Server.people.set_role(rae_id, :crew))
+    )
+    (_, dismissed) = race(inviting, dismissing, each(-1s, -1ms, 0s, 1ms, 1s))
+    expect dismissed.status() == 200 and listed_names(first) == ["Head rigger", "rae"]
   })
 }
