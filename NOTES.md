@@ -3,12 +3,11 @@
 ## Open questions
 The brief leaves these open. Each says what the app does until the owner decides.
 
-- **Does a head rigger's invitation outlast their job?** Yes, until it expires or is withdrawn, even if it's to be a head rigger. Disabling them could withdraw it.
 
 ## Rules that must always hold
 
 ### Who may see and do what
-Nobody joins uninvited, and a visitor sees only the sign-in screen.
+Nobody joins uninvited, or on an invitation whose sender is no longer a head rigger, unless it was sent before senders were recorded. A visitor sees only the sign-in screen.
 
 | Who | Sees | Does |
 |-|-|-|
@@ -61,6 +60,7 @@ Anyone who can see an open show can comment on it. Only a head rigger sees email
 - A percentage is rounded down, or up if the line is over its limit, so it never contradicts the line's color.
 - The tightest line goes by its exact share of its limit, and not by the rounded percentage. Any load on a line that's out of service is tighter than any other. Of lines that tie, the first is named.
 - A dragged piece moves in steps of 5 cm, and nothing is saved until its company says so. A printout only ever draws what's saved.
+- Disabling a head rigger, or giving them another role, withdraws every unaccepted invitation that they were the last to send. Restoring the rigger doesn't restore those.
 - Only a head rigger changes people's names. Signatures and history keep the name that someone had at the time.
 - A pasted list is added to the plan whole or not at all. Each line is one piece, so a cell can't have a line break. Its numbers take a decimal point, and no commas or units.
 - Signers are mailed when a plan starts waiting for them, and the company when it's sent back. The company, the crew and the head riggers are mailed when a show gets all its signatures, with its days, and when it loses them or is closed, even before load-in. They're also mailed when a change of dates starts or ends a clearance. Midnight alone sends nothing. Nobody is mailed about their own step, or before they've accepted their invitation. News of a clearance is dropped if that ends before it's sent. Mails that have left can still arrive out of order, so each names its revision and says to go by the plan.

@@ -59,7 +59,7 @@ The proofs are about calls that return. They trust Stet's store, and its server 
 
 ## What's only tested
 
-All the rest: that what's typed is what's sent, the page, its drawings and its printout, pasting, the history's words, mail and accounts. The tests include outdated screens, a signature racing each kind of change, lost replies, crashes, a mail outage, strangers who call the server directly, and a plan of the largest size. That only a head rigger sets someone else's name is checked on every save.
+All the rest: that what's typed is what's sent, the page, its drawings and its printout, pasting, the history's words, mail and accounts. The tests include outdated screens, a signature racing each kind of change, lost replies, crashes, a mail outage, strangers who call the server directly, and a plan of the largest size. Two rules about people are also checked on every save: that only a head rigger sets someone else's name, and that each recorded invitation's sender is still a head rigger.
 
 ## Reading the code
 
@@ -78,5 +78,5 @@ For a hosting service, run `stet release --verify --target x86_64-linux-gnu` and
 - STET_BEHIND_PROXY=https says that a proxy in front of it handles TLS. With no proxy, as on a local network, set it to `none`. Passwords and cookies then travel unencrypted.
 - DATA is the folder that it saves in, which has to be on a disk that lasts. After the first start, set DATA_THERE=1, so that it won't start empty if that disk is missing. Back it up with `out/backup --from FOLDER --to NEW_FOLDER`, and never with cp.
 - **TZ is the theater's time zone,** such as TZ=Asia/Tokyo, and decides when each day begins. It's read at each start. Without it the machine's own zone is used, which in a container is usually UTC. A name needs its file in /usr/share/zoneinfo, or the server won't start. A POSIX rule needs none, as in TZ=JST-9 or TZ=CET-1CEST,M3.5.0,M10.5.0/3.
-- ADMIN_EMAIL and ADMIN_PASSWORD add a head rigger. Use an address that's yours, since its mail can reset the password. If no head rigger can sign in, a new address adds another. Head riggers can demote or disable each other.
+- ADMIN_EMAIL and ADMIN_PASSWORD add a head rigger. Use an address that's yours, since its mail can reset the password. If no head rigger can sign in, a new address adds another. Head riggers can demote or disable each other, which withdraws the leaver's unaccepted invitations. Any from a release that didn't record senders have to be withdrawn by hand, under People.
 - SMTP is the mail relay's HOST:PORT, and SMTP_LOGIN is user:password@HOST if it needs a login. MAIL_FROM is the sender's address, and SITE_URL is where a mail's links lead.

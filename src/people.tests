@@ -208,3 +208,13 @@ test "an invitation that races its sender's dismissal isn't left standing" with 
     expect dismissed.status() == 200 and listed_names(first) == ["Head rigger", "rae"]
   })
 }
+
+test "a head rigger can't stave off dismissal by disabling someone they've invited" with scenarios {
+  play(() => {
+    (first, (rae, rae_id)) = (signed_in("rigger"), invited("rae", :rigger))
+    _ = invitation(rae, "cy")
+    rae.send(Server.people.set_disabled(id_of(rae, "cy"), true))
+    first.send(Server.people.set_disabled(rae_id, true))
+    expect listed_names(first) == ["Head rigger", "rae"]
+  })
+}

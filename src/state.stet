@@ -23,6 +23,9 @@ pub type State {
   pub plans: store.Table<Text, Private<Plan>> = store.Table(),            // by show id
   pub events: store.Table<(Text, Text), Private<Event>> = store.Table(),  // by show id and own id
 
+  // By an invitee's id, the id of the head rigger who was the last to invite them.
+  pub inviters: store.Table<Text, Text> = store.Table(),
+
   // Its one row is the server's time zone, which `main` sets at each start. It's here because the
   // rules need it, and they can't read a setting.
   pub zones: store.Table<Int, Frozen<Zone>, store.Unsaved> = store.Table(),
@@ -83,12 +86,21 @@ pub State is saved_state.Stored {
   // saved.
   fn rules(before: State, after: State, edit tx: saved_state.Tx) {
     // A new table won't compile until it's listed here, so that it isn't left without a rule.
-    State { names, pipes: _, shows: _, plans: _, events: _, zones: _ } = after
+    State { names, pipes: _, shows: _, plans: _, events: _, inviters, zones: _ } = after
     role = roles.with_rank(tx.role)
     is_rigger = tx.role >= Role.rigger.rank()
 
     only_own_name = names.all_changes(before.names, (member_id, _, _) => member_id == tx.user_id)
     tx.guard_rule("only a head rigger sets someone else's name", only_own_name or is_rigger)
+
+    // A change to an account edits no row of the State, so this has to look at them all.
+    are_in_post = inviters.all().values().all(id => {
+      tx.members.get(id) is some(sender)
+        and sender.role == Role.rigger.rank()
+        and not sender.disabled
+    })
+
+    tx.guard_rule("an invitation's sender is still a head rigger", are_in_post)
 
     by_rigger = is_rigger or rules.theater_is_unchanged(before, after)
     kept_theater = tx.keeps_rule("only a head rigger changes a pipe or a booking", by_rigger)

@@ -47,6 +47,10 @@ test "only a head rigger sets someone else's name" {
   expect broken_by("bo", :engineer, db => db.names.put("ann", "Ann")).contains("name")
 }
 
+test "an invitation's sender is still a head rigger" {
+  expect broken_by("rae", :rigger, db => db.inviters.put("cy", "gone")).contains("sender")
+}
+
 test "only a head rigger changes a pipe or a booking" (role: Role) {
   expected = if role is :rigger { "" } else { "only a head rigger changes a pipe or a booking" }
   expect broken_by("bo", role, db => db.pipes.put("second", uneven_pipe())) == expected
