@@ -8,6 +8,7 @@ import ./main { play }
 import ./people { invited }
 import ./pieces { Theater }
 import ./pipes { change_line, listed_pipe }
+import ./show { signed_season }
 import ./shows { open_show }
 
 with scenarios
@@ -88,5 +89,21 @@ test "the house crew reads the history, and adds a comment" with test_tabs {
       "ann hung Sun (5 kg, First electric, center)",
       "This canceled Head rigger's signature.",
     ]
+  })
+}
+
+test "a limit that's raised to spare a plan its engineer is in the history of each show" {
+  play(() => {
+    season = signed_season()
+    aida = season.aida
+    aida.change(aida.entry("Lamp", 90, -4))
+    ask(aida)
+    expect aida.overview().signatures[1].is_needed
+    change_line(season.rigger, aida.pipe_id, 0, Line { position: -4, limit: 120 })
+    expect not aida.overview().signatures[1].is_needed
+    for theater in [copy aida, copy season.boheme] {
+      expect story(theater).last()?.text
+        == "changed the pipe Truss: the limit of the line at 4 m SR from 100 kg to 120 kg"
+    }
   })
 }
