@@ -7,7 +7,7 @@ import ./bookings { book }
 import ./main { play }
 import ./people { invited }
 import ./pieces { Theater }
-import ./pipes { change_line, listed_pipe }
+import ./pipes { PipeDetails, change_line, listed_pipe }
 import ./show { signed_season }
 import ./shows { open_show }
 
@@ -105,5 +105,42 @@ test "a limit that's raised to spare a plan its engineer is in the history of ea
       expect story(theater).last()?.text
         == "changed the pipe Truss: the limit of the line at 4 m SR from 100 kg to 120 kg"
     }
+  })
+}
+
+// Whether an entry has all of these words in this order if that part was changed, and else none.
+fn tells_of(entry: Str, is_changed: Bool, words: [Str]) -> Bool {
+  if not is_changed { return not words.any(word => entry.contains(word)) }
+  var rest = entry
+  for word in words { rest = rest.cut_text(word).1 else return false }
+  true
+}
+
+test "whatever is changed about a pipe at once, the entry has each old and new value" {
+  set_time_limit(3m)
+  play(() => {
+    theater = asking_for(10)
+    pipe = listed_pipe(theater.rigger, theater.pipe_id).pipe
+    was = PipeDetails { name: pipe.name, depth: pipe.depth, lines: pipe.lines }
+    (renames, shifts, raises) = (each(false, true), each(false, true), each(false, true))
+    (moves, adds, removes) = (each(false, true), each(false, true), each(false, true))
+    var now = copy was
+    if renames { now.name = "Bridge" }
+    if shifts { now.depth = -2.25 }
+    if raises { now.lines[0].limit = 100.001 }
+    if moves { now.lines[2] = Line { position: 3.5, limit: 51 } }
+    if adds { now.lines.push(Line { position: -7, limit: 33 }) }
+    if removes { _ = now.lines.remove(1) }
+    if now == was { return }
+
+    _ = theater.rigger.send(Server.pipes.update(theater.pipe_id, Edit.of(was, now)))
+    entry = story(theater)[3].text
+    expect entry.contains(now.name)
+    expect not renames or tells_of(entry, true, ["First electric", "Bridge"])
+    expect tells_of(entry, shifts, ["1.5 m upstage", "2.25 m into the house"])
+    expect tells_of(entry, raises, ["4 m SR", "100 kg", "100.001 kg"])
+    expect tells_of(entry, moves, ["2 m SL", "50 kg", "3.5 m SL", "51 kg"])
+    expect tells_of(entry, adds, ["added a line at 7 m SR", "33 kg"])
+    expect tells_of(entry, removes, ["removed the line at center", "200 kg"])
   })
 }
