@@ -21,6 +21,10 @@ pub fn weight_text(grams: Int) -> Text {
 
 pub fn meters_text(distance: Meters) -> Text { "{distance.text().without_trailing_zeros()} m" }
 
+pub fn depth_text(depth: Depth) -> Text {
+  "{meters_text(depth.abs())} {if depth < 0 { "into the house" } else { "upstage" }}"
+}
+
 pub fn position_text(position: Position) -> Text {
   if position == 0 { return "center" }
   "{meters_text(position.abs())} {if position < 0 { "SR" } else { "SL" }}"

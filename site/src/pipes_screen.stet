@@ -3,7 +3,7 @@ import calls
 import icons { Icon }
 import widgets/dialog
 import widgets/menus
-import ../../share/units { meters_text, position_text, weight_text }
+import ../../share/units { depth_text, position_text, weight_text }
 import ../../src/account
 import ../../src/pipes { ListedPipe }
 import ./elevation { Elevation }
@@ -53,9 +53,7 @@ view PipeCard(listed: ListedPipe, scale: Scale, may_change: Bool) {
   <article class="card stack">
     <div class="row">
       <h2>{@pipe.name}</h2>
-      <span class="muted">
-        "{meters_text(@pipe.depth.abs())} {if @pipe.depth < 0 { "into the house" } else { "upstage" }}"
-      </span>
+      <span class="muted">{depth_text(@pipe.depth)}</span>
       if may_change {
         <menus.Menu class="ghost icon end" aria-label="Change {@pipe.name}">
           view label() { <Icon name={icons.ellipsis}/> }
