@@ -1,6 +1,7 @@
 import calls { Edit, Seen }
 import test_tabs { css }
 import server/scenarios
+import ../share/arranging { Entry }
 import ../share/pipe { Line }
 import ./approvals { ask, asking_for, sign_as }
 import ./bookings { book }
@@ -142,5 +143,13 @@ test "whatever is changed about a pipe at once, the entry has each old and new v
     expect tells_of(entry, moves, ["2 m SL", "50 kg", "3.5 m SL", "51 kg"])
     expect tells_of(entry, adds, ["added a line at 7 m SR", "33 kg"])
     expect tells_of(entry, removes, ["removed the line at center", "200 kg"])
+  })
+}
+
+test "changing only a piece's kind is recorded with both kinds" {
+  play(() => {
+    aida = signed_season().aida
+    aida.change(Entry { ..aida.placed("Lamp").entry, kind: :scenery })
+    expect story(aida).last()?.text == "changed Lamp (70 kg, Truss, 4 m SR) from a light to scenery"
   })
 }
