@@ -2,13 +2,15 @@ import calls { Edit, Seen }
 import test_tabs { css }
 import server/scenarios
 import ../share/arranging { Entry }
+import ../share/loads { Kind }
 import ../share/pipe { Line }
+import ../share/units { Position, Weight }
 import ./approvals { ask, asking_for, sign_as }
 import ./bookings { book }
 import ./main { play }
 import ./people { invited }
 import ./pieces { Theater }
-import ./pipes { PipeDetails, change_line, listed_pipe }
+import ./pipes { PipeDetails, add_pipe, change_line, listed_pipe }
 import ./show { signed_season }
 import ./shows { open_show }
 
@@ -151,5 +153,36 @@ test "changing only a piece's kind is recorded with both kinds" {
     aida = signed_season().aida
     aida.change(Entry { ..aida.placed("Lamp").entry, kind: :scenery })
     expect story(aida).last()?.text == "changed Lamp (70 kg, Truss, 4 m SR) from a light to scenery"
+  })
+}
+
+test "whatever is changed about a piece at once, the entry has each old and new value" {
+  set_time_limit(3m)
+  play(() => {
+    theater = asking_for(10)
+    (was, cyc) = (theater.placed("Moon"), add_pipe(theater.rigger, "Cyc"))
+    (name, kind, weight) =
+      (each("Moon", "Sun"), Kind.all[each(0..Kind.all.size)], each(Weight(10), Weight(12)))
+    (pipe_id, pipe_name) = each((copy theater.pipe_id, "First electric"), (cyc, "Cyc"))
+    (position, place) = each((Position(-4), "4 m SR"), (Position(1), "1 m SL"))
+    now = Entry { name, kind, weight, pipe_id, position }
+    if now == was.entry { return }
+
+    _ = theater.ann.send(Server.pieces.update(theater.show_id, was.id, Edit.of(was.entry, now)))
+    entry = story(theater)[3].text
+    expect entry.contains("Moon") and tells_of(entry, kind != :light, ["light", kind.name])
+    if (Entry { ..now, kind: :light }) != was.entry {
+      kilograms = if weight == 10 { "10 kg" } else { "12 kg" }
+      expect tells_of(entry, true, [
+        "Moon",
+        "10 kg",
+        "First electric",
+        "4 m SR",
+        name,
+        kilograms,
+        pipe_name,
+        place,
+      ])
+    }
   })
 }
