@@ -50,6 +50,7 @@ Anyone who can see an open show can comment on it. Only a head rigger sees email
 - A piece hangs from one point, so scenery with several pick points is entered as a piece for each. A plan has up to 1,000 pieces.
 - A pipe that an open show uses can't be removed, and its outer lines can't be moved in past one of that show's pieces. Its limits can always be lowered.
 - A change to a pipe goes in the history of each open show that uses it, with the old and new value of everything that changed, and the position and limit of each line added or removed. A line that's moved is told as one removed and one added.
+- When a piece's kind changes, the history gives both kinds.
 - A plan can only be signed once its company has asked, and they can't ask while it's empty or over a limit. The two signatures can come in either order.
 - After a change of their own, the company has to ask again. After a change to a pipe, they don't.
 - Sending a plan back takes a reason and withdraws its signatures, even if it was cleared. The reason stays on the plan until the company asks again.

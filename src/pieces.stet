@@ -4,7 +4,7 @@ import server/backend { Tx, User }
 import server/store
 import ../share/arranging
 import ../share/arranging { Entry, Placed, has_each_pipe_once, max_pieces, times_hung }
-import ../share/loads { Hang, Piece }
+import ../share/loads { Hang, Kind, Piece }
 import ../share/pipe { Pipe }
 import ../share/units { position_text, weight_text }
 import ../share/words { isolated }
@@ -83,13 +83,7 @@ export mutation update(
   if now != was {
     others = arranging.without(visit.plan.hangs, [id])
     hangs = with_pieces(others, db.pipes, [Placed { id, entry: now }])
-    redraft(
-      edit db,
-      edit tx,
-      visit,
-      hangs,
-      "changed {describe(db.pipes, [was])} to {describe(db.pipes, [now])}",
-    )
+    redraft(edit db, edit tx, visit, hangs, describe_change(db.pipes, was, now))
   }
 
   now
@@ -185,4 +179,19 @@ fn describe(pipes: store.Table<Text, Pipe>, entries: [Entry]) -> Text {
   [only] = entries else return "{entries.size} pieces ({weight} in all)"
   pipe_name = pipes.get(only.pipe_id)?.name else panic("an open show's pipes can't be removed")
   "{isolated(only.name)} ({weight}, {isolated(pipe_name)}, {position_text(only.position)})"
+}
+
+fn describe_change(pipes: store.Table<Text, Pipe>, was: Entry, now: Entry) -> Text {
+  (before, after) = (describe(pipes, [was]), describe(pipes, [now]))
+  if was.kind == now.kind { return "changed {before} to {after}" }
+  kinds = "from {kind_text(was.kind)} to {kind_text(now.kind)}"
+  if before == after { "changed {before} {kinds}" } else { "changed {before} to {after}, and {kinds}" }
+}
+
+table kind_text(kind: Kind) -> Str {
+  :light => "a light"
+  :scenery => "scenery"
+  :drape => "a drape"
+  :sound => "sound equipment"
+  :video => "video equipment"
 }
