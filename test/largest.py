@@ -57,7 +57,7 @@ def clear_largest_plan():
     rigger = sign_in("rigger")
     company, engineer = invite(rigger, "touring"), invite(rigger, "engineer")
     team = [person["id"] for person in rigger("people/list") if person["role"] == "touring"]
-    booking = dict(title="Aida", company="Opera", load_in="2999-01-01", load_out="2999-01-02", team=team)
+    booking = dict(title="Aida", company="Opera", load_in="2000-01-01", load_out="2999-01-02", team=team)
     show_id = rigger("bookings/add", booking=booking)
 
     # There are ten 1 kg pieces to a meter, so most lines carry 10 kg of their 11.
