@@ -1,8 +1,10 @@
 # Notes
 
 ## Open questions
-The brief leaves these open. Each says what the app does until the owner decides.
+Each says what the app does until the owner decides.
 
+- **Should a screen that has lost the server hide every status?** It replaces only "Cleared to lift". The others all say not to lift, so they stay as they were last heard, even past midnight.
+- **What's a signed show called if it was closed before its load-in?** It's listed as "Closed, was cleared", like any that had all its signatures when it was closed. They could all say "Closed, was signed".
 
 ## Rules that must always hold
 

@@ -40,17 +40,22 @@ The proofs are about calls that return. They trust Stet's store, and its server 
 - No mutation can leave a plan with a pipe twice, or an open show's plan with a pipe that isn't as the theater has it now. So a signed, open show is within today's limits. Both rules are also checked on every save, and on the plans that are already saved when a new release starts.
 
 **Signatures** (src/plan.stet, src/approvals.stet and src/shows.stet)
-- No signed plan has a line over its limit, or one account's signature twice. A plan is cleared exactly when the rigger has signed, and the engineer too unless every loaded line is under 80%.
-- The export that signs refuses a signature that names any revision but the saved one, and then changes nothing. It takes one that the plan is waiting for, from someone in that role who hasn't signed, unless the show is closed or over. Telling when it's over is only tested. No other export signs today, but nothing stops a new one from building a signed `Plan` without that check.
+- No signed plan has a line over its limit, or one account's signature twice. A plan has all its signatures exactly when the rigger has signed, and the engineer too unless every loaded line is under 80%.
+- The export that signs refuses a signature that names any revision but the saved one, and then changes nothing. It takes one that the plan is waiting for, from someone in that role who hasn't signed, unless the show is closed or over. It refuses any that comes after the load-out day. No other export signs today, but nothing stops a new one from building a signed `Plan` without that check.
 - Signatures are only asked for on the saved revision. Sending a plan back leaves it unsigned at a later revision.
-- Each show that's listed has its saved plan's status, weight and tightest line. That none is left off the list is only tested.
+- Each show that's listed has the status that its saved plan and booking give today, and that plan's weight and tightest line. That none is left off the list is only tested.
 - A screen is sent a revision's number together with that revision's pieces, pipes, status and signers, and whether the show is closed. The page only signs a revision that it has asked about and had a yes for (site/src/app.stet, which trusts Stet's experimental model of a page). The question itself, and that it's about the revision that's drawn, are only tested.
+
+**Clearance** (src/show.stet)
+- A show is cleared to lift exactly when it's open, has all its signatures, and today is one of its days. With all its signatures, an open show is "not before load-in" on just the earlier days, and "run is over" on just the later ones.
+- Two shows whose bookings don't clash are never cleared on the same day, and no mutation saves a booking that clashes.
+- Telling which day it is from the clock and the time zone is only tested, here and in every other claim. So are the words and colors of each status, and keeping an open screen right at midnight and in an outage.
 
 **Every mutation** (src/state.stet and src/rules.stet)
 - A change to a plan's pieces, or to its copy of a pipe, starts a later revision with no signatures.
 - People sign only under their own account and role.
 - Only a show's company changes its pieces or asks for signatures, and only a rigger or an engineer sends a plan back. Only a head rigger changes a pipe or a booking.
-- No booking gives two open shows the same day, or gives a show new days while leaving its load-out in the past. Telling when a day has passed is only tested.
+- No booking gives two open shows the same day, or gives a show new days while leaving its load-out in the past.
 - A closed show's booking, plan and history never change, and no event in a history is edited or removed.
 
 **Privacy** (src/access.stet, src/main.stet and src/privacy.stet)
@@ -59,11 +64,11 @@ The proofs are about calls that return. They trust Stet's store, and its server 
 
 ## What's only tested
 
-All the rest: that what's typed is what's sent, the page, its drawings and its printout, pasting, the history's words, mail and accounts. The tests include outdated screens, a signature racing each kind of change, lost replies, crashes, a mail outage, strangers who call the server directly, and a plan of the largest size. Two rules about people are also checked on every save: that only a head rigger sets someone else's name, and that each recorded invitation's sender is still a head rigger.
+All the rest: that what's typed is what's sent, the page, its drawings and its printout, pasting, the history's words, mail and accounts. The tests include outdated screens, a signature racing each kind of change, lost replies, crashes, a mail outage, each end of every day in a run, four ways to lose the server, an invitation racing its sender's dismissal, strangers who call the server directly, and a plan of the largest size. Two rules about people are checked on every save: that only a head rigger sets someone else's name, and that each recorded invitation's sender is still a head rigger.
 
 ## Reading the code
 
-Start with share/loads.stet for the sums, src/plan.stet for the signatures, and src/access.stet for who may do what. The server is in src/, the page is in site/src/, and both use share/.
+Start with share/loads.stet for the sums, src/plan.stet for the signatures, src/show.stet for when a show is cleared, and src/access.stet for who may do what. The server is in src/, the page is in site/src/, and both use share/.
 
 The page uses Stet's look, data table, dialogs, menus, tabs, toasts, tooltips, icons and MultiSelect. It leaves out three parts that might seem to fit:
 - extra/sortable puts rows in order, but a piece is dragged to a distance along its pipe.

@@ -185,13 +185,17 @@ fn describe_change(pipes: store.Table<Text, Pipe>, was: Entry, now: Entry) -> Te
   (before, after) = (describe(pipes, [was]), describe(pipes, [now]))
   if was.kind == now.kind { return "changed {before} to {after}" }
   kinds = "from {kind_text(was.kind)} to {kind_text(now.kind)}"
-  if before == after { "changed {before} {kinds}" } else { "changed {before} to {after}, and {kinds}" }
+  if before == after {
+    "changed {before} {kinds}"
+  } else {
+    "changed {before} to {after}, and {kinds}"
+  }
 }
 
 table kind_text(kind: Kind) -> Str {
-  :light => "a light"
+  :light   => "a light"
   :scenery => "scenery"
-  :drape => "a drape"
-  :sound => "sound equipment"
-  :video => "video equipment"
+  :drape   => "a drape"
+  :sound   => "sound equipment"
+  :video   => "video equipment"
 }

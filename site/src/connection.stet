@@ -43,6 +43,7 @@ task keep_checking {
 pub fn catch_up(is_current: fn() -> Bool fails CallError) {
   loop {
     has_caught_up = await is_current() catch _ { false }
+
     // allow(stops-itself): this is meant to stop the screen's task, which ends the loop.
     if has_caught_up and not @has_signs_of_loss { @is_behind = false }
     await sleep(2s)

@@ -15,15 +15,15 @@ pub table status_title(status: Standing) -> Str {
   :run_is_over     => "Signed, run is over"
   :closed_unsigned => "Closed, not cleared"
   :closed_signed   => "Closed, was cleared"
-  :unconfirmed => "Can't confirm: no connection"
+  :unconfirmed     => "Can't confirm: no connection"
 }
 
 pub table status_tone(status: Standing) -> Literal {
-  :over_limit => "danger"
+  :over_limit                => "danger"
   :sent_back or :unconfirmed => "warning"
-  :waiting    => "primary"
-  :cleared    => "success"
-  else        => "neutral"
+  :waiting                   => "primary"
+  :cleared                   => "success"
+  else                       => "neutral"
 }
 
 pub table status_icon(status: Standing) -> icons.Drawing {
@@ -35,7 +35,7 @@ pub table status_icon(status: Standing) -> icons.Drawing {
   :cleared                           => icons.circle_check
   :run_is_over                       => icons.calendar_x
   :closed_unsigned or :closed_signed => icons.archive
-  :unconfirmed => icons.wifi_off
+  :unconfirmed                       => icons.wifi_off
 }
 
 pub table seat_title(seat: Seat) -> Str {
