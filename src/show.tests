@@ -201,7 +201,7 @@ fn begin(outage: Outage, tab: BrowserTab) {
     :offline => tab.set_network(:offline)
     :lost_calls => tab.set_network(:lost_request(test_server.every_time), only: "/_calls/")
     :crash => kill()
-    :silence => main_host().pause(80s)
+    :silence => main_host().pause(90s)
   }
 }
 
@@ -225,6 +225,7 @@ test "no screen clears a show from when it notices any outage until it's up to d
     expect consistently(35s, () => tab.is_visible(no_connection) and not looks_cleared(tab))
 
     if outage is :crash { start([]) }
+    if outage is :silence { wait(10s) }
     is_sent_back = outage is not :silence and each(true, false)
     if is_sent_back {
       theater.rigger.send(Server.approvals.send_back(theater.show_id, "No."))
