@@ -1,10 +1,7 @@
 # Notes
 
 ## Open questions
-Each says what the app does until the owner decides.
-
-- **Should a screen that has lost the server hide every status?** It replaces only "Cleared to lift". The others all say not to lift, so they stay as they were last heard, even past midnight.
-- **What's a signed show called if it was closed before its load-in?** It's listed as "Closed, was cleared", like any that had all its signatures when it was closed. They could all say "Closed, was signed".
+There are none.
 
 ## Rules that must always hold
 
@@ -21,14 +18,14 @@ Nobody joins uninvited, or on an invitation whose sender is no longer a head rig
 Anyone who can see an open show can comment on it. Only a head rigger sees email addresses. A company can't learn another show's title or dates, even from a refusal.
 
 ### Loads
-1. Each weight is divided between the line on either side of it, and the nearer one takes proportionally more.
+1. Each weight is divided between the line on either side of it, and the nearer one takes proportionally more. A wide piece's weight lies evenly along its width, and the part between two neighboring lines is divided as if it hung at that part's middle. Its shares add up to exactly its weight, and each is less than a gram from its exact share.
 2. The loads on the lines add up to exactly the weight hung, in whole grams. A plan has each pipe only once, so a line is judged by all that hangs from it.
 
 ### Signatures
-3. Nobody can sign a plan that has a line over its limit.
-4. A show is cleared to lift exactly when it's open, has every signature that it needs, and today is one of its days. So no two shows are ever cleared at the same moment. It needs a head rigger's signature, and an engineer's too if any line is close to its limit, which is at 80% of it or more.
+3. Nobody can sign a plan that has a line over its limit, or a pipe over its own.
+4. A show is cleared to lift exactly when it's open, has every signature that it needs, and today is one of its days. So no two shows are ever cleared at the same moment. It needs a head rigger's signature, and an engineer's too if any loaded line or pipe is close to its limit, which is at 80% of it or more.
 5. People sign only in their own name and their own role, and nobody signs as both rigger and engineer.
-6. Changing a weight or a position cancels the signatures. So does any other change to a piece, or to a pipe that the plan uses.
+6. Changing a weight, a position or a width cancels the signatures. So does any other change to a piece, or to a pipe that the plan uses, such as setting, changing or removing its own limit.
 7. A signature from an outdated screen is refused, even if the plan has been changed back since. A signature is for the plan, so changing a booking doesn't outdate a screen.
 
 ### The record
@@ -39,32 +36,34 @@ Anyone who can see an open show can comment on it. Only a head rigger sees email
 
 ## Other rules that a user would notice
 - Weights are in kilograms, to the gram. Positions are in meters from the center line, to the millimeter, and a minus means stage right.
-- Each piece's share of a line is rounded by itself, to the nearest gram. An odd gram that's exactly halfway goes to the stage left line.
-- A piece beyond a pipe's outer lines is refused.
+- Each piece is rounded by itself. Starting from stage left, the running total of the lines' exact shares is rounded to the nearest gram, halves up, and each line takes what it adds to that.
+- A piece is refused if either end is beyond its pipe's outer lines, even by half a millimeter. One that's dragged or nudged stops there.
 - A line's limit is what a show may add to it, so the rigger takes off the pipe, the hardware and any allowance for movement first.
 - Head riggers are trusted with limits and roles, and need no second person to change them.
 - A signature stays if its signer is disabled or given another role. A rigger who no longer trusts it sends the plan back.
 - There's no quota on comments, changes or mail, since everyone is invited and can be disabled.
-- A line that's exactly at its limit isn't over it. A limit of 0 takes a line out of service.
+- A pipe may have a limit of its own, from 0 to 100,000 kg, which is the most that a show may hang on it in all. Blank is none. It's judged and shown as a line's is, and the lines' limits still apply. A new pipe starts with the last one's lines, but not with its own limit.
+- A line or a pipe that's exactly at its limit isn't over it. A limit of 0 takes it out of service.
 - A pipe hangs from 2 to 24 lines, and no two pipes have the same name.
 - Days go by the server's time zone, which is taken to be the theater's.
 - A show can't be booked, or moved, so that its load-out day has passed. It can always be cut short.
-- A piece hangs from one point, so scenery with several pick points is entered as a piece for each. A plan has up to 1,000 pieces.
-- A pipe that an open show uses can't be removed, and its outer lines can't be moved in past one of that show's pieces. Its limits can always be lowered.
+- A piece's position is its middle. A blank width and a width of 0 are the same, and mean that it hangs from one point. Scenery that hangs from a few pick points is still entered as a piece for each. A plan has up to 1,000 pieces.
+- A pipe that an open show uses can't be removed, and its outer lines can't be moved in past either end of one of that show's pieces. Its limits can always be lowered.
 - A change to a pipe goes in the history of each open show that uses it, with the old and new value of everything that changed, and the position and limit of each line added or removed. A line that's moved is told as one removed and one added.
-- When a piece's kind changes, the history gives both kinds.
+- When a piece's kind changes, the history gives both kinds, and when its width changes, both widths.
 - A plan can only be signed once its company has asked, and they can't ask while it's empty or over a limit. The two signatures can come in either order.
 - After a change of their own, the company has to ask again. After a change to a pipe, they don't.
 - Sending a plan back takes a reason and withdraws its signatures, even if it was cleared. The reason stays on the plan until the company asks again.
 - People can sign ahead of load-in, but not after the load-out day. Changing a booking leaves its signatures, and the clearance follows the new days at once.
 - A fully signed, open show is "Signed, not before load-in" until its load-in day starts, and "Signed, run is over" once its load-out day ends. Neither looks like a clearance. The list, the show's screen and the printout agree, and the last two give the days and the time zone beside the status.
 - A screen that's left open is right within a minute of midnight.
-- Once the list or a show's screen finds that it has lost the server, it says "Can't confirm: no connection" in place of "Cleared to lift", on paper too. That can't be dismissed, and lasts until the screen is up to date again. A save that has waited 4 seconds for its answer counts as a loss.
-- Closing a show frees its days and can't be undone. Its record keeps the pipes as they were then.
+- Once the list or a show's screen finds that it has lost the server, it says "Can't confirm: no connection" in place of "Cleared to lift", on paper too. Other statuses stay as they were last heard. The warning can't be dismissed, and lasts until the screen is up to date again. A save that has waited 4 seconds for its answer counts as a loss.
+- Closing a show frees its days and can't be undone. Its record keeps the pipes as they were then. If it had all its signatures, it's "Closed, was signed", whatever its days were.
 - A percentage is rounded down, or up if the line is over its limit, so it never contradicts the line's color.
-- The tightest line goes by its exact share of its limit, and not by the rounded percentage. Any load on a line that's out of service is tighter than any other. Of lines that tie, the first is named.
+- The tightest line or pipe goes by its exact share of its limit, and not by the rounded percentage. Any load on one that's out of service is tighter than any other. A line wins a tie with any pipe. Of lines that tie, or pipes, the first on the show's screen is named, where pipes run from the audience to the back wall.
+- Both drawings show a wide piece to scale, without hiding others. Choosing it names each line that takes any of it, with its share. In the view from above, no percentage covers a piece or another percentage. On a phone, a pipe's drawing gives each piece's name and weight.
 - A dragged piece moves in steps of 5 cm, and nothing is saved until its company says so. A printout only ever draws what's saved.
 - Disabling a head rigger, or giving them another role, withdraws every unaccepted invitation that they were the last to send. Restoring the rigger doesn't restore those.
 - Only a head rigger changes people's names. Signatures and history keep the name that someone had at the time.
-- A pasted list is added to the plan whole or not at all. Each line is one piece, so a cell can't have a line break. Its numbers take a decimal point, and no commas or units.
+- A pasted list is added to the plan whole or not at all. Each line is one piece, so a cell can't have a line break. Its numbers take a decimal point, and no commas or units. It has a sixth column, "Width (m)", only under all six headings, and every row then has six cells.
 - Signers are mailed when a plan starts waiting for them, and the company when it's sent back. The company, the crew and the head riggers are mailed when a show gets all its signatures, with its days, and when it loses them or is closed, even before load-in. They're also mailed when a change of dates starts or ends a clearance. Midnight alone sends nothing. Nobody is mailed about their own step, or before they've accepted their invitation. News of a clearance is dropped if that ends before it's sent. Mails that have left can still arrive out of order, so each names its revision and says to go by the plan.
