@@ -139,10 +139,26 @@ test "a head rigger takes someone off a show, and later closes it" with scenario
     tab.click("Booking")
     tab.click("Close the show")
     tab.click("Close it")
-    expect tab.texts(css(".verdict h2")) == ["Closed"]
+    expect tab.texts(css(".verdict h2")) == ["Closed, was signed"]
     tab.click("Shows")
     expect tab.count(css("tbody tr")) == 0
     tab.click("Closed")
-    expect tab.texts(css("tbody .badge")) == ["Closed, was cleared"]
+    expect tab.texts(css("tbody .badge")) == ["Closed, was signed"]
+  })
+}
+
+test "a show that's closed before its load-in says whether it was signed"
+    with scenarios, test_tabs {
+  play(() => {
+    (theater, was_signed) = (asking_for(10), each(true, false))
+    rebook(theater, 20, 22)
+    if was_signed { sign_as(theater.rigger, theater) }
+    theater.rigger.send(Server.bookings.close(theater.show_id, Seen.of(theater.overview().booking)))
+    tab = open_show(theater.rigger, theater)
+    expect tab.texts(css(".verdict h2"))
+      == [if was_signed { "Closed, was signed" } else { "Closed" }]
+    tab.visit("/?closed=true")
+    expect tab.texts(css("tbody .badge"))
+      == [if was_signed { "Closed, was signed" } else { "Closed, not cleared" }]
   })
 }

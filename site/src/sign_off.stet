@@ -27,7 +27,7 @@ view Verdict(show: Overview) {
   <div class="verdict tone-{status_tone(show.status)}" role="status">
     <h2>
       <Icon name={status_icon(show.status)}/>
-      if show.is_closed { "Closed" } else { "{status_title(show.status)}" }
+      if show.status is :closed_unsigned { "Closed" } else { "{status_title(show.status)}" }
     </h2>
     <p class="two-lines">
       <b>{dates_text(show.booking.load_in, show.booking.load_out)}</b>

@@ -14,7 +14,7 @@ pub table status_title(status: Standing) -> Str {
   :cleared         => "Cleared to lift"
   :run_is_over     => "Signed, run is over"
   :closed_unsigned => "Closed, not cleared"
-  :closed_signed   => "Closed, was cleared"
+  :closed_signed   => "Closed, was signed"
   :unconfirmed     => "Can't confirm: no connection"
 }
 
