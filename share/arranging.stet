@@ -2,7 +2,7 @@
 // does it to show what one would do.
 import ./loads { Hang, Kind, Piece, weight_of_pieces }
 import ./pipe { Pipe }
-import ./units { Position, Weight, position_text }
+import ./units { Position, Weight, Width, position_text }
 import ./words { Name }
 
 // A plan is saved and sent whole, so its size needs a limit. The largest tours hang a few hundred.
@@ -15,17 +15,18 @@ pub data Entry {
   weight: Weight,
   pipe_id: Text,
   position: Position,
+  width: Width = 0,
 }
 
 pub data Placed { key id: Text, entry: Entry }
 
 pub fn Entry.as_piece(self, id: Str) -> Piece {
-  Piece { id, name: @name, kind: @kind, weight: @weight, position: @position }
+  Piece { id, name: @name, kind: @kind, weight: @weight, position: @position, width: @width }
 }
 
 pub fn Placed.new(piece: Piece, pipe_id: Str) -> Placed {
-  Piece { id, name, kind, weight, position } = piece
-  Placed { id, entry: Entry { name, kind, weight, pipe_id, position } }
+  Piece { id, name, kind, weight, position, width } = piece
+  Placed { id, entry: Entry { name, kind, weight, pipe_id, position, width } }
 }
 
 pub fn all_placed(hangs: [Hang]) -> List<Placed> {
@@ -67,7 +68,7 @@ pub proof fn no_pipe_is_judged_in_parts(hangs: [Hang], piece: Piece) {
 pub fn put_up(edit hangs: List<Hang>, pipe_id: Str, pipe: Pipe, piece: Piece) -> Bool {
   claim if not result { identical(hangs, old hangs) }
   claim if every hang in old hangs { hang.pipe_id != pipe_id or hang.pipe == pipe } {
-    result == pipe.reaches(piece.position)
+    result == pipe.reaches(piece.position, piece.width)
   }
 
   // The plan gains this piece, once, and keeps every other where it was.
@@ -91,8 +92,9 @@ pub fn put_up(edit hangs: List<Hang>, pipe_id: Str, pipe: Pipe, piece: Piece) ->
   }
 
   match hangs.find_where(hang => hang.pipe_id == pipe_id) {
-    some(at) if hangs[at].pipe.reaches(piece.position) => hangs[at].pieces.push(piece)
-    none if pipe.reaches(piece.position) => hangs.push(Hang { pipe_id, pipe, pieces: [piece] })
+    some(at) if hangs[at].pipe.reaches(piece.position, piece.width) => hangs[at].pieces.push(piece)
+    none if pipe.reaches(piece.position, piece.width) =>
+      hangs.push(Hang { pipe_id, pipe, pieces: [piece] })
     else => return false
   }
 

@@ -2,13 +2,21 @@
 // the page draws by them, so the two can't disagree. Every load is in whole grams.
 import json { Json }
 import ./pipe { Pipe }
-import ./units { Position, Weight }
+import ./spreading { spread }
+import ./units { Position, Weight, Width }
 import ./words { Name }
 
 pub type Kind = light | scenery | drape | sound | video
 
-// Something that hangs from one point. Scenery with several pick points is a piece for each.
-pub data Piece { key id: Text, name: Name, kind: Kind, weight: Weight, position: Position }
+// `position` is its middle, and its weight lies evenly along its width. A width of 0 is one point.
+pub data Piece {
+  key id: Text,
+  name: Name,
+  kind: Kind,
+  weight: Weight,
+  position: Position,
+  width: Width = 0,
+}
 
 // A pipe, and all that one show hangs on it.
 pub data Hang { key pipe_id: Text, pipe: Pipe, pieces: List<Piece> } where reaches_all(pipe, pieces)
@@ -18,14 +26,15 @@ pub Piece is Json
 pub Hang is Json
 
 pub fn reaches_all(pipe: Pipe, pieces: [Piece]) -> Bool {
-  pieces.all(piece => pipe.reaches(piece.position))
+  pieces.all(piece => pipe.reaches(piece.position, piece.width))
 }
 
 // The line at `index` takes `first` grams of a piece, and the one after it takes `second`.
 pub data Split { index: Size, first: Int, second: Int }
 
+// Divides a piece that hangs from one point.
 pub fn split(pipe: Pipe, piece: Piece) -> Split {
-  require pipe.reaches(piece.position)
+  require piece.width == 0 and pipe.reaches(piece.position, 0)
   claim result.index + 1 < pipe.lines.size
   spec to_first = piece.position.units - pipe.lines[result.index].position.units
   spec to_second = pipe.lines[result.index + 1].position.units - piece.position.units
@@ -51,7 +60,7 @@ pub fn split(pipe: Pipe, piece: Piece) -> Split {
 
 // Returns the index of the first of the two lines that a position lies between.
 fn span_at(pipe: Pipe, position: Position) -> Size {
-  require pipe.reaches(position)
+  require pipe.reaches(position, 0)
   claim result + 1 < pipe.lines.size
   claim pipe.lines[result].position <= position <= pipe.lines[result + 1].position
 
@@ -67,7 +76,8 @@ fn fraction_of(grams: Int, part: Int, whole: Int) -> Int {
 
 // What one line takes of one piece.
 spec fn share_of(pipe: Pipe, line: Int, piece: Piece) -> Int {
-  if not pipe.reaches(piece.position) { return 0 }
+  if not pipe.reaches(piece.position, piece.width) { return 0 }
+  if piece.width > 0 { return spread(pipe, piece).get(line) else 0 }
   shares = split(pipe, piece)
   if line == shares.index {
     shares.first
@@ -89,9 +99,13 @@ pub fn Hang.loads(self) -> List<Int> {
 
   var loads = List.filled(@pipe.lines.size, 0)
   for piece in @pieces {
-    shares = split(@pipe, piece)
-    loads[shares.index] += shares.first
-    loads[shares.index + 1] += shares.second
+    if piece.width > 0 {
+      for line, share in spread(@pipe, piece) { loads[line] += share }
+    } else {
+      shares = split(@pipe, piece)
+      loads[shares.index] += shares.first
+      loads[shares.index + 1] += shares.second
+    }
   }
 
   loads

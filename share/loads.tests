@@ -10,8 +10,8 @@ pub fn uneven_pipe() -> Pipe {
   Pipe { name: "First electric", depth: 1.5, lines }
 }
 
-pub fn piece_at(position: Position, weight: Weight, id: Str = "lamp") -> Piece {
-  Piece { id, name: "Lamp", kind: :light, weight, position }
+pub fn piece_at(position: Position, weight: Weight, id: Str = "lamp", width: Width = 0) -> Piece {
+  Piece { id, name: "Lamp", kind: :light, weight, position, width }
 }
 
 pub fn hung(pieces: [Piece]) -> Hang { Hang { pipe_id: "first", pipe: uneven_pipe(), pieces } }

@@ -1,6 +1,6 @@
 // An overhead pipe, and the lines that hold it up.
 import json { Json }
-import ./units { Depth, Limit, Position }
+import ./units { Depth, Limit, Position, Width }
 import ./words { Name }
 
 pub const max_lines = 24
@@ -24,9 +24,10 @@ pub fn are_in_order(lines: [Line]) -> Bool {
   true
 }
 
-// Whether something that hung here would have a line on each side of it, or one right above it.
-pub fn Pipe.reaches(self, position: Position) -> Bool {
-  @first_position() <= position <= @last_position()
+// Whether something this wide, with its middle here, has both ends at or within the outer lines.
+pub fn Pipe.reaches(self, position: Position, width: Width) -> Bool {
+  2 * @first_position().units <= 2 * position.units - width.units
+    and 2 * position.units + width.units <= 2 * @last_position().units
 }
 
 pub fn Pipe.first_position(self) -> Position { @lines[0].position }

@@ -11,6 +11,9 @@ pub type Limit = Kilograms where 0 <= it <= 100_000, "Enter a limit from 0 to 10
 // How far something is from the center line. Stage right, which is the audience's left, is minus.
 pub type Position = Meters where -100 <= it <= 100, "Enter a position from -100 to 100 m."
 
+// How much of its pipe a piece takes up. No two positions are more than 200 m apart.
+pub type Width = Meters where 0 <= it <= 200, "Enter a width from 0 to 200 m."
+
 // How far a pipe is upstage of the proscenium. One that's over the audience is minus.
 pub type Depth = Meters where -100 <= it <= 100, "Enter a distance from -100 to 100 m."
 

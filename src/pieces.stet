@@ -6,7 +6,7 @@ import ../share/arranging
 import ../share/arranging { Entry, Placed, has_each_pipe_once, max_pieces, times_hung }
 import ../share/loads { Hang, Kind, Piece }
 import ../share/pipe { Pipe }
-import ../share/units { position_text, weight_text }
+import ../share/units { meters_text, position_text, weight_text }
 import ../share/words { isolated }
 import ./access
 import ./access { Visit }
@@ -31,8 +31,8 @@ spec fn is_rearranged(was: State, now: State, show_id: Str, gone: [Text], hung: 
 
 // This doesn't call `as_piece`, or a slip there would be in the claims too.
 spec fn describes(placed: Placed, pipe_id: Str, piece: Piece) -> Bool {
-  Piece { id, name, kind, weight, position } = piece
-  identical(placed, Placed { id, entry: Entry { name, kind, weight, pipe_id, position } })
+  Piece { id, name, kind, weight, position, width } = piece
+  identical(placed, Placed { id, entry: Entry { name, kind, weight, pipe_id, position, width } })
 }
 
 // Saves all of the entries, or none of them.
@@ -174,15 +174,18 @@ fn redraft(edit db: State, edit tx: Tx, visit: Visit, hangs: [Hang], take what: 
   history.save(edit db, edit tx, visit, visit.plan.revised(hangs, stage), :change, what)
 }
 
-fn describe(pipes: store.Table<Text, Pipe>, entries: [Entry]) -> Text {
+// A width of 0 is left out, unless `with_width` asks for it.
+fn describe(pipes: store.Table<Text, Pipe>, entries: [Entry], with_width: Bool = false) -> Text {
   weight = weight_text(entries.sum(entry => entry.weight.units))
   [only] = entries else return "{entries.size} pieces ({weight} in all)"
   pipe_name = pipes.get(only.pipe_id)?.name else panic("an open show's pipes can't be removed")
-  "{isolated(only.name)} ({weight}, {isolated(pipe_name)}, {position_text(only.position)})"
+  width = if with_width or only.width > 0 { ", {meters_text(only.width)} wide" } else { "" }
+  "{isolated(only.name)} ({weight}{width}, {isolated(pipe_name)}, {position_text(only.position)})"
 }
 
 fn describe_change(pipes: store.Table<Text, Pipe>, was: Entry, now: Entry) -> Text {
-  (before, after) = (describe(pipes, [was]), describe(pipes, [now]))
+  with_width = was.width != now.width
+  (before, after) = (describe(pipes, [was], with_width), describe(pipes, [now], with_width))
   if was.kind == now.kind { return "changed {before} to {after}" }
   kinds = "from {kind_text(was.kind)} to {kind_text(now.kind)}"
   if before == after {

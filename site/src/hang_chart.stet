@@ -1,9 +1,11 @@
 // One pipe, with the load on each of its lines and the pieces that hang from it.
 import calls { Edit }
 import icons { Icon }
+import locale
 import ../../share/loads
 import ../../share/loads { Hang, Kind, Piece }
 import ../../share/readings
+import ../../share/spreading
 import ../../share/strain
 import ../../share/units { position_text, weight_text }
 import ../../share/words { isolated }
@@ -145,13 +147,27 @@ view PieceButton(piece: Piece, scale: Scale, tiers: Map<Text, Int>, ...button) {
 }
 
 view Shares(hang: Hang, piece: Piece) {
-  live shares = loads.split(hang.pipe, piece)
+  live shares = shares_by_line(hang, piece).map(((line, grams)) => "{weight_text(grams)} on line {line + 1}")
 
   <p>
     <b>{isolated(piece.name)}</b>
-    " at {position_text(piece.position)} puts {weight_text(@shares.first)} on line {@shares.index + 1}"
-    " and {weight_text(@shares.second)} on line {@shares.index + 2}."
+    " at {position_text(piece.position)} puts {locale.list(@shares)}."
   </p>
+}
+
+// A point has a share for each of its two neighbors, and a wide piece for each line that it loads.
+fn shares_by_line(hang: Hang, piece: Piece) -> List<(Int, Int)> {
+  if piece.width == 0 {
+    loads.Split { index, first, second } = loads.split(hang.pipe, piece)
+    return [(index, first), (index + 1, second)]
+  }
+
+  var shares = List<(Int, Int)>()
+  for line, grams in spreading.spread(hang.pipe, piece) {
+    if grams > 0 { shares.push((line, grams)) }
+  }
+
+  shares
 }
 
 table kind_icon(kind: Kind) -> icons.Drawing {

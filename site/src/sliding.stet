@@ -31,7 +31,8 @@ pub helper slider(saved: Hang, is_enabled: Bool) {
 
   fn try_at(piece_id: Str, wanted: Meters) {
     piece = saved.pieces.first_where(it => it.id == piece_id) else return
-    to = wanted.clamp(saved.pipe.first_position(), saved.pipe.last_position())
+    half = Meters.units(piece.width.units.ceil_div(2))
+    to = wanted.clamp(saved.pipe.first_position() + half, saved.pipe.last_position() - half)
     @tried = Move { from: Placed(piece, saved.pipe_id), to }
   }
 
@@ -54,7 +55,7 @@ pub helper slider(saved: Hang, is_enabled: Bool) {
 
 fn applies(move: Move, saved: Hang) -> Bool {
   move.to != move.from.entry.position
-    and saved.pipe.reaches(move.to)
+    and saved.pipe.reaches(move.to, move.from.entry.width)
     and saved.pieces.any(piece => Placed(piece, saved.pipe_id) == move.from)
 }
 

@@ -1,0 +1,156 @@
+// Pieces that have a width, from hanging them to signing for them.
+import test_tabs { css }
+import server/scenarios
+import ../share/arranging { Entry }
+import ../share/loads { uneven_pipe }
+import ../share/pipe { Line }
+import ../share/spreading { cyc }
+import ./approvals { ask, on_screen, race, sign_as }
+import ./history { story }
+import ./main { play }
+import ./pieces { Theater }
+import ./pipes { PipeDetails, change_line }
+import ./shows { open_show }
+
+with scenarios, test_tabs
+
+// Its pipe is Cyc, which has five 150 kg lines, at -7.5, -3.75, 0, 3.75 and 7.5 m.
+pub fn cyc_theater() -> Theater {
+  theater = Theater()
+  details = PipeDetails { name: "Cyc", depth: 9, lines: cyc().lines }
+  Theater { ..theater, pipe_id: theater.rigger.send(Server.pipes.add(details)) }
+}
+
+// Bar has three 200 kg lines, at -4, 0 and 2 m.
+pub fn on_bar(theater: Theater) -> Theater {
+  lines = uneven_pipe().lines.map(line => Line { ..line, limit: 200 })
+  details = PipeDetails { name: "Bar", depth: 4, lines }
+  Theater { ..theater, pipe_id: theater.rigger.send(Server.pipes.add(details)) }
+}
+
+pub fn cloth(theater: Theater) -> Entry {
+  Entry { ..theater.entry("Cloth", 180, 0), kind: :drape, width: 15 }
+}
+
+pub fn put_up(theater: Theater, entry: Entry) {
+  theater.ann.send(Server.pieces.add(theater.show_id, [entry]))
+}
+
+pub fn with_cloth() -> Theater {
+  theater = cyc_theater()
+  put_up(theater, cloth(theater))
+  theater
+}
+
+fn loads_in(theater: Theater) -> List<Int> { theater.overview().hangs[0].loads() }
+
+test "the rigger alone clears a cloth that would be over at one point" {
+  play(() => {
+    theater = with_cloth()
+    expect loads_in(theater) == [22_500, 45_000, 45_000, 45_000, 22_500]
+    ask(theater)
+    sign_as(theater.rigger, theater)
+    expect theater.overview().status == :cleared
+
+    theater.change(Entry { ..cloth(theater), width: 0 })
+    expect loads_in(theater) == [0, 0, 180_000, 0, 0] and theater.overview().status == :over_limit
+    expect story(theater)[1].text == "hung Cloth (180 kg, 15 m wide, Cyc, center)"
+    expect story(theater).last()?.text
+      == "changed Cloth (180 kg, 15 m wide, Cyc, center) to Cloth (180 kg, 0 m wide, Cyc, center)"
+  })
+}
+
+test "neither end of a cloth can be left beyond the outer lines" {
+  play(() => {
+    theater = with_cloth()
+    refusal = "Everything on Cyc has to hang between its outer lines, at 7.5 m SR and 7.5 m SL."
+    for wrong in [
+      Entry { ..cloth(theater), position: 0.001 },
+      Entry { ..cloth(theater), width: 15.001 },
+    ] {
+      expect put_up(theater, wrong) fails e and e.message == refusal
+      expect theater.change(wrong) fails e and e.message == refusal
+    }
+
+    moved_in = Line { position: 7.499, limit: 150 }
+    expect change_line(theater.rigger, theater.pipe_id, 4, moved_in) fails e
+      and e.message.starts_with("Tempest would have a piece beyond the outer lines.")
+    expect theater.overview().revision == 2
+  })
+}
+
+test "a cloth can be signed beside a line that's out of service, until it enters that span" {
+  play(() => {
+    theater = with_cloth()
+    change_line(theater.rigger, theater.pipe_id, 0, Line { position: -7.5, limit: 0 })
+    theater.change(Entry { ..cloth(theater), width: 11.25, position: 1.875 })
+    expect loads_in(theater) == [0, 30_000, 60_000, 60_000, 30_000]
+    ask(theater)
+    sign_as(theater.rigger, theater)
+    expect theater.overview().status == :cleared
+
+    theater.change(Entry { ..cloth(theater), width: 11.25, position: 1.825 })
+    expect loads_in(theater)[0] == 5 and theater.overview().status == :over_limit
+  })
+}
+
+test "a wide piece that's nudged stops when its end reaches an outer line" {
+  play(() => {
+    theater = cyc_theater()
+    put_up(theater, Entry { ..cloth(theater), width: 14.859 })
+    tab = open_show(theater.ann, theater)
+    (key, place) = each(("left", "0.07 m SR"), ("right", "0.07 m SL"))
+    for _ in 0..3 { tab.press_in(css(".piece"), key) }
+    expect tab.has_text(css(".unsaved"), "You're trying Cloth at {place}.")
+    tab.click("Move it here")
+    expect theater.placed("Cloth").entry.position.abs() == 0.07
+  })
+}
+
+test "a move lapses if the rigger takes the outer line from over the piece's end" {
+  play(() => {
+    theater = cyc_theater()
+    put_up(theater, Entry { ..cloth(theater), width: 14 })
+    tab = open_show(theater.ann, theater)
+    tab.press_in(css(".piece"), "right")
+    expect tab.count(css(".unsaved")) == 1
+    change_line(theater.rigger, theater.pipe_id, 4, Line { position: 7, limit: 150 })
+    expect scenarios.becomes_true(15s, () => tab.count(css(".unsaved")) == 0)
+    expect tab.count(css(".gauge")) == 5
+  })
+}
+
+test "a millimeter of width is never left signed by a signature that raced it" {
+  set_time_limit(3m)
+  play(() => {
+    theater = with_cloth()
+    ask(theater)
+    narrowing = theater.ann.new_call(theater.changing(Entry { ..cloth(theater), width: 14.999 }))
+    signing = theater.rigger.new_call(Server.approvals.sign(on_screen(theater)))
+    head_start = each(-1s, 0s, 1s)
+    (signed, narrowed) = race(signing, narrowing, head_start)
+    expect narrowed.status() == 200 and theater.overview().revision == 3
+    expect theater.overview().signatures.all(line => line.signed is none)
+    expect head_start != if signed.status() == 200 { -1s } else { 1s }
+  })
+}
+
+test "choosing a video wall shows what each line takes of it" {
+  play(() => {
+    theater = on_bar(Theater())
+    wall = Entry { ..theater.entry("Wall", 120, -0.5), kind: :video, width: 3 }
+    put_up(theater, wall)
+    tab = open_show(theater.rigger, theater)
+    tab.click(css(".piece"))
+    expect tab.texts(css(".gauge b")) == ["20 kg", "90 kg", "10 kg"]
+    expect tab.texts(css(".chosen p"))
+      == ["Wall at 0.5 m SR puts 20 kg on line 1, 90 kg on line 2, and 10 kg on line 3."]
+
+    theater.change(Entry { ..wall, position: -2, width: 2 })
+    tab.reload()
+    tab.click(css(".piece"))
+    expect tab.texts(css(".gauge b")) == ["60 kg", "60 kg", "0 kg"]
+    expect tab.texts(css(".chosen p"))
+      == ["Wall at 2 m SR puts 60 kg on line 1 and 60 kg on line 2."]
+  })
+}
