@@ -154,3 +154,52 @@ test "choosing a video wall shows what each line takes of it" {
       == ["Wall at 2 m SR puts 60 kg on line 1 and 60 kg on line 2."]
   })
 }
+
+test "a cloth is typed in and previewed, and the table and the printout give its width" {
+  play(() => {
+    theater = cyc_theater()
+    tab = open_show(theater.ann, theater)
+    tab.click("Hang a piece")
+    for (label, text) in [
+      ("Name", "Cloth"), ("Kind", "Drape"), ("Weight (kg)", "180"), ("Pipe", "Cyc"),
+      ("Position (m)", "0"), ("Width (m)", "-1"),
+    ] {
+      tab.type(label, text)
+    }
+
+    tab.click("Hang it")
+    expect tab.is_visible("Enter a width from 0 to 200 m.")
+    tab.type("Width (m)", "15.001")
+    expect tab.has_text(css("dialog"), "has to hang between its outer lines")
+    tab.type("Width (m)", "")
+    expect tab.texts(css(".preview .gauge b")) == ["0 kg", "0 kg", "180 kg", "0 kg", "0 kg"]
+    tab.type("Width (m)", "15")
+    expect tab.texts(css(".preview .gauge b")) == ["22.5 kg", "45 kg", "45 kg", "45 kg", "22.5 kg"]
+    tab.click("Hang it")
+    expect tab.texts(css(".stats > div"))[2] == "Tightest line 30% Cyc, line 2"
+
+    tab.set_printing(true)
+    expect tab.texts(css(".checklist li")) == ["Cloth, 180 kg, 15 m wide, at center"]
+    tab.set_printing(false)
+    tab.click("Pieces")
+    expect tab.texts(css("tbody tr")) == ["Cloth Drape 180 kg Cyc center 15 m"]
+  })
+}
+
+test "a width that's left blank or 0 makes one point, which is no change to a point" {
+  play(() => {
+    (theater, was_wide) = (cyc_theater(), each(false, true))
+    put_up(theater, Entry { ..theater.entry("Wall", 50, 1), width: if was_wide { 2 } else { 0 } })
+    ask(theater)
+    sign_as(theater.rigger, theater)
+    tab = open_show(theater.ann, theater)
+    tab.click(css(".piece"))
+    tab.click("Edit Wall")
+    typed = each("", "0")
+    tab.type("Width (m)", typed)
+    expect tab.value("Width (m)") == typed
+    tab.click("Save")
+    expect not tab.is_visible("Width (m)") and theater.placed("Wall").entry.width == 0
+    expect theater.overview().status == if was_wide { :draft } else { :cleared }
+  })
+}

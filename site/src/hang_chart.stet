@@ -7,7 +7,7 @@ import ../../share/loads { Hang, Kind, Piece }
 import ../../share/readings
 import ../../share/spreading
 import ../../share/strain
-import ../../share/units { position_text, weight_text }
+import ../../share/units { meters_text, position_text, weight_text }
 import ../../share/words { isolated }
 import ../../src/pieces
 import ../../src/shows { Overview }
@@ -96,7 +96,8 @@ view Checklist(hang: Hang) {
 }
 
 fn summary(piece: Piece) -> Text {
-  "{isolated(piece.name)}, {weight_text(piece.weight.units)} at {position_text(piece.position)}"
+  width = if piece.width > 0 { ", {meters_text(piece.width)} wide," } else { "" }
+  "{isolated(piece.name)}, {weight_text(piece.weight.units)}{width} at {position_text(piece.position)}"
 }
 
 view UnsavedMove(show: Overview, move: Move, on.end) {

@@ -135,9 +135,18 @@ view EntryFields(edit entry: Draft<Entry>, rig: List<ListedPipe>) {
     </div>
     <Field
       label="Position (m)"
-      hint="From center. Minus is stage right."
+      hint="Of its middle, from center. Minus is stage right."
       value={edit @entry.position}
       required
+    />
+
+    // Blank is entered as 0, so that swapping one for the other can't cancel a signature.
+    <Field
+      label="Width (m)"
+      hint="Blank or 0 is one point."
+      inputmode="decimal"
+      value={edit @entry.width}
+      on.input={if @entry.width.text().is_blank() { editing.enter(edit @entry.width, "0", shown: "") }}
     />
   </div>
 }

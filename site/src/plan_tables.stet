@@ -7,7 +7,7 @@ import widgets/dialog
 import ../../share/arranging { Placed }
 import ../../share/readings
 import ../../share/readings { Reading }
-import ../../share/units { position_text, weight_text }
+import ../../share/units { meters_text, position_text, weight_text }
 import ../../src/pieces
 import ../../src/shows { Overview }
 import ./gauge { Usage }
@@ -31,6 +31,7 @@ pub view PieceTable(show: Overview, on.edit: Text) {
     data_table.column("placed.entry.weight", "Weight"),
     data_table.column("pipe", "Pipe", filter: true),
     data_table.column("placed.entry.position", "Position"),
+    data_table.column("placed.entry.width", "Width"),
     data_table.actions_column("Edit"),
   ].filter(column => @may_change or not column.is_actions)
   live table = data_table.table(@rows, row => row.placed.id, @columns, selectable: @may_change)
@@ -73,6 +74,7 @@ view PieceCell(row: PieceRow, field: Str, on.edit) {
     "placed.entry.weight" => "{weight_text(@entry.weight.units)}"
     "pipe" => "{row.pipe}"
     "placed.entry.position" => "{position_text(@entry.position)}"
+    "placed.entry.width" => if @entry.width > 0 { "{meters_text(@entry.width)}" }
     else => <button class="ghost icon small" aria-label="Edit {@entry.name}" on.click={on.edit()}>
       <Icon name={icons.pencil}/>
     </button>
