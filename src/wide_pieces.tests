@@ -203,3 +203,25 @@ test "a width that's left blank or 0 makes one point, which is no change to a po
     expect theater.overview().status == if was_wide { :draft } else { :cleared }
   })
 }
+
+test "a list with widths is hung only once it has its headings, and six cells in every row" {
+  play(() => {
+    theater = cyc_theater()
+    tab = open_show(theater.ann, theater)
+    headings = "Name,Kind,Weight (kg),Pipe,Position (m),Width (m)"
+    rows = "Cloth,drape,180,Cyc,0,15\nSpot,light,20,Cyc,3.75"
+    tab.click("Paste a list")
+    for (wrong, refusal) in [
+      ("{rows},", "Row 1 has 6 columns"),
+      ("{headings}\n{rows}", "Row 3 has 5 columns"),
+    ] {
+      tab.type("Rows", wrong)
+      tab.click("Hang them all")
+      expect tab.has_text(css("dialog"), refusal) and theater.overview().hangs.is_empty()
+    }
+
+    tab.type("Rows", "{headings}\n{rows},")
+    tab.click("Hang them all")
+    expect tab.texts(css(".gauge b")) == ["22.5 kg", "45 kg", "45 kg", "65 kg", "22.5 kg"]
+  })
+}

@@ -8,7 +8,7 @@ import ../../src/pieces
 import ../../src/pipes { ListedPipe }
 import ../../src/shows { Overview }
 import ./layout { FormButtons }
-import ./pasted_list { headings, read_entries }
+import ./pasted_list { headings, read_entries, width_heading }
 import ./preview { Preview, SignatureWarning }
 
 pub view PasteDialog(show: Overview, rig: List<ListedPipe>, on.close) {
@@ -30,6 +30,7 @@ pub view PasteDialog(show: Overview, rig: List<ListedPipe>, on.close) {
       <p class="muted">
         "Copy these columns from a spreadsheet: " <b>{headings.join(", ")}</b>
         ". The kinds are {Kind.all.map(kind => Text(kind.name)).join(", ")}."
+        " For wide pieces, add the column " <b>{width_heading}</b> " and copy all six headings too."
       </p>
       <textarea
         aria-label="Rows"

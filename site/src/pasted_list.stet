@@ -4,14 +4,16 @@ import csv
 import unicode
 import ../../share/arranging { Entry }
 import ../../share/loads { Kind }
-import ../../share/units { Kilograms, Meters, Position, Weight }
+import ../../share/units { Kilograms, Meters, Position, Weight, Width }
 import ../../share/words { Name }
 
 pub data Mistake { message: Text }
 
 pub const headings: List<Text> = ["Name", "Kind", "Weight (kg)", "Pipe", "Position (m)"]
+pub const width_heading = "Width (m)"
 
-// `pipe_ids` has each pipe's id, by its name. The headings may come before the first piece.
+// `pipe_ids` has each pipe's id, by its name. The headings may come before the first piece. Only
+// they can add a column of widths, so that a position of "3,5" isn't read as 5 m wide at 3 m.
 pub fn read_entries(text: Str, pipe_ids: Map<Text, Text>) -> List<Entry> fails Mistake {
   separator: csv.Separator = if text.has('\t') { '\t' } else { ',' }
 
@@ -22,7 +24,7 @@ pub fn read_entries(text: Str, pipe_ids: Map<Text, Text>) -> List<Entry> fails M
     fail Mistake { message: "Row {error.line} has a quotation mark out of place." }
   }
 
-  var entries = List<Entry>()
+  var entries = List<Entry>(), columns: Int = headings.size
   for i, row in rows {
     // Two stray quotation marks make one cell of all that's between them, even if that's a piece.
     if row.any(cell => cell.has('\n') or cell.has('\r')) {
@@ -30,11 +32,13 @@ pub fn read_entries(text: Str, pipe_ids: Map<Text, Text>) -> List<Entry> fails M
     }
 
     cells = row.map(cell => Text(unicode.trim(cell)))
-    if cells.all(cell => cell.is_empty()) or (entries.is_empty() and are_headings(cells)) {
+    if cells.all(cell => cell.is_empty()) { continue }
+    if entries.is_empty() and are_headings(cells) {
+      columns = cells.size
       continue
     }
 
-    entries.push(read_entry(cells, pipe_ids) catch mistake {
+    entries.push(read_entry(cells, columns, pipe_ids) catch mistake {
       fail Mistake { message: "Row {i + 1} {mistake.message}" }
     })
   }
@@ -44,12 +48,17 @@ pub fn read_entries(text: Str, pipe_ids: Map<Text, Text>) -> List<Entry> fails M
 
 // They have to match in full, so that a column of pounds isn't taken for kilograms.
 fn are_headings(cells: [Text]) -> Bool {
-  cells.join("\t").equals_no_case_ascii(headings.join("\t"))
+  wanted = if cells.size > headings.size { headings + [Text(width_heading)] } else { headings }
+  cells.map(cell => cell.lower_ascii()) == wanted.map(heading => heading.lower_ascii())
 }
 
-fn read_entry(cells: [Text], pipe_ids: Map<Text, Text>) -> Entry fails Mistake {
-  [name, kind, weight, pipe, position] = cells
-    else fail Mistake { message: "has {cells.size} columns, and needs 5." }
+fn read_entry(cells: [Text], columns: Int, pipe_ids: Map<Text, Text>) -> Entry fails Mistake {
+  if cells.size != columns {
+    fail Mistake { message: "has {cells.size} columns, and needs {columns}." }
+  }
+
+  [name, kind, weight, pipe, position, ..] = cells else panic("there are at least five headings")
+  width = cells.get(headings.size) else ""
   Entry {
     name: Name.of(name) else fail needs("a name of up to 80 characters", name),
     kind: Kind.from_name(kind.lower_ascii()) else fail needs("one of the kinds listed above", kind),
@@ -58,6 +67,7 @@ fn read_entry(cells: [Text], pipe_ids: Map<Text, Text>) -> Entry fails Mistake {
       else fail needs("the name of one of the theater's pipes", pipe),
     position: read_position(position)
       else fail needs("a position in meters, such as -3.5", position),
+    width: read_width(width) else fail needs("a width in meters, such as 2.5, or nothing", width),
   }
 }
 
@@ -67,6 +77,10 @@ fn needs(wanted: Str, found: Str) -> Mistake {
 
 fn read_weight(text: Str) -> Weight? { Weight.of(try Kilograms.read(text)) }
 fn read_position(text: Str) -> Position? { Position.of(try Meters.read(text)) }
+
+fn read_width(text: Str) -> Width? {
+  if text.is_empty() { Width(0) } else { Width.of(try Meters.read(text)) }
+}
 
 fn find_pipe(typed: Str, pipe_ids: Map<Text, Text>) -> Text? {
   for name, id in pipe_ids {

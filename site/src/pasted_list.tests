@@ -65,3 +65,38 @@ test "a pipe is found however its accents were typed" {
   pipe_ids = Map.of(["Ma\u{ee}tresse"], name => (Text(name), Text("m")))
   expect read_entries("Spot,light,1,MAI\u{302}TRESSE,0", pipe_ids)[0].pipe_id == "m"
 }
+
+const six_headings = "Name,Kind,Weight (kg),Pipe,Position (m),Width (m)"
+
+test "under all six headings, the last cell is a width, and may be blank" {
+  rows = "{six_headings}\nCloth,drape,180,Cyc,0,15\n\nRope,drape,1,Cyc,1,0\nSpot,light,20,Cyc,3.75,"
+  entries = pasted(rows.replace(",", each(",", "\t")))
+  expect entries.map(it => (it.position.units, it.width.units))
+    == [(0, 15_000), (1_000, 0), (3_750, 0)]
+}
+
+test "under six headings, a row of five or seven cells is refused" {
+  (end, count) = each(("3.75", 5), ("3,75,", 7))
+  expect pasted("{six_headings}\nSpot,light,20,Cyc,{end}") fails e
+    and e.message == "Row 2 has {count} columns, and needs 6."
+}
+
+test "a decimal comma isn't taken for a width" {
+  above = each("", "Name,Kind,Weight (kg),Pipe,Position (m)", "Lamp,light,1,Cyc,0")
+  expect pasted("{above}\nSpot,light,20,Cyc,3,5") fails e
+    and e.message == "Row 2 has 6 columns, and needs 5."
+  expect pasted("{above}\nSpot,light,20,Cyc,3.5").last()?.position == 3.5
+}
+
+test "headings that are late, or in feet, don't add a column" {
+  above =
+    each("Lamp,light,1,Cyc,0\n{six_headings}", six_headings.replace("Width (m)", "Width (ft)"))
+  expect pasted("{above}\nSpot,light,20,Cyc,3,5") fails e
+    and e.message.ends_with("has 6 columns, and needs 5.")
+}
+
+test "a width that could be misread is refused" {
+  width = each("-1", "2,5", "15 m", "1.0005")
+  expect pasted("{six_headings}\nCloth,drape,180,Cyc,0,\"{width}\"") fails e
+    and e.message.starts_with("Row 2 has “{width}” where it needs a width in meters")
+}
