@@ -7,8 +7,9 @@ pub const max_lines = 24
 
 pub data Line { position: Position, limit: Limit }
 
-// The lines run from stage right to stage left, and people number them from 1.
-pub data Pipe { name: Name, depth: Depth, lines: List<Line> }
+// The lines run from stage right to stage left, and people number them from 1. `limit` is the most
+// that a show may hang on the pipe in all, whatever its lines could take.
+pub data Pipe { name: Name, depth: Depth, lines: List<Line>, limit: Limit? = none }
   where 2 <= lines.size <= max_lines and are_in_order(lines)
 
 pub Line is Json

@@ -112,7 +112,7 @@ pub fn Reading.is_tighter_than(self, other: Reading) -> Bool {
   i128(@load) * other.line.limit.units > i128(other.load) * @line.limit.units
 }
 
-pub fn Reading.strain(self) -> Strain { strain.of_line(@load, @line.limit) }
+pub fn Reading.strain(self) -> Strain { strain.of_load(@load, @line.limit) }
 
 // This rounds so that it never contradicts the strain, as 80% for 79.9 or 100% for 100.1 would.
 // It's none if there's a load on a line that's out of service.

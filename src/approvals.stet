@@ -33,7 +33,7 @@ export mutation request(user: User, edit db: State, edit tx: Tx, seen: Seen<Revi
   }
 
   if plan.status() is :over_limit {
-    fail calls.invalid("A line is over its limit. Move or lighten something first.")
+    fail calls.invalid("A line or pipe is over its limit. Move or lighten something first.")
   }
 
   if plan.stage is :submitted { return }

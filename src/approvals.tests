@@ -10,7 +10,7 @@ import ./history { story }
 import ./main { play }
 import ./people { invited }
 import ./pieces { Theater }
-import ./pipes { PipeDetails, add_pipe, change_line, changing_line, listed_pipe }
+import ./pipes { PipeDetails, add_pipe, change_line, changing_limit, changing_line, listed_pipe }
 import ./roles { Role }
 import ./shows { open_show }
 
@@ -83,14 +83,15 @@ test "nobody can ask for a signature, or give one, over a limit" {
   play(() => {
     (theater, (eli, _)) = (asking_for(90), invited("eli", :engineer))
     change_line(theater.rigger, theater.pipe_id, 0, Line { position: -4, limit: 89.999 })
-    expect ask(theater) fails e and e.message.starts_with("A line is over its limit")
+    expect ask(theater) fails e and e.message.starts_with("A line or pipe is over its limit")
     for signer in [eli, copy theater.rigger] {
-      expect sign_as(signer, theater) fails e and e.message.starts_with("A line is over its limit")
+      expect sign_as(signer, theater) fails e
+        and e.message.starts_with("A line or pipe is over its limit")
     }
   })
 }
 
-pub type Change = weight | position | addition | removal | limit | line_position
+pub type Change = weight | position | addition | removal | limit | line_position | own_limit
 
 // This does its reading first, so that only the change itself is left to send.
 pub fn call_for(change: Change, theater: Theater) -> Call {
@@ -104,6 +105,7 @@ pub fn call_for(change: Change, theater: Theater) -> Call {
     :limit => rigger.new_call(changing_line(rigger, pipe_id, 0, Line { position: -4, limit: 99 }))
     :line_position =>
       rigger.new_call(changing_line(rigger, pipe_id, 1, Line { position: 0.001, limit: 200 }))
+    :own_limit => rigger.new_call(changing_limit(rigger, pipe_id, 100_000))
   }
 }
 

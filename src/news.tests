@@ -13,7 +13,7 @@ import ./shows { open_show }
 with scenarios
 
 // Returns who is mailed because of a step, with the first line of their last mail.
-fn mail_after(step: fn()) -> List<Text> {
+pub fn mail_after(step: fn()) -> List<Text> {
   wait(1m)
   since = checkpoint()
   step()
@@ -24,7 +24,7 @@ fn mail_after(step: fn()) -> List<Text> {
   })
 }
 
-fn told(names: [Str], revision: Int, words: Str, title: Str = "Tempest") -> List<Text> {
+pub fn told(names: [Str], revision: Int, words: Str, title: Str = "Tempest") -> List<Text> {
   names.map(name => "{name}: As of revision {revision}, {title} {words}.")
 }
 

@@ -5,7 +5,7 @@ import server/backend { Staff, Tx, User }
 import ../share/arranging { has_each_pipe_once }
 import ../share/loads
 import ../share/pipe { Line, Pipe, are_in_order, max_lines }
-import ../share/units { Depth, depth_text, position_text, weight_text }
+import ../share/units { Depth, Limit, depth_text, position_text, weight_text }
 import ../share/words { Name, isolated }
 import ./access
 import ./access { Visit }
@@ -21,12 +21,12 @@ export query list(user: User, db: State) -> List<ListedPipe> {
 }
 
 // A pipe as it's typed, with its lines in any order.
-pub data PipeDetails { name: Name, depth: Depth, lines: List<Line> }
+pub data PipeDetails { name: Name, depth: Depth, lines: List<Line>, limit: Limit? = none }
 
 // Every proof about limits goes by the saved pipe, so that has to be the one that was typed.
 spec fn is_saved_as_typed(db: State, id: Str, typed: PipeDetails) -> Bool {
   db.pipes.row(id) is some(pipe)
-    and (pipe.name, pipe.depth) == (typed.name, typed.depth)
+    and (pipe.name, pipe.depth, pipe.limit) == (typed.name, typed.depth, typed.limit)
     and is_permutation(pipe.lines, typed.lines)
 }
 
@@ -138,7 +138,8 @@ fn rehang(edit db: State, edit tx: Tx, visit: Visit, pipe_id: Str, pipe: Pipe) {
 
 // A line is known only by its position, so one that has moved is told as removed and added.
 fn describe_change(was: Pipe, now: Pipe) -> Text {
-  Pipe { name, depth, lines } = was  // A new field won't compile until it's listed here.
+  // A new field won't compile until it's listed here.
+  Pipe { name, depth, lines, limit: own_limit } = was
   var parts = List<Text>()
   if name != now.name {
     parts.push("its name from {isolated(name)} to {isolated(now.name)}")
@@ -146,6 +147,10 @@ fn describe_change(was: Pipe, now: Pipe) -> Text {
 
   if depth != now.depth {
     parts.push("its place from {depth_text(depth)} to {depth_text(now.depth)}")
+  }
+
+  if own_limit != now.limit {
+    parts.push("its own limit from {limit_text(own_limit)} to {limit_text(now.limit)}")
   }
 
   for line in lines {
@@ -170,8 +175,12 @@ fn describe_change(was: Pipe, now: Pipe) -> Text {
   "changed the pipe {isolated(now.name)}: {parts.join("; ")}"
 }
 
+fn limit_text(limit: Limit?) -> Text {
+  if limit is some(most) { weight_text(most.units) } else { "none" }
+}
+
 fn details_of(pipe: Pipe) -> PipeDetails {
-  PipeDetails { name: pipe.name, depth: pipe.depth, lines: pipe.lines }
+  PipeDetails { name: pipe.name, depth: pipe.depth, lines: pipe.lines, limit: pipe.limit }
 }
 
 fn checked(db: State, id: Str, details: PipeDetails) -> Pipe {
@@ -190,5 +199,5 @@ fn checked(db: State, id: Str, details: PipeDetails) -> Pipe {
     fail calls.invalid("Two lines can't be at the same position.")
   }
 
-  Pipe { name: details.name, depth: details.depth, lines }
+  Pipe { name: details.name, depth: details.depth, lines, limit: details.limit }
 }

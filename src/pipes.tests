@@ -27,6 +27,11 @@ pub fn changing_line(
   Server.pipes.update(id, Edit.of(was, now))
 }
 
+pub fn changing_limit(client: TestClient, id: Str, limit: Limit?) -> calls.ExportCall<PipeDetails> {
+  was = details_of(listed_pipe(client, id).pipe)
+  Server.pipes.update(id, Edit.of(was, PipeDetails { ..was, limit }))
+}
+
 pub fn change_line(client: TestClient, id: Str, index: Size, line: Line) {
   _ = client.send(changing_line(client, id, index, line))
 }

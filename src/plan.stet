@@ -61,7 +61,7 @@ pub fn Plan.status(self) -> Status {
   claim (result is :signed)
     == (@rigger is not none and (@engineer is not none or strain.is_well_within_limits(@hangs)))
 
-  // Nobody is told to lift a plan that would overload a line.
+  // Nobody is told to lift a plan that would overload a line or a pipe.
   claim if result is :signed { strain.is_within_limits(@hangs) }
 
   if strain.of_plan(@hangs) is :over { return :over_limit }
@@ -75,9 +75,9 @@ pub fn Plan.status(self) -> Status {
 
 pub table Refusal | message: Str {
   outdated        | "This plan has changed since you saw it. Look it over again before you sign."
-  over_limit      | "A line is over its limit, so nobody can sign this plan."
+  over_limit      | "A line or pipe is over its limit, so nobody can sign this plan."
   not_submitted   | "The company hasn't asked for signatures on this plan."
-  not_needed      | "No line is close to its limit, so this plan doesn't need an engineer."
+  not_needed      | "No line or pipe is close to its limit, so this plan doesn't need an engineer."
   already_signed  | "That signature has already been given."
   same_person     | "The rigger and the engineer have to be two different people."
 }

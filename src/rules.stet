@@ -128,6 +128,7 @@ pub proof fn no_signed_show_overloads_the_theater(db: State, show_id: Str) {
     every hang in plan.hangs {
       db.pipes.row(hang.pipe_id) is some(pipe)
         and pipe == hang.pipe
+        and (if pipe.limit is some(limit) { hang.pieces.sum(it => it.weight.units) <= limit.units })
         and every i in 0..pipe.lines.size { hang.loads()[i] <= pipe.lines[i].limit.units }
     }
   }

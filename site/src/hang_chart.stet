@@ -148,7 +148,8 @@ view PieceButton(piece: Piece, scale: Scale, tiers: Map<Text, Int>, ...button) {
 }
 
 view Shares(hang: Hang, piece: Piece) {
-  live shares = shares_by_line(hang, piece).map(((line, grams)) => "{weight_text(grams)} on line {line + 1}")
+  live shares =
+    shares_by_line(hang, piece).map(((line, grams)) => "{weight_text(grams)} on line {line + 1}")
 
   <p>
     <b>{isolated(piece.name)}</b>

@@ -146,7 +146,9 @@ view EntryFields(edit entry: Draft<Entry>, rig: List<ListedPipe>) {
       hint="Blank or 0 is one point."
       inputmode="decimal"
       value={edit @entry.width}
-      on.input={if @entry.width.text().is_blank() { editing.enter(edit @entry.width, "0", shown: "") }}
+      on.input={
+        if @entry.width.text().is_blank() { editing.enter(edit @entry.width, "0", shown: "") }
+      }
     />
   </div>
 }

@@ -37,6 +37,7 @@ pub view PipeEditor(listed: ListedPipe, on.close) {
     name: listed.pipe.name,
     depth: listed.pipe.depth,
     lines: listed.pipe.lines,
+    limit: listed.pipe.limit,
   })
 
   <dialog.Dialog aria-label="Pipe details" on.close={on.close()}>
@@ -63,6 +64,12 @@ view PipeFields(edit pipe: Draft<PipeDetails>) {
     <Field label="Name" value={edit @pipe.name} required autocomplete="off"/>
     <Field label="Upstage (m)" hint="From the proscenium." value={edit @pipe.depth} required/>
   </div>
+  <Field
+    label="Pipe's own limit (kg)"
+    hint="The most that a show may hang on it in all. Blank is none, and 0 puts it out of service."
+    inputmode="decimal"
+    value={edit @pipe.limit}
+  />
   <div class="lines">
     <span>"Line"</span><span>"Position (m)"</span><span>"Limit (kg)"</span><span></span>
     for i, _ in @pipe.lines key i {

@@ -22,7 +22,7 @@ view PipesScreen() at "/pipes" in Shell {
   <header>
     <hgroup>
       <h1>"Pipes"</h1>
-      <p>"As seen from the audience. Each limit is what a show may add to that line."</p>
+      <p>"As seen from the audience. Each limit is what a show may add to that line or pipe."</p>
     </hgroup>
     if @may_change {
       <button class="primary" on.click={@is_adding = true}>
@@ -54,6 +54,11 @@ view PipeCard(listed: ListedPipe, scale: Scale, may_change: Bool) {
     <div class="row">
       <h2>{@pipe.name}</h2>
       <span class="muted">{depth_text(@pipe.depth)}</span>
+      if @pipe.limit is some(limit) {
+        <b>
+          if limit == 0 { "Out of service" } else { "Up to {weight_text(limit.units)} in all" }
+        </b>
+      }
       if may_change {
         <menus.Menu class="ghost icon end" aria-label="Change {@pipe.name}">
           view label() { <Icon name={icons.ellipsis}/> }

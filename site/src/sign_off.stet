@@ -44,7 +44,7 @@ view Verdict(show: Overview) {
 fn explanation(show: Overview) -> Text {
   match show.status {
     :draft => "Don't lift yet. The company asks for signatures once everything is on the plan."
-    :over_limit => "Don't lift. Nobody can sign until every line is within its limit."
+    :over_limit => "Don't lift. Nobody can sign until every line and pipe is within its limit."
     :sent_back => "Don't lift. The company has to deal with this, and then ask again."
     :waiting => "Don't lift yet. It still has to be signed by {awaited(show)}."
     :before_load_in => "Don't lift yet. It has all its signatures, but its days haven't begun."
@@ -85,7 +85,7 @@ view SignatureRow(line: SignatureLine) {
         if line.is_needed {
           "Not signed"
         } else {
-          "Not needed while every line is under {close_percent}%"
+          "Not needed while every line and pipe is under {close_percent}%"
         }
       </p>
       <small>{seat_title(line.seat)}</small>

@@ -1,0 +1,117 @@
+// A pipe's own limit, from setting it to signing under it.
+import calls
+import calls { Edit }
+import test_tabs { css }
+import server/scenarios
+import ../share/arranging { Entry }
+import ../share/units { Limit, Weight }
+import ./approvals { ask, on_screen, sign_as }
+import ./history { story }
+import ./main { play }
+import ./news { mail_after, told }
+import ./people { invited }
+import ./pieces { Theater }
+import ./pipes { changing_limit, listed_pipe }
+import ./wide_pieces { cloth, cyc_theater, on_bar, put_up, with_cloth }
+
+with scenarios, test_tabs
+
+fn set_limit(theater: Theater, limit: Limit?) {
+  _ = theater.rigger.send(changing_limit(theater.rigger, theater.pipe_id, limit))
+}
+
+// Cyc has this limit of its own, and a cloth of this weight from end to end.
+fn limited(limit: Limit, weight: Weight) -> Theater {
+  theater = cyc_theater()
+  set_limit(theater, limit)
+  put_up(theater, Entry { ..cloth(theater), weight })
+  theater
+}
+
+test "from 80% of a pipe's own limit to all of it, an engineer signs too" {
+  play(() => {
+    (weight, is_close) = each((Weight(399.999), false), (Weight(400), true), (Weight(500), true))
+    (theater, (eli, _)) = (limited(500, weight), invited("eli", :engineer))
+    ask(theater)
+    sign_as(theater.rigger, theater)
+    expect theater.overview().status == if is_close { :waiting } else { :cleared }
+    expect (sign_as(eli, theater) fails _) == not is_close
+    expect theater.overview().status == :cleared
+  })
+}
+
+test "nobody can ask or sign a gram over a pipe's limit, though every line is within its own" {
+  play(() => {
+    theater = limited(500, 500.001)
+    expect theater.overview().hangs[0].loads().all(load => load < 150_000)
+    expect ask(theater) fails e and e.message.starts_with("A line or pipe is over its limit")
+
+    set_limit(theater, 500.001)
+    ask(theater)
+    set_limit(theater, each(Limit(500), Limit(0)))
+    for signer in [invited("eli", :engineer).0, copy theater.rigger] {
+      expect sign_as(signer, theater) fails e and e.message.starts_with("A line or pipe is over")
+    }
+  })
+}
+
+test "a new limit or width cancels the signature, and each is in the history" {
+  play(() => {
+    (theater, _) = (with_cloth(), invited("sam", :crew))
+    ask(theater)
+    sign_as(theater.rigger, theater)
+    set_limit(on_bar(theater), 0)
+    expect theater.overview().status == :cleared
+
+    expect mail_after(() => set_limit(theater, 170))
+      == told(["sam", "ann"], 3, "is no longer cleared to lift")
+    expect theater.overview().status == :over_limit
+    set_limit(theater, 0)
+    set_limit(theater, none)
+    expect theater.overview().status == :waiting
+
+    signing = Server.approvals.sign(on_screen(theater))
+    theater.change(Entry { ..cloth(theater), width: 14 })
+    theater.change(cloth(theater))
+    ask(theater)
+    expect theater.rigger.send(signing) fails e and e.message.starts_with("This plan has changed")
+    expect story(theater)[4].canceled == ["Head rigger"]
+    expect story(theater)[4..9].map(it => it.text) == [
+      "changed the pipe Cyc: its own limit from none to 170 kg",
+      "changed the pipe Cyc: its own limit from 170 kg to 0 kg",
+      "changed the pipe Cyc: its own limit from 0 kg to none",
+      "changed Cloth (180 kg, 15 m wide, Cyc, center) to Cloth (180 kg, 14 m wide, Cyc, center)",
+      "changed Cloth (180 kg, 14 m wide, Cyc, center) to Cloth (180 kg, 15 m wide, Cyc, center)",
+    ]
+  })
+}
+
+test "a head rigger gives a pipe a limit, takes it out of service, and removes the limit" {
+  play(() => {
+    theater = cyc_theater()
+    tab = theater.rigger.open_tab("/pipes")
+    for (typed, shown) in [("500", " Up to 500 kg in all"), ("0", " Out of service"), ("", "")] {
+      tab.click("Change Cyc")
+      tab.click("Edit")
+      tab.type("Pipe's own limit (kg)", "100000.001")
+      tab.click("Save")
+      expect tab.is_visible("Enter a limit from 0 to 100,000 kg.")
+      tab.type("Pipe's own limit (kg)", typed)
+      tab.click("Save")
+      expect tab.texts(css("article > .row"))[1] == "Cyc 9 m upstage{shown}"
+    }
+  })
+}
+
+test "saving a pipe's form untouched keeps its limit, or its lack of one, and the signature" {
+  play(() => {
+    (theater, limit) = (with_cloth(), each(none, some(Limit(500))))
+    set_limit(theater, limit)
+    ask(theater)
+    sign_as(theater.rigger, theater)
+    tab = theater.rigger.open_tab("/pipes")
+    for button in ["Change Cyc", "Edit", "Save"] { tab.click(button) }
+    expect listed_pipe(theater.rigger, theater.pipe_id).pipe.limit == limit
+    expect not tab.is_visible("Save") and theater.overview().status == :cleared
+  })
+}
