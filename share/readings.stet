@@ -1,19 +1,22 @@
-// Each line's load, set beside its limit for people to read.
+// The load on each line, and on each pipe that has a limit, set beside that for people to read.
 import ./loads { Hang, weight_of_pieces }
-import ./pipe { Line }
 import ./strain
 import ./strain { Strain }
-import ./units { weight_text }
+import ./units { Limit, Position, weight_text }
 
-// `number` counts from 1, and `load` is in grams.
-pub data Reading { pipe_name: Text, number: Int, line: Line, load: Int } where load >= 0
+// `number` counts from 1.
+pub data WhichLine { number: Int, position: Position }
+
+// One that has no `line` is for the pipe as a whole. `load` is in grams.
+pub data Reading { pipe_name: Text, line: WhichLine?, limit: Limit, load: Int } where load >= 0
 
 // Whether a reading has the name, the limit and the load of the line at this index.
 spec fn Reading.is_of(self, hang: Hang, index: Int) -> Bool {
   0 <= index < hang.pipe.lines.size
     and @pipe_name == hang.pipe.name
-    and @number == index + 1
-    and @line == hang.pipe.lines[index]
+    and @line?.number == index + 1
+    and @line?.position == hang.pipe.lines[index].position
+    and @limit == hang.pipe.lines[index].limit
     and @load == hang.loads()[index]
 }
 
@@ -25,13 +28,29 @@ pub fn of_hang(hang: Hang) -> List<Reading> {
   (pipe, loads) = (hang.pipe, hang.loads())
   List.filled_by(loads.size, i => Reading {
     pipe_name: pipe.name,
-    number: i + 1,
-    line: pipe.lines[i],
+    line: WhichLine { number: i + 1, position: pipe.lines[i].position },
+    limit: pipe.lines[i].limit,
     load: loads[i],
   })
 }
 
-pub fn of_plan(hangs: [Hang]) -> List<Reading> {
+// Returns none if the pipe has no limit of its own.
+pub fn of_whole(hang: Hang) -> Reading? {
+  claim (result is none) == (hang.pipe.limit is none)
+  claim if result is some(reading) { reading.is_of_whole(hang) }
+
+  Reading { pipe_name: hang.pipe.name, line: none, limit: try hang.pipe.limit, load: hang.weight() }
+}
+
+// Whether a reading has the pipe's name and its own limit, and the load of all its lines together.
+spec fn Reading.is_of_whole(self, hang: Hang) -> Bool {
+  @pipe_name == hang.pipe.name
+    and @line is none
+    and hang.pipe.limit == @limit
+    and @load == hang.loads().sum()
+}
+
+pub fn of_lines(hangs: [Hang]) -> List<Reading> {
   // No line is left out, and no reading is made up.
   claim every hang in hangs {
     every i in 0..hang.pipe.lines.size {
@@ -40,7 +59,7 @@ pub fn of_plan(hangs: [Hang]) -> List<Reading> {
   }
 
   claim every reading in result {
-    any hang in hangs { reading.is_of(hang, reading.number - 1) }
+    reading.line is some(line) and any hang in hangs { reading.is_of(hang, line.number - 1) }
   }
 
   // The loads that people read add up to the weight that they're told is hung.
@@ -56,7 +75,12 @@ pub fn of_plan(hangs: [Hang]) -> List<Reading> {
   all
 }
 
-// The line that has used the largest share of its limit, or the first of several that have.
+// Every line comes before any pipe, so that a line wins a tie for the tightest.
+pub fn of_plan(hangs: [Hang]) -> List<Reading> {
+  of_lines(hangs) + hangs.filter_map(hang => of_whole(hang))
+}
+
+// The line or pipe that has used the largest share of its limit, or the first of several that have.
 pub fn tightest(hangs: [Hang]) -> Reading? {
   claim (result is none) == hangs.is_empty()
   claim if result is some(named) { of_plan(hangs).has(named) }
@@ -65,7 +89,7 @@ pub fn tightest(hangs: [Hang]) -> Reading? {
     every other in of_plan(hangs) { uses_no_more(other, named) }
   }
 
-  // Someone who looks only at this line can't think that the plan is safer than it is.
+  // Someone who looks only at this one can't think that the plan is safer than it is.
   claim if result is some(named) { named.strain() == strain.of_plan(hangs) }
 
   all = of_plan(hangs)
@@ -91,7 +115,7 @@ pub fn tightest(hangs: [Hang]) -> Reading? {
 
 // Whether `a` uses no more of its limit than `b` does of its own. Any load is more than none.
 spec fn uses_no_more(a: Reading, b: Reading) -> Bool {
-  a.load == 0 or (b.load > 0 and a.load * b.line.limit.units <= b.load * a.line.limit.units)
+  a.load == 0 or (b.load > 0 and a.load * b.limit.units <= b.load * a.limit.units)
 }
 
 proof fn shares_are_ordered(a: Reading, b: Reading, c: Reading) {
@@ -109,17 +133,17 @@ proof fn strain_follows_share(a: Reading, b: Reading) {
 // This compares the exact shares, since two that differ can round to the same percentage.
 pub fn Reading.is_tighter_than(self, other: Reading) -> Bool {
   if other.load == 0 { return @load > 0 }
-  i128(@load) * other.line.limit.units > i128(other.load) * @line.limit.units
+  i128(@load) * other.limit.units > i128(other.load) * @limit.units
 }
 
-pub fn Reading.strain(self) -> Strain { strain.of_load(@load, @line.limit) }
+pub fn Reading.strain(self) -> Strain { strain.of_load(@load, @limit) }
 
 // This rounds so that it never contradicts the strain, as 80% for 79.9 or 100% for 100.1 would.
-// It's none if there's a load on a line that's out of service.
+// It's none if there's a load on something that's out of service.
 pub fn Reading.percent(self) -> Int? {
-  claim (result is none) == (@line.limit == 0 and @load != 0)
+  claim (result is none) == (@limit == 0 and @load != 0)
   claim if @load == 0 { result == 0 }
-  spec most = @line.limit.units
+  spec most = @limit.units
   claim if result is some(shown) and 0 < @load <= most {
     shown * most <= 100 * @load < (shown + 1) * most
   }
@@ -132,7 +156,7 @@ pub fn Reading.percent(self) -> Int? {
     (shown > 100) == (@strain() is :over) and (shown < 80) == (@strain() is :safe)
   }
 
-  limit = @line.limit.units
+  limit = @limit.units
   if @load == 0 { return 0 }
   if limit == 0 { return none }
   if @load > limit { (@load * 100).ceil_div(limit) } else { @load * 100 / limit }
@@ -142,15 +166,15 @@ pub fn Reading.percent_text(self) -> Text {
   if @percent() is some(percent) { "{percent.with_commas()}%" } else { "Over" }
 }
 
-// How many more grams the line can take. It's negative if that many have to come off.
+// How many more grams it can take. It's negative if that many have to come off.
 pub fn Reading.spare(self) -> Int {
-  claim @load + result == @line.limit.units
+  claim @load + result == @limit.units
 
-  @line.limit.units - @load
+  @limit.units - @load
 }
 
 pub fn Reading.margin_text(self) -> Text {
-  // A line that's over its limit is never said to have room, nor the other way round.
+  // What's over its limit is never said to have room, nor the other way round.
   claim if @strain() is :over {
     result == "{weight_text(@spare().abs())} over"
   } else {
@@ -161,4 +185,6 @@ pub fn Reading.margin_text(self) -> Text {
   "{weight_text(spare.abs())} {if spare < 0 { "over" } else { "to spare" }}"
 }
 
-pub fn Reading.title(self) -> Text { "{@pipe_name}, line {@number}" }
+pub fn Reading.title(self) -> Text {
+  if @line is some(line) { "{@pipe_name}, line {line.number}" } else { "{@pipe_name} as a whole" }
+}

@@ -12,6 +12,7 @@ import ./news { mail_after, told }
 import ./people { invited }
 import ./pieces { Theater }
 import ./pipes { changing_limit, listed_pipe }
+import ./shows { open_show }
 import ./wide_pieces { cloth, cyc_theater, on_bar, put_up, with_cloth }
 
 with scenarios, test_tabs
@@ -113,5 +114,65 @@ test "saving a pipe's form untouched keeps its limit, or its lack of one, and th
     for button in ["Change Cyc", "Edit", "Save"] { tab.click(button) }
     expect listed_pipe(theater.rigger, theater.pipe_id).pipe.limit == limit
     expect not tab.is_visible("Save") and theater.overview().status == :cleared
+  })
+}
+
+test "the screen and the printout give a pipe's load, limit, percentage and margin" {
+  set_time_limit(2m)
+  play(() => {
+    (weight, percent, margin, strained) = each(
+      (Weight(399.999), "79%", "100.001 kg to spare", 0),
+      (Weight(400), "80%", "100 kg to spare", 1),
+      (Weight(500), "100%", "0 kg to spare", 4),  // Lines 2 to 4 are close too, at 125 kg.
+      (Weight(500.001), "101%", "0.001 kg over", 4),
+    )
+    (theater, load) = (limited(500, weight), "{weight.text().without_trailing_zeros()} kg")
+    tab = open_show(theater.ann, theater)
+    expect tab.is_visible("Ask for signatures") == (weight <= 500)
+    for is_paper in [false, true] {
+      tab.set_printing(is_paper)
+      expect tab.texts(css(".gauge.whole")) == ["Whole pipe {load} {percent} of 500 kg {margin}"]
+      expect tab.texts(css(".stats > div"))[1..]
+        == ["Load on the lines {load} across 5 lines", "Tightest pipe {percent} Cyc as a whole"]
+      named = tab.texts(css(".strained li"))
+      expect named.size == strained and named.has("Cyc as a whole {margin}") == (strained > 0)
+    }
+  })
+}
+
+test "a signer's question names the whole pipe, unless a line ties with it" {
+  play(() => {
+    (limit, named) = each((Limit(600), "Cyc, line 2"), (Limit(599.999), "Cyc as a whole"))
+    theater = limited(limit, 400)
+    ask(theater)
+    tab = open_show(theater.rigger, theater)
+    tab.click("Sign as head rigger")
+    expect tab.is_visible("It hangs 400 kg. The tightest is {named}, at 66% of its limit.")
+  })
+}
+
+test "a pipe that's over is shown in its heading, a preview and the table of lines" {
+  play(() => {
+    theater = limited(170, 180)
+    tab = open_show(theater.ann, theater)
+    expect tab.texts(css("article .badge")) == ["Over a limit"]
+    tab.click("Lines")
+    expect tab.texts(css("tbody tr"))[5..] == ["Cyc as a whole 180 kg 170 kg 10 kg over 106%"]
+    tab.click("Paste a list")
+    tab.type("Rows", "Spot,light,7,Cyc,1")
+    expect tab.texts(css(".preview .whole")) == ["Whole pipe 187 kg 110% of 170 kg 17 kg over"]
+  })
+}
+
+test "of two pipes that tie, the list and the screen both name the one that's drawn first" {
+  play(() => {
+    theater = limited(200, 180)
+    bar = on_bar(theater)
+    set_limit(bar, 100)
+    bar.hang("Moon", 90, 0)
+    tab = theater.rigger.open_tab("/")
+    expect tab.texts(css(".usage, .usage + small")) == ["90%", "Bar as a whole"]
+    tab.click("Tempest")
+    expect tab.texts(css(".stats > div"))[2] == "Tightest pipe 90% Bar as a whole"
   })
 }

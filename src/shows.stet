@@ -38,7 +38,7 @@ export query list(user: User, db: State, now: Now, is_closed: Bool) -> List<List
   claim succeeds and every row in result {
     row.status == saved_standing(db, row.id, now)
       and row.weight == loads.weight_of_pieces(rules.saved_plan(db, row.id).hangs)
-      and row.tightest == readings.tightest(rules.saved_plan(db, row.id).hangs)
+      and row.tightest == readings.tightest(front_to_back(rules.saved_plan(db, row.id).hangs))
       and db.shows.row(row.id)?.is_closed == is_closed
   }
 
@@ -59,10 +59,13 @@ fn listed(user: User, visit: Visit, today: Date) -> ListedShow {
     is_past: show.is_past(today),
     status: show.standing(plan, today),
     weight: loads.total_weight(plan.hangs),
-    tightest: readings.tightest(plan.hangs),
+    tightest: readings.tightest(front_to_back(plan.hangs)),
     is_mine_to_sign: may_sign(user, visit, today),
   }
 }
+
+// The list and a show's screen both go by this order, so they name the same of two pipes that tie.
+fn front_to_back(hangs: [Hang]) -> List<Hang> { hangs.sorted_by(hang => hang.pipe.depth) }
 
 pub data Signed { name: Text, at: Moment }
 
@@ -155,7 +158,7 @@ fn overview_of(
     is_closed: show.is_closed,
     is_past: show.is_past(today),
     revision: plan.revision,
-    hangs: plan.hangs.sorted_by(hang => hang.pipe.depth),
+    hangs: front_to_back(plan.hangs),
     status: show.standing(plan, today),
     is_submitted: plan.stage is :submitted,
     objection: if plan.stage is :sent_back(reason) { reason } else { none },

@@ -1,12 +1,18 @@
-// How hard one line is working.
+// How hard one line, or a whole pipe, is working.
 import icons { Icon }
 import ../../share/readings { Reading }
 import ../../share/strain { close_percent }
 import ../../share/units { position_text, weight_text }
 
 pub view Gauge(reading: Reading) {
-  <div class="gauge strain-{reading.strain().name}">
-    <small>"Line {reading.number} · {position_text(reading.line.position)}"</small>
+  <div class="gauge strain-{reading.strain().name}" class.whole={reading.line is none}>
+    <small>
+      if reading.line is some(line) {
+        "Line {line.number} · {position_text(line.position)}"
+      } else {
+        "Whole pipe"
+      }
+    </small>
     <b>
       match reading.strain() {
         :safe => {}
@@ -17,12 +23,13 @@ pub view Gauge(reading: Reading) {
     </b>
     <Bar reading={reading}/>
     <small>
-      if reading.line.limit == 0 {
+      if reading.limit == 0 {
         "Out of service"
       } else {
-        "{reading.percent_text()} of {weight_text(reading.line.limit.units)}"
+        "{reading.percent_text()} of {weight_text(reading.limit.units)}"
       }
     </small>
+    if reading.line is none { <small>{reading.margin_text()}</small> }
   </div>
 }
 

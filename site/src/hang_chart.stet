@@ -77,6 +77,7 @@ view Drawing(hang: Hang, scale: Scale, tiers: Map<Text, Int>, hung: view(Piece),
 
   <div class="stack" ...>
     <Heading hang={hang}/>
+    if readings.of_whole(hang) is some(whole) { <Gauge reading={whole}/> }
     <Elevation pipe={hang.pipe} scale={scale}>
       view label(i, _) {
         if @gauges.get(i) is some(reading) { <Gauge reading={reading}/> }

@@ -24,10 +24,10 @@ view PipeRow(hang: Hang, scale: Scale) {
     for piece in hang.pieces {
       <span class="dot" style.left="{scale.across(piece.position)}%"></span>
     }
-    for reading in readings.of_hang(hang) key reading.number {
+    for i, reading in readings.of_hang(hang) key i {
       <span
         class="pill strain-{reading.strain().name}"
-        style.left="{scale.across(reading.line.position)}%"
+        style.left="{scale.across(hang.pipe.lines[i].position)}%"
         data-tip="{reading.title()}: {weight_text(reading.load)}, {reading.margin_text()}"
       >
         {reading.percent_text()}

@@ -1,4 +1,4 @@
-// A plan as lists: one of its pieces, and one of its lines.
+// A plan as lists: one of its pieces, and one of its lines and the pipes that have a limit.
 import calls { Seen }
 import fields
 import icons { Icon }
@@ -102,7 +102,7 @@ pub view LineTable(show: Overview) {
   live columns = [
     data_table.column("title", "Line", cell_class: "wrap"),
     data_table.column("reading.load", "Load"),
-    data_table.column("reading.line.limit", "Limit"),
+    data_table.column("reading.limit", "Limit"),
     data_table.column("spare", "Margin"),
     data_table.column("rank", "Used"),
   ]
@@ -113,7 +113,7 @@ pub view LineTable(show: Overview) {
       match field {
         "title" => "{row.title}"
         "reading.load" => "{weight_text(row.reading.load)}"
-        "reading.line.limit" => "{weight_text(row.reading.line.limit.units)}"
+        "reading.limit" => "{weight_text(row.reading.limit.units)}"
         "spare" => "{row.reading.margin_text()}"
         else => <Usage reading={row.reading}/>
       }

@@ -14,7 +14,8 @@ pub view Preview(hangs: List<Hang>, rig: List<ListedPipe>, entries: List<Entry>)
     if with_entries(hangs, listed, entries) is some(hang) {
       <div class="preview">
         <small class="muted">"{listed.pipe.name} would then carry"</small>
-        for reading in readings.of_hang(hang) key reading.number { <Gauge reading={reading}/> }
+        for i, reading in readings.of_hang(hang) key i { <Gauge reading={reading}/> }
+        if readings.of_whole(hang) is some(whole) { <Gauge reading={whole}/> }
       </div>
     } else {
       <p class="alert warning">{arranging.out_of_reach(listed.pipe)}</p>

@@ -137,7 +137,7 @@ view TabContent(show: Overview, tab: Tab, on.edit: Text) {
 }
 
 view Totals(show: Overview) {
-  live lines = readings.of_plan(show.hangs)
+  live lines = readings.of_lines(show.hangs)
 
   <dl class="stats">
     <div>
@@ -152,7 +152,9 @@ view Totals(show: Overview) {
     </div>
     if readings.tightest(show.hangs) is some(tightest) {
       <div class="strain-{tightest.strain().name}">
-        <dt>"Tightest line"</dt>
+        <dt>
+          if tightest.line is none { "Tightest pipe" } else { "Tightest line" }
+        </dt>
         <dd class="tightest">{tightest.percent_text()}</dd>
         <dd>{tightest.title()}</dd>
       </div>

@@ -94,7 +94,7 @@ view ShowTable(listed: List<ListedShow>, is_closed: Bool) {
     data_table.column("show.title", "Show", cell_class: "wrap", also_shows: ["show.company"]),
     data_table.column("show.load_in", "Dates"),
     data_table.column("show.weight", "Weight hung"),
-    data_table.column("tightest", "Tightest line", has_data: false),
+    data_table.column("tightest", "Tightest", cell_class: "wrap", has_data: false),
     data_table.column("show.status", "Status"),
   ]
   live table = data_table.table(
@@ -127,7 +127,12 @@ view ShowCell(show: ListedShow, field: Str, is_closed: Bool) {
       }
     </div>
     "show.weight" => "{weight_text(show.weight)}"
-    "tightest" => if show.tightest is some(reading) { <Usage reading={reading}/> }
+    "tightest" => if show.tightest is some(reading) {
+      <div class="two-lines">
+        <Usage reading={reading}/>
+        if reading.line is none { <small class="muted">{reading.title()}</small> }
+      </div>
+    }
     else => <StatusBadge status={connection.vouched(show.status)}/>
   }
 }

@@ -65,7 +65,7 @@ view StrainedLines(show: Overview) {
   live strained = readings.of_plan(show.hangs).filter(it => it.strain() is not :safe)
 
   if not @strained.is_empty() {
-    <ul class="strained" aria-label="Lines to look at">
+    <ul class="strained" aria-label="Lines and pipes to look at">
       for reading in @strained.sorted_by(it => it.strain() is :close) key reading.title() {
         <li class="strain-{reading.strain().name}">
           <span>{reading.title()}</span><b>{reading.margin_text()}</b>
