@@ -1,13 +1,18 @@
 article { scroll-margin-top: 5rem; break-inside: avoid }
 
-.pieces { --step: 4.3rem; position: relative; height: calc(var(--tiers) * var(--step) + .6rem); isolation: isolate }
-.piece { --drop: calc(var(--tier) * var(--step) + .6rem); position: absolute; top: var(--drop); z-index: calc(1000 - var(--tier)); display: grid; grid-template-columns: 100%; gap: 0; justify-items: center; padding: 0; translate: -50%; background: none; font-size: .68rem; line-height: 1.3 }
+/* Each tier is a row, below a first one that has only wires. In here, 1cqw is 1% of the drawing's width. */
+.pieces { display: grid; grid-template: .6rem / 100%; container-type: inline-size; isolation: isolate }
+.place { --tier: var(--usual-tier); display: contents }
+.piece { position: relative; grid-area: calc(var(--tier) + 2) / 1; align-self: start; z-index: 1; display: grid; grid-template-columns: 100%; gap: 0; justify-items: center; margin-bottom: .5rem; padding: 0; translate: -50%; background: none; font-size: .68rem; line-height: 1.3 }
 
-/* The wire that a piece hangs by. */
-.piece::before { content: ""; position: absolute; bottom: 100%; left: 50%; height: var(--drop); border-left: 1px solid var(--input); pointer-events: none }
+/* The wire that a piece hangs by. A wide piece has one at each end. */
+.wire { position: relative; grid-area: 1 / 1 / calc(var(--tier) + 2); border-left: 1px solid var(--input) }
+.place:has(.breadth) .wire { border-right: 1px solid var(--input) }
 
+.breadth { width: calc(var(--breadth) * 1cqw); height: .4rem; background: var(--ink); print-color-adjust: exact }
 .body { display: grid; place-items: center; width: 2rem; height: 2rem; border-radius: .5rem; background: var(--tint); color: var(--ink); font-size: 1.1rem; print-color-adjust: exact }
 .piece[aria-pressed=true] .body { outline: 2px solid var(--ring); outline-offset: 1px }
+.caption { display: grid; grid-template-columns: 100%; justify-items: center; width: 100% }
 .piece b, .piece small { background: var(--card); font-size: inherit; white-space: nowrap }
 .piece small { max-width: 100%; overflow: hidden; color: var(--muted-foreground); text-overflow: ellipsis }
 
@@ -27,7 +32,8 @@ article { scroll-margin-top: 5rem; break-inside: avoid }
 .checklist li { margin: 0 }
 
 @media screen and (width < 48rem) {
-  .pieces { --step: 2rem }
+  .place { --tier: var(--phone-tier) }
   .body { width: 1.5rem; height: 1.5rem }
-  .piece b, .piece small { display: none }
+  .caption { justify-self: start; width: calc(var(--phone-width) * 1cqw); margin-left: calc(var(--phone-left) * 1cqw); padding-inline: 1px }
+  .piece b, .piece small { text-align: center; white-space: normal; overflow-wrap: anywhere }
 }

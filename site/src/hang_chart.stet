@@ -16,13 +16,14 @@ import ./gauge { Gauge }
 import ./preview { canceling }
 import ./scale { Scale }
 import ./sliding { Move, slider }
+import ./tiers { Extent, assign_tiers }
 
 pub view HangChart(show: Overview, saved: Hang, scale: Scale, on.edit: Text) {
   var chosen_id = ""
   live may_change = show.allowed.has(:draft)
   live slide = slider(saved, @may_change)
   live is_trying = @slide.move is not none
-  live tiers = assign_tiers(saved.pieces, scale)
+  live tiers = tiers_of(@slide.at_rest, scale)
 
   <article
     class="card stack"
@@ -50,9 +51,10 @@ pub view HangChart(show: Overview, saved: Hang, scale: Scale, on.edit: Text) {
 
     // A printout carries the signatures, so it only ever draws what's saved.
     if @is_trying {
-      <Drawing hang={saved} scale={scale} tiers={@tiers} class="on-paper">
+      saved_tiers = tiers_of(saved.pieces, scale)
+      <Drawing hang={saved} scale={scale} tiers={saved_tiers} class="on-paper">
         view hung(piece) {
-          <PieceButton piece={piece} scale={scale} tiers={@tiers}/>
+          <PieceButton piece={piece} scale={scale} tiers={saved_tiers}/>
         }
       </Drawing>
     }
@@ -72,7 +74,7 @@ pub view HangChart(show: Overview, saved: Hang, scale: Scale, on.edit: Text) {
   </article>
 }
 
-view Drawing(hang: Hang, scale: Scale, tiers: Map<Text, Int>, hung: view(Piece), ...div) {
+view Drawing(hang: Hang, scale: Scale, tiers: Map<Text, Tier>, hung: view(Piece), ...div) {
   live gauges = readings.of_hang(hang)
 
   <div class="stack" ...>
@@ -82,7 +84,7 @@ view Drawing(hang: Hang, scale: Scale, tiers: Map<Text, Int>, hung: view(Piece),
       view label(i, _) {
         if @gauges.get(i) is some(reading) { <Gauge reading={reading}/> }
       }
-      <div class="pieces" style.--tiers="{(tiers.values().max() else 0) + 1}">
+      <div class="pieces">
         for piece in hang.pieces { hung(piece) }
       </div>
     </Elevation>
@@ -132,20 +134,36 @@ view Heading(hang: Hang) {
   </div>
 }
 
-view PieceButton(piece: Piece, scale: Scale, tiers: Map<Text, Int>, ...button) {
-  <button
-    class="plain piece kind-{piece.kind.name}"
-    style.left="{scale.across(piece.position)}%"
-    style.width="{piece_width}%"
-    style.--tier="{tiers.get(piece.id) else 0}"
-    aria-label={summary(piece)}
-    data-tip="{summary(piece)}"
-    ...
-  >
-    <span class="body"><Icon name={kind_icon(piece.kind)}/></span>
-    <b>{weight_text(piece.weight.units)}</b>
-    <small>{piece.name}</small>
-  </button>
+view PieceButton(piece: Piece, scale: Scale, tiers: Map<Text, Tier>, ...button) {
+  live tier: Tier = tiers.get(piece.id) else Tier {}
+  live middle = scale.across(piece.position)
+  live extent = scale.extent(piece)
+  live phone_label = Extent.around(@middle, phone_label_width)
+
+  <div class="place" style.--usual-tier="{@tier.usual}" style.--phone-tier="{@tier.on_phone}">
+    <span class="wire" style.left="{@extent.left}%" style.width="{@extent.width()}%"></span>
+    <button
+      class="plain piece kind-{piece.kind.name}"
+      style.left="{@middle}%"
+      style.width="{piece_width}%"
+      aria-label={summary(piece)}
+      data-tip="{summary(piece)}"
+      ...
+    >
+      if piece.width > 0 {
+        <span class="breadth" style.--breadth="{@extent.width()}"></span>
+      }
+      <span class="body"><Icon name={kind_icon(piece.kind)}/></span>
+      <span
+        class="caption"
+        style.--phone-width="{@phone_label.width()}"
+        style.--phone-left="{@phone_label.left - (@middle - piece_width / 2.0)}"
+      >
+        <b>{weight_text(piece.weight.units)}</b>
+        <small>{piece.name}</small>
+      </span>
+    </button>
+  </div>
 }
 
 view Shares(hang: Hang, piece: Piece) {
@@ -181,19 +199,25 @@ table kind_icon(kind: Kind) -> icons.Drawing {
   :video   => icons.projector
 }
 
-// As a percentage of the drawing's width.
+// As percentages of the drawing's width. On a phone, a name needs more of that to be read.
 const piece_width = 8.0
+const phone_label_width = 22.0
+
+// How many rows down a piece is drawn.
+data Tier { usual: Int = 0, on_phone: Int = 0 }
 
 // Each piece is drawn on the highest tier where it doesn't cover another. Returns those by its id.
-fn assign_tiers(pieces: [Piece], scale: Scale) -> Map<Text, Int> {
-  var tiers = Map<Text, Int>(), free_from = List<F64>()
-  for piece in pieces.sorted_by(it => it.position) {
-    x = scale.across(piece.position)
-    tier = free_from.find_where(from => from <= x) else free_from.size
-    if tier == free_from.size { free_from.push(0.0) }
-    free_from[tier] = x + piece_width
-    tiers[piece.id] = tier
+fn tiers_of(pieces: [Piece], scale: Scale) -> Map<Text, Tier> {
+  usual = assign_tiers(pieces.map(piece => room_for(piece, scale, piece_width)))
+  on_phone = assign_tiers(pieces.map(piece => room_for(piece, scale, phone_label_width)))
+  var tiers = Map<Text, Tier>()
+  for i, piece in pieces {
+    tiers[piece.id] = Tier { usual: usual[i], on_phone: on_phone[i] }
   }
 
   tiers
+}
+
+fn room_for(piece: Piece, scale: Scale, label_width: F64) -> Extent {
+  Extent.around(scale.across(piece.position), label_width).including(scale.extent(piece))
 }

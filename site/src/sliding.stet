@@ -29,6 +29,11 @@ pub helper slider(saved: Hang, is_enabled: Bool) {
   // The pipe as it would be after the move.
   pub live hang: Hang = if @move is some(move) { after(move, saved) } else { saved }
 
+  // The pieces as they were before any drag that's under way, so that none changes tier during one.
+  pub live at_rest: List<Piece> = @hang.pieces.map(piece => {
+    if @grip is some(held) and held.piece.id == piece.id { held.piece } else { piece }
+  })
+
   fn try_at(piece_id: Str, wanted: Meters) {
     piece = saved.pieces.first_where(it => it.id == piece_id) else return
     half = Meters.units(piece.width.units.ceil_div(2))

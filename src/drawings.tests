@@ -1,0 +1,92 @@
+// These measure the drawings in a real browser, to see that things are to scale and in sight.
+import test_tabs { BoundingBox, BrowserTab, css }
+import server/scenarios
+import ../share/arranging { Entry }
+import ./main { play }
+import ./pieces { Theater }
+import ./shows { open_show }
+import ./wide_pieces { cyc_theater, put_up, with_cloth }
+
+with scenarios, test_tabs
+
+fn middle(box: BoundingBox) -> F64 { box.x + box.width / 2.0 }
+
+fn runs_between(box: BoundingBox, left: F64, right: F64) -> Bool {
+  (box.x - left).abs() < 1.0 and (box.x + box.width - right).abs() < 1.0
+}
+
+fn expect_apart(tab: BrowserTab, selector: Str, count: Int) {
+  boxes = tab.bounding_boxes(css(selector))
+  expect boxes.size == count
+  for i, box in boxes {
+    expect box.width > 0.0 and box.height > 0.0
+    for other in boxes[..i] { expect not box.overlaps(other) }
+  }
+}
+
+// Two phones, a tablet, two desktops and a sheet of paper.
+fn at_each_size(tab: BrowserTab, check: fn()) {
+  for width in [320, 390, 800, 1_024, 1_280, 720] {
+    tab.resize(width, 800)
+    tab.set_printing(width == 720)
+    check()
+    expect not tab.overflows_horizontally(css("html"))
+  }
+}
+
+// The cloth reaches from line 1 to line 5, and a border from line 2 to line 3.
+fn crowded_cyc() -> Theater {
+  theater = with_cloth()
+  put_up(theater, Entry { ..theater.entry("Border", 9, -1.875), width: 3.75 })
+  theater.hang("Spot", 8, 0)
+  theater.hang("Par", 2, 7.5)
+  theater
+}
+
+test "a pipe's drawing has each wide piece from end to end, covering no other" {
+  set_time_limit(2m)
+  play(() => {
+    theater = crowded_cyc()
+    tab = open_show(theater.rigger, theater)
+    at_each_size(tab, () => {
+      lines = tab.bounding_boxes(css(".elevation > svg circle")).map(middle)
+      [cloth, border] = tab.bounding_boxes(css(".breadth")) else panic("two are wide")
+      expect runs_between(cloth, lines[0], lines[4]) and runs_between(border, lines[1], lines[2])
+      expect_apart(tab, ".breadth, .piece .body, .caption", 10)
+    })
+  })
+}
+
+test "a wide piece is dragged until its end meets an outer line, and then covers no other" {
+  play(() => {
+    theater = cyc_theater()
+    put_up(theater, Entry { ..theater.entry("Leg", 9, -4), width: 3 })
+    put_up(theater, Entry { ..theater.entry("Border", 9, 6), width: 2 })
+    tab = open_show(theater.ann, theater)
+    tab.hover(css(".piece", showing: "Leg"))
+    tab.pointer_down()
+    tab.point_at(css(".pieces"), tab.bounding_box(css(".pieces")).width - 2.0, 20.0)
+    tab.pointer_up()
+    expect tab.has_text(css(".unsaved"), "You're trying Leg at 6 m SL.")
+    expect_apart(tab, ".breadth, .piece .body", 4)
+  })
+}
+
+test "on a phone, a pipe's drawing gives each piece's whole name and its weight" {
+  play(() => {
+    (theater, long_name) = (cyc_theater(), "W".repeat(80))
+    theater.hang(long_name, 12_345.678, -7.5)
+    theater.hang("Profile spot", 8.2, -6)
+    theater.hang("Follow spot with iris", 30, 7.5)
+    tab = open_show(theater.rigger, theater)
+    for width in [320, 390] {
+      tab.resize(width, 800)
+      expect tab.texts(css(".caption"))
+        == ["12,345.678 kg {long_name}", "8.2 kg Profile spot", "30 kg Follow spot with iris"]
+      expect_apart(tab, ".piece .body, .caption", 6)
+      expect not tab.overflows_horizontally(css("html, .scroller, .caption, .caption > *"))
+      left_edge = tab.bounding_box(css(".pieces")).x - 1.0
+      expect tab.bounding_boxes(css(".caption")).all(box => box.x > left_edge)
+    }
+  })
+}
