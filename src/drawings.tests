@@ -2,8 +2,11 @@
 import test_tabs { BoundingBox, BrowserTab, css }
 import server/scenarios
 import ../share/arranging { Entry }
+import ../share/pipe { Line }
+import ../share/units { Meters }
 import ./main { play }
 import ./pieces { Theater }
+import ./pipes { PipeDetails }
 import ./shows { open_show }
 import ./wide_pieces { cyc_theater, put_up, with_cloth }
 
@@ -88,5 +91,52 @@ test "on a phone, a pipe's drawing gives each piece's whole name and its weight"
       left_edge = tab.bounding_box(css(".pieces")).x - 1.0
       expect tab.bounding_boxes(css(".caption")).all(box => box.x > left_edge)
     }
+  })
+}
+
+test "the view from above has each wide piece from end to end, and covers nothing" {
+  set_time_limit(2m)
+  play(() => {
+    theater = crowded_cyc()
+    tab = open_show(theater.rigger, theater)
+    at_each_size(tab, () => {
+      lines = tab.bounding_boxes(css(".leader")).map(middle)
+      [cloth, border] = tab.bounding_boxes(css(".strip")) else panic("two are wide")
+      expect runs_between(cloth, lines[0], lines[4]) and runs_between(border, lines[1], lines[2])
+      expect_apart(tab, ".pill, .dot, .strip", 9)
+    })
+  })
+}
+
+test "no percentages overlap, however close the lines or long the figures" {
+  set_time_limit(2m)
+  play(() => {
+    (first, gap) = (Theater(), each(Meters(0.001), Meters(0.3)))
+    lines = List.filled_by(24, i => Line { position: gap * i - 5, limit: 0.001 })
+    details = PipeDetails { name: "Truss", depth: 3, lines, limit: 0.001 }
+    theater = Theater { ..first, pipe_id: first.rigger.send(Server.pipes.add(details)) }
+    theater.hang("Ship", 100_000, -5)
+    theater.hang("Lamp", 1, lines[23].position)
+    tab = open_show(theater.rigger, theater)
+    expect tab.texts(css(".pill"))[..3] == ["10,000,100,000%", "10,000,000,000%", "0%"]
+    at_each_size(tab, () => {
+      expect_apart(tab, ".pill, .track", 26)
+      expect not tab.overflows_horizontally(css(".pill, .percentages"))
+    })
+  })
+}
+
+test "two walls that are near lines can be seen from above, and are named under their pipe" {
+  set_time_limit(2m)
+  play(() => {
+    theater = cyc_theater()
+    theater.hang("Wall SR", 130, -3.5)
+    theater.hang("Wall SL", 130, 3.5)
+    tab = open_show(theater.rigger, theater)
+    expect tab.texts(css(".gauge b")) == ["0 kg", "121.333 kg", "17.334 kg", "121.333 kg", "0 kg"]
+    at_each_size(tab, () => {
+      expect_apart(tab, ".pill, .dot", 7)
+      expect tab.texts(css(".caption")) == ["130 kg Wall SR", "130 kg Wall SL"]
+    })
   })
 }

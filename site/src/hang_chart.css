@@ -28,7 +28,7 @@ article { scroll-margin-top: 5rem; break-inside: avoid }
 @media screen { article:has(.unsaved) { border: 1px dashed var(--warning-mark) } }
 .movable .piece { cursor: ew-resize; touch-action: pan-y; user-select: none }
 
-.checklist { columns: 2; font-size: .8rem; list-style: "☐  " }
+.checklist { columns: 2; column-gap: 2.5rem; font-size: .8rem; list-style: "☐  " }
 .checklist li { margin: 0 }
 
 @media screen and (width < 48rem) {

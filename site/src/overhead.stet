@@ -1,8 +1,10 @@
 // The whole plan at a glance, as if from above, with the audience at the bottom.
 import ../../share/loads { Hang }
 import ../../share/readings
+import ../../share/readings { Reading }
 import ../../share/units { weight_text }
 import ./scale { Scale }
+import ./tiers { Extent, assign_tiers }
 
 pub view Overhead(hangs: List<Hang>, scale: Scale) {
   <figure class="overhead dark" dir="ltr" aria-label="The loads from above">
@@ -14,24 +16,88 @@ pub view Overhead(hangs: List<Hang>, scale: Scale) {
   </figure>
 }
 
+// The percentages are above the pipe, the points are on it, and the wide pieces are below it.
 view PipeRow(hang: Hang, scale: Scale) {
   live start = scale.across(hang.pipe.first_position())
   live end = scale.across(hang.pipe.last_position())
 
-  <a href="#pipe-{hang.pipe_id}">{hang.pipe.name}</a>
-  <div class="track">
-    <span class="pipe" style.left="{@start}%" style.width="{@end - @start}%"></span>
-    for piece in hang.pieces {
-      <span class="dot" style.left="{scale.across(piece.position)}%"></span>
-    }
-    for i, reading in readings.of_hang(hang) key i {
+  <div class="name">
+    <a href="#pipe-{hang.pipe_id}">{hang.pipe.name}</a>
+    if readings.of_whole(hang) is some(whole) { <Pill reading={whole}/> }
+  </div>
+  <div>
+    <Percentages hang={hang} scale={scale}/>
+    <div class="track">
+      <span class="pipe" style.left="{@start}%" style.width="{@end - @start}%"></span>
+      for piece in hang.pieces if piece.width == 0 {
+        <span class="dot" style.left="{scale.across(piece.position)}%"></span>
+      }
+    </div>
+  </div>
+  <Strips extents={hang.pieces.filter(it => it.width > 0).map(it => scale.extent(it))}/>
+}
+
+view Strips(extents: List<Extent>) {
+  // The gap keeps two pieces that touch from looking like one.
+  live tiers = assign_tiers(extents.map(it => Extent { ..it, right: it.right + 1.0 }))
+
+  <div class="strips">
+    for i, extent in extents key i {
       <span
-        class="pill strain-{reading.strain().name}"
-        style.left="{scale.across(hang.pipe.lines[i].position)}%"
-        data-tip="{reading.title()}: {weight_text(reading.load)}, {reading.margin_text()}"
-      >
-        {reading.percent_text()}
-      </span>
+        class="strip"
+        style.margin-left="{extent.left}%"
+        style.width="{extent.width()}%"
+        style.--tier="{@tiers.get(i) else 0}"
+      ></span>
     }
   </div>
+}
+
+// The pills are stacked for a drawing of each of these widths, in rem. What fits one fits any
+// that's wider, so overhead.css picks between them.
+const narrow = 16.0
+const roomy = 34.0
+
+view Percentages(hang: Hang, scale: Scale) {
+  live lines = readings.of_hang(hang)
+  live narrow_tiers = pill_tiers(hang, scale, narrow)
+  live roomy_tiers = pill_tiers(hang, scale, roomy)
+
+  <div class="percentages">
+    for i, reading in @lines key i {
+      line = reading.line else continue
+      <div
+        class="line"
+        style.--x="{scale.across(line.position)}"
+        style.--pill-width="{pill_width(reading)}"
+        style.--narrow-tier="{@narrow_tiers.get(i) else 0}"
+        style.--roomy-tier="{@roomy_tiers.get(i) else 0}"
+      >
+        <Pill reading={reading}/>
+        <span class="leader"></span>
+      </div>
+    }
+  </div>
+}
+
+view Pill(reading: Reading) {
+  <span
+    class="pill strain-{reading.strain().name}"
+    data-tip="{reading.title()}: {weight_text(reading.load)}, {reading.margin_text()}"
+  >
+    {reading.percent_text()}
+  </span>
+}
+
+// In rem.
+fn pill_width(reading: Reading) -> F64 { 0.7 + 0.5 * F64(reading.percent_text().size) }
+
+fn pill_tiers(hang: Hang, scale: Scale, drawing_width: F64) -> List<Int> {
+  var extents = List<Extent>()
+  for i, reading in readings.of_hang(hang) {
+    with_gap = (pill_width(reading) + 0.1) * 100.0 / drawing_width
+    extents.push(Extent.around(scale.across(hang.pipe.lines[i].position), with_gap))
+  }
+
+  assign_tiers(extents)
 }

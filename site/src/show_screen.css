@@ -1,6 +1,6 @@
 .plan { min-width: 0 }
 .hint { max-width: none }
-.tightest { color: var(--strain-ink) }
+.tightest { color: var(--strain-ink); overflow-wrap: anywhere }
 .show { display: grid; gap: 1.5rem; align-items: start }
 
 @media screen and (width >= 64rem) {
