@@ -77,6 +77,15 @@ pub fn of_lines(hangs: [Hang]) -> List<Reading> {
 
 // Every line comes before any pipe, so that a line wins a tie for the tightest.
 pub fn of_plan(hangs: [Hang]) -> List<Reading> {
+  claim result.size >= of_lines(hangs).size and result[..of_lines(hangs).size] == of_lines(hangs)
+  claim every hang in hangs {
+    if of_whole(hang) is some(whole) { result.has(whole) }
+  }
+
+  claim every reading in result[of_lines(hangs).size..] {
+    any hang in hangs { of_whole(hang) == reading }
+  }
+
   of_lines(hangs) + hangs.filter_map(hang => of_whole(hang))
 }
 
@@ -87,6 +96,11 @@ pub fn tightest(hangs: [Hang]) -> Reading? {
 
   claim if result is some(named) {
     every other in of_plan(hangs) { uses_no_more(other, named) }
+  }
+
+  // A pipe is only named if it's tighter than every line.
+  claim if result is some(named) and named.line is none {
+    every other in of_lines(hangs) { not uses_no_more(named, other) }
   }
 
   // Someone who looks only at this one can't think that the plan is safer than it is.

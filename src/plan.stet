@@ -40,6 +40,19 @@ pub proof fn no_plan_is_wrongly_signed(plan: Plan) {
   }
 }
 
+// The same for a pipe's hoist, which lifts all that its lines do. This doesn't ask strain.stet.
+pub proof fn no_hoist_is_overloaded(plan: Plan) {
+  claim every hang in plan.hangs {
+    if hang.pipe.limit is some(limit) and plan.is_signed() { hang.loads().sum() <= limit.units }
+  }
+
+  claim every hang in plan.hangs {
+    if hang.pipe.limit is some(limit) and plan.status() is :signed and plan.engineer is none {
+      hang.loads().sum() == 0 or 100 * hang.loads().sum() < 80 * limit.units
+    }
+  }
+}
+
 pub fn Plan.signature(self, seat: Seat) -> Signature? {
   match seat {
     :rigger => @rigger
