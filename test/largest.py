@@ -62,8 +62,12 @@ def clear_largest_plan():
 
     # There are ten 1 kg pieces to a meter, so most lines carry 10 kg of their 11.
     lines = [dict(position=position, limit=11) for position in range(24)]
-    pipes = [rigger("pipes/add", details=dict(name=f"Pipe {n}", depth=n, lines=lines)) for n in range(5)]
+    pipes = [rigger("pipes/add", details=dict(name=f"Pipe {n}", depth=n, lines=lines, limit=250)) for n in range(5)]
     entries = [dict(name="🎭" * 80, weight=1, pipe_id=pipe, position=n / 10) for pipe in pipes for n in range(200)]
+
+    # Those on the last pipe reach from its first line to its last.
+    for entry in entries[-200:]:
+        entry.update(position=11.5, width=23)
     company("pieces/add", show_id=show_id, entries=entries)
 
     seen = dict(show_id=show_id, number=2)
