@@ -2,17 +2,17 @@
 
 A theater's hanging planner. It works out the load on every support line, and gathers the right signatures before a visiting show lifts anything.
 
-1. The **head rigger** describes the pipes and their lines, invites people, and books a show.
-2. Its **touring company** enters or pastes in its lights and scenery, and drags them about while watching each line's load. Then it asks for signatures.
-3. The rigger signs, and so does an **engineer** if any line is at 80% of its limit or more. Either can send the plan back.
+1. The **head rigger** describes the pipes, their lines and their limits, invites people, and books a show.
+2. Its **touring company** enters or pastes in its lights and scenery, each at a point or spread over a width, and drags them about while watching each line's load. Then it asks for signatures.
+3. The rigger signs, and so does an **engineer** if any line or pipe is at 80% of its limit or more. Either can send the plan back.
 4. The **house crew** sees that it's cleared to lift, from its load-in day to its load-out day, and prints it. Any change cancels that.
 
 [NOTES.md](NOTES.md) has the rules, and any open questions.
 
 ## Limits
 - The sums treat each span as a simple beam under still loads. They don't cover a pipe's bending, or the force of moving it.
-- Each piece is rounded by itself, by up to half a gram. So 1,000 pieces could put a line 0.5 kg over its limit unseen.
-- Head riggers are trusted with limits and roles. One can spare a plan its engineer by raising a limit, or make anyone an engineer, even a second address of their own.
+- Each piece is rounded by itself. That puts a line out by up to half a gram for a piece at one point, and by less than a gram for a wide one. So 1,000 wide pieces could put a line just under 1 kg over its limit unseen. A whole pipe's load is exact.
+- Head riggers are trusted with limits and roles. One can spare a plan its engineer by raising or removing a limit, or make anyone an engineer, even a second address of their own.
 - **A screen can take about 40 seconds to notice that it has lost the server,** if the line dies with no sign. It notices at once if the browser knows that it's offline, and in about 5 seconds if its requests fail. A tab that was in the background or asleep may only start counting when it's shown, and Back shows a screen as it last was until the server answers. Until a screen notices, it says what it last heard.
 - There's no quota. Someone who has been invited could flood people's mail or fill the store, until a head rigger disables them.
 
@@ -28,22 +28,24 @@ Set TZ to your theater's time zone. Open http://127.0.0.1:8081 and sign in, as t
 
 The proofs are about calls that return. They trust Stet's store, and its server to pass each export the real caller and the arguments that were sent.
 
-**Loads** (share/loads.stet and share/readings.stet)
-- Each weight goes to its two neighboring lines in proportion, to the nearest gram, and the nearer never takes less. Each line's load is the sum of its shares, and a pipe's loads add up to exactly the weight on it. Each piece is rounded by itself, so a line's load can be out by half a gram for each piece.
-- The figures that are worked out for a signer have every line, with that load and its own limit, and add up to the weight hung. A margin is the limit less the load, and says "over" just when the line is. A percentage is rounded down, or up if the line is over, and never contradicts whether it's close or over.
-- No line uses more of its limit than the one that's named the tightest, and that one is close or over just when the plan is.
+**Loads** (share/loads.stet, share/spreading.stet and share/readings.stet)
+- A weight at one point goes to its two neighboring lines in proportion, to the nearest gram, and the nearer never takes less.
+- A wide piece's shares add up to exactly its weight. None is negative, each is less than a gram from its exact share, and their running total from stage left is the exact one to the nearest gram, halves up.
+- Each line's load is the sum of its shares, and a pipe's loads add up to exactly the weight on it.
+- The figures that are worked out for a signer have every line, with that load and its own limit, and those add up to the weight hung. They also have every pipe that has a limit, with that and its whole load. A margin is the limit less the load, and says "over" just when the line or pipe is. A percentage is rounded down, or up if it's over, and never contradicts whether it's close or over.
+- No line or pipe uses more of its limit than the one that's named the tightest, and that one is close or over just when the plan is. A pipe is only named if it's tighter than every line. That the first is named in any other tie is only tested.
 - Writing those numbers as text, and putting each in its place on the page, is only tested.
 
 **Plans** (src/pipes.stet, src/pieces.stet and src/rules.stet)
-- A pipe is saved with just the lines and limits that were sent.
+- A pipe is saved with just the lines and limits that were sent, including its own.
 - Hanging, changing or taking down pieces saves just what was sent, and keeps every other piece where it was. Pieces go by their ids. **That no two in a plan share an id isn't proved, but is checked on every save.** That a valid change is accepted is only tested.
 - No mutation can leave a plan with a pipe twice, or an open show's plan with a pipe that isn't as the theater has it now. So a signed, open show is within today's limits. Both rules are also checked on every save, and on the plans that are already saved when a new release starts.
 
 **Signatures** (src/plan.stet, src/approvals.stet and src/shows.stet)
-- No signed plan has a line over its limit, or one account's signature twice. A plan has all its signatures exactly when the rigger has signed, and the engineer too unless every loaded line is under 80%.
+- No signed plan has a line or a pipe over its limit, or one account's signature twice. A plan has all its signatures exactly when the rigger has signed, and the engineer too unless every loaded line and pipe is under 80% of any limit that it has.
 - The export that signs refuses a signature that names any revision but the saved one, and then changes nothing. It takes one that the plan is waiting for, from someone in that role who hasn't signed, unless the show is closed or over. It refuses any that comes after the load-out day. No other export signs today, but nothing stops a new one from building a signed `Plan` without that check.
 - Signatures are only asked for on the saved revision. Sending a plan back leaves it unsigned at a later revision.
-- Each show that's listed has the status that its saved plan and booking give today, and that plan's weight and tightest line. That none is left off the list is only tested.
+- Each show that's listed has the status that its saved plan and booking give today, and that plan's weight and tightest line or pipe. That none is left off the list is only tested.
 - A screen is sent a revision's number together with that revision's pieces, pipes, status and signers, and whether the show is closed. The page only signs a revision that it has asked about and had a yes for (site/src/app.stet, which trusts Stet's experimental model of a page). The question itself, and that it's about the revision that's drawn, are only tested.
 
 **Clearance** (src/show.stet)
@@ -52,7 +54,7 @@ The proofs are about calls that return. They trust Stet's store, and its server 
 - Telling which day it is from the clock and the time zone is only tested, here and in every other claim. So are the words and colors of each status, and keeping an open screen right at midnight and in an outage.
 
 **Every mutation** (src/state.stet and src/rules.stet)
-- A change to a plan's pieces, or to its copy of a pipe, starts a later revision with no signatures.
+- A change to a plan's pieces, or to its copy of a pipe, starts a later revision with no signatures. That includes a width, and a pipe's own limit.
 - People sign only under their own account and role.
 - Only a show's company changes its pieces or asks for signatures, and only a rigger or an engineer sends a plan back. Only a head rigger changes a pipe or a booking.
 - No booking gives two open shows the same day, or gives a show new days while leaving its load-out in the past.
@@ -64,11 +66,13 @@ The proofs are about calls that return. They trust Stet's store, and its server 
 
 ## What's only tested
 
-All the rest: that what's typed is what's sent, the page, its drawings and its printout, pasting, the history's words, mail and accounts. The tests include outdated screens, a signature racing each kind of change, lost replies, crashes, a mail outage, each end of every day in a run, four ways to lose the server, an invitation racing its sender's dismissal, strangers who call the server directly, and a plan of the largest size. Two rules about people are checked on every save: that only a head rigger sets someone else's name, and that each recorded invitation's sender is still a head rigger.
+All the rest: that what's typed is what's sent, the page, its drawings and its printout, pasting, the history's words, mail and accounts. The tests include outdated screens, a signature racing each kind of change, lost replies, crashes, a mail outage, each end of every day in a run, four ways to lose the server, an invitation racing its sender's dismissal, strangers who call the server directly, a slow model that cuts wide pieces into slices, the drawings measured at six sizes, and a plan of the largest size. Two rules about people are checked on every save: that only a head rigger sets someone else's name, and that each recorded invitation's sender is still a head rigger.
+
+That a plan saved before widths and pipes' own limits opens with its signatures was tried by hand, on the earlier build's data. Stet checks that the old types can be read, but couldn't prove that every old plan still passes `Plan`'s `where`.
 
 ## Reading the code
 
-Start with share/loads.stet for the sums, src/plan.stet for the signatures, src/show.stet for when a show is cleared, and src/access.stet for who may do what. The server is in src/, the page is in site/src/, and both use share/.
+Start with share/loads.stet and share/spreading.stet for the sums, src/plan.stet for the signatures, src/show.stet for when a show is cleared, and src/access.stet for who may do what. The server is in src/, the page is in site/src/, and both use share/.
 
 The page uses Stet's look, data table, dialogs, menus, tabs, toasts, tooltips, icons and MultiSelect. It leaves out three parts that might seem to fit:
 - extra/sortable puts rows in order, but a piece is dragged to a distance along its pipe.
