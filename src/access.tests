@@ -2,6 +2,7 @@ import calls { Edit, Seen }
 import server/access_test { Customer }
 import server/scenarios { anonymous }
 import server/two_worlds
+import ../share/loads { uneven_pipe }
 import ./account { signed_in }
 import ./approvals { ask, sign_as }
 import ./bookings { Booking, book, day }
@@ -9,7 +10,7 @@ import ./history
 import ./main { play }
 import ./people { id_of, invited }
 import ./pieces { Theater }
-import ./pipes { add_pipe, listed_pipe }
+import ./pipes { PipeDetails, listed_pipe }
 
 // This finds each export by itself, and fails if one lets a user see or change what's another's.
 test "each route keeps users apart" with scenarios {
@@ -123,7 +124,8 @@ fn set_up_users(name: Str) -> Customer {
   }
 
   spare_id = id_of(rigger, "a-{round}")
-  pipe_id = add_pipe(rigger, "Pipe {round}")
+  details = PipeDetails { name: "Pipe {round}", depth: 1.5, lines: uneven_pipe().lines, limit: 500 }
+  pipe_id = rigger.send(Server.pipes.add(details))
   show_id = book(rigger, name, [user_id])
   take_every_step(Theater { rigger, ann: user, pipe_id, show_id }, name)
 
