@@ -124,6 +124,11 @@ pub fn tightest(hangs: [Hang]) -> Reading? {
     strain_follows_share(other, found)
   }
 
+  // So no line or pipe is worse than the one that was found, and that's one of them.
+  prove every other in of_lines(hangs) { is_no_worse(other.strain(), found.strain()) }
+  prove is_no_worse(strain.of_plan(hangs), found.strain())
+  prove of_lines(hangs).has(found) or any hang in hangs { of_whole(hang) == found }
+
   found
 }
 
