@@ -1,7 +1,9 @@
 # Notes
 
 ## Open questions
-There are none.
+- Undo was asked to bring back "the same loads and the same status". Two older rules win where they clash with that. Is that what's wanted?
+  - A plan that was signed comes back awaiting signatures, and has to be signed again (rules 5 to 7).
+  - If a head rigger has changed a pipe since, the pieces go back on it as it is now, so their loads and status may differ (rules 8 and 9).
 
 ## Rules that must always hold
 
@@ -13,7 +15,7 @@ Nobody joins uninvited, or on an invitation whose sender is no longer a head rig
 | Head rigger | Everything | Describes the pipes, invites people and gives roles, books and closes shows, signs every plan or sends it back |
 | Engineer | The pipes and every show | Signs a plan that's close to a limit, or sends any plan back |
 | House crew | The pipes and every show | Checks that a show is cleared before lifting it |
-| Touring company | The pipes, and only the shows that they're on | Enters their lights and scenery, and asks for signatures |
+| Touring company | The pipes, and only the shows that they're on | Enters their lights and scenery, undoes their last change, and asks for signatures |
 
 Anyone who can see an open show can comment on it. Only a head rigger sees email addresses. A company can't learn another show's title or dates, even from a refusal.
 
@@ -34,6 +36,10 @@ Anyone who can see an open show can comment on it. Only a head rigger sees email
 10. Two open shows never share a day, not even a changeover day.
 11. A closed show never changes, and neither does anything in a show's history.
 
+### Undo
+12. An undo brings back every piece exactly as it was, or else changes nothing and says why.
+13. An undo never takes back any change but the one that it named.
+
 ## Other rules that a user would notice
 - Weights are in kilograms, to the gram. Positions are in meters from the center line, to the millimeter, and a minus means stage right.
 - Each piece is rounded by itself. Starting from stage left, the running total of the lines' exact shares is rounded to the nearest gram, halves up, and each line takes what it adds to that.
@@ -52,7 +58,11 @@ Anyone who can see an open show can comment on it. Only a head rigger sees email
 - A change to a pipe goes in the history of each open show that uses it, with the old and new value of everything that changed, and the position and limit of each line added or removed. A line that's moved is told as one removed and one added.
 - When a piece's kind changes, the history gives both kinds, and when its width changes, both widths.
 - A plan can only be signed once its company has asked, and they can't ask while it's empty or over a limit. The two signatures can come in either order.
-- After a change of their own, the company has to ask again. After a change to a pipe, they don't.
+- After a change of their own, the company has to ask again, unless they undo it. After a change to a pipe, they don't.
+- Anyone from the company who is on an open show can undo its last change, once, until the company next asks for signatures. There's no redo, and with nothing to undo there's no button. A change is one save that hangs, pastes, edits, moves or takes down pieces. A comment isn't one, and nor is saving a piece as it was, or a change to a pipe or a booking. Changes from before there was an Undo can't be undone.
+- Undo asks first, and names the change in the history's words. It's refused if there has been another change by the time of the answer. It starts a new revision, and the history says who undid which change.
+- An undo leaves the plan a draft, sent back with its reason, or asked for, as it was before the change. It never brings back a signature.
+- Being able to undo doesn't hold a pipe in place. An undo is refused while a piece's pipe has been removed or no longer reaches it. One that puts a line or a pipe over its limit is allowed, as any change is.
 - Sending a plan back takes a reason and withdraws its signatures, even if it was cleared. The reason stays on the plan until the company asks again.
 - People can sign ahead of load-in, but not after the load-out day. Changing a booking leaves its signatures, and the clearance follows the new days at once.
 - A fully signed, open show is "Signed, not before load-in" until its load-in day starts, and "Signed, run is over" once its load-out day ends. Neither looks like a clearance. The list, the show's screen and the printout agree, and the last two give the days and the time zone beside the status.
