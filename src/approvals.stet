@@ -37,7 +37,7 @@ export mutation request(user: User, edit db: State, edit tx: Tx, seen: Seen<Revi
   }
 
   if plan.stage is :submitted { return }
-  submitted = Plan { ..plan, stage: :submitted }
+  submitted = Plan { ..plan, stage: :submitted, last_change: none }
   history.save(edit db, edit tx, visit, submitted, :request, "asked for signatures")
 }
 

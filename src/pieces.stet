@@ -10,8 +10,9 @@ import ../share/units { meters_text, position_text, weight_text }
 import ../share/words { isolated }
 import ./access
 import ./access { Visit }
+import ./account
 import ./history
-import ./plan { Stage }
+import ./plan { LastChange }
 import ./rules
 import ./state { State }
 
@@ -109,6 +110,16 @@ export mutation remove(
   redraft(edit db, edit tx, visit, hangs, "took down {describe(db.pipes, gone)}")
 }
 
+// A change that's offered for undoing. `had_asked` is whether the company had asked for signatures
+// before it.
+pub data Undoable { show_id: Text, revision: Int, description: Text, had_asked: Bool }
+
+pub fn undoable(visit: Visit) -> Undoable? {
+  if visit.refusal(:draft) is not none { return none }
+  LastChange { revision, description, stage, .. } = try visit.plan.last_change
+  Undoable { show_id: visit.id, revision, description, had_asked: stage is :submitted }
+}
+
 spec fn has_piece(hangs: [Hang], placed: Placed) -> Bool {
   opaque
   any hang in hangs {
@@ -167,11 +178,9 @@ spec fn has_gained(before: [Hang], after: [Hang], added: [Placed]) -> Bool {
   }
 }
 
-// After any change, the company has to ask for signatures again. If the plan was sent back, the
-// reason stays in front of them until they do.
 fn redraft(edit db: State, edit tx: Tx, visit: Visit, hangs: [Hang], take what: Text) {
-  stage: Stage = if visit.plan.stage is :submitted { :drafting } else { visit.plan.stage }
-  history.save(edit db, edit tx, visit, visit.plan.revised(hangs, stage), :change, what)
+  description = "{isolated(account.name_of(db, tx.user_id))} {what}"
+  history.save(edit db, edit tx, visit, visit.plan.redrafted(hangs, description), :change, what)
 }
 
 // A width of 0 is left out, unless `with_width` asks for it.

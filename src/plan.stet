@@ -14,6 +14,10 @@ pub data Signature { signer_id: Text, signer_name: Text, at: Moment, revision: I
 
 pub type Stage = drafting | sent_back(Remark) | submitted
 
+// What it takes to undo the company's last change. `revision` is the one that the change started,
+// and `description` has the history's words for it. `hangs` and `stage` are from just before it.
+pub data LastChange { revision: Int, description: Text, hangs: List<Hang>, stage: Stage }
+
 // Each Hang has its own copy of its pipe. So `hangs` is all that a signature vouches for, and a
 // closed show's record stays true when the theater changes. `revision` never repeats.
 pub data Plan {
@@ -22,6 +26,7 @@ pub data Plan {
   stage: Stage = :drafting,
   rigger: Signature? = none,
   engineer: Signature? = none,
+  last_change: LastChange? = none,  // This is none if there's nothing to undo.
 }
   where ((rigger is none and engineer is none)
       or (stage is :submitted and strain.of_plan(hangs) is not :over))
@@ -134,9 +139,17 @@ pub fn Plan.signed(self, seat: Seat, signature: Signature) -> Plan {
   }
 }
 
-// The next revision, which nobody has signed.
+// The next revision, which nobody has signed, and which has nothing to undo.
 pub fn Plan.revised(self, hangs: [Hang], stage: Stage) -> Plan {
-  Plan { revision: @revision + 1, hangs, stage }
+  Plan { revision: @revision + 1, hangs, stage, last_change: none }
+}
+
+// The next revision, after a change by the company. They have to ask for signatures again. If the
+// plan was sent back, the reason stays in front of them until they do.
+pub fn Plan.redrafted(self, hangs: [Hang], description: Str) -> Plan {
+  next = @revised(hangs, if @stage is :submitted { :drafting } else { @stage })
+  last_change = LastChange { revision: next.revision, description, hangs: @hangs, stage: @stage }
+  Plan { ..next, last_change }
 }
 
 // What the company has entered, without the pipes.
@@ -157,5 +170,5 @@ pub fn Plan.with_pipe(self, index: Size, pipe: Pipe) -> Plan {
 
   var hangs = copy @hangs
   hangs[index] = Hang { ..@hangs[index], pipe }
-  @revised(hangs, @stage)
+  Plan { ..@revised(hangs, @stage), last_change: @last_change }
 }

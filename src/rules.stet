@@ -73,6 +73,23 @@ pub fn stages_are_changed_by_right(before: State, after: State, user_id: Str, ro
   })
 }
 
+// What a plan keeps for an undo is the plan from just before its latest change. It can't be kept
+// past another change to the pieces, or past asking for signatures.
+pub fn only_the_last_change_can_be_undone(before: State, after: State) -> Bool {
+  after.plans.all_changes(before.plans, (_, old_row, new_row) => {
+    (was, now) = (plan_in(old_row), plan_in(new_row))
+    change = now.last_change else return true
+    if was.last_change == change {
+      now.pieces_by_pipe() == was.pieces_by_pipe() and now.stage == was.stage
+    } else {
+      was.revision < change.revision == now.revision
+        and change.hangs == was.hangs
+        and change.stage == was.stage
+        and now.stage is not :submitted
+    }
+  })
+}
+
 pub fn no_shows_clash(before: State, after: State) -> Bool {
   after.shows.all_changes(before.shows, (id, _, new_show) => {
     after.clash_with(id, new_show else return true) is none

@@ -11,6 +11,8 @@ import ../share/words { Name }
 import ./access
 import ./access { Action, Visit }
 import ./bookings { Booking }
+import ./pieces
+import ./pieces { Undoable }
 import ./plan { Seat }
 import ./rules
 import ./show { Standing }
@@ -104,6 +106,7 @@ pub data Overview {
   objection: Text?,
   signatures: List<SignatureLine>,
   allowed: List<Action>,
+  undoable: Undoable?,
 }
 
 export query overview(user: User, db: State, now: Now, id: Text) -> Overview {
@@ -164,5 +167,6 @@ fn overview_of(
     objection: if plan.stage is :sent_back(reason) { reason } else { none },
     signatures: Seat.all.map(seat => signature_line(user, visit, seat, today)),
     allowed: Action.all.filter(action => visit.refusal(action) is none),
+    undoable: pieces.undoable(visit),
   }
 }

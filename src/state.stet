@@ -123,6 +123,10 @@ pub State is saved_state.Stored {
     kept_stages = tx.keeps_rule("only its company asks, and only a signer sends back", by_right)
     proved require kept_stages
 
+    is_latest = rules.only_the_last_change_can_be_undone(before, after)
+    kept_undo = tx.keeps_rule("only the last change can be undone", is_latest)
+    proved require kept_undo
+
     is_kept = rules.record_is_kept(before, after)
     kept_record = tx.keeps_rule("closed shows and past events never change", is_kept)
     proved require kept_record

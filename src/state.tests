@@ -2,7 +2,7 @@
 // never do, so nothing else would notice if a rule were weakened or removed.
 import ../share/loads { hung, piece_at, uneven_pipe }
 import ./bookings { day }
-import ./plan { Seat, plan_with, signature_of }
+import ./plan { LastChange, Seat, plan_with, signature_of }
 
 fn tempest() -> Show {
   Show { title: "Tempest", company: "Players", load_in: day(8), load_out: day(10), team: ["ann"] }
@@ -29,7 +29,10 @@ fn sample_state() -> State {
 
 // Returns the name of the rule that stops this person from making this edit, or "" if none does.
 fn broken_by(user_id: Str, role: Role, make_edit: fn(edit State)) -> Text {
-  before = sample_state()
+  broken_after(sample_state(), user_id, role, make_edit)
+}
+
+fn broken_after(before: State, user_id: Str, role: Role, make_edit: fn(edit State)) -> Text {
   now = time.parse("2027-03-01T09:00:00Z") else panic("it's a valid time")
   var after = copy before, tx = saved_state.fake_tx(user_id, now, role.rank())
   make_edit(edit after)
@@ -84,6 +87,30 @@ test "only its company asks, and only a signer sends back" (role: Role) {
   user_id = each("ann", "bo")
   asking = broken_by(user_id, role, db => db.save_plan("next", Plan { stage: :submitted }))
   expect (asking == "") == (user_id == "ann" and role is :touring)
+}
+
+test "what's kept for an undo is the plan from just before the change" {
+  changed = plan_with(90).redrafted(plan_with(10).hangs, "Ann lightened it")
+  expect broken_by_plan("ann", :touring, changed) == ""
+
+  kept = changed.last_change else panic("it has just been changed")
+  for wrong in [
+    Plan { ..changed, last_change: LastChange { ..kept, hangs: [] } },
+    Plan { ..changed, last_change: LastChange { ..kept, stage: :drafting } },
+    Plan { ..changed, last_change: LastChange { ..kept, revision: 1 } },
+    Plan { ..changed, stage: :submitted },
+  ] {
+    expect broken_by_plan("ann", :touring, wrong).contains("last change")
+  }
+}
+
+test "an undo isn't kept past another change, or past asking for signatures" {
+  changed = plan_with(90).redrafted(plan_with(10).hangs, "Ann lightened it")
+  var before = sample_state()
+  before.save_plan("tempest", changed)
+  wrong = each(Plan { ..changed, revision: 3, hangs: [] }, Plan { ..changed, stage: :submitted })
+  expect broken_after(before, "ann", :touring, db => db.save_plan("tempest", wrong))
+    .contains("last change")
 }
 
 test "closed shows and past events never change" {
