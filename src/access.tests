@@ -11,6 +11,7 @@ import ./main { play }
 import ./people { id_of, invited }
 import ./pieces { Theater }
 import ./pipes { PipeDetails, listed_pipe }
+import ./undo { undo }
 
 // This finds each export by itself, and fails if one lets a user see or change what's another's.
 test "each route keeps users apart" with scenarios {
@@ -84,6 +85,8 @@ test "one company can't tell what another's show is called, or when it is" with 
 // another show.
 fn work_and_pry(theater: Theater, guess: Booking) {
   theater.hang("Lamp", 5, 0)
+  theater.change(theater.entry("Lamp", 7, 0))
+  undo(theater)
   theater.change(theater.entry("Lamp", 6, 0))
   ask(theater)
   theater.ann.send(Server.pieces.remove(theater.show_id, Seen.of([theater.placed("Lamp")])))
@@ -151,6 +154,8 @@ fn take_every_step(theater: Theater, name: Str) {
   _ = theater.rigger.send(Server.bookings.update(id, Edit.of(booking, booking)))
   theater.hang("Spare {name}", 1, 0)
   theater.ann.send(Server.pieces.remove(id, Seen.of([theater.placed("Spare {name}")])))
+  theater.hang("Slip {name}", 2, 0)
+  undo(theater)
   theater.hang(name, 10, -4)
   theater.change(theater.entry(name, 90, -4))
   ask(theater)

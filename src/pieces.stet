@@ -4,6 +4,7 @@ import server/backend { Tx, User }
 import server/store
 import ../share/arranging
 import ../share/arranging { Entry, Placed, has_each_pipe_once, max_pieces, times_hung }
+import ../share/loads
 import ../share/loads { Hang, Kind, Piece }
 import ../share/pipe { Pipe }
 import ../share/units { meters_text, position_text, weight_text }
@@ -116,8 +117,45 @@ pub data Undoable { show_id: Text, revision: Int, description: Text, had_asked: 
 
 pub fn undoable(visit: Visit) -> Undoable? {
   if visit.refusal(:draft) is not none { return none }
-  LastChange { revision, description, stage, .. } = try visit.plan.last_change
-  Undoable { show_id: visit.id, revision, description, had_asked: stage is :submitted }
+  offer_of(visit.id, try visit.plan.last_change)
+}
+
+fn offer_of(show_id: Str, change: LastChange) -> Undoable {
+  LastChange { revision, description, stage, .. } = change
+  Undoable { show_id, revision, description, had_asked: stage is :submitted }
+}
+
+// This starts a new revision, so it brings back no signature, and no screen from before the change.
+export mutation undo(user: User, edit db: State, edit tx: Tx, seen: Seen<Undoable>) {
+  visit = access.visit(db, user, seen.value.show_id, :draft)
+  change = visit.plan.last_change else fail calls.invalid(nothing_to_undo)
+  seen.check_unchanged(offer_of(visit.id, change), message: changed_again)
+  restored = visit.plan.revised(on_current_pipes(change.hangs, db.pipes), change.stage)
+  what = "undid revision {change.revision}, in which {change.description}"
+  history.save(edit db, edit tx, visit, restored, :change, what)
+}
+
+const nothing_to_undo =
+  "Nothing was undone. Only the last change can be, once, and only until you ask for signatures."
+
+const changed_again = "Nothing was undone, since there has been another change. Look it over first."
+
+// A head rigger may have changed the pipes since these pieces hung on them.
+fn on_current_pipes(earlier: [Hang], pipes: store.Table<Text, Pipe>) -> List<Hang> {
+  var hangs = List<Hang>()
+  for hang in earlier {
+    pipe = pipes.get(hang.pipe_id)
+      else fail calls.invalid("Nothing was undone, since the pipe {hang.pipe.name} has been removed.")
+    if not loads.reaches_all(pipe, hang.pieces) {
+      fail calls.invalid(
+        "Nothing was undone, since a pipe's lines have moved. {arranging.out_of_reach(pipe)}"
+      )
+    }
+
+    hangs.push(Hang { ..hang, pipe })
+  }
+
+  hangs
 }
 
 spec fn has_piece(hangs: [Hang], placed: Placed) -> Bool {

@@ -11,6 +11,7 @@ import ./approvals
 import ./approvals { Revision }
 import ./history
 import ./pieces
+import ./pieces { Undoable }
 import ./pipes
 import ./roles { Role }
 import ./show { Show }
@@ -129,6 +130,12 @@ pub fn taking_down_hides_bookings(
   claim result
 
   trial.hides_booking((db, tx) => pieces.remove(trial.user, edit db, edit tx, show_id, seen))
+}
+
+pub fn undoing_hides_bookings(trial: Trial, seen: Seen<Undoable>) -> ProofOnly<Bool> fails nothing {
+  claim result
+
+  trial.hides_booking((db, tx) => pieces.undo(trial.user, edit db, edit tx, seen))
 }
 
 pub fn asking_hides_bookings(trial: Trial, seen: Seen<Revision>) -> ProofOnly<Bool> fails nothing {
