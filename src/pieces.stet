@@ -144,8 +144,9 @@ const changed_again = "Nothing was undone, since there has been another change. 
 fn on_current_pipes(earlier: [Hang], pipes: store.Table<Text, Pipe>) -> List<Hang> {
   var hangs = List<Hang>()
   for hang in earlier {
-    pipe = pipes.get(hang.pipe_id)
-      else fail calls.invalid("Nothing was undone, since the pipe {hang.pipe.name} has been removed.")
+    pipe = pipes.get(hang.pipe_id) else fail calls.invalid(
+      "Nothing was undone, since the pipe {hang.pipe.name} has been removed."
+    )
     if not loads.reaches_all(pipe, hang.pieces) {
       fail calls.invalid(
         "Nothing was undone, since a pipe's lines have moved. {arranging.out_of_reach(pipe)}"

@@ -1,6 +1,7 @@
 // A company undoes its last change.
 import calls { Edit, Seen }
-import server/scenarios { TestClient, anonymous, kill, start }
+import test_tabs { BrowserTab, css }
+import server/scenarios { TestClient, anonymous, kill, start, wait }
 import ../share/arranging
 import ../share/arranging { Entry }
 import ../share/pipe { Line }
@@ -15,9 +16,9 @@ import ./pieces { Theater, Undoable }
 import ./pipes { add_pipe, change_line, changing_limit, listed_pipe }
 import ./roles { Role }
 import ./wide_pieces { cloth, cyc_theater }
-import ./shows
+import ./shows { open_show }
 
-with scenarios
+with scenarios, test_tabs
 
 fn spot(theater: Theater, weight: Weight = 20, position: Position = 3.75) -> Entry {
   theater.entry("Spot", weight, position)
@@ -276,5 +277,151 @@ test "if one piece's pipe has been removed, none comes back" {
     expect undo(theater) fails e
       and e.message == "Nothing was undone, since the pipe Truss has been removed."
     expect theater.overview() == overview and story(theater) == events
+  })
+}
+
+// ## Through the page
+
+fn gauges(tab: BrowserTab) -> Text { tab.texts(css(".gauge b")).join(", ") }
+
+const first_gauges = "22.5 kg, 45 kg, 45 kg, 65 kg, 22.5 kg"
+
+fn has_undo(tab: BrowserTab) -> Bool { tab.is_visible(test_tabs.role(:button, "Undo")) }
+
+fn press_undo(tab: BrowserTab) {
+  tab.click("Undo")
+  tab.click("Undo it")
+}
+
+test "a list that was pasted twice is undone after a yes, though the reply is lost" {
+  play(() => {
+    theater = cyc_theater()
+    tab = open_show(theater.ann, theater)
+    expect not has_undo(tab)
+    for _ in 0..2 {
+      tab.click("Paste a list")
+      tab.type(
+        "Rows",
+        "Name,Kind,Weight (kg),Pipe,Position (m),Width (m)\n"
+          + "Cloth,drape,180,Cyc,0,15\nSpot,light,20,Cyc,3.75,",
+      )
+      tab.click("Hang them all")
+    }
+
+    tab.reload()
+    tab.click("Undo")
+    expect tab.is_visible("ann hung 2 pieces (200 kg in all). There's no redo.")
+    tab.click("Cancel")
+    expect gauges(tab) == "45 kg, 90 kg, 90 kg, 130 kg, 45 kg" and theater.overview().revision == 3
+
+    tab.click("Undo")
+    tab.set_network(:lost_reply(1))
+    tab.click("Undo it")
+    wait(45s)
+    expect gauges(tab) == first_gauges and tab.count(css(".piece")) == 2
+    expect not has_undo(tab) and not tab.screen().contains("Nothing was undone")
+    tab.click("History")
+    expect tab.texts(css(".history p"))[..3] == [
+      "ann undid revision 3, in which ann hung 2 pieces (200 kg in all)",
+      "ann hung 2 pieces (200 kg in all)",
+      "ann hung 2 pieces (200 kg in all)",
+    ]
+  })
+}
+
+test "a yes is refused if there has been another change since the question, and the next isn't" {
+  play(() => {
+    theater = pasted()
+    as_bo = Theater { ..theater, ann: colleague(theater) }
+    tab = open_show(theater.ann, theater)
+    tab.click("Undo")
+    as_bo.change(spot(theater, weight: 25))
+    wait(each(0s, 10s))
+    expect tab.has_text(css("dialog"), "hung 2 pieces (200 kg in all)")
+    tab.click("Undo it")
+    expect tab.screen().contains("Nothing was undone, since there has been another change.")
+    expect gauges(tab) == "22.5 kg, 45 kg, 45 kg, 70 kg, 22.5 kg"
+
+    tab.click("Undo")
+    expect tab.has_text(css("dialog"), "bo changed Spot (20 kg, Cyc, 3.75 m SL) to Spot (25 kg")
+    tab.click("Undo it")
+    expect gauges(tab) == first_gauges
+  })
+}
+
+test "the question is withdrawn, with a notice, if a colleague undoes the change or asks" {
+  play(() => {
+    theater = pasted()
+    as_bo = Theater { ..theater, ann: colleague(theater) }
+    tab = open_show(theater.ann, theater)
+    tab.click("Undo")
+    if each(false, true) { undo(as_bo) } else { ask(as_bo) }
+    wait(10s)
+    expect tab.count(css("dialog")) == 0 and not has_undo(tab)
+    expect tab.screen().contains("This page changed before you could answer")
+  })
+}
+
+test "asking takes the button away, and after an undo the rigger can sign at once" {
+  play(() => {
+    theater = pasted()
+    tab = open_show(theater.ann, theater)
+    tab.click("Ask for signatures")
+    expect not has_undo(tab)
+
+    take_down(theater, "Spot")
+    wait(10s)
+    expect tab.texts(css(".verdict h2")) == ["Draft"]
+    tab.click("Undo")
+    expect tab.has_text(css("dialog"), "You needn't ask for signatures again")
+    tab.click("Undo it")
+    expect tab.texts(css(".verdict h2")) == ["Awaiting signatures"] and gauges(tab) == first_gauges
+
+    office = open_show(theater.rigger, theater)
+    office.click("Sign as head rigger")
+    office.click("Sign it")
+    expect office.texts(css(".verdict h2")) == ["Cleared to lift"]
+  })
+}
+
+test "the house sees no Undo button" {
+  play(() => {
+    (theater, (cy, _)) = (pasted(), invited("cy", each(Role.crew, Role.engineer, Role.rigger)))
+    tab = open_show(cy, theater)
+    expect gauges(tab) == first_gauges and not has_undo(tab)
+  })
+}
+
+test "a move is undone on a phone, and the company can then ask" {
+  play(() => {
+    theater = pasted()
+    tab = open_show(theater.ann, theater)
+    tab.resize(320, 640)
+    tab.press_in("Spot, 20 kg at 3.75 m SL", "left")
+    tab.click("Move it here")
+    expect not tab.overflows_horizontally(css("html, .tools"))
+    press_undo(tab)
+    expect gauges(tab) == first_gauges and tab.count(css(".unsaved")) == 0
+    tab.click("Ask for signatures")
+    expect theater.overview().status == :waiting
+  })
+}
+
+test "a piece that comes back doesn't open the form that it was taken down from" {
+  play(() => {
+    theater = pasted()
+    tab = open_show(theater.ann, theater)
+    tab.click("Spot, 20 kg at 3.75 m SL")
+    tab.click("Edit Spot")
+    if each(false, true) {
+      take_down(theater, "Spot")
+      wait(10s)
+    } else {
+      tab.click("Take down")
+      tab.click("Take it down")
+    }
+
+    press_undo(tab)
+    expect gauges(tab) == first_gauges and tab.count(css("dialog")) == 0
   })
 }

@@ -3,6 +3,7 @@ import icons { Icon }
 import locale
 import widgets/tabs
 import ../../share/arranging
+import ../../share/arranging { Placed }
 import ../../share/loads
 import ../../share/readings
 import ../../share/units { weight_text }
@@ -20,6 +21,7 @@ import ./plan_tables { LineTable, PieceTable }
 import ./scale { Scale }
 import ./sign_off { SignOff }
 import ./status { dates_text }
+import ./undo_button { UndoButton }
 
 table Tab | title: Str {
   loads   | "Loads"
@@ -37,6 +39,18 @@ view ShowScreen(id: Text, edit tab: Tab = :loads) at "/shows/{id}" in Shell {
   live rig = await Server.pipes.list()
   live booking = @show.booking
   var open: Form? = none
+  live edited: Placed? = if @open is some(:piece(piece_id)) {
+    arranging.all_placed(@show.hangs).first_where(it => it.id == piece_id)
+  } else {
+    none
+  }
+
+  // An undo can bring back a piece that was taken down, and its form mustn't then open by itself.
+  task forget_piece {
+    run while @open is some(:piece(_)) and @edited is none
+
+    @open = none
+  }
 
   task catch_up {
     run while connection.is_lost
@@ -63,6 +77,7 @@ view ShowScreen(id: Text, edit tab: Tab = :loads) at "/shows/{id}" in Shell {
         <Icon name={icons.printer}/>"Print"
       </button>
       if @show.allowed.has(:manage) { <BookingMenu show_id={id} booking={@booking}/> }
+      if @show.undoable is some(change) { <UndoButton change={change}/> }
       if @show.allowed.has(:draft) {
         <button on.click={@open = :pasted_list}>
           <Icon name={icons.clipboard_paste}/>"Paste a list"
@@ -106,8 +121,8 @@ view ShowScreen(id: Text, edit tab: Tab = :loads) at "/shows/{id}" in Shell {
     none => {}
     some(:new_piece) => <NewPieceDialog show={@show} rig={@rig} on.close={@open = none}/>
     some(:pasted_list) => <PasteDialog show={@show} rig={@rig} on.close={@open = none}/>
-    some(:piece(piece_id)) => {
-      if arranging.all_placed(@show.hangs).first_where(it => it.id == piece_id) is some(placed) {
+    some(:piece(_)) => {
+      if @edited is some(placed) {
         <PieceEditor show={@show} rig={@rig} placed={placed} on.close={@open = none}/>
       }
     }
