@@ -3,10 +3,10 @@ import calls { Edit, Seen }
 import test_tabs { BrowserTab, css }
 import server/scenarios { TestClient, anonymous, kill, start, wait }
 import ../share/arranging
-import ../share/arranging { Entry }
+import ../share/arranging { Entry, Placed }
 import ../share/pipe { Line }
-import ../share/units { Position, Weight }
-import ./approvals { ask, on_screen, sign_as }
+import ../share/units { Limit, Position, Weight }
+import ./approvals { ask, on_screen, race, sign_as }
 import ./bookings { Booking, book, rebook }
 import ./history { story }
 import ./main { play }
@@ -16,7 +16,7 @@ import ./pieces { Theater, Undoable }
 import ./pipes { add_pipe, change_line, changing_limit, listed_pipe }
 import ./roles { Role }
 import ./wide_pieces { cloth, cyc_theater }
-import ./shows { open_show }
+import ./shows { Overview, open_show }
 
 with scenarios, test_tabs
 
@@ -277,6 +277,81 @@ test "if one piece's pipe has been removed, none comes back" {
     expect undo(theater) fails e
       and e.message == "Nothing was undone, since the pipe Truss has been removed."
     expect theater.overview() == overview and story(theater) == events
+  })
+}
+
+// ## Several people at once
+
+test "an undo that races a colleague's change never takes that back" {
+  set_time_limit(2m)
+  play(() => {
+    theater = pasted()
+    hanging = Server.pieces.add(theater.show_id, [theater.entry("Moon", 10, 0)])
+    (mine, theirs) = (theater.ann.new_call(undoing(theater)), colleague(theater).new_call(hanging))
+    (undone, hung) = race(mine, theirs, each(-50ms, 0s, 50ms))
+    names = arranging.all_placed(theater.overview().hangs).map(it => it.entry.name).join(", ")
+    expect hung.status() == 200
+    expect (undone.status(), names) is (200, "Moon") | (400, "Cloth, Spot, Moon")
+  })
+}
+
+test "of two people who undo at once, only one does" {
+  set_time_limit(2m)
+  play(() => {
+    theater = pasted()
+    paste(theater)
+    (ann, bo) = (theater.ann, colleague(theater))
+    (first, second) = race(ann.new_call(undoing(theater)), bo.new_call(undoing(theater)), 0s)
+    expect [first.status(), second.status()].sorted() == [200, 400]
+    expect loads_in(theater) == first_loads and theater.overview().revision == 4
+  })
+}
+
+// ## A plain model
+
+type Step = hang(Bool) | move | take_down | ask | sign | send_back | set_limit(u8) | undo
+
+// What an undo has to bring back.
+data Snapshot { pieces: List<Placed>, is_submitted: Bool, objection: Text? }
+
+fn snapshot(theater: Theater) -> Snapshot {
+  Overview { hangs, is_submitted, objection, .. } = theater.overview()
+  Snapshot { pieces: arranging.all_placed(hangs), is_submitted, objection }
+}
+
+test "in any run of steps, an undo goes back to just before the company's last change" (
+  steps: List<Step>,
+) {
+  set_time_limit(3m)
+  play(() => {
+    theater = cyc_theater()
+    Theater { rigger, ann, pipe_id, show_id } = theater
+    truss = add_pipe(rigger, "Truss", depth: 9)
+    var earlier: Snapshot? = none
+    for step in steps + [Step.undo] {
+      was = snapshot(theater)
+      match step {
+        :hang(on_truss) =>
+          Theater { ..theater, pipe_id: if on_truss { truss } else { pipe_id } }.hang("Lamp", 30, 0)
+        :move => if was.pieces.first() is some(piece) {
+          moving = Edit.of(piece.entry, Entry { ..piece.entry, pipe_id, position: 1 })
+          _ = ann.send(Server.pieces.update(show_id, piece.id, moving))
+        }
+        :take_down => if not was.pieces.is_empty() { take_down(theater, "Lamp") }
+        :ask => if not (ask(theater) fails _) { earlier = none }
+        :sign => _ = rigger.post_call(Server.approvals.sign(on_screen(theater)))
+        :send_back => _ = rigger.post_call(Server.approvals.send_back(show_id, "Weigh it."))
+        :set_limit(limit) => _ = rigger.send(changing_limit(rigger, pipe_id, Limit(limit)))
+        :undo => if earlier.take() is some(expected) {
+          undo(theater)
+          expect snapshot(theater) == expected
+          expect theater.overview().signatures.all(line => line.signed is none)
+        }
+      }
+
+      if step is not :undo and snapshot(theater).pieces != was.pieces { earlier = was }
+      expect (offer(theater) is none) == (earlier is none)
+    }
   })
 }
 

@@ -1,6 +1,7 @@
 #!/usr/bin/env python3
 """Takes the largest plan through the built server: 1,000 pieces with the longest names, on pipes
-that have the most lines. It then checks that both signatures are still there after a crash."""
+that have the most lines. It undoes taking them down, and checks that both signatures are still there
+after a crash."""
 import json
 import os
 import re
@@ -70,7 +71,19 @@ def clear_largest_plan():
         entry.update(position=11.5, width=23)
     company("pieces/add", show_id=show_id, entries=entries)
 
-    seen = dict(show_id=show_id, number=2)
+    # Taking down one piece makes the largest row, which has the plan both before and after.
+    hangs = company("shows/overview", id=show_id)["hangs"]
+    placed = [
+        dict(id=piece["id"], entry={key: piece[key] for key in piece if key != "id"} | dict(pipe_id=hang["pipe_id"]))
+        for hang in hangs
+        for piece in hang["pieces"]
+    ]
+    for gone in (placed, placed[:1]):
+        company("pieces/remove", show_id=show_id, seen=gone)
+        company("pieces/undo", seen=company("shows/overview", id=show_id)["undoable"])
+        assert company("shows/overview", id=show_id)["hangs"] == hangs
+
+    seen = dict(show_id=show_id, number=6)
     company("approvals/request", seen=seen)
     rigger("approvals/sign", seen=seen)
     engineer("approvals/sign", seen=seen)
