@@ -130,7 +130,7 @@ export mutation undo(user: User, edit db: State, edit tx: Tx, seen: Seen<Undoabl
   visit = access.visit(db, user, seen.value.show_id, :draft)
   change = visit.plan.last_change else fail calls.invalid(nothing_to_undo)
   seen.check_unchanged(offer_of(visit.id, change), message: changed_again)
-  restored = visit.plan.revised(on_current_pipes(change.hangs, db.pipes), change.stage)
+  restored = visit.plan.revised(on_current_pipes(change.hangs.value, db.pipes), change.stage)
   what = "undid revision {change.revision}, in which {change.description}"
   history.save(edit db, edit tx, visit, restored, :change, what)
 }

@@ -16,7 +16,8 @@ pub type Stage = drafting | sent_back(Remark) | submitted
 
 // What it takes to undo the company's last change. `revision` is the one that the change started,
 // and `description` has the history's words for it. `hangs` and `stage` are from just before it.
-pub data LastChange { revision: Int, description: Text, hangs: List<Hang>, stage: Stage }
+// Every query copies a Plan, and `Frozen` keeps that from copying these pieces too.
+pub data LastChange { revision: Int, description: Text, hangs: Frozen<List<Hang>>, stage: Stage }
 
 // Each Hang has its own copy of its pipe. So `hangs` is all that a signature vouches for, and a
 // closed show's record stays true when the theater changes. `revision` never repeats.
@@ -148,7 +149,13 @@ pub fn Plan.revised(self, hangs: [Hang], stage: Stage) -> Plan {
 // plan was sent back, the reason stays in front of them until they do.
 pub fn Plan.redrafted(self, hangs: [Hang], description: Str) -> Plan {
   next = @revised(hangs, if @stage is :submitted { :drafting } else { @stage })
-  last_change = LastChange { revision: next.revision, description, hangs: @hangs, stage: @stage }
+  last_change = LastChange {
+    revision: next.revision,
+    description,
+    hangs: Frozen.of(@hangs),
+    stage: @stage,
+  }
+
   Plan { ..next, last_change }
 }
 

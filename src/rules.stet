@@ -83,7 +83,7 @@ pub fn only_the_last_change_can_be_undone(before: State, after: State) -> Bool {
       now.pieces_by_pipe() == was.pieces_by_pipe() and now.stage == was.stage
     } else {
       was.revision < change.revision == now.revision
-        and change.hangs == was.hangs
+        and change.hangs.value == was.hangs
         and change.stage == was.stage
         and now.stage is not :submitted
     }

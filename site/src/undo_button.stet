@@ -24,5 +24,10 @@ fn agrees_to_undo(change: Undoable) -> Bool {
   }
 
   detail = "{change.description}. There's no redo.{asking}"
-  await dialog.confirm("Undo the last change?", detail: detail, accept: "Undo it", is_destructive: true)
+  await dialog.confirm(
+    "Undo the last change?",
+    detail: detail,
+    accept: "Undo it",
+    is_destructive: true,
+  )
 }
