@@ -13,7 +13,8 @@ import ./access
 import ./access { Visit }
 import ./account
 import ./history
-import ./plan { LastChange }
+import ./plan { LastChange, Plan, Stage }
+import ./roles
 import ./rules
 import ./state { State }
 
@@ -31,6 +32,15 @@ spec fn is_rearranged(was: State, now: State, show_id: Str, gone: [Text], hung: 
   }
 }
 
+// Whether a show's plan has a change to undo, and that's the one between these two States.
+spec fn can_go_back(was: State, now: State, show_id: Str) -> Bool {
+  (before, after) = (rules.saved_plan(was, show_id), rules.saved_plan(now, show_id))
+  after.last_change is some(change)
+    and change.revision == after.revision
+    and identical(change.hangs.value, before.hangs)
+    and change.had_asked == (before.stage is :submitted)
+}
+
 // This doesn't call `as_piece`, or a slip there would be in the claims too.
 spec fn describes(placed: Placed, pipe_id: Str, piece: Piece) -> Bool {
   Piece { id, name, kind, weight, position, width } = piece
@@ -44,6 +54,8 @@ export mutation add(user: User, edit db: State, edit tx: Tx, show_id: Text, entr
       identical(hung.map(it => it.entry), entries) and is_rearranged(old db, db, show_id, [], hung)
     }
   }
+
+  claim if succeeds { can_go_back(old db, db, show_id) }
 
   visit = access.visit(db, user, show_id, :draft)
   if entries.is_empty() { fail calls.invalid("There's nothing to hang.") }
@@ -77,6 +89,8 @@ export mutation update(
         and has_piece(rules.saved_plan(db, show_id).hangs, Placed { id, entry: result }))
   }
 
+  claim if succeeds { identical(db, old db) or can_go_back(old db, db, show_id) }
+
   visit = access.visit(db, user, show_id, :draft)
   was = find(visit, id).entry
   now = change.over(was)
@@ -102,6 +116,8 @@ export mutation remove(
     is_rearranged(old db, db, show_id, seen.value.map(it => it.id), [])
   }
 
+  claim if succeeds { can_go_back(old db, db, show_id) }
+
   visit = access.visit(db, user, show_id, :draft)
   if seen.value.is_empty() { fail calls.invalid("Choose what to take down.") }
   seen.check_unchanged(seen.value.map(placed => find(visit, placed.id)))
@@ -121,16 +137,72 @@ pub fn undoable(visit: Visit) -> Undoable? {
 }
 
 fn offer_of(show_id: Str, change: LastChange) -> Undoable {
-  LastChange { revision, description, stage, .. } = change
-  Undoable { show_id, revision, description, had_asked: stage is :submitted }
+  LastChange { revision, description, had_asked, .. } = change
+  Undoable { show_id, revision, description, had_asked }
+}
+
+spec fn names(offer: Undoable, last_change: LastChange?) -> Bool {
+  last_change is some(change)
+    and offer.revision == change.revision
+    and offer.description == change.description
+    and offer.had_asked == change.had_asked
+}
+
+// Whether a plan has gone back to before its last change, in a later revision with nothing to undo.
+spec fn is_undone(was: Plan, now: Plan) -> Bool {
+  was.last_change is some(change)
+    and has_same_pieces(now.hangs, change.hangs.value)
+    and (if change.had_asked { now.stage is :submitted } else { now.stage == was.stage })
+    and now.revision > was.revision
+    and not now.is_signed()
+    and now.last_change is none
+}
+
+spec fn has_same_pieces(hangs: [Hang], others: [Hang]) -> Bool {
+  hangs.size == others.size and every i in 0..hangs.size {
+    hangs[i].pipe_id == others[i].pipe_id and identical(hangs[i].pieces, others[i].pieces)
+  }
+}
+
+spec fn can_hang(hangs: [Hang], pipes: store.Table<Text, Pipe>) -> Bool {
+  every hang in hangs {
+    pipes.row(hang.pipe_id) is some(pipe) and loads.reaches_all(pipe, hang.pieces)
+  }
+}
+
+spec fn may_draft(db: State, user: User, show_id: Str) -> Bool {
+  roles.with_rank(user.role) is :touring
+    and db.plans.row(show_id)?.owner == show_id
+    and db.shows.row(show_id) is some(show)
+    and show.team.has(user.id)
+    and not show.is_closed
 }
 
 // This starts a new revision, so it brings back no signature, and no screen from before the change.
 export mutation undo(user: User, edit db: State, edit tx: Tx, seen: Seen<Undoable>) {
+  spec show_id = seen.value.show_id
+  spec was = rules.saved_plan(old db, show_id)
+
+  // It only takes back the change that it names, and a refusal changes nothing.
+  claim if not names(seen.value, was.last_change) { fails }
+  claim if fails { identical(db, old db) }
+  claim if succeeds { is_undone(was, rules.saved_plan(db, show_id)) }
+
+  // No other plan changes, and no pipe goes back to how it was.
+  claim db.plans.differs_only_at((old db).plans, show_id) and identical(db.pipes, (old db).pipes)
+
+  // Anyone from the company can undo, so long as the pieces still have somewhere to hang.
+  claim if may_draft(old db, user, show_id) and names(seen.value, was.last_change) {
+    was.last_change is some(change) and succeeds == can_hang(change.hangs.value, (old db).pipes)
+  }
+
+  claim if succeeds { may_draft(old db, user, show_id) }
+
   visit = access.visit(db, user, seen.value.show_id, :draft)
   change = visit.plan.last_change else fail calls.invalid(nothing_to_undo)
   seen.check_unchanged(offer_of(visit.id, change), message: changed_again)
-  restored = visit.plan.revised(on_current_pipes(change.hangs.value, db.pipes), change.stage)
+  stage: Stage = if change.had_asked { :submitted } else { visit.plan.stage }
+  restored = visit.plan.revised(on_current_pipes(change.hangs.value, db.pipes), stage)
   what = "undid revision {change.revision}, in which {change.description}"
   history.save(edit db, edit tx, visit, restored, :change, what)
 }
@@ -142,6 +214,13 @@ const changed_again = "Nothing was undone, since there has been another change. 
 
 // A head rigger may have changed the pipes since these pieces hung on them.
 fn on_current_pipes(earlier: [Hang], pipes: store.Table<Text, Pipe>) -> List<Hang> {
+  claim succeeds == can_hang(earlier, pipes)
+  claim if succeeds {
+    has_same_pieces(result, earlier) and rules.are_current(result, pipes)
+  }
+
+  claim if succeeds and has_each_pipe_once(earlier) { has_each_pipe_once(result) }
+
   var hangs = List<Hang>()
   for hang in earlier {
     pipe = pipes.get(hang.pipe_id) else fail calls.invalid(

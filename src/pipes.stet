@@ -10,6 +10,7 @@ import ../share/words { Name, isolated }
 import ./access
 import ./access { Visit }
 import ./history
+import ./plan { Plan }
 import ./rules
 import ./state { State }
 
@@ -86,6 +87,16 @@ spec fn is_valid_but_for(db: State, show_id: Str, pipe_id: Str) -> Bool {
     })
 }
 
+// Whether a plan is as it was, or else has only had its pipes changed, in an unsigned revision.
+spec fn is_only_rehung(was: Plan, now: Plan) -> Bool {
+  identical(now, was)
+    or (now.revision > was.revision
+      and not now.is_signed()
+      and now.pieces_by_pipe() == was.pieces_by_pipe()
+      and identical(now.stage, was.stage)
+      and identical(now.last_change, was.last_change))
+}
+
 // Call this once the theater has the new pipe.
 fn rehang_open_shows(edit db: State, edit tx: Tx, rigger: User, pipe_id: Str, pipe: Pipe) {
   spec was_valid = (old db).pipes.row(pipe_id) == pipe
@@ -96,6 +107,10 @@ fn rehang_open_shows(edit db: State, edit tx: Tx, rigger: User, pipe_id: Str, pi
   for done, show_id in show_ids {
     invariant identical(db.pipes, old db.pipes) and identical(db.shows, old db.shows)
     invariant every id: Text { db.plans.row(id) is none or show_ids.has(id) }
+    invariant every id: Text {
+      is_only_rehung(rules.saved_plan(old db, id), rules.saved_plan(db, id))
+    }
+
     invariant if was_valid {
       every id: Text { is_valid_but_for(db, id, pipe_id) }
     }

@@ -15,9 +15,27 @@ pub data Signature { signer_id: Text, signer_name: Text, at: Moment, revision: I
 pub type Stage = drafting | sent_back(Remark) | submitted
 
 // What it takes to undo the company's last change. `revision` is the one that the change started,
-// and `description` has the history's words for it. `hangs` and `stage` are from just before it.
-// Every query copies a Plan, and `Frozen` keeps that from copying these pieces too.
-pub data LastChange { revision: Int, description: Text, hangs: Frozen<List<Hang>>, stage: Stage }
+// and `description` has the history's words for it. `hangs` is from just before it, and
+// `had_asked` is whether the company had asked for signatures then. Every query copies a Plan, and
+// `Frozen` keeps that from copying these pieces too.
+pub data LastChange { revision: Int, description: Text, hangs: Frozen<List<Hang>>, had_asked: Bool }
+  where not repeats_a_pipe(hangs.value)
+
+pub fn repeats_a_pipe(hangs: [Hang]) -> Bool {
+  claim result == not has_each_pipe_once(hangs)
+
+  var seen = Set<Text>()
+  for at, hang in hangs {
+    invariant every id: Text {
+      seen.has(id) == any i in 0..at { hangs[i].pipe_id == id }
+    }
+
+    if seen.has(hang.pipe_id) { return true }
+    seen.add(hang.pipe_id)
+  }
+
+  false
+}
 
 // Each Hang has its own copy of its pipe. So `hangs` is all that a signature vouches for, and a
 // closed show's record stays true when the theater changes. `revision` never repeats.
@@ -148,12 +166,13 @@ pub fn Plan.revised(self, hangs: [Hang], stage: Stage) -> Plan {
 // The next revision, after a change by the company. They have to ask for signatures again. If the
 // plan was sent back, the reason stays in front of them until they do.
 pub fn Plan.redrafted(self, hangs: [Hang], description: Str) -> Plan {
-  next = @revised(hangs, if @stage is :submitted { :drafting } else { @stage })
+  had_asked = @stage is :submitted
+  next = @revised(hangs, if had_asked { :drafting } else { @stage })
   last_change = LastChange {
     revision: next.revision,
     description,
     hangs: Frozen.of(@hangs),
-    stage: @stage,
+    had_asked,
   }
 
   Plan { ..next, last_change }
@@ -169,6 +188,7 @@ pub fn Plan.with_pipe(self, index: Size, pipe: Pipe) -> Plan {
   require index < @hangs.size and loads.reaches_all(pipe, @hangs[index].pieces)
   claim result.revision > @revision and not result.is_signed()
   claim result.pieces_by_pipe() == @pieces_by_pipe() and identical(result.stage, @stage)
+  claim identical(result.last_change, @last_change)
   claim if has_each_pipe_once(@hangs) { has_each_pipe_once(result.hangs) }
   claim result.hangs.size == @hangs.size and every i in 0..@hangs.size {
     result.hangs[i].pipe_id == @hangs[i].pipe_id

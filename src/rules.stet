@@ -5,7 +5,7 @@ import server/store
 import ../share/arranging { has_each_pipe_once }
 import ../share/loads { Hang }
 import ../share/pipe { Pipe }
-import ./plan { Plan, Seat }
+import ./plan { Plan, Seat, repeats_a_pipe }
 import ./roles { Role }
 import ./state { State }
 
@@ -79,14 +79,14 @@ pub fn only_the_last_change_can_be_undone(before: State, after: State) -> Bool {
   after.plans.all_changes(before.plans, (_, old_row, new_row) => {
     (was, now) = (plan_in(old_row), plan_in(new_row))
     change = now.last_change else return true
-    if was.last_change == change {
-      now.pieces_by_pipe() == was.pieces_by_pipe() and now.stage == was.stage
-    } else {
-      was.revision < change.revision == now.revision
-        and change.hangs.value == was.hangs
-        and change.stage == was.stage
-        and now.stage is not :submitted
-    }
+    is_new = was.revision < change.revision <= now.revision
+      and change.hangs.value == was.hangs
+      and change.had_asked == (was.stage is :submitted)
+      and (if change.had_asked { now.stage is :drafting } else { now.stage == was.stage })
+    is_new
+      or (was.last_change == change
+        and now.pieces_by_pipe() == was.pieces_by_pipe()
+        and now.stage == was.stage)
   })
 }
 
@@ -185,22 +185,6 @@ pub fn are_all_plans_valid(db: State) -> Bool {
   }
 
   true
-}
-
-fn repeats_a_pipe(hangs: [Hang]) -> Bool {
-  claim result == not has_each_pipe_once(hangs)
-
-  var seen = Set<Text>()
-  for at, hang in hangs {
-    invariant every id: Text {
-      seen.has(id) == any i in 0..at { hangs[i].pipe_id == id }
-    }
-
-    if seen.has(hang.pipe_id) { return true }
-    seen.add(hang.pipe_id)
-  }
-
-  false
 }
 
 fn has_current_pipes(db: State, show_id: Str) -> Bool {

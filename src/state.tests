@@ -96,7 +96,7 @@ test "what's kept for an undo is the plan from just before the change" {
   kept = changed.last_change else panic("it has just been changed")
   for wrong in [
     Plan { ..changed, last_change: LastChange { ..kept, hangs: Frozen.of(changed.hangs) } },
-    Plan { ..changed, last_change: LastChange { ..kept, stage: :drafting } },
+    Plan { ..changed, last_change: LastChange { ..kept, had_asked: false } },
     Plan { ..changed, last_change: LastChange { ..kept, revision: 1 } },
     Plan { ..changed, stage: :submitted },
   ] {
