@@ -60,7 +60,7 @@ Anyone who can see an open show can comment on it. Only a head rigger sees email
 - A plan can only be signed once its company has asked, and they can't ask while it's empty or over a limit. The two signatures can come in either order.
 - After a change of their own, the company has to ask again, unless they undo it. After a change to a pipe, they don't.
 - Anyone from the company who is on an open show can undo its last change, once, until the company next asks for signatures. There's no redo, and with nothing to undo there's no button. A change is one save that hangs, pastes, edits, moves or takes down pieces. A comment isn't one, and nor is saving a piece as it was, or a change to a pipe or a booking. Changes from before there was an Undo can't be undone.
-- Undo asks first, and names the change in the history's words. It's refused if there has been another change by the time of the answer. It starts a new revision, and the history says who undid which change.
+- Undo asks first, and names the change in the history's words. It's refused if there has been another change by the time of the answer. If a colleague undoes it or asks for signatures meanwhile, the question is withdrawn with a notice. An undo starts a new revision, and the history says who undid which change.
 - An undo leaves the plan a draft, sent back with its reason, or asked for, as it was before the change. It never brings back a signature.
 - Being able to undo doesn't hold a pipe in place. An undo is refused while a piece's pipe has been removed or no longer reaches it. One that puts a line or a pipe over its limit is allowed, as any change is.
 - Sending a plan back takes a reason and withdraws its signatures, even if it was cleared. The reason stays on the plan until the company asks again.

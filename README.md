@@ -3,7 +3,7 @@
 A theater's hanging planner. It works out the load on every support line, and gathers the right signatures before a visiting show lifts anything.
 
 1. The **head rigger** describes the pipes, their lines and their limits, invites people, and books a show.
-2. Its **touring company** enters or pastes in its lights and scenery, each at a point or spread over a width, and drags them about while watching each line's load. Then it asks for signatures.
+2. Its **touring company** enters or pastes in its lights and scenery, each at a point or spread over a width, and drags them about while watching each line's load. It can undo its last change. Then it asks for signatures.
 3. The rigger signs, and so does an **engineer** if any line or pipe is at 80% of its limit or more. Either can send the plan back.
 4. The **house crew** sees that it's cleared to lift, from its load-in day to its load-out day, and prints it. Any change cancels that.
 
@@ -44,9 +44,15 @@ The proofs are about calls that return. They trust Stet's store, and its server 
 **Signatures** (src/plan.stet, src/approvals.stet and src/shows.stet)
 - No signed plan has a line or a pipe over its limit, or one account's signature twice. A plan has all its signatures exactly when the rigger has signed, and the engineer too unless every loaded line and pipe is under 80% of any limit that it has.
 - The export that signs refuses a signature that names any revision but the saved one, and then changes nothing. It takes one that the plan is waiting for, from someone in that role who hasn't signed, unless the show is closed or over. It refuses any that comes after the load-out day. No other export signs today, but nothing stops a new one from building a signed `Plan` without that check.
-- Signatures are only asked for on the saved revision. Sending a plan back leaves it unsigned at a later revision.
+- A request for signatures is only taken on the saved revision. Sending a plan back leaves it unsigned at a later revision.
 - Each show that's listed has the status that its saved plan and booking give today, and that plan's weight and tightest line or pipe. That none is left off the list is only tested.
 - A screen is sent a revision's number together with that revision's pieces, pipes, status and signers, and whether the show is closed. The page only signs a revision that it has asked about and had a yes for (site/src/app.stet, which trusts Stet's experimental model of a page). The question itself, and that it's about the revision that's drawn, are only tested.
+
+**Undo** (src/pieces.stet and src/rules.stet)
+- Each change to the pieces keeps the plan from just before it. No mutation can keep anything else for an undo, or keep that past another change to the pieces or past asking for signatures.
+- An undo puts back just those pieces, each on its pipe, in a later revision with no signatures and nothing more to undo. The plan is asked for again if it had been, and otherwise stays a draft or sent back. No pipe and no other plan changes.
+- An undo that names any change but the one that's kept is refused, and a refusal changes nothing. Otherwise it's taken exactly when it's from the company of an open show, and every piece's pipe is still there and reaches it.
+- The page only undoes a change that it has asked about and had a yes for (site/src/app.stet, on the same model as for signing). Who sees the button, the words of the question, the refusals and the history, and that a comment or a pipe's change leaves the undo in place, are only tested.
 
 **Clearance** (src/show.stet)
 - A show is cleared to lift exactly when it's open, has all its signatures, and today is one of its days. With all its signatures, an open show is "not before load-in" on just the earlier days, and "run is over" on just the later ones.
@@ -62,13 +68,15 @@ The proofs are about calls that return. They trust Stet's store, and its server 
 
 **Privacy** (src/access.stet, src/main.stet and src/privacy.stet)
 - Someone from a touring company can open a saved plan or its history only if they're on that show.
-- Another show's title, company, dates and team make no difference to any reply or refusal that they get from the five queries and seven mutations in src/privacy.stet. Today those are all the exports that they can call and that are given the saved data. That proof leaves out timing, mail, and a mutation that copied a booking to where they could read it later. The last two are tested.
+- Another show's title, company, dates and team make no difference to any reply or refusal that they get from the five queries and eight mutations in src/privacy.stet. Today those are all the exports that they can call and that are given the saved data. That proof leaves out timing, mail, and a mutation that copied a booking to where they could read it later. The last two are tested.
 
 ## What's only tested
 
-All the rest: that what's typed is what's sent, the page, its drawings and its printout, pasting, the history's words, mail and accounts. The tests include outdated screens, a signature racing each kind of change, lost replies, crashes, a mail outage, each end of every day in a run, four ways to lose the server, an invitation racing its sender's dismissal, strangers who call the server directly, a slow model that cuts wide pieces into slices, the drawings measured at six sizes, and a plan of the largest size. Two rules about people are checked on every save: that only a head rigger sets someone else's name, and that each recorded invitation's sender is still a head rigger.
+All the rest: that what's typed is what's sent, the page, its drawings and its printout, pasting, the history's words, mail and accounts. The tests include outdated screens, a signature racing each kind of change, an undo racing a change or another undo, random runs of changes and undos, lost replies, crashes, a mail outage, each end of every day in a run, four ways to lose the server, an invitation racing its sender's dismissal, strangers who call the server directly, a slow model that cuts wide pieces into slices, the drawings measured at six sizes, and a plan of the largest size. Two rules about people are checked on every save: that only a head rigger sets someone else's name, and that each recorded invitation's sender is still a head rigger.
 
 That a plan saved before widths and pipes' own limits opens with its signatures was tried by hand, on the earlier build's data. Stet checks that the old types can be read, but couldn't prove that every old plan still passes `Plan`'s `where`.
+
+That a plan saved before Undo opens as it was, with nothing to undo, was also tried by hand. The release before Undo won't start on data that has a change to undo, unless it's told to drop those.
 
 ## Reading the code
 
