@@ -26,7 +26,10 @@ Set TZ to your theater's time zone. Open http://127.0.0.1:8081 and sign in, as t
 
 ## What's proved
 
-The proofs are about calls that return. They trust Stet's store, and its server to pass each export the real caller and the arguments that were sent.
+The proofs are about calls that return. They trust Stet's store, and its server to pass each export the real caller and the arguments that were sent. Three gaps run through them:
+- A line is judged by its rounded load, so it can be slightly over its limit unseen (see [Limits](#limits)).
+- That a valid step is accepted is proved for signing and for an undo. For any other, including sending a plan back, it's only tested.
+- The page never signs a revision or undoes a change until its code for asking about that one has returned yes (site/src/app.stet, which trusts Stet's experimental model of a page). But that the question is shown, says the right thing and takes no for an answer is only tested.
 
 **Loads** (share/loads.stet, share/spreading.stet and share/readings.stet)
 - A weight at one point goes to its two neighboring lines in proportion, to the nearest gram, and the nearer never takes less.
@@ -38,21 +41,22 @@ The proofs are about calls that return. They trust Stet's store, and its server 
 
 **Plans** (src/pipes.stet, src/pieces.stet and src/rules.stet)
 - A pipe is saved with just the lines and limits that were sent, including its own.
-- Hanging, changing or taking down pieces saves just what was sent, and keeps every other piece where it was. Pieces go by their ids. **That no two in a plan share an id isn't proved, but is checked on every save.** That a valid change is accepted is only tested.
+- Hanging, changing or taking down pieces saves just what was sent, and keeps every other piece where it was. Pieces go by their ids. **That no two in a plan share an id isn't proved, but is checked on every save.**
 - No mutation can leave a plan with a pipe twice, or an open show's plan with a pipe that isn't as the theater has it now. So a signed, open show is within today's limits. Both rules are also checked on every save, and on the plans that are already saved when a new release starts.
 
 **Signatures** (src/plan.stet, src/approvals.stet and src/shows.stet)
 - No signed plan has a line or a pipe over its limit, or one account's signature twice. A plan has all its signatures exactly when the rigger has signed, and the engineer too unless every loaded line and pipe is under 80% of any limit that it has.
-- The export that signs refuses a signature that names any revision but the saved one, and then changes nothing. It takes one that the plan is waiting for, from someone in that role who hasn't signed, unless the show is closed or over. It refuses any that comes after the load-out day. No other export signs today, but nothing stops a new one from building a signed `Plan` without that check.
+- A signature is refused if it names any revision but the saved one, or comes after the load-out day, and a refusal changes nothing. That's proved of the one export that signs today. Nothing stops a new one from signing without those checks.
+- Otherwise, a signature that an open show's plan is waiting for is accepted from anyone in that role who hasn't signed it.
 - A request for signatures is only taken on the saved revision. Sending a plan back leaves it unsigned at a later revision.
 - Each show that's listed has the status that its saved plan and booking give today, and that plan's weight and tightest line or pipe. That none is left off the list is only tested.
-- A screen is sent a revision's number together with that revision's pieces, pipes, status and signers, and whether the show is closed. The page only signs a revision that it has asked about and had a yes for (site/src/app.stet, which trusts Stet's experimental model of a page). The question itself, and that it's about the revision that's drawn, are only tested.
+- A screen is sent a revision's number together with that revision's pieces, pipes, status and signers, and whether the show is closed. That the page signs the revision that it has drawn is only tested.
 
 **Undo** (src/pieces.stet and src/rules.stet)
-- Each change to the pieces keeps the plan from just before it. No mutation can keep anything else for an undo, or keep that past another change to the pieces or past asking for signatures.
-- An undo puts back just those pieces, each on its pipe, in a later revision with no signatures and nothing more to undo. The plan is asked for again if it had been, and otherwise stays a draft or sent back. No pipe and no other plan changes.
-- An undo that names any change but the one that's kept is refused, and a refusal changes nothing. Otherwise it's taken exactly when it's from the company of an open show, and every piece's pipe is still there and reaches it.
-- The page only undoes a change that it has asked about and had a yes for (site/src/app.stet, on the same model as for signing). Who sees the button, the words of the question, the refusals and the history, and that a comment or a pipe's change leaves the undo in place, are only tested.
+- Each change to the pieces saves the plan from just before it, and that's all that an undo can go back to. It's dropped at the next change to the pieces, or when the company asks for signatures.
+- An undo puts back just those pieces, each on its pipe, in a later revision with no signatures and nothing more to undo. If the company had asked for signatures, it needn't ask again. Otherwise the plan stays a draft, or sent back. No pipe and no other plan changes.
+- An undo that names any change but the last is refused, and a refusal changes nothing. One that names it is accepted exactly when it's from the company of an open show, and every piece's pipe is still there and reaches it.
+- Who sees the button, and the words of the refusals and the history, are only tested. So is that a comment or a change to a pipe leaves the undo in place.
 
 **Clearance** (src/show.stet)
 - A show is cleared to lift exactly when it's open, has all its signatures, and today is one of its days. With all its signatures, an open show is "not before load-in" on just the earlier days, and "run is over" on just the later ones.
@@ -61,14 +65,14 @@ The proofs are about calls that return. They trust Stet's store, and its server 
 
 **Every mutation** (src/state.stet and src/rules.stet)
 - A change to a plan's pieces, or to its copy of a pipe, starts a later revision with no signatures. That includes a width, and a pipe's own limit.
-- People sign only under their own account and role.
+- People sign only under their own account and role. That the name on a signature is theirs is only tested.
 - Only a show's company changes its pieces or asks for signatures, and only a rigger or an engineer sends a plan back. Only a head rigger changes a pipe or a booking.
-- No booking gives two open shows the same day, or gives a show new days while leaving its load-out in the past.
+- No booking gives two open shows the same day. No show is booked, or given a new day, with its load-out day in the past.
 - A closed show's booking, plan and history never change, and no event in a history is edited or removed.
 
 **Privacy** (src/access.stet, src/main.stet and src/privacy.stet)
 - Someone from a touring company can open a saved plan or its history only if they're on that show.
-- Another show's title, company, dates and team make no difference to any reply or refusal that they get from the five queries and eight mutations in src/privacy.stet. Today those are all the exports that they can call and that are given the saved data. That proof leaves out timing, mail, and a mutation that copied a booking to where they could read it later. The last two are tested.
+- Another show's title, company, dates and team make no difference to any reply or refusal that they get. That's proved for the five queries and eight mutations in src/privacy.stet, which today are their only ways to reach the saved data. The proof leaves out timing, mail, and a mutation that copied a booking to where they could read it later. The last two are tested.
 
 ## What's only tested
 
