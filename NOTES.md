@@ -1,10 +1,5 @@
 # Notes
 
-## Open questions
-- Undo was asked to bring back "the same loads and the same status". Two older rules win where they clash with that. Is that what's wanted?
-  - A plan that was signed comes back awaiting signatures, and has to be signed again (rules 5 to 7).
-  - If a head rigger has changed a pipe since, the pieces go back on it as it is now, so their loads and status may differ (rules 8 and 9).
-
 ## Rules that must always hold
 
 ### Who may see and do what
@@ -61,7 +56,7 @@ Anyone who can see an open show can comment on it. Only a head rigger sees email
 - After a change of their own, the company has to ask again, unless they undo it. After a change to a pipe, they don't.
 - Anyone from the company who is on an open show can undo its last change, once, until the company next asks for signatures. There's no redo, and with nothing to undo there's no button. A change is one save that hangs, pastes, edits, moves or takes down pieces. A comment isn't one, and nor is saving a piece as it was, or a change to a pipe or a booking. Changes from before there was an Undo can't be undone.
 - Undo asks first, and names the change in the history's words. It's refused if there has been another change by the time of the answer. If a colleague undoes it or asks for signatures meanwhile, the question is withdrawn with a notice. An undo starts a new revision, and the history says who undid which change.
-- An undo leaves the plan a draft, sent back with its reason, or asked for, as it was before the change. It never brings back a signature.
+- An undo leaves the plan a draft, sent back with its reason, or asked for, as it was before the change. It never brings back a signature, so a plan that was signed comes back awaiting signatures. The pieces go back on the pipes as they are now, so their loads and status may differ.
 - Being able to undo doesn't hold a pipe in place. An undo is refused while a piece's pipe has been removed or no longer reaches it. One that puts a line or a pipe over its limit is allowed, as any change is.
 - Sending a plan back takes a reason and withdraws its signatures, even if it was cleared. The reason stays on the plan until the company asks again.
 - People can sign ahead of load-in, but not after the load-out day. Changing a booking leaves its signatures, and the clearance follows the new days at once.
