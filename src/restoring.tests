@@ -1,10 +1,18 @@
 // An earlier copy of the data is put back, so that revision numbers repeat.
+import calls { Edit }
 import test_tabs { css }
 import server/scenarios { becomes_true, kill, main_host, start, wait }
-import ./approvals { ask }
+import ../share/arranging { Entry }
+import ../share/loads { Kind }
+import ../share/pipe { Pipe }
+import ../share/units { Kilograms, Meters }
+import ./approvals { ask, on_screen }
 import ./bookings { rebook }
 import ./main { play }
+import ./pieces { Theater }
+import ./pipes { PipeDetails, listed_pipe }
 import ./shows { open_show }
+import ./undo { take_down_all, undoing }
 import ./wide_pieces { cyc_theater }
 
 with scenarios, test_tabs
@@ -67,5 +75,81 @@ test "a question outlasts a restart and a change of booking" {
     wait(each(0s, 1m))
     tab.click("Sign it")
     expect becomes_true(10s, () => theater.overview().status == :cleared)
+  })
+}
+
+// All that can differ between two plans.
+type Detail =
+  | name
+  | kind
+  | weight
+  | position
+  | width
+  | pipe_name
+  | depth
+  | line_position
+  | line_limit
+  | own_limit
+
+// Starts a revision in which one detail of Lamp or its pipe has moved by this many least steps.
+fn vary(theater: Theater, detail: Detail, steps: Int) {
+  Pipe { name, depth, lines, limit } = listed_pipe(theater.rigger, theater.pipe_id).pipe
+  (lamp, cyc) = (theater.placed("Lamp"), PipeDetails { name, depth, lines, limit })
+  var entry = copy lamp.entry, pipe = copy cyc
+  match detail {
+    :name => entry.name = "Lamp {steps}"
+    :kind => entry.kind = Kind.all[steps]
+    :weight => entry.weight += Kilograms.units(steps)
+    :position => entry.position += Meters.units(steps)
+    :width => entry.width += Meters.units(steps)
+    :pipe_name => pipe.name = "Cyc {steps}"
+    :depth => pipe.depth += Meters.units(steps)
+    :line_position => pipe.lines[0].position += Meters.units(steps)
+    :line_limit => pipe.lines[0].limit += Kilograms.units(steps)
+    :own_limit => pipe.limit = Kilograms.units(500_000 + steps)
+  }
+
+  _ = theater.ann.send(Server.pieces.update(theater.show_id, lamp.id, Edit.of(lamp.entry, entry)))
+  _ = theater.rigger.send(Server.pipes.update(theater.pipe_id, Edit.of(cyc, pipe)))
+}
+
+test "asking and signing are taken just when the saved plan is the one that was seen" {
+  play(() => {
+    theater = cyc_theater()
+    theater.hang("Lamp", 10, 0)
+    (backup, detail) = (back_up(), Detail.all[each(0..Detail.all.size)])
+    vary(theater, detail, 1)
+    seen = on_screen(theater)
+
+    for steps in [2, 1] {
+      put_back(backup)
+      vary(theater, detail, steps)
+      expect theater.overview().revision == seen.value.number
+      is_asking_refused =
+        theater.ann.send(Server.approvals.request(seen)) fails e and e.code == "changed_elsewhere"
+      ask(theater)
+      is_signing_refused = theater.rigger.send(Server.approvals.sign(seen)) fails e
+        and e.message.starts_with("This plan has changed since")
+      expect (is_asking_refused, is_signing_refused) == (steps != 1, steps != 1)
+      expect theater.overview().status == if steps == 1 { :cleared } else { :waiting }
+    }
+  })
+}
+
+test "an undo doesn't take back another change that has its number and its words" {
+  play(() => {
+    (theater, empty, is_taken_down) = (cyc_theater(), back_up(), each(false, true))
+    var offers = List<calls.ExportCall<()>>()
+    for name in ["Lamp", "Wall"] {
+      put_back(empty)
+      theater.ann.send(
+        Server.pieces.add(theater.show_id, List.filled(2, theater.entry(name, 5, 0)))
+      )
+      if is_taken_down { take_down_all(theater) }
+      offers.push(undoing(theater))
+    }
+
+    expect theater.ann.send(offers[0]) fails e and e.message.contains("has been another change")
+    theater.ann.send(offers[1])
   })
 }

@@ -47,7 +47,7 @@ fn offer(theater: Theater) -> Undoable? {
   theater.ann.send(Server.shows.overview(theater.show_id)).undoable
 }
 
-fn undoing(theater: Theater) -> calls.ExportCall<()> {
+pub fn undoing(theater: Theater) -> calls.ExportCall<()> {
   Server.pieces.undo(Seen.of(offer(theater) else panic("there's nothing to undo")))
 }
 
@@ -61,7 +61,7 @@ fn take_down(theater: Theater, name: Str) {
   theater.ann.send(Server.pieces.remove(theater.show_id, Seen.of([theater.placed(name)])))
 }
 
-fn take_down_all(theater: Theater) {
+pub fn take_down_all(theater: Theater) {
   everything = arranging.all_placed(theater.overview().hangs)
   theater.ann.send(Server.pieces.remove(theater.show_id, Seen.of(everything)))
 }
