@@ -23,7 +23,7 @@ Anyone who can see an open show can comment on it. Only a head rigger sees email
 4. A show is cleared to lift exactly when it's open, has every signature that it needs, and today is one of its days. So no two shows are ever cleared at the same moment. It needs a head rigger's signature, and an engineer's too if any loaded line or pipe is close to its limit, which is at 80% of it or more.
 5. People sign only in their own name and their own role, and nobody signs as both rigger and engineer.
 6. Changing a weight, a position or a width cancels the signatures. So does any other change to a piece, or to a pipe that the plan uses, such as setting, changing or removing its own limit.
-7. A signature from an outdated screen is refused, even if the plan has been changed back since. A signature is for the plan, so changing a booking doesn't outdate a screen.
+7. A signature from an outdated screen is refused, even if the plan has been changed back since. So is one for other pieces or pipes than the saved ones, whatever its revision's number. A signature is for the plan, so a restart or a change of booking doesn't outdate a screen.
 
 ### The record
 8. Only a head rigger changes the pipes or a booking, and only a show's own company changes its pieces. Hanging, changing or taking down a piece keeps all the others.
@@ -33,7 +33,7 @@ Anyone who can see an open show can comment on it. Only a head rigger sees email
 
 ### Undo
 12. An undo brings back every piece exactly as it was, or else changes nothing and says why.
-13. An undo never takes back any change but the one that it named.
+13. An undo never takes back any change but the one that it named, even one with the same number and words.
 
 ## Other rules that a user would notice
 - Weights are in kilograms, to the gram. Positions are in meters from the center line, to the millimeter, and a minus means stage right.
@@ -52,7 +52,7 @@ Anyone who can see an open show can comment on it. Only a head rigger sees email
 - A pipe that an open show uses can't be removed, and its outer lines can't be moved in past either end of one of that show's pieces. Its limits can always be lowered.
 - A change to a pipe goes in the history of each open show that uses it, with the old and new value of everything that changed, and the position and limit of each line added or removed. A line that's moved is told as one removed and one added.
 - When a piece's kind changes, the history gives both kinds, and when its width changes, both widths.
-- A plan can only be signed once its company has asked, and they can't ask while it's empty or over a limit. The two signatures can come in either order.
+- A plan can only be signed once its company has asked, and they can't ask while it's empty or over a limit, or from an outdated screen. The two signatures can come in either order.
 - After a change of their own, the company has to ask again, unless they undo it. After a change to a pipe, they don't.
 - Anyone from the company who is on an open show can undo its last change, once, until the company next asks for signatures. There's no redo, and with nothing to undo there's no button. A change is one save that hangs, pastes, edits, moves or takes down pieces. A comment isn't one, and nor is saving a piece as it was, or a change to a pipe or a booking. Changes from before there was an Undo can't be undone.
 - Undo asks first, and names the change in the history's words. It's refused if there has been another change by the time of the answer. If a colleague undoes it or asks for signatures meanwhile, the question is withdrawn with a notice. An undo starts a new revision, and the history says who undid which change.

@@ -14,6 +14,7 @@ A theater's hanging planner. It works out the load on every support line, and ga
 - Each piece is rounded by itself. That puts a line out by up to half a gram for a piece at one point, and by less than a gram for a wide one. So 1,000 wide pieces could put a line just under 1 kg over its limit unseen. A whole pipe's load is exact.
 - Head riggers are trusted with limits and roles. One can spare a plan its engineer by raising or removing a limit, or make anyone an engineer, even a second address of their own.
 - **A screen can take about 40 seconds to notice that it has lost the server,** if the line dies with no sign. It notices at once if the browser knows that it's offline, and in about 5 seconds if its requests fail. A tab that was in the background or asleep may only start counting when it's shown, and Back shows a screen as it last was until the server answers. Until a screen notices, it says what it last heard.
+- **Revision numbers can repeat after an earlier copy of the data is put back, so no earlier printout can then be trusted.** Collect them all, and print again. The same goes for earlier mail. A screen that was left open can't sign, ask for signatures or undo on a different plan that has its number.
 - There's no quota. Someone who has been invited could flood people's mail or fill the store, until a head rigger disables them.
 
 ## Starting it
@@ -97,7 +98,7 @@ Stet's pages are experimental, and `stet doc KNOWN.pages` lists their known bugs
 For a hosting service, run `stet release --verify --target x86_64-linux-gnu` and then `stet deploy docker`, which adds a Dockerfile and out/backup. Ship everything in out/, and give it these settings. `stet doc DEPLOY BACKUPS` has the rest.
 - HOST=0.0.0.0 serves other machines, and PORT is 8080 by default. HOSTS lists the names that people call it by, separated by commas, such as notes.example.com or a router's nas.lan or nas.fritz.box. The server refuses any other, apart from an address or a local name such as localhost.
 - STET_BEHIND_PROXY=https says that a proxy in front of it handles TLS. With no proxy, as on a local network, set it to `none`. Passwords and cookies then travel unencrypted.
-- DATA is the folder that it saves in, which has to be on a disk that lasts. After the first start, set DATA_THERE=1, so that it won't start empty if that disk is missing. Back it up with `out/backup --from FOLDER --to NEW_FOLDER`, and never with cp.
+- DATA is the folder that it saves in, which has to be on a disk that lasts. After the first start, set DATA_THERE=1, so that it won't start empty if that disk is missing. Back it up with `out/backup --from FOLDER --to NEW_FOLDER`, and never with cp. Before you put one back, see [Limits](#limits).
 - **TZ is the theater's time zone,** such as TZ=Asia/Tokyo, and decides when each day begins. It's read at each start. Without it the machine's own zone is used, which in a container is usually UTC. A name needs its file in /usr/share/zoneinfo, or the server won't start. A POSIX rule needs none, as in TZ=JST-9 or TZ=CET-1CEST,M3.5.0,M10.5.0/3.
 - ADMIN_EMAIL and ADMIN_PASSWORD add a head rigger. Use an address that's yours, since its mail can reset the password. If no head rigger can sign in, a new address adds another. Head riggers can demote or disable each other, which withdraws the leaver's unaccepted invitations. Any from a release that didn't record senders have to be withdrawn by hand, under People.
 - SMTP is the mail relay's HOST:PORT, and SMTP_LOGIN is user:password@HOST if it needs a login. MAIL_FROM is the sender's address, and SITE_URL is where a mail's links lead.

@@ -5,6 +5,7 @@ import ../share/words { Remark }
 import ./access
 import ./access { Visit }
 import ./account
+import ./fingerprint { fingerprint_of }
 import ./history
 import ./plan { Plan, Refusal, Seat, Signature }
 import ./roles { Role }
@@ -12,14 +13,20 @@ import ./rules
 import ./state { State }
 
 // Which plan a person had in front of them when they decided.
-pub data Revision { show_id: Text, number: Int }
+pub data Revision { show_id: Text, number: Int, fingerprint: Text }
 
-fn revision_of(visit: Visit) -> Revision {
-  Revision { show_id: visit.id, number: visit.plan.revision }
+pub fn revision_of(visit: Visit) -> Revision {
+  plan = visit.plan
+  Revision { show_id: visit.id, number: plan.revision, fingerprint: fingerprint_of(plan.hangs) }
+}
+
+pub spec fn is_outdated(seen: Revision, db: State) -> Bool {
+  saved = rules.saved_plan(db, seen.show_id)
+  seen.number != saved.revision or seen.fingerprint != fingerprint_of(saved.hangs)
 }
 
 export mutation request(user: User, edit db: State, edit tx: Tx, seen: Seen<Revision>) {
-  claim if seen.value.number != rules.saved_plan(old db, seen.value.show_id).revision { fails }
+  claim if is_outdated(seen.value, old db) { fails }
   claim if succeeds {
     roles.with_rank(user.role) is :touring
       and db.shows.row(seen.value.show_id)?.team.has(user.id) == true
@@ -69,7 +76,7 @@ export mutation sign(user: User, edit db: State, edit tx: Tx, seen: Seen<Revisio
   spec was = rules.saved_plan(old db, show_id)
 
   // A signature from an outdated screen is refused, and a refusal changes nothing.
-  claim if seen.value.number != was.revision { fails }
+  claim if is_outdated(seen.value, old db) { fails }
   claim if fails { identical(db, old db) }
 
   // So is one that comes after the load-out day.
@@ -81,6 +88,7 @@ export mutation sign(user: User, edit db: State, edit tx: Tx, seen: Seen<Revisio
   // A signer who may sign the plan as it is now isn't refused.
   claim every seat: Seat {
     if may_review(old db, user, seat, show_id, (old tx).now)
+        and not is_outdated(seen.value, old db)
         and was.refusal(seat, user.id, seen.value.number) is none {
       succeeds
     }

@@ -16,9 +16,7 @@ import ./shows { open_show }
 
 with scenarios
 
-pub fn on_screen(theater: Theater) -> Seen<Revision> {
-  Seen.of(Revision { show_id: theater.show_id, number: theater.overview().revision })
-}
+pub fn on_screen(theater: Theater) -> Seen<Revision> { Seen.of(theater.overview().shown) }
 
 pub fn ask(theater: Theater) {
   theater.ann.send(Server.approvals.request(on_screen(theater)))

@@ -12,6 +12,7 @@ import ../share/words { isolated }
 import ./access
 import ./access { Visit }
 import ./account
+import ./fingerprint { fingerprint_of }
 import ./history
 import ./plan { LastChange, Plan, Stage }
 import ./roles
@@ -129,21 +130,28 @@ export mutation remove(
 
 // A change that's offered for undoing. `had_asked` is whether the company had asked for signatures
 // before it.
-pub data Undoable { show_id: Text, revision: Int, description: Text, had_asked: Bool }
+pub data Undoable { show_id: Text, revision: Int, fingerprint: Text, description: Text, had_asked: Bool }
 
 pub fn undoable(visit: Visit) -> Undoable? {
   if visit.refusal(:draft) is not none { return none }
-  offer_of(visit.id, try visit.plan.last_change)
+  offer_of(visit, try visit.plan.last_change)
 }
 
-fn offer_of(show_id: Str, change: LastChange) -> Undoable {
+fn offer_of(visit: Visit, change: LastChange) -> Undoable {
   LastChange { revision, description, had_asked, .. } = change
-  Undoable { show_id, revision, description, had_asked }
+  fingerprint = fingerprint_of_change(change, visit.plan)
+  Undoable { show_id: visit.id, revision, fingerprint, description, had_asked }
 }
 
-spec fn names(offer: Undoable, last_change: LastChange?) -> Bool {
-  last_change is some(change)
+// This leaves out the pipes as they are now, since a change to one leaves the undo in place.
+fn fingerprint_of_change(change: LastChange, after: Plan) -> Text {
+  fingerprint_of(change.hangs.value) + fingerprint_of(after.pieces_by_pipe())
+}
+
+spec fn names(offer: Undoable, plan: Plan) -> Bool {
+  plan.last_change is some(change)
     and offer.revision == change.revision
+    and offer.fingerprint == fingerprint_of_change(change, plan)
     and offer.description == change.description
     and offer.had_asked == change.had_asked
 }
@@ -184,7 +192,7 @@ export mutation undo(user: User, edit db: State, edit tx: Tx, seen: Seen<Undoabl
   spec was = rules.saved_plan(old db, show_id)
 
   // It only takes back the change that it names, and a refusal changes nothing.
-  claim if not names(seen.value, was.last_change) { fails }
+  claim if not names(seen.value, was) { fails }
   claim if fails { identical(db, old db) }
   claim if succeeds { is_undone(was, rules.saved_plan(db, show_id)) }
 
@@ -192,7 +200,7 @@ export mutation undo(user: User, edit db: State, edit tx: Tx, seen: Seen<Undoabl
   claim db.plans.differs_only_at((old db).plans, show_id) and identical(db.pipes, (old db).pipes)
 
   // Anyone from the company can undo, so long as the pieces still have somewhere to hang.
-  claim if may_draft(old db, user, show_id) and names(seen.value, was.last_change) {
+  claim if may_draft(old db, user, show_id) and names(seen.value, was) {
     was.last_change is some(change) and succeeds == can_hang(change.hangs.value, (old db).pipes)
   }
 
@@ -200,7 +208,7 @@ export mutation undo(user: User, edit db: State, edit tx: Tx, seen: Seen<Undoabl
 
   visit = access.visit(db, user, seen.value.show_id, :draft)
   change = visit.plan.last_change else fail calls.invalid(nothing_to_undo)
-  seen.check_unchanged(offer_of(visit.id, change), message: changed_again)
+  seen.check_unchanged(offer_of(visit, change), message: changed_again)
   stage: Stage = if change.had_asked { :submitted } else { visit.plan.stage }
   restored = visit.plan.revised(on_current_pipes(change.hangs.value, db.pipes), stage)
   what = "undid revision {change.revision}, in which {change.description}"

@@ -38,7 +38,8 @@ pub fn repeats_a_pipe(hangs: [Hang]) -> Bool {
 }
 
 // Each Hang has its own copy of its pipe. So `hangs` is all that a signature vouches for, and a
-// closed show's record stays true when the theater changes. `revision` never repeats.
+// closed show's record stays true when the theater changes. `revision` only goes up, unless an
+// earlier copy of the data is put back.
 pub data Plan {
   revision: Int = 1,
   hangs: List<Hang> = [],

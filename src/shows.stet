@@ -10,6 +10,8 @@ import ../share/readings { Reading }
 import ../share/words { Name }
 import ./access
 import ./access { Action, Visit }
+import ./approvals
+import ./approvals { Revision }
 import ./bookings { Booking }
 import ./pieces
 import ./pieces { Undoable }
@@ -91,7 +93,7 @@ fn may_sign(user: User, visit: Visit, today: Date) -> Bool {
     and visit.plan.refusal(seat, user.id, visit.plan.revision) is none
 }
 
-// `objection` is why the plan was sent back.
+// `shown` names this plan in a request or a signature. `objection` is why the plan was sent back.
 pub data Overview {
   id: Text,
   booking: Booking,
@@ -100,6 +102,7 @@ pub data Overview {
   is_closed: Bool,
   is_past: Bool,
   revision: Int,
+  shown: Revision,
   hangs: List<Hang>,
   status: Standing,
   is_submitted: Bool,
@@ -116,6 +119,8 @@ export query overview(user: User, db: State, now: Now, id: Text) -> Overview {
   claim if succeeds {
     result.id == id
       and result.revision == saved.revision
+      and result.shown.show_id == id
+      and not approvals.is_outdated(result.shown, db)
       and is_permutation(result.hangs, saved.hangs)
   }
 
@@ -161,6 +166,7 @@ fn overview_of(
     is_closed: show.is_closed,
     is_past: show.is_past(today),
     revision: plan.revision,
+    shown: approvals.revision_of(visit),
     hangs: front_to_back(plan.hangs),
     status: show.standing(plan, today),
     is_submitted: plan.stage is :submitted,

@@ -81,7 +81,9 @@ test "the company is offered its last change in the history's words, until it as
     expect offer(theater) is none
 
     take_down_all(theater)
-    expect offer(theater) == Undoable {
+    offered = offer(theater) else panic("there's a change to undo")
+    expect offered == Undoable {
+      ..offered,
       show_id: theater.show_id,
       revision: 4,
       description: "ann took down 2 pieces (205 kg in all)",

@@ -83,7 +83,8 @@ def clear_largest_plan():
         company("pieces/undo", seen=company("shows/overview", id=show_id)["undoable"])
         assert company("shows/overview", id=show_id)["hangs"] == hangs
 
-    seen = dict(show_id=show_id, number=6)
+    seen = company("shows/overview", id=show_id)["shown"]
+    assert seen["number"] == 6
     company("approvals/request", seen=seen)
     rigger("approvals/sign", seen=seen)
     engineer("approvals/sign", seen=seen)

@@ -94,7 +94,7 @@ view SignatureRow(line: SignatureLine) {
 }
 
 view Decisions(show: Overview) {
-  live decision = calls.deciding_on(Revision { show_id: show.id, number: show.revision })
+  live decision = calls.deciding_on(show.shown)
   live may_ask =
     show.allowed.has(:draft) and not show.hangs.is_empty() and show.status is :draft | :sent_back
   var is_sending_back = false
