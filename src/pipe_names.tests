@@ -1,0 +1,50 @@
+// No two pipes can be given names that read the same.
+import calls { Edit }
+import test_tabs { BrowserTab }
+import server/scenarios
+import ./main { play }
+import ./pieces { Theater }
+import ./pipes { PipeDetails, add_pipe, listed_pipe }
+import ./shows { open_show }
+import ./wide_pieces { cyc_theater }
+
+with scenarios, test_tabs
+
+const taken = "Another pipe has that name."
+
+fn rename(theater: Theater, pipe_id: Str, name: Str) {
+  pipe = listed_pipe(theater.rigger, pipe_id).pipe
+  was = PipeDetails { name: pipe.name, depth: pipe.depth, lines: pipe.lines, limit: pipe.limit }
+  _ = theater.rigger.send(Server.pipes.update(pipe_id, Edit.of(was, PipeDetails { ..was, name })))
+}
+
+fn paste(theater: Theater, row: Str) -> BrowserTab {
+  tab = open_show(theater.ann, theater)
+  tab.click("Paste a list")
+  tab.type("Rows", row)
+  tab.click("Hang them all")
+  tab
+}
+
+test "a pipe can't be added or renamed to read as another does" {
+  play(() => {
+    theater = cyc_theater()
+    _ = add_pipe(theater.rigger, "LX 1")
+    for name in ["LX  1", "LX\t1", "LX\u{a0}1", "LX\u{200b} 1"] {
+      expect add_pipe(theater.rigger, name) fails e and e.message == taken
+      expect rename(theater, theater.pipe_id, name) fails e and e.message == taken
+    }
+
+    _ = add_pipe(theater.rigger, "LX1")
+    rename(theater, theater.pipe_id, "LX 10")
+  })
+}
+
+test "a pasted row finds its pipe however it's spaced" {
+  play(() => {
+    theater = cyc_theater()
+    pipe_id = add_pipe(theater.rigger, "LX 1")
+    _ = paste(theater, "Spot, light, 8, lx  1, 0")
+    expect theater.overview().hangs.map(it => it.pipe_id) == [pipe_id]
+  })
+}
