@@ -90,6 +90,14 @@ pub fn only_the_last_change_can_be_undone(before: State, after: State) -> Bool {
   })
 }
 
+// Earlier releases let some such names in, and a pipe may keep the one that it has.
+pub fn no_pipe_takes_a_name(before: State, after: State) -> Bool {
+  after.pipes.all_changes(before.pipes, (id, old_pipe, new_pipe) => {
+    pipe = new_pipe else return true
+    old_pipe?.name == pipe.name or not after.is_anothers_name(id, pipe.name)
+  })
+}
+
 pub fn no_shows_clash(before: State, after: State) -> Bool {
   after.shows.all_changes(before.shows, (id, _, new_show) => {
     after.clash_with(id, new_show else return true) is none

@@ -7,7 +7,7 @@ import server/private_rows { Private }
 import server/saved_state
 import server/store
 import ../share/pipe { Pipe }
-import ../share/words { Name }
+import ../share/words { Name, as_read }
 import ./plan { Plan }
 import ./roles { Role }
 import ./rules
@@ -64,6 +64,21 @@ pub fn State.clash_with(self, id: Str, show: Show) -> Show? {
   }
 
   none
+}
+
+// Whether a name counts as that of any pipe but this one.
+pub fn State.is_anothers_name(self, id: Str, name: Str) -> Bool {
+  claim result == any other_id: Text {
+    other_id != id and @pipes.row(other_id) is some(other) and as_read(other.name) == as_read(name)
+  }
+
+  wanted = as_read(name)
+  for row in @pipes.all() {
+    prove identical(@pipes.row(row.key()), some(row.value()))
+    if row.key() != id and as_read(row.value().name) == wanted { return true }
+  }
+
+  false
 }
 
 pub const database = saved_state.Database<State>.new()
@@ -130,6 +145,10 @@ pub State is saved_state.Stored {
     is_kept = rules.record_is_kept(before, after)
     kept_record = tx.keeps_rule("closed shows and past events never change", is_kept)
     proved require kept_record
+
+    are_distinct = rules.no_pipe_takes_a_name(before, after)
+    kept_names = tx.keeps_rule("no pipe is given a name that counts as another's", are_distinct)
+    proved require kept_names
 
     no_clash = rules.no_shows_clash(before, after)
     kept_days = tx.keeps_rule("two open shows never share a day", no_clash)

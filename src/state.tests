@@ -54,9 +54,27 @@ test "an invitation's sender is still a head rigger" {
   expect broken_by("rae", :rigger, db => db.inviters.put("cy", "gone")).contains("sender")
 }
 
+fn named(name: Name) -> Pipe { Pipe { ..uneven_pipe(), name } }
+
+test "no pipe is given a name that counts as another's, though it may keep one" {
+  var before = sample_state()
+  for (id, name) in [("one", "LX 1"), ("twin", "LX  1"), ("cyc", "Cyc")] {
+    before.pipes.put(id, named(name))
+  }
+
+  for id in ["new", "cyc", "twin"] {
+    expect broken_after(before, "rae", :rigger, db => db.pipes.put(id, named("lx\u{a0}1")))
+      == "no pipe is given a name that counts as another's"
+  }
+
+  for (id, pipe) in [("twin", Pipe { ..named("LX  1"), limit: 5 }), ("cyc", named("CYC"))] {
+    expect broken_after(before, "rae", :rigger, db => db.pipes.put(id, pipe)) == ""
+  }
+}
+
 test "only a head rigger changes a pipe or a booking" (role: Role) {
   expected = if role is :rigger { "" } else { "only a head rigger changes a pipe or a booking" }
-  expect broken_by("bo", role, db => db.pipes.put("second", uneven_pipe())) == expected
+  expect broken_by("bo", role, db => db.pipes.put("second", named("Cyc"))) == expected
   expect broken_by("bo", role, db => db.shows.put("tempest", Show { ..tempest(), team: ["bo"] }))
     == expected
 }
