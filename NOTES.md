@@ -30,10 +30,11 @@ Anyone who can see an open show can comment on it. Only a head rigger sees email
 9. An open show's plan is always judged by the pipes as they are now.
 10. Two open shows never share a day, not even a changeover day.
 11. A closed show never changes, and neither does anything in a show's history.
+12. A pipe is never given a name that counts as another's. Names count as the same if they differ only in case, in the kind or number of spaces between words, or in characters that don't show.
 
 ### Undo
-12. An undo brings back every piece exactly as it was, or else changes nothing and says why.
-13. An undo never takes back any change but the one that it named, even one with the same number and words.
+13. An undo brings back every piece exactly as it was, or else changes nothing and says why.
+14. An undo never takes back any change but the one that it named, even one with the same number and words.
 
 ## Other rules that a user would notice
 - Weights are in kilograms, to the gram. Positions are in meters from the center line, to the millimeter, and a minus means stage right.
@@ -45,7 +46,8 @@ Anyone who can see an open show can comment on it. Only a head rigger sees email
 - There's no quota on comments, changes or mail, since everyone is invited and can be disabled.
 - A pipe may have a limit of its own, from 0 to 100,000 kg, which is the most that a show may hang on it in all. Blank is none. It's judged and shown as a line's is, and the lines' limits still apply. A new pipe starts with the last one's lines, but not with its own limit.
 - A line or a pipe that's exactly at its limit isn't over it. A limit of 0 takes it out of service.
-- A pipe hangs from 2 to 24 lines, and no two pipes have the same name.
+- A pipe hangs from 2 to 24 lines.
+- Pipes that an earlier release saved with names that count as the same keep them, and their lines and limits can still be changed. A pasted row finds its pipe by rule 12, and is refused if two fit.
 - Days go by the server's time zone, which is taken to be the theater's.
 - A show can't be booked, or moved, so that its load-out day has passed. It can always be cut short.
 - A piece's position is its middle. A blank width and a width of 0 are the same, and mean that it hangs from one point. Scenery that hangs from a few pick points is still entered as a piece for each. A plan has up to 1,000 pieces.

@@ -15,6 +15,7 @@ A theater's hanging planner. It works out the load on every support line, and ga
 - Head riggers are trusted with limits and roles. One can spare a plan its engineer by raising or removing a limit, or make anyone an engineer, even a second address of their own.
 - **A screen can take about 40 seconds to notice that it has lost the server,** if the line dies with no sign. It notices at once if the browser knows that it's offline, and in about 5 seconds if its requests fail. A tab that was in the background or asleep may only start counting when it's shown, and Back shows a screen as it last was until the server answers. Until a screen notices, it says what it last heard.
 - **Revision numbers can repeat after an earlier copy of the data is put back, so no earlier printout can then be trusted.** Collect them all, and print again. The same goes for earlier mail. A screen that was left open can't sign, ask for signatures or undo on a different plan that has its number.
+- Letters from different alphabets differ even if they look alike, so "LX 1" with a Latin X and with a Cyrillic one can be two pipes.
 - There's no quota. Someone who has been invited could flood people's mail or fill the store, until a head rigger disables them.
 
 ## Starting it

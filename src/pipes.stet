@@ -1,6 +1,5 @@
 // The theater's pipes. An export that takes `Staff` is only for a head rigger.
 import calls { Edit, Seen }
-import unicode
 import server/backend { Staff, Tx, User }
 import ../share/arranging { has_each_pipe_once }
 import ../share/loads
@@ -199,10 +198,9 @@ fn details_of(pipe: Pipe) -> PipeDetails {
 }
 
 fn checked(db: State, id: Str, details: PipeDetails) -> Pipe {
-  for row in db.pipes.all() {
-    if row.key() != id and unicode.name_key(row.value().name) == unicode.name_key(details.name) {
-      fail calls.invalid("Another pipe has that name.", field: "name")
-    }
+  // A pipe that keeps its name can always be changed, so that its limits can be lowered.
+  if db.pipes.get(id)?.name != details.name and db.is_anothers_name(id, details.name) {
+    fail calls.invalid("Another pipe has that name.", field: "name")
   }
 
   lines = details.lines.sorted_by(line => line.position)

@@ -63,6 +63,17 @@ test "a pipe needs a name of its own, and two lines that are apart" with scenari
   })
 }
 
+test "a pipe that was saved with another's name can be changed, but not given that name anew" {
+  var db = State {}
+  twin = PipeDetails { name: "LX  1", depth: 2, lines: uneven_pipe().lines, limit: 5 }
+  db.pipes.put("first", Pipe { ..uneven_pipe(), name: "LX 1" })
+  db.pipes.put("twin", Pipe { ..uneven_pipe(), name: twin.name })
+  expect details_of(checked(db, "twin", twin)) == twin
+  expect checked(db, "twin", PipeDetails { ..twin, name: "lx  1" }) fails e
+    and e.message == "Another pipe has that name."
+  expect checked(db, "twin", PipeDetails { ..twin, name: "LX 2" }).name == "LX 2"
+}
+
 test "a head rigger describes a pipe, corrects it and removes it" with scenarios, test_tabs {
   play(() => {
     tab = signed_in("rigger").open_tab("/pipes")

@@ -5,7 +5,7 @@ import unicode
 import ../../share/arranging { Entry }
 import ../../share/loads { Kind }
 import ../../share/units { Kilograms, Meters, Position, Weight, Width }
-import ../../share/words { Name }
+import ../../share/words { Name, as_read }
 
 pub data Mistake { message: Text }
 
@@ -24,6 +24,7 @@ pub fn read_entries(text: Str, pipe_ids: Map<Text, Text>) -> List<Entry> fails M
     fail Mistake { message: "Row {error.line} has a quotation mark out of place." }
   }
 
+  pipes = by_name_as_read(pipe_ids)
   var entries = List<Entry>(), columns: Int = headings.size
   for i, row in rows {
     // Two stray quotation marks make one cell of all that's between them, even if that's a piece.
@@ -38,7 +39,7 @@ pub fn read_entries(text: Str, pipe_ids: Map<Text, Text>) -> List<Entry> fails M
       continue
     }
 
-    entries.push(read_entry(cells, columns, pipe_ids) catch mistake {
+    entries.push(read_entry(cells, columns, pipes) catch mistake {
       fail Mistake { message: "Row {i + 1} {mistake.message}" }
     })
   }
@@ -52,7 +53,7 @@ fn are_headings(cells: [Text]) -> Bool {
   cells.map(cell => cell.lower_ascii()) == wanted.map(heading => heading.lower_ascii())
 }
 
-fn read_entry(cells: [Text], columns: Int, pipe_ids: Map<Text, Text>) -> Entry fails Mistake {
+fn read_entry(cells: [Text], columns: Int, pipes: Map<Text, List<Text>>) -> Entry fails Mistake {
   if cells.size != columns {
     fail Mistake { message: "has {cells.size} columns, and needs {columns}." }
   }
@@ -63,8 +64,7 @@ fn read_entry(cells: [Text], columns: Int, pipe_ids: Map<Text, Text>) -> Entry f
     name: Name.of(name) else fail needs("a name of up to 80 characters", name),
     kind: Kind.from_name(kind.lower_ascii()) else fail needs("one of the kinds listed above", kind),
     weight: read_weight(weight) else fail needs("a weight in kilograms, such as 8.2", weight),
-    pipe_id: find_pipe(pipe, pipe_ids)
-      else fail needs("the name of one of the theater's pipes", pipe),
+    pipe_id: find_pipe(pipe, pipes),
     position: read_position(position)
       else fail needs("a position in meters, such as -3.5", position),
     width: read_width(width) else fail needs("a width in meters, such as 2.5, or nothing", width),
@@ -82,10 +82,19 @@ fn read_width(text: Str) -> Width? {
   if text.is_empty() { Width(0) } else { Width.of(try Meters.read(text)) }
 }
 
-fn find_pipe(typed: Str, pipe_ids: Map<Text, Text>) -> Text? {
-  for name, id in pipe_ids {
-    if unicode.name_key(name) == unicode.name_key(typed) { return id }
+fn by_name_as_read(pipe_ids: Map<Text, Text>) -> Map<Text, List<Text>> {
+  var grouped = Map<Text, List<Text>>()
+  for name, id in pipe_ids { grouped.get_or_insert(as_read(name), []).push(id) }
+  grouped
+}
+
+// Earlier releases let two pipes have names that count as the same.
+fn find_pipe(typed: Str, pipes: Map<Text, List<Text>>) -> Text fails Mistake {
+  fitting =
+    pipes.get(as_read(typed)) else fail needs("the name of one of the theater's pipes", typed)
+  [only] = fitting else fail Mistake {
+    message: "has “{typed}”, which fits more than one pipe. Ask a head rigger to rename one.",
   }
 
-  none
+  only
 }

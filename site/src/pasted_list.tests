@@ -66,6 +66,13 @@ test "a pipe is found however its accents were typed" {
   expect read_entries("Spot,light,1,MAI\u{302}TRESSE,0", pipe_ids)[0].pipe_id == "m"
 }
 
+test "a row that fits two pipes is refused, even if it's spelled as one of them is" {
+  pipe_ids = Map.of(["LX 1", "LX  1", "LX1"], name => (Text(name), Text(name)))
+  expect read_entries("Spot,light,1,{each("LX 1", "LX  1", "lx\u{a0}1")},0", pipe_ids) fails e
+    and e.message.ends_with("which fits more than one pipe. Ask a head rigger to rename one.")
+  expect read_entries("Spot,light,1,LX\u{200b}1,0", pipe_ids)[0].pipe_id == "LX1"
+}
+
 const six_headings = "Name,Kind,Weight (kg),Pipe,Position (m),Width (m)"
 
 test "under all six headings, the last cell is a width, and may be blank" {
