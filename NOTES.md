@@ -36,6 +36,9 @@ Anyone who can see an open show can comment on it. Only a head rigger sees email
 13. An undo brings back every piece exactly as it was, or else changes nothing and says why.
 14. An undo never takes back any change but the one that it named, even one with the same number and words.
 
+### What people read
+15. Every printed sheet of a show gives its title and revision, without covering anything, whether it's from the Print button or the browser's own.
+
 ## Other rules that a user would notice
 - Weights are in kilograms, to the gram. Positions are in meters from the center line, to the millimeter, and a minus means stage right.
 - Each piece is rounded by itself. Starting from stage left, the running total of the lines' exact shares is rounded to the nearest gram, halves up, and each line takes what it adds to that.
@@ -69,7 +72,7 @@ Anyone who can see an open show can comment on it. Only a head rigger sees email
 - A percentage is rounded down, or up if the line is over its limit, so it never contradicts the line's color.
 - The tightest line or pipe goes by its exact share of its limit, and not by the rounded percentage. Any load on one that's out of service is tighter than any other. A line wins a tie with any pipe. Of lines that tie, or pipes, the first on the show's screen is named, where pipes run from the audience to the back wall.
 - Both drawings show a wide piece to scale, without hiding others. Choosing it names each line that takes any of it, with its share. In the view from above, no percentage covers a piece or another percentage. On a phone, a pipe's drawing gives each piece's name and weight.
-- A dragged piece moves in steps of 5 cm, and nothing is saved until its company says so. A printout only ever draws what's saved.
+- A dragged piece moves in steps of 5 cm, and nothing is saved until its company says so. A printout only ever draws what's saved, so it leaves out a form or a question that's open.
 - Disabling a head rigger, or giving them another role, withdraws every unaccepted invitation that they were the last to send. Restoring the rigger doesn't restore those.
 - Only a head rigger changes people's names. Signatures and history keep the name that someone had at the time.
 - A pasted list is added to the plan whole or not at all. Each line is one piece, so a cell can't have a line break. Its numbers take a decimal point, and no commas or units. It has a sixth column, "Width (m)", only under all six headings, and every row then has six cells.

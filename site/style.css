@@ -19,9 +19,9 @@
 .sign-in-again .doorway { margin: 0; padding: 0 }
 .sign-in-again::backdrop { background: var(--background) }
 
-h2, h3 { overflow-wrap: anywhere }
+hgroup, h2, h3 { overflow-wrap: anywhere }
 .fields { display: grid; grid-template-columns: repeat(auto-fit, minmax(9rem, 1fr)); gap: 1rem; align-items: start }
-:root:has(:modal) { overflow: hidden }
+@media screen { :root:has(:modal) { overflow: hidden } }
 .two-lines { display: grid; padding-block: .35rem }
 
 /* Everything that shows a line's load takes its colors from one of these. */
@@ -32,3 +32,11 @@ dialog.roomy { width: 42rem }
 
 @media screen { .on-paper { display: none } }
 @media print { .on-screen, .account { display: none } }
+
+/* A browser repeats a table's heading on every sheet, and leaves room for it. A screen that has one is printed even if a dialog is open. */
+@media print {
+  main:has(> .sheet-heading) { display: table; table-layout: fixed; width: 100%; padding-block: 0 }
+  .sheet-heading { display: table-header-group; break-inside: avoid }
+  .sheet-heading p { max-width: none; margin: 0; padding-block: .3rem .6rem; font-size: .8rem; font-weight: 600; line-height: 1.3; overflow-wrap: anywhere }
+  :root:has(.sheet-heading) dialog:not(.sign-in-again) { display: none }
+}

@@ -7,6 +7,7 @@ import ../../share/arranging { Placed }
 import ../../share/loads
 import ../../share/readings
 import ../../share/units { weight_text }
+import ../../share/words { isolated }
 import ../../src/pipes
 import ../../src/shows { Overview }
 import ./booking_forms { BookingMenu }
@@ -65,6 +66,9 @@ view ShowScreen(id: Text, edit tab: Tab = :loads) at "/shows/{id}" in Shell {
   }
 
   <title>{@booking.title}</title>
+  <div class="sheet-heading on-paper">
+    <p>"{isolated(@booking.title)} · Revision {@show.revision}"</p>
+  </div>
   <header>
     <hgroup>
       <h1>{@booking.title}</h1>

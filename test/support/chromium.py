@@ -58,6 +58,9 @@ class Chromium:
     def wait_to_show(self, text):
         wait_for(lambda: text in self.run("document.body?.innerText ?? ''"))
 
+        # Buttons are faded until the page's script has started.
+        wait_for(lambda: self.run("document.getAnimations().length == 0"))
+
     def sign_in(self, name, path):
         self.send("Page.navigate", url=URL + path)
         self.type("Email", f"{name}@example.com")

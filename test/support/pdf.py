@@ -41,8 +41,6 @@ def read_sheets(pdf):
                 scale, shift = saved.pop()
             elif operator == "cm":
                 scale, shift = scale * float(words[3]), scale * float(words[5]) + shift
-            elif operator == "Do" and b"/Form" in objects[words[0][2:].encode()][:100]:
-                yield from runs_in(words[0][2:].encode(), scale, shift)
             elif operator == "BT":
                 text = ""
             elif operator == "Tf":
