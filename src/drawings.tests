@@ -27,9 +27,9 @@ fn expect_apart(tab: BrowserTab, selector: Str, count: Int) {
   }
 }
 
-// Two phones, a tablet, two desktops and a sheet of paper.
+// Two phones, a tablet, four desktops and a sheet of A4.
 fn at_each_size(tab: BrowserTab, check: fn()) {
-  for width in [320, 390, 800, 1_024, 1_280, 720] {
+  for width in [320, 390, 800, 1_024, 1_040, 1_100, 1_280, 720] {
     tab.resize(width, 800)
     tab.set_printing(width == 720)
     check()
@@ -137,6 +137,22 @@ test "two walls that are near lines can be seen from above, and are named under 
     at_each_size(tab, () => {
       expect_apart(tab, ".pill, .dot", 7)
       expect tab.texts(css(".caption")) == ["130 kg Wall SR", "130 kg Wall SL"]
+    })
+  })
+}
+
+test "neither of two walls covers the other's weight" {
+  set_time_limit(2m)
+  play(() => {
+    theater = cyc_theater()
+    (first, second) = each((Meters(2.55), Meters(1.2)), (Meters(1.2), Meters(2.55)))
+    theater.hang("Wall A", 113.398, first)
+    theater.hang("Wall B", 113.398, second)
+    tab = open_show(theater.rigger, theater)
+    expect tab.texts(css(".gauge b")) == ["0 kg", "0 kg", "113.398 kg", "113.398 kg", "0 kg"]
+    at_each_size(tab, () => {
+      expect tab.texts(css(".piece b")) == ["113.398 kg", "113.398 kg"]
+      expect_apart(tab, ".piece b", 2)
     })
   })
 }
