@@ -1,9 +1,10 @@
 // These measure the drawings in a real browser, to see that things are to scale and in sight.
+import random
 import test_tabs { BoundingBox, BrowserTab, css }
 import server/scenarios
 import ../share/arranging { Entry }
 import ../share/pipe { Line }
-import ../share/units { Meters }
+import ../share/units { Kilograms, Meters, Weight, weight_text }
 import ./main { play }
 import ./pieces { Theater }
 import ./pipes { PipeDetails }
@@ -154,5 +155,70 @@ test "neither of two walls covers the other's weight" {
       expect tab.texts(css(".piece b")) == ["113.398 kg", "113.398 kg"]
       expect_apart(tab, ".piece b", 2)
     })
+  })
+}
+
+fn is_within(box: BoundingBox, frame: BoundingBox) -> Bool {
+  box.x > frame.x - 0.5 and box.x + box.width < frame.x + frame.width + 0.5
+}
+
+// Each weight is on one line, inside the drawing and in sight, and nothing is drawn over it.
+fn expect_weights_whole(theater: Theater) {
+  (tab, pieces) = (open_show(theater.rigger, theater), theater.overview().hangs[0].pieces)
+  at_each_size(tab, () => {
+    expect tab.texts(css(".piece b")) == pieces.map(piece => weight_text(piece.weight.units))
+    expect not tab.overflows_horizontally(
+      css("article, article :has(.elevation), .piece b, .checklist li")
+    )
+    drawing = tab.bounding_box(css(".pieces"))
+    drawn = tab.bounding_boxes(css(".piece b, .piece small, .piece .body, .breadth"))
+    for weight in tab.bounding_boxes(css(".piece b")) {
+      expect weight.height < 20.0 and is_within(weight, drawing)
+
+      // A weight touches its own piece and name, so this leaves out its very top and bottom.
+      figures = BoundingBox { ..weight, y: weight.y + 0.5, height: weight.height - 1.0 }
+      expect drawn.count(box => box.overlaps(figures)) == 1
+    }
+  })
+}
+
+test "the longest weights are whole, side by side and at the pipe's ends" {
+  set_time_limit(2m)
+  play(() => {
+    theater = cyc_theater()
+    theater.hang("Truss", 1_250.5, -2)
+    theater.hang("Flat", 181.44, -3.4)
+    for position in [Meters(-7.5), Meters(-6.15), Meters(6.15), Meters(7.5)] {
+      theater.hang("Ship", 99_999.999, position)
+    }
+
+    expect_weights_whole(theater)
+  })
+}
+
+test "every weight is whole, whatever the pieces and however many lines their pipe has" {
+  set_time_limit(3m)
+  play(() => {
+    (first, line_count) = (Theater(), each(2, 6, 24))
+    lines = List.filled_by(line_count, i => Line {
+      position: Meters.units(16_000 * i / (line_count - 1) - 8_000),
+      limit: 150,
+    })
+
+    details = PipeDetails { name: "Truss", depth: 3, lines }
+    theater = Theater { ..first, pipe_id: first.rigger.send(Server.pipes.add(details)) }
+
+    var rng = random.new(u64(line_count)), entries = List<Entry>()
+    for _ in 0..40 {
+      grams = (1 + rng.below(10.pow(1 + rng.below(5)))) * 10.pow(rng.below(4))
+      position = rng.below(16_001) - 8_000
+      width = if rng.below(4) == 0 { rng.below(2 * (8_000 - position.abs()) + 1) } else { 0 }
+      entry =
+        theater.entry("W".repeat(1 + rng.below(80)), Kilograms.units(grams), Meters.units(position))
+      entries.push(Entry { ..entry, width: Meters.units(width) })
+    }
+
+    theater.ann.send(Server.pieces.add(theater.show_id, entries))
+    expect_weights_whole(theater)
   })
 }
