@@ -38,6 +38,7 @@ Anyone who can see an open show can comment on it. Only a head rigger sees email
 
 ### What people read
 15. Every printed sheet of a show gives its title and revision, without covering anything, whether it's from the Print button or the browser's own.
+16. Every piece's weight is whole and uncovered in its pipe's drawing, at any width from 320 px up, and on paper. Only a piece that's being dragged can pass over one.
 
 ## Other rules that a user would notice
 - Weights are in kilograms, to the gram. Positions are in meters from the center line, to the millimeter, and a minus means stage right.
@@ -71,7 +72,7 @@ Anyone who can see an open show can comment on it. Only a head rigger sees email
 - Closing a show frees its days and can't be undone. Its record keeps the pipes as they were then. If it had all its signatures, it's "Closed, was signed", whatever its days were.
 - A percentage is rounded down, or up if the line is over its limit, so it never contradicts the line's color.
 - The tightest line or pipe goes by its exact share of its limit, and not by the rounded percentage. Any load on one that's out of service is tighter than any other. A line wins a tie with any pipe. Of lines that tie, or pipes, the first on the show's screen is named, where pipes run from the audience to the back wall.
-- Both drawings show a wide piece to scale, without hiding others. Choosing it names each line that takes any of it, with its share. In the view from above, no percentage covers a piece or another percentage. On a phone, a pipe's drawing gives each piece's name and weight.
+- Both drawings show a wide piece to scale, without hiding others. Choosing it names each line that takes any of it, with its share. In the view from above, no percentage covers a piece or another percentage. On a phone, a pipe's drawing gives each piece's whole name. A drawing never scrolls sideways, so where its lines' labels don't fit in one row, they wrap and the lines are numbered.
 - A dragged piece moves in steps of 5 cm, and nothing is saved until its company says so. A printout only ever draws what's saved, so it leaves out a form or a question that's open.
 - Disabling a head rigger, or giving them another role, withdraws every unaccepted invitation that they were the last to send. Restoring the rigger doesn't restore those.
 - Only a head rigger changes people's names. Signatures and history keep the name that someone had at the time.

@@ -88,7 +88,7 @@ test "on a phone, a pipe's drawing gives each piece's whole name and its weight"
       expect tab.texts(css(".caption"))
         == ["12,345.678 kg {long_name}", "8.2 kg Profile spot", "30 kg Follow spot with iris"]
       expect_apart(tab, ".piece .body, .caption", 6)
-      expect not tab.overflows_horizontally(css("html, .scroller, .caption, .caption > *"))
+      expect not tab.overflows_horizontally(css("html, .frame, .caption, .caption > *"))
       left_edge = tab.bounding_box(css(".pieces")).x - 1.0
       expect tab.bounding_boxes(css(".caption")).all(box => box.x > left_edge)
     }
@@ -168,7 +168,7 @@ fn expect_weights_whole(theater: Theater) {
   at_each_size(tab, () => {
     expect tab.texts(css(".piece b")) == pieces.map(piece => weight_text(piece.weight.units))
     expect not tab.overflows_horizontally(
-      css("article, article :has(.elevation), .piece b, .checklist li")
+      css("article, article :has(.elevation), .elevation li, .piece b, .stats dd, .checklist li")
     )
     drawing = tab.bounding_box(css(".pieces"))
     drawn = tab.bounding_boxes(css(".piece b, .piece small, .piece .body, .breadth"))
@@ -205,7 +205,7 @@ test "every weight is whole, whatever the pieces and however many lines their pi
       limit: 150,
     })
 
-    details = PipeDetails { name: "Truss", depth: 3, lines }
+    details = PipeDetails { name: "W".repeat(80), depth: 3, lines }
     theater = Theater { ..first, pipe_id: first.rigger.send(Server.pipes.add(details)) }
 
     var rng = random.new(u64(line_count)), entries = List<Entry>()

@@ -130,7 +130,13 @@ export mutation remove(
 
 // A change that's offered for undoing. `had_asked` is whether the company had asked for signatures
 // before it.
-pub data Undoable { show_id: Text, revision: Int, fingerprint: Text, description: Text, had_asked: Bool }
+pub data Undoable {
+  show_id: Text,
+  revision: Int,
+  fingerprint: Text,
+  description: Text,
+  had_asked: Bool,
+}
 
 pub fn undoable(visit: Visit) -> Undoable? {
   if visit.refusal(:draft) is not none { return none }

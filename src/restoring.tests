@@ -2,7 +2,6 @@
 import calls { Edit }
 import test_tabs { css }
 import server/scenarios { becomes_true, kill, main_host, start, wait }
-import ../share/arranging { Entry }
 import ../share/loads { Kind }
 import ../share/pipe { Pipe }
 import ../share/units { Kilograms, Meters }

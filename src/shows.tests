@@ -230,7 +230,7 @@ test "on a phone, no line's load is off the edge of the screen" {
     theater = busy_theater()
     tab = open_show(theater.rigger, theater)
     tab.resize(390, 800)
-    expect not tab.overflows_horizontally(css("html, .scroller"))
+    expect not tab.overflows_horizontally(css("html, .frame"))
   })
 }
 
@@ -265,7 +265,7 @@ test "every load fits its gauge, for any number of lines, on paper and on any sc
       tab.set_printing(is_paper)
       expect tab.texts(css(".gauge b")) == List.filled(line_count, Text("1,234.567 kg"))
       expect not tab.overflows_horizontally(css(".gauge, .elevation li"))
-      expect not (is_paper and tab.overflows_horizontally(css("html, .scroller")))
+      expect not (is_paper and tab.overflows_horizontally(css("html, .frame")))
     }
   })
 }

@@ -1,19 +1,24 @@
-.scroller { min-width: 0; overflow-x: auto }
-ol { display: grid; grid-auto-flow: column; grid-auto-columns: 1fr; gap: 0; margin: 0; padding: 0; list-style: none }
-li { display: flex; justify-content: center; min-width: 0; margin: 0; padding-inline: .2rem }
+/* A container query can't read --lines, so the frame's font size stands for it. There, 1em is 1rem for each line. */
+.frame { container-type: inline-size; font-size: calc(var(--lines) * 1rem) }
+.elevation { font-size: var(--font-size) }
+
+/* The labels wrap, and the lines are numbered. A drawing that scrolled instead could cut a weight short. */
+ol { display: grid; grid-template-columns: repeat(auto-fill, minmax(6.4rem, 1fr)); gap: .25rem; margin: 0 0 .5rem; padding: 0; list-style: none }
+li { display: grid; min-width: 0; margin: 0; padding: 0 }
+.lead { display: none }
 svg { display: block; width: 100%; height: 64px }
 .lead, .cable, circle { stroke: var(--input); stroke-width: 1.5 }
 circle { fill: var(--card) }
-text { display: none; fill: var(--muted-foreground); font-size: .75rem; text-anchor: middle }
+text { fill: var(--muted-foreground); font-size: .75rem; text-anchor: middle }
 .center { stroke: var(--border); stroke-dasharray: 8 3 2 3 }
 .pipe { stroke: var(--foreground); stroke-width: 6; stroke-linecap: round }
 
-@media screen and (width >= 48rem) { .elevation { min-width: calc(var(--lines) * 7rem) } }
-
-/* On paper or a phone the labels may not fit in one row, so they wrap, and the lines are numbered instead. */
-@media print, (width < 48rem) {
-  ol { grid-auto-flow: row; grid-template-columns: repeat(auto-fill, minmax(6.4rem, 1fr)); gap: .25rem; margin-bottom: .5rem }
-  li { display: grid; justify-content: stretch; padding: 0 }
-  .lead { display: none }
-  text { display: inline }
+/* On a screen that has room for the labels in one row, each leads to its line. */
+@media screen and (width >= 48rem) {
+  @container (width >= 7em) {
+    ol { grid-template-columns: none; grid-auto-flow: column; grid-auto-columns: 1fr; gap: 0; margin: 0 }
+    li { display: flex; justify-content: center; padding-inline: .2rem }
+    .lead { display: inline }
+    text { display: none }
+  }
 }

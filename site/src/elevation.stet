@@ -6,8 +6,8 @@ import ./scale { Scale }
 // and each line runs from its label, over a block, and down to where it really holds the pipe.
 // `children` is drawn under the pipe.
 pub view Elevation(pipe: Pipe, scale: Scale, label: view(Size, Line), children: view()) {
-  <div class="scroller">
-    <div class="elevation" dir="ltr" style.--lines="{pipe.lines.size}">
+  <div class="frame" style.--lines="{pipe.lines.size}">
+    <div class="elevation" dir="ltr">
       <ol aria-label="Lines of {pipe.name}">
         for i, line in pipe.lines key i { <li>label(i, line)</li> }
       </ol>

@@ -1,6 +1,6 @@
 .gauge { display: grid; gap: .15rem; width: 100%; max-width: 9.5rem; padding: .45rem .55rem; border-radius: var(--radius); background: var(--strain-wash); font-variant-numeric: tabular-nums }
 .gauge small { color: var(--muted-foreground); font-size: .72rem }
-.gauge b { display: flex; gap: .25rem; align-items: center; color: var(--strain-ink) }
+.gauge b { display: flex; flex-wrap: wrap; column-gap: .25rem; align-items: center; color: var(--strain-ink) }
 .gauge.whole { display: flex; flex-wrap: wrap; grid-column: 1 / -1; column-gap: .75rem; align-items: center; max-width: none }
 .whole .bar { flex: 1 1 6rem }
 

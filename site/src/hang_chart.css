@@ -2,18 +2,20 @@ article { scroll-margin-top: 5rem; break-inside: avoid }
 
 /* Each tier is a row, below a first one that has only wires. In here, 1cqw is 1% of the drawing's width. */
 .pieces { display: grid; grid-template: .6rem / 100%; container-type: inline-size; isolation: isolate }
-.place { --tier: var(--usual-tier); display: contents }
-.piece { position: relative; grid-area: calc(var(--tier) + 2) / 1; align-self: start; z-index: 1; display: grid; grid-template-columns: 100%; gap: 0; justify-items: center; margin-bottom: .5rem; padding: 0; translate: -50%; background: none; font-size: .68rem; line-height: 1.3 }
+
+/* 32 and 14.5 are the widths in hang_chart.stet. In a drawing that's narrower still, the pieces shrink with it. */
+.place { --tier: var(--usual-tier); --unit: min(1rem, 100cqw / 32); display: contents }
+.piece { position: relative; grid-area: calc(var(--tier) + 2) / 1; align-self: start; z-index: 1; display: grid; grid-template-columns: 100%; gap: 0; justify-items: center; margin-bottom: .5rem; padding: 0; translate: -50%; background: none; font-size: calc(.68 * var(--unit)); line-height: 1.3; break-inside: avoid }
 
 /* The wire that a piece hangs by. A wide piece has one at each end. */
 .wire { position: relative; grid-area: 1 / 1 / calc(var(--tier) + 2); border-left: 1px solid var(--input) }
 .place:has(.breadth) .wire { border-right: 1px solid var(--input) }
 
 .breadth { width: calc(var(--breadth) * 1cqw); height: .4rem; background: var(--ink); print-color-adjust: exact }
-.body { display: grid; place-items: center; width: 2rem; height: 2rem; border-radius: .5rem; background: var(--tint); color: var(--ink); font-size: 1.1rem; print-color-adjust: exact }
+.body { display: grid; place-items: center; width: calc(2 * var(--unit)); aspect-ratio: 1; border-radius: .5rem; background: var(--tint); color: var(--ink); font-size: 1.1rem; print-color-adjust: exact }
 .piece[aria-pressed=true] .body { outline: 2px solid var(--ring); outline-offset: 1px }
-.caption { display: grid; grid-template-columns: 100%; justify-items: center; width: 100% }
-.piece b, .piece small { background: var(--card); font-size: inherit; white-space: nowrap }
+.caption { display: grid; grid-template-columns: 100%; justify-items: center; justify-self: start; width: calc(var(--usual-width) * 1cqw); margin-left: calc(var(--usual-left) * 1cqw); padding-inline: 1px }
+.piece b, .piece small { background: var(--card); font-size: inherit; white-space: nowrap; print-color-adjust: exact }
 .piece small { max-width: 100%; overflow: hidden; color: var(--muted-foreground); text-overflow: ellipsis }
 
 .kind-light { --tint: var(--tint-1); --ink: var(--ink-1) }
@@ -28,12 +30,12 @@ article { scroll-margin-top: 5rem; break-inside: avoid }
 @media screen { article:has(.unsaved) { border: 1px dashed var(--warning-mark) } }
 .movable .piece { cursor: ew-resize; touch-action: pan-y; user-select: none }
 
-.checklist { columns: 2; column-gap: 2.5rem; font-size: .8rem; list-style: "☐  " }
+.checklist { columns: 2; column-gap: 2.5rem; font-size: .8rem; list-style: "☐  "; overflow-wrap: anywhere }
 .checklist li { margin: 0 }
 
 @media screen and (width < 48rem) {
-  .place { --tier: var(--phone-tier) }
-  .body { width: 1.5rem; height: 1.5rem }
-  .caption { justify-self: start; width: calc(var(--phone-width) * 1cqw); margin-left: calc(var(--phone-left) * 1cqw); padding-inline: 1px }
-  .piece b, .piece small { text-align: center; white-space: normal; overflow-wrap: anywhere }
+  .place { --tier: var(--phone-tier); --unit: min(1rem, 100cqw / 14.5) }
+  .body { width: calc(1.5 * var(--unit)) }
+  .caption { width: calc(var(--phone-width) * 1cqw); margin-left: calc(var(--phone-left) * 1cqw) }
+  .piece small { text-align: center; white-space: normal; overflow-wrap: anywhere }
 }

@@ -138,7 +138,9 @@ view PieceButton(piece: Piece, scale: Scale, tiers: Map<Text, Tier>, ...button) 
   live tier: Tier = tiers.get(piece.id) else Tier {}
   live middle = scale.across(piece.position)
   live extent = scale.extent(piece)
-  live phone_label = Extent.around(@middle, phone_label_width)
+  live usual_label = label_of(piece, scale, :usual)
+  live phone_label = label_of(piece, scale, :phone)
+  live left = @middle - piece_width / 2.0
 
   <div class="place" style.--usual-tier="{@tier.usual}" style.--phone-tier="{@tier.on_phone}">
     <span class="wire" style.left="{@extent.left}%" style.width="{@extent.width()}%"></span>
@@ -156,8 +158,10 @@ view PieceButton(piece: Piece, scale: Scale, tiers: Map<Text, Tier>, ...button) 
       <span class="body"><Icon name={kind_icon(piece.kind)}/></span>
       <span
         class="caption"
+        style.--usual-width="{@usual_label.width()}"
+        style.--usual-left="{@usual_label.left - @left}"
         style.--phone-width="{@phone_label.width()}"
-        style.--phone-left="{@phone_label.left - (@middle - piece_width / 2.0)}"
+        style.--phone-left="{@phone_label.left - @left}"
       >
         <b>{weight_text(piece.weight.units)}</b>
         <small>{piece.name}</small>
@@ -199,17 +203,33 @@ table kind_icon(kind: Kind) -> icons.Drawing {
   :video   => icons.projector
 }
 
-// As percentages of the drawing's width. On a phone, a name needs more of that to be read.
+// As a percentage of the drawing's width.
 const piece_width = 8.0
-const phone_label_width = 22.0
+
+// The pieces are stacked for the narrowest drawing of each kind, whose width is in rem. What fits
+// that fits any that's wider. A label takes at least a percentage of it, to leave room for a name.
+table Layout | drawing_width: F64 | least_label: F64 {
+  usual      | 32.0               | 8.0
+  phone      | 14.5               | 22.0
+}
+
+// In rem. It's more than a weight's characters average in a wide font, such as Verdana's bold.
+const character_width = 0.46
+
+// The part of the drawing that's kept for a piece's weight and name. Only a name may be cut short.
+fn label_of(piece: Piece, scale: Scale, layout: Layout) -> Extent {
+  for_weight = character_width * F64(weight_text(piece.weight.units).size)
+  width = max(layout.least_label, 100.0 * for_weight / layout.drawing_width)
+  Extent.around(scale.across(piece.position), width)
+}
 
 // How many rows down a piece is drawn.
 data Tier { usual: Int = 0, on_phone: Int = 0 }
 
 // Each piece is drawn on the highest tier where it doesn't cover another. Returns those by its id.
 fn tiers_of(pieces: [Piece], scale: Scale) -> Map<Text, Tier> {
-  usual = assign_tiers(pieces.map(piece => room_for(piece, scale, piece_width)))
-  on_phone = assign_tiers(pieces.map(piece => room_for(piece, scale, phone_label_width)))
+  usual = assign_tiers(pieces.map(piece => room_for(piece, scale, :usual)))
+  on_phone = assign_tiers(pieces.map(piece => room_for(piece, scale, :phone)))
   var tiers = Map<Text, Tier>()
   for i, piece in pieces {
     tiers[piece.id] = Tier { usual: usual[i], on_phone: on_phone[i] }
@@ -218,6 +238,6 @@ fn tiers_of(pieces: [Piece], scale: Scale) -> Map<Text, Tier> {
   tiers
 }
 
-fn room_for(piece: Piece, scale: Scale, label_width: F64) -> Extent {
-  Extent.around(scale.across(piece.position), label_width).including(scale.extent(piece))
+fn room_for(piece: Piece, scale: Scale, layout: Layout) -> Extent {
+  label_of(piece, scale, layout).including(scale.extent(piece))
 }

@@ -11,6 +11,7 @@ button { width: 100% }
 ul { display: grid; gap: .4rem; margin: 0; padding: 0; list-style: none }
 li { margin: 0 }
 .strained li { display: flex; gap: .75rem; justify-content: space-between; font-size: .8rem }
+.strained span { overflow-wrap: anywhere }
 .strained b { color: var(--strain-ink); white-space: nowrap }
 
 .signatures p { display: flex; align-items: end; min-height: 2.3rem; padding-bottom: .15rem; border-bottom: 1px solid var(--input) }
