@@ -282,7 +282,7 @@ test "a name in Hebrew is kept apart from its weight on the checklist" {
 }
 
 // What a browser lays out as one sentence. Unicode's isolates are each laid out by themselves.
-fn outside_isolates(text: Str) -> Text {
+pub fn outside_isolates(text: Str) -> Text {
   var depth = 0, outside = ""
   for character in text.chars {
     match character {
