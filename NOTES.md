@@ -39,6 +39,7 @@ Anyone who can see an open show can comment on it. Only a head rigger sees email
 ### What people read
 15. Every printed sheet of a show gives its title and revision, without covering anything, whether it's from the Print button or the browser's own.
 16. Every piece's weight is whole and uncovered in its pipe's drawing, at any width from 320 px up, and on paper. Only a piece that's being dragged can pass over one.
+17. No name or title, in any script, moves or splits a date or a figure beside it, on any screen or on paper.
 
 ## Other rules that a user would notice
 - Weights are in kilograms, to the gram. Positions are in meters from the center line, to the millimeter, and a minus means stage right.

@@ -3,7 +3,7 @@
 import ./loads { Hang, Kind, Piece, weight_of_pieces }
 import ./pipe { Pipe }
 import ./units { Position, Weight, Width, position_text }
-import ./words { Name }
+import ./words { Name, isolated }
 
 // A plan is saved and sent whole, so its size needs a limit. The largest tours hang a few hundred.
 pub const max_pieces = 1_000
@@ -35,7 +35,7 @@ pub fn all_placed(hangs: [Hang]) -> List<Placed> {
 
 pub fn out_of_reach(pipe: Pipe) -> Text {
   (first, last) = (position_text(pipe.first_position()), position_text(pipe.last_position()))
-  "Everything on {pipe.name} has to hang between its outer lines, at {first} and {last}."
+  "Everything on {isolated(pipe.name)} has to hang between its outer lines, at {first} and {last}."
 }
 
 // A pipe that was in a plan twice would have each part judged alone against the whole limit.

@@ -3,6 +3,7 @@ import ./loads { Hang, weight_of_pieces }
 import ./strain
 import ./strain { Strain }
 import ./units { Limit, Position, weight_text }
+import ./words { isolated }
 
 // `number` counts from 1.
 pub data WhichLine { number: Int, position: Position }
@@ -204,6 +205,11 @@ pub fn Reading.margin_text(self) -> Text {
   "{weight_text(spare.abs())} {if spare < 0 { "over" } else { "to spare" }}"
 }
 
-pub fn Reading.title(self) -> Text {
-  if @line is some(line) { "{@pipe_name}, line {line.number}" } else { "{@pipe_name} as a whole" }
+pub fn Reading.title(self) -> Text { @title_with(isolated(@pipe_name)) }
+
+// To sort by, and to tell rows apart. Two pipes that an earlier release saved can share a title.
+pub fn Reading.row_key(self) -> Text { @title_with(@pipe_name) }
+
+fn Reading.title_with(self, name: Str) -> Text {
+  if @line is some(line) { "{name}, line {line.number}" } else { "{name} as a whole" }
 }

@@ -39,7 +39,11 @@ pub fn isolated(name: Str) -> Text {
   if name.is_ascii() { return name }
   var inside = ""
   for character in name.chars {
-    if not character.is_unsafe_to_print() { inside.push_char(character) }
+    if not character.is_unsafe_to_print() {
+      inside.push_char(character)
+    } else if character.is_space() {
+      inside.push(' ')
+    }
   }
 
   "\u{2068}{inside}\u{2069}"

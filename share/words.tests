@@ -45,3 +45,5 @@ test "two names count as the same just when a reader sees the same words" (
 }
 
 expect as_read("LX 1") != as_read("L\u{425} 1") and as_read("R\u{e9}") != as_read("Re")
+
+expect isolated("\u{202e}R\u{e9}\t1") == "\u{2068}R\u{e9} 1\u{2069}"

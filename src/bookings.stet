@@ -2,7 +2,7 @@
 import calls { Edit, Seen }
 import time { Date }
 import server/backend { Staff, Tx, User }
-import ../share/words { Name }
+import ../share/words { Name, isolated }
 import ./access
 import ./history
 import ./news
@@ -63,6 +63,7 @@ export mutation close(staff: Staff, edit db: State, edit tx: Tx, id: Text, seen:
   history.note(edit db, edit tx, visit, :booking, "closed the show")
 }
 
+// history_list.stet isolates the title, and goes by the last comma to find its end.
 fn summary(show: Show) -> Text { "{show.title}, from {show.load_in} to {show.load_out}" }
 
 fn check_not_past(show: Show, today: Date) {
@@ -87,7 +88,7 @@ fn checked(db: State, id: Str, booking: Booking) -> Show {
 
   show = Show { title, company, load_in, load_out, team }
   if db.clash_with(id, show) is some(other) {
-    fail calls.invalid("{other.title} has the stage from {other.load_in} to {other.load_out}.")
+    fail calls.invalid("{isolated(other.title)} has the stage from {other.load_in} to {other.load_out}.")
   }
 
   show

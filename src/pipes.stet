@@ -67,7 +67,7 @@ export mutation remove(staff: Staff, edit db: State, seen: Seen<ListedPipe>) {
     if db.shows.get(show_id)?.is_closed == true { continue }
     visit = access.visit(db, User.of_staff(staff), show_id, :see)
     if visit.plan.hangs.any(hang => hang.pipe_id == id) {
-      fail calls.invalid("{visit.show.title} uses this pipe. {until_they_move}")
+      fail calls.invalid("{isolated(visit.show.title)} uses this pipe. {until_they_move}")
     }
   }
 
@@ -142,7 +142,7 @@ fn rehang(edit db: State, edit tx: Tx, visit: Visit, pipe_id: Str, pipe: Pipe) {
   at = hangs.find_where(hang => hang.pipe_id == pipe_id and hang.pipe != pipe) else return
   if not loads.reaches_all(pipe, hangs[at].pieces) {
     fail calls.invalid(
-      "{visit.show.title} would have a piece beyond the outer lines. {until_they_move}"
+      "{isolated(visit.show.title)} would have a piece beyond the outer lines. {until_they_move}"
     )
   }
 

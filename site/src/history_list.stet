@@ -1,6 +1,7 @@
 // What has happened to a show, newest first, with a box for comments.
 import icons { Icon }
 import locale
+import ../../share/words { isolated }
 import ../../src/history
 import ../../src/show { Event, EventKind }
 
@@ -47,10 +48,11 @@ view EventRow(happened: Event) {
     <span class="mark event-{happened.kind.name}"><Icon name={event_icon(happened.kind)}/></span>
     <div>
       <p>
-        <b>{happened.author}</b>
+        <b>{isolated(happened.author)}</b>
         match happened.kind {
           :comment => " commented"
           :objection => " sent the plan back"
+          :booking => " {with_title_isolated(happened.text)}"
           else => " {happened.text}"
         }
       </p>
@@ -61,6 +63,13 @@ view EventRow(happened: Event) {
       <small class="muted">"Revision {happened.revision} · {locale.date_time(happened.at)}"</small>
     </div>
   </li>
+}
+
+// A booking's words are saved with the bare title, and with its dates after the last comma. History
+// can't be rewritten, so isolating the title here covers the older events too.
+fn with_title_isolated(text: Str) -> Text {
+  (start, some(dates)) = text.cut_last(',') else return text
+  "{isolated(start)},{dates}"
 }
 
 table event_icon(kind: EventKind) -> icons.Drawing {

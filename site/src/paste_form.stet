@@ -4,6 +4,7 @@ import widgets/dialog
 import ../../share/arranging { Entry }
 import ../../share/loads { Kind }
 import ../../share/units { weight_text }
+import ../../share/words { isolated }
 import ../../src/pieces
 import ../../src/pipes { ListedPipe }
 import ../../src/shows { Overview }
@@ -35,7 +36,7 @@ pub view PasteDialog(show: Overview, rig: List<ListedPipe>, on.close) {
       <textarea
         aria-label="Rows"
         rows="5"
-        placeholder="Profile spot, light, 8.2, {rig.first()?.pipe.name else "Pipe 1"}, -3.5"
+        placeholder="Profile spot, light, 8.2, {isolated(rig.first()?.pipe.name else "Pipe 1")}, -3.5"
         value={edit @text}
         required
       ></textarea>

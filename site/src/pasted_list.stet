@@ -5,7 +5,7 @@ import unicode
 import ../../share/arranging { Entry }
 import ../../share/loads { Kind }
 import ../../share/units { Kilograms, Meters, Position, Weight, Width }
-import ../../share/words { Name, as_read }
+import ../../share/words { Name, as_read, isolated }
 
 pub data Mistake { message: Text }
 
@@ -72,7 +72,7 @@ fn read_entry(cells: [Text], columns: Int, pipes: Map<Text, List<Text>>) -> Entr
 }
 
 fn needs(wanted: Str, found: Str) -> Mistake {
-  Mistake { message: "has “{found}” where it needs {wanted}." }
+  Mistake { message: "has “{isolated(found)}” where it needs {wanted}." }
 }
 
 fn read_weight(text: Str) -> Weight? { Weight.of(try Kilograms.read(text)) }
@@ -93,7 +93,7 @@ fn find_pipe(typed: Str, pipes: Map<Text, List<Text>>) -> Text fails Mistake {
   fitting =
     pipes.get(as_read(typed)) else fail needs("the name of one of the theater's pipes", typed)
   [only] = fitting else fail Mistake {
-    message: "has “{typed}”, which fits more than one pipe. Ask a head rigger to rename one.",
+    message: "has “{isolated(typed)}”, which fits more than one pipe. Ask a head rigger to rename one.",
   }
 
   only

@@ -81,7 +81,7 @@ view PieceCell(row: PieceRow, field: Str, on.edit) {
   }
 }
 
-// `rank` and `spare` are there to sort by. `rank` counts the lines that this one is tighter than.
+// `title`, `rank` and `spare` are there to sort by. `rank` counts the lines that this one is tighter than.
 data LineRow { title: Text, reading: Reading, rank: Int, spare: Int }
 
 LineRow is fields.Fields
@@ -90,7 +90,7 @@ fn line_rows(lines: [Reading]) -> List<LineRow> {
   var slackest_first: List<Reading> = lines
   slackest_first.sort_with((a, b) => b.is_tighter_than(a))
   lines.map(reading => LineRow {
-    title: reading.title(),
+    title: reading.row_key(),
     reading,
     rank: slackest_first.partition_point(other => reading.is_tighter_than(other)),
     spare: reading.spare(),
@@ -111,7 +111,7 @@ pub view LineTable(show: Overview) {
   <data_table.Table table={@table} label="The load on each line">
     view cell(row, field) {
       match field {
-        "title" => "{row.title}"
+        "title" => "{row.reading.title()}"
         "reading.load" => "{weight_text(row.reading.load)}"
         "reading.limit" => "{weight_text(row.reading.limit.units)}"
         "spare" => "{row.reading.margin_text()}"

@@ -4,6 +4,7 @@ import ../../share/arranging
 import ../../share/arranging { Entry }
 import ../../share/loads { Hang }
 import ../../share/readings
+import ../../share/words { isolated }
 import ../../src/pipes { ListedPipe }
 import ../../src/shows { Overview }
 import ./gauge { Gauge }
@@ -37,7 +38,7 @@ pub view SignatureWarning(show: Overview) {
 
 // Returns none if nobody has signed.
 pub fn canceling(show: Overview) -> Text? {
-  names = show.signatures.filter_map(line => line.signed?.name)
+  names = show.signatures.filter_map(line => line.signed?.name).map(name => isolated(name))
   if names.is_empty() { return none }
   noun = if names.size == 1 { "signature" } else { "signatures" }
   "This cancels the {noun} of {locale.list(names)}."

@@ -73,7 +73,7 @@ view ShowScreen(id: Text, edit tab: Tab = :loads) at "/shows/{id}" in Shell {
     <hgroup>
       <h1>{@booking.title}</h1>
       <p>
-        "{@booking.company} · {dates_text(@booking.load_in, @booking.load_out)} · Revision {@show.revision}"
+        "{isolated(@booking.company)} · {dates_text(@booking.load_in, @booking.load_out)} · Revision {@show.revision}"
       </p>
     </hgroup>
     <div class="row tools">

@@ -7,6 +7,7 @@ import ../../share/loads
 import ../../share/readings
 import ../../share/strain { close_percent }
 import ../../share/units { weight_text }
+import ../../share/words { isolated }
 import ../../src/approvals { Revision }
 import ../../src/shows { Overview, SignatureLine }
 import ./layout { FormButtons }
@@ -66,7 +67,7 @@ view StrainedLines(show: Overview) {
 
   if not @strained.is_empty() {
     <ul class="strained" aria-label="Lines and pipes to look at">
-      for reading in @strained.sorted_by(it => it.strain() is :close) key reading.title() {
+      for reading in @strained.sorted_by(it => it.strain() is :close) key reading.row_key() {
         <li class="strain-{reading.strain().name}">
           <span>{reading.title()}</span><b>{reading.margin_text()}</b>
         </li>
@@ -126,7 +127,7 @@ view Decisions(show: Overview) {
 }
 
 fn agrees_to_sign(revision: Revision, show: Overview) -> Bool {
-  question = "Sign revision {revision.number} of {show.booking.title}?"
+  question = "Sign revision {revision.number} of {isolated(show.booking.title)}?"
   await dialog.confirm(question, detail: summary(show), accept: "Sign it")
 }
 
