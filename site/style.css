@@ -38,5 +38,5 @@ dialog.roomy { width: 42rem }
   main:has(> .sheet-heading) { display: table; table-layout: fixed; width: 100%; padding-block: 0 }
   .sheet-heading { display: table-header-group; break-inside: avoid }
   .sheet-heading p { max-width: none; margin: 0; padding-block: .3rem .6rem; font-size: .8rem; font-weight: 600; line-height: 1.3; overflow-wrap: anywhere }
-  :root:has(.sheet-heading) dialog:not(.sign-in-again) { display: none }
+  .sheet-heading ~ dialog, .sheet-heading ~ * dialog { display: none }
 }

@@ -75,6 +75,14 @@ def print_every_way():
     wait_for(lambda: browser.run("window.wasPrinted"))
     assert len(print_named("Tempest", 3)) > 6
 
+    company("approvals/request", seen=company("shows/overview", id=show_id)["shown"])
+    browser.send("Network.clearBrowserCookies")
+    browser.sign_in("rigger", f"/shows/{show_id}")
+    browser.wait_to_show("Sign as head rigger")
+    browser.click("Send back")
+    browser.wait_to_show("What has to change?")
+    assert "What has to change?" not in words_on(print_named("Tempest", 3))
+
     longest = "W" * 80
     rigger("bookings/update", id=show_id, change=dict(was=booking, now=booking | dict(title=longest)))
     browser.wait_to_show(longest)

@@ -18,7 +18,7 @@ pub view Layout(children: view()) {
 
   // An invisible screen keeps its typing and its scroll position.
   <div class.signed-out={Server.session_ended}>children()</div>
-  <dialog.ConfirmDialog/>
+  <div class="on-screen"><dialog.ConfirmDialog/></div>
   <toasts.ToastList/>
   <tooltips.Tooltips/>
 
