@@ -5,7 +5,7 @@ from collections import Counter
 
 from support.chromium import Chromium
 from support.pdf import read_sheets
-from support.server import invite, sign_in, start_server, wait_for
+from support.server import invite, sign_in, start_server
 
 
 def print_named(title, revision, **options):
@@ -46,10 +46,10 @@ def print_every_way():
     # A form or a question has nothing that's saved, so the plan is printed in its place.
     for opening in ("Hang a piece", "Paste a list", "Undo"):
         browser.click(opening)
-        wait_for(lambda: browser.run("!!document.querySelector(':modal')"))
+        browser.wait_until("document.querySelector(':modal')")
         assert words_on(print_named("Tempest", 2)) == words_on(plan), opening
         browser.click("Cancel")
-        wait_for(lambda: browser.run("!document.querySelector(':modal')"))
+        browser.wait_until("!document.querySelector(':modal')")
 
     # This pipe's drawing and its list each run over several sheets.
     weights = [(1001 + 2 * n) / 1000 for n in range(200)]
@@ -72,11 +72,10 @@ def print_every_way():
 
     browser.run("window.print = () => { window.wasPrinted = true }")
     browser.click("Print")
-    wait_for(lambda: browser.run("window.wasPrinted"))
+    browser.wait_until("window.wasPrinted")
     assert len(print_named("Tempest", 3)) > 6
 
     company("approvals/request", seen=company("shows/overview", id=show_id)["shown"])
-    browser.send("Network.clearBrowserCookies")
     browser.sign_in("rigger", f"/shows/{show_id}")
     browser.wait_to_show("Sign as head rigger")
     browser.click("Send back")

@@ -2,6 +2,7 @@
 import base64
 import json
 import os
+import select
 import shutil
 import subprocess
 import sys
@@ -23,9 +24,6 @@ class Chromium:
         command = ["sh", "-c", 'exec "$@" 3<&0 4>&1 </dev/null >chromium.log 2>&1', "sh", program, *flags]
         self.process = subprocess.Popen(command, stdin=subprocess.PIPE, stdout=subprocess.PIPE)
         self.session, self.unread, self.last_id = {}, b"", 0
-        target = self.send("Target.createTarget", url="about:blank")
-        self.session = self.send("Target.attachToTarget", **target, flatten=True)
-        self.send("Emulation.setDeviceMetricsOverride", width=1280, height=900, deviceScaleFactor=1, mobile=False)
         return self
 
     def __exit__(self, *_):
@@ -39,7 +37,8 @@ class Chromium:
         self.process.stdin.flush()
         while True:
             while b"\0" not in self.unread:
-                more = self.process.stdout.read1()
+                assert select.select([self.process.stdout], [], [], 120)[0], f"no answer to {method}"
+                more = os.read(self.process.stdout.fileno(), 1 << 20)
                 assert more, open("chromium.log").read()
                 self.unread += more
             message, self.unread = self.unread.split(b"\0", 1)
@@ -55,13 +54,19 @@ class Chromium:
         assert "exceptionDetails" not in reply, reply
         return reply["result"].get("value")
 
-    def wait_to_show(self, text):
-        wait_for(lambda: text in self.run("document.body?.innerText ?? ''"))
+    def wait_until(self, condition):
+        """A screen that the server drew has marked buttons, which do nothing until the page's script starts."""
+        wait_for(lambda: self.run(f"!!({condition}) && !document.querySelector('[data-stet-presses]')"))
 
-        # Buttons are faded until the page's script has started.
-        wait_for(lambda: self.run("document.getAnimations().length == 0"))
+    def wait_to_show(self, text):
+        self.wait_until(f"document.body?.innerText.includes({json.dumps(text)})")
 
     def sign_in(self, name, path):
+        """Goes on in a new window, which shares nothing with the last."""
+        self.session = {}
+        target = self.send("Target.createTarget", url="about:blank", **self.send("Target.createBrowserContext"))
+        self.session = self.send("Target.attachToTarget", **target, flatten=True)
+        self.send("Emulation.setDeviceMetricsOverride", width=1280, height=900, deviceScaleFactor=1, mobile=False)
         self.send("Page.navigate", url=URL + path)
         self.type("Email", f"{name}@example.com")
         self.type("Password", "a-password")
@@ -69,15 +74,15 @@ class Chromium:
 
     def type(self, label, text):
         field = f"document.querySelector('[aria-label={json.dumps(label)}]')"
-        wait_for(lambda: self.run(f"!!{field}"))
+        self.wait_until(field)
         self.run(f"{field}.focus(); {field}.select()")
         self.send("Input.insertText", text=text)
 
     def click(self, label):
-        """Presses the last button that shows this label."""
-        buttons = "[...document.querySelectorAll('button')]"
+        """Presses the last button or link that shows this label."""
+        buttons = "[...document.querySelectorAll('button, a')]"
         button = f"{buttons}.findLast(it => it.innerText.trim() == {json.dumps(label)})"
-        wait_for(lambda: self.run(f"!!{button}"))
+        self.wait_until(button)
         self.run(f"{button}.click()")
 
     def print_on_a4(self, **options):
