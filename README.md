@@ -16,13 +16,14 @@ A theater's hanging planner. It works out the load on every support line, and ga
 - **A screen can take about 40 seconds to notice that it has lost the server,** if the line dies with no sign. It notices at once if the browser knows that it's offline, and in about 5 seconds if its requests fail. A tab that was in the background or asleep may only start counting when it's shown, and Back shows a screen as it last was until the server answers. Until a screen notices, it says what it last heard.
 - **Revision numbers can repeat after an earlier copy of the data is put back, so no earlier printout can then be trusted.** Collect them all, and print again. The same goes for earlier mail. A screen that was left open can't sign, ask for signatures or undo on a different plan that has its number.
 - Letters from different alphabets differ even if they look alike, so "LX 1" with a Latin X and with a Cyrillic one can be two pipes.
+- The heading on each printed sheet has only been tried in Chromium. It needs a browser that repeats a table's heading on every sheet, which Safari may not, so check a printout from any other.
 - There's no quota. Someone who has been invited could flood people's mail or fill the store, until a head rigger disables them.
 
 ## Starting it
 
     TZ=Asia/Tokyo ADMIN_EMAIL=you@example.com ADMIN_PASSWORD=a-long-password stet run --watch
 
-Set TZ to your theater's time zone. Open http://127.0.0.1:8081 and sign in, as the head rigger. With no mail settings, each invitation's link is printed in the terminal. That command and the tests need Node 22.15 or later.
+Set TZ to your theater's time zone. Open http://127.0.0.1:8081 and sign in, as the head rigger. With no mail settings, each invitation's link is printed in the terminal. That command and the tests need Node 22.15 or later, and the tests also need Python 3 and Chromium.
 
     stet prove --thorough && stet test --thorough --scripts    # before each change lands
 
@@ -43,21 +44,22 @@ The proofs are about calls that return. They trust Stet's store, and its server 
 
 **Plans** (src/pipes.stet, src/pieces.stet and src/rules.stet)
 - A pipe is saved with just the lines and limits that were sent, including its own.
+- No mutation gives a pipe a name that counts as another's. Which names count as the same (share/words.stet) is only tested, and so is that any other name is accepted.
 - Hanging, changing or taking down pieces saves just what was sent, and keeps every other piece where it was. Pieces go by their ids. **That no two in a plan share an id isn't proved, but is checked on every save.**
 - No mutation can leave a plan with a pipe twice, or an open show's plan with a pipe that isn't as the theater has it now. So a signed, open show is within today's limits. Both rules are also checked on every save, and on the plans that are already saved when a new release starts.
 
 **Signatures** (src/plan.stet, src/approvals.stet and src/shows.stet)
 - No signed plan has a line or a pipe over its limit, or one account's signature twice. A plan has all its signatures exactly when the rigger has signed, and the engineer too unless every loaded line and pipe is under 80% of any limit that it has.
-- A signature is refused if it names any revision but the saved one, or comes after the load-out day, and a refusal changes nothing. That's proved of the one export that signs today. Nothing stops a new one from signing without those checks.
+- A signature is refused if it names any revision but the saved one, by its number or by the fingerprint of its pieces and pipes. So is one that comes after the load-out day, and a refusal changes nothing. That's proved of the one export that signs today. Nothing stops a new one from signing without those checks. **That different plans have different fingerprints is only tested,** and rests on SHA-256.
 - Otherwise, a signature that an open show's plan is waiting for is accepted from anyone in that role who hasn't signed it.
-- A request for signatures is only taken on the saved revision. Sending a plan back leaves it unsigned at a later revision.
+- A request for signatures is only taken on the saved revision, by number and fingerprint. Sending a plan back leaves it unsigned at a later revision.
 - Each show that's listed has the status that its saved plan and booking give today, and that plan's weight and tightest line or pipe. That none is left off the list is only tested.
-- A screen is sent a revision's number together with that revision's pieces, pipes, status and signers, and whether the show is closed. That the page signs the revision that it has drawn is only tested.
+- A screen is sent a revision's number and fingerprint together with that revision's pieces, pipes, status and signers, and whether the show is closed. That the page signs the revision that it has drawn is only tested.
 
 **Undo** (src/pieces.stet and src/rules.stet)
 - Each change to the pieces saves the plan from just before it, and that's all that an undo can go back to. It's dropped at the next change to the pieces, or when the company asks for signatures.
 - An undo puts back just those pieces, each on its pipe, in a later revision with no signatures and nothing more to undo. If the company had asked for signatures, it needn't ask again. Otherwise the plan stays a draft, or sent back. No pipe and no other plan changes.
-- An undo that names any change but the last is refused, and a refusal changes nothing. One that names it is accepted exactly when it's from the company of an open show, and every piece's pipe is still there and reaches it.
+- An undo that names any change but the last, by its number, words and fingerprint, is refused, and a refusal changes nothing. One that names it is accepted exactly when it's from the company of an open show, and every piece's pipe is still there and reaches it.
 - Who sees the button, and the words of the refusals and the history, are only tested. So is that a comment or a change to a pipe leaves the undo in place.
 
 **Clearance** (src/show.stet)
@@ -78,7 +80,7 @@ The proofs are about calls that return. They trust Stet's store, and its server 
 
 ## What's only tested
 
-All the rest: that what's typed is what's sent, the page, its drawings and its printout, pasting, the history's words, mail and accounts. The tests include outdated screens, a signature racing each kind of change, an undo racing a change or another undo, random runs of changes and undos, lost replies, crashes, a mail outage, each end of every day in a run, four ways to lose the server, an invitation racing its sender's dismissal, strangers who call the server directly, a slow model that cuts wide pieces into slices, the drawings measured at six sizes, and a plan of the largest size. Two rules about people are checked on every save: that only a head rigger sets someone else's name, and that each recorded invitation's sender is still a head rigger.
+All the rest: that what's typed is what's sent, the page, its drawings and its printout, pasting, the history's words, mail and accounts. The tests include outdated screens, an earlier copy of the data put back under each kind of decision, a signature racing each kind of change, an undo racing a change or another undo, random runs of changes and undos, lost replies, crashes, a mail outage, each end of every day in a run, four ways to lose the server, an invitation racing its sender's dismissal, strangers who call the server directly, a slow model that cuts wide pieces into slices, the drawings and their weights measured at eight sizes, names that run from right to left on each screen, each sheet of a PDF, data from before the rule about pipes' names, and a plan of the largest size. Two rules about people are checked on every save: that only a head rigger sets someone else's name, and that each recorded invitation's sender is still a head rigger.
 
 That a plan saved before widths and pipes' own limits opens with its signatures was tried by hand, on the earlier build's data. Stet checks that the old types can be read, but couldn't prove that every old plan still passes `Plan`'s `where`.
 

@@ -2,6 +2,8 @@
 
 ## 2027-01-08, of 11dc706 (a second look after Undo)
 
+Since mended: both bugs, signing after older data is put back, the sheets with no revision, and, from the review below, pipes' names that read the same.
+
 **I found two bugs, both in how figures are shown.** No load, status or saved piece was wrong. I looked where the review below didn't, on the built server and in Chromium:
 - Mail through an SMTP relay of my own: odd titles and addresses, refused and deferred readers among good ones, a relay that hangs, and a kill while sending.
 - Data from four earlier releases, with signed plans, invitations and waiting letters, and going back a release.
