@@ -88,7 +88,9 @@ fn checked(db: State, id: Str, booking: Booking) -> Show {
 
   show = Show { title, company, load_in, load_out, team }
   if db.clash_with(id, show) is some(other) {
-    fail calls.invalid("{isolated(other.title)} has the stage from {other.load_in} to {other.load_out}.")
+    fail calls.invalid(
+      "{isolated(other.title)} has the stage from {other.load_in} to {other.load_out}."
+    )
   }
 
   show

@@ -81,7 +81,8 @@ view PieceCell(row: PieceRow, field: Str, on.edit) {
   }
 }
 
-// `title`, `rank` and `spare` are there to sort by. `rank` counts the lines that this one is tighter than.
+// `title`, `rank` and `spare` are there to sort by. `rank` counts the lines that this one is
+// tighter than.
 data LineRow { title: Text, reading: Reading, rank: Int, spare: Int }
 
 LineRow is fields.Fields
