@@ -55,8 +55,9 @@ class Chromium:
         return reply["result"].get("value")
 
     def wait_until(self, condition):
-        """A screen that the server drew has marked buttons, which do nothing until the page's script starts."""
-        wait_for(lambda: self.run(f"!!({condition}) && !document.querySelector('[data-stet-presses]')"))
+        """A screen that the server drew has marked buttons and forms, which do nothing until its script starts."""
+        is_waking = "document.querySelector('[data-stet-presses], [data-stet-call]')"
+        wait_for(lambda: self.run(f"!!({condition}) && !{is_waking}"))
 
     def wait_to_show(self, text):
         self.wait_until(f"document.body?.innerText.includes({json.dumps(text)})")
@@ -80,7 +81,7 @@ class Chromium:
 
     def click(self, label):
         """Presses the last button or link that shows this label."""
-        buttons = "[...document.querySelectorAll('button, a')]"
+        buttons = "[...document.querySelectorAll('button:enabled, a')]"
         button = f"{buttons}.findLast(it => it.innerText.trim() == {json.dumps(label)})"
         self.wait_until(button)
         self.run(f"{button}.click()")
