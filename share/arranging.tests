@@ -1,4 +1,4 @@
-import ./loads { hung, piece_at, uneven_pipe }
+import ./samples { hung, piece_at, uneven_pipe }
 
 test "a second piece joins the first on its pipe, so their weights meet the limit together" {
   var hangs = List<Hang>()

@@ -1,20 +1,5 @@
 import ./pipe { Line }
-
-// Its spans are 4 m and 2 m, so that taking the wrong one gives a different answer.
-pub fn uneven_pipe() -> Pipe {
-  lines = [
-    Line { position: -4, limit: 100 },
-    Line { position: 0, limit: 200 },
-    Line { position: 2, limit: 50 },
-  ]
-  Pipe { name: "First electric", depth: 1.5, lines }
-}
-
-pub fn piece_at(position: Position, weight: Weight, id: Str = "lamp", width: Width = 0) -> Piece {
-  Piece { id, name: "Lamp", kind: :light, weight, position, width }
-}
-
-pub fn hung(pieces: [Piece]) -> Hang { Hang { pipe_id: "first", pipe: uneven_pipe(), pieces } }
+import ./samples { hung, piece_at, uneven_pipe }
 
 test "the nearer line takes proportionally more" {
   expect hung([piece_at(-3, 40)]).loads() == [30_000, 10_000, 0]

@@ -1,5 +1,5 @@
-import ./loads { hung, piece_at }
 import ./pipe { Line, Pipe }
+import ./samples { hung, piece_at }
 import ./units { Weight }
 
 fn reading(load: Int, limit: Limit) -> Reading {

@@ -1,12 +1,5 @@
-import ./loads { hung, piece_at, uneven_pipe }
-import ./pipe { Line }
+import ./samples { cyc, hung, piece_at, pipe_from, uneven_pipe }
 import ./units { Meters, Position, Weight }
-
-fn pipe_from(positions: [Position]) -> Pipe {
-  Pipe { name: "Cyc", depth: 9, lines: positions.map(position => Line { position, limit: 150 }) }
-}
-
-pub fn cyc() -> Pipe { pipe_from([-7.5, -3.75, 0, 3.75, 7.5]) }
 
 test "each part of a wide piece is divided as if it hung at its own middle" {
   expect spread(cyc(), piece_at(0, 180, width: 15)) == [22_500, 45_000, 45_000, 45_000, 22_500]

@@ -1,5 +1,5 @@
-import ./loads { hung, piece_at, uneven_pipe }
 import ./pipe { Pipe }
+import ./samples { hung, piece_at, uneven_pipe }
 import ./units { Weight }
 
 test "a line is close from 80% of its limit, and over from one gram past it" {

@@ -2,13 +2,13 @@ import calls { Edit, Seen }
 import server/access_test { Customer }
 import server/scenarios { anonymous }
 import server/two_worlds
-import ../share/loads { uneven_pipe }
-import ./account { signed_in }
+import ../share/samples { uneven_pipe }
 import ./approvals { ask, sign_as }
 import ./bookings { Booking, book, day }
+import ./helpers/accounts { id_of, invited, signed_in }
 import ./history
 import ./main { play }
-import ./people { id_of, invited }
+import ./people
 import ./pieces { Theater }
 import ./pipes { PipeDetails, listed_pipe }
 import ./undo { undo }

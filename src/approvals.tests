@@ -1,17 +1,17 @@
 import calls { Edit }
-import tasks
 import test_tabs { BrowserTab, css }
-import server/scenarios { Call, Reply, TestClient, becomes_true, kill, start, wait }
+import server/scenarios { Call, TestClient, becomes_true, kill, start, wait }
 import ../share/arranging { Entry }
 import ../share/pipe { Line }
 import ../share/units { Weight }
 import ./bookings { rebook }
+import ./helpers/accounts { invited }
+import ./helpers/races { race }
 import ./history { story }
 import ./main { play }
-import ./people { invited }
+import ./people
 import ./pieces { Theater }
 import ./pipes { PipeDetails, add_pipe, change_line, changing_limit, changing_line, listed_pipe }
-import ./roles { Role }
 import ./shows { open_show }
 
 with scenarios
@@ -140,16 +140,6 @@ test "changing a booking doesn't outdate a signer's screen" {
     theater.rigger.send(signing)
     expect theater.overview().status == :before_load_in
   })
-}
-
-// Sends both calls, with the server's tasks in many orders. A negative head start is the second's.
-pub fn race(first: Call, second: Call, head_start: Duration) -> (Reply, Reply) {
-  replies = simulate(only: [], () => tasks.map_index(2, turn => {
-    wait(max(0s, if turn == 0 { -head_start } else { head_start }))
-    if turn == 0 { first.send() } else { second.send() }
-  }))
-
-  (replies[0], replies[1])
 }
 
 // The history after the three events of `asking_for`.

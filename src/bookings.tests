@@ -1,12 +1,10 @@
 import tasks
 import test_tabs { css }
 import server/scenarios { TestClient, wait }
-import ./account { signed_in }
 import ./approvals { asking_for, sign_as }
+import ./helpers/accounts { invited, signed_in }
 import ./main { play }
-import ./people { invited }
 import ./pieces { Theater }
-import ./roles
 import ./shows { open_show }
 
 // A scene starts on March 1, which is day 1.

@@ -3,11 +3,11 @@ import calls { Edit, Seen }
 import test_tabs { BrowserTab, css, open_blank_tab }
 import server/scenarios
 import ../share/pipe { Line }
-import ./account { sign_in_by_form }
-import ./approvals { ask, sign_as }
+import ./approvals { ask }
 import ./bookings { Booking, booking }
+import ./helpers/accounts { sign_in_by_form }
 import ./main { play }
-import ./people { id_of }
+import ./people
 import ./pieces { Theater }
 import ./pipes { add_pipe, changing_limit, changing_line, listed_pipe }
 import ./shows { open_show, outside_isolates }

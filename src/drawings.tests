@@ -4,7 +4,7 @@ import test_tabs { BoundingBox, BrowserTab, css }
 import server/scenarios
 import ../share/arranging { Entry }
 import ../share/pipe { Line }
-import ../share/units { Kilograms, Meters, Weight, weight_text }
+import ../share/units { Kilograms, Meters, weight_text }
 import ./main { play }
 import ./pieces { Theater }
 import ./pipes { PipeDetails }

@@ -7,8 +7,8 @@ import ../share/pipe { Line }
 import ../share/units { Position, Weight }
 import ./approvals { ask, asking_for, sign_as }
 import ./bookings { book }
+import ./helpers/accounts { invited }
 import ./main { play }
-import ./people { invited }
 import ./pieces { Theater }
 import ./pipes { PipeDetails, add_pipe, change_line, listed_pipe }
 import ./show { signed_season }

@@ -3,9 +3,9 @@ import test_tabs
 import server/scenarios { checkpoint, last_as_reply, set_peer, wait }
 import ./approvals { Change, ask, asking_for, call_for, sign_as }
 import ./bookings { rebook }
+import ./helpers/accounts { invited }
 import ./history
 import ./main { play }
-import ./people { invited }
 import ./pieces { Theater }
 import ./show { Standing, signed_season, unsigned_season, wait_until }
 import ./shows { open_show }

@@ -1,26 +1,12 @@
-import test_tabs { open_tab }
+import test_tabs
 import server/scenarios { TestClient, anonymous, checkpoint, kill, start, wait }
-import ./account { mailed_code, signed_in }
-import ./approvals { race }
+import ./account
 import ./bookings { book }
+import ./helpers/accounts { id_of, invited, mailed_code, signed_in }
+import ./helpers/races { race }
 import ./main { play }
-import ./people
 import ./reset
-import ./roles { Role }
 import ./shows
-
-// Returns someone whom the head rigger has invited, and their account's id.
-pub fn invited(name: Str, role: Role = :touring) -> (TestClient, Text) {
-  (rigger, since) = (signed_in("rigger"), checkpoint())
-  rigger.send(Server.people.invite(name, "{name}@example.com", role))
-  anonymous().send(Server.reset.set_password(mailed_code(name, since), "a-password"))
-  (signed_in(name), id_of(rigger, name))
-}
-
-pub fn id_of(staff: TestClient, name: Str) -> Text {
-  everyone = staff.send(Server.people.list())
-  copy (everyone.first_where(it => it.email == "{name}@example.com") else panic("not listed")).id
-}
 
 test "a head rigger invites someone, changes their role, and disables them"
     with scenarios, test_tabs {

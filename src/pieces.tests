@@ -3,11 +3,10 @@ import test_tabs { css }
 import server/scenarios { TestClient, anonymous, wait }
 import ../share/pipe { Line }
 import ../share/units { Position, Weight }
-import ./account { signed_in }
 import ./approvals { asking_for, sign_as }
 import ./bookings { book }
+import ./helpers/accounts { invited, signed_in }
 import ./main { play }
-import ./people { invited }
 import ./pipes { add_pipe, change_line, listed_pipe }
 import ./roles { Role }
 import ./shows { Overview, open_show }

@@ -1,15 +1,13 @@
 // A pipe's own limit, from setting it to signing under it.
-import calls
-import calls { Edit }
 import test_tabs { css }
 import server/scenarios
 import ../share/arranging { Entry }
 import ../share/units { Limit, Weight }
 import ./approvals { ask, on_screen, sign_as }
+import ./helpers/accounts { invited }
 import ./history { story }
 import ./main { play }
 import ./news { mail_after, told }
-import ./people { invited }
 import ./pieces { Theater }
 import ./pipes { changing_limit, listed_pipe }
 import ./shows { open_show }

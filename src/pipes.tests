@@ -1,9 +1,8 @@
 import test_tabs { css }
 import server/scenarios { TestClient, anonymous }
-import ../share/loads { uneven_pipe }
-import ./account { signed_in }
+import ../share/samples { uneven_pipe }
+import ./helpers/accounts { invited, signed_in }
 import ./main { play }
-import ./people { invited }
 import ./roles { Role }
 
 // Adds a pipe whose lines are at -4, 0 and 2 m, with limits of 100, 200 and 50 kg.

@@ -1,14 +1,4 @@
-import ../share/loads { hung, piece_at }
-import ../share/units { Weight }
-
-// A submitted plan that has this weight right under a line whose limit is 100 kg.
-pub fn plan_with(weight: Weight) -> Plan {
-  Plan { hangs: [hung([piece_at(-4, weight)])], stage: :submitted }
-}
-
-pub fn signature_of(signer_id: Str, revision: Int = 1) -> Signature {
-  Signature { signer_id, signer_name: signer_id, at: Moment.epoch(), revision }
-}
+import ./helpers/plans { plan_with, signature_of }
 
 test "the rigger's signature is enough for a plan that's well within its limits" {
   plan = plan_with(79.999)

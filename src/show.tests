@@ -5,12 +5,11 @@ import server/scenarios {
   TestClient, becomes_true, checkpoint, consistently, kill, main_host, start, wait,
 }
 import ../share/pipe { Line }
-import ./account { signed_in }
 import ./approvals { ask, asking_for, sign_as }
 import ./bookings { booking }
+import ./helpers/accounts { invited, signed_in }
 import ./history { story }
 import ./main { play }
-import ./people { invited }
 import ./pieces { Theater }
 import ./pipes { PipeDetails }
 import ./shows { open_show }

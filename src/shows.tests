@@ -4,10 +4,9 @@ import server/scenarios { TestClient, wait }
 import ../share/arranging { Entry }
 import ../share/pipe { Line }
 import ../share/units { Meters }
-import ./account { signed_in }
 import ./approvals { ask, asking_for, sign_as }
+import ./helpers/accounts { invited, signed_in }
 import ./main { play }
-import ./people { invited }
 import ./pieces { Theater }
 import ./pipes { PipeDetails, add_pipe }
 

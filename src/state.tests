@@ -1,8 +1,10 @@
 // These tests break each rule in `State.rules` and `State.invariants` on purpose. The mutations
 // never do, so nothing else would notice if a rule were weakened or removed.
-import ../share/loads { hung, piece_at, uneven_pipe }
+import ../share/loads
+import ../share/samples { hung, piece_at, uneven_pipe }
 import ./bookings { day }
-import ./plan { LastChange, Seat, plan_with, signature_of }
+import ./helpers/plans { plan_with, signature_of }
+import ./plan { LastChange, Seat }
 
 fn tempest() -> Show {
   Show { title: "Tempest", company: "Players", load_in: day(8), load_out: day(10), team: ["ann"] }

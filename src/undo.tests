@@ -2,21 +2,21 @@
 import calls { Edit, Seen }
 import test_tabs { BrowserTab, css }
 import server/scenarios { TestClient, anonymous, kill, start, wait }
-import ../share/arranging
 import ../share/arranging { Entry, Placed }
 import ../share/pipe { Line }
 import ../share/units { Limit, Position, Weight }
-import ./approvals { ask, on_screen, race, sign_as }
+import ./approvals { ask, on_screen, sign_as }
 import ./bookings { Booking, book, rebook }
+import ./helpers/accounts { invited }
+import ./helpers/races { race }
 import ./history { story }
 import ./main { play }
 import ./news { mail_after, told }
-import ./people { invited }
 import ./pieces { Theater, Undoable }
 import ./pipes { add_pipe, change_line, changing_limit, listed_pipe }
 import ./roles { Role }
-import ./wide_pieces { cloth, cyc_theater }
 import ./shows { Overview, open_show }
+import ./wide_pieces { cloth, cyc_theater }
 
 with scenarios, test_tabs
 

@@ -2,10 +2,10 @@
 import test_tabs { css }
 import server/scenarios
 import ../share/arranging { Entry }
-import ../share/loads { uneven_pipe }
 import ../share/pipe { Line }
-import ../share/spreading { cyc }
-import ./approvals { ask, on_screen, race, sign_as }
+import ../share/samples { cyc, uneven_pipe }
+import ./approvals { ask, on_screen, sign_as }
+import ./helpers/races { race }
 import ./history { story }
 import ./main { play }
 import ./pieces { Theater }
