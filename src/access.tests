@@ -3,15 +3,16 @@ import server/access_test { Customer }
 import server/scenarios { anonymous }
 import server/two_worlds
 import ../share/samples { uneven_pipe }
-import ./approvals { ask, sign_as }
-import ./bookings { Booking, book, day }
+import ./approvals
+import ./bookings { Booking }
 import ./helpers/accounts { id_of, invited, signed_in }
+import ./helpers/setup { book, day, listed_pipe }
+import ./helpers/theaters { Theater, ask, sign_as, undo }
 import ./history
 import ./main { play }
 import ./people
-import ./pieces { Theater }
-import ./pipes { PipeDetails, listed_pipe }
-import ./undo { undo }
+import ./pieces
+import ./pipes { PipeDetails }
 
 // This finds each export by itself, and fails if one lets a user see or change what's another's.
 test "each route keeps users apart" with scenarios {

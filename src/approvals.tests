@@ -1,42 +1,21 @@
 import calls { Edit }
 import test_tabs { BrowserTab, css }
-import server/scenarios { Call, TestClient, becomes_true, kill, start, wait }
-import ../share/arranging { Entry }
+import server/scenarios { becomes_true, kill, start, wait }
 import ../share/pipe { Line }
 import ../share/units { Weight }
-import ./bookings { rebook }
 import ./helpers/accounts { invited }
+import ./helpers/changes { Change, call_for }
 import ./helpers/races { race }
-import ./history { story }
+import ./helpers/setup { add_pipe, change_line, listed_pipe }
+import ./helpers/theaters {
+  Theater, ask, asking_for, on_screen, open_show, rebook, sign_as, signers, story,
+}
 import ./main { play }
 import ./people
-import ./pieces { Theater }
-import ./pipes { PipeDetails, add_pipe, change_line, changing_limit, changing_line, listed_pipe }
-import ./shows { open_show }
+import ./pipes { PipeDetails }
+import ./shows
 
 with scenarios
-
-pub fn on_screen(theater: Theater) -> Seen<Revision> { Seen.of(theater.overview().shown) }
-
-pub fn ask(theater: Theater) {
-  theater.ann.send(Server.approvals.request(on_screen(theater)))
-}
-
-pub fn sign_as(signer: TestClient, theater: Theater) {
-  signer.send(Server.approvals.sign(on_screen(theater)))
-}
-
-// Tempest has asked to hang a Moon of this weight right under a line whose limit is 100 kg.
-pub fn asking_for(weight: Weight) -> Theater {
-  theater = Theater()
-  theater.hang("Moon", weight, -4)
-  ask(theater)
-  theater
-}
-
-fn signers(theater: Theater) -> List<Text> {
-  theater.overview().signatures.filter_map(line => line.signed?.name)
-}
 
 test "a plan that's close to a limit is cleared only once the engineer has signed too" {
   play(() => {
@@ -87,24 +66,6 @@ test "nobody can ask for a signature, or give one, over a limit" {
         and e.message.starts_with("A line or pipe is over its limit")
     }
   })
-}
-
-pub type Change = weight | position | addition | removal | limit | line_position | own_limit
-
-// This does its reading first, so that only the change itself is left to send.
-pub fn call_for(change: Change, theater: Theater) -> Call {
-  Theater { rigger, ann, pipe_id, show_id } = theater
-  match change {
-    :weight => ann.new_call(theater.changing(theater.entry("Moon", 89.999, -4)))
-    :position =>
-      ann.new_call(theater.changing(Entry { ..theater.placed("Moon").entry, position: -3.999 }))
-    :addition => ann.new_call(Server.pieces.add(show_id, [theater.entry("Feather", 0.001, 0)]))
-    :removal => ann.new_call(Server.pieces.remove(show_id, Seen.of([theater.placed("Moon")])))
-    :limit => rigger.new_call(changing_line(rigger, pipe_id, 0, Line { position: -4, limit: 99 }))
-    :line_position =>
-      rigger.new_call(changing_line(rigger, pipe_id, 1, Line { position: 0.001, limit: 200 }))
-    :own_limit => rigger.new_call(changing_limit(rigger, pipe_id, 100_000))
-  }
 }
 
 test "the smallest change cancels both signatures, and outdates every screen" {

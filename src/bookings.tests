@@ -1,34 +1,11 @@
 import tasks
 import test_tabs { css }
-import server/scenarios { TestClient, wait }
-import ./approvals { asking_for, sign_as }
+import server/scenarios { wait }
 import ./helpers/accounts { invited, signed_in }
+import ./helpers/setup { book, booking }
+import ./helpers/theaters { asking_for, open_show, rebook, sign_as }
 import ./main { play }
-import ./pieces { Theater }
-import ./shows { open_show }
-
-// A scene starts on March 1, which is day 1.
-pub fn day(number: Int) -> Date {
-  Date.of(2027, 2, 28)?.plus_days(number) else panic("out of range")
-}
-
-pub fn booking(title: Str, from: Int, to: Int, team: [Text] = []) -> Booking {
-  Booking { title, company: "{title} Players", load_in: day(from), load_out: day(to), team }
-}
-
-// Books a show for three days, a week after the last open one. The first is from March 1 to 3.
-pub fn book(rigger: TestClient, title: Str, team: [Text]) -> Text {
-  open = rigger.send(Server.shows.list(false))
-  var from = 1
-  while open.any(show => day(from) <= show.load_out) { from += 7 }
-  rigger.send(Server.bookings.add(booking(title, from, from + 2, team)))
-}
-
-pub fn rebook(theater: Theater, from: Int, to: Int) {
-  was = theater.overview().booking
-  now = Booking { ..was, load_in: day(from), load_out: day(to) }
-  _ = theater.rigger.send(Server.bookings.update(theater.show_id, Edit.of(was, now)))
-}
+import ./shows
 
 test "a company sees only its own shows, and the house sees them all" with scenarios {
   play(() => {

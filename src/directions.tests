@@ -3,14 +3,14 @@ import calls { Edit, Seen }
 import test_tabs { BrowserTab, css, open_blank_tab }
 import server/scenarios
 import ../share/pipe { Line }
-import ./approvals { ask }
-import ./bookings { Booking, booking }
+import ./bookings { Booking }
 import ./helpers/accounts { sign_in_by_form }
+import ./helpers/screens { outside_isolates }
+import ./helpers/setup { add_pipe, booking, changing_limit, changing_line, listed_pipe }
+import ./helpers/theaters { Theater, ask, open_show }
 import ./main { play }
 import ./people
-import ./pieces { Theater }
-import ./pipes { add_pipe, changing_limit, changing_line, listed_pipe }
-import ./shows { open_show, outside_isolates }
+import ./pipes
 
 with scenarios, test_tabs
 

@@ -5,11 +5,11 @@ import server/scenarios
 import ../share/arranging { Entry }
 import ../share/pipe { Line }
 import ../share/units { Kilograms, Meters, weight_text }
+import ./helpers/screens { at_each_size }
+import ./helpers/theaters { Theater, cyc_theater, open_show, put_up, with_cloth }
 import ./main { play }
-import ./pieces { Theater }
+import ./pieces
 import ./pipes { PipeDetails }
-import ./shows { open_show }
-import ./wide_pieces { cyc_theater, put_up, with_cloth }
 
 with scenarios, test_tabs
 
@@ -25,16 +25,6 @@ fn expect_apart(tab: BrowserTab, selector: Str, count: Int) {
   for i, box in boxes {
     expect box.width > 0.0 and box.height > 0.0
     for other in boxes[..i] { expect not box.overlaps(other) }
-  }
-}
-
-// Two phones, a tablet, four desktops and a sheet of A4.
-fn at_each_size(tab: BrowserTab, check: fn()) {
-  for width in [320, 390, 800, 1_024, 1_040, 1_100, 1_280, 720] {
-    tab.resize(width, 800)
-    tab.set_printing(width == 720)
-    check()
-    expect not tab.overflows_horizontally(css("html"))
   }
 }
 

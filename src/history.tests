@@ -5,20 +5,17 @@ import ../share/arranging { Entry }
 import ../share/loads { Kind }
 import ../share/pipe { Line }
 import ../share/units { Position, Weight }
-import ./approvals { ask, asking_for, sign_as }
-import ./bookings { book }
+import ./approvals
+import ./bookings
 import ./helpers/accounts { invited }
+import ./helpers/seasons { signed_season }
+import ./helpers/setup { add_pipe, book, change_line, listed_pipe }
+import ./helpers/theaters { Theater, ask, asking_for, open_show, sign_as, story }
 import ./main { play }
-import ./pieces { Theater }
-import ./pipes { PipeDetails, add_pipe, change_line, listed_pipe }
-import ./show { signed_season }
-import ./shows { open_show }
+import ./pieces
+import ./pipes { PipeDetails }
 
 with scenarios
-
-pub fn story(theater: Theater) -> List<Event> {
-  theater.ann.send(Server.history.page(theater.show_id)).events.map(it => it.event).reversed()
-}
 
 test "the history says who did what, and whose signature that canceled" {
   play(() => {

@@ -1,32 +1,16 @@
-import calls { Seen }
 import test_tabs
 import server/scenarios { checkpoint, last_as_reply, set_peer, wait }
-import ./approvals { Change, ask, asking_for, call_for, sign_as }
-import ./bookings { rebook }
+import ./approvals
 import ./helpers/accounts { invited }
+import ./helpers/changes { Change, call_for }
+import ./helpers/mailboxes { mail_after, told }
+import ./helpers/seasons { signed_season, unsigned_season, wait_until }
+import ./helpers/theaters { Theater, ask, asking_for, close, open_show, rebook, sign_as }
 import ./history
 import ./main { play }
-import ./pieces { Theater }
-import ./show { Standing, signed_season, unsigned_season, wait_until }
-import ./shows { open_show }
+import ./show { Standing }
 
 with scenarios
-
-// Returns who is mailed because of a step, with the first line of their last mail.
-pub fn mail_after(step: fn()) -> List<Text> {
-  wait(1m)
-  since = checkpoint()
-  step()
-  wait(1m)
-  ["rigger", "eli", "sam", "ann", "bo"].filter_map(name => {
-    sent = since.outgoing_calls("MAIL {name}@example.com")
-    if sent.is_empty() { none } else { some("{name}: {last_as_reply(sent).body.lines()[0]}") }
-  })
-}
-
-pub fn told(names: [Str], revision: Int, words: Str, title: Str = "Tempest") -> List<Text> {
-  names.map(name => "{name}: As of revision {revision}, {title} {words}.")
-}
 
 test "each step is mailed to those whom it concerns, and never to another company" {
   play(() => {
@@ -51,10 +35,6 @@ test "a company hears that its plan was sent back, and an engineer isn't asked a
       == told(["ann"], 3, "has been sent back")
     expect mail_after(() => ask(theater)) == told(["rigger"], 3, "is waiting for your signature")
   })
-}
-
-fn close(theater: Theater) {
-  theater.rigger.send(Server.bookings.close(theater.show_id, Seen.of(theater.overview().booking)))
 }
 
 test "the company and the crew hear that a cleared show has been called off" {

@@ -1,9 +1,9 @@
 import test_tabs
 import server/scenarios { TestClient, anonymous, checkpoint, kill, start, wait }
 import ./account
-import ./bookings { book }
 import ./helpers/accounts { id_of, invited, mailed_code, signed_in }
 import ./helpers/races { race }
+import ./helpers/setup { book }
 import ./main { play }
 import ./reset
 import ./shows

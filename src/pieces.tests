@@ -1,47 +1,14 @@
 import tasks
 import test_tabs { css }
-import server/scenarios { TestClient, anonymous, wait }
+import server/scenarios { anonymous, wait }
 import ../share/pipe { Line }
-import ../share/units { Position, Weight }
-import ./approvals { asking_for, sign_as }
-import ./bookings { book }
-import ./helpers/accounts { invited, signed_in }
+import ./helpers/accounts { invited }
+import ./helpers/setup { add_pipe, book, change_line, listed_pipe }
+import ./helpers/theaters { Theater, asking_for, open_show, sign_as }
 import ./main { play }
-import ./pipes { add_pipe, change_line, listed_pipe }
+import ./pipes
 import ./roles { Role }
-import ./shows { Overview, open_show }
-
-// A theater with one pipe, First electric, and one show, Tempest, which loads in today. Ann is from
-// its company. The pipe's lines are at -4, 0 and 2 m, and their limits are 100, 200 and 50 kg.
-pub data Theater { rigger: TestClient, ann: TestClient, pipe_id: Text, show_id: Text }
-
-pub fn Theater.new() -> Theater {
-  (rigger, (ann, ann_id)) = (signed_in("rigger"), invited("ann"))
-  (pipe_id, show_id) = (add_pipe(rigger, "First electric"), book(rigger, "Tempest", [ann_id]))
-  Theater { rigger, ann, pipe_id, show_id }
-}
-
-pub fn Theater.overview(self) -> Overview { @rigger.send(Server.shows.overview(@show_id)) }
-
-pub fn Theater.entry(self, name: Str, weight: Weight, position: Position) -> Entry {
-  Entry { name, weight, pipe_id: @pipe_id, position }
-}
-
-pub fn Theater.hang(self, name: Str, weight: Weight, position: Position) {
-  @ann.send(Server.pieces.add(@show_id, [@entry(name, weight, position)]))
-}
-
-pub fn Theater.placed(self, name: Str) -> Placed {
-  arranging.all_placed(@overview().hangs).first_where(it => it.entry.name == name)
-    else panic("not hung")
-}
-
-pub fn Theater.changing(self, entry: Entry) -> calls.ExportCall<Entry> {
-  was = @placed(entry.name)
-  Server.pieces.update(@show_id, was.id, Edit.of(was.entry, entry))
-}
-
-pub fn Theater.change(self, entry: Entry) { _ = @ann.send(@changing(entry)) }
+import ./shows
 
 test "a company hangs pieces, moves one to another pipe, and takes one down" with scenarios {
   play(() => {

@@ -3,21 +3,17 @@ import test_tabs { css }
 import server/scenarios
 import ../share/arranging { Entry }
 import ../share/units { Limit, Weight }
-import ./approvals { ask, on_screen, sign_as }
+import ./approvals
 import ./helpers/accounts { invited }
-import ./history { story }
+import ./helpers/mailboxes { mail_after, told }
+import ./helpers/setup { listed_pipe }
+import ./helpers/theaters {
+  Theater, ask, cloth, cyc_theater, on_bar, on_screen, open_show, put_up, set_limit, sign_as, story,
+  with_cloth,
+}
 import ./main { play }
-import ./news { mail_after, told }
-import ./pieces { Theater }
-import ./pipes { changing_limit, listed_pipe }
-import ./shows { open_show }
-import ./wide_pieces { cloth, cyc_theater, on_bar, put_up, with_cloth }
 
 with scenarios, test_tabs
-
-fn set_limit(theater: Theater, limit: Limit?) {
-  _ = theater.rigger.send(changing_limit(theater.rigger, theater.pipe_id, limit))
-}
 
 // Cyc has this limit of its own, and a cloth of this weight from end to end.
 fn limited(limit: Limit, weight: Weight) -> Theater {

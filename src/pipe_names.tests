@@ -2,11 +2,10 @@
 import calls { Edit }
 import test_tabs { BrowserTab }
 import server/scenarios
+import ./helpers/setup { add_pipe, listed_pipe }
+import ./helpers/theaters { Theater, cyc_theater, open_show }
 import ./main { play }
-import ./pieces { Theater }
-import ./pipes { PipeDetails, add_pipe, listed_pipe }
-import ./shows { open_show }
-import ./wide_pieces { cyc_theater }
+import ./pipes { PipeDetails }
 
 with scenarios, test_tabs
 

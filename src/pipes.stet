@@ -193,7 +193,7 @@ fn limit_text(limit: Limit?) -> Text {
   if limit is some(most) { weight_text(most.units) } else { "none" }
 }
 
-fn details_of(pipe: Pipe) -> PipeDetails {
+pub fn details_of(pipe: Pipe) -> PipeDetails {
   PipeDetails { name: pipe.name, depth: pipe.depth, lines: pipe.lines, limit: pipe.limit }
 }
 

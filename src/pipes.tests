@@ -1,39 +1,10 @@
 import test_tabs { css }
-import server/scenarios { TestClient, anonymous }
+import server/scenarios { anonymous }
 import ../share/samples { uneven_pipe }
 import ./helpers/accounts { invited, signed_in }
+import ./helpers/setup { add_pipe, change_line, listed_pipe }
 import ./main { play }
 import ./roles { Role }
-
-// Adds a pipe whose lines are at -4, 0 and 2 m, with limits of 100, 200 and 50 kg.
-pub fn add_pipe(rigger: TestClient, name: Str, depth: Depth = 1.5) -> Text {
-  rigger.send(Server.pipes.add(PipeDetails { name, depth, lines: uneven_pipe().lines }))
-}
-
-pub fn listed_pipe(client: TestClient, id: Str) -> ListedPipe {
-  client.send(Server.pipes.list()).first_where(it => it.id == id) else panic("not listed")
-}
-
-pub fn changing_line(
-  client: TestClient,
-  id: Str,
-  index: Size,
-  line: Line,
-) -> calls.ExportCall<PipeDetails> {
-  was = details_of(listed_pipe(client, id).pipe)
-  var now = copy was
-  now.lines[index] = line
-  Server.pipes.update(id, Edit.of(was, now))
-}
-
-pub fn changing_limit(client: TestClient, id: Str, limit: Limit?) -> calls.ExportCall<PipeDetails> {
-  was = details_of(listed_pipe(client, id).pipe)
-  Server.pipes.update(id, Edit.of(was, PipeDetails { ..was, limit }))
-}
-
-pub fn change_line(client: TestClient, id: Str, index: Size, line: Line) {
-  _ = client.send(changing_line(client, id, index, line))
-}
 
 test "only a head rigger changes the pipes, and a visitor can't see them" with scenarios {
   play(() => {

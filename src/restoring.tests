@@ -5,14 +5,14 @@ import server/scenarios { becomes_true, kill, main_host, start, wait }
 import ../share/loads { Kind }
 import ../share/pipe { Pipe }
 import ../share/units { Kilograms, Meters }
-import ./approvals { ask, on_screen }
-import ./bookings { rebook }
+import ./approvals
+import ./helpers/setup { listed_pipe }
+import ./helpers/theaters {
+  Theater, ask, cyc_theater, on_screen, open_show, rebook, take_down_all, undoing,
+}
 import ./main { play }
-import ./pieces { Theater }
-import ./pipes { PipeDetails, listed_pipe }
-import ./shows { open_show }
-import ./undo { take_down_all, undoing }
-import ./wide_pieces { cyc_theater }
+import ./pieces
+import ./pipes { PipeDetails }
 
 with scenarios, test_tabs
 

@@ -1,57 +1,17 @@
 // When a show is cleared to lift, in a theater that's nine hours ahead of UTC.
 import test_server
 import test_tabs { BrowserTab, css }
-import server/scenarios {
-  TestClient, becomes_true, checkpoint, consistently, kill, main_host, start, wait,
-}
-import ../share/pipe { Line }
-import ./approvals { ask, asking_for, sign_as }
-import ./bookings { booking }
-import ./helpers/accounts { invited, signed_in }
-import ./history { story }
+import server/scenarios { becomes_true, checkpoint, consistently, kill, main_host, start, wait }
+import ./approvals
+import ./bookings
+import ./helpers/accounts { signed_in }
+import ./helpers/screens { looks_cleared }
+import ./helpers/seasons { signed_season, unsigned_season, wait_until }
+import ./helpers/setup { booking }
+import ./helpers/theaters { asking_for, open_show, sign_as, story }
 import ./main { play }
-import ./pieces { Theater }
-import ./pipes { PipeDetails }
-import ./shows { open_show }
 
 with scenarios, test_tabs
-
-// Ann's Aida is booked for March 3 to 7, and Bo's Boheme for March 8 to 10. Each has asked to hang
-// a 70 kg Lamp under the same 100 kg line. Sam is on the house crew.
-pub data Season { aida: Theater, boheme: Theater, rigger: TestClient, sam: TestClient }
-
-pub fn unsigned_season() -> Season {
-  start(["TZ=JST-9"])
-  rigger = signed_in("rigger")
-  lines: List<Line> = [Line { position: -4, limit: 100 }, Line { position: 4, limit: 100 }]
-  pipe_id = rigger.send(Server.pipes.add(PipeDetails { name: "Truss", depth: 2, lines }))
-  [aida, boheme] = [("Aida", "ann", 3, 7), ("Boheme", "bo", 8, 10)].map(
-    ((title, name, from, to)) => {
-      (ann, id) = invited(name)
-      show_id = rigger.send(Server.bookings.add(booking(title, from, to, [id])))
-      theater = Theater { rigger, ann, pipe_id, show_id }
-      theater.hang("Lamp", 70, -4)
-      ask(theater)
-      theater
-    }
-  ) else panic("there are two")
-
-  Season { aida, boheme, rigger, sam: invited("sam", :crew).0 }
-}
-
-// The head rigger signs both on March 1.
-pub fn signed_season() -> Season {
-  season = unsigned_season()
-  sign_as(season.rigger, season.aida)
-  sign_as(season.rigger, season.boheme)
-  season
-}
-
-// Waits until the theater's clocks show this time, on this day of March.
-pub fn wait_until(day: Int, clock: Str) {
-  then = time.parse("2027-03-{day.zero_pad(2)}T{clock}:00+09:00") else panic("not a time")
-  wait(Duration.from_ms(then.ms() - checkpoint().at))
-}
 
 test "of two signed shows that would overload a line together, only today's is cleared" {
   play(() => {
@@ -94,13 +54,6 @@ test "at each end of every day, the list, the screen and the printout clear just
 
     expect since.outgoing_calls("MAIL").is_empty()
   })
-}
-
-// Whether anything on a screen says that a show may go up, in words or in color.
-pub fn looks_cleared(tab: BrowserTab) -> Bool {
-  words = tab.screen()
-  ["Cleared to lift", "may go up", "still cleared"].any(it => words.contains(it))
-    or tab.count(css(".tone-success, .badge.success")) > 0
 }
 
 test "a plan can be signed until its load-out day ends in the theater" {

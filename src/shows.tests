@@ -1,31 +1,17 @@
 // These read back what a show's screen draws, and compare it with figures worked out by hand.
 import test_tabs { BrowserTab, css, in_row, role }
-import server/scenarios { TestClient, wait }
+import server/scenarios { wait }
 import ../share/arranging { Entry }
 import ../share/pipe { Line }
 import ../share/units { Meters }
-import ./approvals { ask, asking_for, sign_as }
 import ./helpers/accounts { invited, signed_in }
+import ./helpers/screens { outside_isolates }
+import ./helpers/setup { add_pipe }
+import ./helpers/theaters { Theater, ask, asking_for, busy_theater, open_show, sign_as }
 import ./main { play }
-import ./pieces { Theater }
-import ./pipes { PipeDetails, add_pipe }
+import ./pipes { PipeDetails }
 
 with scenarios, test_tabs
-
-pub fn open_show(person: TestClient, theater: Theater) -> BrowserTab {
-  person.open_tab("/shows/{theater.show_id}")
-}
-
-// First electric's lines carry 30, 10 + 14 and 42 kg. Cyc's carry 0, 2.5 and 2.501 kg.
-fn busy_theater() -> Theater {
-  theater = Theater()
-  cyc = add_pipe(theater.rigger, "Cyc", depth: 9)
-  cloth = Entry { name: "Cloth", kind: :drape, weight: 5.001, pipe_id: cyc, position: 1 }
-  theater.ann.send(Server.pieces.add(theater.show_id, [cloth]))
-  theater.hang("Sun", 56, 1.5)
-  theater.hang("Moon", 40, -3)
-  theater
-}
 
 test "each line's gauge has its load, and the totals agree" {
   play(() => {
@@ -278,21 +264,6 @@ test "a name in Hebrew is kept apart from its weight on the checklist" {
     expect tab.texts(css(".checklist li"))
       == ["\u{2068}\u{5e4}\u{5e0}\u{5e1} 2\u{2069}, 91 kg at 3 m SR"]
   })
-}
-
-// What a browser lays out as one sentence. Unicode's isolates are each laid out by themselves.
-pub fn outside_isolates(text: Str) -> Text {
-  var depth = 0, outside = ""
-  for character in text.chars {
-    match character {
-      '\u{2066}'..='\u{2068}' => depth += 1
-      '\u{2069}' => depth = max(depth - 1, 0)
-      '\u{2029}' => depth = 0
-      else => if depth == 0 { outside.push_char(character) }
-    }
-  }
-
-  outside
 }
 
 test "no name can reorder the figures in a sentence about its piece" {

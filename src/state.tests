@@ -2,8 +2,8 @@
 // never do, so nothing else would notice if a rule were weakened or removed.
 import ../share/loads
 import ../share/samples { hung, piece_at, uneven_pipe }
-import ./bookings { day }
 import ./helpers/plans { plan_with, signature_of }
+import ./helpers/setup { day }
 import ./plan { LastChange, Seat }
 
 fn tempest() -> Show {

@@ -5,18 +5,22 @@ import server/scenarios { TestClient, anonymous, kill, start, wait }
 import ../share/arranging { Entry, Placed }
 import ../share/pipe { Line }
 import ../share/units { Limit, Position, Weight }
-import ./approvals { ask, on_screen, sign_as }
-import ./bookings { Booking, book, rebook }
+import ./approvals
+import ./bookings { Booking }
 import ./helpers/accounts { invited }
+import ./helpers/mailboxes { mail_after, told }
 import ./helpers/races { race }
-import ./history { story }
+import ./helpers/setup { add_pipe, book, change_line, changing_limit, listed_pipe }
+import ./helpers/theaters {
+  Theater, ask, cloth, cyc_theater, offer, on_screen, open_show, rebook, set_limit, sign_as, story,
+  take_down, take_down_all, undo, undoing,
+}
+import ./history
 import ./main { play }
-import ./news { mail_after, told }
-import ./pieces { Theater, Undoable }
-import ./pipes { add_pipe, change_line, changing_limit, listed_pipe }
+import ./pieces { Undoable }
+import ./pipes
 import ./roles { Role }
-import ./shows { Overview, open_show }
-import ./wide_pieces { cloth, cyc_theater }
+import ./shows { Overview }
 
 with scenarios, test_tabs
 
@@ -43,28 +47,9 @@ fn colleague(theater: Theater) -> TestClient {
   bo
 }
 
-fn offer(theater: Theater) -> Undoable? {
-  theater.ann.send(Server.shows.overview(theater.show_id)).undoable
-}
-
-pub fn undoing(theater: Theater) -> calls.ExportCall<()> {
-  Server.pieces.undo(Seen.of(offer(theater) else panic("there's nothing to undo")))
-}
-
-pub fn undo(theater: Theater) { theater.ann.send(undoing(theater)) }
-
 const first_loads: List<Int> = [22_500, 45_000, 45_000, 65_000, 22_500]
 
 fn loads_in(theater: Theater) -> List<Int> { theater.overview().hangs.flat_map(it => it.loads()) }
-
-fn take_down(theater: Theater, name: Str) {
-  theater.ann.send(Server.pieces.remove(theater.show_id, Seen.of([theater.placed(name)])))
-}
-
-pub fn take_down_all(theater: Theater) {
-  everything = arranging.all_placed(theater.overview().hangs)
-  theater.ann.send(Server.pieces.remove(theater.show_id, Seen.of(everything)))
-}
 
 test "the company is offered its last change in the history's words, until it asks" {
   play(() => {

@@ -3,44 +3,16 @@ import test_tabs { css }
 import server/scenarios
 import ../share/arranging { Entry }
 import ../share/pipe { Line }
-import ../share/samples { cyc, uneven_pipe }
-import ./approvals { ask, on_screen, sign_as }
+import ./approvals
 import ./helpers/races { race }
-import ./history { story }
+import ./helpers/setup { change_line }
+import ./helpers/theaters {
+  Theater, ask, cloth, cyc_theater, on_bar, on_screen, open_show, put_up, sign_as, story,
+  with_cloth,
+}
 import ./main { play }
-import ./pieces { Theater }
-import ./pipes { PipeDetails, change_line }
-import ./shows { open_show }
 
 with scenarios, test_tabs
-
-// Its pipe is Cyc, which has five 150 kg lines, at -7.5, -3.75, 0, 3.75 and 7.5 m.
-pub fn cyc_theater() -> Theater {
-  theater = Theater()
-  details = PipeDetails { name: "Cyc", depth: 9, lines: cyc().lines }
-  Theater { ..theater, pipe_id: theater.rigger.send(Server.pipes.add(details)) }
-}
-
-// Bar has three 200 kg lines, at -4, 0 and 2 m.
-pub fn on_bar(theater: Theater) -> Theater {
-  lines = uneven_pipe().lines.map(line => Line { ..line, limit: 200 })
-  details = PipeDetails { name: "Bar", depth: 4, lines }
-  Theater { ..theater, pipe_id: theater.rigger.send(Server.pipes.add(details)) }
-}
-
-pub fn cloth(theater: Theater) -> Entry {
-  Entry { ..theater.entry("Cloth", 180, 0), kind: :drape, width: 15 }
-}
-
-pub fn put_up(theater: Theater, entry: Entry) {
-  theater.ann.send(Server.pieces.add(theater.show_id, [entry]))
-}
-
-pub fn with_cloth() -> Theater {
-  theater = cyc_theater()
-  put_up(theater, cloth(theater))
-  theater
-}
 
 fn loads_in(theater: Theater) -> List<Int> { theater.overview().hangs[0].loads() }
 

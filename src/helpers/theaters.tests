@@ -1,0 +1,159 @@
+// The theaters that scenes start from, and the steps that people take in one.
+import calls { Edit, Seen }
+import test_tabs { BrowserTab }
+import server/scenarios { TestClient }
+import ../../share/arranging { Entry, Placed }
+import ../../share/pipe { Line }
+import ../../share/samples { cyc, uneven_pipe }
+import ../../share/units { Limit, Position, Weight }
+import ../approvals { Revision }
+import ../bookings { Booking }
+import ./accounts { invited, signed_in }
+import ./setup { add_pipe, book, changing_limit, day }
+import ../history
+import ../pieces { Undoable }
+import ../pipes { PipeDetails }
+import ../show { Event }
+import ../shows { Overview }
+
+// A theater with one pipe, First electric, and one show, Tempest, which loads in today. Ann is from
+// its company. The pipe's lines are at -4, 0 and 2 m, and their limits are 100, 200 and 50 kg.
+pub data Theater { rigger: TestClient, ann: TestClient, pipe_id: Text, show_id: Text }
+
+pub fn Theater.new() -> Theater {
+  (rigger, (ann, ann_id)) = (signed_in("rigger"), invited("ann"))
+  (pipe_id, show_id) = (add_pipe(rigger, "First electric"), book(rigger, "Tempest", [ann_id]))
+  Theater { rigger, ann, pipe_id, show_id }
+}
+
+// Tempest has asked to hang a Moon of this weight right under a line whose limit is 100 kg.
+pub fn asking_for(weight: Weight) -> Theater {
+  theater = Theater()
+  theater.hang("Moon", weight, -4)
+  ask(theater)
+  theater
+}
+
+// Its pipe is Cyc, which has five 150 kg lines, at -7.5, -3.75, 0, 3.75 and 7.5 m.
+pub fn cyc_theater() -> Theater {
+  theater = Theater()
+  details = PipeDetails { name: "Cyc", depth: 9, lines: cyc().lines }
+  Theater { ..theater, pipe_id: theater.rigger.send(Server.pipes.add(details)) }
+}
+
+pub fn with_cloth() -> Theater {
+  theater = cyc_theater()
+  put_up(theater, cloth(theater))
+  theater
+}
+
+// First electric's lines carry 30, 10 + 14 and 42 kg. Cyc's carry 0, 2.5 and 2.501 kg.
+pub fn busy_theater() -> Theater {
+  theater = Theater()
+  cyc = add_pipe(theater.rigger, "Cyc", depth: 9)
+  cloth = Entry { name: "Cloth", kind: :drape, weight: 5.001, pipe_id: cyc, position: 1 }
+  theater.ann.send(Server.pieces.add(theater.show_id, [cloth]))
+  theater.hang("Sun", 56, 1.5)
+  theater.hang("Moon", 40, -3)
+  theater
+}
+
+// ## Looking
+
+pub fn Theater.overview(self) -> Overview { @rigger.send(Server.shows.overview(@show_id)) }
+
+pub fn Theater.placed(self, name: Str) -> Placed {
+  arranging.all_placed(@overview().hangs).first_where(it => it.entry.name == name)
+    else panic("not hung")
+}
+
+pub fn story(theater: Theater) -> List<Event> {
+  theater.ann.send(Server.history.page(theater.show_id)).events.map(it => it.event).reversed()
+}
+
+pub fn open_show(person: TestClient, theater: Theater) -> BrowserTab {
+  person.open_tab("/shows/{theater.show_id}")
+}
+
+// ## The pipe and the booking
+
+// Bar has three 200 kg lines, at -4, 0 and 2 m.
+pub fn on_bar(theater: Theater) -> Theater {
+  lines = uneven_pipe().lines.map(line => Line { ..line, limit: 200 })
+  details = PipeDetails { name: "Bar", depth: 4, lines }
+  Theater { ..theater, pipe_id: theater.rigger.send(Server.pipes.add(details)) }
+}
+
+pub fn set_limit(theater: Theater, limit: Limit?) {
+  _ = theater.rigger.send(changing_limit(theater.rigger, theater.pipe_id, limit))
+}
+
+pub fn rebook(theater: Theater, from: Int, to: Int) {
+  was = theater.overview().booking
+  now = Booking { ..was, load_in: day(from), load_out: day(to) }
+  _ = theater.rigger.send(Server.bookings.update(theater.show_id, Edit.of(was, now)))
+}
+
+pub fn close(theater: Theater) {
+  theater.rigger.send(Server.bookings.close(theater.show_id, Seen.of(theater.overview().booking)))
+}
+
+// ## Pieces
+
+pub fn Theater.entry(self, name: Str, weight: Weight, position: Position) -> Entry {
+  Entry { name, weight, pipe_id: @pipe_id, position }
+}
+
+pub fn cloth(theater: Theater) -> Entry {
+  Entry { ..theater.entry("Cloth", 180, 0), kind: :drape, width: 15 }
+}
+
+pub fn put_up(theater: Theater, entry: Entry) {
+  theater.ann.send(Server.pieces.add(theater.show_id, [entry]))
+}
+
+pub fn Theater.hang(self, name: Str, weight: Weight, position: Position) {
+  @ann.send(Server.pieces.add(@show_id, [@entry(name, weight, position)]))
+}
+
+pub fn Theater.changing(self, entry: Entry) -> calls.ExportCall<Entry> {
+  was = @placed(entry.name)
+  Server.pieces.update(@show_id, was.id, Edit.of(was.entry, entry))
+}
+
+pub fn Theater.change(self, entry: Entry) { _ = @ann.send(@changing(entry)) }
+
+pub fn take_down(theater: Theater, name: Str) {
+  theater.ann.send(Server.pieces.remove(theater.show_id, Seen.of([theater.placed(name)])))
+}
+
+pub fn take_down_all(theater: Theater) {
+  everything = arranging.all_placed(theater.overview().hangs)
+  theater.ann.send(Server.pieces.remove(theater.show_id, Seen.of(everything)))
+}
+
+pub fn offer(theater: Theater) -> Undoable? {
+  theater.ann.send(Server.shows.overview(theater.show_id)).undoable
+}
+
+pub fn undoing(theater: Theater) -> calls.ExportCall<()> {
+  Server.pieces.undo(Seen.of(offer(theater) else panic("there's nothing to undo")))
+}
+
+pub fn undo(theater: Theater) { theater.ann.send(undoing(theater)) }
+
+// ## Signatures
+
+pub fn on_screen(theater: Theater) -> Seen<Revision> { Seen.of(theater.overview().shown) }
+
+pub fn ask(theater: Theater) {
+  theater.ann.send(Server.approvals.request(on_screen(theater)))
+}
+
+pub fn sign_as(signer: TestClient, theater: Theater) {
+  signer.send(Server.approvals.sign(on_screen(theater)))
+}
+
+pub fn signers(theater: Theater) -> List<Text> {
+  theater.overview().signatures.filter_map(line => line.signed?.name)
+}
