@@ -33,3 +33,11 @@ pub fn Pipe.reaches(self, position: Position, width: Width) -> Bool {
 
 pub fn Pipe.first_position(self) -> Position { @lines[0].position }
 pub fn Pipe.last_position(self) -> Position { @lines[@lines.size - 1].position }
+
+// A pipe as it's typed, with its lines in any order.
+pub data PipeDetails { name: Name, depth: Depth, lines: List<Line>, limit: Limit? = none }
+
+pub fn PipeDetails.new(pipe: Pipe) -> PipeDetails {
+  Pipe { name, depth, lines, limit } = pipe
+  PipeDetails { name, depth, lines, limit }
+}

@@ -2,6 +2,7 @@ import calls { Edit, Seen }
 import server/access_test { Customer }
 import server/scenarios { anonymous }
 import server/two_worlds
+import ../share/pipe { PipeDetails }
 import ../share/samples { uneven_pipe }
 import ./approvals
 import ./bookings { Booking }
@@ -12,7 +13,7 @@ import ./history
 import ./main { play }
 import ./people
 import ./pieces
-import ./pipes { PipeDetails }
+import ./pipes
 
 // This finds each export by itself, and fails if one lets a user see or change what's another's.
 test "each route keeps users apart" with scenarios {

@@ -1,4 +1,3 @@
-import calls { Edit }
 import test_tabs { BrowserTab, css }
 import server/scenarios { becomes_true, kill, start, wait }
 import ../share/pipe { Line }
@@ -6,13 +5,12 @@ import ../share/units { Weight }
 import ./helpers/accounts { invited }
 import ./helpers/changes { Change, call_for }
 import ./helpers/races { race }
-import ./helpers/setup { add_pipe, change_line, listed_pipe }
+import ./helpers/setup { add_pipe, change_line, changing_pipe, listed_pipe }
 import ./helpers/theaters {
   Theater, ask, asking_for, on_screen, open_show, rebook, sign_as, signers, story,
 }
 import ./main { play }
 import ./people
-import ./pipes { PipeDetails }
 import ./shows
 
 with scenarios
@@ -164,10 +162,7 @@ test "a lowered limit and the signature that it cancels are saved together, or n
     theater = asking_for(10)
     sign_as(theater.rigger, theater)
     was = listed_pipe(theater.rigger, theater.pipe_id).pipe
-    details = PipeDetails { name: was.name, depth: was.depth, lines: was.lines }
-    var lowered = copy details
-    lowered.lines[0].limit = 9
-    lowering = Server.pipes.update(theater.pipe_id, Edit.of(details, lowered))
+    lowering = changing_pipe(theater.rigger, theater.pipe_id, pipe => pipe.lines[0].limit = 9)
     _ = simulate(() => theater.rigger.post_call(lowering))
 
     is_lowered = listed_pipe(theater.rigger, theater.pipe_id).pipe != was

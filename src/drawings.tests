@@ -3,13 +3,13 @@ import random
 import test_tabs { BoundingBox, BrowserTab, css }
 import server/scenarios
 import ../share/arranging { Entry }
-import ../share/pipe { Line }
+import ../share/pipe { Line, PipeDetails }
 import ../share/units { Kilograms, Meters, weight_text }
 import ./helpers/screens { at_each_size }
 import ./helpers/theaters { Theater, cyc_theater, open_show, put_up, with_cloth }
 import ./main { play }
 import ./pieces
-import ./pipes { PipeDetails }
+import ./pipes
 
 with scenarios, test_tabs
 

@@ -3,7 +3,7 @@ import test_tabs { css }
 import server/scenarios
 import ../share/arranging { Entry }
 import ../share/loads { Kind }
-import ../share/pipe { Line }
+import ../share/pipe { Line, PipeDetails }
 import ../share/units { Position, Weight }
 import ./approvals
 import ./bookings
@@ -13,7 +13,7 @@ import ./helpers/setup { add_pipe, book, change_line, listed_pipe }
 import ./helpers/theaters { Theater, ask, asking_for, open_show, sign_as, story }
 import ./main { play }
 import ./pieces
-import ./pipes { PipeDetails }
+import ./pipes
 
 with scenarios
 
@@ -120,8 +120,7 @@ test "whatever is changed about a pipe at once, the entry has each old and new v
   set_time_limit(3m)
   play(() => {
     theater = asking_for(10)
-    pipe = listed_pipe(theater.rigger, theater.pipe_id).pipe
-    was = PipeDetails { name: pipe.name, depth: pipe.depth, lines: pipe.lines }
+    was = PipeDetails(listed_pipe(theater.rigger, theater.pipe_id).pipe)
     (renames, shifts, raises) = (each(false, true), each(false, true), each(false, true))
     (moves, adds, removes) = (each(false, true), each(false, true), each(false, true))
     var now = copy was

@@ -1,20 +1,16 @@
 // No two pipes can be given names that read the same.
-import calls { Edit }
 import test_tabs { BrowserTab }
 import server/scenarios
-import ./helpers/setup { add_pipe, listed_pipe }
+import ./helpers/setup { add_pipe, changing_pipe }
 import ./helpers/theaters { Theater, cyc_theater, open_show }
 import ./main { play }
-import ./pipes { PipeDetails }
 
 with scenarios, test_tabs
 
 const taken = "Another pipe has that name."
 
 fn rename(theater: Theater, pipe_id: Str, name: Str) {
-  pipe = listed_pipe(theater.rigger, pipe_id).pipe
-  was = PipeDetails { name: pipe.name, depth: pipe.depth, lines: pipe.lines, limit: pipe.limit }
-  _ = theater.rigger.send(Server.pipes.update(pipe_id, Edit.of(was, PipeDetails { ..was, name })))
+  _ = theater.rigger.send(changing_pipe(theater.rigger, pipe_id, pipe => pipe.name = name))
 }
 
 fn paste(theater: Theater, row: Str) -> BrowserTab {

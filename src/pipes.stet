@@ -3,9 +3,9 @@ import calls { Edit, Seen }
 import server/backend { Staff, Tx, User }
 import ../share/arranging { has_each_pipe_once }
 import ../share/loads
-import ../share/pipe { Line, Pipe, are_in_order, max_lines }
-import ../share/units { Depth, Limit, depth_text, position_text, weight_text }
-import ../share/words { Name, isolated }
+import ../share/pipe { Line, Pipe, PipeDetails, are_in_order, max_lines }
+import ../share/units { Limit, depth_text, position_text, weight_text }
+import ../share/words { isolated }
 import ./access
 import ./access { Visit }
 import ./history
@@ -19,9 +19,6 @@ pub data ListedPipe { key id: Text, pipe: Pipe }
 export query list(user: User, db: State) -> List<ListedPipe> {
   access.pipes(db, user).map((id, pipe) => ListedPipe { id, pipe }).sorted_by(it => it.pipe.depth)
 }
-
-// A pipe as it's typed, with its lines in any order.
-pub data PipeDetails { name: Name, depth: Depth, lines: List<Line>, limit: Limit? = none }
 
 // Every proof about limits goes by the saved pipe, so that has to be the one that was typed.
 spec fn is_saved_as_typed(db: State, id: Str, typed: PipeDetails) -> Bool {
@@ -51,10 +48,10 @@ export mutation update(
     }
   }
 
-  pipe = checked(db, id, change.over(details_of(access.pipe_to_change(db, staff, id))))
+  pipe = checked(db, id, change.over(PipeDetails(access.pipe_to_change(db, staff, id))))
   db.pipes.put(id, pipe)
   rehang_open_shows(edit db, edit tx, User.of_staff(staff), id, pipe)
-  details_of(pipe)
+  PipeDetails(pipe)
 }
 
 // allow(mass-assignment): `seen` is only compared.
@@ -191,10 +188,6 @@ fn describe_change(was: Pipe, now: Pipe) -> Text {
 
 fn limit_text(limit: Limit?) -> Text {
   if limit is some(most) { weight_text(most.units) } else { "none" }
-}
-
-pub fn details_of(pipe: Pipe) -> PipeDetails {
-  PipeDetails { name: pipe.name, depth: pipe.depth, lines: pipe.lines, limit: pipe.limit }
 }
 
 fn checked(db: State, id: Str, details: PipeDetails) -> Pipe {

@@ -38,7 +38,7 @@ test "a pipe that was saved with another's name can be changed, but not given th
   twin = PipeDetails { name: "LX  1", depth: 2, lines: uneven_pipe().lines, limit: 5 }
   db.pipes.put("first", Pipe { ..uneven_pipe(), name: "LX 1" })
   db.pipes.put("twin", Pipe { ..uneven_pipe(), name: twin.name })
-  expect details_of(checked(db, "twin", twin)) == twin
+  expect PipeDetails(checked(db, "twin", twin)) == twin
   expect checked(db, "twin", PipeDetails { ..twin, name: "lx  1" }) fails e
     and e.message == "Another pipe has that name."
   expect checked(db, "twin", PipeDetails { ..twin, name: "LX 2" }).name == "LX 2"

@@ -3,7 +3,7 @@ import calls { Edit }
 import test_tabs { css }
 import server/scenarios { becomes_true, kill, main_host, start, wait }
 import ../share/loads { Kind }
-import ../share/pipe { Pipe }
+import ../share/pipe { PipeDetails }
 import ../share/units { Kilograms, Meters }
 import ./approvals
 import ./helpers/setup { listed_pipe }
@@ -12,7 +12,7 @@ import ./helpers/theaters {
 }
 import ./main { play }
 import ./pieces
-import ./pipes { PipeDetails }
+import ./pipes
 
 with scenarios, test_tabs
 
@@ -92,8 +92,8 @@ type Detail =
 
 // Starts a revision in which one detail of Lamp or its pipe has moved by this many least steps.
 fn vary(theater: Theater, detail: Detail, steps: Int) {
-  Pipe { name, depth, lines, limit } = listed_pipe(theater.rigger, theater.pipe_id).pipe
-  (lamp, cyc) = (theater.placed("Lamp"), PipeDetails { name, depth, lines, limit })
+  lamp = theater.placed("Lamp")
+  cyc = PipeDetails(listed_pipe(theater.rigger, theater.pipe_id).pipe)
   var entry = copy lamp.entry, pipe = copy cyc
   match detail {
     :name => entry.name = "Lamp {steps}"

@@ -2,14 +2,14 @@
 import test_tabs { BrowserTab, css, in_row, role }
 import server/scenarios { wait }
 import ../share/arranging { Entry }
-import ../share/pipe { Line }
+import ../share/pipe { Line, PipeDetails }
 import ../share/units { Meters }
 import ./helpers/accounts { invited, signed_in }
 import ./helpers/screens { outside_isolates }
 import ./helpers/setup { add_pipe }
 import ./helpers/theaters { Theater, ask, asking_for, busy_theater, open_show, sign_as }
 import ./main { play }
-import ./pipes { PipeDetails }
+import ./pipes
 
 with scenarios, test_tabs
 

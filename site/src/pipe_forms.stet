@@ -2,8 +2,8 @@
 import editing { Draft }
 import icons { Icon }
 import widgets/dialog
-import ../../share/pipe { Line, Pipe, max_lines }
-import ../../src/pipes { ListedPipe, PipeDetails }
+import ../../share/pipe { Line, Pipe, PipeDetails, max_lines }
+import ../../src/pipes { ListedPipe }
 import ./layout { Field, FormButtons }
 
 // A theater's pipes mostly hang alike, so a new one starts with the lines of `like`.
@@ -33,12 +33,7 @@ pub view NewPipeDialog(like: Pipe?, on.close) {
 }
 
 pub view PipeEditor(listed: ListedPipe, on.close) {
-  var draft = Draft.of(PipeDetails {
-    name: listed.pipe.name,
-    depth: listed.pipe.depth,
-    lines: listed.pipe.lines,
-    limit: listed.pipe.limit,
-  })
+  var draft = Draft.of(PipeDetails(listed.pipe))
 
   <dialog.Dialog aria-label="Pipe details" on.close={on.close()}>
     <form

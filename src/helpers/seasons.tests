@@ -1,12 +1,12 @@
 // Two shows that follow each other, in a theater that's nine hours ahead of UTC.
 import time
 import server/scenarios { TestClient, checkpoint, start, wait }
-import ../../share/pipe { Line }
+import ../../share/pipe { Line, PipeDetails }
 import ../bookings
 import ./accounts { invited, signed_in }
 import ./setup { booking }
 import ./theaters { Theater, ask, sign_as }
-import ../pipes { PipeDetails }
+import ../pipes
 
 // Ann's Aida is booked for March 3 to 7, and Bo's Boheme for March 8 to 10. Each has asked to hang
 // a 70 kg Lamp under the same 100 kg line. Sam is on the house crew.

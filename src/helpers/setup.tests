@@ -2,11 +2,11 @@
 import calls { Edit }
 import time { Date }
 import server/scenarios { TestClient }
-import ../../share/pipe { Line }
+import ../../share/pipe { Line, PipeDetails }
 import ../../share/samples { uneven_pipe }
 import ../../share/units { Depth, Limit }
 import ../bookings { Booking }
-import ../pipes { ListedPipe, PipeDetails }
+import ../pipes { ListedPipe }
 import ../shows
 
 // ## Pipes
@@ -20,21 +20,28 @@ pub fn listed_pipe(client: TestClient, id: Str) -> ListedPipe {
   client.send(Server.pipes.list()).first_where(it => it.id == id) else panic("not listed")
 }
 
+pub fn changing_pipe(
+  client: TestClient,
+  id: Str,
+  make_edit: fn(edit PipeDetails),
+) -> calls.ExportCall<PipeDetails> {
+  was = PipeDetails(listed_pipe(client, id).pipe)
+  var now = copy was
+  make_edit(edit now)
+  Server.pipes.update(id, Edit.of(was, now))
+}
+
 pub fn changing_line(
   client: TestClient,
   id: Str,
   index: Size,
   line: Line,
 ) -> calls.ExportCall<PipeDetails> {
-  was = pipes.details_of(listed_pipe(client, id).pipe)
-  var now = copy was
-  now.lines[index] = line
-  Server.pipes.update(id, Edit.of(was, now))
+  changing_pipe(client, id, pipe => pipe.lines[index] = line)
 }
 
 pub fn changing_limit(client: TestClient, id: Str, limit: Limit?) -> calls.ExportCall<PipeDetails> {
-  was = pipes.details_of(listed_pipe(client, id).pipe)
-  Server.pipes.update(id, Edit.of(was, PipeDetails { ..was, limit }))
+  changing_pipe(client, id, pipe => pipe.limit = limit)
 }
 
 pub fn change_line(client: TestClient, id: Str, index: Size, line: Line) {

@@ -3,7 +3,7 @@ import calls { Edit, Seen }
 import test_tabs { BrowserTab }
 import server/scenarios { TestClient }
 import ../../share/arranging { Entry, Placed }
-import ../../share/pipe { Line }
+import ../../share/pipe { Line, PipeDetails }
 import ../../share/samples { cyc, uneven_pipe }
 import ../../share/units { Limit, Position, Weight }
 import ../approvals { Revision }
@@ -12,7 +12,7 @@ import ./accounts { invited, signed_in }
 import ./setup { add_pipe, book, changing_limit, day }
 import ../history
 import ../pieces { Undoable }
-import ../pipes { PipeDetails }
+import ../pipes
 import ../show { Event }
 import ../shows { Overview }
 
