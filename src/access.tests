@@ -8,7 +8,7 @@ import ./approvals
 import ./bookings { Booking }
 import ./helpers/accounts { id_of, invited, signed_in }
 import ./helpers/setup { book, day, listed_pipe }
-import ./helpers/theaters { Theater, ask, sign_as, undo }
+import ./helpers/theaters { Theater, ask, sign_as, take_down, undo }
 import ./history
 import ./main { play }
 import ./people
@@ -91,7 +91,7 @@ fn work_and_pry(theater: Theater, guess: Booking) {
   undo(theater)
   theater.change(theater.entry("Lamp", 6, 0))
   ask(theater)
-  theater.ann.send(Server.pieces.remove(theater.show_id, Seen.of([theater.placed("Lamp")])))
+  take_down(theater, "Lamp")
 
   pipe = listed_pipe(theater.ann, theater.pipe_id)
   for outsider in [copy theater.ann, anonymous()] {
@@ -155,7 +155,7 @@ fn take_every_step(theater: Theater, name: Str) {
   (id, booking) = (theater.show_id, theater.overview().booking)
   _ = theater.rigger.send(Server.bookings.update(id, Edit.of(booking, booking)))
   theater.hang("Spare {name}", 1, 0)
-  theater.ann.send(Server.pieces.remove(id, Seen.of([theater.placed("Spare {name}")])))
+  take_down(theater, "Spare {name}")
   theater.hang("Slip {name}", 2, 0)
   undo(theater)
   theater.hang(name, 10, -4)

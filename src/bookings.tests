@@ -128,7 +128,7 @@ test "a show that's closed before its load-in says whether it was signed"
     (theater, was_signed) = (asking_for(10), each(true, false))
     rebook(theater, 20, 22)
     if was_signed { sign_as(theater.rigger, theater) }
-    theater.rigger.send(Server.bookings.close(theater.show_id, Seen.of(theater.overview().booking)))
+    theater.close()
     tab = open_show(theater.rigger, theater)
     expect tab.texts(css(".verdict h2"))
       == [if was_signed { "Closed, was signed" } else { "Closed" }]

@@ -6,24 +6,18 @@ import ../share/pipe { Line }
 import ./bookings { Booking }
 import ./helpers/accounts { sign_in_by_form }
 import ./helpers/screens { outside_isolates }
-import ./helpers/setup { add_pipe, booking, changing_limit, changing_line, listed_pipe }
-import ./helpers/theaters { Theater, ask, open_show }
+import ./helpers/setup { add_pipe, booking, changing_line, listed_pipe }
+import ./helpers/theaters { Theater, ask, open_show, set_limit }
 import ./main { play }
 import ./people
 import ./pipes
 
 with scenarios, test_tabs
 
-fn rebook_as(theater: Theater, title: Str, company: Str) {
-  was = theater.overview().booking
-  now = Booking { ..was, title, company }
-  _ = theater.rigger.send(Server.bookings.update(theater.show_id, Edit.of(was, now)))
-}
-
 test "a company's name in Hebrew or Arabic is kept apart from its dates" {
   play(() => {
     (theater, company) = (Theater(), each("בת שבע", "فرقة رضا"))
-    rebook_as(theater, "Tempest", company)
+    theater.edit_booking(booked => booked.company = company)
     tab = open_blank_tab()
     tab.set_language("en-GB")
     tab.visit("/shows/{theater.show_id}")
@@ -56,12 +50,12 @@ test "no name can move a date or a figure, on any screen, in any refusal or on p
     first = Theater()
     (rigger, theater) =
       (first.rigger, Theater { ..first, pipe_id: add_pipe(first.rigger, name, depth: 0) })
-    rebook_as(theater, name, name)
+    theater.edit_booking(booked => { booked = Booking { ..booked, title: name, company: name } })
     for person in rigger.send(Server.people.list()) {
       _ = rigger.send(Server.people.rename(person.id, Edit.of(person.name, name)))
     }
 
-    _ = rigger.send(changing_limit(rigger, theater.pipe_id, 100))
+    set_limit(theater, 100)
     theater.hang(name, 85, -4)
     ask(theater)
 

@@ -6,10 +6,8 @@ import ../share/arranging { Entry }
 import ../share/pipe { Line, PipeDetails }
 import ../share/units { Kilograms, Meters, weight_text }
 import ./helpers/screens { at_each_size }
-import ./helpers/theaters { Theater, cyc_theater, open_show, put_up, with_cloth }
+import ./helpers/theaters { Theater, cyc_theater, open_show, with_cloth }
 import ./main { play }
-import ./pieces
-import ./pipes
 
 with scenarios, test_tabs
 
@@ -31,7 +29,7 @@ fn expect_apart(tab: BrowserTab, selector: Str, count: Int) {
 // The cloth reaches from line 1 to line 5, and a border from line 2 to line 3.
 fn crowded_cyc() -> Theater {
   theater = with_cloth()
-  put_up(theater, Entry { ..theater.entry("Border", 9, -1.875), width: 3.75 })
+  theater.hang("Border", 9, -1.875, width: 3.75)
   theater.hang("Spot", 8, 0)
   theater.hang("Par", 2, 7.5)
   theater
@@ -54,8 +52,8 @@ test "a pipe's drawing has each wide piece from end to end, covering no other" {
 test "a wide piece is dragged until its end meets an outer line, and then covers no other" {
   play(() => {
     theater = cyc_theater()
-    put_up(theater, Entry { ..theater.entry("Leg", 9, -4), width: 3 })
-    put_up(theater, Entry { ..theater.entry("Border", 9, 6), width: 2 })
+    theater.hang("Leg", 9, -4, width: 3)
+    theater.hang("Border", 9, 6, width: 2)
     tab = open_show(theater.ann, theater)
     tab.hover(css(".piece", showing: "Leg"))
     tab.pointer_down()
@@ -102,10 +100,9 @@ test "the view from above has each wide piece from end to end, and covers nothin
 test "no percentages overlap, however close the lines or long the figures" {
   set_time_limit(2m)
   play(() => {
-    (first, gap) = (Theater(), each(Meters(0.001), Meters(0.3)))
+    gap = each(Meters(0.001), Meters(0.3))
     lines = List.filled_by(24, i => Line { position: gap * i - 5, limit: 0.001 })
-    details = PipeDetails { name: "Truss", depth: 3, lines, limit: 0.001 }
-    theater = Theater { ..first, pipe_id: first.rigger.send(Server.pipes.add(details)) }
+    theater = Theater().on_new_pipe(PipeDetails { name: "Truss", depth: 3, lines, limit: 0.001 })
     theater.hang("Ship", 100_000, -5)
     theater.hang("Lamp", 1, lines[23].position)
     tab = open_show(theater.rigger, theater)
@@ -189,14 +186,13 @@ test "the longest weights are whole, side by side and at the pipe's ends" {
 test "every weight is whole, whatever the pieces and however many lines their pipe has" {
   set_time_limit(3m)
   play(() => {
-    (first, line_count) = (Theater(), each(2, 6, 24))
+    line_count = each(2, 6, 24)
     lines = List.filled_by(line_count, i => Line {
       position: Meters.units(16_000 * i / (line_count - 1) - 8_000),
       limit: 150,
     })
 
-    details = PipeDetails { name: "W".repeat(80), depth: 3, lines }
-    theater = Theater { ..first, pipe_id: first.rigger.send(Server.pipes.add(details)) }
+    theater = Theater().on_new_pipe(PipeDetails { name: "W".repeat(80), depth: 3, lines })
 
     var rng = random.new(u64(line_count)), entries = List<Entry>()
     for _ in 0..40 {
@@ -208,7 +204,7 @@ test "every weight is whole, whatever the pieces and however many lines their pi
       entries.push(Entry { ..entry, width: Meters.units(width) })
     }
 
-    theater.ann.send(Server.pieces.add(theater.show_id, entries))
+    theater.hang_all(entries)
     expect_weights_whole(theater)
   })
 }

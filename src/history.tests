@@ -10,7 +10,7 @@ import ./bookings
 import ./helpers/accounts { invited }
 import ./helpers/seasons { signed_season }
 import ./helpers/setup { add_pipe, book, change_line, listed_pipe }
-import ./helpers/theaters { Theater, ask, asking_for, open_show, sign_as, story }
+import ./helpers/theaters { Theater, ask, asking_for, open_show, sign_as, story, take_down }
 import ./main { play }
 import ./pieces
 import ./pipes
@@ -22,7 +22,7 @@ test "the history says who did what, and whose signature that canceled" {
     theater = asking_for(10)
     sign_as(theater.rigger, theater)
     theater.change(theater.entry("Moon", 12.5, 1))
-    theater.ann.send(Server.pieces.remove(theater.show_id, Seen.of([theater.placed("Moon")])))
+    take_down(theater, "Moon")
     expect story(theater).map(it => "{it.revision} {it.author} {it.text}") == [
       "1 Head rigger booked Tempest, from 2027-03-01 to 2027-03-03",
       "2 ann hung Moon (10 kg, First electric, 4 m SR)",

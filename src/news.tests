@@ -5,7 +5,7 @@ import ./helpers/accounts { invited }
 import ./helpers/changes { Change, call_for }
 import ./helpers/mailboxes { mail_after, told }
 import ./helpers/seasons { signed_season, unsigned_season, wait_until }
-import ./helpers/theaters { Theater, ask, asking_for, close, open_show, rebook, sign_as }
+import ./helpers/theaters { Theater, ask, asking_for, open_show, rebook, sign_as }
 import ./history
 import ./main { play }
 import ./show { Standing }
@@ -41,7 +41,7 @@ test "the company and the crew hear that a cleared show has been called off" {
   play(() => {
     (theater, _) = (asking_for(10), invited("sam", :crew))
     sign_as(theater.rigger, theater)
-    expect mail_after(() => close(theater))
+    expect mail_after(() => theater.close())
       == told(["sam", "ann"], 2, "is no longer cleared to lift")
   })
 }
@@ -60,7 +60,7 @@ fn take_step(step: Step, theater: Theater) {
   match step {
     :change(change) => expect call_for(change, theater).send().status() == 200
     :send_back => rigger.send(Server.approvals.send_back(id, "Weigh it."))
-    :close => close(theater)
+    :close => theater.close()
     :extend => rebook(theater, 1, 12)
     :postpone => rebook(theater, 2, 3)
     :comment => rigger.send(Server.history.comment(id, "Hello"))
@@ -203,7 +203,7 @@ test "losing the signatures, or being closed, is mailed even before load-in" {
     (boheme, is_closed) = (signed_season().boheme, each(false, true))
     wait_until(2, "12:00")
     letters = mail_after(() => {
-      if is_closed { close(boheme) } else { boheme.change(boheme.entry("Lamp", 71, -4)) }
+      if is_closed { boheme.close() } else { boheme.change(boheme.entry("Lamp", 71, -4)) }
     })
 
     revision = if is_closed { 2 } else { 3 }

@@ -4,7 +4,7 @@ import server/scenarios { anonymous, wait }
 import ../share/pipe { Line }
 import ./helpers/accounts { invited }
 import ./helpers/setup { add_pipe, book, change_line, listed_pipe }
-import ./helpers/theaters { Theater, asking_for, open_show, sign_as }
+import ./helpers/theaters { Theater, asking_for, open_show, sign_as, take_down }
 import ./main { play }
 import ./pipes
 import ./roles { Role }
@@ -22,7 +22,7 @@ test "a company hangs pieces, moves one to another pipe, and takes one down" wit
     expect theater.overview().hangs.map(it => it.loads())
       == [[0, 2_000, 6_000], [30_000, 10_000, 0]]
 
-    theater.ann.send(Server.pieces.remove(theater.show_id, Seen.of([theater.placed("Lamp")])))
+    take_down(theater, "Lamp")
     expect theater.overview().hangs.map(it => it.pipe_id) == [cyc]
   })
 }
@@ -31,7 +31,7 @@ test "if one piece is beyond the outer lines, none is hung" with scenarios {
   play(() => {
     theater = Theater()
     entries: List<Entry> = [theater.entry("Moon", 1, 0), theater.entry("Lamp", 1, 2.001)]
-    expect theater.ann.send(Server.pieces.add(theater.show_id, entries)) fails e
+    expect theater.hang_all(entries) fails e
       and e.message.ends_with("has to hang between its outer lines, at 4 m SR and 2 m SL.")
     expect theater.overview().hangs.is_empty()
   })
@@ -41,9 +41,7 @@ test "a plan takes 1,000 pieces and no more" with scenarios {
   set_time_limit(2m)
   play(() => {
     theater = Theater()
-    theater.ann.send(
-      Server.pieces.add(theater.show_id, List.filled(1_000, theater.entry("Bulb", 0.007, -1)))
-    )
+    theater.hang_all(List.filled(1_000, theater.entry("Bulb", 0.007, -1)))
     expect theater.overview().hangs[0].loads() == [2_000, 5_000, 0]
     expect theater.hang("Straw", 1, 0) fails e
       and e.message == "A plan can have up to 1,000 pieces."

@@ -8,7 +8,7 @@ import ./helpers/accounts { invited }
 import ./helpers/mailboxes { mail_after, told }
 import ./helpers/setup { listed_pipe }
 import ./helpers/theaters {
-  Theater, ask, cloth, cyc_theater, on_bar, on_screen, open_show, put_up, set_limit, sign_as, story,
+  Theater, ask, cloth, cyc_theater, on_bar, on_screen, open_show, set_limit, sign_as, story,
   with_cloth,
 }
 import ./main { play }
@@ -19,7 +19,7 @@ with scenarios, test_tabs
 fn limited(limit: Limit, weight: Weight) -> Theater {
   theater = cyc_theater()
   set_limit(theater, limit)
-  put_up(theater, Entry { ..cloth(theater), weight })
+  theater.hang_all([Entry { ..cloth(theater), weight }])
   theater
 }
 

@@ -141,9 +141,7 @@ test "an undo doesn't take back another change that has its number and its words
     var offers = List<calls.ExportCall<()>>()
     for name in ["Lamp", "Wall"] {
       put_back(empty)
-      theater.ann.send(
-        Server.pieces.add(theater.show_id, List.filled(2, theater.entry(name, 5, 0)))
-      )
+      theater.hang_all(List.filled(2, theater.entry(name, 5, 0)))
       if is_taken_down { take_down_all(theater) }
       offers.push(undoing(theater))
     }

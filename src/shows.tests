@@ -1,7 +1,6 @@
 // These read back what a show's screen draws, and compare it with figures worked out by hand.
 import test_tabs { BrowserTab, css, in_row, role }
 import server/scenarios { wait }
-import ../share/arranging { Entry }
 import ../share/pipe { Line, PipeDetails }
 import ../share/units { Meters }
 import ./helpers/accounts { invited, signed_in }
@@ -9,7 +8,6 @@ import ./helpers/screens { outside_isolates }
 import ./helpers/setup { add_pipe }
 import ./helpers/theaters { Theater, ask, asking_for, busy_theater, open_show, sign_as }
 import ./main { play }
-import ./pipes
 
 with scenarios, test_tabs
 
@@ -221,12 +219,9 @@ test "on a phone, no line's load is off the edge of the screen" {
 
 // Opens a plan whose one pipe has this many lines, each of which carries 1,234.567 kg.
 fn open_truss(line_count: Int) -> BrowserTab {
-  theater = Theater()
   lines = List.filled_by(line_count, i => Line { position: Meters(1) * i, limit: 1_250.5 })
-  pipe_id = theater.rigger.send(Server.pipes.add(PipeDetails { name: "Truss", depth: 3, lines }))
-  entries =
-    lines.map(it => Entry { name: "Wall", weight: 1_234.567, pipe_id, position: it.position })
-  theater.ann.send(Server.pieces.add(theater.show_id, entries))
+  theater = Theater().on_new_pipe(PipeDetails { name: "Truss", depth: 3, lines })
+  theater.hang_all(lines.map(it => theater.entry("Wall", 1_234.567, it.position)))
   open_show(theater.rigger, theater)
 }
 

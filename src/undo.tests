@@ -6,11 +6,10 @@ import ../share/arranging { Entry, Placed }
 import ../share/pipe { Line }
 import ../share/units { Limit, Position, Weight }
 import ./approvals
-import ./bookings { Booking }
 import ./helpers/accounts { invited }
 import ./helpers/mailboxes { mail_after, told }
 import ./helpers/races { race }
-import ./helpers/setup { add_pipe, book, change_line, changing_limit, listed_pipe }
+import ./helpers/setup { add_pipe, book, change_line, listed_pipe }
 import ./helpers/theaters {
   Theater, ask, cloth, cyc_theater, offer, on_screen, open_show, rebook, set_limit, sign_as, story,
   take_down, take_down_all, undo, undoing,
@@ -28,9 +27,7 @@ fn spot(theater: Theater, weight: Weight = 20, position: Position = 3.75) -> Ent
   theater.entry("Spot", weight, position)
 }
 
-fn paste(theater: Theater) {
-  theater.ann.send(Server.pieces.add(theater.show_id, [cloth(theater), spot(theater)]))
-}
+fn paste(theater: Theater) { theater.hang_all([cloth(theater), spot(theater)]) }
 
 // Ann has pasted Cloth and Spot onto Cyc, which made revision 2.
 fn pasted() -> Theater {
@@ -41,15 +38,12 @@ fn pasted() -> Theater {
 
 // Puts Bo on the show too.
 fn colleague(theater: Theater) -> TestClient {
-  ((bo, bo_id), was) = (invited("bo"), theater.overview().booking)
-  now = Booking { ..was, team: was.team + [bo_id] }
-  _ = theater.rigger.send(Server.bookings.update(theater.show_id, Edit.of(was, now)))
+  (bo, bo_id) = invited("bo")
+  theater.edit_booking(booked => booked.team.push(bo_id))
   bo
 }
 
 const first_loads: List<Int> = [22_500, 45_000, 45_000, 65_000, 22_500]
-
-fn loads_in(theater: Theater) -> List<Int> { theater.overview().hangs.flat_map(it => it.loads()) }
 
 test "the company is offered its last change in the history's words, until it asks" {
   play(() => {
@@ -99,7 +93,7 @@ test "after a restart, a colleague brings back all that was taken down" {
     kill()
     start([])
     undo(Theater { ..theater, ann: bo })
-    expect theater.overview().hangs == hangs and loads_in(theater) == first_loads
+    expect theater.overview().hangs == hangs and theater.loads() == first_loads
     expect arranging.all_placed(hangs).map(it => it.entry) == [cloth(theater), spot(theater)]
     expect story(theater).last().map(it => "{it.revision} {it.author} {it.text}")
       == "4 bo undid revision 3, in which ann took down 2 pieces (200 kg in all)"
@@ -110,13 +104,13 @@ test "an undo goes past a comment, and a piece that was saved as it was" {
   play(() => {
     theater = pasted()
     theater.change(Entry { ..cloth(theater), width: 0 })
-    expect loads_in(theater) == [0, 0, 180_000, 20_000, 0]
+    expect theater.loads() == [0, 0, 180_000, 20_000, 0]
     expect theater.overview().status == :over_limit
     theater.ann.send(Server.history.comment(theater.show_id, "That can't be right."))
     theater.change(spot(theater))
     undo(theater)
     expect theater.placed("Cloth").entry.width == 15
-    expect theater.overview().status == :draft and loads_in(theater) == first_loads
+    expect theater.overview().status == :draft and theater.loads() == first_loads
   })
 }
 
@@ -133,7 +127,7 @@ test "only the last change is undone, and only once" {
     }
 
     expect theater.placed("Spot").entry == spot(theater, position: 0) and offer(theater) is none
-    expect loads_in(theater) == [22_500, 45_000, 65_000, 45_000, 22_500]
+    expect theater.loads() == [22_500, 45_000, 65_000, 45_000, 22_500]
   })
 }
 
@@ -143,7 +137,7 @@ test "an undo doesn't take back a later change that has the same words" {
     undoing_first = undoing(theater)
     paste(theater)
     expect theater.ann.send(undoing_first) fails e and e.code == "changed_elsewhere"
-    expect loads_in(theater) == [45_000, 90_000, 90_000, 130_000, 45_000]
+    expect theater.loads() == [45_000, 90_000, 90_000, 130_000, 45_000]
   })
 }
 
@@ -157,7 +151,7 @@ test "a plan that was awaiting signatures awaits them again, and its signer is m
     take_down(theater, "Spot")
     expect theater.overview().status == :draft
     expect mail_after(() => undo(theater)) == told(["rigger"], 4, "is waiting for your signature")
-    expect theater.overview().status == :waiting and loads_in(theater) == first_loads
+    expect theater.overview().status == :waiting and theater.loads() == first_loads
     sign_as(theater.rigger, theater)
     expect theater.overview().status == :cleared
   })
@@ -211,7 +205,7 @@ test "nothing is undone once the show is closed" {
   play(() => {
     theater = pasted()
     late = undoing(theater)
-    theater.rigger.send(Server.bookings.close(theater.show_id, Seen.of(theater.overview().booking)))
+    theater.close()
     expect offer(theater) is none
     expect theater.ann.send(late) fails e and e.message.starts_with("This show has been closed")
   })
@@ -224,12 +218,12 @@ test "pieces go back on their pipe as it is now, whether or not the plan still u
     theater = pasted()
     ask(theater)
     if each(false, true) { take_down(theater, "Spot") } else { take_down_all(theater) }
-    _ = theater.rigger.send(changing_limit(theater.rigger, theater.pipe_id, 199))
+    set_limit(theater, 199)
     undo(theater)
     expect theater.overview().hangs[0].pipe == listed_pipe(theater.rigger, theater.pipe_id).pipe
-    expect theater.overview().status == :over_limit and loads_in(theater) == first_loads
+    expect theater.overview().status == :over_limit and theater.loads() == first_loads
 
-    _ = theater.rigger.send(changing_limit(theater.rigger, theater.pipe_id, none))
+    set_limit(theater, none)
     expect theater.overview().status == :waiting
   })
 }
@@ -248,7 +242,7 @@ test "if one piece is no longer within its pipe's lines, none comes back until i
 
     change_line(theater.rigger, theater.pipe_id, 4, Line { position: 7.5, limit: 150 })
     undo(theater)
-    expect loads_in(theater) == first_loads
+    expect theater.loads() == first_loads
   })
 }
 
@@ -290,7 +284,7 @@ test "of two people who undo at once, only one does" {
     (ann, bo) = (theater.ann, colleague(theater))
     (first, second) = race(ann.new_call(undoing(theater)), bo.new_call(undoing(theater)), 0s)
     expect [first.status(), second.status()].sorted() == [200, 400]
-    expect loads_in(theater) == first_loads and theater.overview().revision == 4
+    expect theater.loads() == first_loads and theater.overview().revision == 4
   })
 }
 
@@ -328,7 +322,7 @@ test "in any run of steps, an undo goes back to just before the company's last c
         :ask => if not (ask(theater) fails _) { earlier = none }
         :sign => _ = rigger.post_call(Server.approvals.sign(on_screen(theater)))
         :send_back => _ = rigger.post_call(Server.approvals.send_back(show_id, "Weigh it."))
-        :set_limit(limit) => _ = rigger.send(changing_limit(rigger, pipe_id, Limit(limit)))
+        :set_limit(limit) => set_limit(theater, Limit(limit))
         :undo => if earlier.take() is some(expected) {
           undo(theater)
           expect snapshot(theater) == expected

@@ -7,25 +7,22 @@ import ./approvals
 import ./helpers/races { race }
 import ./helpers/setup { change_line }
 import ./helpers/theaters {
-  Theater, ask, cloth, cyc_theater, on_bar, on_screen, open_show, put_up, sign_as, story,
-  with_cloth,
+  Theater, ask, cloth, cyc_theater, on_bar, on_screen, open_show, sign_as, story, with_cloth,
 }
 import ./main { play }
 
 with scenarios, test_tabs
 
-fn loads_in(theater: Theater) -> List<Int> { theater.overview().hangs[0].loads() }
-
 test "the rigger alone clears a cloth that would be over at one point" {
   play(() => {
     theater = with_cloth()
-    expect loads_in(theater) == [22_500, 45_000, 45_000, 45_000, 22_500]
+    expect theater.loads() == [22_500, 45_000, 45_000, 45_000, 22_500]
     ask(theater)
     sign_as(theater.rigger, theater)
     expect theater.overview().status == :cleared
 
     theater.change(Entry { ..cloth(theater), width: 0 })
-    expect loads_in(theater) == [0, 0, 180_000, 0, 0] and theater.overview().status == :over_limit
+    expect theater.loads() == [0, 0, 180_000, 0, 0] and theater.overview().status == :over_limit
     expect story(theater)[1].text == "hung Cloth (180 kg, 15 m wide, Cyc, center)"
     expect story(theater).last()?.text
       == "changed Cloth (180 kg, 15 m wide, Cyc, center) to Cloth (180 kg, 0 m wide, Cyc, center)"
@@ -40,7 +37,7 @@ test "neither end of a cloth can be left beyond the outer lines" {
       Entry { ..cloth(theater), position: 0.001 },
       Entry { ..cloth(theater), width: 15.001 },
     ] {
-      expect put_up(theater, wrong) fails e and e.message == refusal
+      expect theater.hang_all([wrong]) fails e and e.message == refusal
       expect theater.change(wrong) fails e and e.message == refusal
     }
 
@@ -56,20 +53,20 @@ test "a cloth can be signed beside a line that's out of service, until it enters
     theater = with_cloth()
     change_line(theater.rigger, theater.pipe_id, 0, Line { position: -7.5, limit: 0 })
     theater.change(Entry { ..cloth(theater), width: 11.25, position: 1.875 })
-    expect loads_in(theater) == [0, 30_000, 60_000, 60_000, 30_000]
+    expect theater.loads() == [0, 30_000, 60_000, 60_000, 30_000]
     ask(theater)
     sign_as(theater.rigger, theater)
     expect theater.overview().status == :cleared
 
     theater.change(Entry { ..cloth(theater), width: 11.25, position: 1.825 })
-    expect loads_in(theater)[0] == 5 and theater.overview().status == :over_limit
+    expect theater.loads()[0] == 5 and theater.overview().status == :over_limit
   })
 }
 
 test "a wide piece that's nudged stops when its end reaches an outer line" {
   play(() => {
     theater = cyc_theater()
-    put_up(theater, Entry { ..cloth(theater), width: 14.859 })
+    theater.hang_all([Entry { ..cloth(theater), width: 14.859 }])
     tab = open_show(theater.ann, theater)
     (key, place) = each(("left", "0.07 m SR"), ("right", "0.07 m SL"))
     for _ in 0..3 { tab.press_in(css(".piece"), key) }
@@ -82,7 +79,7 @@ test "a wide piece that's nudged stops when its end reaches an outer line" {
 test "a move lapses if the rigger takes the outer line from over the piece's end" {
   play(() => {
     theater = cyc_theater()
-    put_up(theater, Entry { ..cloth(theater), width: 14 })
+    theater.hang_all([Entry { ..cloth(theater), width: 14 }])
     tab = open_show(theater.ann, theater)
     tab.press_in(css(".piece"), "right")
     expect tab.count(css(".unsaved")) == 1
@@ -111,7 +108,7 @@ test "choosing a video wall shows what each line takes of it" {
   play(() => {
     theater = on_bar(Theater())
     wall = Entry { ..theater.entry("Wall", 120, -0.5), kind: :video, width: 3 }
-    put_up(theater, wall)
+    theater.hang_all([wall])
     tab = open_show(theater.rigger, theater)
     tab.click(css(".piece"))
     expect tab.texts(css(".gauge b")) == ["20 kg", "90 kg", "10 kg"]
@@ -161,7 +158,7 @@ test "a cloth is typed in and previewed, and the table and the printout give its
 test "a width that's left blank or 0 makes one point, which is no change to a point" {
   play(() => {
     (theater, was_wide) = (cyc_theater(), each(false, true))
-    put_up(theater, Entry { ..theater.entry("Wall", 50, 1), width: if was_wide { 2 } else { 0 } })
+    theater.hang("Wall", 50, 1, width: if was_wide { 2 } else { 0 })
     ask(theater)
     sign_as(theater.rigger, theater)
     tab = open_show(theater.ann, theater)

@@ -5,7 +5,7 @@ import server/scenarios { TestClient }
 import ../../share/arranging { Entry, Placed }
 import ../../share/pipe { Line, PipeDetails }
 import ../../share/samples { cyc, uneven_pipe }
-import ../../share/units { Limit, Position, Weight }
+import ../../share/units { Limit, Position, Weight, Width }
 import ../approvals { Revision }
 import ../bookings { Booking }
 import ./accounts { invited, signed_in }
@@ -35,15 +35,11 @@ pub fn asking_for(weight: Weight) -> Theater {
 }
 
 // Its pipe is Cyc, which has five 150 kg lines, at -7.5, -3.75, 0, 3.75 and 7.5 m.
-pub fn cyc_theater() -> Theater {
-  theater = Theater()
-  details = PipeDetails { name: "Cyc", depth: 9, lines: cyc().lines }
-  Theater { ..theater, pipe_id: theater.rigger.send(Server.pipes.add(details)) }
-}
+pub fn cyc_theater() -> Theater { Theater().on_new_pipe(PipeDetails(cyc())) }
 
 pub fn with_cloth() -> Theater {
   theater = cyc_theater()
-  put_up(theater, cloth(theater))
+  theater.hang_all([cloth(theater)])
   theater
 }
 
@@ -52,7 +48,7 @@ pub fn busy_theater() -> Theater {
   theater = Theater()
   cyc = add_pipe(theater.rigger, "Cyc", depth: 9)
   cloth = Entry { name: "Cloth", kind: :drape, weight: 5.001, pipe_id: cyc, position: 1 }
-  theater.ann.send(Server.pieces.add(theater.show_id, [cloth]))
+  theater.hang_all([cloth])
   theater.hang("Sun", 56, 1.5)
   theater.hang("Moon", 40, -3)
   theater
@@ -61,6 +57,9 @@ pub fn busy_theater() -> Theater {
 // ## Looking
 
 pub fn Theater.overview(self) -> Overview { @rigger.send(Server.shows.overview(@show_id)) }
+
+// In grams, for each line of each pipe that the plan uses.
+pub fn Theater.loads(self) -> List<Int> { @overview().hangs.flat_map(it => it.loads()) }
 
 pub fn Theater.placed(self, name: Str) -> Placed {
   arranging.all_placed(@overview().hangs).first_where(it => it.entry.name == name)
@@ -77,43 +76,58 @@ pub fn open_show(person: TestClient, theater: Theater) -> BrowserTab {
 
 // ## The pipe and the booking
 
+// The same theater, with a new pipe as the one that its steps use.
+pub fn Theater.on_new_pipe(self, details: PipeDetails) -> Theater {
+  Theater { ..self, pipe_id: @rigger.send(Server.pipes.add(details)) }
+}
+
 // Bar has three 200 kg lines, at -4, 0 and 2 m.
 pub fn on_bar(theater: Theater) -> Theater {
   lines = uneven_pipe().lines.map(line => Line { ..line, limit: 200 })
-  details = PipeDetails { name: "Bar", depth: 4, lines }
-  Theater { ..theater, pipe_id: theater.rigger.send(Server.pipes.add(details)) }
+  theater.on_new_pipe(PipeDetails { name: "Bar", depth: 4, lines })
 }
 
 pub fn set_limit(theater: Theater, limit: Limit?) {
   _ = theater.rigger.send(changing_limit(theater.rigger, theater.pipe_id, limit))
 }
 
-pub fn rebook(theater: Theater, from: Int, to: Int) {
-  was = theater.overview().booking
-  now = Booking { ..was, load_in: day(from), load_out: day(to) }
-  _ = theater.rigger.send(Server.bookings.update(theater.show_id, Edit.of(was, now)))
+pub fn Theater.edit_booking(self, make_edit: fn(edit Booking)) {
+  was = @overview().booking
+  var now = copy was
+  make_edit(edit now)
+  _ = @rigger.send(Server.bookings.update(@show_id, Edit.of(was, now)))
 }
 
-pub fn close(theater: Theater) {
-  theater.rigger.send(Server.bookings.close(theater.show_id, Seen.of(theater.overview().booking)))
+pub fn rebook(theater: Theater, from: Int, to: Int) {
+  theater.edit_booking(booked => {
+    booked = Booking { ..booked, load_in: day(from), load_out: day(to) }
+  })
+}
+
+pub fn Theater.close(self) {
+  @rigger.send(Server.bookings.close(@show_id, Seen.of(@overview().booking)))
 }
 
 // ## Pieces
 
-pub fn Theater.entry(self, name: Str, weight: Weight, position: Position) -> Entry {
-  Entry { name, weight, pipe_id: @pipe_id, position }
+pub fn Theater.entry(
+  self,
+  name: Str,
+  weight: Weight,
+  position: Position,
+  width: Width = 0,
+) -> Entry {
+  Entry { name, weight, pipe_id: @pipe_id, position, width }
 }
 
 pub fn cloth(theater: Theater) -> Entry {
   Entry { ..theater.entry("Cloth", 180, 0), kind: :drape, width: 15 }
 }
 
-pub fn put_up(theater: Theater, entry: Entry) {
-  theater.ann.send(Server.pieces.add(theater.show_id, [entry]))
-}
+pub fn Theater.hang_all(self, entries: [Entry]) { @ann.send(Server.pieces.add(@show_id, entries)) }
 
-pub fn Theater.hang(self, name: Str, weight: Weight, position: Position) {
-  @ann.send(Server.pieces.add(@show_id, [@entry(name, weight, position)]))
+pub fn Theater.hang(self, name: Str, weight: Weight, position: Position, width: Width = 0) {
+  @hang_all([@entry(name, weight, position, width)])
 }
 
 pub fn Theater.changing(self, entry: Entry) -> calls.ExportCall<Entry> {
