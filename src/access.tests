@@ -8,7 +8,7 @@ import ./approvals
 import ./bookings { Booking }
 import ./helpers/accounts { id_of, invited, signed_in }
 import ./helpers/setup { book, day, listed_pipe }
-import ./helpers/theaters { Theater, ask, sign_as, take_down, undo }
+import ./helpers/theaters { Theater }
 import ./history
 import ./main { play }
 import ./people
@@ -88,10 +88,10 @@ test "one company can't tell what another's show is called, or when it is" with 
 fn work_and_pry(theater: Theater, guess: Booking) {
   theater.hang("Lamp", 5, 0)
   theater.change(theater.entry("Lamp", 7, 0))
-  undo(theater)
+  theater.undo()
   theater.change(theater.entry("Lamp", 6, 0))
-  ask(theater)
-  take_down(theater, "Lamp")
+  theater.ask()
+  theater.take_down("Lamp")
 
   pipe = listed_pipe(theater.ann, theater.pipe_id)
   for outsider in [copy theater.ann, anonymous()] {
@@ -155,14 +155,14 @@ fn take_every_step(theater: Theater, name: Str) {
   (id, booking) = (theater.show_id, theater.overview().booking)
   _ = theater.rigger.send(Server.bookings.update(id, Edit.of(booking, booking)))
   theater.hang("Spare {name}", 1, 0)
-  take_down(theater, "Spare {name}")
+  theater.take_down("Spare {name}")
   theater.hang("Slip {name}", 2, 0)
-  undo(theater)
+  theater.undo()
   theater.hang(name, 10, -4)
   theater.change(theater.entry(name, 90, -4))
-  ask(theater)
-  sign_as(theater.rigger, theater)
+  theater.ask()
+  theater.sign_as(theater.rigger)
   theater.rigger.send(Server.approvals.send_back(id, "Weigh {name}."))
   theater.ann.send(Server.history.comment(id, "We've weighed {name}."))
-  ask(theater)
+  theater.ask()
 }

@@ -6,9 +6,7 @@ import ./helpers/accounts { invited }
 import ./helpers/changes { Change, call_for }
 import ./helpers/races { race }
 import ./helpers/setup { add_pipe, change_line, changing_pipe, listed_pipe }
-import ./helpers/theaters {
-  Theater, ask, asking_for, on_screen, open_show, rebook, sign_as, signers, story,
-}
+import ./helpers/theaters { Theater, asking_for }
 import ./main { play }
 import ./people
 import ./shows
@@ -19,13 +17,13 @@ test "a plan that's close to a limit is cleared only once the engineer has signe
   play(() => {
     (theater, (eli, _), (rae, _)) =
       (asking_for(80), invited("eli", :engineer), invited("rae", :rigger))
-    sign_as(theater.rigger, theater)
-    expect sign_as(rae, theater) fails e and e.message == "That signature has already been given."
+    theater.sign_as(theater.rigger)
+    expect theater.sign_as(rae) fails e and e.message == "That signature has already been given."
     expect theater.overview().status == :waiting
-    sign_as(eli, theater)
+    theater.sign_as(eli)
     kill()
     start([])
-    expect theater.overview().status == :cleared and signers(theater) == ["Head rigger", "eli"]
+    expect theater.overview().status == :cleared and theater.signers() == ["Head rigger", "eli"]
   })
 }
 
@@ -39,7 +37,7 @@ test "each person is offered just the signature that the server takes from them"
     lines = person.send(Server.shows.overview(theater.show_id)).signatures
     is_close = theater.placed("Moon").entry.weight == 90
     expect lines.map(it => it.may_sign) == [role == :rigger, role == :engineer and is_close]
-    expect lines.any(it => it.may_sign) != (sign_as(person, theater) fails _)
+    expect lines.any(it => it.may_sign) != (theater.sign_as(person) fails _)
     is_refused = person.send(Server.approvals.send_back(theater.show_id, "No.")) fails _
     expect is_refused == (role is :touring | :crew)
   })
@@ -48,9 +46,9 @@ test "each person is offered just the signature that the server takes from them"
 test "an engineer who is made head rigger can't sign a second time" {
   play(() => {
     (theater, (eli, eli_id)) = (asking_for(90), invited("eli", :engineer))
-    sign_as(eli, theater)
+    theater.sign_as(eli)
     theater.rigger.send(Server.people.set_role(eli_id, :rigger))
-    expect sign_as(eli, theater) fails e and e.message.contains("two different people")
+    expect theater.sign_as(eli) fails e and e.message.contains("two different people")
   })
 }
 
@@ -58,9 +56,9 @@ test "nobody can ask for a signature, or give one, over a limit" {
   play(() => {
     (theater, (eli, _)) = (asking_for(90), invited("eli", :engineer))
     change_line(theater.rigger, theater.pipe_id, 0, Line { position: -4, limit: 89.999 })
-    expect ask(theater) fails e and e.message.starts_with("A line or pipe is over its limit")
+    expect theater.ask() fails e and e.message.starts_with("A line or pipe is over its limit")
     for signer in [eli, copy theater.rigger] {
-      expect sign_as(signer, theater) fails e
+      expect theater.sign_as(signer) fails e
         and e.message.starts_with("A line or pipe is over its limit")
     }
   })
@@ -69,10 +67,10 @@ test "nobody can ask for a signature, or give one, over a limit" {
 test "the smallest change cancels both signatures, and outdates every screen" {
   play(() => {
     (theater, (eli, _)) = (asking_for(90), invited("eli", :engineer))
-    signing = Server.approvals.sign(on_screen(theater))
+    signing = Server.approvals.sign(theater.on_screen())
     for signer in [copy eli, copy theater.rigger] { signer.send(signing) }
     expect call_for(Change.all[each(0..Change.all.size)], theater).send().status() == 200
-    expect signers(theater).is_empty() and theater.overview().status != :cleared
+    expect theater.signers().is_empty() and theater.overview().status != :cleared
     for signer in [eli, copy theater.rigger] {
       expect signer.send(signing) fails e and e.message.starts_with("This plan has changed since")
     }
@@ -82,11 +80,11 @@ test "the smallest change cancels both signatures, and outdates every screen" {
 test "a save that changes nothing, or a change to another pipe, leaves the signatures" {
   play(() => {
     theater = asking_for(10)
-    sign_as(theater.rigger, theater)
+    theater.sign_as(theater.rigger)
     theater.change(theater.placed("Moon").entry)
     change_line(theater.rigger, theater.pipe_id, 0, Line { position: -4, limit: 100 })
     change_line(theater.rigger, add_pipe(theater.rigger, "Cyc"), 0, Line { position: -1, limit: 0 })
-    ask(theater)
+    theater.ask()
     expect theater.overview().status == :cleared
   })
 }
@@ -94,8 +92,8 @@ test "a save that changes nothing, or a change to another pipe, leaves the signa
 test "changing a booking doesn't outdate a signer's screen" {
   play(() => {
     theater = asking_for(10)
-    signing = Server.approvals.sign(on_screen(theater))
-    rebook(theater, 20, 22)
+    signing = Server.approvals.sign(theater.on_screen())
+    theater.rebook(20, 22)
     theater.rigger.send(signing)
     expect theater.overview().status == :before_load_in
   })
@@ -103,7 +101,7 @@ test "changing a booking doesn't outdate a signer's screen" {
 
 // The history after the three events of `asking_for`.
 fn since_asking(theater: Theater) -> List<Text> {
-  story(theater)[3..].map(it => {
+  theater.story()[3..].map(it => {
     canceling = it.canceled.map(name => ", canceling {name}").join("")
     "{it.kind.name} of {it.revision}{canceling}"
   })
@@ -114,13 +112,13 @@ test "a change is never left signed by a signature that raced it" {
   play(() => {
     theater = asking_for(10)
     changing = call_for(Change.all[each(0..Change.all.size)], theater)
-    signing = theater.rigger.new_call(Server.approvals.sign(on_screen(theater)))
+    signing = theater.rigger.new_call(Server.approvals.sign(theater.on_screen()))
 
     // A head start of a second makes sure that each of them wins some runs.
     head_start = each(-1s, -1ms, 0s, 1ms, 1s)
     (signed, changed) = race(signing, changing, head_start)
     expect changed.status() == 200
-    expect signers(theater).is_empty() and theater.overview().revision == 3
+    expect theater.signers().is_empty() and theater.overview().revision == 3
     if signed.status() == 200 {
       expect head_start != -1s
       expect since_asking(theater) == ["signature of 2", "change of 3, canceling Head rigger"]
@@ -135,23 +133,23 @@ test "two signatures that race each other are both kept" {
   set_time_limit(3m)
   play(() => {
     (theater, (eli, _)) = (asking_for(90), invited("eli", :engineer))
-    signing = Server.approvals.sign(on_screen(theater))
+    signing = Server.approvals.sign(theater.on_screen())
     (rigger, engineer) =
       race(theater.rigger.new_call(signing), eli.new_call(signing), each(-1s, -1ms, 0s, 1ms, 1s))
     expect rigger.status() == 200 and engineer.status() == 200
-    expect theater.overview().status == :cleared and signers(theater) == ["Head rigger", "eli"]
+    expect theater.overview().status == :cleared and theater.signers() == ["Head rigger", "eli"]
   })
 }
 
 test "sending a plan back withdraws its signature, and a late one can't undo that" {
   play(() => {
     (theater, (eli, _)) = (asking_for(10), invited("eli", :engineer))
-    signing = Server.approvals.sign(on_screen(theater))
+    signing = Server.approvals.sign(theater.on_screen())
     theater.rigger.send(signing)
     eli.send(Server.approvals.send_back(theater.show_id, "Weigh the moon."))
-    expect theater.overview().objection == "Weigh the moon." and signers(theater).is_empty()
-    expect sign_as(theater.rigger, theater) fails e and e.message.contains("hasn't asked")
-    ask(theater)
+    expect theater.overview().objection == "Weigh the moon." and theater.signers().is_empty()
+    expect theater.sign_as(theater.rigger) fails e and e.message.contains("hasn't asked")
+    theater.ask()
     expect theater.rigger.send(signing) fails e and e.code == "changed_elsewhere"
   })
 }
@@ -160,7 +158,7 @@ test "a lowered limit and the signature that it cancels are saved together, or n
   set_time_limit(3m)
   play(() => {
     theater = asking_for(10)
-    sign_as(theater.rigger, theater)
+    theater.sign_as(theater.rigger)
     was = listed_pipe(theater.rigger, theater.pipe_id).pipe
     lowering = changing_pipe(theater.rigger, theater.pipe_id, pipe => pipe.lines[0].limit = 9)
     _ = simulate(() => theater.rigger.post_call(lowering))
@@ -180,7 +178,7 @@ test "a company watches its plan gather both signatures" with test_tabs {
   play(() => {
     (theater, (eli, _)) = (Theater(), invited("eli", :engineer))
     theater.hang("Moon", 90, -4)
-    (company, rigger) = (open_show(theater.ann, theater), open_show(theater.rigger, theater))
+    (company, rigger) = (theater.open_as(theater.ann), theater.open_as(theater.rigger))
     expect not rigger.is_visible("Sign as head rigger")
     company.click("Ask for signatures")
     rigger.click("Sign as head rigger")
@@ -209,24 +207,24 @@ test "a company watches its plan gather both signatures" with test_tabs {
 test "a plan that changes while the rigger is confirming isn't signed" with test_tabs {
   play(() => {
     theater = asking_for(10)
-    tab = open_show(theater.rigger, theater)
+    tab = theater.open_as(theater.rigger)
     tab.click("Sign as head rigger")
     theater.hang("Sun", 50, 0)
     sees_the_draft = each(false, true)
     if sees_the_draft {
       wait(10s)
       expect tab.has_text(css("body"), "This page changed before you could answer")
-      ask(theater)
+      theater.ask()
       tab.click("Sign as head rigger")
     } else {
-      ask(theater)
+      theater.ask()
       wait(each(0s, 10s))
     }
 
     // The page can't tell whether they've noticed the change, so it stops their first answer.
     tab.click("Sign it")
     expect tab.has_text(css("body"), "has changed since")
-    expect signers(theater).is_empty()
+    expect theater.signers().is_empty()
     tab.click("Sign as head rigger")
     expect tab.is_visible("Sign revision 3 of Tempest?")
     tab.click("Sign it")
@@ -237,28 +235,28 @@ test "a plan that changes while the rigger is confirming isn't signed" with test
 test "a signature that a change overtakes is refused" with test_tabs {
   play(() => {
     theater = asking_for(10)
-    tab = open_show(theater.rigger, theater)
+    tab = theater.open_as(theater.rigger)
     tab.click("Sign as head rigger")
     tab.set_network(:late_request(5s))
     tab.click("Sign it")
     theater.hang("Sun", 50, 0)
-    ask(theater)
+    theater.ask()
     expect becomes_true(20s, () => tab.has_text(css("body"), "Look it over again before you sign."))
     wait(1m)
-    expect signers(theater).is_empty()
+    expect theater.signers().is_empty()
   })
 }
 
 test "a signature is recorded once, whatever the network does" with test_tabs {
   play(() => {
     theater = asking_for(10)
-    tab = open_show(theater.rigger, theater)
+    tab = theater.open_as(theater.rigger)
     tab.click("Sign as head rigger")
     tab.set_network(each(:lost_request(1), :lost_reply(1), :repeat(5s)))
     tab.click("Sign it")
     wait(45s)
     expect comes_to_say(tab, "Cleared to lift") and not tab.has_text(css("body"), "already")
-    expect story(theater).count(it => it.kind is :signature) == 1
+    expect theater.story().count(it => it.kind is :signature) == 1
   })
 }
 
@@ -266,12 +264,12 @@ test "the reason for sending a plan back stays in view until the company asks ag
     with test_tabs {
   play(() => {
     theater = asking_for(10)
-    rigger = open_show(theater.rigger, theater)
+    rigger = theater.open_as(theater.rigger)
     rigger.click("Send back")
     rigger.type("What has to change?", "Add the cable.")
     rigger.click("Send it back")
     theater.hang("Cable", 5, 0)
-    company = open_show(theater.ann, theater)
+    company = theater.open_as(theater.ann)
     expect company.texts(css(".verdict blockquote")) == ["Add the cable."]
     company.click("Ask for signatures")
     expect company.count(css(".verdict blockquote")) == 0
@@ -281,10 +279,7 @@ test "the reason for sending a plan back stays in view until the company asks ag
 test "each person's screens have just the buttons that are theirs" with test_tabs {
   play(() => {
     (theater, role) = (asking_for(10), each(Role.touring, Role.crew, Role.engineer, Role.rigger))
-    tab = open_show(
-      if role is :touring { copy theater.ann } else { invited("bo", role).0 },
-      theater,
-    )
+    tab = theater.open_as(if role is :touring { copy theater.ann } else { invited("bo", role).0 })
     expect tab.texts(css(".tools button, .sign-off button")).join(", ") == match role {
       :touring => "Print, Paste a list, Hang a piece"
       :crew => "Print"

@@ -3,7 +3,7 @@ import test_tabs { css }
 import server/scenarios { wait }
 import ./helpers/accounts { invited, signed_in }
 import ./helpers/setup { book, booking }
-import ./helpers/theaters { asking_for, open_show, rebook, sign_as }
+import ./helpers/theaters { asking_for }
 import ./main { play }
 import ./shows
 
@@ -101,8 +101,8 @@ test "a head rigger books a show, and it appears for its company" with scenarios
 test "a head rigger takes someone off a show, and later closes it" with scenarios, test_tabs {
   play(() => {
     theater = asking_for(10)
-    sign_as(theater.rigger, theater)
-    tab = open_show(theater.rigger, theater)
+    theater.sign_as(theater.rigger)
+    tab = theater.open_as(theater.rigger)
     expect tab.is_visible("For the company: ann")
     tab.click("Booking")
     tab.click("Edit dates and people")
@@ -126,10 +126,10 @@ test "a show that's closed before its load-in says whether it was signed"
     with scenarios, test_tabs {
   play(() => {
     (theater, was_signed) = (asking_for(10), each(true, false))
-    rebook(theater, 20, 22)
-    if was_signed { sign_as(theater.rigger, theater) }
+    theater.rebook(20, 22)
+    if was_signed { theater.sign_as(theater.rigger) }
     theater.close()
-    tab = open_show(theater.rigger, theater)
+    tab = theater.open_as(theater.rigger)
     expect tab.texts(css(".verdict h2"))
       == [if was_signed { "Closed, was signed" } else { "Closed" }]
     tab.visit("/?closed=true")

@@ -7,7 +7,7 @@ import ./bookings { Booking }
 import ./helpers/accounts { sign_in_by_form }
 import ./helpers/screens { outside_isolates }
 import ./helpers/setup { add_pipe, booking, changing_line, listed_pipe }
-import ./helpers/theaters { Theater, ask, open_show, set_limit }
+import ./helpers/theaters { Theater }
 import ./main { play }
 import ./people
 import ./pipes
@@ -55,9 +55,9 @@ test "no name can move a date or a figure, on any screen, in any refusal or on p
       _ = rigger.send(Server.people.rename(person.id, Edit.of(person.name, name)))
     }
 
-    set_limit(theater, 100)
+    theater.set_limit(100)
     theater.hang(name, 85, -4)
-    ask(theater)
+    theater.ask()
 
     var seen = List<Text>()
     office = rigger.open_tab("/")
@@ -69,7 +69,7 @@ test "no name can move a date or a figure, on any screen, in any refusal or on p
     seen.append(sentences(office))
     office.click("Sign it")
 
-    tab = open_show(theater.ann, theater)
+    tab = theater.open_as(theater.ann)
     seen.push(tab.attribute(css(".name .pill"), "data-tip") else "")
     tab.press_in(css(".piece"), "right")
     seen.append(sentences(tab))

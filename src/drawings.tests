@@ -6,7 +6,7 @@ import ../share/arranging { Entry }
 import ../share/pipe { Line, PipeDetails }
 import ../share/units { Kilograms, Meters, weight_text }
 import ./helpers/screens { at_each_size }
-import ./helpers/theaters { Theater, cyc_theater, open_show, with_cloth }
+import ./helpers/theaters { Theater, cyc_theater, with_cloth }
 import ./main { play }
 
 with scenarios, test_tabs
@@ -39,7 +39,7 @@ test "a pipe's drawing has each wide piece from end to end, covering no other" {
   set_time_limit(2m)
   play(() => {
     theater = crowded_cyc()
-    tab = open_show(theater.rigger, theater)
+    tab = theater.open_as(theater.rigger)
     at_each_size(tab, () => {
       lines = tab.bounding_boxes(css(".elevation > svg circle")).map(middle)
       [cloth, border] = tab.bounding_boxes(css(".breadth")) else panic("two are wide")
@@ -54,7 +54,7 @@ test "a wide piece is dragged until its end meets an outer line, and then covers
     theater = cyc_theater()
     theater.hang("Leg", 9, -4, width: 3)
     theater.hang("Border", 9, 6, width: 2)
-    tab = open_show(theater.ann, theater)
+    tab = theater.open_as(theater.ann)
     tab.hover(css(".piece", showing: "Leg"))
     tab.pointer_down()
     tab.point_at(css(".pieces"), tab.bounding_box(css(".pieces")).width - 2.0, 20.0)
@@ -70,7 +70,7 @@ test "on a phone, a pipe's drawing gives each piece's whole name and its weight"
     theater.hang(long_name, 12_345.678, -7.5)
     theater.hang("Profile spot", 8.2, -6)
     theater.hang("Follow spot with iris", 30, 7.5)
-    tab = open_show(theater.rigger, theater)
+    tab = theater.open_as(theater.rigger)
     for width in [320, 390] {
       tab.resize(width, 800)
       expect tab.texts(css(".caption"))
@@ -87,7 +87,7 @@ test "the view from above has each wide piece from end to end, and covers nothin
   set_time_limit(2m)
   play(() => {
     theater = crowded_cyc()
-    tab = open_show(theater.rigger, theater)
+    tab = theater.open_as(theater.rigger)
     at_each_size(tab, () => {
       lines = tab.bounding_boxes(css(".leader")).map(middle)
       [cloth, border] = tab.bounding_boxes(css(".strip")) else panic("two are wide")
@@ -105,7 +105,7 @@ test "no percentages overlap, however close the lines or long the figures" {
     theater = Theater().on_new_pipe(PipeDetails { name: "Truss", depth: 3, lines, limit: 0.001 })
     theater.hang("Ship", 100_000, -5)
     theater.hang("Lamp", 1, lines[23].position)
-    tab = open_show(theater.rigger, theater)
+    tab = theater.open_as(theater.rigger)
     expect tab.texts(css(".pill"))[..3] == ["10,000,100,000%", "10,000,000,000%", "0%"]
     at_each_size(tab, () => {
       expect_apart(tab, ".pill, .track", 26)
@@ -120,7 +120,7 @@ test "two walls that are near lines can be seen from above, and are named under 
     theater = cyc_theater()
     theater.hang("Wall SR", 130, -3.5)
     theater.hang("Wall SL", 130, 3.5)
-    tab = open_show(theater.rigger, theater)
+    tab = theater.open_as(theater.rigger)
     expect tab.texts(css(".gauge b")) == ["0 kg", "121.333 kg", "17.334 kg", "121.333 kg", "0 kg"]
     at_each_size(tab, () => {
       expect_apart(tab, ".pill, .dot", 7)
@@ -136,7 +136,7 @@ test "neither of two walls covers the other's weight" {
     (first, second) = each((Meters(2.55), Meters(1.2)), (Meters(1.2), Meters(2.55)))
     theater.hang("Wall A", 113.398, first)
     theater.hang("Wall B", 113.398, second)
-    tab = open_show(theater.rigger, theater)
+    tab = theater.open_as(theater.rigger)
     expect tab.texts(css(".gauge b")) == ["0 kg", "0 kg", "113.398 kg", "113.398 kg", "0 kg"]
     at_each_size(tab, () => {
       expect tab.texts(css(".piece b")) == ["113.398 kg", "113.398 kg"]
@@ -151,7 +151,7 @@ fn is_within(box: BoundingBox, frame: BoundingBox) -> Bool {
 
 // Each weight is on one line, inside the drawing and in sight, and nothing is drawn over it.
 fn expect_weights_whole(theater: Theater) {
-  (tab, pieces) = (open_show(theater.rigger, theater), theater.overview().hangs[0].pieces)
+  (tab, pieces) = (theater.open_as(theater.rigger), theater.overview().hangs[0].pieces)
   at_each_size(tab, () => {
     expect tab.texts(css(".piece b")) == pieces.map(piece => weight_text(piece.weight.units))
     expect not tab.overflows_horizontally(

@@ -10,7 +10,7 @@ import ./bookings
 import ./helpers/accounts { invited }
 import ./helpers/seasons { signed_season }
 import ./helpers/setup { add_pipe, book, change_line, listed_pipe }
-import ./helpers/theaters { Theater, ask, asking_for, open_show, sign_as, story, take_down }
+import ./helpers/theaters { Theater, asking_for }
 import ./main { play }
 import ./pieces
 import ./pipes
@@ -20,10 +20,10 @@ with scenarios
 test "the history says who did what, and whose signature that canceled" {
   play(() => {
     theater = asking_for(10)
-    sign_as(theater.rigger, theater)
+    theater.sign_as(theater.rigger)
     theater.change(theater.entry("Moon", 12.5, 1))
-    take_down(theater, "Moon")
-    expect story(theater).map(it => "{it.revision} {it.author} {it.text}") == [
+    theater.take_down("Moon")
+    expect theater.story().map(it => "{it.revision} {it.author} {it.text}") == [
       "1 Head rigger booked Tempest, from 2027-03-01 to 2027-03-03",
       "2 ann hung Moon (10 kg, First electric, 4 m SR)",
       "2 ann asked for signatures",
@@ -31,7 +31,7 @@ test "the history says who did what, and whose signature that canceled" {
       "3 ann changed Moon (10 kg, First electric, 4 m SR) to Moon (12.5 kg, First electric, 1 m SL)",
       "4 ann took down Moon (12.5 kg, First electric, 1 m SL)",
     ]
-    expect story(theater).map(it => it.canceled.join("")) == ["", "", "", "", "Head rigger", ""]
+    expect theater.story().map(it => it.canceled.join("")) == ["", "", "", "", "Head rigger", ""]
   })
 }
 
@@ -52,7 +52,7 @@ test "a closed show frees its days and its pipes, and its record stays as it was
   play(() => {
     theater = asking_for(10)
     (rigger, id, booking) = (theater.rigger, theater.show_id, theater.overview().booking)
-    sign_as(rigger, theater)
+    theater.sign_as(rigger)
     closing = Server.bookings.close(id, Seen.of(booking))
     expect theater.ann.send(closing) fails e and e.kind is :forbidden
     rigger.send(closing)
@@ -60,8 +60,8 @@ test "a closed show frees its days and its pipes, and its record stays as it was
 
     refusal = "This show has been closed, so its record can't change."
     expect theater.hang("Sun", 1, 0) fails e and e.message == refusal
-    expect ask(theater) fails e and e.message == refusal
-    expect sign_as(rigger, theater) fails e and e.message == refusal
+    expect theater.ask() fails e and e.message == refusal
+    expect theater.sign_as(rigger) fails e and e.message == refusal
     expect rigger.send(Server.approvals.send_back(id, "No.")) fails e and e.message == refusal
     expect rigger.send(Server.history.comment(id, "Bye")) fails e and e.message == refusal
     expect rigger.send(Server.bookings.update(id, Edit.of(booking, booking))) fails e
@@ -77,9 +77,9 @@ test "a closed show frees its days and its pipes, and its record stays as it was
 test "the house crew reads the history, and adds a comment" with test_tabs {
   play(() => {
     theater = asking_for(10)
-    sign_as(theater.rigger, theater)
+    theater.sign_as(theater.rigger)
     theater.hang("Sun", 5, 0)
-    tab = open_show(invited("sam", :crew).0, theater)
+    tab = theater.open_as(invited("sam", :crew).0)
     tab.click("History")
     tab.type("Your comment", "Is the sun new?")
     tab.click("Comment")
@@ -97,12 +97,12 @@ test "a limit that's raised to spare a plan its engineer is in the history of ea
     season = signed_season()
     aida = season.aida
     aida.change(aida.entry("Lamp", 90, -4))
-    ask(aida)
+    aida.ask()
     expect aida.overview().signatures[1].is_needed
     change_line(season.rigger, aida.pipe_id, 0, Line { position: -4, limit: 120 })
     expect not aida.overview().signatures[1].is_needed
     for theater in [copy aida, copy season.boheme] {
-      expect story(theater).last()?.text
+      expect theater.story().last()?.text
         == "changed the pipe Truss: the limit of the line at 4 m SR from 100 kg to 120 kg"
     }
   })
@@ -133,7 +133,7 @@ test "whatever is changed about a pipe at once, the entry has each old and new v
     if now == was { return }
 
     _ = theater.rigger.send(Server.pipes.update(theater.pipe_id, Edit.of(was, now)))
-    entry = story(theater)[3].text
+    entry = theater.story()[3].text
     expect entry.contains(now.name)
     expect not renames or tells_of(entry, true, ["First electric", "Bridge"])
     expect tells_of(entry, shifts, ["1.5 m upstage", "2.25 m into the house"])
@@ -148,7 +148,8 @@ test "changing only a piece's kind is recorded with both kinds" {
   play(() => {
     aida = signed_season().aida
     aida.change(Entry { ..aida.placed("Lamp").entry, kind: :scenery })
-    expect story(aida).last()?.text == "changed Lamp (70 kg, Truss, 4 m SR) from a light to scenery"
+    expect aida.story().last()?.text
+      == "changed Lamp (70 kg, Truss, 4 m SR) from a light to scenery"
   })
 }
 
@@ -165,7 +166,7 @@ test "whatever is changed about a piece at once, the entry has each old and new 
     if now == was.entry { return }
 
     _ = theater.ann.send(Server.pieces.update(theater.show_id, was.id, Edit.of(was.entry, now)))
-    entry = story(theater)[3].text
+    entry = theater.story()[3].text
     expect entry.contains("Moon") and tells_of(entry, kind != :light, ["light", kind.name])
     if (Entry { ..now, kind: :light }) != was.entry {
       kilograms = if weight == 10 { "10 kg" } else { "12 kg" }

@@ -5,7 +5,7 @@ import ./helpers/accounts { invited }
 import ./helpers/changes { Change, call_for }
 import ./helpers/mailboxes { mail_after, told }
 import ./helpers/seasons { signed_season, unsigned_season, wait_until }
-import ./helpers/theaters { Theater, ask, asking_for, open_show, rebook, sign_as }
+import ./helpers/theaters { Theater, asking_for }
 import ./history
 import ./main { play }
 import ./show { Standing }
@@ -17,10 +17,10 @@ test "each step is mailed to those whom it concerns, and never to another compan
     (theater, (eli, _)) = (Theater(), invited("eli", :engineer))
     _ = (invited("sam", :crew), invited("bo"))
     expect mail_after(() => theater.hang("Moon", 90, -4)).is_empty()
-    expect mail_after(() => ask(theater))
+    expect mail_after(() => theater.ask())
       == told(["rigger", "eli"], 2, "is waiting for your signature")
-    expect mail_after(() => sign_as(eli, theater)).is_empty()
-    expect mail_after(() => sign_as(theater.rigger, theater))
+    expect mail_after(() => theater.sign_as(eli)).is_empty()
+    expect mail_after(() => theater.sign_as(theater.rigger))
       == told(["sam", "ann"], 2, "has all its signatures")
     expect mail_after(() => theater.hang("Sun", 1, 0))
       == told(["rigger", "sam"], 3, "is no longer cleared to lift")
@@ -33,14 +33,14 @@ test "a company hears that its plan was sent back, and an engineer isn't asked a
     sending_back = Server.approvals.send_back(theater.show_id, "Weigh it.")
     expect mail_after(() => theater.rigger.send(sending_back))
       == told(["ann"], 3, "has been sent back")
-    expect mail_after(() => ask(theater)) == told(["rigger"], 3, "is waiting for your signature")
+    expect mail_after(() => theater.ask()) == told(["rigger"], 3, "is waiting for your signature")
   })
 }
 
 test "the company and the crew hear that a cleared show has been called off" {
   play(() => {
     (theater, _) = (asking_for(10), invited("sam", :crew))
-    sign_as(theater.rigger, theater)
+    theater.sign_as(theater.rigger)
     expect mail_after(() => theater.close())
       == told(["sam", "ann"], 2, "is no longer cleared to lift")
   })
@@ -61,10 +61,10 @@ fn take_step(step: Step, theater: Theater) {
     :change(change) => expect call_for(change, theater).send().status() == 200
     :send_back => rigger.send(Server.approvals.send_back(id, "Weigh it."))
     :close => theater.close()
-    :extend => rebook(theater, 1, 12)
-    :postpone => rebook(theater, 2, 3)
+    :extend => theater.rebook(1, 12)
+    :postpone => theater.rebook(2, 3)
     :comment => rigger.send(Server.history.comment(id, "Hello"))
-    :ask_again => ask(theater)
+    :ask_again => theater.ask()
   }
 }
 
@@ -73,9 +73,9 @@ test "the crew is mailed just when their screen stops saying that a show is clea
   set_time_limit(2m)
   play(() => {
     (theater, (sam, _), was_cleared) = (asking_for(10), invited("sam", :crew), each(true, false))
-    if was_cleared { sign_as(theater.rigger, theater) }
+    if was_cleared { theater.sign_as(theater.rigger) }
     to_crew = mail_after(() => take_step(each_step(), theater)).filter(it => it.starts_with("sam"))
-    if was_cleared and not open_show(sam, theater).is_visible("Cleared to lift") {
+    if was_cleared and not theater.open_as(sam).is_visible("Cleared to lift") {
       expect to_crew == told(["sam"], theater.overview().revision, "is no longer cleared to lift")
     } else {
       expect to_crew.is_empty()
@@ -98,7 +98,7 @@ test "news of a clearance isn't delivered once it has been canceled" {
   play(() => {
     (theater, _) = (asking_for(10), invited("sam", :crew))
     subjects = mail_after_outage(() => {
-      sign_as(theater.rigger, theater)
+      theater.sign_as(theater.rigger)
       wait(30m)
       theater.hang("Ship", 900, 0)
     })
@@ -112,18 +112,18 @@ test "after an outage, the crew hears of a clearance just if it still stands" wi
   play(() => {
     (theater, (sam, _)) = (asking_for(10), invited("sam", :crew))
     subjects = mail_after_outage(() => {
-      sign_as(theater.rigger, theater)
+      theater.sign_as(theater.rigger)
       is_signed_twice = each(false, true)
       if is_signed_twice {
         take_step(:send_back, theater)
-        ask(theater)
-        sign_as(theater.rigger, theater)
+        theater.ask()
+        theater.sign_as(theater.rigger)
       }
 
       take_step(each_step(), theater)
     })
 
-    is_cleared = open_show(sam, theater).is_visible("Cleared to lift")
+    is_cleared = theater.open_as(sam).is_visible("Cleared to lift")
     expect subjects.count(it => it == "Tempest has all its signatures")
       == if is_cleared { 1 } else { 0 }
     expect is_cleared or subjects.has("Tempest is no longer cleared to lift")
@@ -135,11 +135,11 @@ test "news of a clearance isn't delivered after the run, or after its dates have
     (theater, _) = (asking_for(10), invited("sam", :crew))
     (is_by_dates, is_moved) = (each(true, false), each(true, false))
     only_day = if is_by_dates { 9 } else { 1 }
-    rebook(theater, only_day, only_day)
-    if is_by_dates { sign_as(theater.rigger, theater) }
+    theater.rebook(only_day, only_day)
+    if is_by_dates { theater.sign_as(theater.rigger) }
     subjects = mail_after_outage(() => {
-      if is_by_dates { rebook(theater, 1, 1) } else { sign_as(theater.rigger, theater) }
-      if is_moved { rebook(theater, 9, 9) } else { wait(15h) }
+      if is_by_dates { theater.rebook(1, 1) } else { theater.sign_as(theater.rigger) }
+      if is_moved { theater.rebook(9, 9) } else { wait(15h) }
     })
 
     expect subjects.join("") == if is_moved { "Tempest is no longer cleared to lift" } else { "" }
@@ -151,7 +151,7 @@ test "news of a clearance isn't delivered after the run, or after its dates have
 test "the mail that a show has all its signatures gives its days" {
   play(() => {
     (season, since) = (unsigned_season(), checkpoint())
-    sign_as(season.rigger, season.aida)
+    season.aida.sign_as(season.rigger)
     wait(1m)
     expect last_as_reply(since.outgoing_calls("MAIL sam@example.com")).body.lines()[..2] == [
       "As of revision 2, Aida has all its signatures.",
@@ -177,7 +177,7 @@ test "a change of dates keeps the signatures, and is mailed just if it starts or
 
     wait_until(4, "00:00")
     for (from, to, status, letters) in moves {
-      expect mail_after(() => rebook(aida, from, to)) == letters
+      expect mail_after(() => aida.rebook(from, to)) == letters
       moved = aida.overview()
       expect moved.status == status and moved.revision == 2 and moved.signatures == signatures
     }
@@ -189,9 +189,9 @@ test "a waiting letter doesn't clear a show that has ended, and then been booked
     aida = signed_season().aida
     wait_until(1, "23:50")
     subjects = mail_after_outage(() => {
-      rebook(aida, 1, 1)
+      aida.rebook(1, 1)
       wait_until(2, "00:00")
-      rebook(aida, 3, 7)
+      aida.rebook(3, 7)
     })
 
     expect subjects.is_empty()

@@ -4,7 +4,7 @@ import server/scenarios { anonymous, wait }
 import ../share/pipe { Line }
 import ./helpers/accounts { invited }
 import ./helpers/setup { add_pipe, book, change_line, listed_pipe }
-import ./helpers/theaters { Theater, asking_for, open_show, sign_as, take_down }
+import ./helpers/theaters { Theater, asking_for }
 import ./main { play }
 import ./pipes
 import ./roles { Role }
@@ -22,7 +22,7 @@ test "a company hangs pieces, moves one to another pipe, and takes one down" wit
     expect theater.overview().hangs.map(it => it.loads())
       == [[0, 2_000, 6_000], [30_000, 10_000, 0]]
 
-    take_down(theater, "Lamp")
+    theater.take_down("Lamp")
     expect theater.overview().hangs.map(it => it.pipe_id) == [cyc]
   })
 }
@@ -122,7 +122,7 @@ test "a row of lights is previewed, and hung once though the reply is lost"
     with scenarios, test_tabs {
   play(() => {
     theater = Theater()
-    tab = open_show(theater.ann, theater)
+    tab = theater.open_as(theater.ann)
     tab.click("Hang a piece")
     tab.type("Name", "Spot")
     tab.type("Weight (kg)", "0")
@@ -149,8 +149,8 @@ test "a company is warned before it edits a signed plan, and then takes the piec
     with scenarios, test_tabs {
   play(() => {
     theater = asking_for(10)
-    sign_as(theater.rigger, theater)
-    tab = open_show(theater.ann, theater)
+    theater.sign_as(theater.rigger)
+    tab = theater.open_as(theater.ann)
     tab.click("Moon, 10 kg at 4 m SR")
     tab.click("Edit Moon")
     expect tab.is_visible("This cancels the signature of Head rigger.")
@@ -169,7 +169,7 @@ test "a company is warned before it edits a signed plan, and then takes the piec
 test "a pasted list is hung once its mistake has been corrected" with scenarios, test_tabs {
   play(() => {
     theater = Theater()
-    tab = open_show(theater.ann, theater)
+    tab = theater.open_as(theater.ann)
     tab.click("Paste a list")
     tab.type("Rows", "Moon,scenery,40,First electric,-3\nSpot,light,eight,First electric,1.5")
     tab.click("Hang them all")

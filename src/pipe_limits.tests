@@ -7,10 +7,7 @@ import ./approvals
 import ./helpers/accounts { invited }
 import ./helpers/mailboxes { mail_after, told }
 import ./helpers/setup { listed_pipe }
-import ./helpers/theaters {
-  Theater, ask, cloth, cyc_theater, on_bar, on_screen, open_show, set_limit, sign_as, story,
-  with_cloth,
-}
+import ./helpers/theaters { Theater, cyc_theater, with_cloth }
 import ./main { play }
 
 with scenarios, test_tabs
@@ -18,8 +15,8 @@ with scenarios, test_tabs
 // Cyc has this limit of its own, and a cloth of this weight from end to end.
 fn limited(limit: Limit, weight: Weight) -> Theater {
   theater = cyc_theater()
-  set_limit(theater, limit)
-  theater.hang_all([Entry { ..cloth(theater), weight }])
+  theater.set_limit(limit)
+  theater.hang_all([Entry { ..theater.cloth(), weight }])
   theater
 }
 
@@ -27,10 +24,10 @@ test "from 80% of a pipe's own limit to all of it, an engineer signs too" {
   play(() => {
     (weight, is_close) = each((Weight(399.999), false), (Weight(400), true), (Weight(500), true))
     (theater, (eli, _)) = (limited(500, weight), invited("eli", :engineer))
-    ask(theater)
-    sign_as(theater.rigger, theater)
+    theater.ask()
+    theater.sign_as(theater.rigger)
     expect theater.overview().status == if is_close { :waiting } else { :cleared }
-    expect (sign_as(eli, theater) fails _) == not is_close
+    expect (theater.sign_as(eli) fails _) == not is_close
     expect theater.overview().status == :cleared
   })
 }
@@ -39,13 +36,13 @@ test "nobody can ask or sign a gram over a pipe's limit, though every line is wi
   play(() => {
     theater = limited(500, 500.001)
     expect theater.overview().hangs[0].loads().all(load => load < 150_000)
-    expect ask(theater) fails e and e.message.starts_with("A line or pipe is over its limit")
+    expect theater.ask() fails e and e.message.starts_with("A line or pipe is over its limit")
 
-    set_limit(theater, 500.001)
-    ask(theater)
-    set_limit(theater, each(Limit(500), Limit(0)))
+    theater.set_limit(500.001)
+    theater.ask()
+    theater.set_limit(each(Limit(500), Limit(0)))
     for signer in [invited("eli", :engineer).0, copy theater.rigger] {
-      expect sign_as(signer, theater) fails e and e.message.starts_with("A line or pipe is over")
+      expect theater.sign_as(signer) fails e and e.message.starts_with("A line or pipe is over")
     }
   })
 }
@@ -53,25 +50,25 @@ test "nobody can ask or sign a gram over a pipe's limit, though every line is wi
 test "a new limit or width cancels the signature, and each is in the history" {
   play(() => {
     (theater, _) = (with_cloth(), invited("sam", :crew))
-    ask(theater)
-    sign_as(theater.rigger, theater)
-    set_limit(on_bar(theater), 0)
+    theater.ask()
+    theater.sign_as(theater.rigger)
+    theater.on_bar().set_limit(0)
     expect theater.overview().status == :cleared
 
-    expect mail_after(() => set_limit(theater, 170))
+    expect mail_after(() => theater.set_limit(170))
       == told(["sam", "ann"], 3, "is no longer cleared to lift")
     expect theater.overview().status == :over_limit
-    set_limit(theater, 0)
-    set_limit(theater, none)
+    theater.set_limit(0)
+    theater.set_limit(none)
     expect theater.overview().status == :waiting
 
-    signing = Server.approvals.sign(on_screen(theater))
-    theater.change(Entry { ..cloth(theater), width: 14 })
-    theater.change(cloth(theater))
-    ask(theater)
+    signing = Server.approvals.sign(theater.on_screen())
+    theater.change(Entry { ..theater.cloth(), width: 14 })
+    theater.change(theater.cloth())
+    theater.ask()
     expect theater.rigger.send(signing) fails e and e.message.starts_with("This plan has changed")
-    expect story(theater)[4].canceled == ["Head rigger"]
-    expect story(theater)[4..9].map(it => it.text) == [
+    expect theater.story()[4].canceled == ["Head rigger"]
+    expect theater.story()[4..9].map(it => it.text) == [
       "changed the pipe Cyc: its own limit from none to 170 kg",
       "changed the pipe Cyc: its own limit from 170 kg to 0 kg",
       "changed the pipe Cyc: its own limit from 0 kg to none",
@@ -101,9 +98,9 @@ test "a head rigger gives a pipe a limit, takes it out of service, and removes t
 test "saving a pipe's form untouched keeps its limit, or its lack of one, and the signature" {
   play(() => {
     (theater, limit) = (with_cloth(), each(none, some(Limit(500))))
-    set_limit(theater, limit)
-    ask(theater)
-    sign_as(theater.rigger, theater)
+    theater.set_limit(limit)
+    theater.ask()
+    theater.sign_as(theater.rigger)
     tab = theater.rigger.open_tab("/pipes")
     for button in ["Change Cyc", "Edit", "Save"] { tab.click(button) }
     expect listed_pipe(theater.rigger, theater.pipe_id).pipe.limit == limit
@@ -121,7 +118,7 @@ test "the screen and the printout give a pipe's load, limit, percentage and marg
       (Weight(500.001), "101%", "0.001 kg over", 4),
     )
     (theater, load) = (limited(500, weight), "{weight.text().without_trailing_zeros()} kg")
-    tab = open_show(theater.ann, theater)
+    tab = theater.open_as(theater.ann)
     expect tab.is_visible("Ask for signatures") == (weight <= 500)
     for is_paper in [false, true] {
       tab.set_printing(is_paper)
@@ -138,8 +135,8 @@ test "a signer's question names the whole pipe, unless a line ties with it" {
   play(() => {
     (limit, named) = each((Limit(600), "Cyc, line 2"), (Limit(599.999), "Cyc as a whole"))
     theater = limited(limit, 400)
-    ask(theater)
-    tab = open_show(theater.rigger, theater)
+    theater.ask()
+    tab = theater.open_as(theater.rigger)
     tab.click("Sign as head rigger")
     expect tab.is_visible("It hangs 400 kg. The tightest is {named}, at 66% of its limit.")
   })
@@ -148,7 +145,7 @@ test "a signer's question names the whole pipe, unless a line ties with it" {
 test "a pipe that's over is shown in its heading, a preview and the table of lines" {
   play(() => {
     theater = limited(170, 180)
-    tab = open_show(theater.ann, theater)
+    tab = theater.open_as(theater.ann)
     expect tab.texts(css("article .badge")) == ["Over a limit"]
     tab.click("Lines")
     expect tab.texts(css("tbody tr"))[5..] == ["Cyc as a whole 180 kg 170 kg 10 kg over 106%"]
@@ -161,8 +158,8 @@ test "a pipe that's over is shown in its heading, a preview and the table of lin
 test "of two pipes that tie, the list and the screen both name the one that's drawn first" {
   play(() => {
     theater = limited(200, 180)
-    bar = on_bar(theater)
-    set_limit(bar, 100)
+    bar = theater.on_bar()
+    bar.set_limit(100)
     bar.hang("Moon", 90, 0)
     tab = theater.rigger.open_tab("/")
     expect tab.texts(css(".usage, .usage + small")) == ["90%", "Bar as a whole"]

@@ -2,7 +2,7 @@
 import test_tabs { BrowserTab }
 import server/scenarios
 import ./helpers/setup { add_pipe, changing_pipe }
-import ./helpers/theaters { Theater, cyc_theater, open_show }
+import ./helpers/theaters { Theater, cyc_theater }
 import ./main { play }
 
 with scenarios, test_tabs
@@ -14,7 +14,7 @@ fn rename(theater: Theater, pipe_id: Str, name: Str) {
 }
 
 fn paste(theater: Theater, row: Str) -> BrowserTab {
-  tab = open_show(theater.ann, theater)
+  tab = theater.open_as(theater.ann)
   tab.click("Paste a list")
   tab.type("Rows", row)
   tab.click("Hang them all")

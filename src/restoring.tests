@@ -7,9 +7,7 @@ import ../share/pipe { PipeDetails }
 import ../share/units { Kilograms, Meters }
 import ./approvals
 import ./helpers/setup { listed_pipe }
-import ./helpers/theaters {
-  Theater, ask, cyc_theater, on_screen, open_show, rebook, take_down_all, undoing,
-}
+import ./helpers/theaters { Theater, cyc_theater }
 import ./main { play }
 import ./pieces
 import ./pipes
@@ -35,15 +33,15 @@ test "a question that was left open can't sign another plan that has its number"
   play(() => {
     (theater, empty) = (cyc_theater(), back_up())
     theater.hang("Lamp", 10, 0)
-    ask(theater)
-    tab = open_show(theater.rigger, theater)
+    theater.ask()
+    tab = theater.open_as(theater.rigger)
     tab.click("Sign as head rigger")
     expect tab.is_visible("Sign revision 2 of Tempest?")
     tab.set_network(:offline)
 
     put_back(empty)
     theater.hang("Wall", 115, 0)
-    ask(theater)
+    theater.ask()
     expect theater.overview().revision == 2
     tab.set_network(:ok)
 
@@ -65,12 +63,12 @@ test "a question outlasts a restart and a change of booking" {
   play(() => {
     theater = cyc_theater()
     theater.hang("Lamp", 10, 0)
-    ask(theater)
-    tab = open_show(theater.rigger, theater)
+    theater.ask()
+    tab = theater.open_as(theater.rigger)
     tab.click("Sign as head rigger")
     kill()
     start([])
-    rebook(theater, 1, 4)
+    theater.rebook(1, 4)
     wait(each(0s, 1m))
     tab.click("Sign it")
     expect becomes_true(10s, () => theater.overview().status == :cleared)
@@ -118,7 +116,7 @@ test "asking and signing are taken just when the saved plan is the one that was 
     theater.hang("Lamp", 10, 0)
     (backup, detail) = (back_up(), Detail.all[each(0..Detail.all.size)])
     vary(theater, detail, 1)
-    seen = on_screen(theater)
+    seen = theater.on_screen()
 
     for steps in [2, 1] {
       put_back(backup)
@@ -126,7 +124,7 @@ test "asking and signing are taken just when the saved plan is the one that was 
       expect theater.overview().revision == seen.value.number
       is_asking_refused =
         theater.ann.send(Server.approvals.request(seen)) fails e and e.code == "changed_elsewhere"
-      ask(theater)
+      theater.ask()
       is_signing_refused = theater.rigger.send(Server.approvals.sign(seen)) fails e
         and e.message.starts_with("This plan has changed since")
       expect (is_asking_refused, is_signing_refused) == (steps != 1, steps != 1)
@@ -142,8 +140,8 @@ test "an undo doesn't take back another change that has its number and its words
     for name in ["Lamp", "Wall"] {
       put_back(empty)
       theater.hang_all(List.filled(2, theater.entry(name, 5, 0)))
-      if is_taken_down { take_down_all(theater) }
-      offers.push(undoing(theater))
+      if is_taken_down { theater.take_down_all() }
+      offers.push(theater.undoing())
     }
 
     expect theater.ann.send(offers[0]) fails e and e.message.contains("has been another change")

@@ -8,7 +8,7 @@ import ./helpers/accounts { signed_in }
 import ./helpers/screens { looks_cleared }
 import ./helpers/seasons { signed_season, unsigned_season, wait_until }
 import ./helpers/setup { booking }
-import ./helpers/theaters { asking_for, open_show, sign_as, story }
+import ./helpers/theaters { asking_for }
 import ./main { play }
 
 with scenarios, test_tabs
@@ -61,11 +61,11 @@ test "a plan can be signed until its load-out day ends in the theater" {
     season = unsigned_season()
     if each(true, false) {
       wait_until(7, "23:59")
-      sign_as(season.rigger, season.aida)
+      season.aida.sign_as(season.rigger)
     } else {
       wait_until(8, "00:00")
       expect not season.aida.overview().signatures.any(it => it.may_sign)
-      expect sign_as(season.rigger, season.aida) fails e and e.message.contains("dates have passed")
+      expect season.aida.sign_as(season.rigger) fails e and e.message.contains("dates have passed")
     }
   })
 }
@@ -89,7 +89,7 @@ test "screens that were left open are right within a minute of the theater's mid
   play(() => {
     (season, is_hidden) = (signed_season(), each(false, true))
     wait_until(7, "23:59")
-    (list, screen) = (season.sam.open_tab("/", browser: "desk"), open_show(season.sam, season.aida))
+    (list, screen) = (season.sam.open_tab("/", browser: "desk"), season.aida.open_as(season.sam))
     expect looks_cleared(screen)
     if is_hidden { screen.hide() }
     wait_until(8, "00:01")
@@ -102,7 +102,7 @@ test "a show's screen names the zone that the server was last started in, and go
   play(() => {
     season = signed_season()
     wait_until(3, "00:00")
-    tab = open_show(season.sam, season.aida)
+    tab = season.aida.open_as(season.sam)
     expect tab.is_visible("Time zone: JST, UTC+09:00") and looks_cleared(tab)
     start(["TZ=UTC"])
     tab.reload()
@@ -112,7 +112,7 @@ test "a show's screen names the zone that the server was last started in, and go
 
 test "the history doesn't say that a signature ahead of load-in cleared the show" {
   play(() => {
-    expect story(signed_season().aida).last()?.text
+    expect signed_season().aida.story().last()?.text
       == "signed as rigger, which gave the show all its signatures"
   })
 }
@@ -129,7 +129,7 @@ test "an offline screen and its printout stop saying that a show is cleared" {
   play(() => {
     season = signed_season()
     wait_until(4, "12:00")
-    tab = open_show(season.sam, season.aida)
+    tab = season.aida.open_as(season.sam)
     tab.set_network(:offline)
     wait(10s)
     dismiss_notices(tab)
@@ -161,12 +161,8 @@ test "no screen clears a show from when it notices any outage until it's up to d
   set_time_limit(3m)
   play(() => {
     theater = asking_for(10)
-    sign_as(theater.rigger, theater)
-    tab = if each(true, false) {
-      theater.ann.open_tab("/")
-    } else {
-      open_show(theater.ann, theater)
-    }
+    theater.sign_as(theater.rigger)
+    tab = if each(true, false) { theater.ann.open_tab("/") } else { theater.open_as(theater.ann) }
 
     expect looks_cleared(tab)
 
@@ -196,8 +192,8 @@ test "a connection that half returns, or comes and goes, doesn't bring back an o
   set_time_limit(3m)
   play(() => {
     theater = asking_for(10)
-    sign_as(theater.rigger, theater)
-    tab = open_show(theater.ann, theater)
+    theater.sign_as(theater.rigger)
+    tab = theater.open_as(theater.ann)
     begin(:lost_calls, tab)
     wait(10s)
     dismiss_notices(tab)
@@ -219,7 +215,7 @@ test "nothing that's done during an outage brings back a clearance" {
   set_time_limit(3m)
   play(() => {
     theater = asking_for(10)
-    sign_as(theater.rigger, theater)
+    theater.sign_as(theater.rigger)
     tab = theater.ann.open_tab("/")
     tab.click("Tempest")
     tab.click("History")

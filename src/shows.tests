@@ -6,7 +6,7 @@ import ../share/units { Meters }
 import ./helpers/accounts { invited, signed_in }
 import ./helpers/screens { outside_isolates }
 import ./helpers/setup { add_pipe }
-import ./helpers/theaters { Theater, ask, asking_for, busy_theater, open_show, sign_as }
+import ./helpers/theaters { Theater, asking_for, busy_theater }
 import ./main { play }
 
 with scenarios, test_tabs
@@ -40,7 +40,7 @@ test "a piece is drawn where it hangs between its lines" {
     theater = Theater()
     theater.hang("Moon", 40, -3)
     theater.hang("Star", 1, -3)
-    tab = open_show(theater.rigger, theater)
+    tab = theater.open_as(theater.rigger)
     lines = tab.bounding_boxes(css(".elevation > svg circle")).map(box => box.x + box.width / 2.0)
     [moon, star] = tab.bounding_boxes(css(".piece")) else panic("there are two")
     a_quarter_across = lines[0] + (lines[1] - lines[0]) / 4.0
@@ -57,7 +57,7 @@ test "a piece is drawn where it hangs between its lines" {
 
 test "another company is told only that it isn't on the show" {
   play(() => {
-    tab = open_show(invited("bo").0, busy_theater())
+    tab = busy_theater().open_as(invited("bo").0)
     expect tab.is_visible("There's no such show, or you aren't on it.")
     expect not tab.received_text().contains("Tempest")
   })
@@ -67,7 +67,7 @@ test "sliding a piece shows the new loads, and saves nothing until that's asked 
   play(() => {
     theater = Theater()
     theater.hang("Moon", 80, -3.93)
-    tab = open_show(theater.ann, theater)
+    tab = theater.open_as(theater.ann)
     for _ in 0..3 { tab.press_in(css(".piece"), "left") }
     expect tab.has_text(css(".unsaved"), "You're trying Moon at 4 m SR.")
     tab.click("Put it back")
@@ -86,7 +86,7 @@ test "a piece follows its company's pointer, but a signer's drawing is always th
     theater = Theater()
     theater.hang("Moon", 40, -3)
     is_company = each(true, false)
-    tab = open_show(if is_company { theater.ann } else { theater.rigger }, theater)
+    tab = theater.open_as(if is_company { theater.ann } else { theater.rigger })
     tab.hover(css(".piece"))
     tab.pointer_down()
     tab.point_at(css(".pieces"), tab.bounding_box(css(".pieces")).width / 2.0, 20.0)
@@ -98,7 +98,7 @@ test "a piece follows its company's pointer, but a signer's drawing is always th
 test "the lines are listed with their margins, and sort by how much of their limit they use" {
   play(() => {
     theater = busy_theater()
-    tab = open_show(theater.rigger, theater)
+    tab = theater.open_as(theater.rigger)
     tab.click("Lines")
     tab.click("Used")
     expect tab.texts(css("tbody tr")) == [
@@ -118,8 +118,8 @@ test "a signer is shown the tighter of two lines that have the same percentage" 
     theater.hang("Moon", 99, -4)
     theater.hang("Sun", 199.9, 0)
     theater.hang("Star", 49.7, 2)
-    ask(theater)
-    tab = open_show(theater.rigger, theater)
+    theater.ask()
+    tab = theater.open_as(theater.rigger)
     expect tab.texts(css(".stats > div"))[2] == "Tightest line 99% First electric, line 2"
     tab.click("Lines")
     tab.click("Used")
@@ -138,7 +138,7 @@ test "a signer is shown the tighter of two lines that have the same percentage" 
 test "the pieces are listed along each pipe, and several can be taken down at once" {
   play(() => {
     theater = busy_theater()
-    tab = open_show(theater.ann, theater)
+    tab = theater.open_as(theater.ann)
     tab.click("Pieces")
     expect tab.texts(css("tbody tr")) == [
       "Moon Light 40 kg First electric 3 m SR",
@@ -155,7 +155,7 @@ test "the pieces are listed along each pipe, and several can be taken down at on
 test "a printout lists where each piece goes, and has no buttons" {
   play(() => {
     theater = busy_theater()
-    tab = open_show(theater.ann, theater)
+    tab = theater.open_as(theater.ann)
     tab.set_printing(true)
     expect tab.texts(css(".checklist li"))
       == ["Moon, 40 kg at 3 m SR", "Sun, 56 kg at 1.5 m SL", "Cloth, 5.001 kg at 1 m SL"]
@@ -166,8 +166,8 @@ test "a printout lists where each piece goes, and has no buttons" {
 test "a signed printout doesn't draw a move that's only being tried" {
   play(() => {
     theater = asking_for(40)
-    sign_as(theater.rigger, theater)
-    tab = open_show(theater.ann, theater)
+    theater.sign_as(theater.rigger)
+    tab = theater.open_as(theater.ann)
     tab.press_in("Moon, 40 kg at 4 m SR", "right")
     tab.set_printing(true)
     expect tab.is_visible("Cleared to lift")
@@ -184,7 +184,7 @@ test "nothing that's done to a drawing without saving changes its printout" {
   set_time_limit(2m)
   play(() => {
     theater = busy_theater()
-    tab = open_show(theater.ann, theater)
+    tab = theater.open_as(theater.ann)
     tab.set_printing(true)
     (words, places) = (tab.texts(css("main")), tab.bounding_boxes(css(".piece")).map(box => box.x))
     tab.set_printing(false)
@@ -211,7 +211,7 @@ test "nothing that's done to a drawing without saving changes its printout" {
 test "on a phone, no line's load is off the edge of the screen" {
   play(() => {
     theater = busy_theater()
-    tab = open_show(theater.rigger, theater)
+    tab = theater.open_as(theater.rigger)
     tab.resize(390, 800)
     expect not tab.overflows_horizontally(css("html, .frame"))
   })
@@ -222,7 +222,7 @@ fn open_truss(line_count: Int) -> BrowserTab {
   lines = List.filled_by(line_count, i => Line { position: Meters(1) * i, limit: 1_250.5 })
   theater = Theater().on_new_pipe(PipeDetails { name: "Truss", depth: 3, lines })
   theater.hang_all(lines.map(it => theater.entry("Wall", 1_234.567, it.position)))
-  open_show(theater.rigger, theater)
+  theater.open_as(theater.rigger)
 }
 
 test "the loads of 24 lines aren't printed on top of each other" {
@@ -254,7 +254,7 @@ test "a name in Hebrew is kept apart from its weight on the checklist" {
   play(() => {
     theater = Theater()
     theater.hang("\u{5e4}\u{5e0}\u{5e1} 2", 91, -3)
-    tab = open_show(theater.rigger, theater)
+    tab = theater.open_as(theater.rigger)
     tab.set_printing(true)
     expect tab.texts(css(".checklist li"))
       == ["\u{2068}\u{5e4}\u{5e0}\u{5e1} 2\u{2069}, 91 kg at 3 m SR"]
@@ -269,7 +269,7 @@ test "no name can reorder the figures in a sentence about its piece" {
     first = Theater()
     theater = Theater { ..first, pipe_id: add_pipe(first.rigger, name) }
     theater.hang(name, 80, -3)
-    tab = open_show(theater.ann, theater)
+    tab = theater.open_as(theater.ann)
 
     tab.click(css(".piece"))
     var sentences = tab.texts(css(".chosen p"))

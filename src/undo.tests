@@ -10,10 +10,7 @@ import ./helpers/accounts { invited }
 import ./helpers/mailboxes { mail_after, told }
 import ./helpers/races { race }
 import ./helpers/setup { add_pipe, book, change_line, listed_pipe }
-import ./helpers/theaters {
-  Theater, ask, cloth, cyc_theater, offer, on_screen, open_show, rebook, set_limit, sign_as, story,
-  take_down, take_down_all, undo, undoing,
-}
+import ./helpers/theaters { Theater, cyc_theater }
 import ./history
 import ./main { play }
 import ./pieces { Undoable }
@@ -27,7 +24,7 @@ fn spot(theater: Theater, weight: Weight = 20, position: Position = 3.75) -> Ent
   theater.entry("Spot", weight, position)
 }
 
-fn paste(theater: Theater) { theater.hang_all([cloth(theater), spot(theater)]) }
+fn paste(theater: Theater) { theater.hang_all([theater.cloth(), spot(theater)]) }
 
 // Ann has pasted Cloth and Spot onto Cyc, which made revision 2.
 fn pasted() -> Theater {
@@ -48,19 +45,19 @@ const first_loads: List<Int> = [22_500, 45_000, 45_000, 65_000, 22_500]
 test "the company is offered its last change in the history's words, until it asks" {
   play(() => {
     theater = cyc_theater()
-    expect offer(theater) is none
+    expect theater.offer() is none
     paste(theater)
-    expect offer(theater)?.description == "ann hung 2 pieces (200 kg in all)"
+    expect theater.offer()?.description == "ann hung 2 pieces (200 kg in all)"
     expect theater.overview().undoable is none
 
     Theater { ..theater, ann: colleague(theater) }.change(spot(theater, weight: 25))
-    expect offer(theater)?.description
+    expect theater.offer()?.description
       == "bo changed Spot (20 kg, Cyc, 3.75 m SL) to Spot (25 kg, Cyc, 3.75 m SL)"
-    ask(theater)
-    expect offer(theater) is none
+    theater.ask()
+    expect theater.offer() is none
 
-    take_down_all(theater)
-    offered = offer(theater) else panic("there's a change to undo")
+    theater.take_down_all()
+    offered = theater.offer() else panic("there's a change to undo")
     expect offered == Undoable {
       ..offered,
       show_id: theater.show_id,
@@ -74,14 +71,14 @@ test "the company is offered its last change in the history's words, until it as
 test "nothing but a change to the pieces takes the last one's place" {
   play(() => {
     theater = pasted()
-    offered = offer(theater)
+    offered = theater.offer()
     theater.ann.send(Server.history.comment(theater.show_id, "That's all of it."))
     theater.change(spot(theater))
     expect theater.hang("Stray", 1, 8) fails _
-    rebook(theater, 1, 5)
+    theater.rebook(1, 5)
     change_line(theater.rigger, theater.pipe_id, 0, Line { position: -7.5, limit: 1 })
-    expect ask(theater) fails e and e.message.starts_with("A line or pipe is over its limit")
-    expect offered is not none and offer(theater) == offered
+    expect theater.ask() fails e and e.message.starts_with("A line or pipe is over its limit")
+    expect offered is not none and theater.offer() == offered
   })
 }
 
@@ -89,13 +86,13 @@ test "after a restart, a colleague brings back all that was taken down" {
   play(() => {
     theater = pasted()
     (bo, hangs) = (colleague(theater), theater.overview().hangs)
-    take_down_all(theater)
+    theater.take_down_all()
     kill()
     start([])
-    undo(Theater { ..theater, ann: bo })
+    Theater { ..theater, ann: bo }.undo()
     expect theater.overview().hangs == hangs and theater.loads() == first_loads
-    expect arranging.all_placed(hangs).map(it => it.entry) == [cloth(theater), spot(theater)]
-    expect story(theater).last().map(it => "{it.revision} {it.author} {it.text}")
+    expect arranging.all_placed(hangs).map(it => it.entry) == [theater.cloth(), spot(theater)]
+    expect theater.story().last().map(it => "{it.revision} {it.author} {it.text}")
       == "4 bo undid revision 3, in which ann took down 2 pieces (200 kg in all)"
   })
 }
@@ -103,12 +100,12 @@ test "after a restart, a colleague brings back all that was taken down" {
 test "an undo goes past a comment, and a piece that was saved as it was" {
   play(() => {
     theater = pasted()
-    theater.change(Entry { ..cloth(theater), width: 0 })
+    theater.change(Entry { ..theater.cloth(), width: 0 })
     expect theater.loads() == [0, 0, 180_000, 20_000, 0]
     expect theater.overview().status == :over_limit
     theater.ann.send(Server.history.comment(theater.show_id, "That can't be right."))
     theater.change(spot(theater))
-    undo(theater)
+    theater.undo()
     expect theater.placed("Cloth").entry.width == 15
     expect theater.overview().status == :draft and theater.loads() == first_loads
   })
@@ -118,15 +115,15 @@ test "only the last change is undone, and only once" {
   play(() => {
     theater = pasted()
     theater.change(spot(theater, position: 0))
-    undoing_move = undoing(theater)
+    undoing_move = theater.undoing()
     theater.change(spot(theater, weight: 30, position: 0))
-    undoing_weight = undoing(theater)
+    undoing_weight = theater.undoing()
     theater.ann.send(undoing_weight)
     for again in [undoing_weight, undoing_move] {
       expect theater.ann.send(again) fails e and e.message.starts_with("Nothing was undone.")
     }
 
-    expect theater.placed("Spot").entry == spot(theater, position: 0) and offer(theater) is none
+    expect theater.placed("Spot").entry == spot(theater, position: 0) and theater.offer() is none
     expect theater.loads() == [22_500, 45_000, 65_000, 45_000, 22_500]
   })
 }
@@ -134,7 +131,7 @@ test "only the last change is undone, and only once" {
 test "an undo doesn't take back a later change that has the same words" {
   play(() => {
     theater = pasted()
-    undoing_first = undoing(theater)
+    undoing_first = theater.undoing()
     paste(theater)
     expect theater.ann.send(undoing_first) fails e and e.code == "changed_elsewhere"
     expect theater.loads() == [45_000, 90_000, 90_000, 130_000, 45_000]
@@ -144,15 +141,15 @@ test "an undo doesn't take back a later change that has the same words" {
 test "a plan that was awaiting signatures awaits them again, and its signer is mailed" {
   play(() => {
     theater = pasted()
-    undoing_paste = undoing(theater)
-    ask(theater)
+    undoing_paste = theater.undoing()
+    theater.ask()
     expect theater.ann.send(undoing_paste) fails e and e.message.starts_with("Nothing was undone.")
 
-    take_down(theater, "Spot")
+    theater.take_down("Spot")
     expect theater.overview().status == :draft
-    expect mail_after(() => undo(theater)) == told(["rigger"], 4, "is waiting for your signature")
+    expect mail_after(() => theater.undo()) == told(["rigger"], 4, "is waiting for your signature")
     expect theater.overview().status == :waiting and theater.loads() == first_loads
-    sign_as(theater.rigger, theater)
+    theater.sign_as(theater.rigger)
     expect theater.overview().status == :cleared
   })
 }
@@ -161,12 +158,12 @@ test "an undo brings back no signature, and no screen from before the change" {
   play(() => {
     (theater, (eli, _)) = (pasted(), invited("eli", :engineer))
     theater.change(spot(theater, weight: 75))
-    ask(theater)
-    sign_as(theater.rigger, theater)
-    if each(false, true) { sign_as(eli, theater) }
-    outdated = on_screen(theater)
-    take_down(theater, "Spot")
-    expect mail_after(() => undo(theater))
+    theater.ask()
+    theater.sign_as(theater.rigger)
+    if each(false, true) { theater.sign_as(eli) }
+    outdated = theater.on_screen()
+    theater.take_down("Spot")
+    expect mail_after(() => theater.undo())
       == told(["rigger", "eli"], 5, "is waiting for your signature")
     expect theater.overview().status == :waiting
     expect theater.overview().signatures.all(line => line.signed is none)
@@ -177,10 +174,10 @@ test "an undo brings back no signature, and no screen from before the change" {
 test "a plan that was sent back stays so, with its reason" {
   play(() => {
     theater = pasted()
-    ask(theater)
+    theater.ask()
     theater.rigger.send(Server.approvals.send_back(theater.show_id, "Check the spot"))
     theater.change(spot(theater, weight: 25))
-    expect mail_after(() => undo(theater)).is_empty()
+    expect mail_after(() => theater.undo()).is_empty()
     expect theater.placed("Spot").entry.weight == 20
     expect theater.overview().status == :sent_back
     expect theater.overview().objection == "Check the spot"
@@ -193,10 +190,10 @@ test "only a show's own company undoes" {
     (cy, cy_id) = invited("cy", role)
     if role is :touring { _ = book(theater.rigger, "Carmen", [cy_id]) }
     refusal: calls.CallErrorKind = if role is :touring { :not_found } else { :forbidden }
-    expect cy.send(undoing(theater)) fails e and e.kind == refusal
-    expect anonymous().send(undoing(theater)) fails e and e.kind is :signed_out
+    expect cy.send(theater.undoing()) fails e and e.kind == refusal
+    expect anonymous().send(theater.undoing()) fails e and e.kind is :signed_out
 
-    undo(theater)
+    theater.undo()
     expect theater.overview().hangs.is_empty() and theater.overview().status == :draft
   })
 }
@@ -204,9 +201,9 @@ test "only a show's own company undoes" {
 test "nothing is undone once the show is closed" {
   play(() => {
     theater = pasted()
-    late = undoing(theater)
+    late = theater.undoing()
     theater.close()
-    expect offer(theater) is none
+    expect theater.offer() is none
     expect theater.ann.send(late) fails e and e.message.starts_with("This show has been closed")
   })
 }
@@ -216,14 +213,14 @@ test "nothing is undone once the show is closed" {
 test "pieces go back on their pipe as it is now, whether or not the plan still used it" {
   play(() => {
     theater = pasted()
-    ask(theater)
-    if each(false, true) { take_down(theater, "Spot") } else { take_down_all(theater) }
-    set_limit(theater, 199)
-    undo(theater)
+    theater.ask()
+    if each(false, true) { theater.take_down("Spot") } else { theater.take_down_all() }
+    theater.set_limit(199)
+    theater.undo()
     expect theater.overview().hangs[0].pipe == listed_pipe(theater.rigger, theater.pipe_id).pipe
     expect theater.overview().status == :over_limit and theater.loads() == first_loads
 
-    set_limit(theater, none)
+    theater.set_limit(none)
     expect theater.overview().status == :waiting
   })
 }
@@ -231,17 +228,17 @@ test "pieces go back on their pipe as it is now, whether or not the plan still u
 test "if one piece is no longer within its pipe's lines, none comes back until it is" {
   play(() => {
     theater = pasted()
-    take_down_all(theater)
+    theater.take_down_all()
     change_line(theater.rigger, theater.pipe_id, 4, Line { position: 7.499, limit: 150 })
-    (overview, events) = (theater.overview(), story(theater))
-    expect undo(theater) fails e
+    (overview, events) = (theater.overview(), theater.story())
+    expect theater.undo() fails e
       and e.message
         == "Nothing was undone, since a pipe's lines have moved. Everything on Cyc "
           + "has to hang between its outer lines, at 7.5 m SR and 7.499 m SL."
-    expect theater.overview() == overview and story(theater) == events
+    expect theater.overview() == overview and theater.story() == events
 
     change_line(theater.rigger, theater.pipe_id, 4, Line { position: 7.5, limit: 150 })
-    undo(theater)
+    theater.undo()
     expect theater.loads() == first_loads
   })
 }
@@ -251,13 +248,13 @@ test "if one piece's pipe has been removed, none comes back" {
     theater = pasted()
     (rigger, truss) = (theater.rigger, add_pipe(theater.rigger, "Truss"))
     Theater { ..theater, pipe_id: truss }.hang("Moon", 40, 0)
-    take_down_all(theater)
+    theater.take_down_all()
     rigger.send(Server.pipes.remove(Seen.of(listed_pipe(rigger, truss))))
     _ = add_pipe(rigger, "Truss")
-    (overview, events) = (theater.overview(), story(theater))
-    expect undo(theater) fails e
+    (overview, events) = (theater.overview(), theater.story())
+    expect theater.undo() fails e
       and e.message == "Nothing was undone, since the pipe Truss has been removed."
-    expect theater.overview() == overview and story(theater) == events
+    expect theater.overview() == overview and theater.story() == events
   })
 }
 
@@ -268,7 +265,7 @@ test "an undo that races a colleague's change never takes that back" {
   play(() => {
     theater = pasted()
     hanging = Server.pieces.add(theater.show_id, [theater.entry("Moon", 10, 0)])
-    (mine, theirs) = (theater.ann.new_call(undoing(theater)), colleague(theater).new_call(hanging))
+    (mine, theirs) = (theater.ann.new_call(theater.undoing()), colleague(theater).new_call(hanging))
     (undone, hung) = race(mine, theirs, each(-50ms, 0s, 50ms))
     names = arranging.all_placed(theater.overview().hangs).map(it => it.entry.name).join(", ")
     expect hung.status() == 200
@@ -282,7 +279,7 @@ test "of two people who undo at once, only one does" {
     theater = pasted()
     paste(theater)
     (ann, bo) = (theater.ann, colleague(theater))
-    (first, second) = race(ann.new_call(undoing(theater)), bo.new_call(undoing(theater)), 0s)
+    (first, second) = race(ann.new_call(theater.undoing()), bo.new_call(theater.undoing()), 0s)
     expect [first.status(), second.status()].sorted() == [200, 400]
     expect theater.loads() == first_loads and theater.overview().revision == 4
   })
@@ -318,20 +315,20 @@ test "in any run of steps, an undo goes back to just before the company's last c
           moving = Edit.of(piece.entry, Entry { ..piece.entry, pipe_id, position: 1 })
           _ = ann.send(Server.pieces.update(show_id, piece.id, moving))
         }
-        :take_down => if not was.pieces.is_empty() { take_down(theater, "Lamp") }
-        :ask => if not (ask(theater) fails _) { earlier = none }
-        :sign => _ = rigger.post_call(Server.approvals.sign(on_screen(theater)))
+        :take_down => if not was.pieces.is_empty() { theater.take_down("Lamp") }
+        :ask => if not (theater.ask() fails _) { earlier = none }
+        :sign => _ = rigger.post_call(Server.approvals.sign(theater.on_screen()))
         :send_back => _ = rigger.post_call(Server.approvals.send_back(show_id, "Weigh it."))
-        :set_limit(limit) => set_limit(theater, Limit(limit))
+        :set_limit(limit) => theater.set_limit(Limit(limit))
         :undo => if earlier.take() is some(expected) {
-          undo(theater)
+          theater.undo()
           expect snapshot(theater) == expected
           expect theater.overview().signatures.all(line => line.signed is none)
         }
       }
 
       if step is not :undo and snapshot(theater).pieces != was.pieces { earlier = was }
-      expect (offer(theater) is none) == (earlier is none)
+      expect (theater.offer() is none) == (earlier is none)
     }
   })
 }
@@ -352,7 +349,7 @@ fn press_undo(tab: BrowserTab) {
 test "a list that was pasted twice is undone after a yes, though the reply is lost" {
   play(() => {
     theater = cyc_theater()
-    tab = open_show(theater.ann, theater)
+    tab = theater.open_as(theater.ann)
     expect not has_undo(tab)
     for _ in 0..2 {
       tab.click("Paste a list")
@@ -389,7 +386,7 @@ test "a yes is refused if there has been another change since the question, and 
   play(() => {
     theater = pasted()
     as_bo = Theater { ..theater, ann: colleague(theater) }
-    tab = open_show(theater.ann, theater)
+    tab = theater.open_as(theater.ann)
     tab.click("Undo")
     as_bo.change(spot(theater, weight: 25))
     wait(each(0s, 10s))
@@ -409,9 +406,9 @@ test "the question is withdrawn, with a notice, if a colleague undoes the change
   play(() => {
     theater = pasted()
     as_bo = Theater { ..theater, ann: colleague(theater) }
-    tab = open_show(theater.ann, theater)
+    tab = theater.open_as(theater.ann)
     tab.click("Undo")
-    if each(false, true) { undo(as_bo) } else { ask(as_bo) }
+    if each(false, true) { as_bo.undo() } else { as_bo.ask() }
     wait(10s)
     expect tab.count(css("dialog")) == 0 and not has_undo(tab)
     expect tab.screen().contains("This page changed before you could answer")
@@ -421,11 +418,11 @@ test "the question is withdrawn, with a notice, if a colleague undoes the change
 test "asking takes the button away, and after an undo the rigger can sign at once" {
   play(() => {
     theater = pasted()
-    tab = open_show(theater.ann, theater)
+    tab = theater.open_as(theater.ann)
     tab.click("Ask for signatures")
     expect not has_undo(tab)
 
-    take_down(theater, "Spot")
+    theater.take_down("Spot")
     wait(10s)
     expect tab.texts(css(".verdict h2")) == ["Draft"]
     tab.click("Undo")
@@ -433,7 +430,7 @@ test "asking takes the button away, and after an undo the rigger can sign at onc
     tab.click("Undo it")
     expect tab.texts(css(".verdict h2")) == ["Awaiting signatures"] and gauges(tab) == first_gauges
 
-    office = open_show(theater.rigger, theater)
+    office = theater.open_as(theater.rigger)
     office.click("Sign as head rigger")
     office.click("Sign it")
     expect office.texts(css(".verdict h2")) == ["Cleared to lift"]
@@ -443,7 +440,7 @@ test "asking takes the button away, and after an undo the rigger can sign at onc
 test "the house sees no Undo button" {
   play(() => {
     (theater, (cy, _)) = (pasted(), invited("cy", each(Role.crew, Role.engineer, Role.rigger)))
-    tab = open_show(cy, theater)
+    tab = theater.open_as(cy)
     expect gauges(tab) == first_gauges and not has_undo(tab)
   })
 }
@@ -451,7 +448,7 @@ test "the house sees no Undo button" {
 test "a move is undone on a phone, and the company can then ask" {
   play(() => {
     theater = pasted()
-    tab = open_show(theater.ann, theater)
+    tab = theater.open_as(theater.ann)
     tab.resize(320, 640)
     tab.press_in("Spot, 20 kg at 3.75 m SL", "left")
     tab.click("Move it here")
@@ -466,11 +463,11 @@ test "a move is undone on a phone, and the company can then ask" {
 test "a piece that comes back doesn't open the form that it was taken down from" {
   play(() => {
     theater = pasted()
-    tab = open_show(theater.ann, theater)
+    tab = theater.open_as(theater.ann)
     tab.click("Spot, 20 kg at 3.75 m SL")
     tab.click("Edit Spot")
     if each(false, true) {
-      take_down(theater, "Spot")
+      theater.take_down("Spot")
       wait(10s)
     } else {
       tab.click("Take down")

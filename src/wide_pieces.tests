@@ -6,9 +6,7 @@ import ../share/pipe { Line }
 import ./approvals
 import ./helpers/races { race }
 import ./helpers/setup { change_line }
-import ./helpers/theaters {
-  Theater, ask, cloth, cyc_theater, on_bar, on_screen, open_show, sign_as, story, with_cloth,
-}
+import ./helpers/theaters { Theater, cyc_theater, with_cloth }
 import ./main { play }
 
 with scenarios, test_tabs
@@ -17,14 +15,14 @@ test "the rigger alone clears a cloth that would be over at one point" {
   play(() => {
     theater = with_cloth()
     expect theater.loads() == [22_500, 45_000, 45_000, 45_000, 22_500]
-    ask(theater)
-    sign_as(theater.rigger, theater)
+    theater.ask()
+    theater.sign_as(theater.rigger)
     expect theater.overview().status == :cleared
 
-    theater.change(Entry { ..cloth(theater), width: 0 })
+    theater.change(Entry { ..theater.cloth(), width: 0 })
     expect theater.loads() == [0, 0, 180_000, 0, 0] and theater.overview().status == :over_limit
-    expect story(theater)[1].text == "hung Cloth (180 kg, 15 m wide, Cyc, center)"
-    expect story(theater).last()?.text
+    expect theater.story()[1].text == "hung Cloth (180 kg, 15 m wide, Cyc, center)"
+    expect theater.story().last()?.text
       == "changed Cloth (180 kg, 15 m wide, Cyc, center) to Cloth (180 kg, 0 m wide, Cyc, center)"
   })
 }
@@ -34,8 +32,8 @@ test "neither end of a cloth can be left beyond the outer lines" {
     theater = with_cloth()
     refusal = "Everything on Cyc has to hang between its outer lines, at 7.5 m SR and 7.5 m SL."
     for wrong in [
-      Entry { ..cloth(theater), position: 0.001 },
-      Entry { ..cloth(theater), width: 15.001 },
+      Entry { ..theater.cloth(), position: 0.001 },
+      Entry { ..theater.cloth(), width: 15.001 },
     ] {
       expect theater.hang_all([wrong]) fails e and e.message == refusal
       expect theater.change(wrong) fails e and e.message == refusal
@@ -52,13 +50,13 @@ test "a cloth can be signed beside a line that's out of service, until it enters
   play(() => {
     theater = with_cloth()
     change_line(theater.rigger, theater.pipe_id, 0, Line { position: -7.5, limit: 0 })
-    theater.change(Entry { ..cloth(theater), width: 11.25, position: 1.875 })
+    theater.change(Entry { ..theater.cloth(), width: 11.25, position: 1.875 })
     expect theater.loads() == [0, 30_000, 60_000, 60_000, 30_000]
-    ask(theater)
-    sign_as(theater.rigger, theater)
+    theater.ask()
+    theater.sign_as(theater.rigger)
     expect theater.overview().status == :cleared
 
-    theater.change(Entry { ..cloth(theater), width: 11.25, position: 1.825 })
+    theater.change(Entry { ..theater.cloth(), width: 11.25, position: 1.825 })
     expect theater.loads()[0] == 5 and theater.overview().status == :over_limit
   })
 }
@@ -66,8 +64,8 @@ test "a cloth can be signed beside a line that's out of service, until it enters
 test "a wide piece that's nudged stops when its end reaches an outer line" {
   play(() => {
     theater = cyc_theater()
-    theater.hang_all([Entry { ..cloth(theater), width: 14.859 }])
-    tab = open_show(theater.ann, theater)
+    theater.hang_all([Entry { ..theater.cloth(), width: 14.859 }])
+    tab = theater.open_as(theater.ann)
     (key, place) = each(("left", "0.07 m SR"), ("right", "0.07 m SL"))
     for _ in 0..3 { tab.press_in(css(".piece"), key) }
     expect tab.has_text(css(".unsaved"), "You're trying Cloth at {place}.")
@@ -79,8 +77,8 @@ test "a wide piece that's nudged stops when its end reaches an outer line" {
 test "a move lapses if the rigger takes the outer line from over the piece's end" {
   play(() => {
     theater = cyc_theater()
-    theater.hang_all([Entry { ..cloth(theater), width: 14 }])
-    tab = open_show(theater.ann, theater)
+    theater.hang_all([Entry { ..theater.cloth(), width: 14 }])
+    tab = theater.open_as(theater.ann)
     tab.press_in(css(".piece"), "right")
     expect tab.count(css(".unsaved")) == 1
     change_line(theater.rigger, theater.pipe_id, 4, Line { position: 7, limit: 150 })
@@ -93,9 +91,9 @@ test "a millimeter of width is never left signed by a signature that raced it" {
   set_time_limit(3m)
   play(() => {
     theater = with_cloth()
-    ask(theater)
-    narrowing = theater.ann.new_call(theater.changing(Entry { ..cloth(theater), width: 14.999 }))
-    signing = theater.rigger.new_call(Server.approvals.sign(on_screen(theater)))
+    theater.ask()
+    narrowing = theater.ann.new_call(theater.changing(Entry { ..theater.cloth(), width: 14.999 }))
+    signing = theater.rigger.new_call(Server.approvals.sign(theater.on_screen()))
     head_start = each(-1s, 0s, 1s)
     (signed, narrowed) = race(signing, narrowing, head_start)
     expect narrowed.status() == 200 and theater.overview().revision == 3
@@ -106,10 +104,10 @@ test "a millimeter of width is never left signed by a signature that raced it" {
 
 test "choosing a video wall shows what each line takes of it" {
   play(() => {
-    theater = on_bar(Theater())
+    theater = Theater().on_bar()
     wall = Entry { ..theater.entry("Wall", 120, -0.5), kind: :video, width: 3 }
     theater.hang_all([wall])
-    tab = open_show(theater.rigger, theater)
+    tab = theater.open_as(theater.rigger)
     tab.click(css(".piece"))
     expect tab.texts(css(".gauge b")) == ["20 kg", "90 kg", "10 kg"]
     expect tab.texts(css(".chosen p"))
@@ -127,7 +125,7 @@ test "choosing a video wall shows what each line takes of it" {
 test "a cloth is typed in and previewed, and the table and the printout give its width" {
   play(() => {
     theater = cyc_theater()
-    tab = open_show(theater.ann, theater)
+    tab = theater.open_as(theater.ann)
     tab.click("Hang a piece")
     for (label, text) in [
       ("Name", "Cloth"), ("Kind", "Drape"), ("Weight (kg)", "180"), ("Pipe", "Cyc"),
@@ -159,9 +157,9 @@ test "a width that's left blank or 0 makes one point, which is no change to a po
   play(() => {
     (theater, was_wide) = (cyc_theater(), each(false, true))
     theater.hang("Wall", 50, 1, width: if was_wide { 2 } else { 0 })
-    ask(theater)
-    sign_as(theater.rigger, theater)
-    tab = open_show(theater.ann, theater)
+    theater.ask()
+    theater.sign_as(theater.rigger)
+    tab = theater.open_as(theater.ann)
     tab.click(css(".piece"))
     tab.click("Edit Wall")
     typed = each("", "0")
@@ -176,7 +174,7 @@ test "a width that's left blank or 0 makes one point, which is no change to a po
 test "a list with widths is hung only once it has its headings, and six cells in every row" {
   play(() => {
     theater = cyc_theater()
-    tab = open_show(theater.ann, theater)
+    tab = theater.open_as(theater.ann)
     headings = "Name,Kind,Weight (kg),Pipe,Position (m),Width (m)"
     rows = "Cloth,drape,180,Cyc,0,15\nSpot,light,20,Cyc,3.75"
     tab.click("Paste a list")

@@ -5,7 +5,7 @@ import ../../share/pipe { Line, PipeDetails }
 import ../bookings
 import ./accounts { invited, signed_in }
 import ./setup { booking }
-import ./theaters { Theater, ask, sign_as }
+import ./theaters { Theater }
 import ../pipes
 
 // Ann's Aida is booked for March 3 to 7, and Bo's Boheme for March 8 to 10. Each has asked to hang
@@ -23,7 +23,7 @@ pub fn unsigned_season() -> Season {
       show_id = rigger.send(Server.bookings.add(booking(title, from, to, [id])))
       theater = Theater { rigger, ann, pipe_id, show_id }
       theater.hang("Lamp", 70, -4)
-      ask(theater)
+      theater.ask()
       theater
     }
   ) else panic("there are two")
@@ -34,8 +34,8 @@ pub fn unsigned_season() -> Season {
 // The head rigger signs both on March 1.
 pub fn signed_season() -> Season {
   season = unsigned_season()
-  sign_as(season.rigger, season.aida)
-  sign_as(season.rigger, season.boheme)
+  season.aida.sign_as(season.rigger)
+  season.boheme.sign_as(season.rigger)
   season
 }
 

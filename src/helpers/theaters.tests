@@ -1,4 +1,6 @@
 // The theaters that scenes start from, and the steps that people take in one.
+// The rigger or Ann takes each step. One whose name ends in -ing returns its call without sending
+// it.
 import calls { Edit, Seen }
 import test_tabs { BrowserTab }
 import server/scenarios { TestClient }
@@ -30,16 +32,17 @@ pub fn Theater.new() -> Theater {
 pub fn asking_for(weight: Weight) -> Theater {
   theater = Theater()
   theater.hang("Moon", weight, -4)
-  ask(theater)
+  theater.ask()
   theater
 }
 
 // Its pipe is Cyc, which has five 150 kg lines, at -7.5, -3.75, 0, 3.75 and 7.5 m.
 pub fn cyc_theater() -> Theater { Theater().on_new_pipe(PipeDetails(cyc())) }
 
+// The same, with a 180 kg cloth from end to end.
 pub fn with_cloth() -> Theater {
   theater = cyc_theater()
-  theater.hang_all([cloth(theater)])
+  theater.hang_all([theater.cloth()])
   theater
 }
 
@@ -66,12 +69,13 @@ pub fn Theater.placed(self, name: Str) -> Placed {
     else panic("not hung")
 }
 
-pub fn story(theater: Theater) -> List<Event> {
-  theater.ann.send(Server.history.page(theater.show_id)).events.map(it => it.event).reversed()
+// The history, oldest first.
+pub fn Theater.story(self) -> List<Event> {
+  @ann.send(Server.history.page(@show_id)).events.map(it => it.event).reversed()
 }
 
-pub fn open_show(person: TestClient, theater: Theater) -> BrowserTab {
-  person.open_tab("/shows/{theater.show_id}")
+pub fn Theater.open_as(self, person: TestClient) -> BrowserTab {
+  person.open_tab("/shows/{@show_id}")
 }
 
 // ## The pipe and the booking
@@ -82,13 +86,13 @@ pub fn Theater.on_new_pipe(self, details: PipeDetails) -> Theater {
 }
 
 // Bar has three 200 kg lines, at -4, 0 and 2 m.
-pub fn on_bar(theater: Theater) -> Theater {
+pub fn Theater.on_bar(self) -> Theater {
   lines = uneven_pipe().lines.map(line => Line { ..line, limit: 200 })
-  theater.on_new_pipe(PipeDetails { name: "Bar", depth: 4, lines })
+  @on_new_pipe(PipeDetails { name: "Bar", depth: 4, lines })
 }
 
-pub fn set_limit(theater: Theater, limit: Limit?) {
-  _ = theater.rigger.send(changing_limit(theater.rigger, theater.pipe_id, limit))
+pub fn Theater.set_limit(self, limit: Limit?) {
+  _ = @rigger.send(changing_limit(@rigger, @pipe_id, limit))
 }
 
 pub fn Theater.edit_booking(self, make_edit: fn(edit Booking)) {
@@ -98,8 +102,8 @@ pub fn Theater.edit_booking(self, make_edit: fn(edit Booking)) {
   _ = @rigger.send(Server.bookings.update(@show_id, Edit.of(was, now)))
 }
 
-pub fn rebook(theater: Theater, from: Int, to: Int) {
-  theater.edit_booking(booked => {
+pub fn Theater.rebook(self, from: Int, to: Int) {
+  @edit_booking(booked => {
     booked = Booking { ..booked, load_in: day(from), load_out: day(to) }
   })
 }
@@ -120,9 +124,8 @@ pub fn Theater.entry(
   Entry { name, weight, pipe_id: @pipe_id, position, width }
 }
 
-pub fn cloth(theater: Theater) -> Entry {
-  Entry { ..theater.entry("Cloth", 180, 0), kind: :drape, width: 15 }
-}
+// It reaches from one end of Cyc to the other.
+pub fn Theater.cloth(self) -> Entry { Entry { ..@entry("Cloth", 180, 0), kind: :drape, width: 15 } }
 
 pub fn Theater.hang_all(self, entries: [Entry]) { @ann.send(Server.pieces.add(@show_id, entries)) }
 
@@ -137,37 +140,35 @@ pub fn Theater.changing(self, entry: Entry) -> calls.ExportCall<Entry> {
 
 pub fn Theater.change(self, entry: Entry) { _ = @ann.send(@changing(entry)) }
 
-pub fn take_down(theater: Theater, name: Str) {
-  theater.ann.send(Server.pieces.remove(theater.show_id, Seen.of([theater.placed(name)])))
+pub fn Theater.take_down(self, name: Str) {
+  @ann.send(Server.pieces.remove(@show_id, Seen.of([@placed(name)])))
 }
 
-pub fn take_down_all(theater: Theater) {
-  everything = arranging.all_placed(theater.overview().hangs)
-  theater.ann.send(Server.pieces.remove(theater.show_id, Seen.of(everything)))
+pub fn Theater.take_down_all(self) {
+  everything = arranging.all_placed(@overview().hangs)
+  @ann.send(Server.pieces.remove(@show_id, Seen.of(everything)))
 }
 
-pub fn offer(theater: Theater) -> Undoable? {
-  theater.ann.send(Server.shows.overview(theater.show_id)).undoable
+// The change that Ann is offered for undoing.
+pub fn Theater.offer(self) -> Undoable? { @ann.send(Server.shows.overview(@show_id)).undoable }
+
+pub fn Theater.undoing(self) -> calls.ExportCall<()> {
+  Server.pieces.undo(Seen.of(@offer() else panic("there's nothing to undo")))
 }
 
-pub fn undoing(theater: Theater) -> calls.ExportCall<()> {
-  Server.pieces.undo(Seen.of(offer(theater) else panic("there's nothing to undo")))
-}
-
-pub fn undo(theater: Theater) { theater.ann.send(undoing(theater)) }
+pub fn Theater.undo(self) { @ann.send(@undoing()) }
 
 // ## Signatures
 
-pub fn on_screen(theater: Theater) -> Seen<Revision> { Seen.of(theater.overview().shown) }
+// The revision that a screen would show now.
+pub fn Theater.on_screen(self) -> Seen<Revision> { Seen.of(@overview().shown) }
 
-pub fn ask(theater: Theater) {
-  theater.ann.send(Server.approvals.request(on_screen(theater)))
+pub fn Theater.ask(self) { @ann.send(Server.approvals.request(@on_screen())) }
+
+pub fn Theater.sign_as(self, signer: TestClient) {
+  signer.send(Server.approvals.sign(@on_screen()))
 }
 
-pub fn sign_as(signer: TestClient, theater: Theater) {
-  signer.send(Server.approvals.sign(on_screen(theater)))
-}
-
-pub fn signers(theater: Theater) -> List<Text> {
-  theater.overview().signatures.filter_map(line => line.signed?.name)
+pub fn Theater.signers(self) -> List<Text> {
+  @overview().signatures.filter_map(line => line.signed?.name)
 }
