@@ -1,10 +1,14 @@
 import tasks
 import test_tabs { css }
-import server/scenarios { wait }
+import server/scenarios { start, wait }
+import ../share/pipe { Line }
+import ./approvals
 import ./helpers/accounts { invited, signed_in }
-import ./helpers/setup { book, booking }
+import ./helpers/seasons { wait_until }
+import ./helpers/setup { book, booking, change_line, listed_pipe }
 import ./helpers/theaters { asking_for }
 import ./main { play }
+import ./pipes
 import ./shows
 
 test "a company sees only its own shows, and the house sees them all" with scenarios {
@@ -71,6 +75,20 @@ test "editing a booking can't move it to days that have passed" with scenarios {
   })
 }
 
+test "a day can be booked until it ends in the theater" with scenarios {
+  play(() => {
+    start(["TZ=JST-9"])
+    (rigger, adding) = (signed_in("rigger"), Server.bookings.add(booking("Gala", 1, 1)))
+    if each(true, false) {
+      wait_until(1, "23:59")
+      _ = rigger.send(adding)
+    } else {
+      wait_until(2, "00:00")
+      expect rigger.send(adding) fails e and e.message == "That day has already passed."
+    }
+  })
+}
+
 test "a show that's over can still be retitled, cut short or extended past today" with scenarios {
   play(() => {
     was = booking("Tempest", 1, 3)
@@ -78,6 +96,32 @@ test "a show that's over can still be retitled, cut short or extended past today
     wait(120h)
     now = each(booking("Storm", 1, 3), booking("Tempest", 1, 2), booking("Tempest", 1, 9))
     expect signed_in("rigger").send(Server.bookings.update(id, Edit.of(was, now))) == now
+  })
+}
+
+test "a closed show frees its days and its pipes, and its record stays as it was" with scenarios {
+  play(() => {
+    theater = asking_for(10)
+    (rigger, id, booking) = (theater.rigger, theater.show_id, theater.overview().booking)
+    theater.sign_as(rigger)
+    closing = Server.bookings.close(id, Seen.of(booking))
+    expect theater.ann.send(closing) fails e and e.kind is :forbidden
+    rigger.send(closing)
+    record = theater.overview()
+
+    refusal = "This show has been closed, so its record can't change."
+    expect theater.hang("Sun", 1, 0) fails e and e.message == refusal
+    expect theater.ask() fails e and e.message == refusal
+    expect theater.sign_as(rigger) fails e and e.message == refusal
+    expect rigger.send(Server.approvals.send_back(id, "No.")) fails e and e.message == refusal
+    expect rigger.send(Server.history.comment(id, "Bye")) fails e and e.message == refusal
+    expect rigger.send(Server.bookings.update(id, Edit.of(booking, booking))) fails e
+      and e.message == refusal
+
+    change_line(rigger, theater.pipe_id, 0, Line { position: -1, limit: 0 })
+    rigger.send(Server.pipes.remove(Seen.of(listed_pipe(rigger, theater.pipe_id))))
+    _ = book(rigger, "Carmen", [])
+    expect theater.overview() == record
   })
 }
 

@@ -1,15 +1,13 @@
-import calls { Edit, Seen }
+import calls { Edit }
 import test_tabs { css }
 import server/scenarios
 import ../share/arranging { Entry }
 import ../share/loads { Kind }
 import ../share/pipe { Line, PipeDetails }
 import ../share/units { Position, Weight }
-import ./approvals
-import ./bookings
 import ./helpers/accounts { invited }
 import ./helpers/seasons { signed_season }
-import ./helpers/setup { add_pipe, book, change_line, listed_pipe }
+import ./helpers/setup { add_pipe, change_line, listed_pipe }
 import ./helpers/theaters { Theater, asking_for }
 import ./main { play }
 import ./pieces
@@ -35,6 +33,13 @@ test "the history says who did what, and whose signature that canceled" {
   })
 }
 
+test "the history doesn't say that a signature ahead of load-in cleared the show" {
+  play(() => {
+    expect signed_season().aida.story().last()?.text
+      == "signed as rigger, which gave the show all its signatures"
+  })
+}
+
 test "older events are on the next page, and another company gets none of them" {
   play(() => {
     (theater, (bo, _)) = (Theater(), invited("bo"))
@@ -45,32 +50,6 @@ test "older events are on the next page, and another company gets none of them" 
     expect first.events.last()?.event.text == "2" and second.events[0].event.text == "1"
     expect bo.send(Server.history.page(id)) fails e and e.kind is :not_found
     expect bo.send(Server.history.comment(id, "Hello")) fails e and e.kind is :not_found
-  })
-}
-
-test "a closed show frees its days and its pipes, and its record stays as it was" {
-  play(() => {
-    theater = asking_for(10)
-    (rigger, id, booking) = (theater.rigger, theater.show_id, theater.overview().booking)
-    theater.sign_as(rigger)
-    closing = Server.bookings.close(id, Seen.of(booking))
-    expect theater.ann.send(closing) fails e and e.kind is :forbidden
-    rigger.send(closing)
-    record = theater.overview()
-
-    refusal = "This show has been closed, so its record can't change."
-    expect theater.hang("Sun", 1, 0) fails e and e.message == refusal
-    expect theater.ask() fails e and e.message == refusal
-    expect theater.sign_as(rigger) fails e and e.message == refusal
-    expect rigger.send(Server.approvals.send_back(id, "No.")) fails e and e.message == refusal
-    expect rigger.send(Server.history.comment(id, "Bye")) fails e and e.message == refusal
-    expect rigger.send(Server.bookings.update(id, Edit.of(booking, booking))) fails e
-      and e.message == refusal
-
-    change_line(rigger, theater.pipe_id, 0, Line { position: -1, limit: 0 })
-    rigger.send(Server.pipes.remove(Seen.of(listed_pipe(rigger, theater.pipe_id))))
-    _ = book(rigger, "Carmen", [])
-    expect theater.overview() == record
   })
 }
 
