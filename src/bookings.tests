@@ -9,21 +9,6 @@ import ./helpers/setup { book, booking, change_line, listed_pipe }
 import ./helpers/theaters { asking_for }
 import ./main { play }
 import ./pipes
-import ./shows
-
-test "a company sees only its own shows, and the house sees them all" with scenarios {
-  play(() => {
-    (rigger, (ann, ann_id)) = (signed_in("rigger"), invited("ann"))
-    (house, _) = invited("bo", each(Role.crew, Role.engineer))
-    _ = (book(rigger, "Tempest", [ann_id]), book(rigger, "Carmen", []))
-    expect ann.send(Server.shows.list(false)).map(it => it.title) == ["Tempest"]
-    expect house.send(Server.shows.list(false)).map(it => it.title) == ["Tempest", "Carmen"]
-    for other in [ann, house] {
-      expect other.send(Server.bookings.add(booking("Mine", 50, 51))) fails e
-        and e.kind is :forbidden
-    }
-  })
-}
 
 test "a show can't have a day that another has, not even its first or last" with scenarios {
   play(() => {

@@ -5,7 +5,6 @@ import server/scenarios
 import ../share/pipe { Line }
 import ./bookings { Booking }
 import ./helpers/accounts { sign_in_by_form }
-import ./helpers/screens { outside_isolates }
 import ./helpers/setup { add_pipe, booking, changing_line, listed_pipe }
 import ./helpers/theaters { Theater }
 import ./main { play }
@@ -28,6 +27,21 @@ test "a company's name in Hebrew or Arabic is kept apart from its dates" {
         == ["\u{2068}{company}\u{2069} · 1 Mar – 3 Mar 2027 · Revision 1"]
     }
   })
+}
+
+// What a browser lays out as one sentence. Unicode's isolates are each laid out by themselves.
+fn outside_isolates(text: Str) -> Text {
+  var depth = 0, outside = ""
+  for character in text.chars {
+    match character {
+      '\u{2066}'..='\u{2068}' => depth += 1
+      '\u{2069}' => depth = max(depth - 1, 0)
+      '\u{2029}' => depth = 0
+      else => if depth == 0 { outside.push_char(character) }
+    }
+  }
+
+  outside
 }
 
 // Each piece of text that a browser lays out by itself.
@@ -110,5 +124,45 @@ test "no name can move a date or a figure, on any screen, in any refusal or on p
     }
 
     expect seen.filter(sentence => could_be_reordered(sentence)) == []
+  })
+}
+
+test "a name in Hebrew is kept apart from its weight on the checklist" {
+  play(() => {
+    theater = Theater()
+    theater.hang("\u{5e4}\u{5e0}\u{5e1} 2", 91, -3)
+    tab = theater.open_as(theater.rigger)
+    tab.set_printing(true)
+    expect tab.texts(css(".checklist li"))
+      == ["\u{2068}\u{5e4}\u{5e0}\u{5e1} 2\u{2069}, 91 kg at 3 m SR"]
+  })
+}
+
+test "no name can reorder the figures in a sentence about its piece" {
+  set_time_limit(2m)
+  play(() => {
+    // These are Arabic, an override, two ways to break out of an isolate, and an unclosed one.
+    name = each("\u{642}\u{645}\u{631}", "a\u{202e}", "\u{2069}\u{2029}a\u{202e}", "a\u{2067}")
+    first = Theater()
+    theater = Theater { ..first, pipe_id: add_pipe(first.rigger, name) }
+    theater.hang(name, 80, -3)
+    tab = theater.open_as(theater.ann)
+
+    tab.click(css(".piece"))
+    var sentences = tab.texts(css(".chosen p"))
+    tab.press_in(css(".piece"), "right")
+    sentences.append(tab.texts(css(".chosen p")))
+    tab.set_printing(true)
+    sentences.append(tab.texts(css(".checklist li")))
+    tab.set_printing(false)
+    tab.click("History")
+    sentences.push(tab.texts(css(".history p"))[0])
+
+    expect sentences.map(sentence => outside_isolates(sentence)) == [
+      " at 3 m SR puts 60 kg on line 1 and 20 kg on line 2.",
+      "Not saved. You're trying  at 2.95 m SR.",
+      ", 80 kg at 3 m SR",
+      "ann hung  (80 kg, , 3 m SR)",
+    ]
   })
 }

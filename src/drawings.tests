@@ -6,7 +6,7 @@ import ../share/arranging { Entry }
 import ../share/pipe { Line, PipeDetails }
 import ../share/units { Kilograms, Meters, weight_text }
 import ./helpers/screens { at_each_size }
-import ./helpers/theaters { Theater, cyc_theater, with_cloth }
+import ./helpers/theaters { Theater, busy_theater, cyc_theater, with_cloth }
 import ./main { play }
 
 with scenarios, test_tabs
@@ -24,6 +24,26 @@ fn expect_apart(tab: BrowserTab, selector: Str, count: Int) {
     expect box.width > 0.0 and box.height > 0.0
     for other in boxes[..i] { expect not box.overlaps(other) }
   }
+}
+
+test "a piece is drawn where it hangs between its lines" {
+  play(() => {
+    theater = Theater()
+    theater.hang("Moon", 40, -3)
+    theater.hang("Star", 1, -3)
+    tab = theater.open_as(theater.rigger)
+    lines = tab.bounding_boxes(css(".elevation > svg circle")).map(box => box.x + box.width / 2.0)
+    [moon, star] = tab.bounding_boxes(css(".piece")) else panic("there are two")
+    a_quarter_across = lines[0] + (lines[1] - lines[0]) / 4.0
+    expect lines[0] < lines[1] and (moon.x + moon.width / 2.0 - a_quarter_across).abs() < 1.0
+    expect not moon.overlaps(star)
+
+    pills = tab.bounding_boxes(css(".pill")).map(box => box.x + box.width / 2.0)
+    dots = tab.bounding_boxes(css(".dot")).map(box => box.x + box.width / 2.0)
+    meter = (pills[2] - pills[1]) / 2.0
+    expect meter > 10.0 and (pills[1] - pills[0] - 4.0 * meter).abs() < 1.0
+    expect (dots[0] - pills[0] - meter).abs() < 1.0
+  })
 }
 
 // The cloth reaches from line 1 to line 5, and a border from line 2 to line 3.
@@ -206,5 +226,49 @@ test "every weight is whole, whatever the pieces and however many lines their pi
 
     theater.hang_all(entries)
     expect_weights_whole(theater)
+  })
+}
+
+// ## The lines' gauges
+
+test "on a phone, no line's load is off the edge of the screen" {
+  play(() => {
+    theater = busy_theater()
+    tab = theater.open_as(theater.rigger)
+    tab.resize(390, 800)
+    expect not tab.overflows_horizontally(css("html, .frame"))
+  })
+}
+
+// Opens a plan whose one pipe has this many lines, each of which carries 1,234.567 kg.
+fn open_truss(line_count: Int) -> BrowserTab {
+  lines = List.filled_by(line_count, i => Line { position: Meters(1) * i, limit: 1_250.5 })
+  theater = Theater().on_new_pipe(PipeDetails { name: "Truss", depth: 3, lines })
+  theater.hang_all(lines.map(it => theater.entry("Wall", 1_234.567, it.position)))
+  theater.open_as(theater.rigger)
+}
+
+test "the loads of 24 lines aren't printed on top of each other" {
+  play(() => {
+    tab = open_truss(24)
+    tab.set_printing(true)
+    expect not tab.overflows_horizontally(css(".gauge"))
+  })
+}
+
+test "every load fits its gauge, for any number of lines, on paper and on any screen" {
+  set_time_limit(2m)
+  play(() => {
+    line_count = each(2, 7, 12, 24)
+    tab = open_truss(line_count)
+    for (width, is_paper) in [
+      (390, false), (800, false), (1_280, false), (720, true), (1_050, true),
+    ] {
+      tab.resize(width, 800)
+      tab.set_printing(is_paper)
+      expect tab.texts(css(".gauge b")) == List.filled(line_count, Text("1,234.567 kg"))
+      expect not tab.overflows_horizontally(css(".gauge, .elevation li"))
+      expect not (is_paper and tab.overflows_horizontally(css("html, .frame")))
+    }
   })
 }

@@ -1,10 +1,10 @@
 import tasks
-import test_tabs { css }
+import test_tabs { css, in_row, role }
 import server/scenarios { anonymous, wait }
 import ../share/pipe { Line }
 import ./helpers/accounts { invited }
 import ./helpers/setup { add_pipe, book, change_line, listed_pipe }
-import ./helpers/theaters { Theater, asking_for }
+import ./helpers/theaters { Theater, asking_for, busy_theater }
 import ./main { play }
 import ./pipes
 import ./roles { Role }
@@ -179,5 +179,23 @@ test "a pasted list is hung once its mistake has been corrected" with scenarios,
     expect tab.is_visible("2 pieces, 48 kg in all")
     tab.click("Hang them all")
     expect tab.texts(css(".gauge b")) == ["30 kg", "12 kg", "6 kg"]
+  })
+}
+
+test "the pieces are listed along each pipe, and several can be taken down at once"
+    with scenarios, test_tabs {
+  play(() => {
+    theater = busy_theater()
+    tab = theater.open_as(theater.ann)
+    tab.click("Pieces")
+    expect tab.texts(css("tbody tr")) == [
+      "Moon Light 40 kg First electric 3 m SR",
+      "Sun Light 56 kg First electric 1.5 m SL",
+      "Cloth Drape 5.001 kg Cyc 1 m SL",
+    ]
+    for name in ["Moon", "Cloth"] { tab.click(in_row(name, role(:checkbox))) }
+    tab.click("Take down selected")
+    tab.click("Take down")
+    expect tab.texts(css("tbody tr")) == ["Sun Light 56 kg First electric 1.5 m SL"]
   })
 }

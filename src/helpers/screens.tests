@@ -17,18 +17,3 @@ pub fn at_each_size(tab: BrowserTab, check: fn()) {
     expect not tab.overflows_horizontally(css("html"))
   }
 }
-
-// What a browser lays out as one sentence. Unicode's isolates are each laid out by themselves.
-pub fn outside_isolates(text: Str) -> Text {
-  var depth = 0, outside = ""
-  for character in text.chars {
-    match character {
-      '\u{2066}'..='\u{2068}' => depth += 1
-      '\u{2069}' => depth = max(depth - 1, 0)
-      '\u{2029}' => depth = 0
-      else => if depth == 0 { outside.push_char(character) }
-    }
-  }
-
-  outside
-}

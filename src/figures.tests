@@ -1,0 +1,72 @@
+// These read back the loads, totals and margins that a show's screen gives, and compare them with
+// figures worked out by hand.
+import test_tabs { css }
+import server/scenarios
+import ./helpers/theaters { Theater, busy_theater }
+import ./main { play }
+
+with scenarios, test_tabs
+
+test "each line's gauge has its load, and the totals agree" {
+  play(() => {
+    tab = busy_theater().rigger.open_tab("/")
+    expect tab.has_text(css("tbody tr"), "101.001 kg") and tab.texts(css(".usage")) == ["84%"]
+    tab.click("Tempest")
+    expect tab.texts(css(".gauge b")) == ["30 kg", "24 kg", "42 kg", "0 kg", "2.5 kg", "2.501 kg"]
+    expect tab.texts(css(".gauge.strain-close")) == ["Line 3 · 2 m SL 42 kg 84% of 50 kg"]
+    expect tab.attribute(css(".strain-close > .fill"), "style") == "width: 84%;"
+    expect tab.texts(css("article > .stack > .row"))
+      == ["First electric Close to a limit 2 pieces, 96 kg", "Cyc 1 piece, 5.001 kg"]
+    expect tab.texts(css(".stats > div")) == [
+      "Weight hung 101.001 kg in 3 pieces",
+      "Load on the lines 101.001 kg across 5 lines",
+      "Tightest line 84% First electric, line 3",
+    ]
+    expect tab.texts(css(".overhead a, .pill"))
+      == ["Cyc", "0%", "1%", "5%", "First electric", "30%", "12%", "84%"]
+
+    tab.click("Sun, 56 kg at 1.5 m SL")
+    expect tab.texts(css(".chosen p"))
+      == ["Sun at 1.5 m SL puts 14 kg on line 2 and 42 kg on line 3."]
+  })
+}
+
+test "the lines are listed with their margins, and sort by how much of their limit they use" {
+  play(() => {
+    theater = busy_theater()
+    tab = theater.open_as(theater.rigger)
+    tab.click("Lines")
+    tab.click("Used")
+    expect tab.texts(css("tbody tr")) == [
+      "Cyc, line 1 0 kg 100 kg 100 kg to spare 0%",
+      "Cyc, line 2 2.5 kg 200 kg 197.5 kg to spare 1%",
+      "Cyc, line 3 2.501 kg 50 kg 47.499 kg to spare 5%",
+      "First electric, line 2 24 kg 200 kg 176 kg to spare 12%",
+      "First electric, line 1 30 kg 100 kg 70 kg to spare 30%",
+      "First electric, line 3 42 kg 50 kg 8 kg to spare 84%",
+    ]
+  })
+}
+
+test "a signer is shown the tighter of two lines that have the same percentage" {
+  play(() => {
+    theater = Theater()
+    theater.hang("Moon", 99, -4)
+    theater.hang("Sun", 199.9, 0)
+    theater.hang("Star", 49.7, 2)
+    theater.ask()
+    tab = theater.open_as(theater.rigger)
+    expect tab.texts(css(".stats > div"))[2] == "Tightest line 99% First electric, line 2"
+    tab.click("Lines")
+    tab.click("Used")
+    expect tab.texts(css("tbody tr")) == [
+      "First electric, line 1 99 kg 100 kg 1 kg to spare 99%",
+      "First electric, line 3 49.7 kg 50 kg 0.3 kg to spare 99%",
+      "First electric, line 2 199.9 kg 200 kg 0.1 kg to spare 99%",
+    ]
+    tab.click("Sign as head rigger")
+    expect tab.is_visible(
+      "It hangs 348.6 kg. The tightest is First electric, line 2, at 99% of its limit."
+    )
+  })
+}
