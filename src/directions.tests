@@ -13,6 +13,11 @@ import ./pipes
 
 with scenarios, test_tabs
 
+// These are Hebrew, Arabic, an override, two ways to break out of an isolate, and an unclosed one.
+fn each_name() -> Str {
+  each("שבע", "قمر", "a\u{202e}", "\u{2069}a\u{202e}", "\u{2069}\u{2029}a\u{202e}", "a\u{2067}")
+}
+
 test "a company's name in Hebrew or Arabic is kept apart from its dates" {
   play(() => {
     (theater, company) = (Theater(), each("בת שבע", "فرقة رضا"))
@@ -49,7 +54,7 @@ fn sentences(tab: BrowserTab) -> List<Text> {
   tab.texts(css("body :is(p, td:not(:has(div)), :not(:has(*)))"))
 }
 
-// Whether a sentence has a figure, and a loose part of one of the names below.
+// Whether a sentence has a figure, and a loose part of one of those names.
 fn could_be_reordered(sentence: Str) -> Bool {
   loose = outside_isolates(sentence)
   loose.bytes.any(byte => byte.is_digit())
@@ -59,8 +64,7 @@ fn could_be_reordered(sentence: Str) -> Bool {
 test "no name can move a date or a figure, on any screen, in any refusal or on paper" {
   set_time_limit(3m)
   play(() => {
-    // These are Hebrew, Arabic, an override, and one that first breaks out of an isolate.
-    name = each("שבע", "قمر", "a\u{202e}", "\u{2069}a\u{202e}")
+    name = each_name()
     first = Theater()
     (rigger, theater) =
       (first.rigger, Theater { ..first, pipe_id: add_pipe(first.rigger, name, depth: 0) })
@@ -141,8 +145,7 @@ test "a name in Hebrew is kept apart from its weight on the checklist" {
 test "no name can reorder the figures in a sentence about its piece" {
   set_time_limit(2m)
   play(() => {
-    // These are Arabic, an override, two ways to break out of an isolate, and an unclosed one.
-    name = each("\u{642}\u{645}\u{631}", "a\u{202e}", "\u{2069}\u{2029}a\u{202e}", "a\u{2067}")
+    name = each_name()
     first = Theater()
     theater = Theater { ..first, pipe_id: add_pipe(first.rigger, name) }
     theater.hang(name, 80, -3)

@@ -5,7 +5,6 @@ import server/scenarios
 import ../share/arranging { Entry }
 import ../share/pipe { Line, PipeDetails }
 import ../share/units { Kilograms, Meters, weight_text }
-import ./helpers/screens { at_each_size }
 import ./helpers/theaters { Theater, busy_theater, cyc_theater, with_cloth }
 import ./main { play }
 
@@ -23,6 +22,23 @@ fn expect_apart(tab: BrowserTab, selector: Str, count: Int) {
   for i, box in boxes {
     expect box.width > 0.0 and box.height > 0.0
     for other in boxes[..i] { expect not box.overlaps(other) }
+  }
+}
+
+// Two phones, a tablet and four desktops.
+const screen_widths: List<Int> = [320, 390, 800, 1_024, 1_040, 1_100, 1_280]
+
+// A4 both ways round, and a larger sheet.
+const paper_widths: List<Int> = [720, 1_050, 1_280]
+
+fn at_each_size(tab: BrowserTab, check: fn()) {
+  for is_paper in [false, true] {
+    for width in if is_paper { paper_widths } else { screen_widths } {
+      tab.resize(width, 800)
+      tab.set_printing(is_paper)
+      check()
+      expect not tab.overflows_horizontally(css("html"))
+    }
   }
 }
 
@@ -240,35 +256,17 @@ test "on a phone, no line's load is off the edge of the screen" {
   })
 }
 
-// Opens a plan whose one pipe has this many lines, each of which carries 1,234.567 kg.
-fn open_truss(line_count: Int) -> BrowserTab {
-  lines = List.filled_by(line_count, i => Line { position: Meters(1) * i, limit: 1_250.5 })
-  theater = Theater().on_new_pipe(PipeDetails { name: "Truss", depth: 3, lines })
-  theater.hang_all(lines.map(it => theater.entry("Wall", 1_234.567, it.position)))
-  theater.open_as(theater.rigger)
-}
-
-test "the loads of 24 lines aren't printed on top of each other" {
-  play(() => {
-    tab = open_truss(24)
-    tab.set_printing(true)
-    expect not tab.overflows_horizontally(css(".gauge"))
-  })
-}
-
 test "every load fits its gauge, for any number of lines, on paper and on any screen" {
   set_time_limit(2m)
   play(() => {
     line_count = each(2, 7, 12, 24)
-    tab = open_truss(line_count)
-    for (width, is_paper) in [
-      (390, false), (800, false), (1_280, false), (720, true), (1_050, true),
-    ] {
-      tab.resize(width, 800)
-      tab.set_printing(is_paper)
+    lines = List.filled_by(line_count, i => Line { position: Meters(1) * i, limit: 1_250.5 })
+    theater = Theater().on_new_pipe(PipeDetails { name: "Truss", depth: 3, lines })
+    theater.hang_all(lines.map(it => theater.entry("Wall", 1_234.567, it.position)))
+    tab = theater.open_as(theater.rigger)
+    at_each_size(tab, () => {
       expect tab.texts(css(".gauge b")) == List.filled(line_count, Text("1,234.567 kg"))
-      expect not tab.overflows_horizontally(css(".gauge, .elevation li"))
-      expect not (is_paper and tab.overflows_horizontally(css("html, .frame")))
-    }
+      expect not tab.overflows_horizontally(css(".gauge, .elevation li, .frame"))
+    })
   })
 }
