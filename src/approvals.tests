@@ -1,12 +1,13 @@
 import test_tabs { BrowserTab, css }
 import server/scenarios { becomes_true, kill, start, wait }
+import ../share/arranging { Entry }
 import ../share/pipe { Line }
 import ../share/units { Weight }
 import ./helpers/accounts { invited }
 import ./helpers/changes { Change, call_for }
 import ./helpers/races { race }
 import ./helpers/setup { add_pipe, change_line, changing_pipe, listed_pipe }
-import ./helpers/theaters { Theater, asking_for }
+import ./helpers/theaters { Theater, asking_for, with_cloth }
 import ./main { play }
 import ./people
 import ./shows
@@ -24,6 +25,37 @@ test "a plan that's close to a limit is cleared only once the engineer has signe
     kill()
     start([])
     expect theater.overview().status == :cleared and theater.signers() == ["Head rigger", "eli"]
+  })
+}
+
+test "the rigger alone clears a cloth that would be over at one point" {
+  play(() => {
+    theater = with_cloth()
+    expect theater.loads() == [22_500, 45_000, 45_000, 45_000, 22_500]
+    theater.ask()
+    theater.sign_as(theater.rigger)
+    expect theater.overview().status == :cleared
+
+    theater.change(Entry { ..theater.cloth(), width: 0 })
+    expect theater.loads() == [0, 0, 180_000, 0, 0] and theater.overview().status == :over_limit
+    expect theater.story()[1].text == "hung Cloth (180 kg, 15 m wide, Cyc, center)"
+    expect theater.story().last()?.text
+      == "changed Cloth (180 kg, 15 m wide, Cyc, center) to Cloth (180 kg, 0 m wide, Cyc, center)"
+  })
+}
+
+test "a cloth can be signed beside a line that's out of service, until it enters that span" {
+  play(() => {
+    theater = with_cloth()
+    change_line(theater.rigger, theater.pipe_id, 0, Line { position: -7.5, limit: 0 })
+    theater.change(Entry { ..theater.cloth(), width: 11.25, position: 1.875 })
+    expect theater.loads() == [0, 30_000, 60_000, 60_000, 30_000]
+    theater.ask()
+    theater.sign_as(theater.rigger)
+    expect theater.overview().status == :cleared
+
+    theater.change(Entry { ..theater.cloth(), width: 11.25, position: 1.825 })
+    expect theater.loads()[0] == 5 and theater.overview().status == :over_limit
   })
 }
 
@@ -126,6 +158,21 @@ test "a change is never left signed by a signature that raced it" {
       expect head_start != 1s and signed.contains(Refusal.outdated.message)
       expect since_asking(theater) == ["change of 3"]
     }
+  })
+}
+
+test "a millimeter of width is never left signed by a signature that raced it" {
+  set_time_limit(3m)
+  play(() => {
+    theater = with_cloth()
+    theater.ask()
+    narrowing = theater.ann.new_call(theater.changing(Entry { ..theater.cloth(), width: 14.999 }))
+    signing = theater.rigger.new_call(Server.approvals.sign(theater.on_screen()))
+    head_start = each(-1s, 0s, 1s)
+    (signed, narrowed) = race(signing, narrowing, head_start)
+    expect narrowed.status() == 200 and theater.overview().revision == 3
+    expect theater.overview().signatures.all(line => line.signed is none)
+    expect head_start != if signed.status() == 200 { -1s } else { 1s }
   })
 }
 

@@ -2,6 +2,7 @@
 // figures worked out by hand.
 import test_tabs { css }
 import server/scenarios
+import ../share/arranging { Entry }
 import ./helpers/theaters { Theater, busy_theater }
 import ./main { play }
 
@@ -28,6 +29,26 @@ test "each line's gauge has its load, and the totals agree" {
     tab.click("Sun, 56 kg at 1.5 m SL")
     expect tab.texts(css(".chosen p"))
       == ["Sun at 1.5 m SL puts 14 kg on line 2 and 42 kg on line 3."]
+  })
+}
+
+test "choosing a video wall shows what each line takes of it" {
+  play(() => {
+    theater = Theater().on_bar()
+    wall = Entry { ..theater.entry("Wall", 120, -0.5), kind: :video, width: 3 }
+    theater.hang_all([wall])
+    tab = theater.open_as(theater.rigger)
+    tab.click(css(".piece"))
+    expect tab.texts(css(".gauge b")) == ["20 kg", "90 kg", "10 kg"]
+    expect tab.texts(css(".chosen p"))
+      == ["Wall at 0.5 m SR puts 20 kg on line 1, 90 kg on line 2, and 10 kg on line 3."]
+
+    theater.change(Entry { ..wall, position: -2, width: 2 })
+    tab.reload()
+    tab.click(css(".piece"))
+    expect tab.texts(css(".gauge b")) == ["60 kg", "60 kg", "0 kg"]
+    expect tab.texts(css(".chosen p"))
+      == ["Wall at 2 m SR puts 60 kg on line 1 and 60 kg on line 2."]
   })
 }
 

@@ -4,7 +4,7 @@ import server/scenarios { anonymous, wait }
 import ../share/pipe { Line }
 import ./helpers/accounts { invited }
 import ./helpers/setup { add_pipe, book, change_line, listed_pipe }
-import ./helpers/theaters { Theater, asking_for, busy_theater }
+import ./helpers/theaters { Theater, asking_for, busy_theater, cyc_theater, with_cloth }
 import ./main { play }
 import ./pipes
 import ./roles { Role }
@@ -34,6 +34,25 @@ test "if one piece is beyond the outer lines, none is hung" with scenarios {
     expect theater.hang_all(entries) fails e
       and e.message.ends_with("has to hang between its outer lines, at 4 m SR and 2 m SL.")
     expect theater.overview().hangs.is_empty()
+  })
+}
+
+test "neither end of a cloth can be left beyond the outer lines" with scenarios {
+  play(() => {
+    theater = with_cloth()
+    refusal = "Everything on Cyc has to hang between its outer lines, at 7.5 m SR and 7.5 m SL."
+    for wrong in [
+      Entry { ..theater.cloth(), position: 0.001 },
+      Entry { ..theater.cloth(), width: 15.001 },
+    ] {
+      expect theater.hang_all([wrong]) fails e and e.message == refusal
+      expect theater.change(wrong) fails e and e.message == refusal
+    }
+
+    moved_in = Line { position: 7.499, limit: 150 }
+    expect change_line(theater.rigger, theater.pipe_id, 4, moved_in) fails e
+      and e.message.starts_with("Tempest would have a piece beyond the outer lines.")
+    expect theater.overview().revision == 2
   })
 }
 
@@ -145,6 +164,53 @@ test "a row of lights is previewed, and hung once though the reply is lost"
   })
 }
 
+test "a cloth is typed in and previewed, and the table gives its width" with scenarios, test_tabs {
+  play(() => {
+    theater = cyc_theater()
+    tab = theater.open_as(theater.ann)
+    tab.click("Hang a piece")
+    for (label, text) in [
+      ("Name", "Cloth"), ("Kind", "Drape"), ("Weight (kg)", "180"), ("Pipe", "Cyc"),
+      ("Position (m)", "0"), ("Width (m)", "-1"),
+    ] {
+      tab.type(label, text)
+    }
+
+    tab.click("Hang it")
+    expect tab.is_visible("Enter a width from 0 to 200 m.")
+    tab.type("Width (m)", "15.001")
+    expect tab.has_text(css("dialog"), "has to hang between its outer lines")
+    tab.type("Width (m)", "")
+    expect tab.texts(css(".preview .gauge b")) == ["0 kg", "0 kg", "180 kg", "0 kg", "0 kg"]
+    tab.type("Width (m)", "15")
+    expect tab.texts(css(".preview .gauge b")) == ["22.5 kg", "45 kg", "45 kg", "45 kg", "22.5 kg"]
+    tab.click("Hang it")
+    expect tab.texts(css(".stats > div"))[2] == "Tightest line 30% Cyc, line 2"
+
+    tab.click("Pieces")
+    expect tab.texts(css("tbody tr")) == ["Cloth Drape 180 kg Cyc center 15 m"]
+  })
+}
+
+test "a width that's left blank or 0 makes one point, which is no change to a point"
+    with scenarios, test_tabs {
+  play(() => {
+    (theater, was_wide) = (cyc_theater(), each(false, true))
+    theater.hang("Wall", 50, 1, width: if was_wide { 2 } else { 0 })
+    theater.ask()
+    theater.sign_as(theater.rigger)
+    tab = theater.open_as(theater.ann)
+    tab.click(css(".piece"))
+    tab.click("Edit Wall")
+    typed = each("", "0")
+    tab.type("Width (m)", typed)
+    expect tab.value("Width (m)") == typed
+    tab.click("Save")
+    expect not tab.is_visible("Width (m)") and theater.placed("Wall").entry.width == 0
+    expect theater.overview().status == if was_wide { :draft } else { :cleared }
+  })
+}
+
 test "a company is warned before it edits a signed plan, and then takes the piece down"
     with scenarios, test_tabs {
   play(() => {
@@ -163,22 +229,6 @@ test "a company is warned before it edits a signed plan, and then takes the piec
     tab.click("Take down")
     tab.click("Take it down")
     expect tab.has_text(css(".empty"), "Nothing has been hung yet.")
-  })
-}
-
-test "a pasted list is hung once its mistake has been corrected" with scenarios, test_tabs {
-  play(() => {
-    theater = Theater()
-    tab = theater.open_as(theater.ann)
-    tab.click("Paste a list")
-    tab.type("Rows", "Moon,scenery,40,First electric,-3\nSpot,light,eight,First electric,1.5")
-    tab.click("Hang them all")
-    expect tab.has_text(css("dialog"), "Row 2 has “eight”") and theater.overview().hangs.is_empty()
-
-    tab.type("Rows", "Moon,scenery,40,First electric,-3\nSpot,light,8,First electric,1.5")
-    expect tab.is_visible("2 pieces, 48 kg in all")
-    tab.click("Hang them all")
-    expect tab.texts(css(".gauge b")) == ["30 kg", "12 kg", "6 kg"]
   })
 }
 

@@ -1,5 +1,5 @@
 // No two pipes can be given names that read the same.
-import test_tabs { BrowserTab }
+import test_tabs
 import server/scenarios
 import ./helpers/setup { add_pipe, changing_pipe }
 import ./helpers/theaters { Theater, cyc_theater }
@@ -13,14 +13,6 @@ fn rename(theater: Theater, pipe_id: Str, name: Str) {
   _ = theater.rigger.send(changing_pipe(theater.rigger, pipe_id, pipe => pipe.name = name))
 }
 
-fn paste(theater: Theater, row: Str) -> BrowserTab {
-  tab = theater.open_as(theater.ann)
-  tab.click("Paste a list")
-  tab.type("Rows", row)
-  tab.click("Hang them all")
-  tab
-}
-
 test "a pipe can't be added or renamed to read as another does" {
   play(() => {
     theater = cyc_theater()
@@ -32,14 +24,5 @@ test "a pipe can't be added or renamed to read as another does" {
 
     _ = add_pipe(theater.rigger, "LX1")
     rename(theater, theater.pipe_id, "LX 10")
-  })
-}
-
-test "a pasted row finds its pipe however it's spaced" {
-  play(() => {
-    theater = cyc_theater()
-    pipe_id = add_pipe(theater.rigger, "LX 1")
-    _ = paste(theater, "Spot, light, 8, lx  1, 0")
-    expect theater.overview().hangs.map(it => it.pipe_id) == [pipe_id]
   })
 }

@@ -1,7 +1,7 @@
 // What a printout has, and what it leaves out. test/printouts.py reads each sheet of real PDFs.
 import test_tabs { css }
 import server/scenarios
-import ./helpers/theaters { asking_for, busy_theater }
+import ./helpers/theaters { asking_for, busy_theater, with_cloth }
 import ./main { play }
 
 with scenarios, test_tabs
@@ -14,6 +14,15 @@ test "a printout lists where each piece goes, and has no buttons" {
     expect tab.texts(css(".checklist li"))
       == ["Moon, 40 kg at 3 m SR", "Sun, 56 kg at 1.5 m SL", "Cloth, 5.001 kg at 1 m SL"]
     expect not tab.is_visible("Hang a piece") and not tab.is_visible("Ask for signatures")
+  })
+}
+
+test "a printout gives a wide piece's width" {
+  play(() => {
+    theater = with_cloth()
+    tab = theater.open_as(theater.ann)
+    tab.set_printing(true)
+    expect tab.texts(css(".checklist li")) == ["Cloth, 180 kg, 15 m wide, at center"]
   })
 }
 

@@ -1,0 +1,63 @@
+// Pasting a list into the page. site/src/pasted_list.tests has how each row is read.
+import test_tabs { BrowserTab, css }
+import server/scenarios
+import ./helpers/setup { add_pipe }
+import ./helpers/theaters { Theater, cyc_theater }
+import ./main { play }
+
+with scenarios, test_tabs
+
+fn paste(theater: Theater, row: Str) -> BrowserTab {
+  tab = theater.open_as(theater.ann)
+  tab.click("Paste a list")
+  tab.type("Rows", row)
+  tab.click("Hang them all")
+  tab
+}
+
+test "a pasted list is hung once its mistake has been corrected" {
+  play(() => {
+    theater = Theater()
+    tab = theater.open_as(theater.ann)
+    tab.click("Paste a list")
+    tab.type("Rows", "Moon,scenery,40,First electric,-3\nSpot,light,eight,First electric,1.5")
+    tab.click("Hang them all")
+    expect tab.has_text(css("dialog"), "Row 2 has “eight”") and theater.overview().hangs.is_empty()
+
+    tab.type("Rows", "Moon,scenery,40,First electric,-3\nSpot,light,8,First electric,1.5")
+    expect tab.is_visible("2 pieces, 48 kg in all")
+    tab.click("Hang them all")
+    expect tab.texts(css(".gauge b")) == ["30 kg", "12 kg", "6 kg"]
+  })
+}
+
+test "a list with widths is hung only once it has its headings, and six cells in every row" {
+  play(() => {
+    theater = cyc_theater()
+    tab = theater.open_as(theater.ann)
+    headings = "Name,Kind,Weight (kg),Pipe,Position (m),Width (m)"
+    rows = "Cloth,drape,180,Cyc,0,15\nSpot,light,20,Cyc,3.75"
+    tab.click("Paste a list")
+    for (wrong, refusal) in [
+      ("{rows},", "Row 1 has 6 columns"),
+      ("{headings}\n{rows}", "Row 3 has 5 columns"),
+    ] {
+      tab.type("Rows", wrong)
+      tab.click("Hang them all")
+      expect tab.has_text(css("dialog"), refusal) and theater.overview().hangs.is_empty()
+    }
+
+    tab.type("Rows", "{headings}\n{rows},")
+    tab.click("Hang them all")
+    expect tab.texts(css(".gauge b")) == ["22.5 kg", "45 kg", "45 kg", "65 kg", "22.5 kg"]
+  })
+}
+
+test "a pasted row finds its pipe however it's spaced" {
+  play(() => {
+    theater = cyc_theater()
+    pipe_id = add_pipe(theater.rigger, "LX 1")
+    _ = paste(theater, "Spot, light, 8, lx  1, 0")
+    expect theater.overview().hangs.map(it => it.pipe_id) == [pipe_id]
+  })
+}
