@@ -2,12 +2,12 @@ import test_tabs { BrowserTab, css }
 import server/scenarios { becomes_true, kill, start, wait }
 import ../share/arranging { Entry }
 import ../share/pipe { Line }
-import ../share/units { Weight }
+import ../share/units { Limit, Weight }
 import ./helpers/accounts { invited }
 import ./helpers/changes { Change, call_for }
 import ./helpers/races { race }
 import ./helpers/setup { add_pipe, change_line, changing_pipe, listed_pipe }
-import ./helpers/theaters { Theater, asking_for, with_cloth }
+import ./helpers/theaters { Theater, asking_for, limited_cyc, with_cloth }
 import ./main { play }
 import ./people
 import ./shows
@@ -25,6 +25,18 @@ test "a plan that's close to a limit is cleared only once the engineer has signe
     kill()
     start([])
     expect theater.overview().status == :cleared and theater.signers() == ["Head rigger", "eli"]
+  })
+}
+
+test "from 80% of a pipe's own limit to all of it, an engineer signs too" {
+  play(() => {
+    (weight, is_close) = each((Weight(399.999), false), (Weight(400), true), (Weight(500), true))
+    (theater, (eli, _)) = (limited_cyc(500, weight), invited("eli", :engineer))
+    theater.ask()
+    theater.sign_as(theater.rigger)
+    expect theater.overview().status == if is_close { :waiting } else { :cleared }
+    expect (theater.sign_as(eli) fails _) == not is_close
+    expect theater.overview().status == :cleared
   })
 }
 
@@ -92,6 +104,21 @@ test "nobody can ask for a signature, or give one, over a limit" {
     for signer in [eli, copy theater.rigger] {
       expect theater.sign_as(signer) fails e
         and e.message.starts_with("A line or pipe is over its limit")
+    }
+  })
+}
+
+test "nobody can ask or sign a gram over a pipe's limit, though every line is within its own" {
+  play(() => {
+    theater = limited_cyc(500, 500.001)
+    expect theater.overview().hangs[0].loads().all(load => load < 150_000)
+    expect theater.ask() fails e and e.message.starts_with("A line or pipe is over its limit")
+
+    theater.set_limit(500.001)
+    theater.ask()
+    theater.set_limit(each(Limit(500), Limit(0)))
+    for signer in [invited("eli", :engineer).0, copy theater.rigger] {
+      expect theater.sign_as(signer) fails e and e.message.starts_with("A line or pipe is over")
     }
   })
 }

@@ -3,7 +3,8 @@
 import test_tabs { css }
 import server/scenarios
 import ../share/arranging { Entry }
-import ./helpers/theaters { Theater, busy_theater }
+import ../share/units { Limit }
+import ./helpers/theaters { Theater, busy_theater, limited_cyc }
 import ./main { play }
 
 with scenarios, test_tabs
@@ -89,5 +90,42 @@ test "a signer is shown the tighter of two lines that have the same percentage" 
     expect tab.is_visible(
       "It hangs 348.6 kg. The tightest is First electric, line 2, at 99% of its limit."
     )
+  })
+}
+
+test "a signer's question names the whole pipe, unless a line ties with it" {
+  play(() => {
+    (limit, named) = each((Limit(600), "Cyc, line 2"), (Limit(599.999), "Cyc as a whole"))
+    theater = limited_cyc(limit, 400)
+    theater.ask()
+    tab = theater.open_as(theater.rigger)
+    tab.click("Sign as head rigger")
+    expect tab.is_visible("It hangs 400 kg. The tightest is {named}, at 66% of its limit.")
+  })
+}
+
+test "a pipe that's over is shown in its heading, a preview and the table of lines" {
+  play(() => {
+    theater = limited_cyc(170, 180)
+    tab = theater.open_as(theater.ann)
+    expect tab.texts(css("article .badge")) == ["Over a limit"]
+    tab.click("Lines")
+    expect tab.texts(css("tbody tr"))[5..] == ["Cyc as a whole 180 kg 170 kg 10 kg over 106%"]
+    tab.click("Paste a list")
+    tab.type("Rows", "Spot,light,7,Cyc,1")
+    expect tab.texts(css(".preview .whole")) == ["Whole pipe 187 kg 110% of 170 kg 17 kg over"]
+  })
+}
+
+test "of two pipes that tie, the list and the screen both name the one that's drawn first" {
+  play(() => {
+    theater = limited_cyc(200, 180)
+    bar = theater.on_bar()
+    bar.set_limit(100)
+    bar.hang("Moon", 90, 0)
+    tab = theater.rigger.open_tab("/")
+    expect tab.texts(css(".usage, .usage + small")) == ["90%", "Bar as a whole"]
+    tab.click("Tempest")
+    expect tab.texts(css(".stats > div"))[2] == "Tightest pipe 90% Bar as a whole"
   })
 }

@@ -5,10 +5,12 @@ import ../share/arranging { Entry }
 import ../share/loads { Kind }
 import ../share/pipe { Line, PipeDetails }
 import ../share/units { Position, Weight }
+import ./approvals
 import ./helpers/accounts { invited }
+import ./helpers/mailboxes { mail_after, told }
 import ./helpers/seasons { signed_season }
 import ./helpers/setup { add_pipe, change_line, listed_pipe }
-import ./helpers/theaters { Theater, asking_for }
+import ./helpers/theaters { Theater, asking_for, with_cloth }
 import ./main { play }
 import ./pieces
 import ./pipes
@@ -84,6 +86,37 @@ test "a limit that's raised to spare a plan its engineer is in the history of ea
       expect theater.story().last()?.text
         == "changed the pipe Truss: the limit of the line at 4 m SR from 100 kg to 120 kg"
     }
+  })
+}
+
+test "a new limit or width cancels the signature, and each is in the history" {
+  play(() => {
+    (theater, _) = (with_cloth(), invited("sam", :crew))
+    theater.ask()
+    theater.sign_as(theater.rigger)
+    theater.on_bar().set_limit(0)
+    expect theater.overview().status == :cleared
+
+    expect mail_after(() => theater.set_limit(170))
+      == told(["sam", "ann"], 3, "is no longer cleared to lift")
+    expect theater.overview().status == :over_limit
+    theater.set_limit(0)
+    theater.set_limit(none)
+    expect theater.overview().status == :waiting
+
+    signing = Server.approvals.sign(theater.on_screen())
+    theater.change(Entry { ..theater.cloth(), width: 14 })
+    theater.change(theater.cloth())
+    theater.ask()
+    expect theater.rigger.send(signing) fails e and e.message.starts_with("This plan has changed")
+    expect theater.story()[4].canceled == ["Head rigger"]
+    expect theater.story()[4..9].map(it => it.text) == [
+      "changed the pipe Cyc: its own limit from none to 170 kg",
+      "changed the pipe Cyc: its own limit from 170 kg to 0 kg",
+      "changed the pipe Cyc: its own limit from 0 kg to none",
+      "changed Cloth (180 kg, 15 m wide, Cyc, center) to Cloth (180 kg, 14 m wide, Cyc, center)",
+      "changed Cloth (180 kg, 14 m wide, Cyc, center) to Cloth (180 kg, 15 m wide, Cyc, center)",
+    ]
   })
 }
 

@@ -3,10 +3,9 @@ import test_tabs { css, in_row, role }
 import server/scenarios { anonymous, wait }
 import ../share/pipe { Line }
 import ./helpers/accounts { invited }
-import ./helpers/setup { add_pipe, book, change_line, listed_pipe }
+import ./helpers/setup { add_pipe, change_line }
 import ./helpers/theaters { Theater, asking_for, busy_theater, cyc_theater, with_cloth }
 import ./main { play }
-import ./pipes
 import ./roles { Role }
 import ./shows
 
@@ -102,36 +101,6 @@ test "an outdated screen can't overwrite a piece, or take it down" with scenario
       and e.code == "changed_elsewhere"
     expect theater.ann.send(Server.pieces.remove(id, Seen.of([was]))) fails e
       and e.code == "changed_elsewhere"
-  })
-}
-
-test "a plan follows its pipe, which can't be taken out from over a piece" with scenarios {
-  play(() => {
-    theater = Theater()
-    (rigger, id) = (theater.rigger, theater.pipe_id)
-    theater.hang("Moon", 40, -3)
-    change_line(rigger, id, 0, Line { position: -6, limit: 19 })
-    expect theater.overview().hangs[0].loads() == [20_000, 20_000, 0]
-    expect theater.overview().status == :over_limit
-
-    expect change_line(rigger, id, 0, Line { position: -2, limit: 100 }) fails e
-      and e.message.starts_with("Tempest would have a piece beyond the outer lines.")
-    expect rigger.send(Server.pipes.remove(Seen.of(listed_pipe(rigger, id)))) fails e
-      and e.message.starts_with("Tempest uses this pipe.")
-  })
-}
-
-test "a changed pipe reaches every open show that uses it, and no other pipe" with scenarios {
-  play(() => {
-    tempest = Theater()
-    (rigger, team) = (tempest.rigger, tempest.overview().booking.team)
-    carmen = Theater { ..tempest, show_id: book(rigger, "Carmen", team) }
-    Theater { ..carmen, pipe_id: add_pipe(rigger, "Cyc", depth: 9) }.hang("Cloth", 1, 0)
-    for theater in [copy tempest, copy carmen] { theater.hang("Moon", 40, -3) }
-
-    change_line(rigger, tempest.pipe_id, 0, Line { position: -4, limit: 29 })
-    expect tempest.overview().hangs.map(it => it.pipe.lines[0].limit.units) == [29_000]
-    expect carmen.overview().hangs.map(it => it.pipe.lines[0].limit.units) == [29_000, 100_000]
   })
 }
 

@@ -1,7 +1,8 @@
 // What a printout has, and what it leaves out. test/printouts.py reads each sheet of real PDFs.
 import test_tabs { css }
 import server/scenarios
-import ./helpers/theaters { asking_for, busy_theater, with_cloth }
+import ../share/units { Weight }
+import ./helpers/theaters { asking_for, busy_theater, limited_cyc, with_cloth }
 import ./main { play }
 
 with scenarios, test_tabs
@@ -23,6 +24,29 @@ test "a printout gives a wide piece's width" {
     tab = theater.open_as(theater.ann)
     tab.set_printing(true)
     expect tab.texts(css(".checklist li")) == ["Cloth, 180 kg, 15 m wide, at center"]
+  })
+}
+
+test "the screen and the printout give a pipe's load, limit, percentage and margin" {
+  set_time_limit(2m)
+  play(() => {
+    (weight, percent, margin, strained) = each(
+      (Weight(399.999), "79%", "100.001 kg to spare", 0),
+      (Weight(400), "80%", "100 kg to spare", 1),
+      (Weight(500), "100%", "0 kg to spare", 4),  // Lines 2 to 4 are close too, at 125 kg.
+      (Weight(500.001), "101%", "0.001 kg over", 4),
+    )
+    (theater, load) = (limited_cyc(500, weight), "{weight.text().without_trailing_zeros()} kg")
+    tab = theater.open_as(theater.ann)
+    expect tab.is_visible("Ask for signatures") == (weight <= 500)
+    for is_paper in [false, true] {
+      tab.set_printing(is_paper)
+      expect tab.texts(css(".gauge.whole")) == ["Whole pipe {load} {percent} of 500 kg {margin}"]
+      expect tab.texts(css(".stats > div"))[1..]
+        == ["Load on the lines {load} across 5 lines", "Tightest pipe {percent} Cyc as a whole"]
+      named = tab.texts(css(".strained li"))
+      expect named.size == strained and named.has("Cyc as a whole {margin}") == (strained > 0)
+    }
   })
 }
 

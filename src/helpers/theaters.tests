@@ -46,6 +46,14 @@ pub fn with_cloth() -> Theater {
   theater
 }
 
+// Cyc has this limit of its own, and a cloth of this weight from end to end.
+pub fn limited_cyc(limit: Limit, weight: Weight) -> Theater {
+  theater = cyc_theater()
+  theater.set_limit(limit)
+  theater.hang_all([Entry { ..theater.cloth(), weight }])
+  theater
+}
+
 // First electric's lines carry 30, 10 + 14 and 42 kg. Cyc's carry 0, 2.5 and 2.501 kg.
 pub fn busy_theater() -> Theater {
   theater = Theater()
