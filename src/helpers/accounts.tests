@@ -1,8 +1,6 @@
 // The people in a scene. Each has the address NAME@example.com.
 import test_tabs { BrowserTab }
-import server/scenarios {
-  Checkpoint, TestClient, anonymous, as_user, becomes_true, checkpoint, last_as_reply,
-}
+import server/scenarios { Checkpoint, TestClient, anonymous, as_user, becomes_true, checkpoint, last_as_reply }
 import ../account
 import ../people
 import ../reset
