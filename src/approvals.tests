@@ -9,7 +9,7 @@ import ./helpers/accounts { invited }
 import ./helpers/races { race }
 import ./helpers/screens { comes_to_say }
 import ./helpers/setup { change_line }
-import ./helpers/theaters { Theater, asking_for, limited_cyc, with_cloth }
+import ./helpers/theaters { Theater, asking_for, cyc_theater, limited_cyc, with_cloth }
 import ./main { play }
 import ./people
 import ./shows
@@ -98,6 +98,29 @@ test "an engineer who is made head rigger can't sign a second time" {
   })
 }
 
+test "nobody can ask while the plan is empty" with test_tabs {
+  play(() => {
+    theater = cyc_theater()
+    tab = theater.open_as(theater.ann)
+    expect tab.is_visible("Hang a piece") and not tab.is_visible("Ask for signatures")
+    expect theater.ask() fails e and e.message == "Hang something before you ask for signatures."
+    expect theater.overview().revision == 1
+  })
+}
+
+test "asking twice is recorded once, and a light plan takes no engineer's signature" {
+  play(() => {
+    (theater, (eli, _)) = (cyc_theater(), invited("eli", :engineer))
+    theater.hang("Lamp", 10, 0)
+    theater.ask()
+    theater.ask()
+    expect theater.story().count(it => it.text == "asked for signatures") == 1
+    expect theater.sign_as(eli) fails e
+      and e.message
+        == "No line or pipe is close to its limit, so this plan doesn't need an engineer."
+  })
+}
+
 test "nobody can ask for a signature, or give one, over a limit" {
   play(() => {
     (theater, (eli, _)) = (asking_for(90), invited("eli", :engineer))
@@ -147,6 +170,18 @@ test "sending a plan back withdraws its signature, and a late one can't undo tha
     expect theater.sign_as(theater.rigger) fails e and e.message.contains("hasn't asked")
     theater.ask()
     expect theater.rigger.send(signing) fails e and e.code == "changed_elsewhere"
+  })
+}
+
+test "a plan that's already been sent back keeps its first reason" {
+  play(() => {
+    (theater, (eli, _)) = (cyc_theater(), invited("eli", :engineer))
+    theater.hang("Lamp", 10, 0)
+    theater.ask()
+    theater.rigger.send(Server.approvals.send_back(theater.show_id, "Weigh it."))
+    expect eli.send(Server.approvals.send_back(theater.show_id, "Move it.")) fails e
+      and e.message == "This plan is already back with its company."
+    expect theater.overview().objection == "Weigh it." and theater.overview().revision == 3
   })
 }
 

@@ -6,7 +6,7 @@ import ./approvals
 import ./helpers/accounts { invited, signed_in }
 import ./helpers/seasons { wait_until }
 import ./helpers/setup { book, booking, change_line, listed_pipe }
-import ./helpers/theaters { asking_for }
+import ./helpers/theaters { asking_for, cyc_theater }
 import ./main { play }
 import ./pipes
 
@@ -124,6 +124,28 @@ test "a head rigger books a show, and it appears for its company" with scenarios
     tab.click("Book it")
     expect ann.open_tab("/").texts(css("tbody tr"))
       == ["Tempest Island Players Apr 2 – Apr 5, 2027 0 kg Draft"]
+  })
+}
+
+test "a run over the new year gives both years, and a run of one day gives one date"
+    with scenarios, test_tabs {
+  play(() => {
+    theater = cyc_theater()
+    tab = theater.open_in_british_english()
+    tab.click("Booking")
+    tab.click("Edit dates and people")
+    tab.type("Title", "Kiss Me, Kate")
+    tab.type("Load-in", "2027-12-30")
+    tab.type("Load-out", "2028-01-02")
+    tab.click("Save")
+    expect tab.texts(css("hgroup p")) == ["Tempest Players · 30 Dec 2027 – 2 Jan 2028 · Revision 1"]
+    tab.click("History")
+    expect tab.texts(css(".history p"))[0]
+      == "Head rigger updated the booking of Kiss Me, Kate, from 2027-12-30 to 2028-01-02"
+
+    theater.edit_booking(booked => booked.load_out = booked.load_in)
+    tab.reload()
+    expect tab.texts(css("hgroup p")) == ["Tempest Players · 30 Dec 2027 · Revision 1"]
   })
 }
 

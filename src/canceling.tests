@@ -10,7 +10,7 @@ import ./helpers/changes { Change, call_for }
 import ./helpers/races { race }
 import ./helpers/screens { comes_to_say }
 import ./helpers/setup { add_pipe, change_line, changing_pipe, listed_pipe }
-import ./helpers/theaters { Theater, asking_for, with_cloth }
+import ./helpers/theaters { Theater, asking_for, cyc_theater, with_cloth }
 import ./main { play }
 import ./plan { Refusal }
 
@@ -113,6 +113,29 @@ test "a millimeter of width is never left signed by a signature that raced it" {
 }
 
 // ## Through the page
+
+test "a form warns of both signatures, and the history names each that was canceled"
+    with test_tabs {
+  play(() => {
+    (theater, (eli, _)) = (cyc_theater(), invited("Eli", :engineer))
+    theater.hang("Wall", 130, 0)
+    theater.ask()
+    for signer in [copy theater.rigger, eli] { theater.sign_as(signer) }
+    tab = theater.open_as(theater.ann)
+    tab.click("Hang a piece")
+    expect tab.is_visible("This cancels the signatures of Head rigger and Eli.")
+    tab.click("Cancel")
+    expect tab.texts(css(".verdict h2")) == ["Cleared to lift"]
+
+    theater.hang("Lamp", 10, 7.5)
+    tab.click("History")
+    expect tab.texts(css(".history li:first-child p")) == [
+      "ann hung Lamp (10 kg, Cyc, 7.5 m SL)",
+      "This canceled Head rigger's signature.",
+      "This canceled Eli's signature.",
+    ]
+  })
+}
 
 test "a plan that changes while the rigger is confirming isn't signed" with test_tabs {
   play(() => {

@@ -1,10 +1,9 @@
 // A name that runs from right to left mustn't move the dates and figures beside it.
 import calls { Edit, Seen }
-import test_tabs { BrowserTab, css, open_blank_tab }
+import test_tabs { BrowserTab, css }
 import server/scenarios
 import ../share/pipe { Line }
 import ./bookings { Booking }
-import ./helpers/accounts { sign_in_by_form }
 import ./helpers/setup { add_pipe, booking, changing_line, listed_pipe }
 import ./helpers/theaters { Theater }
 import ./main { play }
@@ -22,10 +21,7 @@ test "a company's name in Hebrew or Arabic is kept apart from its dates" {
   play(() => {
     (theater, company) = (Theater(), each("בת שבע", "فرقة رضا"))
     theater.edit_booking(booked => booked.company = company)
-    tab = open_blank_tab()
-    tab.set_language("en-GB")
-    tab.visit("/shows/{theater.show_id}")
-    sign_in_by_form(tab, "rigger", "a-password")
+    tab = theater.open_in_british_english()
     for is_paper in [false, true] {
       tab.set_printing(is_paper)
       expect tab.texts(css("hgroup p"))

@@ -7,10 +7,10 @@ import ./main { play }
 
 with scenarios, test_tabs
 
-fn paste(theater: Theater, row: Str) -> BrowserTab {
+fn paste(theater: Theater, rows: Str) -> BrowserTab {
   tab = theater.open_as(theater.ann)
   tab.click("Paste a list")
-  tab.type("Rows", row)
+  tab.type("Rows", rows)
   tab.click("Hang them all")
   tab
 }
@@ -28,6 +28,20 @@ test "a pasted list is hung once its mistake has been corrected" {
     expect tab.is_visible("2 pieces, 48 kg in all")
     tab.click("Hang them all")
     expect tab.texts(css(".gauge b")) == ["30 kg", "12 kg", "6 kg"]
+  })
+}
+
+test "headings alone are refused, and so is a quotation mark that's never closed" {
+  play(() => {
+    theater = cyc_theater()
+    for (rows, refusal) in [
+      ("Name,Kind,Weight (kg),Pipe,Position (m)", "There's nothing to hang."),
+      ("Spot,light,8,Cyc,0\n\"Moon,scenery,40,Cyc,1", "Row 2 has a quotation mark out of place."),
+    ] {
+      tab = paste(theater, rows)
+      expect tab.has_text(css("dialog"), refusal) and theater.overview().revision == 1
+      tab.close()
+    }
   })
 }
 

@@ -3,9 +3,10 @@ import test_tabs { css, in_row, role }
 import server/scenarios { anonymous, wait }
 import ../share/pipe { Line }
 import ./helpers/accounts { invited }
-import ./helpers/setup { add_pipe, change_line }
+import ./helpers/setup { add_pipe, change_line, listed_pipe }
 import ./helpers/theaters { Theater, asking_for, busy_theater, cyc_theater, with_cloth }
 import ./main { play }
+import ./pipes
 import ./roles { Role }
 import ./shows
 
@@ -104,6 +105,22 @@ test "an outdated screen can't overwrite a piece, or take it down" with scenario
   })
 }
 
+test "a piece that has been taken down can't be edited, and a removed pipe takes none"
+    with scenarios {
+  play(() => {
+    theater = cyc_theater()
+    theater.hang("Lamp", 10, 0)
+    late_edit = theater.changing(theater.entry("Lamp", 12, 0))
+    theater.take_down("Lamp")
+    expect theater.ann.send(late_edit) fails e and e.message == "Someone has taken that piece down."
+
+    theater.rigger.send(Server.pipes.remove(Seen.of(listed_pipe(theater.rigger, theater.pipe_id))))
+    expect theater.hang("Lamp", 10, 0) fails e
+      and e.message == "That pipe has been removed. Choose another."
+    expect theater.overview().hangs.is_empty() and theater.overview().revision == 3
+  })
+}
+
 // ## Through the page
 
 test "a row of lights is previewed, and hung once though the reply is lost"
@@ -130,6 +147,28 @@ test "a row of lights is previewed, and hung once though the reply is lost"
     tab.click("Hang it")
     wait(45s)
     expect tab.texts(css(".gauge b")) == ["8 kg", "12 kg", "4 kg"] and tab.count(css(".piece")) == 3
+  })
+}
+
+test "a row that's longer than any pipe is refused, and a shorter one is one change"
+    with scenarios, test_tabs {
+  play(() => {
+    theater = cyc_theater()
+    tab = theater.open_as(theater.ann)
+    tab.click("Hang a piece")
+    for (label, text) in [
+      ("Name", "Spot"), ("Weight (kg)", "8"), ("Pipe", "Cyc"), ("Position (m)", "0"),
+      ("How many", "3"), ("Spacing (m)", "60"),
+    ] {
+      tab.type(label, text)
+    }
+
+    tab.click("Hang it")
+    expect tab.has_text(css("dialog"), "That row is longer than the pipe.")
+    tab.type("Spacing (m)", "2.5")
+    tab.click("Hang it")
+    expect tab.texts(css(".gauge b")) == ["0 kg", "0 kg", "10.667 kg", "10.666 kg", "2.667 kg"]
+    expect theater.story()[1..].map(it => it.text) == ["hung 3 pieces (24 kg in all)"]
   })
 }
 

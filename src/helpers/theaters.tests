@@ -2,7 +2,7 @@
 // The rigger or Ann takes each step. One whose name ends in -ing returns its call without sending
 // it.
 import calls { Edit, Seen }
-import test_tabs { BrowserTab }
+import test_tabs { BrowserTab, open_blank_tab }
 import server/scenarios { TestClient }
 import ../../share/arranging { Entry, Placed }
 import ../../share/pipe { Line, PipeDetails }
@@ -10,7 +10,7 @@ import ../../share/samples { cyc, uneven_pipe }
 import ../../share/units { Limit, Position, Weight, Width }
 import ../approvals { Revision }
 import ../bookings { Booking }
-import ./accounts { invited, signed_in }
+import ./accounts { invited, sign_in_by_form, signed_in }
 import ./setup { add_pipe, book, changing_limit, day }
 import ../history
 import ../pieces { Undoable }
@@ -84,6 +84,15 @@ pub fn Theater.story(self) -> List<Event> {
 
 pub fn Theater.open_as(self, person: TestClient) -> BrowserTab {
   person.open_tab("/shows/{@show_id}")
+}
+
+// This is the rigger's screen. Other tabs are in American English.
+pub fn Theater.open_in_british_english(self) -> BrowserTab {
+  tab = open_blank_tab()
+  tab.set_language("en-GB")
+  tab.visit("/shows/{@show_id}")
+  sign_in_by_form(tab, "rigger", "a-password")
+  tab
 }
 
 // ## The pipe and the booking
