@@ -56,7 +56,7 @@ The proofs are about calls that return. They trust Stet's store, and its server 
 - Each show that's listed has the status that its saved plan and booking give today, and that plan's weight and tightest line or pipe. That none is left off the list is only tested.
 - A screen is sent a revision's number and fingerprint together with that revision's pieces, pipes, status and signers, and whether the show is closed. That the page signs the revision that it has drawn is only tested.
 
-**Undo** (src/pieces.stet and src/rules.stet)
+**Undo** (src/pieces.stet, src/undo.stet and src/rules.stet)
 - Each change to the pieces saves the plan from just before it, and that's all that an undo can go back to. It's dropped at the next change to the pieces, or when the company asks for signatures.
 - An undo puts back just those pieces, each on its pipe, in a later revision with no signatures and nothing more to undo. If the company had asked for signatures, it needn't ask again. Otherwise the plan stays a draft, or sent back. No pipe and no other plan changes.
 - An undo that names any change but the last, by its number, words and fingerprint, is refused, and a refusal changes nothing. One that names it is accepted exactly when it's from the company of an open show, and every piece's pipe is still there and reaches it.

@@ -11,12 +11,12 @@ import ./approvals
 import ./approvals { Revision }
 import ./history
 import ./pieces
-import ./pieces { Undoable }
 import ./pipes
 import ./roles { Role }
 import ./show { Show }
 import ./shows
 import ./state { State }
+import ./undo { Undoable }
 
 // `rebooked` is another title, company, dates and team for the show whose id is `hidden_id`. If
 // it's none, there's no such booking at all.
@@ -135,7 +135,7 @@ pub fn taking_down_hides_bookings(
 pub fn undoing_hides_bookings(trial: Trial, seen: Seen<Undoable>) -> ProofOnly<Bool> fails nothing {
   claim result
 
-  trial.hides_booking((db, tx) => pieces.undo(trial.user, edit db, edit tx, seen))
+  trial.hides_booking((db, tx) => undo.take_back(trial.user, edit db, edit tx, seen))
 }
 
 pub fn asking_hides_bookings(trial: Trial, seen: Seen<Revision>) -> ProofOnly<Bool> fails nothing {

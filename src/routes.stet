@@ -13,6 +13,7 @@ import ./pipes
 import ./reset
 import ./shows
 import ./state { database }
+import ./undo
 
 pub fn config() -> http.Config {
   http.Config {
@@ -31,6 +32,7 @@ pub fn add(edit router: backend.Router) {
   pipes.add_routes(edit router)
   reset.add_routes(edit router)
   shows.add_routes(edit router)
+  undo.add_routes(edit router)
   backend.add_sign_out(edit router, database)
   router.background(() => account_mail.send_links(database))
   router.background(() => news.send_letters())

@@ -13,12 +13,11 @@ import ./access { Action, Visit }
 import ./approvals
 import ./approvals { Revision }
 import ./bookings { Booking }
-import ./pieces
-import ./pieces { Undoable }
 import ./plan { Seat }
 import ./rules
 import ./show { Standing }
 import ./state { State }
+import ./undo { Undoable }
 
 pub data ListedShow {
   key id: Text,
@@ -173,6 +172,6 @@ fn overview_of(
     objection: if plan.stage is :sent_back(reason) { reason } else { none },
     signatures: Seat.all.map(seat => signature_line(user, visit, seat, today)),
     allowed: Action.all.filter(action => visit.refusal(action) is none),
-    undoable: pieces.undoable(visit),
+    undoable: undo.offered(visit),
   }
 }

@@ -1,5 +1,4 @@
-// A company undoes its last change.
-import calls { Edit, Seen }
+import calls { Edit }
 import test_tabs { BrowserTab, css }
 import server/scenarios { TestClient, anonymous, kill, start, wait }
 import ../share/arranging { Entry, Placed }
@@ -11,9 +10,8 @@ import ./helpers/mailboxes { mail_after, told }
 import ./helpers/races { race }
 import ./helpers/setup { add_pipe, book, change_line, listed_pipe }
 import ./helpers/theaters { Theater, cyc_theater }
-import ./history
 import ./main { play }
-import ./pieces { Undoable }
+import ./pieces
 import ./pipes
 import ./roles { Role }
 import ./shows { Overview }

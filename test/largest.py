@@ -31,7 +31,7 @@ def clear_largest_plan():
     ]
     for gone in (placed, placed[:1]):
         company("pieces/remove", show_id=show_id, seen=gone)
-        company("pieces/undo", seen=company("shows/overview", id=show_id)["undoable"])
+        company("undo/take_back", seen=company("shows/overview", id=show_id)["undoable"])
         assert company("shows/overview", id=show_id)["hangs"] == hangs
 
     seen = company("shows/overview", id=show_id)["shown"]

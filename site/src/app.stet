@@ -11,13 +11,13 @@ import ./sign_in { SignInForm }
 import ./sign_off
 import ./undo_button
 import ../../src/approvals
-import ../../src/pieces
+import ../../src/undo
 
 // No screen signs a revision other than the one that the person was asked about, and said yes to.
 claim before Server.approvals.sign(seen) { sign_off.agrees_to_sign(seen.value, _) returned true }
 
 // Nor does any undo a change other than the one that they were asked about, and said yes to.
-claim before Server.pieces.undo(seen) { undo_button.agrees_to_undo(seen.value) returned true }
+claim before Server.undo.take_back(seen) { undo_button.agrees_to_undo(seen.value) returned true }
 
 // This takes a screen's place if there's no such address, or if a query that the screen awaits is
 // refused.

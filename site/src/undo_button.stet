@@ -2,14 +2,14 @@
 import calls { Seen }
 import icons { Icon }
 import widgets/dialog
-import ../../src/pieces { Undoable }
+import ../../src/undo { Undoable }
 
 pub view UndoButton(change: Undoable) {
   action undo(seen: Seen<Undoable>) {
     skip if running
 
     // The undo is of the change that the question names, whatever happens while it's open.
-    if await agrees_to_undo(seen.value) { await Server.pieces.undo(seen) }
+    if await agrees_to_undo(seen.value) { await Server.undo.take_back(seen) }
   }
 
   // allow(unchecked-edit): the question itself shows them this value.

@@ -13,10 +13,11 @@ import ../bookings { Booking }
 import ./accounts { invited, sign_in_by_form, signed_in }
 import ./setup { add_pipe, book, changing_limit, day }
 import ../history
-import ../pieces { Undoable }
+import ../pieces
 import ../pipes
 import ../show { Event }
 import ../shows { Overview }
+import ../undo { Undoable }
 
 // A theater with one pipe, First electric, and one show, Tempest, which loads in today. Ann is from
 // its company. The pipe's lines are at -4, 0 and 2 m, and their limits are 100, 200 and 50 kg.
@@ -170,7 +171,7 @@ pub fn Theater.take_down_all(self) {
 pub fn Theater.offer(self) -> Undoable? { @ann.send(Server.shows.overview(@show_id)).undoable }
 
 pub fn Theater.undoing(self) -> calls.ExportCall<()> {
-  Server.pieces.undo(Seen.of(@offer() else panic("there's nothing to undo")))
+  Server.undo.take_back(Seen.of(@offer() else panic("there's nothing to undo")))
 }
 
 pub fn Theater.undo(self) { @ann.send(@undoing()) }
