@@ -7,6 +7,7 @@ import ./access { Visit }
 import ./account
 import ./fingerprint { fingerprint_of }
 import ./history
+import ./history_words
 import ./plan { Plan, Refusal, Seat, Signature }
 import ./roles { Role }
 import ./rules
@@ -45,7 +46,7 @@ export mutation request(user: User, edit db: State, edit tx: Tx, seen: Seen<Revi
 
   if plan.stage is :submitted { return }
   submitted = Plan { ..plan, stage: :submitted, last_change: none }
-  history.save(edit db, edit tx, visit, submitted, :request, "asked for signatures")
+  history.save(edit db, edit tx, visit, submitted, :request, history_words.asked)
 }
 
 // Whether the only difference between two plans is this person's signature of this revision.
@@ -116,13 +117,8 @@ export mutation sign(user: User, edit db: State, edit tx: Tx, seen: Seen<Revisio
 
   seat = visit.seat() else panic("whoever may review has a seat")
   signed = visit.plan.signed(seat, signature) catch refusal { fail calls.invalid(refusal.message) }
-  outcome = match visit.show.standing(signed, today) {
-    :cleared => ", which cleared the show to lift"
-    :before_load_in => ", which gave the show all its signatures"
-    else => ""
-  }
-
-  history.save(edit db, edit tx, visit, signed, :signature, "signed as {seat.name}{outcome}")
+  what = history_words.signed(seat, visit.show.standing(signed, today))
+  history.save(edit db, edit tx, visit, signed, :signature, what)
 }
 
 // This is also how a signature is withdrawn. It starts a new revision, so that a signature that's

@@ -5,6 +5,7 @@ import server/backend { Staff, Tx, User }
 import ../share/words { Name, isolated }
 import ./access
 import ./history
+import ./history_words
 import ./news
 import ./plan { Plan }
 import ./roles { Role }
@@ -26,7 +27,7 @@ export mutation add(staff: Staff, edit db: State, edit tx: Tx, booking: Booking)
   db.shows.insert(id, show)
   db.plans.insert(id, state.plan_row(id, Plan {}))
   visit = access.visit(db, User.of_staff(staff), id, :manage)
-  history.note(edit db, edit tx, visit, :booking, "booked {summary(show)}")
+  history.note(edit db, edit tx, visit, :booking, history_words.booked(show))
   id
 }
 
@@ -48,7 +49,7 @@ export mutation update(
   if show != saved {
     db.shows.put(id, show)
     news.announce_rebooking(edit tx, id, visit.plan, today, was: saved, now: show)
-    history.note(edit db, edit tx, visit, :booking, "updated the booking of {summary(show)}")
+    history.note(edit db, edit tx, visit, :booking, history_words.rebooked(show))
   }
 
   booking
@@ -60,11 +61,8 @@ export mutation close(staff: Staff, edit db: State, edit tx: Tx, id: Text, seen:
   seen.check_unchanged(Booking(visit.show))
   db.shows.put(id, Show { ..visit.show, is_closed: true })
   news.announce_closing(edit tx, id, visit.show, visit.plan)
-  history.note(edit db, edit tx, visit, :booking, "closed the show")
+  history.note(edit db, edit tx, visit, :booking, history_words.closed)
 }
-
-// history_list.stet isolates the title, and goes by the last comma to find its end.
-fn summary(show: Show) -> Text { "{show.title}, from {show.load_in} to {show.load_out}" }
 
 fn check_not_past(show: Show, today: Date) {
   if show.is_past(today) {

@@ -5,13 +5,14 @@ import ../share/words { Remark }
 import ./access
 import ./access { Visit }
 import ./account
+import ./history_words
 import ./news
 import ./plan { Plan, Seat }
 import ./rules
 import ./show { Event, EventKind }
 import ./state { State }
 
-// Saves a show's new plan, along with what was done to it. `text` follows the person's name.
+// Saves a show's new plan, along with what was done to it. `text` is from history_words.stet.
 pub fn save(edit db: State, edit tx: Tx, visit: Visit, plan: Plan, kind: EventKind, text: Str) {
   claim db.plans.differs_only_at(old db.plans, visit.id)
   claim db.plans.row(visit.id) is not none and rules.holds(db.plans.row(visit.id), plan)
@@ -43,7 +44,8 @@ export mutation comment(user: User, edit db: State, edit tx: Tx, show_id: Text, 
   note(edit db, edit tx, visit, :comment, text)
 }
 
-pub data ListedEvent { key id: Text, event: Event }
+// `headline` is what people read after the author's name.
+pub data ListedEvent { key id: Text, event: Event, headline: Text }
 
 // `next` is what to pass as `before` for the following page, if there is one.
 pub data HistoryPage { events: List<ListedEvent>, next: Text? }
@@ -55,7 +57,8 @@ export query page(user: User, db: State, show_id: Text, before: Text = "") -> Hi
   visit = access.visit(db, user, show_id, :see)
   newest_first = db.events.all().under(show_id).reversed()
   found = newest_first.page(before, page_size, (key, stored) => {
-    some(ListedEvent { id: key.1, event: try visit.event(stored) })
+    happened = try visit.event(stored)
+    some(ListedEvent { id: key.1, event: happened, headline: history_words.headline(happened) })
   })
 
   HistoryPage { events: found.items, next: found.next }

@@ -4,14 +4,13 @@ import server/backend { Tx, User }
 import server/store
 import ../share/arranging
 import ../share/arranging { Entry, Placed, has_each_pipe_once, max_pieces, times_hung }
-import ../share/loads { Hang, Kind, Piece }
+import ../share/loads { Hang, Piece }
 import ../share/pipe { Pipe }
-import ../share/units { meters_text, position_text, weight_text }
-import ../share/words { isolated }
 import ./access
 import ./access { Visit }
 import ./account
 import ./history
+import ./history_words
 import ./rules
 import ./state { State }
 
@@ -62,7 +61,7 @@ export mutation add(user: User, edit db: State, edit tx: Tx, show_id: Text, entr
 
   added = with_new_ids(edit tx, entries)
   hangs = with_pieces(visit.plan.hangs, db.pipes, added)
-  redraft(edit db, edit tx, visit, hangs, "hung {describe(db.pipes, entries)}")
+  redraft(edit db, edit tx, visit, hangs, history_words.hung(db.pipes, entries))
   prove identical(added.map(it => it.entry), entries)
     and is_rearranged(old db, db, show_id, [], added)
 }
@@ -96,7 +95,7 @@ export mutation update(
   if now != was {
     others = arranging.without(visit.plan.hangs, [id])
     hangs = with_pieces(others, db.pipes, [Placed { id, entry: now }])
-    redraft(edit db, edit tx, visit, hangs, describe_change(db.pipes, was, now))
+    redraft(edit db, edit tx, visit, hangs, history_words.changed_piece(db.pipes, was, now))
   }
 
   now
@@ -121,7 +120,7 @@ export mutation remove(
   ids = seen.value.map(it => it.id)
   gone = arranging.all_placed(visit.plan.hangs).filter(it => ids.has(it.id)).map(it => it.entry)
   hangs = arranging.without(visit.plan.hangs, ids)
-  redraft(edit db, edit tx, visit, hangs, "took down {describe(db.pipes, gone)}")
+  redraft(edit db, edit tx, visit, hangs, history_words.took_down(db.pipes, gone))
 }
 
 spec fn has_piece(hangs: [Hang], placed: Placed) -> Bool {
@@ -183,35 +182,6 @@ spec fn has_gained(before: [Hang], after: [Hang], added: [Placed]) -> Bool {
 }
 
 fn redraft(edit db: State, edit tx: Tx, visit: Visit, hangs: [Hang], take what: Text) {
-  description = "{isolated(account.name_of(db, tx.user_id))} {what}"
+  description = history_words.with_author(account.name_of(db, tx.user_id), what)
   history.save(edit db, edit tx, visit, visit.plan.redrafted(hangs, description), :change, what)
-}
-
-// A width of 0 is left out, unless `with_width` asks for it.
-fn describe(pipes: store.Table<Text, Pipe>, entries: [Entry], with_width: Bool = false) -> Text {
-  weight = weight_text(entries.sum(entry => entry.weight.units))
-  [only] = entries else return "{entries.size} pieces ({weight} in all)"
-  pipe_name = pipes.get(only.pipe_id)?.name else panic("an open show's pipes can't be removed")
-  width = if with_width or only.width > 0 { ", {meters_text(only.width)} wide" } else { "" }
-  "{isolated(only.name)} ({weight}{width}, {isolated(pipe_name)}, {position_text(only.position)})"
-}
-
-fn describe_change(pipes: store.Table<Text, Pipe>, was: Entry, now: Entry) -> Text {
-  with_width = was.width != now.width
-  (before, after) = (describe(pipes, [was], with_width), describe(pipes, [now], with_width))
-  if was.kind == now.kind { return "changed {before} to {after}" }
-  kinds = "from {kind_text(was.kind)} to {kind_text(now.kind)}"
-  if before == after {
-    "changed {before} {kinds}"
-  } else {
-    "changed {before} to {after}, and {kinds}"
-  }
-}
-
-table kind_text(kind: Kind) -> Str {
-  :light   => "a light"
-  :scenery => "scenery"
-  :drape   => "a drape"
-  :sound   => "sound equipment"
-  :video   => "video equipment"
 }

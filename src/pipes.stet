@@ -3,12 +3,12 @@ import calls { Edit, Seen }
 import server/backend { Staff, Tx, User }
 import ../share/arranging { has_each_pipe_once }
 import ../share/loads
-import ../share/pipe { Line, Pipe, PipeDetails, are_in_order, max_lines }
-import ../share/units { Limit, depth_text, position_text, weight_text }
+import ../share/pipe { Pipe, PipeDetails, are_in_order, max_lines }
 import ../share/words { isolated }
 import ./access
 import ./access { Visit }
 import ./history
+import ./history_words
 import ./plan { Plan }
 import ./rules
 import ./state { State }
@@ -144,50 +144,8 @@ fn rehang(edit db: State, edit tx: Tx, visit: Visit, pipe_id: Str, pipe: Pipe) {
   }
 
   revised = visit.plan.with_pipe(at, pipe)
-  history.save(edit db, edit tx, visit, revised, :change, describe_change(hangs[at].pipe, pipe))
-}
-
-// A line is known only by its position, so one that has moved is told as removed and added.
-fn describe_change(was: Pipe, now: Pipe) -> Text {
-  // A new field won't compile until it's listed here.
-  Pipe { name, depth, lines, limit: own_limit } = was
-  var parts = List<Text>()
-  if name != now.name {
-    parts.push("its name from {isolated(name)} to {isolated(now.name)}")
-  }
-
-  if depth != now.depth {
-    parts.push("its place from {depth_text(depth)} to {depth_text(now.depth)}")
-  }
-
-  if own_limit != now.limit {
-    parts.push("its own limit from {limit_text(own_limit)} to {limit_text(now.limit)}")
-  }
-
-  for line in lines {
-    (place, limit) = (position_text(line.position), weight_text(line.limit.units))
-    match now.lines.first_where(it => it.position == line.position) {
-      none => parts.push("removed the line at {place} (limit {limit})")
-      some(kept) => if kept != line {
-        parts.push(
-          "the limit of the line at {place} from {limit} to {weight_text(kept.limit.units)}"
-        )
-      }
-    }
-  }
-
-  for line in now.lines {
-    Line { position, limit } = line
-    if not lines.any(it => it.position == position) {
-      parts.push("added a line at {position_text(position)} (limit {weight_text(limit.units)})")
-    }
-  }
-
-  "changed the pipe {isolated(now.name)}: {parts.join("; ")}"
-}
-
-fn limit_text(limit: Limit?) -> Text {
-  if limit is some(most) { weight_text(most.units) } else { "none" }
+  what = history_words.changed_pipe(hangs[at].pipe, pipe)
+  history.save(edit db, edit tx, visit, revised, :change, what)
 }
 
 fn checked(db: State, id: Str, details: PipeDetails) -> Pipe {

@@ -1,6 +1,8 @@
 import test_tabs { css }
 import server/scenarios { anonymous }
+import ../share/pipe { Line }
 import ../share/samples { uneven_pipe }
+import ../share/units { Limit }
 import ./helpers/accounts { invited, signed_in }
 import ./helpers/setup { add_pipe, book, change_line, changing_pipe, listed_pipe }
 import ./helpers/theaters { Theater, cyc_theater, with_cloth }

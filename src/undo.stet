@@ -8,6 +8,7 @@ import ../share/pipe { Pipe }
 import ./access { Visit }
 import ./fingerprint { fingerprint_of }
 import ./history
+import ./history_words
 import ./plan { LastChange, Plan, Stage }
 import ./roles
 import ./rules
@@ -103,8 +104,7 @@ export mutation take_back(user: User, edit db: State, edit tx: Tx, seen: Seen<Un
   seen.check_unchanged(offer_of(visit, change), message: changed_again)
   stage: Stage = if change.had_asked { :submitted } else { visit.plan.stage }
   restored = visit.plan.revised(on_current_pipes(change.hangs.value, db.pipes), stage)
-  what = "undid revision {change.revision}, in which {change.description}"
-  history.save(edit db, edit tx, visit, restored, :change, what)
+  history.save(edit db, edit tx, visit, restored, :change, history_words.undid(change))
 }
 
 const nothing_to_undo =

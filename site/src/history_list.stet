@@ -32,7 +32,9 @@ pub view HistoryList(show_id: Text, may_comment: Bool) {
   }
   if @found is some(found) {
     <ol class="history">
-      for listed in found.events { <EventRow happened={listed.event}/> }
+      for listed in found.events {
+        <EventRow happened={listed.event} headline={listed.headline}/>
+      }
     </ol>
     <div class="row">
       if not @before.is_empty() { <button on.click={@before = ""}>"Newest"</button> }
@@ -43,19 +45,11 @@ pub view HistoryList(show_id: Text, may_comment: Bool) {
   }
 }
 
-view EventRow(happened: Event) {
+view EventRow(happened: Event, headline: Text) {
   <li>
     <span class="mark event-{happened.kind.name}"><Icon name={event_icon(happened.kind)}/></span>
     <div>
-      <p>
-        <b>{isolated(happened.author)}</b>
-        match happened.kind {
-          :comment => " commented"
-          :objection => " sent the plan back"
-          :booking => " {with_title_isolated(happened.text)}"
-          else => " {happened.text}"
-        }
-      </p>
+      <p><b>{isolated(happened.author)}</b>" {headline}"</p>
       if happened.kind is :comment | :objection { <p class="remark">{happened.text}</p> }
       for i, name in happened.canceled key i {
         <p class="danger">"This canceled {name}'s signature."</p>
@@ -63,13 +57,6 @@ view EventRow(happened: Event) {
       <small class="muted">"Revision {happened.revision} · {locale.date_time(happened.at)}"</small>
     </div>
   </li>
-}
-
-// A booking's words are saved with the bare title, and with its dates after the last comma. History
-// can't be rewritten, so isolating the title here covers the older events too.
-fn with_title_isolated(text: Str) -> Text {
-  (start, some(dates)) = text.cut_last(',') else return text
-  "{isolated(start)},{dates}"
 }
 
 table event_icon(kind: EventKind) -> icons.Drawing {
