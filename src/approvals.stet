@@ -127,7 +127,7 @@ export mutation sign(user: User, edit db: State, edit tx: Tx, seen: Seen<Revisio
 export mutation send_back(user: User, edit db: State, edit tx: Tx, show_id: Text, reason: Remark) {
   claim if succeeds { roles.with_rank(user.role) is :rigger | :engineer }
   claim if succeeds {
-    not rules.saved_plan(db, show_id).is_signed()
+    not rules.saved_plan(db, show_id).has_any_signature()
       and rules.saved_plan(db, show_id).revision > rules.saved_plan(old db, show_id).revision
   }
 

@@ -47,8 +47,8 @@ fn has_happened(news: News, was: Plan, now: Plan) -> Bool {
   match news {
     :needs_rigger => awaits(now, :rigger) and not awaits(was, :rigger)
     :needs_engineer => awaits(now, :engineer) and not awaits(was, :engineer)
-    :cleared => now.status() is :signed and was.status() is not :signed
-    :no_longer_cleared => was.status() is :signed and now.status() is not :signed
+    :cleared => now.status() is :fully_signed and was.status() is not :fully_signed
+    :no_longer_cleared => was.status() is :fully_signed and now.status() is not :fully_signed
     :sent_back => now.stage is :sent_back(_) and was.stage is :submitted
     :cleared_by_dates => false
   }
@@ -84,7 +84,7 @@ pub fn announce(edit tx: Tx, show_id: Str, show: Show, was: Plan, now: Plan) {
 
 // A closed show keeps its signatures, but they no longer clear it to lift.
 pub fn announce_closing(edit tx: Tx, show_id: Str, show: Show, plan: Plan) {
-  if plan.status() is :signed {
+  if plan.status() is :fully_signed {
     post(edit tx, show_id, show, plan.revision, :no_longer_cleared)
   }
 }

@@ -87,7 +87,7 @@ spec fn is_valid_but_for(db: State, show_id: Str, pipe_id: Str) -> Bool {
 spec fn is_only_rehung(was: Plan, now: Plan) -> Bool {
   identical(now, was)
     or (now.revision > was.revision
-      and not now.is_signed()
+      and not now.has_any_signature()
       and now.pieces_by_pipe() == was.pieces_by_pipe()
       and identical(now.stage, was.stage)
       and identical(now.last_change, was.last_change))

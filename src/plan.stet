@@ -68,11 +68,13 @@ pub proof fn no_plan_is_wrongly_signed(plan: Plan) {
 // The same for a pipe's hoist, which lifts all that its lines do. This doesn't ask strain.stet.
 pub proof fn no_hoist_is_overloaded(plan: Plan) {
   claim every hang in plan.hangs {
-    if hang.pipe.limit is some(limit) and plan.is_signed() { hang.loads().sum() <= limit.units }
+    if hang.pipe.limit is some(limit) and plan.has_any_signature() {
+      hang.loads().sum() <= limit.units
+    }
   }
 
   claim every hang in plan.hangs {
-    if hang.pipe.limit is some(limit) and plan.status() is :signed and plan.engineer is none {
+    if hang.pipe.limit is some(limit) and plan.status() is :fully_signed and plan.engineer is none {
       hang.loads().sum() == 0 or 100 * hang.loads().sum() < 80 * limit.units
     }
   }
@@ -85,25 +87,28 @@ pub fn Plan.signature(self, seat: Seat) -> Signature? {
   }
 }
 
-pub fn Plan.is_signed(self) -> Bool { @rigger is not none or @engineer is not none }
+pub fn Plan.has_any_signature(self) -> Bool { @rigger is not none or @engineer is not none }
 
 pub fn Plan.needs(self, seat: Seat) -> Bool {
   seat is :rigger or strain.of_plan(@hangs) is not :safe
 }
 
-// A plan is `signed` once it has every signature that it needs. `Show.standing` says if it may
-// lift.
-pub type Status = draft | over_limit | sent_back | waiting | signed
+// A plan is `fully_signed` once it has every signature that it needs. `Show.standing` says if it
+// may lift.
+pub type Status = draft | over_limit | sent_back | waiting | fully_signed
 
 pub fn Plan.status(self) -> Status {
-  claim (result is :signed)
+  claim (result is :fully_signed)
     == (@rigger is not none and (@engineer is not none or strain.is_well_within_limits(@hangs)))
 
   // Nobody is told to lift a plan that would overload a line or a pipe.
-  claim if result is :signed { strain.is_within_limits(@hangs) }
+  claim if result is :fully_signed { strain.is_within_limits(@hangs) }
 
   if strain.of_plan(@hangs) is :over { return :over_limit }
-  if @rigger is not none and (@engineer is not none or not @needs(:engineer)) { return :signed }
+  if @rigger is not none and (@engineer is not none or not @needs(:engineer)) {
+    return :fully_signed
+  }
+
   match @stage {
     :drafting => :draft
     :sent_back(_) => :sent_back
@@ -187,7 +192,7 @@ pub fn Plan.pieces_by_pipe(self) -> List<(Text, List<Piece>)> {
 // The next revision, in which the Hang at `index` has this pipe.
 pub fn Plan.with_pipe(self, index: Size, pipe: Pipe) -> Plan {
   require index < @hangs.size and loads.reaches_all(pipe, @hangs[index].pieces)
-  claim result.revision > @revision and not result.is_signed()
+  claim result.revision > @revision and not result.has_any_signature()
   claim result.pieces_by_pipe() == @pieces_by_pipe() and identical(result.stage, @stage)
   claim identical(result.last_change, @last_change)
   claim if has_each_pipe_once(@hangs) { has_each_pipe_once(result.hangs) }

@@ -41,7 +41,7 @@ pub fn changes_cancel_signatures(before: State, after: State) -> Bool {
   after.plans.all_changes(before.plans, (_, old_row, new_row) => {
     (was, now) = (plan_in(old_row), plan_in(new_row))
     if now.revision > was.revision {
-      not now.is_signed()
+      not now.has_any_signature()
     } else {
       now.revision == was.revision and now.hangs == was.hangs
     }
@@ -149,7 +149,7 @@ pub proof fn no_signed_show_overloads_the_theater(db: State, show_id: Str) {
 
   require is_valid(db) and db.shows.row(show_id)?.is_closed == false
 
-  claim if plan.is_signed() {
+  claim if plan.has_any_signature() {
     every hang in plan.hangs {
       db.pipes.row(hang.pipe_id) is some(pipe)
         and pipe == hang.pipe

@@ -50,20 +50,20 @@ pub type Standing =
   | unconfirmed  // A page says this in place of `cleared` while it has lost the server.
 
 pub fn Show.standing(self, plan: Plan, today: Date) -> Standing {
-  spec is_signed = plan.rigger is not none
+  spec is_fully_signed = plan.rigger is not none
     and (plan.engineer is not none or strain.is_well_within_limits(plan.hangs))
 
-  claim (result is :cleared) == (is_signed and @has_the_stage(today))
-  claim (result is :before_load_in) == (is_signed and not @is_closed and today < @load_in)
-  claim (result is :run_is_over) == (is_signed and not @is_closed and @load_out < today)
-  claim (result is :closed_signed) == (is_signed and @is_closed)
-  claim if not is_signed {
+  claim (result is :cleared) == (is_fully_signed and @has_the_stage(today))
+  claim (result is :before_load_in) == (is_fully_signed and not @is_closed and today < @load_in)
+  claim (result is :run_is_over) == (is_fully_signed and not @is_closed and @load_out < today)
+  claim (result is :closed_signed) == (is_fully_signed and @is_closed)
+  claim if not is_fully_signed {
     if @is_closed { result is :closed_unsigned } else { result.name == plan.status().name }
   }
 
   status = plan.status()
   if @is_closed {
-    return if status is :signed { :closed_signed } else { :closed_unsigned }
+    return if status is :fully_signed { :closed_signed } else { :closed_unsigned }
   }
 
   match status {
@@ -71,9 +71,9 @@ pub fn Show.standing(self, plan: Plan, today: Date) -> Standing {
     :over_limit => :over_limit
     :sent_back => :sent_back
     :waiting => :waiting
-    :signed if today < @load_in => :before_load_in
-    :signed if @is_past(today) => :run_is_over
-    :signed => :cleared
+    :fully_signed if today < @load_in => :before_load_in
+    :fully_signed if @is_past(today) => :run_is_over
+    :fully_signed => :cleared
   }
 }
 

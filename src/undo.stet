@@ -55,7 +55,7 @@ spec fn is_undone(was: Plan, now: Plan) -> Bool {
     and has_same_pieces(now.hangs, change.hangs.value)
     and (if change.had_asked { now.stage is :submitted } else { now.stage == was.stage })
     and now.revision > was.revision
-    and not now.is_signed()
+    and not now.has_any_signature()
     and now.last_change is none
 }
 
