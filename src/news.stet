@@ -15,19 +15,17 @@ import ./roles { Role }
 import ./show { Show }
 import ./state { database }
 
-// `cleared` is that a plan has all its signatures, whatever the day. Waiting letters are saved by
-// these names.
 type News =
   | needs_rigger
   | needs_engineer
-  | cleared
+  | fully_signed
   | no_longer_cleared
   | sent_back
   | cleared_by_dates
 
 table headline(news: News) -> Str {
   :needs_rigger or :needs_engineer => "is waiting for your signature"
-  :cleared                         => "has all its signatures"
+  :fully_signed                    => "has all its signatures"
   :cleared_by_dates                => "has new dates, and is now cleared to lift"
   :no_longer_cleared               => "is no longer cleared to lift"
   :sent_back                       => "has been sent back"
@@ -36,7 +34,7 @@ table headline(news: News) -> Str {
 table is_for(news: News, role: Role) -> Bool {
   :needs_rigger      | :rigger                      => true
   :needs_engineer    | :engineer                    => true
-  :cleared           | :touring or :crew or :rigger => true
+  :fully_signed      | :touring or :crew or :rigger => true
   :cleared_by_dates  | :touring or :crew or :rigger => true
   :no_longer_cleared | :touring or :crew or :rigger => true
   :sent_back         | :touring                     => true
@@ -47,7 +45,7 @@ fn has_happened(news: News, was: Plan, now: Plan) -> Bool {
   match news {
     :needs_rigger => awaits(now, :rigger) and not awaits(was, :rigger)
     :needs_engineer => awaits(now, :engineer) and not awaits(was, :engineer)
-    :cleared => now.status() is :fully_signed and was.status() is not :fully_signed
+    :fully_signed => now.status() is :fully_signed and was.status() is not :fully_signed
     :no_longer_cleared => was.status() is :fully_signed and now.status() is not :fully_signed
     :sent_back => now.stage is :sent_back(_) and was.stage is :submitted
     :cleared_by_dates => false
@@ -67,7 +65,9 @@ fn should_hear(member: Member, show: Show, news: News) -> Bool {
 data Letter { member_id: Text, show_id: Text, revision: Int, news: News }
 data Letters {}
 
-News is Json
+// Letters that an earlier release left waiting must still be sent, or withdrawn. So here and in
+// `owner`, `fully_signed` is saved by its old name.
+News is Json { fully_signed as "cleared" }
 Letter is Json { is_saved = true }
 
 Letters is jobs.Queue {
@@ -107,13 +107,15 @@ pub fn announce_rebooking(
 }
 
 // A show's letters of one kind have one owner in the queue, so they can be withdrawn together.
-fn owner(show_id: Str, news: News) -> Text { "{show_id} {news.name}" }
+fn owner(show_id: Str, news: News) -> Text {
+  "{show_id} {if news is :fully_signed { "cleared" } else { news.name }}"
+}
 
 // Whoever made the change isn't told of it.
 fn post(edit tx: Tx, show_id: Str, show: Show, revision: Int, news: News) {
   // Letters go out in any order, so one that's still waiting could arrive after this and undo it.
   if news is :no_longer_cleared {
-    Letters {}.remove_for(edit tx, owner(show_id, :cleared))
+    Letters {}.remove_for(edit tx, owner(show_id, :fully_signed))
     Letters {}.remove_for(edit tx, owner(show_id, :cleared_by_dates))
   }
 
@@ -134,7 +136,7 @@ pub fn send_letters() {
 // Midnight ends a clearance without a change that could withdraw its letters.
 fn has_lapsed(news: News, show: Show, today: Date) -> Bool {
   match news {
-    :cleared => show.is_past(today)
+    :fully_signed => show.is_past(today)
     :cleared_by_dates => show.is_past(today) or today < show.load_in
     else => false
   }
@@ -147,7 +149,7 @@ fn send(mailer: Mailer, site_url: Href, letter: Letter) {
   today = database.state().day_at(Clock.now())
   if not should_hear(member, show, letter.news) or has_lapsed(letter.news, show, today) { return }
 
-  days = if letter.news is :cleared | :cleared_by_dates {
+  days = if letter.news is :fully_signed | :cleared_by_dates {
     "\nIt may be lifted only from {show.load_in} to {show.load_out}, by the theater's clock."
   } else {
     ""

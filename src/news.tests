@@ -146,6 +146,16 @@ test "news of a clearance isn't delivered after the run, or after its dates have
   })
 }
 
+test "letters are saved and owned by the names that earlier releases gave them" {
+  names = [
+    "needs_rigger", "needs_engineer", "cleared", "no_longer_cleared", "sent_back",
+    "cleared_by_dates",
+  ]
+  for i, news in News.all {
+    expect json.decode<News>("\"{names[i]}\"") == news and owner("id", news) == "id {names[i]}"
+  }
+}
+
 // ## A show's days
 
 test "the mail that a show has all its signatures gives its days" {
