@@ -90,7 +90,7 @@ export mutation sign(user: User, edit db: State, edit tx: Tx, seen: Seen<Revisio
   claim every seat: Seat {
     if may_review(old db, user, seat, show_id, (old tx).now)
         and not is_outdated(seen.value, old db)
-        and was.refusal(seat, user.id, seen.value.number) is none {
+        and was.signer_refusal(seat, user.id) is none {
       succeeds
     }
   }
@@ -107,6 +107,7 @@ export mutation sign(user: User, edit db: State, edit tx: Tx, seen: Seen<Revisio
     fail calls.invalid("This show's dates have passed. A head rigger has to change them first.")
   }
 
+  // This is the check for an outdated screen, by both the number and the fingerprint.
   seen.check_unchanged(revision_of(visit), message: Refusal.outdated.message)
   signature = Signature {
     signer_id: user.id,

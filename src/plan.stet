@@ -125,20 +125,19 @@ pub table Refusal | message: Str {
   same_person     | "The rigger and the engineer have to be two different people."
 }
 
-// Returns why this person can't sign, having seen that revision, or none if they can.
-pub fn Plan.refusal(self, seat: Seat, signer_id: Str, seen_revision: Int) -> Refusal? {
+// Returns why this person can't sign the plan as it is now, or none if they can. Whether that's the
+// plan on their screen is for `approvals.sign` to say.
+pub fn Plan.signer_refusal(self, seat: Seat, signer_id: Str) -> Refusal? {
   // Plan's rules would all hold if every signature were refused, so this says exactly when one
   // isn't.
   claim (result is none)
-    == (seen_revision == @revision
-      and @stage is :submitted
+    == (@stage is :submitted
       and strain.is_within_limits(@hangs)
       and (seat is :rigger or not strain.is_well_within_limits(@hangs))
       and @signature(seat) is none
       and @rigger?.signer_id != signer_id
       and @engineer?.signer_id != signer_id)
 
-  if seen_revision != @revision { return :outdated }
   if strain.of_plan(@hangs) is :over { return :over_limit }
   if @stage is not :submitted { return :not_submitted }
   if not @needs(seat) { return :not_needed }
@@ -148,6 +147,8 @@ pub fn Plan.refusal(self, seat: Seat, signer_id: Str, seen_revision: Int) -> Ref
 }
 
 pub fn Plan.signed(self, seat: Seat, signature: Signature) -> Plan {
+  claim succeeds
+    == (signature.revision == @revision and @signer_refusal(seat, signature.signer_id) is none)
   claim if succeeds {
     signature.revision == @revision and strain.is_within_limits(@hangs)
   }
@@ -157,7 +158,8 @@ pub fn Plan.signed(self, seat: Seat, signature: Signature) -> Plan {
     identical(result, Plan { ..self, engineer: signature })
   }
 
-  if @refusal(seat, signature.signer_id, signature.revision) is some(refusal) { fail refusal }
+  if signature.revision != @revision { fail Refusal.outdated }
+  if @signer_refusal(seat, signature.signer_id) is some(refusal) { fail refusal }
   match seat {
     :rigger => Plan { ..self, rigger: signature }
     :engineer => Plan { ..self, engineer: signature }

@@ -89,7 +89,7 @@ fn may_sign(user: User, visit: Visit, today: Date) -> Bool {
   visit.refusal(:review) is none
     and not visit.show.is_past(today)
     and visit.seat() is some(seat)
-    and visit.plan.refusal(seat, user.id, visit.plan.revision) is none
+    and visit.plan.signer_refusal(seat, user.id) is none
 }
 
 // `shown` names this plan in a request or a signature. `objection` is why the plan was sent back.
