@@ -104,7 +104,7 @@ test "nobody can ask while the plan is empty" with test_tabs {
     tab = theater.open_as(theater.ann)
     expect tab.is_visible("Hang a piece") and not tab.is_visible("Ask for signatures")
     expect theater.ask() fails e and e.message == "Hang something before you ask for signatures."
-    expect theater.overview().revision == 1
+    expect theater.overview().shown.number == 1
   })
 }
 
@@ -181,7 +181,7 @@ test "a plan that's already been sent back keeps its first reason" {
     theater.rigger.send(Server.approvals.send_back(theater.show_id, "Weigh it."))
     expect eli.send(Server.approvals.send_back(theater.show_id, "Move it.")) fails e
       and e.message == "This plan is already back with its company."
-    expect theater.overview().objection == "Weigh it." and theater.overview().revision == 3
+    expect theater.overview().objection == "Weigh it." and theater.overview().shown.number == 3
   })
 }
 

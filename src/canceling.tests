@@ -86,7 +86,7 @@ test "a change is never left signed by a signature that raced it" {
     head_start = each(-1s, -1ms, 0s, 1ms, 1s)
     (signed, changed) = race(signing, changing, head_start)
     expect changed.status() == 200
-    expect theater.signers().is_empty() and theater.overview().revision == 3
+    expect theater.signers().is_empty() and theater.overview().shown.number == 3
     if signed.status() == 200 {
       expect head_start != -1s
       expect since_asking(theater) == ["signature of 2", "change of 3, canceling Head rigger"]
@@ -106,7 +106,7 @@ test "a millimeter of width is never left signed by a signature that raced it" {
     signing = theater.rigger.new_call(Server.approvals.sign(theater.on_screen()))
     head_start = each(-1s, 0s, 1s)
     (signed, narrowed) = race(signing, narrowing, head_start)
-    expect narrowed.status() == 200 and theater.overview().revision == 3
+    expect narrowed.status() == 200 and theater.overview().shown.number == 3
     expect theater.overview().signatures.all(line => line.signed is none)
     expect head_start != if signed.status() == 200 { -1s } else { 1s }
   })

@@ -76,7 +76,8 @@ test "the crew is mailed just when their screen stops saying that a show is clea
     if was_cleared { theater.sign_as(theater.rigger) }
     to_crew = mail_after(() => take_step(each_step(), theater)).filter(it => it.starts_with("sam"))
     if was_cleared and not theater.open_as(sam).is_visible("Cleared to lift") {
-      expect to_crew == told(["sam"], theater.overview().revision, "is no longer cleared to lift")
+      expect to_crew
+        == told(["sam"], theater.overview().shown.number, "is no longer cleared to lift")
     } else {
       expect to_crew.is_empty()
     }
@@ -189,7 +190,7 @@ test "a change of dates keeps the signatures, and is mailed just if it starts or
     for (from, to, status, letters) in moves {
       expect mail_after(() => aida.rebook(from, to)) == letters
       moved = aida.overview()
-      expect moved.status == status and moved.revision == 2 and moved.signatures == signatures
+      expect moved.status == status and moved.shown.number == 2 and moved.signatures == signatures
     }
   })
 }

@@ -39,7 +39,7 @@ test "headings alone are refused, and so is a quotation mark that's never closed
       ("Spot,light,8,Cyc,0\n\"Moon,scenery,40,Cyc,1", "Row 2 has a quotation mark out of place."),
     ] {
       tab = paste(theater, rows)
-      expect tab.has_text(css("dialog"), refusal) and theater.overview().revision == 1
+      expect tab.has_text(css("dialog"), refusal) and theater.overview().shown.number == 1
       tab.close()
     }
   })

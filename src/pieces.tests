@@ -52,7 +52,7 @@ test "neither end of a cloth can be left beyond the outer lines" with scenarios 
     moved_in = Line { position: 7.499, limit: 150 }
     expect change_line(theater.rigger, theater.pipe_id, 4, moved_in) fails e
       and e.message.starts_with("Tempest would have a piece beyond the outer lines.")
-    expect theater.overview().revision == 2
+    expect theater.overview().shown.number == 2
   })
 }
 
@@ -117,7 +117,7 @@ test "a piece that has been taken down can't be edited, and a removed pipe takes
     theater.rigger.send(Server.pipes.remove(Seen.of(listed_pipe(theater.rigger, theater.pipe_id))))
     expect theater.hang("Lamp", 10, 0) fails e
       and e.message == "That pipe has been removed. Choose another."
-    expect theater.overview().hangs.is_empty() and theater.overview().revision == 3
+    expect theater.overview().hangs.is_empty() and theater.overview().shown.number == 3
   })
 }
 

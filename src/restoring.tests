@@ -42,7 +42,7 @@ test "a question that was left open can't sign another plan that has its number"
     put_back(empty)
     theater.hang("Wall", 115, 0)
     theater.ask()
-    expect theater.overview().revision == 2
+    expect theater.overview().shown.number == 2
     tab.set_network(:ok)
 
     // They answer before their screen has caught up, or after.
@@ -121,7 +121,7 @@ test "asking and signing are taken just when the saved plan is the one that was 
     for steps in [2, 1] {
       put_back(backup)
       vary(theater, detail, steps)
-      expect theater.overview().revision == seen.value.number
+      expect theater.overview().shown.number == seen.value.number
       is_asking_refused =
         theater.ann.send(Server.approvals.request(seen)) fails e and e.code == "changed_elsewhere"
       theater.ask()

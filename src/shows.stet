@@ -92,7 +92,8 @@ fn may_sign(user: User, visit: Visit, today: Date) -> Bool {
     and visit.plan.signer_refusal(seat, user.id) is none
 }
 
-// `shown` names this plan in a request or a signature. `objection` is why the plan was sent back.
+// `shown` is the revision that people read, and that a request or a signature names. `objection` is
+// why the plan was sent back.
 pub data Overview {
   id: Text,
   booking: Booking,
@@ -100,7 +101,6 @@ pub data Overview {
   time_zone: Text,
   is_closed: Bool,
   is_past: Bool,
-  revision: Int,
   shown: Revision,
   hangs: List<Hang>,
   status: Standing,
@@ -117,7 +117,7 @@ export query overview(user: User, db: State, now: Now, id: Text) -> Overview {
   // The revision that a screen will sign comes with that revision's own pieces and pipes.
   claim if succeeds {
     result.id == id
-      and result.revision == saved.revision
+      and result.shown.number == saved.revision
       and result.shown.show_id == id
       and not approvals.is_outdated(result.shown, db)
       and is_permutation(result.hangs, saved.hangs)
@@ -164,7 +164,6 @@ fn overview_of(
     time_zone,
     is_closed: show.is_closed,
     is_past: show.is_past(today),
-    revision: plan.revision,
     shown: approvals.revision_of(visit),
     hangs: front_to_back(plan.hangs),
     status: show.standing(plan, today),

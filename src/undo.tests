@@ -279,7 +279,7 @@ test "of two people who undo at once, only one does" {
     (ann, bo) = (theater.ann, colleague(theater))
     (first, second) = race(ann.new_call(theater.undoing()), bo.new_call(theater.undoing()), 0s)
     expect [first.status(), second.status()].sorted() == [200, 400]
-    expect theater.loads() == first_loads and theater.overview().revision == 4
+    expect theater.loads() == first_loads and theater.overview().shown.number == 4
   })
 }
 
@@ -363,7 +363,8 @@ test "a list that was pasted twice is undone after a yes, though the reply is lo
     tab.click("Undo")
     expect tab.is_visible("ann hung 2 pieces (200 kg in all). There's no redo.")
     tab.click("Cancel")
-    expect gauges(tab) == "45 kg, 90 kg, 90 kg, 130 kg, 45 kg" and theater.overview().revision == 3
+    expect gauges(tab) == "45 kg, 90 kg, 90 kg, 130 kg, 45 kg"
+      and theater.overview().shown.number == 3
 
     tab.click("Undo")
     tab.set_network(:lost_reply(1))

@@ -81,9 +81,9 @@ view PieceCell(row: PieceRow, field: Str, on.edit) {
   }
 }
 
-// `title`, `rank` and `spare` are there to sort by. `rank` counts the lines that this one is
+// `row_key`, `rank` and `spare` are there to sort by. `rank` counts the lines that this one is
 // tighter than.
-data LineRow { title: Text, reading: Reading, rank: Int, spare: Int }
+data LineRow { row_key: Text, reading: Reading, rank: Int, spare: Int }
 
 LineRow is fields.Fields
 
@@ -91,7 +91,7 @@ fn line_rows(lines: [Reading]) -> List<LineRow> {
   var slackest_first: List<Reading> = lines
   slackest_first.sort_with((a, b) => b.is_tighter_than(a))
   lines.map(reading => LineRow {
-    title: reading.row_key(),
+    row_key: reading.row_key(),
     reading,
     rank: slackest_first.partition_point(other => reading.is_tighter_than(other)),
     spare: reading.spare(),
@@ -101,18 +101,18 @@ fn line_rows(lines: [Reading]) -> List<LineRow> {
 pub view LineTable(show: Overview) {
   live rows = line_rows(readings.of_plan(show.hangs))
   live columns = [
-    data_table.column("title", "Line", cell_class: "wrap"),
+    data_table.column("row_key", "Line", cell_class: "wrap"),
     data_table.column("reading.load", "Load"),
     data_table.column("reading.limit", "Limit"),
     data_table.column("spare", "Margin"),
     data_table.column("rank", "Used"),
   ]
-  live table = data_table.table(@rows, row => row.title, @columns)
+  live table = data_table.table(@rows, row => row.row_key, @columns)
 
   <data_table.Table table={@table} label="The load on each line">
     view cell(row, field) {
       match field {
-        "title" => "{row.reading.title()}"
+        "row_key" => "{row.reading.title()}"
         "reading.load" => "{weight_text(row.reading.load)}"
         "reading.limit" => "{weight_text(row.reading.limit.units)}"
         "spare" => "{row.reading.margin_text()}"

@@ -67,13 +67,13 @@ view ShowScreen(id: Text, edit tab: Tab = :loads) at "/shows/{id}" in Shell {
 
   <title>{@booking.title}</title>
   <div class="sheet-heading on-paper">
-    <p>"{isolated(@booking.title)} · Revision {@show.revision}"</p>
+    <p>"{isolated(@booking.title)} · Revision {@show.shown.number}"</p>
   </div>
   <header>
     <hgroup>
       <h1>{@booking.title}</h1>
       <p>
-        "{isolated(@booking.company)} · {dates_text(@booking.load_in, @booking.load_out)} · Revision {@show.revision}"
+        "{isolated(@booking.company)} · {dates_text(@booking.load_in, @booking.load_out)} · Revision {@show.shown.number}"
       </p>
     </hgroup>
     <div class="row tools">
@@ -96,7 +96,7 @@ view ShowScreen(id: Text, edit tab: Tab = :loads) at "/shows/{id}" in Shell {
     <aside class="stack">
       <SignOff show={@show}/>
       <small class="on-paper">
-        "This is revision {@show.revision}. "
+        "This is revision {@show.shown.number}. "
         if @show.status is :cleared {
           "Before lifting, check that it's still the latest, and still cleared."
         } else {

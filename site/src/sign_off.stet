@@ -49,7 +49,8 @@ fn explanation(show: Overview) -> Text {
     :sent_back => "Don't lift. The company has to deal with this, and then ask again."
     :waiting => "Don't lift yet. It still has to be signed by {awaited(show)}."
     :before_load_in => "Don't lift yet. It has all its signatures, but its days haven't begun."
-    :cleared => "Revision {show.revision} may go up exactly as it's drawn. Any change cancels this."
+    :cleared =>
+      "Revision {show.shown.number} may go up exactly as it's drawn. Any change cancels this."
     :unconfirmed => "Don't lift. The plan may have changed since this screen last heard."
     :run_is_over => "Don't lift. Another show may have the stage now."
     :closed_unsigned | :closed_signed =>
