@@ -1,9 +1,7 @@
-article { scroll-margin-top: 5rem; break-inside: avoid }
-
 /* Each tier is a row, below a first one that has only wires. In here, 1cqw is 1% of the drawing's width. */
 .pieces { display: grid; grid-template: .6rem / 100%; container-type: inline-size; isolation: isolate }
 
-/* 32 and 14.5 are the widths in hang_chart.stet. In a drawing that's narrower still, the pieces shrink with it. */
+/* 32 and 14.5 are the widths in piece_labels.stet. In a drawing that's narrower still, the pieces shrink with it. */
 .place { --tier: var(--usual-tier); --unit: min(1rem, 100cqw / 32); display: contents }
 .piece { position: relative; grid-area: calc(var(--tier) + 2) / 1; align-self: start; z-index: 1; display: grid; grid-template-columns: 100%; gap: 0; justify-items: center; margin-bottom: .5rem; padding: 0; translate: -50%; background: none; font-size: calc(.68 * var(--unit)); line-height: 1.3; break-inside: avoid }
 
@@ -23,15 +21,6 @@ article { scroll-margin-top: 5rem; break-inside: avoid }
 .kind-drape { --tint: var(--tint-3); --ink: var(--ink-3) }
 .kind-sound { --tint: var(--tint-4); --ink: var(--ink-4) }
 .kind-video { --tint: var(--tint-5); --ink: var(--ink-5) }
-
-.chosen { padding: .5rem .75rem; border-radius: var(--radius); background: var(--selected) }
-.chosen p { flex: 1 1 16rem }
-.unsaved { background: var(--warning-soft) }
-@media screen { article:has(.unsaved) { border: 1px dashed var(--warning-mark) } }
-.movable .piece { cursor: ew-resize; touch-action: pan-y; user-select: none }
-
-.checklist { columns: 2; column-gap: 2.5rem; font-size: .8rem; list-style: "☐  "; overflow-wrap: anywhere }
-.checklist li { margin: 0 }
 
 @media screen and (width < 48rem) {
   .place { --tier: var(--phone-tier); --unit: min(1rem, 100cqw / 14.5) }

@@ -12,7 +12,7 @@ import ../../src/pipes
 import ../../src/shows { Overview }
 import ./booking_forms { BookingMenu }
 import ./connection
-import ./hang_chart { HangChart }
+import ./hang_card { HangCard }
 import ./history_list { HistoryList }
 import ./layout { Shell }
 import ./overhead { Overhead }
@@ -190,6 +190,6 @@ view Drawings(show: Overview, on.edit: Text) {
     if show.allowed.has(:draft) { " Drag it, or use the arrow keys, to try it somewhere else." }
   </p>
   for hang in show.hangs {
-    <HangChart show={show} saved={hang} scale={@scale} on.edit={on.edit(value)}/>
+    <HangCard show={show} saved={hang} scale={@scale} on.edit={on.edit(value)}/>
   }
 }
