@@ -7,8 +7,9 @@ import ../../share/units { weight_text }
 import ./checklist { summary }
 import ./elevation { Elevation }
 import ./gauge { Gauge }
-import ./piece_labels { Tier, label_of, piece_width }
+import ./piece_labels { drawing_width, label_of, piece_width }
 import ./scale { Scale }
+import ./tiers { Tier }
 
 pub view HangChart(hang: Hang, scale: Scale, tiers: Map<Text, Tier>, hung: view(Piece), ...div) {
   live gauges = readings.of_hang(hang)
@@ -20,7 +21,11 @@ pub view HangChart(hang: Hang, scale: Scale, tiers: Map<Text, Tier>, hung: view(
       view label(i, _) {
         if @gauges.get(i) is some(reading) { <Gauge reading={reading}/> }
       }
-      <div class="pieces">
+      <div
+        class="pieces"
+        style.--narrow-width="{drawing_width(:narrow)}"
+        style.--roomy-width="{drawing_width(:roomy)}"
+      >
         for piece in hang.pieces { hung(piece) }
       </div>
     </Elevation>
@@ -45,11 +50,11 @@ pub view PieceButton(piece: Piece, scale: Scale, tiers: Map<Text, Tier>, ...butt
   live tier: Tier = tiers.get(piece.id) else Tier {}
   live middle = scale.across(piece.position)
   live extent = scale.extent(piece)
-  live usual_label = label_of(piece, scale, :usual)
-  live phone_label = label_of(piece, scale, :phone)
+  live roomy_label = label_of(piece, scale, :roomy)
+  live narrow_label = label_of(piece, scale, :narrow)
   live left = @middle - piece_width / 2.0
 
-  <div class="place" style.--usual-tier="{@tier.usual}" style.--phone-tier="{@tier.on_phone}">
+  <div class="place" style.--roomy-tier="{@tier.roomy}" style.--narrow-tier="{@tier.narrow}">
     <span class="wire" style.left="{@extent.left}%" style.width="{@extent.width()}%"></span>
     <button
       class="plain piece kind-{piece.kind.name}"
@@ -65,10 +70,10 @@ pub view PieceButton(piece: Piece, scale: Scale, tiers: Map<Text, Tier>, ...butt
       <span class="body"><Icon name={kind_icon(piece.kind)}/></span>
       <span
         class="caption"
-        style.--usual-width="{@usual_label.width()}"
-        style.--usual-left="{@usual_label.left - @left}"
-        style.--phone-width="{@phone_label.width()}"
-        style.--phone-left="{@phone_label.left - @left}"
+        style.--roomy-label-width="{@roomy_label.width()}"
+        style.--roomy-label-left="{@roomy_label.left - @left}"
+        style.--narrow-label-width="{@narrow_label.width()}"
+        style.--narrow-label-left="{@narrow_label.left - @left}"
       >
         <b>{weight_text(piece.weight.units)}</b>
         <small>{piece.name}</small>

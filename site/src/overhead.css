@@ -8,10 +8,12 @@ a:hover { text-decoration: underline }
 .pill { padding-inline: .35rem; border: 1.5px solid var(--strain-mark); border-radius: 1rem; background: #0f1428; color: #fff; font-size: .72rem; font-weight: 600; line-height: 1.05rem; text-align: center }
 .pill.strain-close, .pill.strain-over { background: var(--strain-mark); color: #0f1428 }
 
-/* 16 and 34 are the widths in overhead.stet. In a drawing that's narrower than both, the pills shrink with it. */
-.percentages { display: grid; grid-template-columns: 100%; container-type: inline-size; isolation: isolate }
-.line { --tier: var(--narrow-tier); --unit: min(1rem, 100cqw / 16); --width: calc(var(--pill-width) * var(--unit)); display: grid; grid-area: 1 / 1; align-self: end }
-@container (width >= 34rem) { .line { --tier: var(--roomy-tier) } }
+/* A container query can't read --roomy-width, so the font size stands for it. There, 1em is that width. */
+.percentages { display: grid; grid-template-columns: 100%; container-type: inline-size; isolation: isolate; font-size: calc(var(--roomy-width) * 1rem) }
+
+/* In a drawing that's narrower than both widths, the pills shrink with it. */
+.line { --tier: var(--narrow-tier); --unit: min(1rem, 100cqw / var(--narrow-width)); --width: calc(var(--pill-width) * var(--unit)); display: grid; grid-area: 1 / 1; align-self: end }
+@container (width >= 1em) { .line { --tier: var(--roomy-tier) } }
 .line .pill { z-index: 1; width: var(--width); margin-left: clamp(0cqw, var(--x) * 1cqw - var(--width) / 2, 100cqw - var(--width)); padding: 0; font-size: calc(.72 * var(--unit)) }
 .leader { width: 1px; height: calc(var(--tier) * 1.4rem + .5rem); margin: 0 0 -.3rem calc(var(--x) * 1cqw - .5px); background: #6f7cba }
 

@@ -4,7 +4,7 @@ import ../../share/readings
 import ../../share/readings { Reading }
 import ../../share/units { weight_text }
 import ./scale { Scale }
-import ./tiers { Extent, assign_tiers }
+import ./tiers { Extent, Fit, Tier, assign_for_each_fit, assign_tiers }
 
 pub view Overhead(hangs: List<Hang>, scale: Scale) {
   <figure class="overhead dark" dir="ltr" aria-label="The loads from above">
@@ -53,25 +53,30 @@ view Strips(extents: List<Extent>) {
   </div>
 }
 
-// The pills are stacked for a drawing of each of these widths, in rem. What fits one fits any
-// that's wider, so overhead.css picks between them.
-const narrow = 16.0
-const roomy = 34.0
+// In rem.
+table drawing_width(fit: Fit) -> F64 {
+  :narrow => 16.0
+  :roomy  => 34.0
+}
 
 view Percentages(hang: Hang, scale: Scale) {
   live lines = readings.of_hang(hang)
-  live narrow_tiers = pill_tiers(hang, scale, narrow)
-  live roomy_tiers = pill_tiers(hang, scale, roomy)
+  live tiers = pill_tiers(hang, scale)
 
-  <div class="percentages">
+  <div
+    class="percentages"
+    style.--narrow-width="{drawing_width(:narrow)}"
+    style.--roomy-width="{drawing_width(:roomy)}"
+  >
     for i, reading in @lines key i {
       line = reading.line else continue
+      tier = @tiers.get(i) else Tier {}
       <div
         class="line"
         style.--x="{scale.across(line.position)}"
         style.--pill-width="{pill_width(reading)}"
-        style.--narrow-tier="{@narrow_tiers.get(i) else 0}"
-        style.--roomy-tier="{@roomy_tiers.get(i) else 0}"
+        style.--narrow-tier="{tier.narrow}"
+        style.--roomy-tier="{tier.roomy}"
       >
         <Pill reading={reading}/>
         <span class="leader"></span>
@@ -92,12 +97,10 @@ view Pill(reading: Reading) {
 // In rem.
 fn pill_width(reading: Reading) -> F64 { 0.7 + 0.5 * F64(reading.percent_text().size) }
 
-fn pill_tiers(hang: Hang, scale: Scale, drawing_width: F64) -> List<Int> {
-  var extents = List<Extent>()
-  for i, reading in readings.of_hang(hang) {
-    with_gap = (pill_width(reading) + 0.1) * 100.0 / drawing_width
-    extents.push(Extent.around(scale.across(hang.pipe.lines[i].position), with_gap))
-  }
-
-  assign_tiers(extents)
+fn pill_tiers(hang: Hang, scale: Scale) -> List<Tier> {
+  lines = readings.of_hang(hang)
+  assign_for_each_fit(lines.size, (i, fit) => {
+    with_gap = (pill_width(lines[i]) + 0.1) * 100.0 / drawing_width(fit)
+    Extent.around(scale.across(hang.pipe.lines[i].position), with_gap)
+  })
 }

@@ -28,6 +28,20 @@ pub fn assign_tiers(extents: [Extent]) -> List<Int> {
   tiers
 }
 
+// A drawing's labels are stacked for two widths, since what fits one fits any that's wider. Each
+// drawing has a table of its own two, and passes them to its style sheet, which picks between them.
+pub type Fit = narrow | roomy
+
+// A thing's tier at each of those widths.
+pub data Tier { narrow: Int = 0, roomy: Int = 0 }
+
+// `extent_of` gives the room that the thing at an index needs.
+pub fn assign_for_each_fit(count: Size, extent_of: fn(Size, Fit) -> Extent) -> List<Tier> {
+  narrow = assign_tiers(List.filled_by(count, i => extent_of(i, :narrow)))
+  roomy = assign_tiers(List.filled_by(count, i => extent_of(i, :roomy)))
+  List.filled_by(count, i => Tier { narrow: narrow[i], roomy: roomy[i] })
+}
+
 test "no two things on one tier overlap" (drawn: List<(u8, u8)>) {
   extents = drawn.map(((middle, width)) => Extent.around(F64(middle % 101), F64(1 + width % 100)))
   tiers = assign_tiers(extents)
@@ -40,3 +54,11 @@ test "no two things on one tier overlap" (drawn: List<(u8, u8)>) {
 }
 
 expect assign_tiers([80.0, 25.0, 20.0].map(middle => Extent.around(middle, 10.0))) == [0, 1, 0]
+
+test "two labels that share a tier when there's room don't when it's narrow" {
+  tiers = assign_for_each_fit(2, (i, fit) => {
+    Extent.around(20.0 + 15.0 * F64(i), if fit is :narrow { 20.0 } else { 10.0 })
+  })
+
+  expect tiers == [Tier { narrow: 0, roomy: 0 }, Tier { narrow: 1, roomy: 0 }]
+}
