@@ -76,7 +76,7 @@ The proofs are about calls that return. They trust Stet's store, and its server 
 
 **Privacy** (src/access.stet, src/main.stet and src/privacy.stet)
 - Someone from a touring company can open a saved plan or its history only if they're on that show.
-- Another show's title, company, dates and team make no difference to any reply or refusal that they get. That's proved for the five queries and eight mutations in src/privacy.stet, which today are their only ways to reach the saved data. The proof leaves out timing, mail, and a mutation that copied a booking to where they could read it later. The last two are tested.
+- Another show's title, company, dates and team make no difference to any reply or refusal that they get. That's proved for the six queries and eight mutations in src/privacy.stet, which today are their only ways to reach the saved data. The proof leaves out timing, mail, and a mutation that copied a booking to where they could read it later. The last two are tested.
 
 ## What's only tested
 

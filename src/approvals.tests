@@ -80,7 +80,7 @@ test "each person is offered just the signature that the server takes from them"
       each(Role.touring, Role.crew, Role.engineer, Role.rigger),
     )
     person = if role is :touring { copy theater.ann } else { invited("bo", role).0 }
-    lines = person.send(Server.shows.overview(theater.show_id)).signatures
+    lines = person.send(Server.shows.get(theater.show_id)).signatures
     is_close = theater.placed("Moon").entry.weight == 90
     expect lines.map(it => it.may_sign) == [role == :rigger, role == :engineer and is_close]
     expect lines.any(it => it.may_sign) != (theater.sign_as(person) fails _)

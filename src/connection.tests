@@ -89,7 +89,7 @@ test "a connection that half returns, or comes and goes, doesn't bring back an o
     wait(10s)
     dismiss_notices(tab)
 
-    still_lost = each("/_calls/shows/overview", "/_calls/pipes/list", "/_calls/live")
+    still_lost = each("/_calls/shows/get", "/_calls/pipes/list", "/_calls/live")
     tab.set_network(:lost_request(test_server.every_time), only: still_lost, optional: true)
     wait(each(1s, 3s, 20s))
     begin(:lost_calls, tab)

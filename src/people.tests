@@ -71,7 +71,7 @@ test "withdrawing an invitation ends its link, and takes its name off the show" 
 
     // Ann has accepted, so it's too late to withdraw hers.
     expect rigger.send(Server.people.withdraw(ann_id)) fails _
-    expect ann.send(Server.shows.overview(show_id)).team_names == ["ann"]
+    expect ann.send(Server.shows.get(show_id)).team_names == ["ann"]
   })
 }
 

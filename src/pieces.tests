@@ -78,8 +78,8 @@ test "only a show's own company changes its pieces, and another can't tell that 
     expect bo.send(Server.pieces.add(id, [moon.entry])) fails e and e.kind == refusal
     expect bo.send(Server.pieces.update(id, moon.id, lighter)) fails e and e.kind == refusal
     expect bo.send(Server.pieces.remove(id, Seen.of([moon]))) fails e and e.kind == refusal
-    expect (bo.send(Server.shows.overview(id)) fails _) == (role is :touring)
-    expect anonymous().send(Server.shows.overview(id)) fails e and e.kind is :signed_out
+    expect (bo.send(Server.shows.get(id)) fails _) == (role is :touring)
+    expect anonymous().send(Server.shows.get(id)) fails e and e.kind is :signed_out
   })
 }
 

@@ -80,6 +80,13 @@ pub fn list_hides_bookings(trial: Trial, now: Now, is_closed: Bool) -> ProofOnly
 pub fn overview_hides_bookings(trial: Trial, now: Now, id: Text) -> ProofOnly<Bool> fails nothing {
   claim result
 
+  trial.hides_booking((db, _) => shows.get(trial.user, db, now, id))
+}
+
+pub fn earlier_overview_hides_bookings(trial: Trial, now: Now, id: Text) -> ProofOnly<Bool>
+    fails nothing {
+  claim result
+
   trial.hides_booking((db, _) => shows.overview(trial.user, db, now, id))
 }
 

@@ -111,7 +111,7 @@ pub data Overview {
   undoable: Undoable?,
 }
 
-export query overview(user: User, db: State, now: Now, id: Text) -> Overview {
+export query get(user: User, db: State, now: Now, id: Text) -> Overview {
   spec saved = rules.saved_plan(db, id)
 
   // The revision that a screen will sign comes with that revision's own pieces and pipes.
@@ -172,5 +172,49 @@ fn overview_of(
     signatures: Seat.all.map(seat => signature_line(user, visit, seat, today)),
     allowed: Action.all.filter(action => visit.refusal(action) is none),
     undoable: undo.offered(visit),
+  }
+}
+
+// ## For tabs that an earlier release opened
+// Today's page calls `get`. An older tab is refused as out of date unless its reply has all of
+// these names, and it would then go on saying "Cleared to lift" whatever happened to the plan.
+// Remove this section, with its proof and its test, once every such tab has been reloaded.
+
+pub data EarlierOverview {
+  revision: Int,
+  id: Text,
+  booking: Booking,
+  team_names: List<Text>,
+  time_zone: Text,
+  is_closed: Bool,
+  is_past: Bool,
+  shown: Revision,
+  hangs: List<Hang>,
+  status: Standing,
+  is_submitted: Bool,
+  objection: Text?,
+  signatures: List<SignatureLine>,
+  allowed: List<Action>,
+  undoable: Undoable?,
+}
+
+export query overview(user: User, db: State, now: Now, id: Text) -> EarlierOverview {
+  current = get(user, db, now, id)
+  EarlierOverview {
+    revision: current.shown.number,
+    id,
+    booking: current.booking,
+    team_names: current.team_names,
+    time_zone: current.time_zone,
+    is_closed: current.is_closed,
+    is_past: current.is_past,
+    shown: current.shown,
+    hangs: current.hangs,
+    status: current.status,
+    is_submitted: current.is_submitted,
+    objection: current.objection,
+    signatures: current.signatures,
+    allowed: current.allowed,
+    undoable: current.undoable,
   }
 }

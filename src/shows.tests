@@ -3,7 +3,7 @@ import test_tabs
 import server/scenarios { wait }
 import ./helpers/accounts { invited, signed_in }
 import ./helpers/setup { book, booking }
-import ./helpers/theaters { Theater, busy_theater }
+import ./helpers/theaters { Theater, asking_for, busy_theater }
 import ./main { play }
 import ./roles { Role }
 
@@ -36,5 +36,16 @@ test "the list points out a show that's over but still open" {
     _ = Theater()
     wait(300h)
     expect signed_in("rigger").open_tab("/").is_visible("Over, but not closed yet")
+  })
+}
+
+test "a tab that an earlier release opened is told all that today's is" {
+  play(() => {
+    theater = asking_for(10)
+    theater.sign_as(theater.rigger)
+    if each(false, true) { theater.hang("Sun", 5, 0) }
+    current = theater.ann.post_call(Server.shows.get(theater.show_id))
+    earlier = theater.ann.post_call(Server.shows.overview(theater.show_id))
+    expect earlier.body == `{"revision":` + "{current.int_at("shown.number")}," + current.body[1..]
   })
 }

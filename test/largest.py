@@ -23,7 +23,7 @@ def clear_largest_plan():
     company("pieces/add", show_id=show_id, entries=entries)
 
     # Taking down one piece makes the largest row, which has the plan both before and after.
-    hangs = company("shows/overview", id=show_id)["hangs"]
+    hangs = company("shows/get", id=show_id)["hangs"]
     placed = [
         dict(id=piece["id"], entry={key: piece[key] for key in piece if key != "id"} | dict(pipe_id=hang["pipe_id"]))
         for hang in hangs
@@ -31,10 +31,10 @@ def clear_largest_plan():
     ]
     for gone in (placed, placed[:1]):
         company("pieces/remove", show_id=show_id, seen=gone)
-        company("undo/take_back", seen=company("shows/overview", id=show_id)["undoable"])
-        assert company("shows/overview", id=show_id)["hangs"] == hangs
+        company("undo/take_back", seen=company("shows/get", id=show_id)["undoable"])
+        assert company("shows/get", id=show_id)["hangs"] == hangs
 
-    seen = company("shows/overview", id=show_id)["shown"]
+    seen = company("shows/get", id=show_id)["shown"]
     assert seen["number"] == 6
     company("approvals/request", seen=seen)
     rigger("approvals/sign", seen=seen)

@@ -75,7 +75,7 @@ def print_every_way():
     browser.wait_until("window.wasPrinted")
     assert len(print_named("Tempest", 3)) > 6
 
-    company("approvals/request", seen=company("shows/overview", id=show_id)["shown"])
+    company("approvals/request", seen=company("shows/get", id=show_id)["shown"])
     browser.sign_in("rigger", f"/shows/{show_id}")
     browser.wait_to_show("Sign as head rigger")
     browser.click("Send back")

@@ -45,7 +45,7 @@ def use_twin_pipes():
     browser.wait_to_show("1 piece, 8 kg in all")
     browser.click("Hang them all")
     browser.wait_to_show("2 pieces, 18 kg")
-    assert [hang["pipe_id"] for hang in rigger("shows/overview", id=tempest["id"])["hangs"]] == [first["id"]]
+    assert [hang["pipe_id"] for hang in rigger("shows/get", id=tempest["id"])["hangs"]] == [first["id"]]
 
 
 with tarfile.open(os.path.join(os.path.dirname(__file__), "support/twin_pipes.tar.xz")) as saved:

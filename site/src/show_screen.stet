@@ -35,7 +35,7 @@ table Tab | title: Str {
 type Form = new_piece | pasted_list | piece(Text)
 
 view ShowScreen(id: Text, edit tab: Tab = :loads) at "/shows/{id}" in Shell {
-  live heard = await Server.shows.overview(id)
+  live heard = await Server.shows.get(id)
   live show = Overview { ..@heard, status: connection.vouched(@heard.status) }
   live rig = await Server.pipes.list()
   live booking = @show.booking
@@ -56,7 +56,7 @@ view ShowScreen(id: Text, edit tab: Tab = :loads) at "/shows/{id}" in Shell {
   task catch_up {
     run while connection.is_lost
 
-    await connection.catch_up(() => (await Server.shows.overview(id)) == @heard)
+    await connection.catch_up(() => (await Server.shows.get(id)) == @heard)
   }
 
   fn print() {

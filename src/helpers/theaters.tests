@@ -68,7 +68,7 @@ pub fn busy_theater() -> Theater {
 
 // ## Looking
 
-pub fn Theater.overview(self) -> Overview { @rigger.send(Server.shows.overview(@show_id)) }
+pub fn Theater.overview(self) -> Overview { @rigger.send(Server.shows.get(@show_id)) }
 
 // In grams, for each line of each pipe that the plan uses.
 pub fn Theater.loads(self) -> List<Int> { @overview().hangs.flat_map(it => it.loads()) }
@@ -168,7 +168,7 @@ pub fn Theater.take_down_all(self) {
 }
 
 // The change that Ann is offered for undoing.
-pub fn Theater.offer(self) -> Undoable? { @ann.send(Server.shows.overview(@show_id)).undoable }
+pub fn Theater.offer(self) -> Undoable? { @ann.send(Server.shows.get(@show_id)).undoable }
 
 pub fn Theater.undoing(self) -> calls.ExportCall<()> {
   Server.undo.take_back(Seen.of(@offer() else panic("there's nothing to undo")))
