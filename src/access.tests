@@ -14,6 +14,7 @@ import ./main { play }
 import ./people
 import ./pieces
 import ./pipes
+import ./shows
 
 // This finds each export by itself, and fails if one lets a user see or change what's another's.
 test "each route keeps users apart" with scenarios {
@@ -154,6 +155,7 @@ fn set_up_users(name: Str) -> Customer {
 fn take_every_step(theater: Theater, name: Str) {
   (id, booking) = (theater.show_id, theater.overview().booking)
   _ = theater.rigger.send(Server.bookings.update(id, Edit.of(booking, booking)))
+  _ = theater.ann.send(Server.shows.overview(id))
   theater.hang("Spare {name}", 1, 0)
   theater.take_down("Spare {name}")
   theater.hang("Slip {name}", 2, 0)
