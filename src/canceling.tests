@@ -1,17 +1,19 @@
 // A change cancels the signatures, and a signature from a screen that it outdated is refused.
 // restoring.tests has screens from before an earlier copy of the data was put back.
+import calls { Edit }
 import test_tabs { css }
 import server/scenarios { becomes_true, wait }
 import ../share/arranging { Entry }
-import ../share/pipe { Line }
+import ../share/pipe { Line, PipeDetails }
 import ./approvals
 import ./helpers/accounts { invited }
 import ./helpers/changes { Change, call_for }
 import ./helpers/races { race }
 import ./helpers/screens { comes_to_say }
-import ./helpers/setup { add_pipe, change_line, changing_pipe, listed_pipe }
+import ./helpers/setup { add_pipe, change_line, listed_pipe }
 import ./helpers/theaters { Theater, asking_for, cyc_theater, with_cloth }
 import ./main { play }
+import ./pipes
 import ./plan { Refusal }
 
 with scenarios
@@ -57,7 +59,9 @@ test "a lowered limit and the signature that it cancels are saved together, or n
     theater = asking_for(10)
     theater.sign_as(theater.rigger)
     was = listed_pipe(theater.rigger, theater.pipe_id).pipe
-    lowering = changing_pipe(theater.rigger, theater.pipe_id, pipe => pipe.lines[0].limit = 9)
+    var lowered = PipeDetails(was)
+    lowered.lines[0].limit = 9
+    lowering = Server.pipes.update(theater.pipe_id, Edit.of(PipeDetails(was), lowered))
     _ = simulate(() => theater.rigger.post_call(lowering))
 
     is_lowered = listed_pipe(theater.rigger, theater.pipe_id).pipe != was
