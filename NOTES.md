@@ -41,14 +41,12 @@ Anyone who can see an open show can comment on it. Only a head rigger sees email
 ## Other rules that a user would notice
 
 ### Pipes
-- A line's limit is what a show may add to it, so the rigger takes off the pipe, the hardware and any allowance for movement first.
 - A pipe hangs from 2 to 24 lines, and a limit of 0 takes a line or a pipe out of service.
 - A pipe may have a limit of its own, from 0 to 100,000 kg, which is the most that a show may hang on it in all. Blank is none. It's judged and shown as a line's is. A new pipe starts with the last one's lines, but not with its own limit.
 - A pipe that an open show uses can't be removed, and its outer lines can't be moved in past either end of one of that show's pieces. Its limits can always be lowered, even if an earlier release saved it with a name that counts as another's, which it may keep.
 
 ### Pieces
-- Weights are in kilograms, to the gram. Positions are in meters from the center line, to the millimeter, and a minus means stage right.
-- A piece's position is its middle. A blank width and a width of 0 are the same, and mean that it hangs from one point. A plan has up to 1,000 pieces.
+- Weights are kept to the gram, and positions to the millimeter. A piece's position is its middle. A blank width and a width of 0 are the same, and mean that it hangs from one point. A plan has up to 1,000 pieces.
 - A piece is refused if either end is beyond its pipe's outer lines, even by half a millimeter. One that's dragged or nudged stops there. It moves in steps of 5 cm, and nothing is saved until its company says so.
 - A pasted list is added to the plan whole or not at all. Each line is one piece, so a cell can't have a line break. Its numbers take a decimal point, and no commas or units. It has a sixth column, "Width (m)", only under all six headings, and every row then has six cells. A row finds its pipe by rule 12, and is refused if two fit.
 
@@ -62,11 +60,8 @@ Anyone who can see an open show can comment on it. Only a head rigger sees email
 - A plan can only be signed once its company has asked, and they can't ask while it's empty or over a limit, or from an outdated screen. After a change of their own they have to ask again, but not after a change to a pipe.
 - The two signatures can come in either order. People can sign ahead of load-in, but not after the load-out day.
 - Sending a plan back takes a reason and withdraws its signatures, even if it was cleared. The reason stays on the plan until the company asks again.
-- Head riggers are trusted with limits and roles, and need no second person to change them.
-- A signature stays if its signer is disabled or given another role. A rigger who no longer trusts it sends the plan back.
 
 ### Bookings and days
-- Days go by the server's time zone, which is taken to be the theater's.
 - A show can't be booked, or moved, so that its load-out day has passed. It can always be cut short. Changing a booking leaves its signatures, and the clearance follows the new days at once.
 - A fully signed, open show is "Signed, not before load-in" until its load-in day starts, and "Signed, run is over" once its load-out day ends. Neither looks like a clearance. The list, the show's screen and the printout agree, and the last two give the days and the time zone beside the status. A screen that's left open is right within a minute of midnight.
 - Closing a show frees its days and can't be undone. Its record keeps the pipes as they were then. If it had all its signatures, it's "Closed, was signed", whatever its days were.
@@ -81,5 +76,4 @@ Anyone who can see an open show can comment on it. Only a head rigger sees email
 - A change to a pipe goes in the history of each open show that uses it, with the old and new value of everything that changed, and the position and limit of each line added or removed. A line that's moved is told as one removed and one added. When a piece's kind or width changes, the history gives both the old and the new.
 - Only a head rigger changes people's names. Signatures and history keep the name that someone had at the time.
 - Disabling a head rigger, or giving them another role, withdraws every unaccepted invitation that they were the last to send. Restoring the rigger doesn't restore those.
-- There's no quota on comments, changes or mail, since everyone is invited and can be disabled.
-- Signers are mailed when a plan starts waiting for them, and the company when it's sent back. The company, the crew and the head riggers are mailed when a show gets all its signatures, with its days, and when it loses them or is closed, even before load-in. They're also mailed when a change of dates starts or ends a clearance. Midnight alone sends nothing. Nobody is mailed about their own step, or before they've accepted their invitation. News of a clearance is dropped if that ends before it's sent. Mails that have left can still arrive out of order, so each names its revision and says to go by the plan.
+- Signers are mailed when a plan starts waiting for them, and the company when it's sent back. The company, the crew and the head riggers are mailed when a show gets all its signatures, with its days, and when it loses them or is closed, even before load-in. They're also mailed when a change of dates starts or ends a clearance. Midnight alone sends nothing. Nobody is mailed about their own step, or before they've accepted their invitation. News of a clearance is dropped if that ends before it's sent. Each mail names its revision and says to go by the plan.
